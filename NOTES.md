@@ -1,0 +1,12 @@
+# Notes
+
+## Open questions
+- SPEC.md says "The builder decides the alphabet, restart spacing, encoding and handling of duplicates". That's read as whoever builds this package, so they're fixed choices, and not options of `encode`.
+
+## Rules that must always hold
+1. The keyboard offers exactly the letters that a scan of the plain list would, even when one name is the beginning of another.
+2. The range of matching names is exactly the one that a scan of the plain list would give.
+3. Listing everything gives back the names that were stored, in their order.
+4. A damaged list is refused when it's opened, and a list that opens never crashes the navigator.
+5. A keystroke is answered straight from the stored bytes, without allocating.
+6. With a million streets, a few hundred thousand keystrokes are answered in seconds.
