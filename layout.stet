@@ -22,7 +22,30 @@ import leb128
 const magic = "SLG1"
 const checksum_at = 4
 const count_at = 8
-const block_size = 16
+const header_size = 16
+const offset_size = 8
+pub const block_size = 16
+
+// A bad entry comes with the index of its name.
+pub type Damaged = not_a_list | bad_checksum | bad_count | bad_entry(Size) | trailing_bytes
+
+pub Damaged is Shown {
+  fn text(self) -> Text {
+    match self {
+      :not_a_list => "the bytes don't begin with the header of a street list"
+      :bad_checksum => "the street list doesn't match its checksum"
+      :bad_count => "the street list is too short for its count of names"
+      :bad_entry(index) => "the name at index {index} is malformed or out of order"
+      :trailing_bytes => "there's more data after the last name"
+    }
+  }
+}
+
+// The parts of a stored list. Only `open` makes one, so the entries have been checked.
+pub type Blocks { pub readonly name_count: Size, restart_table: [u8], entries: [u8] }
+
+// `next` is the offset of the entry after this one.
+pub data Entry { shared: Size, remainder: [u8], next: Size }
 
 pub fn write(names: [Text]) -> List<u8> {
   var stored = List<u8>()
@@ -43,4 +66,60 @@ pub fn write(names: [Text]) -> List<u8> {
   stored.append(entries)
   stored.store_le32(checksum_at, crc.crc32(0, stored[count_at..]))
   stored
+}
+
+pub fn open(stored: [u8]) -> Blocks fails Damaged {
+  if stored.size < header_size or not stored.starts_with(magic) { fail :not_a_list }
+  if stored.load_le32(checksum_at) != crc.crc32(0, stored[count_at..]) { fail :bad_checksum }
+
+  name_count = Size.of(stored.load_le64(count_at)) else fail :bad_count
+  entries_at = header_size + name_count.ceil_div(block_size) * offset_size
+  if entries_at > stored.size { fail :bad_count }
+
+  blocks = Blocks {
+    name_count,
+    restart_table: stored[header_size..entries_at],
+    entries: stored[entries_at..],
+  }
+
+  blocks.check_entries()
+  blocks
+}
+
+// A faulty writer gets its checksum right too, so this checks all that the readers rely on.
+fn Blocks.check_entries(self) fails Damaged {
+  var name = "", at: Size = 0
+  for index in 0..@name_count {
+    entry = read_entry(@entries, at) else fail :bad_entry(index)
+    remainder = entry.remainder.utf8() else fail :bad_entry(index)
+    replaced = name.slice(entry.shared, name.size) else fail :bad_entry(index)
+    is_well_formed = if index % block_size == 0 {
+      entry.shared == 0 and @restart_table.le64(index / block_size * offset_size) == u64(at)
+    } else {
+      remainder.common_prefix(replaced).is_empty()
+    }
+
+    if not is_well_formed or remainder < replaced { fail :bad_entry(index) }
+    name.truncate(entry.shared)
+    name.add(remainder)
+    at = entry.next
+  }
+
+  if at < @entries.size { fail :trailing_bytes }
+}
+
+// Returns the offset of a block's first entry.
+pub fn Blocks.restart_at(self, block: Size) -> Size {
+  Size(@restart_table.load_le64(block * offset_size))
+}
+
+pub fn Blocks.entry(self, at: Size) -> Entry {
+  read_entry(@entries, at) else panic("every entry was read when the list was opened")
+}
+
+fn read_entry(entries: [u8], start: Size) -> Entry? {
+  var at: Int = start
+  shared = try Size.of(try leb128.read(entries, edit at))
+  size = try Size.of(try leb128.read(entries, edit at))
+  Entry { shared, remainder: try entries.slice(at, at + size), next: at + size }
 }

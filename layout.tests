@@ -25,3 +25,50 @@ test "the seventeenth name is a restart point, and is stored whole" {
 test "a letter is never split, though Ä and Ö begin with the same byte" {
   expect write(["BÄR", "BÖE"]).ends_with(concat([[1, 3], "ÖE"]))
 }
+
+// Gives the bytes a correct checksum, as a faulty writer would.
+fn sealed(take stored: List<u8>) -> List<u8> {
+  stored.store_le32(4, crc.crc32(0, stored[8..]))
+  stored
+}
+
+fn forged(name_count: u64, restarts: [u64], entries: [u8]) -> List<u8> {
+  var stored = concat(["SLG1", [0, 0, 0, 0], name_count.le_bytes()])
+  for offset in restarts { stored.put_le64(offset) }
+  sealed(concat([stored, entries]))
+}
+
+test "a header that doesn't fit the rest is refused" {
+  expect open("") fails :not_a_list
+  expect open("ASH LANE\nELM STREET\n") fails :not_a_list
+  expect open(forged(1, [], [])) fails :bad_count
+  expect open(forged(each(u64(1) << 55, u64.max_value()), [0], [0, 0])) fails :bad_count
+  expect open(forged(2, [0], [0, 1, 'A'])) fails :bad_entry(1)
+  expect open(forged(1, [0], [0, 1, 'A', 1, 0])) fails :trailing_bytes
+  expect open(forged(1, [1], [0, 0, 0])) fails :bad_entry(0)
+}
+
+fn after_bar(entry: [u8]) -> List<u8> { forged(2, [0], concat([[0, 4], "BÄR", entry])) }
+
+test "an entry that would mislead a search is refused, though its checksum is right" {
+  expect open(after_bar([3, 1, 'U'])).name_count == 2
+  expect open(after_bar([5, 1, 'U'])) fails :bad_entry(1)       // It shares more than there is.
+  expect open(after_bar([2, 1, 0x96])) fails :bad_entry(1)      // It shares half of a letter.
+  expect open(after_bar([3, 2, 'R', 'E'])) fails :bad_entry(1)  // It could share more.
+  expect open(after_bar([3, 1, 'A'])) fails :bad_entry(1)       // It's out of order.
+  expect open(after_bar([3, 0])) fails :bad_entry(1)            // So is this.
+  expect open(after_bar([3, 1, 0xff])) fails :bad_entry(1)      // It isn't UTF-8.
+  expect open(after_bar([3, 2, 'U'])) fails :bad_entry(1)       // It runs past the end.
+  expect open(after_bar([3, 0x80])) fails :bad_entry(1)         // So does its size.
+}
+
+fn after_block_of_b(offset: u64, entry: [u8]) -> List<u8> {
+  forged(17, [0, offset], concat([[0, 1, 'B'], [u8(1), 0].repeat(15), entry]))
+}
+
+test "a restart point has to be whole, in order and where the table says" {
+  expect open(after_block_of_b(33, [0, 1, 'B'])).name_count == 17
+  expect open(after_block_of_b(33, [1, 1, 'B'])) fails :bad_entry(16)
+  expect open(after_block_of_b(33, [0, 1, 'A'])) fails :bad_entry(16)
+  expect open(after_block_of_b(0, [0, 1, 'B'])) fails :bad_entry(16)
+}

@@ -3,7 +3,9 @@
 
 pub module
 
-import ./layout
+import ./layout { Blocks, block_size }
+
+pub type Damaged = layout.Damaged
 
 // The name at this index sorts before the one above it.
 pub data Unsorted { index: Size }
@@ -22,4 +24,54 @@ pub fn encode(names: [Text]) -> List<u8> fails Unsorted {
   }
 
   layout.write(names)
+}
+
+// A list that has been opened. It borrows the stored bytes, and keeps nothing else.
+pub type Guide { blocks: Blocks }
+
+// Checks all of the stored bytes, in a time that's proportional to their size.
+pub fn Guide.open(stored: [u8]) -> Guide fails Damaged {
+  claim never panics
+  claim terminates
+
+  Guide { blocks: layout.open(stored) }
+}
+
+pub fn Guide.name_count(self) -> Size { @blocks.name_count }
+
+// Lists every name, in order.
+pub fn Guide.names(self) -> Names { @names_in(0, @name_count()) }
+
+// Lists the names from index `first` up to, but not including, `end`.
+pub fn Guide.names_in(self, first: Size, end: Size) -> Names {
+  require first <= end <= @name_count()
+
+  var names = Names { blocks: @blocks, index: first, end, at: 0, name: "" }
+  if first < end {
+    // A name can only be rebuilt from the restart point before it.
+    names.index -= first % block_size
+    names.at = @blocks.restart_at(first / block_size)
+    while names.index < first { names.advance() }
+  }
+
+  names
+}
+
+// `index` and `at` belong to the next entry, and `name` is the one before it.
+pub type Names { blocks: Blocks, index: Size, end: Size, at: Size, name: Text }
+
+pub Names is Iterator {
+  fn next(edit self) -> Text? {
+    if @index == @end { return none }
+    @advance()
+    @name
+  }
+}
+
+fn Names.advance(edit self) {
+  entry = @blocks.entry(@at)
+  @name.truncate(entry.shared)
+  @name.add(entry.remainder.utf8() else panic("every name was checked when the list was opened"))
+  @at = entry.next
+  @index += 1
 }
