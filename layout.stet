@@ -113,6 +113,8 @@ pub fn Blocks.restart_at(self, block: Size) -> Size {
   Size(@restart_table.load_le64(block * offset_size))
 }
 
+pub fn Blocks.restart_name(self, block: Size) -> [u8] { @entry(@restart_at(block)).remainder }
+
 pub fn Blocks.entry(self, at: Size) -> Entry {
   read_entry(@entries, at) else panic("every entry was read when the list was opened")
 }

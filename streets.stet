@@ -4,6 +4,7 @@
 pub module
 
 import ./layout { Blocks, block_size }
+import ./search
 
 pub type Damaged = layout.Damaged
 
@@ -38,6 +39,25 @@ pub fn Guide.open(stored: [u8]) -> Guide fails Damaged {
 }
 
 pub fn Guide.name_count(self) -> Size { @blocks.name_count }
+
+// The names that begin with what was typed are those from index `first` up to, but not including,
+// `end`. If there are none, both are the index at which such a name would be inserted.
+pub type Matches {
+  pub readonly first: Size,
+  pub readonly end: Size,
+  pub readonly is_whole_name: Bool,  // What was typed is itself a name, the one at `first`.
+}
+
+pub fn Guide.search(self, typed: Str) -> Matches {
+  claim never allocates
+  claim terminates
+
+  (start, fit) = search.first_not_before(@blocks, typed)
+  end = if fit is :no_match { start.index } else { search.end_of_matches(@blocks, start, typed) }
+  Matches { first: start.index, end, is_whole_name: fit is :whole_name }
+}
+
+pub fn Matches.count(self) -> Size { @end - @first }
 
 // Lists every name, in order.
 pub fn Guide.names(self) -> Names { @names_in(0, @name_count()) }

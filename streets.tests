@@ -1,3 +1,5 @@
+import crc
+
 test "names that are out of order are refused" {
   expect encode(["ASH", "OAK", "ELM"]) fails Unsorted { index: 2 }
   expect encode(["ELM ST", "ELM"]) fails Unsorted { index: 1 }
@@ -65,4 +67,102 @@ test "a list that's cut short or added to is refused" {
   stored = encode(sample_names())
   for size in 0..stored.size { expect Guide.open(stored[..size]) fails _ }
   expect Guide.open(stored + [0]) fails :bad_checksum
+}
+
+// Compares the package's answer with a scan of the plain list.
+fn expect_same_as_scan(guide: Guide, names: [Text], typed: Str) {
+  matches = guide.search(typed)
+  matching = names.filter(name => name.starts_with(typed))
+  expect matches.first == names.count(name => name < typed)
+  expect matches.count() == matching.size
+  expect names[matches.first..matches.end] == matching
+  expect matches.is_whole_name == names.any(name => name == typed)
+}
+
+// Stores the names, and types every beginning of each one, alone and with each of the keys after
+// it.
+fn expect_all_typing_same_as_scan(names: [Text], keys: Str) {
+  var beginnings = Set.of<Text>([""])
+  for name in names {
+    for count in 1..=name.char_count() { beginnings.add(name.first_chars(count)) }
+  }
+
+  stored = encode(names)
+  guide = Guide.open(stored)
+  for typed in beginnings {
+    expect_same_as_scan(guide, names, typed)
+    for key in keys.chars { expect_same_as_scan(guide, names, "{typed}{key}") }
+  }
+}
+
+test "a name that begins another matches along with it" {
+  stored = encode(["ASH", "ELM", "ELM ST", "ELMS", "OAK"])
+  guide = Guide.open(stored)
+  expect guide.search("EL") is Matches { first: 1, end: 4, is_whole_name: false, .. }
+  expect guide.search("ELM") is Matches { first: 1, end: 4, is_whole_name: true, .. }
+  expect guide.search("ELMO") is Matches { first: 3, end: 3, is_whole_name: false, .. }
+  expect guide.search("") is Matches { first: 0, end: 5, is_whole_name: false, .. }
+  expect guide.search("elm").count() == 0
+}
+
+test "the sample answers as a scan does" {
+  expect_all_typing_same_as_scan(sample_names(), " 5LÜ銀𠮷")
+}
+
+test "any text answers as a scan does" (unsorted: List<Text>, typed: Text) {
+  names = unsorted.sorted()
+  stored = encode(names)
+  expect_same_as_scan(Guide.open(stored), names, typed)
+}
+
+// With so few letters, names often begin each other. Some of the letters differ only in their last
+// byte, and copies of a name carry it past restart points.
+table Key  | letter: Str {
+  zero     | "\0"
+  a        | "A"
+  a_umlaut | "Ä"
+  o_umlaut | "Ö"
+  east     | "東"
+  pine     | "松"
+}
+
+type Copies = Int where 1 <= it <= 20
+data Street { keys: [Key?; 4], copies: Copies }
+
+test "lists full of overlaps answer as a scan does" (streets: List<Street>) {
+  names = streets.flat_map(street => {
+    var name = ""
+    for key in street.keys { name.add(key?.letter else "") }
+    List.filled(street.copies, name)
+  })
+
+  expect_all_typing_same_as_scan(names.sorted(), "AÖ")
+}
+
+test "a run may start and end anywhere in a block" {
+  before = each(0, 1, 15, 16, 17)
+  after = each(0, 1, 40)
+  for size in 1..=130 {
+    names: List<Text> =
+      List.filled(before, "A") + List.filled(size, "AB") + List.filled(after, "AC")
+    expect_all_typing_same_as_scan(names, "")
+  }
+}
+
+// The checksum would hide the other checks, so it's mended after the change.
+test "a forged list is refused, or else answers as a scan of its own names does" {
+  original = encode(["", "A", "AÄ", "AÖ", "AÖA", "B"].flat_map(name => List.filled(3, name)))
+  for at in 8..original.size {
+    for byte in [u8(0), 1, 2, 3, 4, 'A', 'B', 0x80, 0x84, 0x96, 0xc3, 0xff] {
+      var stored = copy original
+      stored[at] = byte
+      stored.store_le32(4, crc.crc32(0, stored[8..]))
+      guide = Guide.open(stored) catch _ { continue }
+      names = guide.names().list()
+      expect names.is_sorted()
+      for typed in ["", "A", "AÄ", "AÖ", "AÖA", "B", "BA"] {
+        expect_same_as_scan(guide, names, typed)
+      }
+    }
+  }
 }
