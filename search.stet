@@ -51,6 +51,31 @@ pub fn end_of_matches(blocks: Blocks, start: Cursor, typed: [u8]) -> Size {
   ).index
 }
 
+// Skips the name at `start`, which is just what was typed, and its duplicates. The names up to
+// `end` all begin with what was typed.
+pub fn skip_copies(blocks: Blocks, start: Cursor, end: Size, typed_size: Size) -> Cursor {
+  skip_run(blocks, start, end, name => name.size == typed_size, entry => entry.remainder.is_empty())
+}
+
+// Returns the letter that follows what was typed in the cursor's name, which is the first with that
+// letter, and moves to the first name with another. The names up to `end` all begin with what was
+// typed.
+pub fn hop(blocks: Blocks, edit cursor: Cursor, end: Size, typed_size: Size) -> Char {
+  // The name before doesn't have this letter, so it's in the remainder.
+  first = blocks.entry(cursor.at)
+  rest = first.remainder[typed_size - first.shared..]
+  (letter, size) = rest.decode_char(0) else panic("names only share whole letters")
+  cursor = skip_run(
+    blocks,
+    cursor,
+    end,
+    name => name[typed_size..].starts_with(rest[..size]),
+    entry => entry.shared > typed_size,
+  )
+
+  letter
+}
+
 // Skips a run of neighboring names that begins at `start`, and stops at `end` at the latest.
 // `is_in_run` judges a restart point by its whole name. `continues_run` judges any other entry,
 // given that the name before it is in the run.

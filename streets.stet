@@ -4,7 +4,7 @@
 pub module
 
 import ./layout { Blocks, block_size }
-import ./search
+import ./search { Cursor }
 
 pub type Damaged = layout.Damaged
 
@@ -46,18 +46,56 @@ pub type Matches {
   pub readonly first: Size,
   pub readonly end: Size,
   pub readonly is_whole_name: Bool,  // What was typed is itself a name, the one at `first`.
+  blocks: Blocks,
+  first_at: Size,
+  typed_size: Size,
 }
 
 pub fn Guide.search(self, typed: Str) -> Matches {
+  from self  // The caller may go on typing while it holds the result.
+
   claim never allocates
   claim terminates
 
   (start, fit) = search.first_not_before(@blocks, typed)
   end = if fit is :no_match { start.index } else { search.end_of_matches(@blocks, start, typed) }
-  Matches { first: start.index, end, is_whole_name: fit is :whole_name }
+  Matches {
+    first: start.index,
+    end,
+    is_whole_name: fit is :whole_name,
+    blocks: @blocks,
+    first_at: start.at,
+    typed_size: typed.size,
+  }
 }
 
 pub fn Matches.count(self) -> Size { @end - @first }
+
+// Lists the letters that can follow what was typed, in order and once each.
+pub fn Matches.letters(self) -> Letters {
+  claim never allocates
+  claim terminates
+
+  var cursor = Cursor { index: @first, at: @first_at }
+  if @is_whole_name {
+    cursor = search.skip_copies(@blocks, cursor, @end, @typed_size)
+  }
+
+  Letters { blocks: @blocks, cursor, end: @end, typed_size: @typed_size }
+}
+
+// The cursor is at the first name with the next letter.
+pub type Letters { blocks: Blocks, cursor: Cursor, end: Size, typed_size: Size }
+
+pub Letters is Iterator {
+  fn next(edit self) -> Char? {
+    claim never allocates
+    claim terminates
+
+    if @cursor.index == @end { return none }
+    search.hop(@blocks, edit @cursor, @end, @typed_size)
+  }
+}
 
 // Lists every name, in order.
 pub fn Guide.names(self) -> Names { @names_in(0, @name_count()) }

@@ -77,6 +77,9 @@ fn expect_same_as_scan(guide: Guide, names: [Text], typed: Str) {
   expect matches.count() == matching.size
   expect names[matches.first..matches.end] == matching
   expect matches.is_whole_name == names.any(name => name == typed)
+
+  letters = Set.of(matching.filter_map(name => name[typed.size..].chars.first()))
+  expect matches.letters().list() == letters.keys().sorted()
 }
 
 // Stores the names, and types every beginning of each one, alone and with each of the keys after
@@ -103,6 +106,14 @@ test "a name that begins another matches along with it" {
   expect guide.search("ELMO") is Matches { first: 3, end: 3, is_whole_name: false, .. }
   expect guide.search("") is Matches { first: 0, end: 5, is_whole_name: false, .. }
   expect guide.search("elm").count() == 0
+}
+
+test "a name that begins another still offers the other's letters" {
+  stored = encode(["ELM", "ELM", "ELM ST", "ELMS", "ELMÄ", "ELMÖ", "OAK"])
+  guide = Guide.open(stored)
+  expect guide.search("").letters().list() == ['E', 'O']
+  expect guide.search("ELM").letters().list() == [' ', 'S', 'Ä', 'Ö']
+  expect guide.search(each("ELMS", "ELK", "PINE")).letters().count() == 0
 }
 
 test "the sample answers as a scan does" {
@@ -147,6 +158,12 @@ test "a run may start and end anywhere in a block" {
       List.filled(before, "A") + List.filled(size, "AB") + List.filled(after, "AC")
     expect_all_typing_same_as_scan(names, "")
   }
+}
+
+test "there's no limit on how many letters can follow" {
+  names = List.filled_by(300, i => "{Char.of(u32(0x4e00 + i)) else panic("it's a Chinese letter")}")
+  stored = encode(names)
+  expect Guide.open(stored).search("").letters().map(letter => "{letter}") == names
 }
 
 // The checksum would hide the other checks, so it's mended after the change.
