@@ -1,0 +1,51 @@
+// Draws a navigator's keyboard after each letter of its argument, with a dot for each key that
+// leads nowhere.
+
+import streets { Guide }
+
+const key_rows: List<Text> = ["QWERTYUIOPÜ", "ASDFGHJKLÖÄ", "ZXCVBNM "]
+const names_shown = 3
+
+const town: List<Text> = [
+  "MILL LANE",
+  "MAIN STREET",
+  "MARKET SQUARE",
+  "MARKET",
+  "MAPLE AVENUE",
+  "MÜHLENWEG",
+  "HIGH STREET",
+  "ELM ROAD",
+  "ELMWOOD DRIVE",
+  "STATION ROAD",
+]
+
+fn draw(guide: Guide, typed: Str) {
+  matches = guide.search(typed)
+  shown = guide.names_in(matches.first, min(matches.first + names_shown, matches.end)).list()
+  Console.print("> {typed}_  {matches.count().with_noun("street", "streets")} {shown}")
+
+  live_keys = matches.letters().list()
+  for row in key_rows {
+    var line = " "
+    for key in row.chars {
+      line.add(
+        if not live_keys.has(key) { " ." } else if key == ' ' { " [space]" } else { " {key}" }
+      )
+    }
+
+    Console.print(line)
+  }
+
+  if matches.is_whole_name { Console.print("  [OK]") }
+}
+
+fn main() {
+  // A map maker does this once, and ships the bytes.
+  stored = streets.encode(town.sorted())
+
+  // The navigator does this when it starts.
+  guide = Guide.open(stored)
+
+  typed = Env.args().map(word => word.text()).join(" ")
+  for count in 0..=typed.char_count() { draw(guide, typed.first_chars(count)) }
+}
