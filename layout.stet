@@ -17,6 +17,7 @@
 // the one in which it differs from the name before, and the searches rely on that.
 
 import crc
+import hint
 import leb128
 
 const magic = "SLG1"
@@ -113,9 +114,20 @@ pub fn Blocks.restart_at(self, block: Size) -> Size {
   Size(@restart_table.load_le64(block * offset_size))
 }
 
-pub fn Blocks.restart_name(self, block: Size) -> [u8] { @entry(@restart_at(block)).remainder }
+pub inline fn Blocks.restart_name(self, block: Size) -> [u8] {
+  @entry(@restart_at(block)).remainder
+}
 
-pub fn Blocks.entry(self, at: Size) -> Entry {
+pub inline fn Blocks.entry(self, at: Size) -> Entry {
+  // Nearly every entry has two numbers of one byte each.
+  shared = @entries[at]
+  size = @entries[at + 1]
+  if (shared | size) < 0x80 {
+    next = at + 2 + size
+    return Entry { shared, remainder: @entries[at + 2..next], next }
+  }
+
+  hint.cold_path()
   read_entry(@entries, at) else panic("every entry was read when the list was opened")
 }
 
