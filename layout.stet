@@ -69,7 +69,16 @@ pub fn write(names: [Text]) -> List<u8> {
   stored
 }
 
+// Whether the bytes have a header, and match its checksum.
+pub spec fn is_sealed(stored: [u8]) -> Bool {
+  stored.size >= 16
+    and stored.starts_with("SLG1")
+    and stored.load_le32(4) == crc.crc32_of(0, stored[8..])
+}
+
 pub fn open(stored: [u8]) -> Blocks fails Damaged {
+  claim if succeeds { is_sealed(stored) }
+
   if stored.size < header_size or not stored.starts_with(magic) { fail :not_a_list }
   if stored.load_le32(checksum_at) != crc.crc32(0, stored[count_at..]) { fail :bad_checksum }
 

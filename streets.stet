@@ -32,6 +32,7 @@ pub type Guide { blocks: Blocks }
 
 // Checks all of the stored bytes, in a time that's proportional to their size.
 pub fn Guide.open(stored: [u8]) -> Guide fails Damaged {
+  claim if succeeds { layout.is_sealed(stored) }
   claim never panics
   claim terminates
 
