@@ -13,10 +13,7 @@ pub proof fn a_changed_byte_is_refused(stored: [u8], damaged: [u8], at: Size, by
 
   claim if opens(stored) { not opens(damaged) }
 
-  if at >= 8 {
-    prove damaged[8..] == stored[8..].with_item_at(at - 8, byte)
-    crc.crc32_shows_change(0, stored[8..], at - 8, byte)
-  } else if stored.size >= 8 {
-    prove damaged[8..] == stored[8..]
-  }
+  // The checksum covers the bytes from 8 on. The earlier ones are the magic and the checksum
+  // itself.
+  if at >= 8 { crc.crc32_shows_change(0, stored[8..], at - 8, byte) }
 }
