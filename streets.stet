@@ -110,7 +110,7 @@ pub fn Guide.names_in(self, first: Size, end: Size) -> Names {
     // A name can only be rebuilt from the restart point before it.
     names.index -= first % block_size
     names.at = @blocks.restart_at(first / block_size)
-    while names.index < first { names.advance() }
+    for _ in 0..first % block_size { names.advance() }
   }
 
   names
