@@ -10,3 +10,8 @@
 4. A damaged list is refused when it's opened, and a list that opens never crashes the navigator.
 5. A keystroke is answered straight from the stored bytes, without allocating.
 6. With a million streets, a few hundred thousand keystrokes are answered in seconds.
+
+## Other rules
+- When no name matches, `first` and `end` are both the index at which such a name would be inserted.
+- An empty list is allowed, and so is an empty name.
+- Typing nothing matches every name.
