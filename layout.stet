@@ -17,7 +17,6 @@
 // the one in which it differs from the name before, and the searches rely on that.
 
 import crc
-import hint
 import leb128
 
 const magic = "SLG1"
@@ -136,7 +135,6 @@ pub inline fn Blocks.entry(self, at: Size) -> Entry {
     return Entry { shared, remainder: @entries[at + 2..next], next }
   }
 
-  hint.cold_path()
   read_entry(@entries, at) else panic("every entry was read when the list was opened")
 }
 
