@@ -25,7 +25,7 @@ Add the package with `stet add DIR local/streets`, where DIR is this folder.
 
 - **The alphabet** is all of Unicode, and a letter is one code point. Letters are compared exactly, so put the names in the keyboard's case and form of accents before you sort them.
 - **Duplicates** are kept, so a name's index is its index in your own list, and can lead to its town or position.
-- **The encoding** has a restart point every 16 names, and no limit of its own on their number or length. The top of layout.stet describes it. Its checksum catches accidents, and not tampering.
+- **The encoding** has a restart point every 16 names, and no limit of its own on their number or length. The top of rows.stet describes it. Its checksum catches accidents, and not tampering.
 
 demo/main.stet draws a keyboard after each letter of its argument:
 

@@ -1,12 +1,13 @@
 // Stores sorted street names in front-coded form, and says which letters can follow whatever a
-// driver has typed. layout.stet describes the stored bytes.
+// driver has typed. rows.stet describes the stored bytes.
 
 pub module
 
-import ./layout { Blocks, block_size }
-import ./search { Cursor }
+import ./header
+import ./rows { Blocks, block_size }
+import ./row_search { Cursor }
 
-pub type Damaged = layout.Damaged
+pub type Damaged = header.Damaged
 
 // The name at this index sorts before the one above it.
 pub data Unsorted { index: Size }
@@ -24,7 +25,7 @@ pub fn encode(names: [Text]) -> List<u8> fails Unsorted {
     if names[index] < names[index - 1] { fail Unsorted { index } }
   }
 
-  layout.write(names)
+  rows.write(names)
 }
 
 // A list that has been opened. It borrows the stored bytes, and keeps nothing else.
@@ -32,11 +33,11 @@ pub type Guide { blocks: Blocks }
 
 // Checks all of the stored bytes, in a time that's proportional to their size.
 pub fn Guide.open(stored: [u8]) -> Guide fails Damaged {
-  claim if succeeds { layout.is_sealed(stored) }
+  claim if succeeds { header.is_sealed(stored) }
   claim never panics
   claim terminates
 
-  Guide { blocks: layout.open(stored) }
+  Guide { blocks: rows.open(stored) }
 }
 
 pub fn Guide.name_count(self) -> Size { @blocks.name_count }
@@ -58,8 +59,13 @@ pub fn Guide.search(self, typed: Str) -> Matches {
   claim never allocates
   claim terminates
 
-  (start, fit) = search.first_not_before(@blocks, typed)
-  end = if fit is :no_match { start.index } else { search.end_of_matches(@blocks, start, typed) }
+  (start, fit) = row_search.first_not_before(@blocks, typed)
+  end = if fit is :no_match {
+    start.index
+  } else {
+    row_search.end_of_matches(@blocks, start, typed)
+  }
+
   Matches {
     first: start.index,
     end,
@@ -79,7 +85,7 @@ pub fn Matches.letters(self) -> Letters {
 
   var cursor = Cursor { index: @first, at: @first_at }
   if @is_whole_name {
-    cursor = search.skip_copies(@blocks, cursor, @end, @typed_size)
+    cursor = row_search.skip_copies(@blocks, cursor, @end, @typed_size)
   }
 
   Letters { blocks: @blocks, cursor, end: @end, typed_size: @typed_size }
@@ -94,7 +100,7 @@ pub Letters is Iterator {
     claim terminates
 
     if @cursor.index == @end { return none }
-    search.hop(@blocks, edit @cursor, @end, @typed_size)
+    row_search.hop(@blocks, edit @cursor, @end, @typed_size)
   }
 }
 

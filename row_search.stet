@@ -1,7 +1,7 @@
 // Searches of the stored bytes, which never rebuild a name. UTF-8 sorts the same way by bytes as by
 // letters, so these only compare bytes.
 
-import ./layout { Blocks, Entry, block_size }
+import ./rows { Blocks, Entry, block_size }
 
 // A name's index, and the offset of its entry.
 pub data Cursor { index: Size, at: Size }

@@ -1,8 +1,7 @@
-// The stored form of a list of names. Numbers of a fixed size are little-endian.
+// The row layout, which keeps each entry's parts together and holds any list. Numbers of a fixed
+// size are little-endian.
 //
-//   4 bytes       "SLG1"
-//   4 bytes       the CRC-32 of everything after these
-//   8 bytes       how many names there are
+//   16 bytes      the header, which begins "SLG1"
 //   8 bytes each  the restart table, which has the offset of each block from the first entry
 //   the rest      an entry for each name, in blocks of 16
 //
@@ -16,30 +15,11 @@
 // Every other entry shares as many whole letters as it can. So the first letter of its remainder is
 // the one in which it differs from the name before, and the searches rely on that.
 
-import crc
 import leb128
+import ./header { Damaged }
 
-const magic = "SLG1"
-const checksum_at = 4
-const count_at = 8
-const header_size = 16
 const offset_size = 8
 pub const block_size = 16
-
-// A bad entry comes with the index of its name.
-pub type Damaged = not_a_list | bad_checksum | bad_count | bad_entry(Size) | trailing_bytes
-
-pub Damaged is Shown {
-  fn text(self) -> Text {
-    match self {
-      :not_a_list => "the bytes don't begin with the header of a street list"
-      :bad_checksum => "the street list doesn't match its checksum"
-      :bad_count => "the street list is too short for its count of names"
-      :bad_entry(index) => "the name at index {index} is malformed or out of order"
-      :trailing_bytes => "there's more data after the last name"
-    }
-  }
-}
 
 // The parts of a stored list. Only `open` makes one, so the entries have been checked.
 pub type Blocks { pub readonly name_count: Size, restart_table: [u8], entries: [u8] }
@@ -48,11 +28,7 @@ pub type Blocks { pub readonly name_count: Size, restart_table: [u8], entries: [
 pub data Entry { shared: Size, remainder: [u8], next: Size }
 
 pub fn write(names: [Text]) -> List<u8> {
-  var stored = List<u8>()
-  stored.extend(magic)
-  stored.put_le32(0)  // The checksum is filled in last.
-  stored.put_le64(u64(names.size))
-
+  var stored = header.start(:rows, names.size)
   var entries = List<u8>()
   for index, name in names {
     is_restart = index % block_size == 0
@@ -64,30 +40,20 @@ pub fn write(names: [Text]) -> List<u8> {
   }
 
   stored.append(entries)
-  stored.store_le32(checksum_at, crc.crc32(0, stored[count_at..]))
+  header.seal(edit stored)
   stored
 }
 
-// Whether the bytes have a header, and match its checksum.
-pub spec fn is_sealed(stored: [u8]) -> Bool {
-  stored.size >= 16
-    and stored.starts_with("SLG1")
-    and stored.load_le32(4) == crc.crc32_of(0, stored[8..])
-}
-
 pub fn open(stored: [u8]) -> Blocks fails Damaged {
-  claim if succeeds { is_sealed(stored) }
+  claim if succeeds { header.is_sealed(stored) }
 
-  if stored.size < header_size or not stored.starts_with(magic) { fail :not_a_list }
-  if stored.load_le32(checksum_at) != crc.crc32(0, stored[count_at..]) { fail :bad_checksum }
-
-  name_count = Size.of(stored.load_le64(count_at)) else fail :bad_count
-  entries_at = header_size + name_count.ceil_div(block_size) * offset_size
+  name_count = header.check(stored, :rows)
+  entries_at = header.size + name_count.ceil_div(block_size) * offset_size
   if entries_at > stored.size { fail :bad_count }
 
   blocks = Blocks {
     name_count,
-    restart_table: stored[header_size..entries_at],
+    restart_table: stored[header.size..entries_at],
     entries: stored[entries_at..],
   }
 

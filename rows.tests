@@ -1,3 +1,5 @@
+import crc
+
 test "the format, worked by hand" {
   expect write(["ELM", "ELM ST", "ELM ST", "EMU"]) == concat([
     "SLG1",

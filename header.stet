@@ -1,0 +1,55 @@
+// What every stored list begins with. Its numbers are little-endian.
+//
+//   4 bytes  the magic, which says how the rest is laid out
+//   4 bytes  the CRC-32 of everything after these
+//   8 bytes  how many names there are
+
+import crc
+
+const checksum_at = 4
+const count_at = 8
+pub const size = 16
+
+pub table Layout | magic: Str {
+  rows           | "SLG1"
+}
+
+// A bad entry comes with the index of its name.
+pub type Damaged = not_a_list | bad_checksum | bad_count | bad_entry(Size) | trailing_bytes
+
+pub Damaged is Shown {
+  fn text(self) -> Text {
+    match self {
+      :not_a_list => "the bytes don't begin with the header of a street list"
+      :bad_checksum => "the street list doesn't match its checksum"
+      :bad_count => "the street list is too short for its count of names"
+      :bad_entry(index) => "the name at index {index} is malformed or out of order"
+      :trailing_bytes => "there's more data after the last name"
+    }
+  }
+}
+
+// Returns a header that has no checksum until it's sealed.
+pub fn start(layout: Layout, name_count: Size) -> List<u8> {
+  concat([layout.magic, u32(0).le_bytes(), u64(name_count).le_bytes()])
+}
+
+pub fn seal(edit stored: [u8]) {
+  stored.store_le32(checksum_at, crc.crc32(0, stored[count_at..]))
+}
+
+// Whether the bytes have a header, and match its checksum.
+pub spec fn is_sealed(stored: [u8]) -> Bool {
+  stored.size >= 16
+    and stored.starts_with("SLG1")
+    and stored.load_le32(4) == crc.crc32_of(0, stored[8..])
+}
+
+// Checks the magic and the checksum, and returns the count of names.
+pub fn check(stored: [u8], layout: Layout) -> Size fails Damaged {
+  claim if succeeds { is_sealed(stored) }
+
+  if stored.size < size or not stored.starts_with(layout.magic) { fail :not_a_list }
+  if stored.load_le32(checksum_at) != crc.crc32(0, stored[count_at..]) { fail :bad_checksum }
+  Size.of(stored.load_le64(count_at)) else fail :bad_count
+}
