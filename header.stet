@@ -12,6 +12,7 @@ pub const size = 16
 
 pub table Layout | magic: Str {
   rows           | "SLG1"
+  columns        | "SLG2"
 }
 
 // A bad entry comes with the index of its name.
@@ -41,7 +42,7 @@ pub fn seal(edit stored: [u8]) {
 // Whether the bytes have a header, and match its checksum.
 pub spec fn is_sealed(stored: [u8]) -> Bool {
   stored.size >= 16
-    and stored.starts_with("SLG1")
+    and (stored.starts_with("SLG1") or stored.starts_with("SLG2"))
     and stored.load_le32(4) == crc.crc32_of(0, stored[8..])
 }
 

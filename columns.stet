@@ -1,0 +1,178 @@
+// The column layout, which keeps like parts of all the entries together, so that a search can test
+// dozens of entries with one instruction. Numbers are little-endian.
+//
+//   16 bytes        the header, which begins "SLG2"
+//   a byte a name   how many bytes it shares with the one before, or 255 if it's a duplicate
+//   a byte a name   its lead, which is the first byte of its remainder, or 0 if it's a duplicate
+//   a byte a name   the low byte of its tail's offset, and then that of the last tail's end
+//   4 bytes each    the restart table, which has the offset of every 16th tail
+//   the tails       the rest of each remainder, but the whole name at a restart point
+//   the rest        the directory (directory.stet)
+//
+// The three columns and the tails are each followed by 64 spare bytes, which a wide read may cover.
+//
+// A name shares as many bytes as it can, even if that splits a letter, so its lead is where it
+// first differs from the name before. That goes for restart points too, so a scan can pass through
+// them. The name before the first is taken to be empty.
+
+import masks
+import ./header { Damaged }
+
+pub const block_size = 16
+pub const duplicate: u8 = 255
+const spare_size = 64
+const offset_size = 4
+
+// A list that doesn't fit these is stored in rows.
+pub const max_name_size = 254
+pub const max_stored_size = 0xffff_ffff
+
+// An offset in the stored bytes, or a name's index.
+pub type Position = Int where 0 <= it <= max_stored_size
+
+// `bytes` runs from the header to the spare bytes after the tails.
+pub type Columns { pub readonly bytes: [u8], pub readonly name_count: Position }
+
+const shared_at = header.size
+fn leads_at(name_count: Position) -> Size { shared_at + name_count + spare_size }
+fn lows_at(name_count: Position) -> Size { shared_at + 2 * (name_count + spare_size) }
+fn restarts_at(name_count: Position) -> Size { shared_at + 3 * (name_count + spare_size) }
+
+fn tails_at(name_count: Position) -> Size {
+  restarts_at(name_count) + name_count.ceil_div(block_size) * offset_size
+}
+
+// Returns all but the directory, or none if the names don't fit this layout. They have to be
+// sorted.
+pub fn write(names: [Text]) -> List<u8>? {
+  count = try Position.of(names.size)
+  var stored = header.start(:columns, count)
+  stored.grow_to(tails_at(count), 0)
+  for index, name in names {
+    if name.size > max_name_size { return none }
+    shared = if index == 0 { 0 } else { name.bytes.common_prefix(names[index - 1]).size }
+    stored[shared_at + index] = if shared == name.size { duplicate } else { u8(shared) }
+    stored[leads_at(count) + index] = name.get(shared) else 0
+    stored[lows_at(count) + index] = u8.wrap(stored.size)
+    if index % block_size == 0 {
+      offset = try u32.of(stored.size)
+      stored.store_le32(restarts_at(count) + index / block_size * offset_size, offset)
+      stored.extend(name)
+    } else if shared < name.size {
+      stored.extend(name.bytes[shared + 1..])
+    }
+  }
+
+  stored[lows_at(count) + count] = u8.wrap(stored.size)
+  stored.grow_by(spare_size, 0)
+  if stored.size > max_stored_size { return none }
+  stored
+}
+
+// Checks all that comes before the directory. A faulty writer gets its checksum right too, so this
+// checks all that the readers rely on.
+pub fn open(stored: [u8]) -> Columns fails Damaged {
+  claim if succeeds { header.is_sealed(stored) }
+
+  name_count = Position.of(header.check(stored, :columns)) else fail :bad_count
+  if tails_at(name_count) + spare_size > stored.size { fail :bad_count }
+  if stored.size > max_stored_size { fail :trailing_bytes }
+
+  // The first spare byte shares nothing, which ends every scan.
+  if stored[shared_at + name_count] != 0 { fail :trailing_bytes }
+  tails_end = Columns { bytes: stored, name_count }.check_entries()
+  Columns { bytes: stored[..tails_end + spare_size], name_count }
+}
+
+// Returns where the tails end.
+fn Columns.check_entries(self) -> Size fails Damaged {
+  var name = List<u8>(), at = tails_at(@name_count)
+  for index in 0..@name_count {
+    end = at + @tail_size(index)
+    if @low(index) != u8.wrap(at) or end + spare_size > @bytes.size { fail :bad_entry(index) }
+    tail = @bytes[at..end]
+    shared = @shared(index)
+    is_restart = index % block_size == 0
+    if shared != duplicate {
+      if shared > name.size or (shared < name.size and @lead(index) <= name[shared]) {
+        fail :bad_entry(index)
+      }
+
+      name.truncate(shared)
+      name.push(@lead(index))
+      name.extend(if is_restart { tail[min(name.size, tail.size)..] } else { tail })
+    }
+
+    is_well_formed = if is_restart {
+      @restart_at(index / block_size) == at and tail == name
+    } else {
+      shared != duplicate or tail.is_empty()
+    }
+
+    if not is_well_formed or name.size > max_name_size or name.utf8() is none {
+      fail :bad_entry(index)
+    }
+
+    at = end
+  }
+
+  at
+}
+
+pub inline fn Columns.shared(self, index: Position) -> u8 { @bytes[shared_at + index] }
+pub inline fn Columns.lead(self, index: Position) -> u8 { @bytes[leads_at(@name_count) + index] }
+inline fn Columns.low(self, index: Size) -> u8 { @bytes[lows_at(@name_count) + index] }
+inline fn Columns.tail_size(self, index: Position) -> u8 { @low(index + 1) -% @low(index) }
+
+inline fn Columns.restart_at(self, block: Position) -> Position {
+  @bytes.load_le32(restarts_at(@name_count) + block * offset_size)
+}
+
+// The offset of a tail has a higher 256 for each time that the low bytes have wrapped in its block.
+inline fn Columns.tail_at(self, index: Position) -> Size {
+  at = lows_at(@name_count) + index.round_down(block_size)
+  lows = @bytes[at..at + block_size + 1]
+  wraps = u32(masks.bitmask_x16(k => lows[k + 1] < lows[k]))
+  earlier = (u32(1) << (index % block_size)) - 1
+  @restart_at(index / block_size).round_down(256)
+    + 256 * (wraps & earlier).count_ones()
+    + lows[index % block_size]
+}
+
+// Byte k of a name is at `origin + k`, if it's in the tail. `size` is that of the whole name.
+pub data Placed { origin: Int, size: Size }
+
+// A duplicate has no place, unless it's a restart point.
+pub inline fn Columns.place(self, index: Position) -> Placed {
+  left_out = if index % block_size == 0 { 0 } else { Int(@shared(index)) + 1 }
+  Placed { origin: @tail_at(index) - left_out, size: left_out + @tail_size(index) }
+}
+
+// Rebuilds names one after another. It holds the name before `index`.
+pub type Reader { columns: Columns, index: Position, name: List<u8> }
+
+// Returns a reader whose next name is the one at `first`.
+pub fn Columns.read_from(self, first: Position) -> Reader {
+  var reader = Reader { columns: self, index: first.round_down(block_size), name: [] }
+  for _ in 0..first % block_size { reader.advance() }
+  reader
+}
+
+pub fn Reader.next_name(edit self) -> Text {
+  @advance()
+  @name.utf8() else panic("every name was checked when the list was opened")
+}
+
+fn Reader.advance(edit self) {
+  shared = @columns.shared(@index)
+  placed = @columns.place(@index)
+  if @index % block_size == 0 {
+    @name = @columns.bytes[placed.origin..placed.origin + placed.size]
+  } else if shared != duplicate {
+    @name.truncate(shared)
+    @name.push(@columns.lead(@index))
+    @name.extend(@columns.bytes[placed.origin + shared + 1..placed.origin + placed.size])
+  }
+
+  @index += 1
+}
