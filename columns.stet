@@ -29,6 +29,7 @@ pub const max_stored_size = 0xffff_ffff
 
 // An offset in the stored bytes, or a name's index.
 pub type Position = Int where 0 <= it <= max_stored_size
+pub type NameSize = Int where 0 <= it <= max_name_size
 
 // `bytes` runs from the header to the spare bytes after the tails.
 pub type Columns { pub readonly bytes: [u8], pub readonly name_count: Position }
@@ -123,6 +124,10 @@ pub inline fn Columns.shared(self, index: Position) -> u8 { @bytes[shared_at + i
 pub inline fn Columns.lead(self, index: Position) -> u8 { @bytes[leads_at(@name_count) + index] }
 inline fn Columns.low(self, index: Size) -> u8 { @bytes[lows_at(@name_count) + index] }
 inline fn Columns.tail_size(self, index: Position) -> u8 { @low(index + 1) -% @low(index) }
+
+pub inline fn Columns.shared_from(self, index: Position, count: u8) -> [u8] {
+  @bytes[shared_at + index..shared_at + index + count]
+}
 
 inline fn Columns.restart_at(self, block: Position) -> Position {
   @bytes.load_le32(restarts_at(@name_count) + block * offset_size)
