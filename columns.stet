@@ -70,6 +70,9 @@ pub fn write(names: [Text]) -> List<u8>? {
   stored
 }
 
+// Views what `write` returned, which needs no check.
+pub fn just_written(bytes: [u8], name_count: Position) -> Columns { Columns { bytes, name_count } }
+
 // Checks all that comes before the directory. A faulty writer gets its checksum right too, so this
 // checks all that the readers rely on.
 pub fn open(stored: [u8]) -> Columns fails Damaged {
@@ -127,6 +130,11 @@ inline fn Columns.tail_size(self, index: Position) -> u8 { @low(index + 1) -% @l
 
 pub inline fn Columns.shared_from(self, index: Position, count: u8) -> [u8] {
   @bytes[shared_at + index..shared_at + index + count]
+}
+
+pub inline fn Columns.leads_from(self, index: Position, count: u8) -> [u8] {
+  at = leads_at(@name_count) + index
+  @bytes[at..at + count]
 }
 
 inline fn Columns.restart_at(self, block: Position) -> Position {

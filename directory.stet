@@ -46,6 +46,8 @@ pub type Route = busy(Answer) | bucket(Bucket) | nowhere(Position)
 data Cell { label: u8, count: u32 = 0, target: u32 }
 
 pub inline fn Directory.look_up(self, typed: [u8]) -> Route {
+  from self
+
   var base: u32 = 0
   for at, byte in typed {
     cell = @cell(base, byte)
@@ -84,7 +86,7 @@ inline fn Directory.answer(self, base: u32) -> Answer {
 
 // Returns the first name that sorts after a busy beginning and a byte that never follows it.
 fn Directory.first_after(self, base: u32, byte: u8) -> Position {
-  for label in Int(byte) + 1..Int(answer_label) {
+  for label in Int(byte) + 1..Int(unused_label) {
     cell = @cell(base, u8(label))
     if cell.label == label {
       return if cell.count > 0 { cell.target } else { @answer(cell.target).first }
@@ -176,8 +178,10 @@ inline fn Maker.add_answer(edit self, list: Columns, names: Bucket, start: hops.
   counts_at = @answers.size
   @answers.put_le32(0)
 
+  // Nobody can type part of a letter, so no letters are listed after one.
+  is_inside_letter = start.spelling is 0x80..=0xbf
   var cursor = start, counts = u32(start.index > names.first)
-  while cursor.index < names.end {
+  while cursor.index < names.end and not is_inside_letter {
     (letter, next) = hops.hop(list, cursor, names.depth)
     @answers.put_le32(u32(Int(letter)))
     cursor = next

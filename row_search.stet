@@ -1,4 +1,4 @@
-// Searches of the stored bytes, which never rebuild a name. UTF-8 sorts the same way by bytes as by
+// Searches of the row layout, which never rebuild a name. UTF-8 sorts the same way by bytes as by
 // letters, so these only compare bytes.
 
 import ./rows { Blocks, Entry, block_size }
@@ -7,10 +7,38 @@ import ./rows { Blocks, Entry, block_size }
 pub data Cursor { index: Size, at: Size }
 
 // How much of a name has been typed.
-pub type Fit = no_match | beginning | whole_name
+type Fit = no_match | beginning | whole_name
+
+// The cursor is at the first name with the next letter, unless it's still at a whole name.
+pub data Letters {
+  blocks: Blocks,
+  cursor: Cursor,
+  end: Size,
+  typed_size: Size,
+  is_at_whole_name: Bool,
+}
+
+// The matches run from the result's cursor to its end.
+pub fn search(blocks: Blocks, typed: [u8]) -> Letters {
+  from blocks
+
+  (cursor, fit) = first_not_before(blocks, typed)
+  end = if fit is :no_match { cursor.index } else { end_of_matches(blocks, cursor, typed) }
+  Letters { blocks, cursor, end, typed_size: typed.size, is_at_whole_name: fit is :whole_name }
+}
+
+pub fn Letters.next(edit self) -> Char? {
+  if @is_at_whole_name {
+    @cursor = skip_copies(@blocks, @cursor, @end, @typed_size)
+    @is_at_whole_name = false
+  }
+
+  if @cursor.index == @end { return none }
+  hop(@blocks, edit @cursor, @end, @typed_size)
+}
 
 // Finds the first name that doesn't sort before `typed`, or else the end of the list.
-pub fn first_not_before(blocks: Blocks, typed: [u8]) -> (Cursor, Fit) {
+fn first_not_before(blocks: Blocks, typed: [u8]) -> (Cursor, Fit) {
   if blocks.name_count == 0 { return (Cursor { index: 0, at: 0 }, :no_match) }
 
   block_count = blocks.name_count.ceil_div(block_size)
@@ -41,7 +69,7 @@ pub fn first_not_before(blocks: Blocks, typed: [u8]) -> (Cursor, Fit) {
 }
 
 // Returns the index after the last name that begins with `typed`, as the one at `start` does.
-pub fn end_of_matches(blocks: Blocks, start: Cursor, typed: [u8]) -> Size {
+fn end_of_matches(blocks: Blocks, start: Cursor, typed: [u8]) -> Size {
   skip_run(
     blocks,
     start,
@@ -53,14 +81,14 @@ pub fn end_of_matches(blocks: Blocks, start: Cursor, typed: [u8]) -> Size {
 
 // Skips the name at `start`, which is just what was typed, and its duplicates. The names up to
 // `end` all begin with what was typed.
-pub fn skip_copies(blocks: Blocks, start: Cursor, end: Size, typed_size: Size) -> Cursor {
+fn skip_copies(blocks: Blocks, start: Cursor, end: Size, typed_size: Size) -> Cursor {
   skip_run(blocks, start, end, name => name.size == typed_size, entry => entry.remainder.is_empty())
 }
 
 // Returns the letter that follows what was typed in the cursor's name, which is the first with that
 // letter, and moves to the first name with another. The names up to `end` all begin with what was
 // typed.
-pub fn hop(blocks: Blocks, edit cursor: Cursor, end: Size, typed_size: Size) -> Char {
+fn hop(blocks: Blocks, edit cursor: Cursor, end: Size, typed_size: Size) -> Char {
   // The name before doesn't have this letter, so it's in the remainder.
   first = blocks.entry(cursor.at)
   rest = first.remainder[typed_size - first.shared..]

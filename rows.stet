@@ -110,3 +110,30 @@ fn read_entry(entries: [u8], start: Size) -> Entry? {
   size = try Size.of(try leb128.read(entries, edit at))
   Entry { shared, remainder: try entries.slice(at, at + size), next: at + size }
 }
+
+// Rebuilds names one after another. `name` is the one before the entry at `at`.
+pub type Reader { blocks: Blocks, at: Size, name: Text }
+
+// Returns a reader whose next name is the one at `first`.
+pub fn Blocks.read_from(self, first: Size) -> Reader {
+  var reader = Reader { blocks: self, at: 0, name: "" }
+  if first < @name_count {
+    // A name can only be rebuilt from the restart point before it.
+    reader.at = @restart_at(first / block_size)
+    for _ in 0..first % block_size { reader.advance() }
+  }
+
+  reader
+}
+
+pub fn Reader.next_name(edit self) -> Text {
+  @advance()
+  @name
+}
+
+fn Reader.advance(edit self) {
+  entry = @blocks.entry(@at)
+  @name.truncate(entry.shared)
+  @name.add(entry.remainder.utf8() else panic("every name was checked when the list was opened"))
+  @at = entry.next
+}

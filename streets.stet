@@ -1,11 +1,15 @@
 // Stores sorted street names in front-coded form, and says which letters can follow whatever a
-// driver has typed. rows.stet describes the stored bytes.
+// driver has typed. A list is stored in columns (columns.stet), which are quick to search. One that
+// they can't hold is stored in rows (rows.stet), as every list was by the first version.
 
 pub module
 
+import ./column_search
+import ./columns { Columns }
+import ./directory { Directory }
 import ./header
-import ./rows { Blocks, block_size }
-import ./row_search { Cursor }
+import ./row_search
+import ./rows { Blocks }
 
 pub type Damaged = header.Damaged
 
@@ -25,22 +29,43 @@ pub fn encode(names: [Text]) -> List<u8> fails Unsorted {
     if names[index] < names[index - 1] { fail Unsorted { index } }
   }
 
-  rows.write(names)
+  write_columns(names) else rows.write(names)
+}
+
+fn write_columns(names: [Text]) -> List<u8>? {
+  var stored = try columns.write(names)
+  stored.append(try directory.write(columns.just_written(stored, names.size)))
+  if stored.size > columns.max_stored_size { return none }
+  header.seal(edit stored)
+  stored
 }
 
 // A list that has been opened. It borrows the stored bytes, and keeps nothing else.
-pub type Guide { blocks: Blocks }
+pub type Guide { list: Opened }
+
+type Opened = in_columns(Columns, Directory) | in_rows(Blocks)
 
 // Checks all of the stored bytes, in a time that's proportional to their size.
 pub fn Guide.open(stored: [u8]) -> Guide fails Damaged {
-  claim if succeeds { header.is_sealed(stored) }
-  claim never panics
+  tested claim if succeeds { header.is_sealed(stored) }
+  tested claim never panics
   claim terminates
 
-  Guide { blocks: rows.open(stored) }
+  if stored.starts_with(header.Layout.rows.magic) {
+    return Guide { list: :in_rows(rows.open(stored)) }
+  }
+
+  list = columns.open(stored)
+  shortcuts = directory.open(list, stored[list.bytes.size..]) else fail :trailing_bytes
+  Guide { list: :in_columns(list, shortcuts) }
 }
 
-pub fn Guide.name_count(self) -> Size { @blocks.name_count }
+pub fn Guide.name_count(self) -> Size {
+  match @list {
+    :in_columns(list, _) => list.name_count
+    :in_rows(blocks) => blocks.name_count
+  }
+}
 
 // The names that begin with what was typed are those from index `first` up to, but not including,
 // `end`. If there are none, both are the index at which such a name would be inserted.
@@ -48,31 +73,41 @@ pub type Matches {
   pub readonly first: Size,
   pub readonly end: Size,
   pub readonly is_whole_name: Bool,  // What was typed is itself a name, the one at `first`.
-  blocks: Blocks,
-  first_at: Size,
-  typed_size: Size,
+  next_letters: Letters,
 }
 
-pub fn Guide.search(self, typed: Str) -> Matches {
+pub inline fn Guide.search(self, typed: Str) -> Matches {
   from self  // The caller may go on typing while it holds the result.
 
   claim never allocates
   claim terminates
 
-  (start, fit) = row_search.first_not_before(@blocks, typed)
-  end = if fit is :no_match {
-    start.index
-  } else {
-    row_search.end_of_matches(@blocks, start, typed)
-  }
+  match @list {
+    :in_columns(list, shortcuts) => {
+      (found, listed) = column_search.search(list, shortcuts, typed)
+      letters = column_search.Letters {
+        listed,
+        cursor: found.cursor,
+        end: found.end,
+        depth: typed.size,
+      }
 
-  Matches {
-    first: start.index,
-    end,
-    is_whole_name: fit is :whole_name,
-    blocks: @blocks,
-    first_at: start.at,
-    typed_size: typed.size,
+      Matches {
+        first: found.first,
+        end: found.end,
+        is_whole_name: found.is_whole_name,
+        next_letters: Letters { source: :in_columns(list, letters) },
+      }
+    }
+    :in_rows(blocks) => {
+      letters = row_search.search(blocks, typed)
+      Matches {
+        first: letters.cursor.index,
+        end: letters.end,
+        is_whole_name: letters.is_at_whole_name,
+        next_letters: Letters { source: :in_rows(letters) },
+      }
+    }
   }
 }
 
@@ -83,24 +118,22 @@ pub fn Matches.letters(self) -> Letters {
   claim never allocates
   claim terminates
 
-  var cursor = Cursor { index: @first, at: @first_at }
-  if @is_whole_name {
-    cursor = row_search.skip_copies(@blocks, cursor, @end, @typed_size)
-  }
-
-  Letters { blocks: @blocks, cursor, end: @end, typed_size: @typed_size }
+  @next_letters
 }
 
-// The cursor is at the first name with the next letter.
-pub type Letters { blocks: Blocks, cursor: Cursor, end: Size, typed_size: Size }
+pub type Letters { source: LetterSource }
+
+type LetterSource = in_columns(Columns, column_search.Letters) | in_rows(row_search.Letters)
 
 pub Letters is Iterator {
-  fn next(edit self) -> Char? {
+  inline fn next(edit self) -> Char? {
     claim never allocates
     claim terminates
 
-    if @cursor.index == @end { return none }
-    row_search.hop(@blocks, edit @cursor, @end, @typed_size)
+    match edit @source {
+      :in_columns(list, letters) => letters.next(list)
+      :in_rows(letters) => letters.next()
+    }
   }
 }
 
@@ -111,32 +144,25 @@ pub fn Guide.names(self) -> Names { @names_in(0, @name_count()) }
 pub fn Guide.names_in(self, first: Size, end: Size) -> Names {
   require first <= end <= @name_count()
 
-  var names = Names { blocks: @blocks, index: first, end, at: 0, name: "" }
-  if first < end {
-    // A name can only be rebuilt from the restart point before it.
-    names.index -= first % block_size
-    names.at = @blocks.restart_at(first / block_size)
-    for _ in 0..first % block_size { names.advance() }
+  source: NameSource = match @list {
+    :in_columns(list, _) => :in_columns(list.read_from(first))
+    :in_rows(blocks) => :in_rows(blocks.read_from(first))
   }
 
-  names
+  Names { source, remaining: end - first }
 }
 
-// `index` and `at` belong to the next entry, and `name` is the one before it.
-pub type Names { blocks: Blocks, index: Size, end: Size, at: Size, name: Text }
+pub type Names { source: NameSource, remaining: Size }
+
+type NameSource = in_columns(columns.Reader) | in_rows(rows.Reader)
 
 pub Names is Iterator {
   fn next(edit self) -> Text? {
-    if @index == @end { return none }
-    @advance()
-    @name
+    if @remaining == 0 { return none }
+    @remaining -= 1
+    match edit @source {
+      :in_columns(reader) => reader.next_name()
+      :in_rows(reader) => reader.next_name()
+    }
   }
-}
-
-fn Names.advance(edit self) {
-  entry = @blocks.entry(@at)
-  @name.truncate(entry.shared)
-  @name.add(entry.remainder.utf8() else panic("every name was checked when the list was opened"))
-  @at = entry.next
-  @index += 1
 }

@@ -1,4 +1,8 @@
 import crc
+import sim
+
+// The first version stored every list in rows, and those have to go on working.
+fn in_each_layout(names: [Text]) -> List<List<u8>> { [encode(names), rows.write(names)] }
 
 test "names that are out of order are refused" {
   expect encode(["ASH", "OAK", "ELM"]) fails Unsorted { index: 2 }
@@ -7,7 +11,7 @@ test "names that are out of order are refused" {
 }
 
 // These fill three blocks, and have an empty name, duplicates, names that begin others, letters of
-// every size, and sizes that take two bytes to store.
+// every size, and sizes that take two bytes to store in rows.
 fn sample_names() -> List<Text> {
   long = "LLAN".repeat(33)
   var names: List<Text> = [
@@ -29,15 +33,16 @@ fn sample_names() -> List<Text> {
 
 test "listing everything returns the original names" (unsorted: List<Text>) {
   names = unsorted.sorted()
-  stored = encode(names)
-  guide = Guide.open(stored)
-  expect guide.name_count() == names.size
-  expect guide.names().list() == names
+  for stored in in_each_layout(names) {
+    guide = Guide.open(stored)
+    expect guide.name_count() == names.size
+    expect guide.names().list() == names
+  }
 }
 
 test "any range of names can be listed" {
   names = sample_names()
-  stored = encode(names)
+  stored = in_each_layout(names)[each(0, 1)]
   guide = Guide.open(stored)
   for end in 0..=names.size {
     for first in 0..=end {
@@ -48,12 +53,12 @@ test "any range of names can be listed" {
 
 test "an empty range can be listed at the end of a full block, or of an empty list" {
   count = each(0, 16)
-  stored = encode(List.filled(count, "OAK"))
+  stored = in_each_layout(List.filled(count, "OAK"))[each(0, 1)]
   expect Guide.open(stored).names_in(count, count).count() == 0
 }
 
 test "a list with any bit flipped is refused" {
-  var stored = encode(sample_names())
+  var stored = copy in_each_layout(sample_names())[each(0, 1)]
   for at in 0..stored.size {
     for bit in 0..8 {
       stored[at] ^= u8(1) << bit
@@ -64,7 +69,7 @@ test "a list with any bit flipped is refused" {
 }
 
 test "a list that's cut short or added to is refused" {
-  stored = encode(sample_names())
+  stored = in_each_layout(sample_names())[each(0, 1)]
   for size in 0..stored.size { expect Guide.open(stored[..size]) fails _ }
   expect Guide.open(stored + [0]) fails :bad_checksum
 }
@@ -90,11 +95,12 @@ fn expect_all_typing_same_as_scan(names: [Text], keys: Str) {
     for count in 1..=name.char_count() { beginnings.add(name.first_chars(count)) }
   }
 
-  stored = encode(names)
-  guide = Guide.open(stored)
-  for typed in beginnings {
-    expect_same_as_scan(guide, names, typed)
-    for key in keys.chars { expect_same_as_scan(guide, names, "{typed}{key}") }
+  for stored in in_each_layout(names) {
+    guide = Guide.open(stored)
+    for typed in beginnings {
+      expect_same_as_scan(guide, names, typed)
+      for key in keys.chars { expect_same_as_scan(guide, names, "{typed}{key}") }
+    }
   }
 }
 
@@ -122,8 +128,7 @@ test "the sample answers as a scan does" {
 
 test "any text answers as a scan does" (unsorted: List<Text>, typed: Text) {
   names = unsorted.sorted()
-  stored = encode(names)
-  expect_same_as_scan(Guide.open(stored), names, typed)
+  for stored in in_each_layout(names) { expect_same_as_scan(Guide.open(stored), names, typed) }
 }
 
 // With so few letters, names often begin each other. Some of the letters differ only in their last
@@ -168,7 +173,8 @@ test "there's no limit on how many letters can follow" {
 
 // The checksum would hide the other checks, so it's mended after the change.
 test "a forged list is refused, or else answers as a scan of its own names does" {
-  original = encode(["", "A", "AÄ", "AÖ", "AÖA", "B"].flat_map(name => List.filled(3, name)))
+  originals: List<Text> = ["", "A", "AÄ", "AÖ", "AÖA", "B"].flat_map(name => List.filled(3, name))
+  original = in_each_layout(originals)[each(0, 1)]
   for at in 8..original.size {
     for byte in [u8(0), 1, 2, 3, 4, 'A', 'B', 0x80, 0x84, 0x96, 0xc3, 0xff] {
       var stored = copy original
@@ -182,4 +188,80 @@ test "a forged list is refused, or else answers as a scan of its own names does"
       }
     }
   }
+}
+
+test "a list that the first version stored still opens" {
+  stored = concat([
+    "SLG1",
+    u32(0xfabc8029).le_bytes(),
+    u64(4).le_bytes(),
+    u64(0).le_bytes(),
+    concat([[0, 3], "ELM", [3, 3], " ST", [6, 0], [1, 2], "MU"]),
+  ])
+  guide = Guide.open(stored)
+  expect guide.names().list() == ["ELM", "ELM ST", "ELM ST", "EMU"]
+  expect guide.search("E").letters().list() == ['L', 'M']
+}
+
+test "names may be of any length, and only the longest put a list in rows" {
+  size = each(31, 32, 33, 64, 65, 254, 255, 300)
+  opening = "A".repeat(size - 2)
+  names: List<Text> = ["A", opening, opening + "AA", opening + "Ä", opening + "Ö", "B"]
+  expect encode(names).starts_with(if size < 255 { "SLG2" } else { "SLG1" })
+  expect_all_typing_same_as_scan(names, " AÜ")
+}
+
+test "the longest name that fits in columns may be a busy one" {
+  long = "A".repeat(254)
+  names = List.filled(directory.max_bucket_size + 1, long)
+  stored = encode(names)
+  for typed in [long[..253], long, long + "A", long[..253] + "B"] {
+    expect_same_as_scan(Guide.open(stored), names, typed)
+  }
+}
+
+fn any_letter() -> Str {
+  sim.one_of(["\0", " ", "A", "B", "Z", "Ä", "Ö", "東", "松", "𠮷", "𠮟"])
+}
+
+// Each name branches off an earlier one. Some have long tails, and some have enough copies to make
+// a beginning busy, or to carry a hop past its window.
+fn branching_names(count: Size) -> List<Text> {
+  var names: List<Text> = [any_letter()]
+  while names.size < count {
+    parent = names[Sim.below(names.size)]
+    var name: Text = parent.first_chars(Sim.below(min(parent.char_count(), 36) + 1))
+    for _ in 0..Sim.below(if Sim.below(8) == 0 { 25 } else { 4 }) { name.add(any_letter()) }
+    names.grow_by(if Sim.below(100) == 0 { Sim.below(150) } else { 1 }, name)
+  }
+
+  names.sorted()
+}
+
+test "lists with busy beginnings answer as a scan does" (size: u8) {
+  names = branching_names(3 * Int(size))
+  stored = encode(names)
+  guide = Guide.open(stored)
+  expect guide.names().list() == names
+  for _ in 0..40 {
+    index = Sim.below(names.size)
+    expect guide.names_in(index, index + 1).list() == [names[index]]
+    typed = names[index].first_chars(Sim.below(names[index].char_count() + 1))
+    expect_same_as_scan(guide, names, typed)
+    expect_same_as_scan(guide, names, "{typed}{any_letter()}")
+    expect_same_as_scan(guide, names, "{typed}{any_letter()}{any_letter()}")
+  }
+}
+
+fn matches_for_elm(stored: [u8]) -> Matches {
+  guide = Guide.open(stored)
+  var typed = "EL"
+  typed.add("M")
+  guide.search(typed)
+}
+
+test "matches borrow only the stored bytes, and their letters can be listed twice" {
+  stored = in_each_layout(["ELM", "ELMS"])[each(0, 1)]
+  matches = matches_for_elm(stored)
+  for _ in 0..2 { expect matches.letters().list() == ['S'] }
 }
