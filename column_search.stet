@@ -35,68 +35,109 @@ inline fn without_hops(first: Position, end: Position, is_whole_name: Bool) -> F
 inline fn nothing_at(index: Position) -> Found { without_hops(index, index, false) }
 
 simd fn search_bucket(list: Columns, shortcuts: Directory, bucket: Bucket, typed: [u8]) -> Found {
-  // Every name before this one sorts before `typed`, and this one begins with `matched` bytes of
-  // it.
-  var index = bisect(shortcuts, bucket, typed), matched = bucket.depth
-  loop {
-    placed = list.place(index)
-    matched = min(first_difference(list.bytes, placed.origin, typed, matched), placed.size)
-    following = list.bytes[placed.origin + matched]
-    has_more = matched < placed.size
-    if matched == typed.size { return found_at(list, index, matched, has_more, following) }
+  list.prefetch_from(bucket.first)
+  padded = pad(typed)
+  (start, start_matched) = bisect(list, shortcuts, bucket, typed)
 
-    wanted = typed[matched]
-    if has_more & (following > wanted) { return nothing_at(index) }
-    index = next_candidate(list, index, u8(matched), wanted)
-    if list.shared(index) != matched or list.lead(index) != wanted { return nothing_at(index) }
-    matched += 1
+  // The last name that was passed agrees with `typed` in `matched` bytes, and then falls short. So
+  // does each later one that shares more, or that shares those and has too low a lead.
+  var matched = start_matched
+  var block = start / block_size, unseen = u32.max_value() <<% (start % block_size)
+  loop {
+    span = list.span(block)
+    loop {
+      wanted = typed[matched]
+      limit = matched
+      stops = unseen & masks.bitmask_x32(k => span.shared[k] < limit +% u8(span.leads[k] >= wanted))
+      if stops == 0 { break }
+      lane = stops.trailing_zeros()
+      index = block * block_size + lane
+      if span.shared[lane] != matched or span.leads[lane] != wanted { return nothing_at(index) }
+
+      placed = span.place(lane)
+      agreed = min(
+        first_difference(list.bytes, placed.origin, typed, padded, Int(matched) + 1),
+        placed.size,
+      )
+      following = list.bytes[placed.origin + agreed]
+      has_more = agreed < placed.size
+      if agreed == typed.size { return found_at(list, index, agreed, has_more, following) }
+      if has_more & (following > typed[agreed]) { return nothing_at(index) }
+      matched = u8(agreed)
+      unseen = u32(0xffff_fffe) <<% lane
+    }
+
+    block += 32 / block_size
+    unseen = u32.max_value()
   }
 }
 
-// Returns the bucket's last restart point whose key is below that of `typed`, or its first name.
-inline fn bisect(shortcuts: Directory, bucket: Bucket, typed: [u8]) -> Position {
-  key = directory.key_of(typed[bucket.depth..])
-  var low = bucket.first / block_size
-  var count = bucket.end.ceil_div(block_size) - low
+// Returns the name to scan from, and how many bytes of `typed` the one before it has. That's the
+// bucket's last restart point with a lower key than `typed`, if it has one.
+inline fn bisect(
+  list: Columns,
+  shortcuts: Directory,
+  bucket: Bucket,
+  typed: [u8],
+) -> (Position, u8) {
+  key = directory.key_of(typed, bucket.depth)
+  first_block = bucket.first / block_size
+  var low = first_block, count = bucket.end.ceil_div(block_size) - low
   while count > 1 {
     half = count / 2
     low = if shortcuts.key(low + half) < key { low + half } else { low }
     count -= half
   }
 
-  max(low * block_size, bucket.first)
+  by_key = bucket.depth + (shortcuts.key(low) ^ key).leading_zeros() / 8
+  at_first = Int(list.shared(bucket.first))
+  start = if low == first_block { bucket.first } else { low * block_size + 1 }
+  matched = if low == first_block { at_first } else { by_key }
+  (start, u8(matched))
+}
+
+// Returns the first 32 bytes, with junk for any past the end. It's built from whole words, so that
+// it can stay in a register.
+inline fn pad(typed: [u8]) -> [u8; 32] {
+  var words = [u64(0); 4]
+  if typed.size < 8 {
+    words[0] = typed.load_le64_padded()
+  } else {
+    for k in 0..4 {
+      at = min(8 * k, typed.size - 8)
+      words[k] = typed.load_le64(at).rotate_right(8 * (8 * k - at))
+    }
+  }
+
+  var padded = [u8(0); 32]
+  for k in 0..32 { padded[k] = u8.wrap(words[k / 8] >> (8 * (k % 8))) }
+  padded
 }
 
 // Returns the first k from `start` on at which `typed` ends or differs from `bytes[origin + k]`.
-inline fn first_difference(bytes: [u8], origin: Int, typed: [u8], start: NameSize) -> Size {
-  if typed.size >= 32 {
-    return start + bytes[origin + start..].common_prefix(typed[start..]).size
+inline fn first_difference(
+  bytes: [u8],
+  origin: Int,
+  typed: [u8],
+  padded: [u8; 32],
+  start: Size,
+) -> Size {
+  if typed.size < 32 {
+    stored = bytes[origin..origin + 32]
+    differing = masks.bitmask_x32(k => stored[k] != padded[k]) | (u32(1) << typed.size)
+    return (differing & (u32.max_value() <<% start)).trailing_zeros()
   }
 
-  stored = bytes[origin..origin + 32]
-  var row = [u8(0); 32]
-  for k in 0..32 {
-    row[k] = if k < typed.size { typed[k] } else { 0 }
+  var done = start
+  while done < typed.size and origin + done + 32 <= bytes.size {
+    at = min(done, typed.size - 32)
+    stored = bytes[origin + at..origin + at + 32]
+    differing = masks.bitmask_x32(k => stored[k] != typed[at + k]) >> (done - at)
+    if differing != 0 { return done + differing.trailing_zeros() }
+    done = at + 32
   }
 
-  differing = masks.bitmask_x32(k => stored[k] != row[k]) | (u32(1) << typed.size)
-  (differing & (u32.max_value() <<% start)).trailing_zeros()
-}
-
-// The name at `index` agrees with what was typed in `matched` bytes, and then falls short of the
-// `wanted` one. So does each later name that shares more, or shares those and has too low a lead.
-// This returns the first that doesn't.
-inline fn next_candidate(list: Columns, index: Position, matched: u8, wanted: u8) -> Position {
-  var window: Position = index + 1
-  loop {
-    shared = list.shared_from(window, 32)
-    leads = list.leads_from(window, 32)
-    stops = masks.bitmask_x32(
-      k => (shared[k] < matched) | ((shared[k] == matched) & (leads[k] >= wanted))
-    )
-    if stops != 0 { return window + stops.trailing_zeros() }
-    window += 32
-  }
+  done
 }
 
 inline fn found_at(

@@ -132,33 +132,45 @@ pub inline fn Columns.shared_from(self, index: Position, count: u8) -> [u8] {
   @bytes[shared_at + index..shared_at + index + count]
 }
 
-pub inline fn Columns.leads_from(self, index: Position, count: u8) -> [u8] {
-  at = leads_at(@name_count) + index
-  @bytes[at..at + count]
-}
-
 inline fn Columns.restart_at(self, block: Position) -> Position {
   @bytes.load_le32(restarts_at(@name_count) + block * offset_size)
 }
 
-// The offset of a tail has a higher 256 for each time that the low bytes have wrapped in its block.
-inline fn Columns.tail_at(self, index: Position) -> Size {
-  at = lows_at(@name_count) + index.round_down(block_size)
-  lows = @bytes[at..at + block_size + 1]
-  wraps = u32(masks.bitmask_x16(k => lows[k + 1] < lows[k]))
-  earlier = (u32(1) << (index % block_size)) - 1
-  @restart_at(index / block_size).round_down(256)
-    + 256 * (wraps & earlier).count_ones()
-    + lows[index % block_size]
+// The next few keystrokes will probably need these tails, and they may as well be fetched together.
+pub inline fn Columns.prefetch_from(self, index: Position) {
+  at = @restart_at(index / block_size)
+  for line in 0..8 { @bytes.prefetch(at + 64 * line) }
+}
+
+// The 32 entries from a restart point on. `wraps` has a bit for each tail that crosses a multiple
+// of 256, and `base` is the multiple before the first.
+pub data Span { shared: [u8], leads: [u8], lows: [u8], base: Position, wraps: u32 }
+  where shared.size == 32 and leads.size == 32 and lows.size == 33
+
+pub inline fn Columns.span(self, block: Position) -> Span {
+  first = block * block_size
+  lows = @bytes[lows_at(@name_count) + first..lows_at(@name_count) + first + 33]
+  Span {
+    shared: @bytes[shared_at + first..shared_at + first + 32],
+    leads: @bytes[leads_at(@name_count) + first..leads_at(@name_count) + first + 32],
+    lows,
+    base: @restart_at(block).round_down(256),
+    wraps: masks.bitmask_x32(k => lows[k + 1] < lows[k]),
+  }
 }
 
 // Byte k of a name is at `origin + k`, if it's in the tail. `size` is that of the whole name.
 pub data Placed { origin: Int, size: Size }
 
 // A duplicate has no place, unless it's a restart point.
+pub inline fn Span.place(self, lane: masks.Lane32) -> Placed {
+  left_out = (Int(@shared[lane]) + 1) * Int(lane % block_size != 0)
+  tail_at = @base + 256 * (@wraps & ((u32(1) << lane) - 1)).count_ones() + @lows[lane]
+  Placed { origin: tail_at - left_out, size: left_out + (@lows[lane + 1] -% @lows[lane]) }
+}
+
 pub inline fn Columns.place(self, index: Position) -> Placed {
-  left_out = if index % block_size == 0 { 0 } else { Int(@shared(index)) + 1 }
-  Placed { origin: @tail_at(index) - left_out, size: left_out + @tail_size(index) }
+  @span(index / block_size).place(index % block_size)
 }
 
 // Rebuilds names one after another. It holds the name before `index`.

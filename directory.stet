@@ -64,8 +64,18 @@ pub inline fn Directory.look_up(self, typed: [u8]) -> Route {
 
 pub inline fn Directory.key(self, block: Position) -> u32 { @keys.load_le32(block * key_size) }
 
-// If one key is less than another, then so is its name.
-pub inline fn key_of(rest: [u8]) -> u32 { u32.wrap(rest.load_le64_padded()).swap_bytes() }
+// The four bytes from `depth` on, each plus 1, with 0 for those past the end. Keys that differ sort
+// as their names do, and first differ in the same byte.
+pub inline fn key_of(name: [u8], depth: NameSize) -> u32 {
+  if name.size < key_size {
+    var key: u32 = 0
+    for at in depth..name.size { key |= (u32(name[at]) + 1) << (24 - 8 * (at - depth)) }
+    return key
+  }
+
+  at = min(depth, name.size - key_size)
+  u32.wrap((u64(name.load_be32(at)) + 0x0101_0101) <<% (8 * (depth - at)))
+}
 
 inline fn Directory.cell(self, base: u32, label: u8) -> Cell {
   bits = @cells.load_le64((Int(base) + label) * cell_size)
@@ -194,8 +204,8 @@ inline fn Maker.add_answer(edit self, list: Columns, names: Bucket, start: hops.
 inline fn Maker.add_keys(edit self, list: Columns, bucket: Bucket) {
   for block in bucket.first.ceil_div(block_size)..bucket.end.ceil_div(block_size) {
     placed = list.place(block * block_size)
-    rest = list.bytes[placed.origin + bucket.depth..placed.origin + placed.size]
-    @keys.store_le32(block * key_size, key_of(rest))
+    name = list.bytes[placed.origin..placed.origin + placed.size]
+    @keys.store_le32(block * key_size, key_of(name, bucket.depth))
   }
 }
 

@@ -25,7 +25,7 @@ test "a busy beginning has its answer, and any other is sent to its bucket" {
 
   :bucket(bucket) = directory.look_up("OX") else panic("O has a bucket")
   expect bucket == Bucket { first: oaks, end: oaks + max_bucket_size, depth: 1 }
-  expect directory.key(oaks.ceil_div(block_size)) == 0x414b_0000
+  expect directory.key(oaks.ceil_div(block_size)) == 0x424c_0000  // "AK", with 1 added to each.
 
   expect directory.look_up(each("A", "EA")) is :nowhere(0)
   expect directory.look_up(each("FIR", "EX")) is :nowhere(at) and at == oaks
