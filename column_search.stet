@@ -3,11 +3,8 @@
 
 import masks
 import ./columns { Columns, NameSize, Position, block_size }
-import ./directory { Bucket, Directory, letter_size }
+import ./directory { Bucket, Directory }
 import ./hops { Cursor }
-
-// The next letters are either `listed` in the directory, or found by hopping up to `end`.
-pub data Letters { listed: [u8], cursor: Cursor, end: Position, depth: Size }
 
 // The cursor is at `end` if there's no hop to make.
 pub data Found { first: Position, end: Position, is_whole_name: Bool, cursor: Cursor }
@@ -24,12 +21,7 @@ pub inline fn search(list: Columns, shortcuts: Directory, typed: [u8]) -> (Found
 }
 
 inline fn without_hops(first: Position, end: Position, is_whole_name: Bool) -> Found {
-  Found {
-    first,
-    end,
-    is_whole_name,
-    cursor: Cursor { index: end, spelling: 0, window: 0, stops: 0 },
-  }
+  Found { first, end, is_whole_name, cursor: hops.ended_at(end) }
 }
 
 inline fn nothing_at(index: Position) -> Found { without_hops(index, index, false) }
@@ -155,18 +147,4 @@ inline fn found_at(
   }
 
   Found { first, end, is_whole_name: not has_more, cursor }
-}
-
-pub inline fn Letters.next(edit self, list: Columns) -> Char? {
-  if @listed.size >= letter_size {
-    code = @listed.load_le32(0)
-    @listed = @listed[letter_size..]
-    return Char.of(code) else panic("the directory only lists letters")
-  }
-
-  if @cursor.index == @end { return none }
-  if hops.quick_hop(list, edit @cursor) is some(letter) { return letter }
-  (letter, cursor) = hops.hop(list, @cursor, @depth)
-  @cursor = cursor
-  letter
 }

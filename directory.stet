@@ -171,9 +171,7 @@ simd fn make(list: Columns) -> Maker? {
 }
 
 inline fn first_letter(list: Columns, names: Bucket) -> hops.Cursor {
-  if list.name_count == 0 {
-    return hops.Cursor { index: 0, spelling: 0, window: 0, stops: 0 }
-  }
+  if list.name_count == 0 { return hops.ended_at(0) }
 
   placed = list.place(names.first)
   if placed.size == names.depth { return hops.start_after(list, names.first, names.depth) }

@@ -28,6 +28,8 @@ pub inline fn next_stop(list: Columns, index: Position, depth: NameSize) -> Posi
 // ASCII, and has whatever bytes the letter shares with the last one.
 pub data Cursor { index: Position, spelling: u32, window: Position, stops: u64 }
 
+pub fn ended_at(end: Position) -> Cursor { Cursor { index: end, spelling: 0, window: 0, stops: 0 } }
+
 // Starts at the name at `first`, which is the first to begin with some `depth` bytes, and has the
 // byte `following` after them.
 pub inline fn start(list: Columns, first: Position, depth: NameSize, following: u8) -> Cursor {

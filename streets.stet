@@ -8,6 +8,7 @@ import ./column_search
 import ./columns { Columns }
 import ./directory { Directory }
 import ./header
+import ./hops
 import ./row_search
 import ./rows { Blocks }
 
@@ -85,18 +86,18 @@ pub inline fn Guide.search(self, typed: Str) -> Matches {
   match @list {
     :in_columns(list, shortcuts) => {
       (found, listed) = column_search.search(list, shortcuts, typed)
-      letters = column_search.Letters {
-        listed,
-        cursor: found.cursor,
-        end: found.end,
-        depth: typed.size,
-      }
-
       Matches {
         first: found.first,
         end: found.end,
         is_whole_name: found.is_whole_name,
-        next_letters: Letters { source: :in_columns(list, letters) },
+        next_letters: Letters {
+          listed,
+          list,
+          cursor: found.cursor,
+          end: found.end,
+          depth: typed.size,
+          in_rows: none,
+        },
       }
     }
     :in_rows(blocks) => {
@@ -105,7 +106,14 @@ pub inline fn Guide.search(self, typed: Str) -> Matches {
         first: letters.cursor.index,
         end: letters.end,
         is_whole_name: letters.is_at_whole_name,
-        next_letters: Letters { source: :in_rows(letters) },
+        next_letters: Letters {
+          listed: "",
+          list: columns.just_written("", 0),
+          cursor: hops.ended_at(0),
+          end: 0,
+          depth: 0,
+          in_rows: letters,
+        },
       }
     }
   }
@@ -121,19 +129,38 @@ pub fn Matches.letters(self) -> Letters {
   @next_letters
 }
 
-pub type Letters { source: LetterSource }
-
-type LetterSource = in_columns(Columns, column_search.Letters) | in_rows(row_search.Letters)
+// The letters are `listed` in the directory, or are found by hopping through `list` up to `end`, or
+// are `in_rows`. The other two sources are then empty. With a variant instead, the caller's loop
+// wouldn't keep these in registers.
+pub type Letters {
+  listed: [u8],
+  list: Columns,
+  cursor: hops.Cursor,
+  end: columns.Position,
+  depth: Size,
+  in_rows: row_search.Letters?,
+}
 
 pub Letters is Iterator {
   inline fn next(edit self) -> Char? {
     claim never allocates
     claim terminates
 
-    match edit @source {
-      :in_columns(list, letters) => letters.next(list)
-      :in_rows(letters) => letters.next()
+    if @listed.size >= directory.letter_size {
+      code = @listed.load_le32(0)
+      @listed = @listed[directory.letter_size..]
+      return Char.of(code) else panic("the directory only lists letters")
     }
+
+    if @cursor.index != @end {
+      if hops.quick_hop(@list, edit @cursor) is some(letter) { return letter }
+      (letter, cursor) = hops.hop(@list, @cursor, @depth)
+      @cursor = cursor
+      return letter
+    }
+
+    edit letters = @in_rows else return none
+    letters.next()
   }
 }
 
