@@ -10,12 +10,13 @@
 // Each busy beginning has a *base*, and its cell for a following byte is at the base plus that
 // byte. Their cells are interleaved to fill the gaps, as in a double-array trie. A cell is:
 //
-//   1 byte   its label, which is that following byte
-//   3 bytes  how many names the bucket has, or 0 if the longer beginning is busy too
-//   4 bytes  the bucket's first name, or else the longer beginning's base
+//   8 bits   its label, which is that following byte
+//   1 bit    whether it leads to a bucket, and not to a longer busy beginning
+//   23 bits  how many names the bucket has, or else that beginning's base
+//   32 bits  the bucket's first name, or else the offset of that beginning's answer
 //
-// The cell with the label 255 has the offset of the answer instead. An answer has 4 bytes each for
-// the first name, the end, twice the count of letters plus 1 for a whole name, and each letter.
+// An answer has 4 bytes each for the first name, the end, the size of its letters plus 1 for a
+// whole name, and each letter. The empty beginning has the base 0, and the first answer.
 //
 // All of it follows from the columns, so it's checked by making it again.
 
@@ -29,9 +30,7 @@ pub const letter_size = 4
 const cell_size = 8
 const letters_at = 12
 
-// UTF-8 has neither of these bytes.
-const unused_label: u8 = 254
-const answer_label: u8 = 255
+const unused_label: u8 = 255  // UTF-8 doesn't have this byte.
 
 pub type Directory { keys: [u8], cells: [u8], answers: [u8] }
 
@@ -43,23 +42,45 @@ pub data Bucket { first: Position, end: Position, depth: NameSize }
 // `nowhere` has the index at which such a name would be inserted.
 pub type Route = busy(Answer) | bucket(Bucket) | nowhere(Position)
 
-data Cell { label: u8, count: u32 = 0, target: u32 }
+type Base = Int where 0 <= it < 1 << 23
+
+type Cell { bits: u64 }
+
+const bucket_bit: u64 = 1 << 8
+
+fn Cell.to_bucket(label: u8, bucket: Bucket) -> Cell {
+  Cell {
+    bits: u64(label)
+      | bucket_bit
+      | (u64(bucket.end - bucket.first) << 9)
+      | (u64(bucket.first) << 32),
+  }
+}
+
+fn Cell.to_busy(label: u8, base: Base, answer_at: Position) -> Cell {
+  Cell { bits: u64(label) | (u64(base) << 9) | (u64(answer_at) << 32) }
+}
+
+fn Cell.label(self) -> u8 { u8.wrap(@bits) }
+fn Cell.is_busy_with(self, label: u8) -> Bool { (@bits & (bucket_bit | 0xff)) == label }
+fn Cell.count_or_base(self) -> Base { u32.wrap(@bits) >> 9 }
+fn Cell.first_or_answer(self) -> Position { u32(@bits >> 32) }
 
 pub inline fn Directory.look_up(self, typed: [u8]) -> Route {
   from self
 
-  var base: u32 = 0
+  var cell = Cell.to_busy(0, 0, 0)
   for at, byte in typed {
-    cell = @cell(base, byte)
-    if cell.label != byte { return :nowhere(@first_after(base, byte)) }
-    if cell.count > 0 {
-      return :bucket(Bucket { first: cell.target, end: cell.target + cell.count, depth: at + 1 })
+    parent = cell
+    cell = @child(parent, byte)
+    if not cell.is_busy_with(byte) {
+      if cell.label() != byte { return :nowhere(@first_after(parent, byte)) }
+      first = cell.first_or_answer()
+      return :bucket(Bucket { first, end: first + cell.count_or_base(), depth: at + 1 })
     }
-
-    base = cell.target
   }
 
-  :busy(@answer(base))
+  :busy(@answer(cell))
 }
 
 pub inline fn Directory.key(self, block: Position) -> u32 { @keys.load_le32(block * key_size) }
@@ -77,33 +98,32 @@ pub inline fn key_of(name: [u8], depth: NameSize) -> u32 {
   u32.wrap((u64(name.load_be32(at)) + 0x0101_0101) <<% (8 * (depth - at)))
 }
 
-inline fn Directory.cell(self, base: u32, label: u8) -> Cell {
-  bits = @cells.load_le64((Int(base) + label) * cell_size)
-  Cell { label: u8.wrap(bits), count: u32.wrap(bits) >> 8, target: u32(bits >> 32) }
+inline fn Directory.child(self, busy: Cell, label: u8) -> Cell {
+  Cell { bits: @cells.load_le64((busy.count_or_base() + label) * cell_size) }
 }
 
-inline fn Directory.answer(self, base: u32) -> Answer {
-  at = Int(@cell(base, answer_label).target)
+inline fn Directory.answer(self, busy: Cell) -> Answer {
+  at = busy.first_or_answer()
   fields = @answers[at..at + letters_at]
-  counts = Int(fields.load_le32(8))
+  sizes = Int(fields.load_le32(8))
   Answer {
     first: fields.load_le32(0),
     end: fields.load_le32(4),
-    is_whole_name: counts % 2 == 1,
-    letters: @answers[at + letters_at..at + letters_at + counts / 2 * letter_size],
+    is_whole_name: sizes % 2 == 1,
+    letters: @answers[at + letters_at..at + letters_at + sizes.round_down(2)],
   }
 }
 
 // Returns the first name that sorts after a busy beginning and a byte that never follows it.
-fn Directory.first_after(self, base: u32, byte: u8) -> Position {
+fn Directory.first_after(self, busy: Cell, byte: u8) -> Position {
   for label in Int(byte) + 1..Int(unused_label) {
-    cell = @cell(base, u8(label))
-    if cell.label == label {
-      return if cell.count > 0 { cell.target } else { @answer(cell.target).first }
+    cell = @child(busy, u8(label))
+    if cell.label() == label {
+      return if cell.is_busy_with(u8(label)) { @answer(cell).first } else { cell.first_or_answer() }
     }
   }
 
-  @answer(base).end
+  @answer(busy).end
 }
 
 // Returns none if the directory is too large for its offsets.
@@ -123,51 +143,63 @@ pub fn open(list: Columns, stored: [u8]) -> Directory? {
   Directory { keys: stored[..made.keys.size], cells: after_keys[..made.cells.size], answers }
 }
 
-// `labels` has each cell's label again, so that many can be tested at once.
-type Maker { keys: List<u8>, cells: List<u8> = [], answers: List<u8> = [], labels: List<u8> = [] }
+type Maker {
+  keys: List<u8>,
+  cells: List<u8> = [],
+  answers: List<u8> = [],
+  is_taken: List<Bool> = [],
+  is_base: List<Bool> = [],  // Two beginnings with one base would mistake each other's cells.
+}
 
-// A busy beginning that's still to be added, and the cell that's waiting for its base.
-data Pending { names: Bucket, parent_cell: Size? }
+// The names that have a busy beginning and then `label`.
+data Branch { label: u8, names: Bucket }
+
+// A busy beginning that's still to be added.
+data Pending { branch: Branch, parent_base: Base? }
 
 simd fn make(list: Columns) -> Maker? {
   var maker = Maker { keys: List.filled(list.name_count.ceil_div(block_size) * key_size, u8(0)) }
-  everything = Bucket { first: 0, end: list.name_count, depth: 0 }
-  var pending: List<Pending> = [Pending { names: everything, parent_cell: none }]
-  var cells = List<Cell>()
+  root = Branch { label: 0, names: Bucket { first: 0, end: list.name_count, depth: 0 } }
+  var pending: List<Pending> = [Pending { branch: root, parent_base: none }]
+  var branches = List<Branch>()
   while pending.pop() is some(busy) {
-    cells.clear()
-    cells.push(Cell { label: answer_label, target: try u32.of(maker.answers.size) })
-    start = first_letter(list, busy.names)
-    maker.add_answer(list, busy.names, start)
+    Branch { label, names } = busy.branch
+    start = first_letter(list, names)
+    answer_at = try Position.of(maker.answers.size)
+    maker.add_answer(list, names, start)
 
-    var first = start.index, label = u8(start.spelling)
-    while first < busy.names.end {
-      end = hops.next_stop(list, first, busy.names.depth)
-      cells.push(Cell { label, count: u32(end - first), target: u32(first) })
-      (first, label) = (end, list.lead(end))
+    find_branches(list, names, start, edit branches)
+    base = try Base.of(maker.take_cells(branches))
+    if busy.parent_base is some(parent) {
+      maker.set_cell(parent, Cell.to_busy(label, base, answer_at))
     }
 
-    base = try u32.of(maker.find_room(cells))
-    if busy.parent_cell is some(parent) { maker.cells.store_le32(parent * cell_size + 4, base) }
-    for cell in cells {
-      at = Int(base) + cell.label
-      maker.set_cell(at, cell)
-      if cell.label == answer_label { continue }
-      names = Bucket {
-        first: cell.target,
-        end: cell.target + cell.count,
-        depth: busy.names.depth + 1,
-      }
-
-      if cell.count > max_bucket_size {
-        pending.push(Pending { names, parent_cell: at })
+    for branch in reverse branches {
+      if branch.names.end - branch.names.first > max_bucket_size {
+        pending.push(Pending { branch, parent_base: base })
       } else {
-        maker.add_keys(list, names)
+        maker.set_cell(base, Cell.to_bucket(branch.label, branch.names))
+        maker.add_keys(list, branch.names)
       }
     }
   }
 
   maker
+}
+
+inline fn find_branches(
+  list: Columns,
+  names: Bucket,
+  start: hops.Cursor,
+  edit branches: List<Branch>,
+) {
+  branches.clear()
+  var first = start.index, label = u8(start.spelling)
+  while first < names.end {
+    end = hops.next_stop(list, first, names.depth)
+    branches.push(Branch { label, names: Bucket { first, end, depth: names.depth + 1 } })
+    (first, label) = (end, list.lead(end))
+  }
 }
 
 inline fn first_letter(list: Columns, names: Bucket) -> hops.Cursor {
@@ -183,20 +215,20 @@ inline fn first_letter(list: Columns, names: Bucket) -> hops.Cursor {
 inline fn Maker.add_answer(edit self, list: Columns, names: Bucket, start: hops.Cursor) {
   @answers.put_le32(u32(names.first))
   @answers.put_le32(u32(names.end))
-  counts_at = @answers.size
+  sizes_at = @answers.size
   @answers.put_le32(0)
 
   // Nobody can type part of a letter, so no letters are listed after one.
   is_inside_letter = start.spelling is 0x80..=0xbf
-  var cursor = start, counts = u32(start.index > names.first)
+  var cursor = start, sizes = u32(start.index > names.first)
   while cursor.index < names.end and not is_inside_letter {
     (letter, next) = hops.hop(list, cursor, names.depth)
     @answers.put_le32(u32(Int(letter)))
     cursor = next
-    counts += 2
+    sizes += letter_size
   }
 
-  @answers.store_le32(counts_at, counts)
+  @answers.store_le32(sizes_at, sizes)
 }
 
 inline fn Maker.add_keys(edit self, list: Columns, bucket: Bucket) {
@@ -207,28 +239,33 @@ inline fn Maker.add_keys(edit self, list: Columns, bucket: Bucket) {
   }
 }
 
-// Returns a base at which all of these cells are unused. To stay quick, it only looks near the end.
-inline fn Maker.find_room(edit self, cells: [Cell]) -> Size {
-  var window = max(@labels.size - 512, 0)
+// Takes a cell for each branch, and returns their base. To stay quick, it only looks near the end.
+inline fn Maker.take_cells(edit self, branches: [Branch]) -> Size {
+  var window = max(@is_taken.size - 512, 0)
   loop {
-    while @labels.size < window + 32 + 256 {
-      @labels.push(unused_label)
-      @cells.put_le64(unused_label)
+    cell_count = window + 32 + 256
+    @is_taken.grow_to(cell_count, false)
+    @is_base.grow_to(cell_count, false)
+    @cells.grow_to(cell_count * cell_size, unused_label)
+
+    var fitting = unset_among(@is_base, window)
+    for branch in branches { fitting &= unset_among(@is_taken, window + branch.label) }
+    if fitting != 0 {
+      base = window + fitting.trailing_zeros()
+      @is_base[base] = true
+      for branch in branches { @is_taken[base + branch.label] = true }
+      return base
     }
 
-    var fitting = u32.max_value()
-    for cell in cells {
-      labels = @labels[window + cell.label..window + cell.label + 32]
-      fitting &= masks.bitmask_x32(k => labels[k] == unused_label)
-    }
-
-    if fitting != 0 { return window + fitting.trailing_zeros() }
     window += 32
   }
 }
 
-inline fn Maker.set_cell(edit self, at: Size, cell: Cell) {
-  count = if cell.count > max_bucket_size { 0 } else { u64(cell.count) }
-  @labels[at] = cell.label
-  @cells.store_le64(at * cell_size, u64(cell.label) | (count << 8) | (u64(cell.target) << 32))
+inline fn unset_among(flags: [Bool], at: Size) -> u32 {
+  row = flags[at..at + 32]
+  masks.bitmask_x32(k => not row[k])
+}
+
+fn Maker.set_cell(edit self, base: Base, cell: Cell) {
+  @cells.store_le64((base + cell.label()) * cell_size, cell.bits)
 }
