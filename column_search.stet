@@ -2,6 +2,7 @@
 // points of one bucket, and then scans forward without rebuilding any name.
 
 import masks
+import ./chunks { Chunk }
 import ./columns { Columns, NameSize, Position, block_size }
 import ./directory { Bucket, Directory }
 import ./hops { Cursor }
@@ -28,7 +29,7 @@ inline fn nothing_at(index: Position) -> Found { without_hops(index, index, fals
 
 simd fn search_bucket(list: Columns, shortcuts: Directory, bucket: Bucket, typed: [u8]) -> Found {
   list.prefetch_from(bucket.first)
-  padded = pad(typed)
+  padded = chunks.first_of(typed)
   (start, start_matched) = bisect(list, shortcuts, bucket, typed)
 
   // The last name that was passed agrees with `typed` in `matched` bytes, and then falls short. So
@@ -88,30 +89,12 @@ inline fn bisect(
   (start, u8(matched))
 }
 
-// Returns the first 32 bytes, with junk for any past the end. It's built from whole words, so that
-// it can stay in a register.
-inline fn pad(typed: [u8]) -> [u8; 32] {
-  var words = [u64(0); 4]
-  if typed.size < 8 {
-    words[0] = typed.load_le64_padded()
-  } else {
-    for k in 0..4 {
-      at = min(8 * k, typed.size - 8)
-      words[k] = typed.load_le64(at).rotate_right(8 * (8 * k - at))
-    }
-  }
-
-  var padded = [u8(0); 32]
-  for k in 0..32 { padded[k] = u8.wrap(words[k / 8] >> (8 * (k % 8))) }
-  padded
-}
-
 // Returns the first k from `start` on at which `typed` ends or differs from `bytes[origin + k]`.
 inline fn first_difference(
   bytes: [u8],
   origin: Int,
   typed: [u8],
-  padded: [u8; 32],
+  padded: Chunk,
   start: Size,
 ) -> Size {
   if typed.size < 32 {

@@ -16,6 +16,7 @@
 // them. The name before the first is taken to be empty.
 
 import masks
+import ./chunks
 import ./header { Damaged }
 
 pub const block_size = 16
@@ -89,31 +90,33 @@ pub fn open(stored: [u8]) -> Columns fails Damaged {
 }
 
 // Returns where the tails end.
-fn Columns.check_entries(self) -> Size fails Damaged {
-  var name = List<u8>(), at = tails_at(@name_count)
+simd fn Columns.check_entries(self) -> Size fails Damaged {
+  require tails_at(@name_count) + spare_size <= @bytes.size
+
+  shareds = @bytes[shared_at..shared_at + @name_count]
+  leads = @bytes[leads_at(@name_count)..leads_at(@name_count) + @name_count]
+  ends = @bytes[lows_at(@name_count) + 1..lows_at(@name_count) + 1 + @name_count]
+  var name: NameBuffer = [0; 256], size: u8 = 0, at = tails_at(@name_count)
+  if @low(0) != u8.wrap(at) { fail :bad_entry(0) }
   for index in 0..@name_count {
-    end = at + @tail_size(index)
-    if @low(index) != u8.wrap(at) or end + spare_size > @bytes.size { fail :bad_entry(index) }
-    tail = @bytes[at..end]
-    shared = @shared(index)
+    (shared, lead, tail_size) = (shareds[index], leads[index], ends[index] -% u8.wrap(at))
+    end = at + tail_size
+    if end + spare_size > @bytes.size { fail :bad_entry(index) }
+
     is_restart = index % block_size == 0
     if shared != duplicate {
-      if shared > name.size or (shared < name.size and @lead(index) <= name[shared]) {
-        fail :bad_entry(index)
-      }
-
-      name.truncate(shared)
-      name.push(@lead(index))
-      name.extend(if is_restart { tail[min(name.size, tail.size)..] } else { tail })
+      new_size = if is_restart { Int(tail_size) } else { Int(shared) + 1 + tail_size }
+      is_in_order = (shared == size) | ((shared < size) & (lead > name[shared]))
+      if not is_in_order { fail :bad_entry(index) }
+      if new_size <= shared or new_size > max_name_size or new_size > end { fail :bad_entry(index) }
+      size = u8(new_size)
+      overwrite(edit name, shared, lead, @bytes[end - size..], size)
+      if not chunks.is_utf8(name, size) { fail :bad_entry(index) }
+    } else if not is_restart and tail_size > 0 {
+      fail :bad_entry(index)
     }
 
-    is_well_formed = if is_restart {
-      @restart_at(index / block_size) == at and tail == name
-    } else {
-      shared != duplicate or tail.is_empty()
-    }
-
-    if not is_well_formed or name.size > max_name_size or name.utf8() is none {
+    if is_restart and (@restart_at(index / block_size) != at or @bytes[at..end] != name[..size]) {
       fail :bad_entry(index)
     }
 
@@ -121,6 +124,33 @@ fn Columns.check_entries(self) -> Size fails Damaged {
   }
 
   at
+}
+
+type NameBuffer = [u8; 256]
+
+// Turns one name into the next, which has `size` bytes. `placed` begins at that one's origin.
+inline fn overwrite(edit name: NameBuffer, shared: u8, lead: u8, placed: [u8], size: u8) {
+  require Int(size) + chunks.size <= placed.size
+
+  overwrite_chunk(edit name, 0, shared, lead, placed)
+  if size > chunks.size {
+    for at in chunks.size..Int(size) by chunks.size {
+      overwrite_chunk(edit name, at, shared, lead, placed)
+    }
+  }
+}
+
+inline fn overwrite_chunk(edit name: NameBuffer, at: Size, shared: u8, lead: u8, placed: [u8]) {
+  require at + chunks.size <= name.size, at + chunks.size <= placed.size
+
+  var chunk = [u8(0); chunks.size]
+  for k in 0..chunks.size {
+    position = u8(at) + u8(k)
+    (kept, from_tail) = (name[at + k], placed[at + k])
+    chunk[k] = if position == shared { lead } else if position >= shared { from_tail } else { kept }
+  }
+
+  for k in 0..chunks.size { name[at + k] = chunk[k] }
 }
 
 pub inline fn Columns.shared(self, index: Position) -> u8 { @bytes[shared_at + index] }
@@ -173,31 +203,44 @@ pub inline fn Columns.place(self, index: Position) -> Placed {
   @span(index / block_size).place(index % block_size)
 }
 
-// Rebuilds names one after another. It holds the name before `index`.
-pub type Reader { columns: Columns, index: Position, name: List<u8> }
+// Rebuilds names one after another. It holds the name before `index`, whose tail ends at `at`.
+pub type Reader {
+  columns: Columns,
+  index: Position,
+  at: Position = 0,
+  name: NameBuffer = [0; 256],
+  size: u8 = 0,
+}
 
 // Returns a reader whose next name is the one at `first`.
 pub fn Columns.read_from(self, first: Position) -> Reader {
-  var reader = Reader { columns: self, index: first.round_down(block_size), name: [] }
-  for _ in 0..first % block_size { reader.advance() }
+  // A name can only be rebuilt from the restart point before it.
+  var reader = Reader { columns: self, index: first.round_down(block_size) }
+  reader.advance(first % block_size)
   reader
 }
 
 pub fn Reader.next_name(edit self) -> Text {
-  @advance()
-  @name.utf8() else panic("every name was checked when the list was opened")
+  @advance(1)
+  @name[..@size].utf8() else panic("every name was checked when the list was opened")
 }
 
-fn Reader.advance(edit self) {
-  shared = @columns.shared(@index)
-  placed = @columns.place(@index)
-  if @index % block_size == 0 {
-    @name = @columns.bytes[placed.origin..placed.origin + placed.size]
-  } else if shared != duplicate {
-    @name.truncate(shared)
-    @name.push(@columns.lead(@index))
-    @name.extend(@columns.bytes[placed.origin + shared + 1..placed.origin + placed.size])
+simd fn Reader.advance(edit self, count: masks.Lane16) {
+  list = @columns
+  end = @index + count
+  var at = @at, size = @size
+  for index in @index..end {
+    (shared, tail_size) = (list.shared(index), list.tail_size(index))
+    if index % block_size == 0 {
+      (at, size) = (list.restart_at(index / block_size), tail_size)
+      overwrite(edit @name, 0, list.bytes[at], list.bytes[at..], size)
+    } else if shared != duplicate {
+      size = shared + 1 + tail_size
+      overwrite(edit @name, shared, list.lead(index), list.bytes[at - shared - 1..], size)
+    }
+
+    at += tail_size
   }
 
-  @index += 1
+  (@index, @at, @size) = (end, at, size)
 }
