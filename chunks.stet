@@ -23,6 +23,27 @@ pub inline fn first_of(bytes: [u8]) -> Chunk {
   chunk
 }
 
+// Counts the bytes that two names begin with in common. Each comes with its first chunk.
+pub inline fn shared_size(a: [u8], a_chunk: Chunk, b: [u8], b_chunk: Chunk) -> Size {
+  agreed = masks.bitmask_x32(k => a_chunk[k] != b_chunk[k]).trailing_zeros()
+  shared = min(agreed, min(a.size, b.size))
+  if shared < size { shared } else { a.common_prefix(b).size }
+}
+
+// Copies a name from `start` on, and may put junk after it. `chunk` is its first chunk.
+pub inline fn copy_rest(name: [u8], chunk: Chunk, start: Size, edit to: [u8]) {
+  require start <= name.size <= to.size, size <= to.size
+
+  if name.size > size {
+    to[..name.size - start].copy_from(name[start..])
+    return
+  }
+
+  var moved = [u8(0); size]
+  for k in 0..size { moved[k] = chunk[(u8(k) + u8(start)) % size] }
+  for k in 0..size { to[k] = moved[k] }
+}
+
 // Whether the first `count` bytes are UTF-8. One test of a chunk settles that for a short name
 // whose letters have one or two bytes.
 pub inline fn is_utf8(bytes: [u8], count: u8) -> Bool {

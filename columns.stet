@@ -44,31 +44,49 @@ fn tails_at(name_count: Position) -> Size {
   restarts_at(name_count) + name_count.ceil_div(block_size) * offset_size
 }
 
-// Returns all but the directory, or none if the names don't fit this layout. They have to be
-// sorted.
-pub fn write(names: [Text]) -> List<u8>? {
+// Sorted names are scattered over the heap, so each is fetched this many turns before it's needed.
+const names_fetched_ahead = 32
+
+// Returns all but the directory, or none if the names are out of order or don't fit this layout.
+pub simd fn write(names: [Text]) -> List<u8>? {
   count = try Position.of(names.size)
   var stored = header.start(:columns, count)
-  stored.grow_to(tails_at(count), 0)
+  stored.reserve(16 * count)  // Most lists then never move, and unused pages cost nothing.
+
+  var at = tails_at(count), previous: [u8] = "", previous_chunk = chunks.first_of("")
   for index, name in names {
+    if names.get(index + names_fetched_ahead) is some(later) { later.bytes.prefetch(0) }
     if name.size > max_name_size { return none }
-    shared = if index == 0 { 0 } else { name.bytes.common_prefix(names[index - 1]).size }
+    if stored.size < at + 256 { stored.grow_to(at + 4096, 0) }
+
+    chunk = chunks.first_of(name)
+    shared = chunks.shared_size(name, chunk, previous, previous_chunk)
+    if not is_in_order(previous, name, shared) { return none }
     stored[shared_at + index] = if shared == name.size { duplicate } else { u8(shared) }
     stored[leads_at(count) + index] = name.get(shared) else 0
-    stored[lows_at(count) + index] = u8.wrap(stored.size)
+    stored[lows_at(count) + index] = u8.wrap(at)
+
+    var left_out = min(shared + 1, name.size)
     if index % block_size == 0 {
-      offset = try u32.of(stored.size)
-      stored.store_le32(restarts_at(count) + index / block_size * offset_size, offset)
-      stored.extend(name)
-    } else if shared < name.size {
-      stored.extend(name.bytes[shared + 1..])
+      stored.store_le32(restarts_at(count) + index / block_size * offset_size, try u32.of(at))
+      left_out = 0
     }
+
+    chunks.copy_rest(name, chunk, left_out, edit stored[at..at + 256])
+    at += name.size - left_out
+    (previous, previous_chunk) = (name.bytes, chunk)
   }
 
-  stored[lows_at(count) + count] = u8.wrap(stored.size)
-  stored.grow_by(spare_size, 0)
+  stored.truncate(at)
+  stored.grow_to(at + spare_size, 0)
+  stored[lows_at(count) + count] = u8.wrap(at)
   if stored.size > max_stored_size { return none }
   stored
+}
+
+// The two names have to agree in exactly `shared` bytes.
+inline fn is_in_order(previous: [u8], name: [u8], shared: Size) -> Bool {
+  shared == previous.size or (shared < name.size and name[shared] > previous[shared])
 }
 
 // Views what `write` returned, which needs no check.
@@ -106,8 +124,8 @@ simd fn Columns.check_entries(self) -> Size fails Damaged {
     is_restart = index % block_size == 0
     if shared != duplicate {
       new_size = if is_restart { Int(tail_size) } else { Int(shared) + 1 + tail_size }
-      is_in_order = (shared == size) | ((shared < size) & (lead > name[shared]))
-      if not is_in_order { fail :bad_entry(index) }
+      sorts_later = (shared == size) | ((shared < size) & (lead > name[shared]))
+      if not sorts_later { fail :bad_entry(index) }
       if new_size <= shared or new_size > max_name_size or new_size > end { fail :bad_entry(index) }
       size = u8(new_size)
       overwrite(edit name, shared, lead, @bytes[end - size..], size)

@@ -26,11 +26,12 @@ Unsorted is Shown {
 pub fn encode(names: [Text]) -> List<u8> fails Unsorted {
   claim fails == any i in 1..names.size { names[i] < names[i - 1] }
 
+  if write_columns(names) is some(stored) { return stored }
   for index in 1..names.size {
     if names[index] < names[index - 1] { fail Unsorted { index } }
   }
 
-  write_columns(names) else rows.write(names)
+  rows.write(names)
 }
 
 fn write_columns(names: [Text]) -> List<u8>? {

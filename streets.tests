@@ -10,6 +10,22 @@ test "names that are out of order are refused" {
   expect encode(["ÄHRE", "ZAUN"]) fails Unsorted { index: 1 }
 }
 
+test "just the lists that are out of order are refused, wherever two names first differ" {
+  opening = "A".repeat(each(0..=40))
+  endings: List<Text> = ["", "\0", "A", "AB", "B", "Ä", "Ö"]
+  for first in endings {
+    for second in endings {
+      names: List<Text> = [opening + first, opening + second]
+      if second < first {
+        expect encode(names) fails Unsorted { index: 1 }
+      } else {
+        stored = encode(names)
+        expect stored.starts_with("SLG2") and Guide.open(stored).names().list() == names
+      }
+    }
+  }
+}
+
 // These fill three blocks, and have an empty name, duplicates, names that begin others, letters of
 // every size, and sizes that take two bytes to store in rows.
 fn sample_names() -> List<Text> {
