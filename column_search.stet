@@ -3,12 +3,12 @@
 
 import masks
 import ./chunks { Chunk }
-import ./columns { Columns, NameSize, Position, block_size }
-import ./directory { Bucket, Directory }
+import ./columns { Columns, Span, block_size }
+import ./directory { Bucket, Directory, key_size }
 import ./hops { Cursor }
 
 // The cursor is at `end` if there's no hop to make.
-pub data Found { first: Position, end: Position, is_whole_name: Bool, cursor: Cursor }
+pub data Found { first: Size, end: Size, is_whole_name: Bool, cursor: Cursor }
 
 // Also returns the letters that the directory lists, if any.
 pub inline fn search(list: Columns, shortcuts: Directory, typed: [u8]) -> (Found, [u8]) {
@@ -21,15 +21,15 @@ pub inline fn search(list: Columns, shortcuts: Directory, typed: [u8]) -> (Found
   }
 }
 
-inline fn without_hops(first: Position, end: Position, is_whole_name: Bool) -> Found {
+inline fn without_hops(first: Size, end: Size, is_whole_name: Bool) -> Found {
   Found { first, end, is_whole_name, cursor: hops.ended_at(end) }
 }
 
-inline fn nothing_at(index: Position) -> Found { without_hops(index, index, false) }
+inline fn nothing_at(index: Size) -> Found { without_hops(index, index, false) }
 
 simd fn search_bucket(list: Columns, shortcuts: Directory, bucket: Bucket, typed: [u8]) -> Found {
   list.prefetch_from(bucket.first)
-  padded = chunks.first_of(typed)
+  chunk = chunks.first_of(typed)
   (start, start_matched) = bisect(list, shortcuts, bucket, typed)
 
   // The last name that was passed agrees with `typed` in `matched` bytes, and then falls short. So
@@ -40,52 +40,51 @@ simd fn search_bucket(list: Columns, shortcuts: Directory, bucket: Bucket, typed
     span = list.span(block)
     loop {
       wanted = typed[matched]
-      limit = matched
-      stops = unseen & masks.bitmask_x32(k => span.shared[k] < limit +% u8(span.leads[k] >= wanted))
+      stops =
+        unseen & masks.bitmask_x32(k => span.shared[k] < matched +% u8(span.leads[k] >= wanted))
       if stops == 0 { break }
       lane = stops.trailing_zeros()
-      index = block * block_size + lane
-      if span.shared[lane] != matched or span.leads[lane] != wanted { return nothing_at(index) }
+      if span.shared[lane] != matched or span.leads[lane] != wanted {
+        return nothing_at(span.first + lane)
+      }
 
       placed = span.place(lane)
-      agreed = min(
-        first_difference(list.bytes, placed.origin, typed, padded, Int(matched) + 1),
-        placed.size,
-      )
-      following = list.bytes[placed.origin + agreed]
-      has_more = agreed < placed.size
-      if agreed == typed.size { return found_at(list, index, agreed, has_more, following) }
-      if has_more & (following > typed[agreed]) { return nothing_at(index) }
-      matched = u8(agreed)
-      unseen = u32(0xffff_fffe) <<% lane
+      agreed = first_difference(list.bytes, placed.origin, typed, chunk, Int(matched) + 1)
+      matched = u8(min(agreed, placed.size))
+      following = list.bytes[placed.origin + matched]
+      has_more = matched < placed.size
+      if matched == typed.size {
+        return found_at(list, span, lane, matched, has_more, following)
+      }
+
+      if has_more & (following > typed[matched]) { return nothing_at(span.first + lane) }
+      unseen = lanes_after(lane)
     }
 
-    block += 32 / block_size
+    block += span.shared.size / block_size
     unseen = u32.max_value()
   }
 }
 
+inline fn lanes_after(lane: masks.Lane32) -> u32 { u32(0xffff_fffe) <<% lane }
+
 // Returns the name to scan from, and how many bytes of `typed` the one before it has. That's the
 // bucket's last restart point with a lower key than `typed`, if it has one.
-inline fn bisect(
-  list: Columns,
-  shortcuts: Directory,
-  bucket: Bucket,
-  typed: [u8],
-) -> (Position, u8) {
+inline fn bisect(list: Columns, shortcuts: Directory, bucket: Bucket, typed: [u8]) -> (Size, u8) {
   key = directory.key_of(typed, bucket.depth)
   first_block = bucket.first / block_size
-  var low = first_block, count = bucket.end.ceil_div(block_size) - low
-  while count > 1 {
-    half = count / 2
-    low = if shortcuts.key(low + half) < key { low + half } else { low }
-    count -= half
+  keys = shortcuts.keys_from(first_block)
+  blocks = (bucket.first % block_size + bucket.count).ceil_div(block_size)
+  var low = 0
+  for bit in reverse 0..directory.bucket_bits {
+    middle = low + (1 << bit)
+    low = if (middle < blocks) & (keys.load_le32(middle * key_size) < key) { middle } else { low }
   }
 
-  by_key = bucket.depth + (shortcuts.key(low) ^ key).leading_zeros() / 8
+  by_key = bucket.depth + (keys.load_le32(low * key_size) ^ key).leading_zeros() / 8
   at_first = Int(list.shared(bucket.first))
-  start = if low == first_block { bucket.first } else { low * block_size + 1 }
-  matched = if low == first_block { at_first } else { by_key }
+  start = if low == 0 { bucket.first } else { (first_block + low) * block_size + 1 }
+  matched = if low == 0 { at_first } else { by_key }
   (start, u8(matched))
 }
 
@@ -94,12 +93,12 @@ inline fn first_difference(
   bytes: [u8],
   origin: Int,
   typed: [u8],
-  padded: Chunk,
+  chunk: Chunk,
   start: Size,
 ) -> Size {
   if typed.size < 32 {
     stored = bytes[origin..origin + 32]
-    differing = masks.bitmask_x32(k => stored[k] != padded[k]) | (u32(1) << typed.size)
+    differing = masks.bitmask_x32(k => stored[k] != chunk[k]) | (u32(1) << typed.size)
     return (differing & (u32.max_value() <<% start)).trailing_zeros()
   }
 
@@ -115,19 +114,36 @@ inline fn first_difference(
   done
 }
 
+// The first match is in this lane. If it has more than the `depth` bytes typed, the next is
+// `following`.
 inline fn found_at(
   list: Columns,
-  first: Position,
-  depth: NameSize,
+  span: Span,
+  lane: masks.Lane32,
+  depth: u8,
   has_more: Bool,
   following: u8,
 ) -> Found {
-  end = hops.next_stop(list, first, depth - 1)
-  cursor = if has_more {
-    hops.start(list, first, depth, following)
-  } else {
-    hops.start_after(list, first, depth)
+  first = span.first + lane
+  ends = lanes_after(lane) & masks.bitmask_x32(k => span.shared[k] < depth)
+  if ends == 0 {
+    // The matches go on past this span.
+    cursor = if has_more {
+      hops.start(list, first, depth, following)
+    } else {
+      hops.start_after(list, first, depth)
+    }
+
+    return Found {
+      first,
+      end: hops.next_stop(list, first, depth - 1),
+      is_whole_name: not has_more,
+      cursor,
+    }
   }
 
-  Found { first, end, is_whole_name: not has_more, cursor }
+  stops = lanes_after(lane) & masks.bitmask_x32(k => span.shared[k] <= depth)
+  var cursor = Cursor { index: first, spelling: following, window: span.first, stops }
+  if not has_more { cursor.move_to_stop(list) }
+  Found { first, end: span.first + ends.trailing_zeros(), is_whole_name: not has_more, cursor }
 }

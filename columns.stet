@@ -28,12 +28,13 @@ const offset_size = 4
 pub const max_name_size = 254
 pub const max_stored_size = 0xffff_ffff
 
-// An offset in the stored bytes, or a name's index.
+// An offset in the stored bytes, or a count of names.
 pub type Position = Int where 0 <= it <= max_stored_size
 pub type NameSize = Int where 0 <= it <= max_name_size
 
 // `bytes` runs from the header to the spare bytes after the tails.
 pub type Columns { pub readonly bytes: [u8], pub readonly name_count: Position }
+  where tails_at(name_count) + spare_size <= bytes.size
 
 const shared_at = header.size
 fn leads_at(name_count: Position) -> Size { shared_at + name_count + spare_size }
@@ -89,6 +90,10 @@ inline fn is_in_order(previous: [u8], name: [u8], shared: Size) -> Bool {
   shared == previous.size or (shared < name.size and name[shared] > previous[shared])
 }
 
+const no_names: [u8; 272] = [0; 272]
+
+pub fn empty() -> Columns { Columns { bytes: no_names, name_count: 0 } }
+
 // Views what `write` returned, which needs no check.
 pub fn just_written(bytes: [u8], name_count: Position) -> Columns { Columns { bytes, name_count } }
 
@@ -109,13 +114,11 @@ pub fn open(stored: [u8]) -> Columns fails Damaged {
 
 // Returns where the tails end.
 simd fn Columns.check_entries(self) -> Size fails Damaged {
-  require tails_at(@name_count) + spare_size <= @bytes.size
-
   shareds = @bytes[shared_at..shared_at + @name_count]
   leads = @bytes[leads_at(@name_count)..leads_at(@name_count) + @name_count]
   ends = @bytes[lows_at(@name_count) + 1..lows_at(@name_count) + 1 + @name_count]
   var name: NameBuffer = [0; 256], size: u8 = 0, at = tails_at(@name_count)
-  if @low(0) != u8.wrap(at) { fail :bad_entry(0) }
+  if @bytes[lows_at(@name_count)] != u8.wrap(at) { fail :bad_entry(0) }
   for index in 0..@name_count {
     (shared, lead, tail_size) = (shareds[index], leads[index], ends[index] -% u8.wrap(at))
     end = at + tail_size
@@ -171,36 +174,47 @@ inline fn overwrite_chunk(edit name: NameBuffer, at: Size, shared: u8, lead: u8,
   for k in 0..chunks.size { name[at + k] = chunk[k] }
 }
 
-pub inline fn Columns.shared(self, index: Position) -> u8 { @bytes[shared_at + index] }
-pub inline fn Columns.lead(self, index: Position) -> u8 { @bytes[leads_at(@name_count) + index] }
-inline fn Columns.low(self, index: Size) -> u8 { @bytes[lows_at(@name_count) + index] }
-inline fn Columns.tail_size(self, index: Position) -> u8 { @low(index + 1) -% @low(index) }
+pub inline fn Columns.shared(self, index: Size) -> u8 { @bytes[shared_at + index] }
+pub inline fn Columns.lead(self, index: Size) -> u8 { @bytes[leads_at(@name_count) + index] }
 
-pub inline fn Columns.shared_from(self, index: Position, count: u8) -> [u8] {
-  @bytes[shared_at + index..shared_at + index + count]
+// Returns `count` bytes of the column that begins at `at`, which may include its spare ones.
+inline fn Columns.part_of(self, at: Size, index: Size, count: Size) -> [u8] {
+  @bytes[at..at + @name_count + spare_size][index..index + count]
 }
 
-inline fn Columns.restart_at(self, block: Position) -> Position {
+// Returns what each of the 64 names after `index` shares.
+pub inline fn Columns.shared_after(self, index: Size) -> [u8] {
+  @bytes[shared_at + 1 + index..shared_at + 1 + index + 64]
+}
+
+inline fn Columns.restart_at(self, block: Size) -> Position {
   @bytes.load_le32(restarts_at(@name_count) + block * offset_size)
 }
 
-// The next few keystrokes will probably need these tails, and they may as well be fetched together.
-pub inline fn Columns.prefetch_from(self, index: Position) {
+// The next few keystrokes will probably need these entries, so they're all fetched at once.
+pub inline fn Columns.prefetch_from(self, index: Size) {
+  for line in 0..2 {
+    @bytes.prefetch(shared_at + index + 64 * line)
+    @bytes.prefetch(leads_at(@name_count) + index + 64 * line)
+    @bytes.prefetch(lows_at(@name_count) + index + 64 * line)
+  }
+
   at = @restart_at(index / block_size)
   for line in 0..8 { @bytes.prefetch(at + 64 * line) }
 }
 
 // The 32 entries from a restart point on. `wraps` has a bit for each tail that crosses a multiple
 // of 256, and `base` is the multiple before the first.
-pub data Span { shared: [u8], leads: [u8], lows: [u8], base: Position, wraps: u32 }
+pub data Span { first: Size, shared: [u8], leads: [u8], lows: [u8], base: Position, wraps: u32 }
   where shared.size == 32 and leads.size == 32 and lows.size == 33
 
-pub inline fn Columns.span(self, block: Position) -> Span {
+pub inline fn Columns.span(self, block: Size) -> Span {
   first = block * block_size
-  lows = @bytes[lows_at(@name_count) + first..lows_at(@name_count) + first + 33]
+  lows = @part_of(lows_at(@name_count), first, 33)
   Span {
-    shared: @bytes[shared_at + first..shared_at + first + 32],
-    leads: @bytes[leads_at(@name_count) + first..leads_at(@name_count) + first + 32],
+    first,
+    shared: @part_of(shared_at, first, 32),
+    leads: @part_of(leads_at(@name_count), first, 32),
     lows,
     base: @restart_at(block).round_down(256),
     wraps: masks.bitmask_x32(k => lows[k + 1] < lows[k]),
@@ -217,48 +231,40 @@ pub inline fn Span.place(self, lane: masks.Lane32) -> Placed {
   Placed { origin: tail_at - left_out, size: left_out + (@lows[lane + 1] -% @lows[lane]) }
 }
 
-pub inline fn Columns.place(self, index: Position) -> Placed {
+pub inline fn Columns.place(self, index: Size) -> Placed {
   @span(index / block_size).place(index % block_size)
 }
 
-// Rebuilds names one after another. It holds the name before `index`, whose tail ends at `at`.
-pub type Reader {
-  columns: Columns,
-  index: Position,
-  at: Position = 0,
-  name: NameBuffer = [0; 256],
-  size: u8 = 0,
-}
+// Rebuilds a name from the restart point before it.
+pub simd fn Columns.name(self, index: Size) -> Text {
+  require index < @name_count
 
-// Returns a reader whose next name is the one at `first`.
-pub fn Columns.read_from(self, first: Position) -> Reader {
-  // A name can only be rebuilt from the restart point before it.
-  var reader = Reader { columns: self, index: first.round_down(block_size) }
-  reader.advance(first % block_size)
-  reader
-}
-
-pub fn Reader.next_name(edit self) -> Text {
-  @advance(1)
-  @name[..@size].utf8() else panic("every name was checked when the list was opened")
-}
-
-simd fn Reader.advance(edit self, count: masks.Lane16) {
-  list = @columns
-  end = @index + count
-  var at = @at, size = @size
-  for index in @index..end {
-    (shared, tail_size) = (list.shared(index), list.tail_size(index))
-    if index % block_size == 0 {
-      (at, size) = (list.restart_at(index / block_size), tail_size)
-      overwrite(edit @name, 0, list.bytes[at], list.bytes[at..], size)
-    } else if shared != duplicate {
-      size = shared + 1 + tail_size
-      overwrite(edit @name, shared, list.lead(index), list.bytes[at - shared - 1..], size)
-    }
-
-    at += tail_size
+  // Going back from the name, an entry only has a part in it if it shares less than all later ones.
+  span = @span(index / block_size)
+  var parts: u32 = 1, earlier = (u32(2) << (index % block_size)) - 2, limit = duplicate
+  loop {
+    needed = limit
+    earlier &= masks.bitmask_x32(k => span.shared[k] < needed)
+    if earlier == 0 { break }
+    lane = earlier.bit_width() - 1
+    parts |= u32(1) << lane
+    limit = span.shared[lane]
   }
 
-  (@index, @at, @size) = (end, at, size)
+  var name: NameBuffer = [0; 256], size: u8 = 0
+  while parts != 0 {
+    lane = parts.trailing_zeros()
+    parts &= parts - 1
+    placed = span.place(lane)
+    size = u8(placed.size)
+    (shared, lead) = if lane == 0 {
+      (u8(0), @bytes[placed.origin])
+    } else {
+      (span.shared[lane], span.leads[lane])
+    }
+
+    overwrite(edit name, shared, lead, @bytes[placed.origin..], size)
+  }
+
+  name[..size].utf8() else panic("every name was checked when the list was opened")
 }

@@ -22,10 +22,8 @@ test "names are read back from any index, though a block's tails take over 256 b
   size = each(3, 30, 254)
   names = List.filled_by(40, i => "{i / 2}".pad_end(size, 'X')).sorted()
   stored = written(names)
-  for first in 0..names.size {
-    var reader = open(stored).read_from(first)
-    for name in names[first..] { expect reader.next_name() == name }
-  }
+  list = open(stored)
+  for index, name in names { expect list.name(index) == name }
 }
 
 test "a name of 255 bytes doesn't fit" { expect write(["A", "B".repeat(255)]) is none }

@@ -3,17 +3,18 @@
 // take the most hops, so their answers are worked out once and stored. The names that have a busy
 // beginning and one more byte are a *bucket*, and any other search only has to bisect one of those.
 //
-//   4 bytes each  a key for each restart point, which is the 4 bytes after its bucket's beginning
+//   4 bytes each  a key for each restart point, which is the 4 bytes after its bucket's beginning,
+//                 and then a few spare ones
 //   8 bytes each  the cells
 //   the rest      the answers
 //
 // Each busy beginning has a *base*, and its cell for a following byte is at the base plus that
 // byte. Their cells are interleaved to fill the gaps, as in a double-array trie. A cell is:
 //
-//   8 bits   its label, which is that following byte
-//   1 bit    whether it leads to a bucket, and not to a longer busy beginning
-//   23 bits  how many names the bucket has, or else that beginning's base
-//   32 bits  the bucket's first name, or else the offset of that beginning's answer
+//   1 byte   its label, which is that following byte
+//   1 byte   how many names its bucket has, or 0 if it leads to a longer busy beginning
+//   6 bytes  the bucket's first name in the last 4, or else 3 each for that beginning's answer and
+//            base. An answer's offset is counted in fours
 //
 // An answer has 4 bytes each for the first name, the end, the size of its letters plus 1 for a
 // whole name, and each letter. The empty beginning has the base 0, and the first answer.
@@ -24,7 +25,9 @@ import masks
 import ./columns { Columns, NameSize, Position, block_size }
 import ./hops
 
-pub const max_bucket_size = 128
+pub const bucket_bits = 3
+const bucket_blocks = 1 << bucket_bits
+pub const max_bucket_size = bucket_blocks * block_size
 pub const key_size = 4
 pub const letter_size = 4
 const cell_size = 8
@@ -36,35 +39,30 @@ pub type Directory { keys: [u8], cells: [u8], answers: [u8] }
 
 pub data Answer { first: Position, end: Position, is_whole_name: Bool, letters: [u8] }
 
-// The names from `first` up to `end` share `depth` bytes with what was typed. No others do.
-pub data Bucket { first: Position, end: Position, depth: NameSize }
+// All of the names that begin with the first `depth` bytes of what was typed.
+pub data Bucket { first: Position, count: u8, depth: NameSize }
 
 // `nowhere` has the index at which such a name would be inserted.
 pub type Route = busy(Answer) | bucket(Bucket) | nowhere(Position)
 
-type Base = Int where 0 <= it < 1 << 23
+type ThreeBytes = Int where 0 <= it < 1 << 24
 
 type Cell { bits: u64 }
 
-const bucket_bit: u64 = 1 << 8
-
-fn Cell.to_bucket(label: u8, bucket: Bucket) -> Cell {
-  Cell {
-    bits: u64(label)
-      | bucket_bit
-      | (u64(bucket.end - bucket.first) << 9)
-      | (u64(bucket.first) << 32),
-  }
+fn Cell.to_bucket(label: u8, count: u8, first: Position) -> Cell {
+  Cell { bits: u64(label) | (u64(count) << 8) | (u64(first) << 32) }
 }
 
-fn Cell.to_busy(label: u8, base: Base, answer_at: Position) -> Cell {
-  Cell { bits: u64(label) | (u64(base) << 9) | (u64(answer_at) << 32) }
+fn Cell.to_busy(label: u8, answer: ThreeBytes, base: ThreeBytes) -> Cell {
+  Cell { bits: u64(label) | (u64(answer) << 16) | (u64(base) << 40) }
 }
 
 fn Cell.label(self) -> u8 { u8.wrap(@bits) }
-fn Cell.is_busy_with(self, label: u8) -> Bool { (@bits & (bucket_bit | 0xff)) == label }
-fn Cell.count_or_base(self) -> Base { u32.wrap(@bits) >> 9 }
-fn Cell.first_or_answer(self) -> Position { u32(@bits >> 32) }
+fn Cell.is_busy_with(self, label: u8) -> Bool { u16.wrap(@bits) == label }
+fn Cell.count(self) -> u8 { u8.wrap(@bits >> 8) }
+fn Cell.first(self) -> Position { Int(@bits >> 32) }
+fn Cell.answer(self) -> ThreeBytes { Int((@bits >> 16) & 0xff_ffff) }
+fn Cell.base(self) -> ThreeBytes { Int(@bits >> 40) }
 
 pub inline fn Directory.look_up(self, typed: [u8]) -> Route {
   from self
@@ -75,15 +73,18 @@ pub inline fn Directory.look_up(self, typed: [u8]) -> Route {
     cell = @child(parent, byte)
     if not cell.is_busy_with(byte) {
       if cell.label() != byte { return :nowhere(@first_after(parent, byte)) }
-      first = cell.first_or_answer()
-      return :bucket(Bucket { first, end: first + cell.count_or_base(), depth: at + 1 })
+      first = cell.first()
+      return :bucket(Bucket { first, count: cell.count(), depth: at + 1 })
     }
   }
 
   :busy(@answer(cell))
 }
 
-pub inline fn Directory.key(self, block: Position) -> u32 { @keys.load_le32(block * key_size) }
+// Returns the keys of the restart points that a bucket may have, from the one in `block` on.
+pub inline fn Directory.keys_from(self, block: Size) -> [u8] {
+  @keys[block * key_size..(block + bucket_blocks) * key_size]
+}
 
 // The four bytes from `depth` on, each plus 1, with 0 for those past the end. Keys that differ sort
 // as their names do, and first differ in the same byte.
@@ -99,11 +100,12 @@ pub inline fn key_of(name: [u8], depth: NameSize) -> u32 {
 }
 
 inline fn Directory.child(self, busy: Cell, label: u8) -> Cell {
-  Cell { bits: @cells.load_le64((busy.count_or_base() + label) * cell_size) }
+  at = busy.base() * cell_size
+  Cell { bits: @cells[at..at + 256 * cell_size].load_le64(Int(label) * cell_size) }
 }
 
 inline fn Directory.answer(self, busy: Cell) -> Answer {
-  at = busy.first_or_answer()
+  at = 4 * busy.answer()
   fields = @answers[at..at + letters_at]
   sizes = Int(fields.load_le32(8))
   Answer {
@@ -119,7 +121,7 @@ fn Directory.first_after(self, busy: Cell, byte: u8) -> Position {
   for label in Int(byte) + 1..Int(unused_label) {
     cell = @child(busy, u8(label))
     if cell.label() == label {
-      return if cell.is_busy_with(u8(label)) { @answer(cell).first } else { cell.first_or_answer() }
+      return if cell.is_busy_with(u8(label)) { @answer(cell).first } else { cell.first() }
     }
   }
 
@@ -151,34 +153,39 @@ type Maker {
   is_base: List<Bool> = [],  // Two beginnings with one base would mistake each other's cells.
 }
 
+// All of the names that begin with some `depth` bytes.
+data Run { first: Position, end: Position, depth: NameSize }
+
 // The names that have a busy beginning and then `label`.
-data Branch { label: u8, names: Bucket }
+data Branch { label: u8, names: Run }
 
 // A busy beginning that's still to be added.
-data Pending { branch: Branch, parent_base: Base? }
+data Pending { branch: Branch, parent_base: ThreeBytes? }
 
 simd fn make(list: Columns) -> Maker? {
-  var maker = Maker { keys: List.filled(list.name_count.ceil_div(block_size) * key_size, u8(0)) }
-  root = Branch { label: 0, names: Bucket { first: 0, end: list.name_count, depth: 0 } }
+  key_count = list.name_count / block_size + bucket_blocks
+  var maker = Maker { keys: List.filled(key_count * key_size, u8(0)) }
+  root = Branch { label: 0, names: Run { first: 0, end: list.name_count, depth: 0 } }
   var pending: List<Pending> = [Pending { branch: root, parent_base: none }]
   var branches = List<Branch>()
   while pending.pop() is some(busy) {
     Branch { label, names } = busy.branch
     start = first_letter(list, names)
-    answer_at = try Position.of(maker.answers.size)
+    answer = try ThreeBytes.of(maker.answers.size / 4)
     maker.add_answer(list, names, start)
 
     find_branches(list, names, start, edit branches)
-    base = try Base.of(maker.take_cells(branches))
+    base = try ThreeBytes.of(maker.take_cells(branches))
     if busy.parent_base is some(parent) {
-      maker.set_cell(parent, Cell.to_busy(label, base, answer_at))
+      maker.set_cell(parent, Cell.to_busy(label, answer, base))
     }
 
     for branch in reverse branches {
-      if branch.names.end - branch.names.first > max_bucket_size {
+      count = branch.names.end - branch.names.first
+      if count > max_bucket_size {
         pending.push(Pending { branch, parent_base: base })
       } else {
-        maker.set_cell(base, Cell.to_bucket(branch.label, branch.names))
+        maker.set_cell(base, Cell.to_bucket(branch.label, u8(count), branch.names.first))
         maker.add_keys(list, branch.names)
       }
     }
@@ -189,7 +196,7 @@ simd fn make(list: Columns) -> Maker? {
 
 inline fn find_branches(
   list: Columns,
-  names: Bucket,
+  names: Run,
   start: hops.Cursor,
   edit branches: List<Branch>,
 ) {
@@ -197,12 +204,12 @@ inline fn find_branches(
   var first = start.index, label = u8(start.spelling)
   while first < names.end {
     end = hops.next_stop(list, first, names.depth)
-    branches.push(Branch { label, names: Bucket { first, end, depth: names.depth + 1 } })
+    branches.push(Branch { label, names: Run { first, end, depth: names.depth + 1 } })
     (first, label) = (end, list.lead(end))
   }
 }
 
-inline fn first_letter(list: Columns, names: Bucket) -> hops.Cursor {
+inline fn first_letter(list: Columns, names: Run) -> hops.Cursor {
   if list.name_count == 0 { return hops.ended_at(0) }
 
   placed = list.place(names.first)
@@ -212,7 +219,7 @@ inline fn first_letter(list: Columns, names: Bucket) -> hops.Cursor {
   hops.start(list, names.first, names.depth, list.bytes[placed.origin + names.depth])
 }
 
-inline fn Maker.add_answer(edit self, list: Columns, names: Bucket, start: hops.Cursor) {
+inline fn Maker.add_answer(edit self, list: Columns, names: Run, start: hops.Cursor) {
   @answers.put_le32(u32(names.first))
   @answers.put_le32(u32(names.end))
   sizes_at = @answers.size
@@ -231,7 +238,7 @@ inline fn Maker.add_answer(edit self, list: Columns, names: Bucket, start: hops.
   @answers.store_le32(sizes_at, sizes)
 }
 
-inline fn Maker.add_keys(edit self, list: Columns, bucket: Bucket) {
+inline fn Maker.add_keys(edit self, list: Columns, bucket: Run) {
   for block in bucket.first.ceil_div(block_size)..bucket.end.ceil_div(block_size) {
     placed = list.place(block * block_size)
     name = list.bytes[placed.origin..placed.origin + placed.size]
@@ -266,6 +273,6 @@ inline fn unset_among(flags: [Bool], at: Size) -> u32 {
   masks.bitmask_x32(k => not row[k])
 }
 
-fn Maker.set_cell(edit self, base: Base, cell: Cell) {
+fn Maker.set_cell(edit self, base: ThreeBytes, cell: Cell) {
   @cells.store_le64((base + cell.label()) * cell_size, cell.bits)
 }

@@ -24,8 +24,10 @@ test "a busy beginning has its answer, and any other is sent to its bucket" {
   expect elm.letters.load_le32s(code => Int(code)) == " ÄÖ東松𠮷".char_list().map(c => Int(c))
 
   :bucket(bucket) = directory.look_up("OX") else panic("O has a bucket")
-  expect bucket == Bucket { first: oaks, end: oaks + max_bucket_size, depth: 1 }
-  expect directory.key(oaks.ceil_div(block_size)) == 0x424c_0000  // "AK", with 1 added to each.
+  expect bucket == Bucket { first: oaks, count: max_bucket_size, depth: 1 }
+
+  // "AK", with 1 added to each.
+  expect directory.keys_from(oaks.ceil_div(block_size)).load_le32(0) == 0x424c_0000
 
   expect directory.look_up(each("A", "EA")) is :nowhere(0)
   expect directory.look_up(each("FIR", "EX")) is :nowhere(at) and at == oaks

@@ -2,47 +2,45 @@
 // a new letter begins wherever a name shares less than the whole of the last letter.
 
 import masks
-import ./columns { Columns, NameSize, Position }
+import ./columns { Columns, NameSize }
 
-const window_size = 64
-
-// Has a bit for each name in the window that shares no more than `depth` bytes.
-inline fn stops_in(list: Columns, window: Position, depth: NameSize) -> u64 {
-  shared = list.shared_from(window, window_size)
+// Has a bit for each of the 64 names after `index` that shares no more than `depth` bytes.
+inline fn stops_after(list: Columns, index: Size, depth: NameSize) -> u64 {
+  shared = list.shared_after(index)
   limit = u8(depth)
   masks.bitmask_x64(k => shared[k] <= limit)
 }
 
 // Returns the first name after `index` that shares no more than `depth` bytes, or the list's end.
-pub inline fn next_stop(list: Columns, index: Position, depth: NameSize) -> Position {
-  var window: Position = index + 1
+pub inline fn next_stop(list: Columns, index: Size, depth: NameSize) -> Size {
+  var passed = index
   loop {
-    stops = stops_in(list, window, depth)
-    if stops != 0 { return window + stops.trailing_zeros() }
-    window += window_size
+    stops = stops_after(list, passed, depth)
+    if stops != 0 { return passed + 1 + stops.trailing_zeros() }
+    passed += 64
   }
 }
 
 // `index` is the first name with the next letter. If that letter is ASCII, it's `spelling`, and
 // `stops` may have the places of those after it, counted from `window`. Otherwise `spelling` isn't
 // ASCII, and has whatever bytes the letter shares with the last one.
-pub data Cursor { index: Position, spelling: u32, window: Position, stops: u64 }
+pub data Cursor { index: Size, spelling: u32, window: Size, stops: u64 }
 
-pub fn ended_at(end: Position) -> Cursor { Cursor { index: end, spelling: 0, window: 0, stops: 0 } }
+pub fn ended_at(end: Size) -> Cursor { Cursor { index: end, spelling: 0, window: 0, stops: 0 } }
 
 // Starts at the name at `first`, which is the first to begin with some `depth` bytes, and has the
 // byte `following` after them.
-pub inline fn start(list: Columns, first: Position, depth: NameSize, following: u8) -> Cursor {
+pub inline fn start(list: Columns, first: Size, depth: NameSize, following: u8) -> Cursor {
   Cursor {
     index: first,
     spelling: following,
     window: first + 1,
-    stops: stops_in(list, first + 1, depth),
+    stops: stops_after(list, first, depth),
   }
 }
 
 // Starts after the name at `index`, and after the names that share over `depth` bytes with it.
-pub inline fn start_after(list: Columns, index: Position, depth: NameSize) -> Cursor {
+pub inline fn start_after(list: Columns, index: Size, depth: NameSize) -> Cursor {
   next = next_stop(list, index, depth)
   start(list, next, depth, list.lead(next))
 }
@@ -51,10 +49,14 @@ pub inline fn start_after(list: Columns, index: Position, depth: NameSize) -> Cu
 pub inline fn quick_hop(list: Columns, edit cursor: Cursor) -> Char? {
   if cursor.spelling >= 0x80 or cursor.stops == 0 { return none }
   letter = Char(u8(cursor.spelling))
-  cursor.index = cursor.window + cursor.stops.trailing_zeros()
-  cursor.stops = masks.clear_first_set_bit(cursor.stops)
-  cursor.spelling = list.lead(cursor.index)
+  cursor.move_to_stop(list)
   letter
+}
+
+pub inline fn Cursor.move_to_stop(edit self, list: Columns) {
+  @index = @window + @stops.trailing_zeros()
+  @stops = masks.clear_first_set_bit(@stops)
+  @spelling = list.lead(@index)
 }
 
 // Returns the cursor's letter, and a cursor for the next.

@@ -27,14 +27,17 @@ pub fn search(blocks: Blocks, typed: [u8]) -> Letters {
   Letters { blocks, cursor, end, typed_size: typed.size, is_at_whole_name: fit is :whole_name }
 }
 
-pub fn Letters.next(edit self) -> Char? {
-  if @is_at_whole_name {
-    @cursor = skip_copies(@blocks, @cursor, @end, @typed_size)
-    @is_at_whole_name = false
+// Returns the first letter, and the others.
+pub fn Letters.split_first(self) -> (Char, Letters)? {
+  var cursor = if @is_at_whole_name {
+    skip_copies(@blocks, @cursor, @end, @typed_size)
+  } else {
+    @cursor
   }
 
-  if @cursor.index == @end { return none }
-  hop(@blocks, edit @cursor, @end, @typed_size)
+  if cursor.index == @end { return none }
+  letter = hop(@blocks, edit cursor, @end, @typed_size)
+  (letter, Letters { ..self, cursor, is_at_whole_name: false })
 }
 
 // Finds the first name that doesn't sort before `typed`, or else the end of the list.

@@ -109,7 +109,7 @@ pub inline fn Guide.search(self, typed: Str) -> Matches {
         is_whole_name: letters.is_at_whole_name,
         next_letters: Letters {
           listed: "",
-          list: columns.just_written("", 0),
+          list: columns.empty(),
           cursor: hops.ended_at(0),
           end: 0,
           depth: 0,
@@ -160,8 +160,9 @@ pub Letters is Iterator {
       return letter
     }
 
-    edit letters = @in_rows else return none
-    letters.next()
+    (letter, rest) = try (try @in_rows).split_first()
+    @in_rows = rest
+    letter
   }
 }
 
@@ -173,23 +174,24 @@ pub fn Guide.names_in(self, first: Size, end: Size) -> Names {
   require first <= end <= @name_count()
 
   source: NameSource = match @list {
-    :in_columns(list, _) => :in_columns(list.read_from(first))
+    :in_columns(list, _) => :in_columns(list)
     :in_rows(blocks) => :in_rows(blocks.read_from(first))
   }
 
-  Names { source, remaining: end - first }
+  Names { source, index: first, end }
 }
 
-pub type Names { source: NameSource, remaining: Size }
+pub type Names { source: NameSource, index: Size, end: Size }
 
-type NameSource = in_columns(columns.Reader) | in_rows(rows.Reader)
+type NameSource = in_columns(Columns) | in_rows(rows.Reader)
 
 pub Names is Iterator {
   fn next(edit self) -> Text? {
-    if @remaining == 0 { return none }
-    @remaining -= 1
+    if @index == @end { return none }
+    index = @index
+    @index += 1
     match edit @source {
-      :in_columns(reader) => reader.next_name()
+      :in_columns(list) => list.name(index)
       :in_rows(reader) => reader.next_name()
     }
   }
