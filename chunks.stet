@@ -5,26 +5,79 @@ import masks
 pub const size = 32
 pub type Chunk = [u8; size]
 
+pub spec fn begins(bytes: [u8], chunk: Chunk) -> Bool {
+  every k in 0..min(bytes.size, size) { chunk[k] == bytes[k] }
+}
+
+pub spec fn share_exactly(a: [u8], b: [u8], count: Size) -> Bool {
+  count <= min(a.size, b.size)
+    and (every k in 0..count { a[k] == b[k] })
+    and (count == min(a.size, b.size) or a[count] != b[count])
+}
+
 // Returns the first 32 bytes, with junk for any past the end. It's built from whole words, so that
 // it can stay in a register.
 pub inline fn first_of(bytes: [u8]) -> Chunk {
+  claim begins(bytes, result)
+
   var words = [u64(0); 4]
   if bytes.size < 8 {
     words[0] = bytes.load_le64_padded()
   } else {
     for k in 0..4 {
-      at = min(8 * k, bytes.size - 8)
-      words[k] = bytes.load_le64(at).rotate_right(8 * (8 * k - at))
+      invariant every i in 0..min(8 * k, bytes.size) { byte_in(words[i / 8], i % 8) == bytes[i] }
+
+      words[k] = word_at(bytes, 8 * k)
     }
   }
 
+  prove every i in 0..min(size, bytes.size) { byte_in(words[i / 8], i % 8) == bytes[i] }
   var chunk = [u8(0); size]
-  for k in 0..size { chunk[k] = u8.wrap(words[k / 8] >> (8 * (k % 8))) }
+  for k in 0..size {
+    invariant every i in 0..k { chunk[i] == byte_in(words[i / 8], i % 8) }
+
+    chunk[k] = byte_in(words[k / 8], k % 8)
+  }
+
   chunk
+}
+
+inline fn byte_in(word: u64, place: Int) -> u8 {
+  require 0 <= place < 8
+
+  u8.wrap(word >> (8 * place))
+}
+
+// Returns the eight bytes from `start` on, with junk for any past the end.
+inline fn word_at(bytes: [u8], start: masks.Lane32) -> u64 {
+  require bytes.size >= 8
+
+  claim every i in start..min(start + 8, bytes.size) { byte_in(result, i - start) == bytes[i] }
+
+  at = min(start, bytes.size - 8)
+  word = bytes.load_le64(at)
+  moved = word.rotate_right(8 * (start - at))
+  proof loaded_word_has_bytes(bytes, at)
+  prove every i in start..min(start + 8, bytes.size) { byte_in(moved, i - start) == bytes[i] } by {
+    rotating_moves_bytes(word, start - at, i - start)
+    prove byte_in(word, i - at) == bytes[i] by { cases i - at }
+  }
+
+  moved
+}
+
+proof fn rotating_moves_bytes(word: u64, count: Int, place: Int) {
+  require 0 <= count, 0 <= place, count + place < 8
+
+  claim byte_in(word.rotate_right(8 * count), place) == byte_in(word, place + count) by bits
 }
 
 // Counts the bytes that two names begin with in common. Each comes with its first chunk.
 pub inline fn shared_size(a: [u8], a_chunk: Chunk, b: [u8], b_chunk: Chunk) -> Size {
+  proved require begins(a, a_chunk), begins(b, b_chunk)
+
+  claim share_exactly(a, b, result)
+
   agreed = masks.bitmask_x32(k => a_chunk[k] != b_chunk[k]).trailing_zeros()
   shared = min(agreed, min(a.size, b.size))
   if shared < size { shared } else { a.common_prefix(b).size }

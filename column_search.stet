@@ -39,6 +39,8 @@ simd fn search_bucket(list: Columns, shortcuts: Directory, bucket: Bucket, typed
   loop {
     span = list.span(block)
     loop {
+      decreases unseen
+
       wanted = typed[matched]
       stops =
         unseen & masks.bitmask_x32(k => span.shared[k] < matched +% u8(span.leads[k] >= wanted))
@@ -58,7 +60,7 @@ simd fn search_bucket(list: Columns, shortcuts: Directory, bucket: Bucket, typed
       }
 
       if has_more & (following > typed[matched]) { return nothing_at(span.first + lane) }
-      unseen = lanes_after(lane)
+      unseen &= lanes_after(lane)
     }
 
     block += span.shared.size / block_size

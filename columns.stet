@@ -1,7 +1,7 @@
 // The column layout, which keeps like parts of all the entries together, so that a search can test
 // dozens of entries with one instruction. Numbers are little-endian.
 //
-//   16 bytes        the header, which begins "SLG2"
+//   16 bytes        the header, which begins "SLC2"
 //   a byte a name   how many bytes it shares with the one before, or 255 if it's a duplicate
 //   a byte a name   its lead, which is the first byte of its remainder, or 0 if it's a duplicate
 //   a byte a name   the low byte of its tail's offset, and then that of the last tail's end
@@ -50,12 +50,20 @@ const names_fetched_ahead = 32
 
 // Returns all but the directory, or none if the names are out of order or don't fit this layout.
 pub simd fn write(names: [Text]) -> List<u8>? {
+  claim if result is not none {
+    every i in 1..names.size { not (names[i] < names[i - 1]) }
+  }
+
   count = try Position.of(names.size)
   var stored = header.start(:columns, count)
   stored.reserve(16 * count)  // Most lists then never move, and unused pages cost nothing.
 
   var at = tails_at(count), previous: [u8] = "", previous_chunk = chunks.first_of("")
   for index, name in names {
+    invariant chunks.begins(previous, previous_chunk)
+    invariant if index > 0 { previous == names[index - 1].bytes }
+    invariant every i in 1..index { not (names[i] < names[i - 1]) }
+
     if names.get(index + names_fetched_ahead) is some(later) { later.bytes.prefetch(0) }
     if name.size > max_name_size { return none }
     if stored.size < at + 256 { stored.grow_to(at + 4096, 0) }
@@ -85,8 +93,12 @@ pub simd fn write(names: [Text]) -> List<u8>? {
   stored
 }
 
-// The two names have to agree in exactly `shared` bytes.
 inline fn is_in_order(previous: [u8], name: [u8], shared: Size) -> Bool {
+  proved require chunks.share_exactly(name, previous, shared)
+
+  claim result == not name.less(previous)
+
+  proof less_past(name, previous, shared)
   shared == previous.size or (shared < name.size and name[shared] > previous[shared])
 }
 
@@ -101,6 +113,7 @@ pub fn just_written(bytes: [u8], name_count: Position) -> Columns { Columns { by
 // checks all that the readers rely on.
 pub fn open(stored: [u8]) -> Columns fails Damaged {
   claim if succeeds { header.is_sealed(stored) }
+  claim never panics
 
   name_count = Position.of(header.check(stored, :columns)) else fail :bad_count
   if tails_at(name_count) + spare_size > stored.size { fail :bad_count }

@@ -7,7 +7,7 @@ fn written(names: [Text]) -> List<u8> {
 test "the format, worked by hand" {
   spare = List.filled(64, u8(0))
   stored = written(["ELM", "ELM ST", "ELM ST", "EMU"])
-  expect stored.starts_with("SLG2")
+  expect stored.starts_with("SLC2")
   expect stored[8..] == concat([
     u64(4).le_bytes(),
     concat([[0, 3, 255, 1], spare]),

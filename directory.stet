@@ -229,6 +229,8 @@ inline fn Maker.add_answer(edit self, list: Columns, names: Run, start: hops.Cur
   is_inside_letter = start.spelling is 0x80..=0xbf
   var cursor = start, sizes = u32(start.index > names.first)
   while cursor.index < names.end and not is_inside_letter {
+    decreases max(names.end - cursor.index, 0)
+
     (letter, next) = hops.hop(list, cursor, names.depth)
     @answers.put_le32(u32(Int(letter)))
     cursor = next
@@ -248,8 +250,8 @@ inline fn Maker.add_keys(edit self, list: Columns, bucket: Run) {
 
 // Takes a cell for each branch, and returns their base. To stay quick, it only looks near the end.
 inline fn Maker.take_cells(edit self, branches: [Branch]) -> Size {
-  var window = max(@is_taken.size - 512, 0)
-  loop {
+  end = @is_taken.size
+  for window in max(end - 512, 0)..end + 32 by 32 {
     cell_count = window + 32 + 256
     @is_taken.grow_to(cell_count, false)
     @is_base.grow_to(cell_count, false)
@@ -263,9 +265,9 @@ inline fn Maker.take_cells(edit self, branches: [Branch]) -> Size {
       for branch in branches { @is_taken[base + branch.label] = true }
       return base
     }
-
-    window += 32
   }
+
+  panic("all of the cells past the end are free")
 }
 
 inline fn unset_among(flags: [Bool], at: Size) -> u32 {

@@ -10,9 +10,10 @@ const checksum_at = 4
 const count_at = 8
 pub const size = 16
 
+// The checksum doesn't cover the magic, so these differ in two bytes, and one slip can't swap them.
 pub table Layout | magic: Str {
   rows           | "SLG1"
-  columns        | "SLG2"
+  columns        | "SLC2"
 }
 
 // A bad entry comes with the index of its name.
@@ -42,7 +43,7 @@ pub fn seal(edit stored: [u8]) {
 // Whether the bytes have a header, and match its checksum.
 pub spec fn is_sealed(stored: [u8]) -> Bool {
   stored.size >= 16
-    and (stored.starts_with("SLG1") or stored.starts_with("SLG2"))
+    and (stored.starts_with("SLG1") or stored.starts_with("SLC2"))
     and stored.load_le32(4) == crc.crc32_of(0, stored[8..])
 }
 

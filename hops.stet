@@ -13,6 +13,8 @@ inline fn stops_after(list: Columns, index: Size, depth: NameSize) -> u64 {
 
 // Returns the first name after `index` that shares no more than `depth` bytes, or the list's end.
 pub inline fn next_stop(list: Columns, index: Size, depth: NameSize) -> Size {
+  claim result > index
+
   var passed = index
   loop {
     stops = stops_after(list, passed, depth)
@@ -61,6 +63,8 @@ pub inline fn Cursor.move_to_stop(edit self, list: Columns) {
 
 // Returns the cursor's letter, and a cursor for the next.
 pub simd fn hop(list: Columns, cursor: Cursor, depth: NameSize) -> (Char, Cursor) {
+  claim result.1.index > cursor.index
+
   if cursor.spelling < 0x80 {
     return (Char(u8(cursor.spelling)), start_after(list, cursor.index, depth))
   }

@@ -46,6 +46,7 @@ pub fn write(names: [Text]) -> List<u8> {
 
 pub fn open(stored: [u8]) -> Blocks fails Damaged {
   claim if succeeds { header.is_sealed(stored) }
+  claim never panics
 
   name_count = header.check(stored, :rows)
   entries_at = header.size + name_count.ceil_div(block_size) * offset_size

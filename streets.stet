@@ -49,7 +49,7 @@ type Opened = in_columns(Columns, Directory) | in_rows(Blocks)
 
 // Checks all of the stored bytes, in a time that's proportional to their size.
 pub fn Guide.open(stored: [u8]) -> Guide fails Damaged {
-  tested claim if succeeds { header.is_sealed(stored) }
+  claim if succeeds { header.is_sealed(stored) }
   tested claim never panics
   claim terminates
 

@@ -20,7 +20,7 @@ test "just the lists that are out of order are refused, wherever two names first
         expect encode(names) fails Unsorted { index: 1 }
       } else {
         stored = encode(names)
-        expect stored.starts_with("SLG2") and Guide.open(stored).names().list() == names
+        expect stored.starts_with("SLC2") and Guide.open(stored).names().list() == names
       }
     }
   }
@@ -223,7 +223,7 @@ test "names may be of any length, and only the longest put a list in rows" {
   size = each(31, 32, 33, 64, 65, 254, 255, 300)
   opening = "A".repeat(size - 2)
   names: List<Text> = ["A", opening, opening + "AA", opening + "Ä", opening + "Ö", "B"]
-  expect encode(names).starts_with(if size < 255 { "SLG2" } else { "SLG1" })
+  expect encode(names).starts_with(if size < 255 { "SLC2" } else { "SLG1" })
   expect_all_typing_same_as_scan(names, " AÜ")
 }
 
