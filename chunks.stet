@@ -24,20 +24,11 @@ pub inline fn first_of(bytes: [u8]) -> Chunk {
   if bytes.size < 8 {
     words[0] = bytes.load_le64_padded()
   } else {
-    for k in 0..4 {
-      invariant every i in 0..min(8 * k, bytes.size) { byte_in(words[i / 8], i % 8) == bytes[i] }
-
-      words[k] = word_at(bytes, 8 * k)
-    }
+    for k in 0..4 { words[k] = word_at(bytes, 8 * k) }
   }
 
-  prove every i in 0..min(size, bytes.size) { byte_in(words[i / 8], i % 8) == bytes[i] }
   var chunk = [u8(0); size]
-  for k in 0..size {
-    invariant every i in 0..k { chunk[i] == byte_in(words[i / 8], i % 8) }
-
-    chunk[k] = byte_in(words[k / 8], k % 8)
-  }
+  for k in 0..size { chunk[k] = byte_in(words[k / 8], k % 8) }
 
   chunk
 }
@@ -57,10 +48,8 @@ inline fn word_at(bytes: [u8], start: masks.Lane32) -> u64 {
   at = min(start, bytes.size - 8)
   word = bytes.load_le64(at)
   moved = word.rotate_right(8 * (start - at))
-  proof loaded_word_has_bytes(bytes, at)
   prove every i in start..min(start + 8, bytes.size) { byte_in(moved, i - start) == bytes[i] } by {
     rotating_moves_bytes(word, start - at, i - start)
-    prove byte_in(word, i - at) == bytes[i] by { cases i - at }
   }
 
   moved

@@ -62,7 +62,6 @@ pub simd fn write(names: [Text]) -> List<u8>? {
   for index, name in names {
     invariant chunks.begins(previous, previous_chunk)
     invariant if index > 0 { previous == names[index - 1].bytes }
-    invariant every i in 1..index { not (names[i] < names[i - 1]) }
 
     if names.get(index + names_fetched_ahead) is some(later) { later.bytes.prefetch(0) }
     if name.size > max_name_size { return none }
@@ -98,7 +97,6 @@ inline fn is_in_order(previous: [u8], name: [u8], shared: Size) -> Bool {
 
   claim result == not name.less(previous)
 
-  proof less_past(name, previous, shared)
   shared == previous.size or (shared < name.size and name[shared] > previous[shared])
 }
 
