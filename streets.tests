@@ -269,6 +269,30 @@ test "lists with busy beginnings answer as a scan does" (size: u8) {
   }
 }
 
+// A stale directory would hide the other checks too, so it's made again if the columns pass theirs.
+test "forged columns are refused, or else answer as a scan of their own names does" (size: u8) {
+  original = columns.write(branching_names(Int(size))) else panic("these names fit")
+  for _ in 0..20 {
+    var stored = copy original
+    at = 8 + Sim.below(stored.size - 8)
+    stored[at] = sim.one_of([0, 255, stored[at] +% 1, stored[at] -% 1, u8(Sim.below(256))])
+    header.seal(edit stored)
+    expect Guide.open(stored) fails _
+
+    list = columns.open(stored) catch _ { continue }
+    var whole = concat([list.bytes, directory.write(list) else panic("it's small")])
+    header.seal(edit whole)
+    guide = Guide.open(whole)
+    names = guide.names().list()
+    expect names.is_sorted()
+    for index in Sim.below(40)..names.size by 40 {
+      for count in [0, 1, 2, 4, 99] {
+        expect_same_as_scan(guide, names, names[index].first_chars(count))
+      }
+    }
+  }
+}
+
 fn matches_for_elm(stored: [u8]) -> Matches {
   guide = Guide.open(stored)
   var typed = "EL"
