@@ -100,8 +100,9 @@ inline fn is_in_order(previous: [u8], name: [u8], shared: Size) -> Bool {
   shared == previous.size or (shared < name.size and name[shared] > previous[shared])
 }
 
-const no_names: [u8; 272] = [0; 272]
+const no_names = List.filled(tails_at(0) + spare_size, u8(0))
 
+// Stands in for the columns of a list that has none.
 pub fn empty() -> Columns { Columns { bytes: no_names, name_count: 0 } }
 
 // Views what `write` returned, which needs no check.
@@ -253,17 +254,19 @@ pub simd fn Columns.name(self, index: Size) -> Text {
   // Going back from the name, an entry only has a part in it if it shares less than all later ones.
   span = @span(index / block_size)
   var parts: u32 = 1, earlier = (u32(2) << (index % block_size)) - 2, limit = duplicate
-  loop {
-    needed = limit
-    earlier &= masks.bitmask_x32(k => span.shared[k] < needed)
+  for _ in 0..index % block_size {
+    earlier &= masks.bitmask_x32(k => span.shared[k] < limit)
     if earlier == 0 { break }
     lane = earlier.bit_width() - 1
     parts |= u32(1) << lane
     limit = span.shared[lane]
   }
 
+  // Those parts are then laid over each other, beginning with the restart point.
   var name: NameBuffer = [0; 256], size: u8 = 0
   while parts != 0 {
+    decreases parts
+
     lane = parts.trailing_zeros()
     parts &= parts - 1
     placed = span.place(lane)
