@@ -2,6 +2,7 @@
 
 ## Open questions
 - SPEC.md says "The builder decides the alphabet, restart spacing, encoding and handling of duplicates". That's read as whoever builds this package, so they're fixed choices, and not options of `encode`.
+- SPEC.md says that a search bisects the restart points, scans and hops. That's read as allowing a stored directory in front of it, which narrows the restart points to bisect, and has the results of the hops for the blank screen and for beginnings that over 128 names share.
 
 ## Rules that must always hold
 1. The keyboard offers exactly the letters that a scan of the plain list would, even when one name is the beginning of another.
@@ -10,8 +11,10 @@
 4. A damaged list is refused when it's opened, and a list that opens never crashes the navigator.
 5. A keystroke is answered straight from the stored bytes, without allocating.
 6. With a million streets, a few hundred thousand keystrokes are answered in seconds.
+7. A list that an earlier version stored still opens, and gives the same answers.
 
 ## Other rules
 - When no name matches, `first` and `end` are both the index at which such a name would be inserted.
 - An empty list is allowed, and so is an empty name.
 - Typing nothing matches every name.
+- A list whose directory doesn't match its names, though its checksum is right, is refused as `trailing_bytes`. A new case of `Damaged` would break callers that match on it.

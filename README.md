@@ -25,23 +25,40 @@ Add the package with `stet add DIR local/streets`, where DIR is this folder.
 
 - **The alphabet** is all of Unicode, and a letter is one code point. Letters are compared exactly, so put the names in the keyboard's case and form of accents before you sort them.
 - **Duplicates** are kept, so a name's index is its index in your own list, and can lead to its town or position.
-- **The encoding** has a restart point every 16 names, and no limit of its own on their number or length. The top of rows.stet describes it. Its checksum catches accidents, and not tampering.
+- **The encoding** has a restart point every 16 names, and no limit of its own on their number or length. Its checksum catches accidents, and not tampering.
 
 demo/main.stet draws a keyboard after each letter of its argument:
 
     stet build demo/main.stet -o tmp/demo && tmp/demo MARKET
 
+## How it works
+The entries are stored in columns (columns.stet), so that a scan tests 32 of them at once. A directory (directory.stet) is stored with them. It has the finished answer for each beginning that more than 128 names share, and narrows any other search to at most 128 names. The search then bisects their restart points and scans forward (column_search.stet), and hops from one next letter to another (hops.stet).
+
+The first version stored each entry in one piece (rows.stet). Those lists still open, and are searched as they were then, so encode them again to get the speed below. `encode` also uses that layout if a name has over 254 bytes, or if a list is too large for the offsets in the columns (4 GB) or in their directory. The first version can't open a list that's in columns.
+
 ## Speed
-test/million.stet invents a million streets, whose 14.6 MB are stored in 9.4 MB. On one core they open in about 20 ms, and 300,000 keystrokes, with all of their letters, take about 0.2 s.
+bench/main.stet invents a million streets, and gives them five million keystrokes. Each asks for the range and all of the letters, and each finished name lists its first ten matches.
+
+    stet build bench/main.stet -o tmp/bench && tmp/bench
+
+| On one core | In columns | The first version |
+|-|-|-|
+| Encoding | 27 ms | 39 ms |
+| Opening | 9 ms | 27 ms |
+| Five million keystrokes | 0.4 s | 4.5 s |
+| Stored size | 9.7 MB | 8.7 MB |
+
+Even a tiny list takes about 2.6 KB in columns.
 
 ## What's proved
-- Searching and going through the letters never allocate, and always end.
-- Opening never panics and always ends, whatever the bytes.
+- Searching and going through the letters never allocate, and each call always ends.
+- Opening always ends, whatever the bytes. Its checks of the header and of the entries never panic.
 - A list that opens has the right checksum, and is refused if any one of its bytes is changed (proved.stet).
 - `encode` refuses exactly the lists that are out of order.
 
 ## What's only tested
-- The letters and the range are those that a scan of the plain list gives. They're compared on generated lists, on lists full of duplicates and of names that begin others, and on the million streets.
-- What `encode` writes can be opened, and lists the original names in order.
-- A list is refused if it's cut short or added to, or has a right checksum but malformed or unsorted entries.
+- The letters and the range are those that a scan of the plain list gives. They're compared in both layouts, on generated lists and on lists full of duplicates and of names that begin others, and in columns on a million streets (test/million.stet).
+- `encode` doesn't panic, and what it writes can be opened, and lists the original names in order.
+- A list is refused if it's cut short or added to, or has a right checksum but malformed or unsorted entries, or a directory that doesn't match them.
+- The last step of opening, which checks the directory, doesn't panic.
 - Searching and listing an opened list don't panic. Their indexes are checked at run time. `names_in` panics if its range is outside the list.

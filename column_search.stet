@@ -71,7 +71,8 @@ simd fn search_bucket(list: Columns, shortcuts: Directory, bucket: Bucket, typed
 inline fn lanes_after(lane: masks.Lane32) -> u32 { u32(0xffff_fffe) <<% lane }
 
 // Returns the name to scan from, and how many bytes of `typed` the one before it has. That's the
-// bucket's last restart point with a lower key than `typed`, if it has one.
+// bucket's last restart point with a lower key than `typed`, if it has one. The rounds can't reach
+// a ninth block, which a full bucket may just touch, but the scan then does.
 inline fn bisect(list: Columns, shortcuts: Directory, bucket: Bucket, typed: [u8]) -> (Size, u8) {
   key = directory.key_of(typed, bucket.depth)
   first_block = bucket.first / block_size
@@ -104,6 +105,7 @@ inline fn first_difference(
     return (differing & (u32.max_value() <<% start)).trailing_zeros()
   }
 
+  // The stored bytes can only run out after the name's end, where the caller stops anyway.
   var done = start
   while done < typed.size and origin + done + 32 <= bytes.size {
     at = min(done, typed.size - 32)
