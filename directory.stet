@@ -19,7 +19,9 @@
 // An answer has 4 bytes each for the first name, the end, the size of its letters plus 1 for a
 // whole name, and each letter. The empty beginning has the base 0, and the first answer.
 //
-// All of it follows from the columns, so it's checked by making it again.
+// All of it follows from the columns, so it's checked by making it again. That makes every choice
+// in `make` a part of the layout, down to where a cell goes: change one, and the lists that are
+// already stored are refused.
 
 import masks
 import ./columns { Columns, NameSize, Position, block_size }

@@ -219,6 +219,57 @@ test "a list that the first version stored still opens" {
   expect guide.search("E").letters().list() == ['L', 'M']
 }
 
+// The version that brought in each layout stored these lists, so never write them again. If a
+// change stops one from opening, it would do the same to the lists in cars, and needs a new magic.
+const roads_in_rows: [u8] = embed "golden/roads.slg1"
+const roads_in_columns: [u8] = embed "golden/roads.slc2"
+const oddities_in_rows: [u8] = embed "golden/oddities.slg1"
+const oddities_in_columns: [u8] = embed "golden/oddities.slc2"
+
+fn roads() -> List<Text> { List.filled_by(2000, number => "{number} ROAD").sorted() }
+
+// These have an empty name, duplicates, letters of every size and the longest name that fits in
+// columns. Their busy beginnings include whole names, and some that end inside a letter.
+fn oddities() -> List<Text> {
+  var names: List<Text> = ["", "", "\0", "BÄR", "BÖE", "𠮟", "𠮷田", "LLAN".repeat(63) + "DF"]
+  names.grow_by(128, "ASH")
+  names.grow_by(129, "ELM")
+  for number in 0..140 {
+    letter = Char.of(u32(0x4e00 + 7 * number)) else panic("it's a Chinese letter")
+    names.extend(["ELM {number}", "{letter}路", "銀{letter}"])
+  }
+
+  names.sorted()
+}
+
+fn expect_opens_as(stored: [u8], names: [Text]) {
+  guide = Guide.open(stored)
+  expect guide.names().list() == names
+  for index in 0..names.size by names.size / 40 {
+    expect guide.names_in(index, index + 1).list() == [names[index]]
+    for count in 0..=min(names[index].char_count(), 6) {
+      typed = names[index].first_chars(count)
+      expect_same_as_scan(guide, names, typed)
+      expect_same_as_scan(guide, names, "{typed}!")
+    }
+  }
+}
+
+test "whole lists that were stored in rows still open, and give the same answers" {
+  expect_opens_as(roads_in_rows, roads())
+  expect_opens_as(oddities_in_rows, oddities())
+}
+
+test "whole lists that were stored in columns still open, and give the same answers" {
+  expect_opens_as(roads_in_columns, roads())
+  expect_opens_as(oddities_in_columns, oddities())
+}
+
+test "each layout is still written as it first was, so earlier versions can open it" {
+  expect in_each_layout(roads()) == [roads_in_columns, roads_in_rows]
+  expect in_each_layout(oddities()) == [oddities_in_columns, oddities_in_rows]
+}
+
 test "names may be of any length, and only the longest put a list in rows" {
   size = each(31, 32, 33, 64, 65, 254, 255, 300)
   opening = "A".repeat(size - 2)

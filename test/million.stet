@@ -8,6 +8,10 @@ const street_count = 1_000_000
 const keystroke_count = 300_000
 const time_limit = 5s
 
+// The size and the checksum that these streets had when they were first stored in columns. Opening
+// makes the directory again, so if they changed, the list that was stored then would be refused.
+const first_stored_as = (10_162_246, u32(0x43a2_0cc5))
+
 // Real names crowd behind a few openings, and many towns use the same ones.
 const openings: List<Text> = ["", "", "", "", "NORTH ", "OLD ", "SAINT ", "RUE DE LA "]
 const consonants = "BCDFGHJKLMNPRSTVWZŁŠ"
@@ -107,6 +111,7 @@ fn main() {
   Console.print("offered {letter_count} letters for {screens.size} keystrokes in {elapsed}")
 
   if elapsed > time_limit { panic("the keystrokes took more than {time_limit}") }
+  if (stored.size, stored.load_le32(4)) != first_stored_as { panic("the layout has changed") }
   if guide.names().list() != names { panic("the listing isn't the original names") }
   for typed, answer in scan(names, screens) {
     if ask(guide, typed) != answer { panic("the answer for {typed} isn't the scan's") }
