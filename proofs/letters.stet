@@ -1,0 +1,265 @@
+// The letters that a run of sorted names offers, and why they're the ones that a scan finds.
+
+import /model/scan { are_next_letters, is_range, is_street_list, leads_somewhere }
+import ./order { agree, byte_at, common, is_run, name_at }
+
+pub spec fn letter_at(name: [u8], at: Int) -> Char? {
+  opaque
+
+  claim (result is not none) == (0 <= at < name.size and utf8_whole(name, at))
+  claim if result is some(letter) { Int(letter) == utf8_point(name, at) }
+
+  if 0 <= at < name.size and utf8_whole(name, at) { Char(u32(utf8_point(name, at))) } else { none }
+}
+
+// Where the letter that begins at `at` ends.
+pub spec fn letter_end(name: [u8], at: Int) -> Int {
+  if 0 <= at < name.size { at + utf8_width(name[at]) } else { at + 1 }
+}
+
+// The letters at `depth` in the names from `first` to `end`, without repeats.
+pub spec fn letters_in(names: [[u8]], depth: Int, first: Int, end: Int) -> List<Char> {
+  decreases end - first
+
+  if first >= end { return [] }
+  later = letters_in(names, depth, first + 1, end)
+  letter = letter_at(name_at(names, first), depth) else return later
+  if first + 1 < end and letter_at(name_at(names, first + 1), depth) == letter {
+    later
+  } else {
+    [letter] + later
+  }
+}
+
+pub proof fn has_letter_at(name: [u8], at: Int) {
+  require is_utf8(name), 0 <= at < name.size, name.is_boundary(at)
+  claim utf8_whole(name, at), letter_end(name, at) <= name.size
+
+  utf8_chars_cut(name, at)
+  utf8_rest(name[at..])
+}
+
+// Text that's shared ends between letters in both names.
+pub proof fn boundary_is_shared(a: [u8], b: [u8], at: Int) {
+  require is_utf8(a), is_utf8(b), 0 <= at, a.is_boundary(at), agree(a, b, at)
+  claim b.is_boundary(at)
+
+  utf8_chars_cut(a, at)
+  order.starts_with_agrees(b, a[..at])
+  text_ends_at_boundary(b, a[..at])
+}
+
+pub proof fn text_ends_at_boundary(name: [u8], typed: [u8]) {
+  require is_utf8(name), is_utf8(typed), name.starts_with(typed)
+  claim name.is_boundary(typed.size)
+
+  utf8_match(name, typed, 0)
+  if typed.size == 0 and name.size > 0 { utf8_rest(name) }
+}
+
+proof fn spelled_at(name: [u8], at: Int) {
+  require 0 <= at < name.size, utf8_whole(name, at)
+  claim letter_end(name, at) <= name.size
+  claim utf8_of(utf8_point(name, at)) == name[at..letter_end(name, at)]
+}
+
+// Two names have the same letter just where they have the same bytes.
+pub proof fn same_letter(a: [u8], b: [u8], at: Int) {
+  require letter_at(a, at) is not none, agree(a, b, at)
+  claim (letter_at(b, at) == letter_at(a, at)) == agree(a, b, letter_end(a, at))
+
+  spelled_at(a, at)
+  if letter_at(b, at) == letter_at(a, at) {
+    spelled_at(b, at)
+    prove a[at..letter_end(a, at)] == b[at..letter_end(b, at)]
+    prove every k in at..letter_end(a, at) { byte_at(a, k) == byte_at(b, k) } by {
+      prove a[at..letter_end(a, at)][k - at] == b[at..letter_end(b, at)][k - at]
+    }
+  }
+
+  if agree(a, b, letter_end(a, at)) {
+    prove every k in 0..4 {
+      at + k >= letter_end(a, at) or byte_at(a, at + k) == byte_at(b, at + k)
+    }
+
+    prove byte_at(a, at) == byte_at(b, at)
+    prove a[at] < 128 or byte_at(a, at + 1) == byte_at(b, at + 1)
+    prove a[at] < 224 or byte_at(a, at + 2) == byte_at(b, at + 2)
+    prove a[at] < 240 or byte_at(a, at + 3) == byte_at(b, at + 3)
+  }
+}
+
+// UTF-8 sorts the same way by bytes as by letters.
+proof fn letters_rise(a: [u8], b: [u8], at: Int) {
+  require 0 <= at < min(a.size, b.size), utf8_whole(a, at), utf8_whole(b, at)
+  require agree(a, b, at), not b.less(a)
+  claim utf8_point(a, at) <= utf8_point(b, at)
+
+  order.decided_at(a, b, at)
+  if a[at] == b[at] and a[at] >= 128 {
+    order.decided_at(a, b, at + 1)
+    if a[at + 1] == b[at + 1] and a[at] >= 224 {
+      order.decided_at(a, b, at + 2)
+      if a[at + 2] == b[at + 2] and a[at] >= 240 { order.decided_at(a, b, at + 3) }
+    }
+  }
+}
+
+// Names that end at `depth` offer nothing.
+pub proof fn past_whole_names(names: [[u8]], depth: Int, first: Int, next: Int, end: Int) {
+  require 0 <= first <= next <= end <= names.size
+  require every i in first..next { names[i].size <= depth }
+  decreases next - first
+
+  claim letters_in(names, depth, first, end) == letters_in(names, depth, next, end)
+
+  if first < next { past_whole_names(names, depth, first + 1, next, end) }
+}
+
+proof fn past_repeats(names: [[u8]], depth: Int, first: Int, next: Int, end: Int, letter: Char) {
+  require 0 <= first < next <= end <= names.size
+  require every i in first..next { letter_at(names[i], depth) == letter }
+  require next == end or letter_at(names[next], depth) != letter
+  decreases next - first
+  claim letters_in(names, depth, first, end) == [letter] + letters_in(names, depth, next, end)
+
+  if first + 1 < next { past_repeats(names, depth, first + 1, next, end, letter) }
+}
+
+// A run that shares more bytes lies within one that shares fewer, and the rest of that is a run
+// too.
+pub proof fn run_within(names: [[u8]], depth: Int, deeper: Int, first: Int, next: Int, end: Int) {
+  require is_run(names, depth, first, end), is_run(names, deeper, first, next), depth <= deeper
+  claim next <= end
+  claim if next < end {
+    is_run(names, depth, next, end) and agree(names[next], names[first], depth)
+  }
+
+  prove agree(names[next - 1], names[first], deeper)
+  prove agree(names[next - 1], names[first], depth)
+
+  if next < end {
+    prove agree(names[next], names[first], depth)
+    prove every i in next..names.size {
+      agree(names[i], names[next], depth) == agree(names[i], names[first], depth)
+    }
+  }
+}
+
+// The names from `first` to `end` are a run, and unless there are none, the first has a letter
+// after the `depth` bytes that they share.
+pub spec fn has_letters(names: [[u8]], depth: Int, first: Int, end: Int) -> Bool {
+  first == end or (is_run(names, depth, first, end) and letter_at(names[first], depth) is not none)
+}
+
+// A hop passes the names that have the first one's letter, or else the copies of a whole name.
+pub proof fn hop_over(names: [[u8]], depth: Int, first: Int, next: Int, end: Int) {
+  require is_street_list(names), is_run(names, depth, first, end)
+  require 0 <= depth, names[first].is_boundary(depth)
+  require is_run(names, letter_end(names[first], depth), first, next)
+  claim next <= end, has_letters(names, depth, next, end)
+  claim letters_in(names, depth, first, end) == match letter_at(names[first], depth) {
+    some(letter) => [letter] + letters_in(names, depth, next, end)
+    none => letters_in(names, depth, next, end)
+  }
+
+  name = names[first]
+  order.is_text(names, first)
+  run_within(names, depth, letter_end(name, depth), first, next, end)
+  if next < end {
+    order.is_text(names, next)
+    order.in_order(names, first, next)
+    boundary_is_shared(name, names[next], depth)
+    order.decided_at(names[next], name, depth)
+    prove not agree(names[next], name, letter_end(name, depth))
+    has_letter_at(names[next], depth)
+  }
+
+  if depth < name.size { has_letter_at(name, depth) }
+  if letter_at(name, depth) is some(letter) {
+    prove every i in first..end { (letter_at(names[i], depth) == letter) == (i < next) } by {
+      prove agree(names[i], name, depth)
+      same_letter(name, names[i], depth)
+      prove agree(names[i], name, letter_end(name, depth)) == (i < next)
+    }
+
+    past_repeats(names, depth, first, next, end, letter)
+  } else {
+    prove every i in first..next { names[i].size <= depth } by {
+      prove agree(names[i], name, depth + 1)
+      prove byte_at(names[i], depth) == byte_at(name, depth)
+    }
+
+    past_whole_names(names, depth, first, next, end)
+  }
+}
+
+proof fn lists_each_letter(names: [[u8]], depth: Int, first: Int, end: Int, letter: Char) {
+  require 0 <= first <= end <= names.size
+  decreases end - first
+  claim letters_in(names, depth, first, end).has(letter)
+    == any i in first..end { letter_at(names[i], depth) == letter }
+
+  if first < end { lists_each_letter(names, depth, first + 1, end, letter) }
+}
+
+proof fn lists_in_order(names: [[u8]], typed: [u8], first: Int, end: Int) {
+  spec letters = letters_in(names, typed.size, first, end)
+
+  require is_street_list(names), is_utf8(typed), 0 <= first <= end <= names.size
+  require every i in first..end { names[i].starts_with(typed) }
+  decreases end - first
+
+  claim every i in 1..letters.size { letters[i - 1] < letters[i] }
+  claim if first < end and letter_at(names[first], typed.size) is some(letter) {
+    letters.size > 0 and letters[0] == letter
+  }
+
+  if first < end { lists_in_order(names, typed, first + 1, end) }
+  if first + 1 < end and letter_at(names[first], typed.size) is not none {
+    (name, next) = (names[first], names[first + 1])
+    order.is_text(names, first + 1)
+    order.in_order(names, first, first + 1)
+    order.starts_with_agrees(name, typed)
+    order.starts_with_agrees(next, typed)
+    order.decided_at(name, next, typed.size)
+    text_ends_at_boundary(next, typed)
+    has_letter_at(next, typed.size)
+    letters_rise(name, next, typed.size)
+  }
+}
+
+proof fn goes_on_with(name: [u8], typed: [u8], letter: Char) {
+  claim name.starts_with(typed + "{letter}")
+    == (name.starts_with(typed) and letter_at(name, typed.size) == letter)
+
+  spelling = utf8_of(Int(letter))
+  longer = typed + spelling
+  prove "{letter}" == spelling
+  prove letter_at(longer, typed.size) == letter and letter_end(longer, typed.size) == longer.size
+  order.starts_with_agrees(name, typed)
+  order.starts_with_agrees(name, longer)
+  prove agree(name, typed, typed.size) == agree(longer, name, typed.size)
+  if name.starts_with(typed) { same_letter(longer, name, typed.size) }
+}
+
+pub proof fn same_as_scan(names: [[u8]], typed: [u8], first: Int, end: Int) {
+  spec letters = letters_in(names, typed.size, first, end)
+
+  require is_street_list(names), is_utf8(typed), is_range(names, typed, first, end)
+
+  claim are_next_letters(names, typed, letters)
+
+  lists_in_order(names, typed, first, end)
+  prove every letter: Char {
+    letters.has(letter) == leads_somewhere(names, typed + "{letter}")
+  } by {
+    lists_each_letter(names, typed.size, first, end, letter)
+    prove every i in 0..names.size {
+      names[i].starts_with(typed + "{letter}")
+        == (first <= i < end and letter_at(names[i], typed.size) == letter)
+    } by {
+      goes_on_with(names[i], typed, letter)
+    }
+  }
+}
