@@ -91,13 +91,40 @@ pub inline fn copy_rest(name: [u8], chunk: Chunk, start: Size, edit to: [u8]) {
 pub inline fn is_utf8(bytes: [u8], count: u8) -> Bool {
   require size <= bytes.size, count <= bytes.size
 
+  claim result == (bytes[..count].utf8() is not none)
+
   if count <= size {
     used = (u64(1) << count) - 1
     high = used & masks.bitmask_x32(k => bytes[k] >= 0x80)
     starts = used & masks.bitmask_x32(k => bytes[k] -% 0xc2 <= 0xdf - 0xc2)
     seconds = used & masks.bitmask_x32(k => (bytes[k] & 0xc0) == 0x80)
-    if high == (starts | seconds) and seconds == starts << 1 { return true }
+    if high == (starts | seconds) and seconds == starts << 1 {
+      prove every k in 0..=32 {
+        has_bit(high, k) == (k < count and bytes[k] >= 0x80)
+          and has_bit(starts, k) == (k < count and 0xc2 <= bytes[k] <= 0xdf)
+          and has_bit(seconds, k) == (k < count and 0x80 <= bytes[k] <= 0xbf)
+      }
+
+      prove every k in 0..32 {
+        has_bit(high, k) == (has_bit(starts, k) or has_bit(seconds, k))
+          and has_bit(seconds, k + 1) == has_bit(starts, k)
+      }
+
+      prove not has_bit(seconds, 0)
+      proof short_letters_are_utf8(bytes[..count])
+      return true
+    }
   }
 
   bytes[..count].utf8() is not none
+}
+
+proof fn short_letters_are_utf8(bytes: [u8]) {
+  require not is_continuation_byte(bytes, 0)
+  require every k in 0..bytes.size {
+    (bytes[k] < 0xc0 or 0xc2 <= bytes[k] <= 0xdf)
+      and is_continuation_byte(bytes, k + 1) == (bytes[k] >= 0xc2)
+  }
+
+  claim bytes.utf8() is not none
 }

@@ -16,6 +16,9 @@
 // them. The name before the first is taken to be empty.
 
 import masks
+import /model/column_format { holds, origin_of, shared_of, tail_at }
+import /proofs/column_entries { name_in, names_in, passes, tail_in }
+import /proofs/order { byte_at }
 import ./chunks
 import ./header { Damaged }
 
@@ -33,8 +36,12 @@ pub type Position = Int where 0 <= it <= max_stored_size
 pub type NameSize = Int where 0 <= it <= max_name_size
 
 // `bytes` runs from the header to the spare bytes after the tails.
-pub type Columns { pub readonly bytes: [u8], pub readonly name_count: Position }
-  where tails_at(name_count) + spare_size <= bytes.size
+pub type Columns {
+  pub readonly bytes: [u8],
+  pub readonly name_count: Position,
+  pub readonly names: ProofOnly<List<List<u8>>>,
+} where tails_at(name_count) + spare_size <= bytes.size
+  claim @names.size == @name_count, @bytes.size <= max_stored_size
 
 const shared_at = header.size
 fn leads_at(name_count: Position) -> Size { shared_at + name_count + spare_size }
@@ -103,38 +110,72 @@ inline fn is_in_order(previous: [u8], name: [u8], shared: Size) -> Bool {
 const no_names = List.filled(tails_at(0) + spare_size, u8(0))
 
 // Stands in for the columns of a list that has none.
-pub fn empty() -> Columns { Columns { bytes: no_names, name_count: 0 } }
+pub fn empty() -> Columns {
+  Columns { bytes: no_names, name_count: 0, names: proof_only([]) }
+}
 
 // Views what `write` returned, which needs no check.
-pub fn just_written(bytes: [u8], name_count: Position) -> Columns { Columns { bytes, name_count } }
+pub fn just_written(bytes: [u8], name_count: Position) -> Columns {
+  proved require bytes.size <= max_stored_size
+
+  Columns { bytes, name_count, names: proof_only(names_in(bytes, name_count)) }
+}
+
+// Whether the bytes are a header and the columns of these names, and then anything.
+pub spec fn is_stored(stored: [u8], names: [[u8]]) -> Bool {
+  header.heads(stored, "SLC2", names.size) and stored.size < 1 << 32 and holds(stored, names)
+}
 
 // Checks all that comes before the directory. A faulty writer gets its checksum right too, so this
 // checks all that the readers rely on.
 pub fn open(stored: [u8]) -> Columns fails Damaged {
-  claim if succeeds { header.is_sealed(stored) }
+  spec names = names_in(stored, header.count_in(stored))
+
+  claim succeeds == is_stored(stored, names)
+  claim if succeeds {
+    result.names == names
+      and result.bytes == stored[..column_format.size_of(names)]
+      and holds(result.bytes, names)
+  }
+
   claim never panics
 
+  proof column_entries.checks_suffice(stored, header.count_in(stored))
   name_count = Position.of(header.check(stored, :columns)) else fail :bad_count
   if tails_at(name_count) + spare_size > stored.size { fail :bad_count }
   if stored.size > max_stored_size { fail :trailing_bytes }
 
   // The first spare byte shares nothing, which ends every scan.
   if stored[shared_at + name_count] != 0 { fail :trailing_bytes }
-  tails_end = Columns { bytes: stored, name_count }.check_entries()
-  Columns { bytes: stored[..tails_end + spare_size], name_count }
+  tails_end = check_entries(stored, name_count)
+  proof column_entries.holds_alike(stored, stored[..tails_end + spare_size], names)
+  Columns { bytes: stored[..tails_end + spare_size], name_count, names: proof_only(names) }
 }
 
 // Returns where the tails end.
-simd fn Columns.check_entries(self) -> Size fails Damaged {
-  shareds = @bytes[shared_at..shared_at + @name_count]
-  leads = @bytes[leads_at(@name_count)..leads_at(@name_count) + @name_count]
-  ends = @bytes[lows_at(@name_count) + 1..lows_at(@name_count) + 1 + @name_count]
-  var name: NameBuffer = [0; 256], size: u8 = 0, at = tails_at(@name_count)
-  if @bytes[lows_at(@name_count)] != u8.wrap(at) { fail :bad_entry(0) }
-  for index in 0..@name_count {
+simd fn check_entries(bytes: [u8], name_count: Position) -> Size fails Damaged {
+  require tails_at(name_count) + spare_size <= bytes.size
+
+  claim succeeds
+    == (byte_at(bytes, lows_at(name_count)) == tails_at(name_count) % 256
+      and every i in 0..name_count { passes(bytes, name_count, i) })
+  claim if succeeds { result == tail_in(bytes, name_count, name_count) }
+
+  shareds = bytes[shared_at..shared_at + name_count]
+  leads = bytes[leads_at(name_count)..leads_at(name_count) + name_count]
+  ends = bytes[lows_at(name_count) + 1..lows_at(name_count) + 1 + name_count]
+  var name: NameBuffer = [0; 256], size: u8 = 0, at = tails_at(name_count)
+  if bytes[lows_at(name_count)] != u8.wrap(at) { fail :bad_entry(0) }
+  for index in 0..name_count {
+    invariant at == tail_in(bytes, name_count, index),
+      name[..size] == name_in(bytes, name_count, index - 1)
+    invariant every i in 0..index { passes(bytes, name_count, i) }
+
     (shared, lead, tail_size) = (shareds[index], leads[index], ends[index] -% u8.wrap(at))
     end = at + tail_size
-    if end + spare_size > @bytes.size { fail :bad_entry(index) }
+    prove end == tail_in(bytes, name_count, index + 1)
+    proof unfold passes(bytes, name_count, index)
+    if end + spare_size > bytes.size { fail :bad_entry(index) }
 
     is_restart = index % block_size == 0
     if shared != duplicate {
@@ -142,14 +183,23 @@ simd fn Columns.check_entries(self) -> Size fails Damaged {
       sorts_later = (shared == size) | ((shared < size) & (lead > name[shared]))
       if not sorts_later { fail :bad_entry(index) }
       if new_size <= shared or new_size > max_name_size or new_size > end { fail :bad_entry(index) }
+      spec previous = name[..size]
       size = u8(new_size)
-      overwrite(edit name, shared, lead, @bytes[end - size..], size)
+      overwrite(edit name, shared, lead, bytes[end - size..], size)
+      prove name_in(bytes, name_count, index).size == size
+      prove every k in 0..size {
+        name[k] == column_entries.laid_over(previous, shared, lead, bytes, end - size, k)
+      }
+
+      prove name[..size] == name_in(bytes, name_count, index)
       if not chunks.is_utf8(name, size) { fail :bad_entry(index) }
     } else if not is_restart and tail_size > 0 {
       fail :bad_entry(index)
     }
 
-    if is_restart and (@restart_at(index / block_size) != at or @bytes[at..end] != name[..size]) {
+    if is_restart
+        and (restart_in(bytes, name_count, index / block_size) != at
+          or bytes[at..end] != name[..size]) {
       fail :bad_entry(index)
     }
 
@@ -161,13 +211,24 @@ simd fn Columns.check_entries(self) -> Size fails Damaged {
 
 type NameBuffer = [u8; 256]
 
+spec fn overwritten(name: [u8], shared: u8, lead: u8, placed: [u8], k: Int) -> Int {
+  if k < shared { byte_at(name, k) } else if k == shared { lead } else { byte_at(placed, k) }
+}
+
 // Turns one name into the next, which has `size` bytes. `placed` begins at that one's origin.
 inline fn overwrite(edit name: NameBuffer, shared: u8, lead: u8, placed: [u8], size: u8) {
   require Int(size) + chunks.size <= placed.size
 
+  claim every k in 0..size { name[k] == overwritten(old name, shared, lead, placed, k) }
+
   overwrite_chunk(edit name, 0, shared, lead, placed)
   if size > chunks.size {
     for at in chunks.size..Int(size) by chunks.size {
+      invariant every k in 0..256 {
+        name[k]
+          == if k < at { overwritten(old name, shared, lead, placed, k) } else { (old name)[k] }
+      }
+
       overwrite_chunk(edit name, at, shared, lead, placed)
     }
   }
@@ -175,6 +236,15 @@ inline fn overwrite(edit name: NameBuffer, shared: u8, lead: u8, placed: [u8], s
 
 inline fn overwrite_chunk(edit name: NameBuffer, at: Size, shared: u8, lead: u8, placed: [u8]) {
   require at + chunks.size <= name.size, at + chunks.size <= placed.size
+
+  claim every k in 0..256 {
+    name[k]
+      == if at <= k < at + 32 {
+        overwritten(old name, shared, lead, placed, k)
+      } else {
+        (old name)[k]
+      }
+  }
 
   var chunk = [u8(0); chunks.size]
   for k in 0..chunks.size {
@@ -200,7 +270,11 @@ pub inline fn Columns.shared_after(self, index: Size) -> [u8] {
 }
 
 inline fn Columns.restart_at(self, block: Size) -> Position {
-  @bytes.load_le32(restarts_at(@name_count) + block * offset_size)
+  restart_in(@bytes, @name_count, block)
+}
+
+inline fn restart_in(bytes: [u8], name_count: Position, block: Size) -> Position {
+  bytes.load_le32(restarts_at(name_count) + block * offset_size)
 }
 
 // The next few keystrokes will probably need these entries, so they're all fetched at once.

@@ -47,9 +47,17 @@ pub spec fn is_sealed(stored: [u8]) -> Bool {
     and stored.load_le32(4) == crc.crc32_of(0, stored[8..])
 }
 
+// Whether they're also in this layout, and have this count of names.
+pub spec fn heads(stored: [u8], magic: [u8], name_count: Int) -> Bool {
+  is_sealed(stored) and stored.starts_with(magic) and count_in(stored) == name_count
+}
+
+pub spec fn count_in(stored: [u8]) -> Int { stored.le64(8) else 0 }
+
 // Checks the magic and the checksum, and returns the count of names.
 pub fn check(stored: [u8], layout: Layout) -> Size fails Damaged {
-  claim if succeeds { is_sealed(stored) }
+  claim succeeds == (heads(stored, layout.magic, count_in(stored)) and count_in(stored) <= 1 << 56)
+  claim if succeeds { result == count_in(stored) }
 
   if stored.size < size or not stored.starts_with(layout.magic) { fail :not_a_list }
   if stored.load_le32(checksum_at) != crc.crc32(0, stored[count_at..]) { fail :bad_checksum }
