@@ -75,6 +75,9 @@ pub inline fn shared_size(a: [u8], a_chunk: Chunk, b: [u8], b_chunk: Chunk) -> S
 // Copies a name from `start` on, and may put junk after it. `chunk` is its first chunk.
 pub inline fn copy_rest(name: [u8], chunk: Chunk, start: Size, edit to: [u8]) {
   require start <= name.size <= to.size, size <= to.size
+  proved require begins(name, chunk)
+
+  claim every k in 0..name.size - start { to[k] == name[start + k] }
 
   if name.size > size {
     to[..name.size - start].copy_from(name[start..])

@@ -17,7 +17,9 @@
 
 import masks
 import /model/column_format { holds, origin_of, shared_of, tail_at }
+import /model/scan
 import /proofs/column_entries { name_in, names_in, passes, tail_in }
+import /proofs/column_writing { is_written }
 import /proofs/order { byte_at }
 import ./chunks
 import ./header { Damaged }
@@ -61,14 +63,34 @@ pub simd fn write(names: [Text]) -> List<u8>? {
     every i in 1..names.size { not (names[i] < names[i - 1]) }
   }
 
+  claim if result is some(stored) {
+    stored.starts_with("SLC2")
+      and header.count_in(stored) == names.size
+      and holds(stored, names)
+      and stored.size == column_format.size_of(names) <= max_stored_size
+  }
+
+  claim never panics
+
   count = try Position.of(names.size)
   var stored = header.start(:columns, count)
+  spec head = stored
   stored.reserve(16 * count)  // Most lists then never move, and unused pages cost nothing.
 
   var at = tails_at(count), previous: [u8] = "", previous_chunk = chunks.first_of("")
   for index, name in names {
     invariant chunks.begins(previous, previous_chunk)
     invariant if index > 0 { previous == names[index - 1].bytes }
+    invariant if index == 0 {
+      previous.size == 0 and stored.size == 16
+    } else {
+      stored.size >= at and stored[shared_at + count] == 0
+    }
+
+    invariant at == tail_at(names, index), stored.starts_with(head)
+    invariant every i in 0..index { is_written(stored, names, i) }
+
+    spec before = stored
 
     if names.get(index + names_fetched_ahead) is some(later) { later.bytes.prefetch(0) }
     if name.size > max_name_size { return none }
@@ -77,6 +99,12 @@ pub simd fn write(names: [Text]) -> List<u8>? {
     chunk = chunks.first_of(name)
     shared = chunks.shared_size(name, chunk, previous, previous_chunk)
     if not is_in_order(previous, name, shared) { return none }
+    prove previous == order.name_at(names, index - 1), name == order.name_at(names, index)
+    prove shared == order.common(name, previous) by {
+      order.agree_up_to_common(name, previous, shared)
+    }
+
+    prove (shared == name.size) == (name == previous)
     stored[shared_at + index] = if shared == name.size { duplicate } else { u8(shared) }
     stored[leads_at(count) + index] = name.get(shared) else 0
     stored[lows_at(count) + index] = u8.wrap(at)
@@ -88,14 +116,24 @@ pub simd fn write(names: [Text]) -> List<u8>? {
     }
 
     chunks.copy_rest(name, chunk, left_out, edit stored[at..at + 256])
+    prove left_out == column_format.left_out(names, index)
+    prove is_written(stored, names, index) by { unfold is_written(stored, names, index) }
+    proof column_writing.stay_written(before, stored, names, index)
     at += name.size - left_out
     (previous, previous_chunk) = (name.bytes, chunk)
   }
 
+  spec before = stored
   stored.truncate(at)
   stored.grow_to(at + spare_size, 0)
   stored[lows_at(count) + count] = u8.wrap(at)
   if stored.size > max_stored_size { return none }
+  proof {
+    column_writing.stay_written(before, stored, names, count)
+    unfold scan.is_street_list(names)
+    column_writing.all_written(stored, names)
+  }
+
   stored
 }
 

@@ -33,6 +33,8 @@ pub Damaged is Shown {
 
 // Returns a header that has no checksum until it's sealed.
 pub fn start(layout: Layout, name_count: Size) -> List<u8> {
+  claim result.size == 16, result.starts_with(layout.magic), count_in(result) == name_count
+
   concat([layout.magic, u32(0).le_bytes(), u64(name_count).le_bytes()])
 }
 
