@@ -19,6 +19,7 @@ import masks
 import /model/column_format { holds, origin_of, shared_of, tail_at }
 import /model/scan
 import /proofs/column_entries { name_in, names_in, passes, tail_in }
+import /proofs/column_runs { is_part, least_shared }
 import /proofs/column_writing { is_written }
 import /proofs/order { byte_at }
 import ./chunks
@@ -43,7 +44,8 @@ pub type Columns {
   pub readonly name_count: Position,
   pub readonly names: ProofOnly<List<List<u8>>>,
 } where tails_at(name_count) + spare_size <= bytes.size
-  claim @names.size == @name_count, @bytes.size <= max_stored_size
+  claim @names.size == @name_count, @bytes.size <= max_stored_size, holds(@bytes, @names)
+  claim scan.is_street_list(@names)
 
 const shared_at = header.size
 fn leads_at(name_count: Position) -> Size { shared_at + name_count + spare_size }
@@ -145,7 +147,7 @@ inline fn is_in_order(previous: [u8], name: [u8], shared: Size) -> Bool {
   shared == previous.size or (shared < name.size and name[shared] > previous[shared])
 }
 
-const no_names = List.filled(tails_at(0) + spare_size, u8(0))
+const no_names = write([]) else panic("an empty list fits")
 
 // Stands in for the columns of a list that has none.
 pub fn empty() -> Columns {
@@ -153,10 +155,13 @@ pub fn empty() -> Columns {
 }
 
 // Views what `write` returned, which needs no check.
-pub fn just_written(bytes: [u8], name_count: Position) -> Columns {
-  proved require bytes.size <= max_stored_size
+pub fn just_written(bytes: [u8], names: [Text]) -> Columns {
+  proved require holds(bytes, names), bytes.size <= max_stored_size
 
-  Columns { bytes, name_count, names: proof_only(names_in(bytes, name_count)) }
+  claim result.names == names
+
+  proof unfold holds(bytes, names)
+  Columns { bytes, name_count: names.size, names: proof_only(names) }
 }
 
 // Whether the bytes are a header and the columns of these names, and then anything.
@@ -294,8 +299,29 @@ inline fn overwrite_chunk(edit name: NameBuffer, at: Size, shared: u8, lead: u8,
   for k in 0..chunks.size { name[at + k] = chunk[k] }
 }
 
-pub inline fn Columns.shared(self, index: Size) -> u8 { @bytes[shared_at + index] }
-pub inline fn Columns.lead(self, index: Size) -> u8 { @bytes[leads_at(@name_count) + index] }
+pub inline fn Columns.shared(self, index: Size) -> u8 {
+  proved require index <= @name_count
+
+  claim result == shared_of(@names, index)
+
+  proof column_entries.shared_column(@bytes, @names)
+  @bytes[shared_at + index]
+}
+
+// The byte in which a name first differs from the one before. The list's end has junk for it.
+pub spec fn is_lead(names: [[u8]], index: Int, lead: Int) -> Bool {
+  shared = shared_of(names, index)
+  index >= names.size or shared == 255 or lead == byte_at(order.name_at(names, index), shared)
+}
+
+pub inline fn Columns.lead(self, index: Size) -> u8 {
+  proved require index <= @name_count
+
+  claim is_lead(@names, index, result)
+
+  proof if index < @name_count { column_entries.entry(@bytes, @names, index) }
+  @bytes[leads_at(@name_count) + index]
+}
 
 // Returns `count` bytes of the column that begins at `at`, which may include its spare ones.
 inline fn Columns.part_of(self, at: Size, index: Size, count: Size) -> [u8] {
@@ -304,6 +330,12 @@ inline fn Columns.part_of(self, at: Size, index: Size, count: Size) -> [u8] {
 
 // Returns what each of the 64 names after `index` shares.
 pub inline fn Columns.shared_after(self, index: Size) -> [u8] {
+  proved require index <= @name_count
+
+  claim result.size == 64
+  claim every k in 0..min(64, @name_count - index) { result[k] == shared_of(@names, index + 1 + k) }
+
+  proof column_entries.shared_column(@bytes, @names)
   @bytes[shared_at + 1 + index..shared_at + 1 + index + 64]
 }
 
@@ -329,12 +361,36 @@ pub inline fn Columns.prefetch_from(self, index: Size) {
 
 // The 32 entries from a restart point on. `wraps` has a bit for each tail that crosses a multiple
 // of 256, and `base` is the multiple before the first.
-pub data Span { first: Size, shared: [u8], leads: [u8], lows: [u8], base: Position, wraps: u32 }
-  where shared.size == 32 and leads.size == 32 and lows.size == 33
+pub type Span {
+  pub readonly first: Size,
+  pub readonly shared: [u8],
+  pub readonly leads: [u8],
+  lows: [u8],
+  base: Position,
+  wraps: u32,
+  pub readonly names: ProofOnly<List<List<u8>>>,
+} where shared.size == 32 and leads.size == 32 and lows.size == 33
+  claim @first % block_size == 0, @first <= @names.size
+  claim every k in 0..min(32, @names.size + 1 - @first) {
+    @shared[k] == shared_of(@names, @first + k) and is_lead(@names, @first + k, @leads[k])
+  }
+  claim column_entries.finds_tails(@names, @first, @lows, @base, @wraps)
 
 pub inline fn Columns.span(self, block: Size) -> Span {
+  proved require block * block_size <= @name_count
+
+  claim result.first == block * block_size, result.names == @names
+
   first = block * block_size
   lows = @part_of(lows_at(@name_count), first, 33)
+  proof column_entries.shared_column(@bytes, @names)
+  prove every i in first..@name_count {
+    column_format.has_entry(@bytes, @names, i)
+      and byte_at(@bytes, lows_at(@name_count) + i) == tail_at(@names, i) % 256
+  } by {
+    column_entries.entry(@bytes, @names, i)
+  }
+
   Span {
     first,
     shared: @part_of(shared_at, first, 32),
@@ -342,20 +398,38 @@ pub inline fn Columns.span(self, block: Size) -> Span {
     lows,
     base: @restart_at(block).round_down(256),
     wraps: masks.bitmask_x32(k => lows[k + 1] < lows[k]),
+    names: @names,
   }
 }
 
 // Byte k of a name is at `origin + k`, if it's in the tail. `size` is that of the whole name.
 pub data Placed { origin: Int, size: Size }
 
+pub spec fn has_place(names: [[u8]], index: Int) -> Bool {
+  0 <= index < names.size and (index % 16 == 0 or shared_of(names, index) != 255)
+}
+
+pub spec fn Placed.is_of(self, names: [[u8]], index: Int) -> Bool {
+  @origin == origin_of(names, index) and @size == order.name_at(names, index).size
+}
+
 // A duplicate has no place, unless it's a restart point.
 pub inline fn Span.place(self, lane: masks.Lane32) -> Placed {
+  proved require has_place(@names, @first + lane)
+
+  claim result.is_of(@names, @first + lane)
+
+  proof column_entries.found_tail(@names, @first, @lows, @base, @wraps, lane)
   left_out = (Int(@shared[lane]) + 1) * Int(lane % block_size != 0)
-  tail_at = @base + 256 * (@wraps & ((u32(1) << lane) - 1)).count_ones() + @lows[lane]
-  Placed { origin: tail_at - left_out, size: left_out + (@lows[lane + 1] -% @lows[lane]) }
+  start = @base + 256 * (@wraps & ((u32(1) << lane) - 1)).count_ones() + @lows[lane]
+  Placed { origin: start - left_out, size: left_out + (@lows[lane + 1] -% @lows[lane]) }
 }
 
 pub inline fn Columns.place(self, index: Size) -> Placed {
+  proved require has_place(@names, index)
+
+  claim result.is_of(@names, index)
+
   @span(index / block_size).place(index % block_size)
 }
 
@@ -363,23 +437,77 @@ pub inline fn Columns.place(self, index: Size) -> Placed {
 pub simd fn Columns.name(self, index: Size) -> Text {
   require index < @name_count
 
+  claim result == @names[index]
+  claim never panics
+
   // Going back from the name, an entry only has a part in it if it shares less than all later ones.
   span = @span(index / block_size)
   var parts: u32 = 1, earlier = (u32(2) << (index % block_size)) - 2, limit = duplicate
-  for _ in 0..index % block_size {
+  spec first = span.first
+  spec var lowest = index - first + 1
+  for _round in 0..index % block_size {
+    invariant 1 <= lowest <= index - first + 1 - _round
+    invariant limit == least_shared(@names, first + lowest, index)
+    invariant every k in 0..32 {
+      has_bit32(parts, k) == (k == 0 or (k >= lowest and is_part(@names, first + k, index)))
+    }
+
+    invariant every k in 0..32 {
+      if has_bit32(earlier, k) {
+        1 <= k <= index - first
+      } else {
+        k == 0 or k >= lowest or span.shared[k] >= limit
+      }
+    }
+
     earlier &= masks.bitmask_x32(k => span.shared[k] < limit)
+    prove every k in 0..32 {
+      has_bit32(earlier, k) == (1 <= k < lowest and span.shared[k] < limit)
+    }
+
     if earlier == 0 { break }
     lane = earlier.bit_width() - 1
+    prove has_bit32(earlier, lane), every k in lane + 1..32 { not has_bit32(earlier, k) }
+    prove every i in first + lane + 1..first + lowest { shared_of(@names, i) >= limit } by {
+      prove not has_bit32(earlier, i - first)
+    }
+
+    proof column_runs.none_shares_less(@names, first + lane + 1, first + lowest, index)
+    spec lowest = lane
     parts |= u32(1) << lane
     limit = span.shared[lane]
   }
 
+  prove every i in first + 1..first + lowest { shared_of(@names, i) >= limit } by {
+    prove not has_bit32(earlier, i - first)
+  }
+
+  proof column_runs.none_shares_less(@names, first + 1, first + lowest, index)
+
   // Those parts are then laid over each other, beginning with the restart point.
   var name: NameBuffer = [0; 256], size: u8 = 0
+  spec var done = -1
   while parts != 0 {
     decreases parts
+    invariant -1 <= done <= index - first
+    invariant if done >= 0 { name[..size] == @names[first + done] }
+    invariant every k in 0..32 {
+      has_bit32(parts, k) == (k > done and (k == 0 or is_part(@names, first + k, index)))
+    }
 
     lane = parts.trailing_zeros()
+    prove has_bit32(parts, lane), every k in 0..lane { not has_bit32(parts, k) }
+    prove if done < 0 { lane == 0 } by { prove has_bit32(parts, 0) }
+    proof column_entries.entry(@bytes, @names, first + lane)
+    proof if lane > 0 {
+      prove every i in first + done + 1..first + lane { not is_part(@names, i, index) } by {
+        prove not has_bit32(parts, i - first)
+      }
+
+      column_runs.between_parts(@names, first + done, first + lane, index)
+      column_runs.shares(@names, first + lane, shared_of(@names, first + lane))
+    }
+
     parts &= parts - 1
     placed = span.place(lane)
     size = u8(placed.size)
@@ -390,6 +518,19 @@ pub simd fn Columns.name(self, index: Size) -> Text {
     }
 
     overwrite(edit name, shared, lead, @bytes[placed.origin..], size)
+    prove every k in 0..size { name[k] == byte_at(@names[first + lane], k) }
+    spec done = lane
+  }
+
+  prove not has_bit32(parts, 0)
+  prove every i in first + done + 1..=index { not is_part(@names, i, index) } by {
+    prove not has_bit32(parts, i - first)
+  }
+
+  proof {
+    column_runs.between_parts(@names, first + done, index + 1, index)
+    column_entries.entry(@bytes, @names, index)
+    order.agree_up_to_common(@names[index], @names[first + done], 255)
   }
 
   name[..size].utf8() else panic("every name was checked when the list was opened")

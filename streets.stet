@@ -36,7 +36,7 @@ pub fn encode(names: [Text]) -> List<u8> fails Unsorted {
 
 fn write_columns(names: [Text]) -> List<u8>? {
   var stored = try columns.write(names)
-  stored.append(try directory.write(columns.just_written(stored, names.size)))
+  stored.append(try directory.write(columns.just_written(stored, names)))
   if stored.size > columns.max_stored_size { return none }
   header.seal(edit stored)
   stored

@@ -264,3 +264,47 @@ pub proof fn holds_alike(a: [u8], b: [u8], names: [[u8]]) {
 
   unfold holds(b, names)
 }
+
+pub proof fn shared_column(bytes: [u8], names: [[u8]]) {
+  require holds(bytes, names)
+  claim every i in 0..=names.size { byte_at(bytes, shared_at(i)) == shared_of(names, i) }
+
+  unfold holds(bytes, names)
+}
+
+// These parts of a span are enough to find its tails.
+pub spec fn finds_tails(names: [[u8]], first: Int, lows: [u8], base: Int, wraps: u32) -> Bool {
+  lows.size == 33
+    and (first >= names.size or base == tail_at(names, first) / 256 * 256)
+    and every k in 0..min(32, names.size - first) {
+      name_at(names, first + k).size <= 254
+        and lows[k] == tail_at(names, first + k) % 256
+        and lows[k + 1] == tail_at(names, first + k + 1) % 256
+        and has_bit32(wraps, k) == (lows[k + 1] < lows[k])
+    }
+}
+
+spec fn ones_before(mask: u32, lane: Int) -> Int {
+  require 0 <= lane < 32
+
+  (mask & ((u32(1) << lane) - 1)).count_ones()
+}
+
+proof fn one_more_lane(mask: u32, lane: Int) {
+  require 0 < lane < 32
+  claim ones_before(mask, lane) == ones_before(mask, lane - 1) + Int(has_bit32(mask, lane - 1))
+}
+
+pub proof fn found_tail(names: [[u8]], first: Int, lows: [u8], base: Int, wraps: u32, lane: Int) {
+  require finds_tails(names, first, lows, base, wraps)
+  require 0 <= first, 0 <= lane < 32, first + lane < names.size
+  decreases lane
+  claim base + 256 * ones_before(wraps, lane) + lows[lane] == tail_at(names, first + lane)
+  claim lows[lane + 1] -% lows[lane]
+    == tail_at(names, first + lane + 1) - tail_at(names, first + lane)
+
+  if lane > 0 {
+    found_tail(names, first, lows, base, wraps, lane - 1)
+    one_more_lane(wraps, lane)
+  }
+}
