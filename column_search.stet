@@ -148,6 +148,6 @@ inline fn found_at(
 
   stops = lanes_after(lane) & masks.bitmask_x32(k => span.shared[k] <= depth)
   var cursor = Cursor { index: first, spelling: following, window: span.first, stops }
-  if not has_more { cursor.move_to_stop(list) }
+  if not has_more { cursor.move_to_stop(list, proof_only(depth)) }
   Found { first, end: span.first + ends.trailing_zeros(), is_whole_name: not has_more, cursor }
 }

@@ -233,7 +233,7 @@ inline fn Maker.add_answer(edit self, list: Columns, names: Run, start: hops.Cur
   while cursor.index < names.end and not is_inside_letter {
     decreases max(names.end - cursor.index, 0)
 
-    (letter, next) = hops.hop(list, cursor, names.depth)
+    (letter, next) = hops.hop(list, cursor, names.depth, proof_only(names.end))
     @answers.put_le32(u32(Int(letter)))
     cursor = next
     sizes += letter_size

@@ -2,10 +2,21 @@
 // a new letter begins wherever a name shares less than the whole of the last letter.
 
 import masks
+import /model/column_format { shared_of }
+import /proofs/column_entries
+import /proofs/column_runs
+import /proofs/letters { has_letters, letter_at, letter_end, letters_in }
+import /proofs/order { byte_at, is_run }
 import ./columns { Columns, NameSize }
 
 // Has a bit for each of the 64 names after `index` that shares no more than `depth` bytes.
 inline fn stops_after(list: Columns, index: Size, depth: NameSize) -> u64 {
+  proved require index <= list.name_count
+
+  claim every k in 0..min(64, list.name_count - index) {
+    has_bit(result, k) == (shared_of(list.names, index + 1 + k) <= depth)
+  }
+
   shared = list.shared_after(index)
   limit = u8(depth)
   masks.bitmask_x64(k => shared[k] <= limit)
@@ -13,11 +24,26 @@ inline fn stops_after(list: Columns, index: Size, depth: NameSize) -> u64 {
 
 // Returns the first name after `index` that shares no more than `depth` bytes, or the list's end.
 pub inline fn next_stop(list: Columns, index: Size, depth: NameSize) -> Size {
+  proved require index < list.name_count
+
   claim result > index
+  claim is_run(list.names, depth + 1, index, result), shared_of(list.names, result) <= depth
 
   var passed = index
   loop {
+    invariant index <= passed < list.name_count
+    invariant every i in index + 1..=passed { shared_of(list.names, i) > depth }
+    decreases list.name_count - passed
+
     stops = stops_after(list, passed, depth)
+    spec stop = passed + 1 + stops.trailing_zeros()
+    prove every i in passed + 1..stop {
+      i < list.name_count and shared_of(list.names, i) > depth
+    } by {
+      prove not has_bit(stops, min(i, list.name_count) - passed - 1)
+    }
+
+    proof if stops != 0 { column_runs.run_ends(list.names, depth + 1, index, stop) }
     if stops != 0 { return passed + 1 + stops.trailing_zeros() }
     passed += 64
   }
@@ -28,11 +54,104 @@ pub inline fn next_stop(list: Columns, index: Size, depth: NameSize) -> Size {
 // ASCII, and has whatever bytes the letter shares with the last one.
 pub data Cursor { index: Size, spelling: u32, window: Size, stops: u64 }
 
+// Up to their highest bit, the stops are just the later names that share no more than `depth`
+// bytes.
+pub spec fn Cursor.has_stops(self, names: [[u8]], depth: Int) -> Bool {
+  @stops == 0
+    or (@window <= @index + 1 and every k in 0..min(@stops.bit_width(), names.size + 1 - @window) {
+      has_bit(@stops, k) == (@window + k > @index and shared_of(names, @window + k) <= depth)
+    })
+}
+
+pub spec fn byte_of(word: u32, place: Int) -> Int {
+  if 0 <= place < 4 { u8.wrap(word >> (8 * place)) } else { -1 }
+}
+
+spec fn Cursor.is_spelled(self, names: [[u8]], depth: Int) -> Bool {
+  (name, shared) = (order.name_at(names, @index), shared_of(names, @index))
+  shared < letter_end(name, depth) <= 254
+    and if byte_at(name, depth) < 0x80 {
+      @spelling == byte_at(name, depth)
+    } else {
+      @spelling >= 0x80
+        and every k in depth..shared { byte_of(@spelling, k - depth) == byte_at(name, k) }
+    }
+}
+
+// The cursor is as described above, among names that share `depth` bytes and go on until `end`.
+pub spec fn Cursor.is_ready(self, names: [[u8]], depth: Int, end: Int) -> Bool {
+  opaque
+
+  has_letters(names, depth, @index, end)
+    and (@index == end or (@is_spelled(names, depth) and @has_stops(names, depth)))
+}
+
+// The letters that are still to come.
+pub spec fn Cursor.letters(self, names: [[u8]], depth: Int, end: Int) -> List<Char> {
+  letters_in(names, depth, @index, end)
+}
+
+// The cursor has just passed the names that share over `depth` bytes with the one at `passed`.
+pub spec fn Cursor.is_after(self, names: [[u8]], depth: Int, passed: Int) -> Bool {
+  is_run(names, depth + 1, passed, @index)
+    and shared_of(names, @index) <= depth
+    and 0 <= @spelling < 256
+    and columns.is_lead(names, @index, @spelling)
+    and (@index == names.size or @has_stops(names, depth))
+}
+
+pub proof fn ready_at_end(cursor: Cursor, names: [[u8]], depth: Int) {
+  claim cursor.is_ready(names, depth, cursor.index)
+
+  unfold cursor.is_ready(names, depth, cursor.index)
+}
+
+pub proof fn ready_at_first(cursor: Cursor, list: Columns, depth: NameSize, end: Int) {
+  spec name = order.name_at(list.names, cursor.index)
+
+  require is_run(list.names, depth, cursor.index, end), shared_of(list.names, cursor.index) <= depth
+  require name.is_boundary(depth), cursor.spelling == byte_at(name, depth)
+  require cursor.has_stops(list.names, depth)
+
+  claim cursor.is_ready(list.names, depth, end)
+
+  column_entries.entry(list.bytes, list.names, cursor.index)
+  letters.has_letter_at(name, depth)
+  unfold cursor.is_ready(list.names, depth, end)
+}
+
+// The name that was passed has an ASCII letter at `depth`, or ends there.
+pub proof fn ready_after(cursor: Cursor, list: Columns, depth: NameSize, passed: Int, end: Int) {
+  spec name = order.name_at(list.names, passed)
+
+  require is_run(list.names, depth, passed, end), cursor.is_after(list.names, depth, passed)
+  require depth <= name.size, byte_at(name, depth) < 0x80
+
+  claim cursor.is_ready(list.names, depth, end)
+  claim letters_in(list.names, depth, passed, end)
+    == (if depth < name.size { [Char(name[depth])] } else { [] })
+      + cursor.letters(list.names, depth, end)
+
+  letters.hop_over(list.names, depth, passed, cursor.index, end)
+  if cursor.index < end {
+    prove order.agree(list.names[cursor.index], list.names[passed], depth)
+    prove order.agree(list.names[cursor.index - 1], list.names[passed], depth)
+    column_runs.shares(list.names, cursor.index, depth)
+    ready_at_first(cursor, list, depth, end)
+  } else {
+    ready_at_end(cursor, list.names, depth)
+  }
+}
+
 pub fn ended_at(end: Size) -> Cursor { Cursor { index: end, spelling: 0, window: 0, stops: 0 } }
 
 // Starts at the name at `first`, which is the first to begin with some `depth` bytes, and has the
 // byte `following` after them.
 pub inline fn start(list: Columns, first: Size, depth: NameSize, following: u8) -> Cursor {
+  proved require first <= list.name_count
+
+  claim result.index == first, result.spelling == following, result.has_stops(list.names, depth)
+
   Cursor {
     index: first,
     spelling: following,
@@ -43,45 +162,160 @@ pub inline fn start(list: Columns, first: Size, depth: NameSize, following: u8) 
 
 // Starts after the name at `index`, and after the names that share over `depth` bytes with it.
 pub inline fn start_after(list: Columns, index: Size, depth: NameSize) -> Cursor {
+  proved require index < list.name_count
+
+  claim result.index > index
+  claim result.is_after(list.names, depth, index)
+
   next = next_stop(list, index, depth)
   start(list, next, depth, list.lead(next))
 }
 
 // Does what `hop` does in the usual case, and otherwise returns none.
-pub inline fn quick_hop(list: Columns, edit cursor: Cursor) -> Char? {
+pub inline fn quick_hop(
+  list: Columns,
+  edit cursor: Cursor,
+  depth: ProofOnly<Size>,
+  end: ProofOnly<Size>,
+) -> Char? {
+  proved require cursor.is_ready(list.names, depth, end), cursor.index != end
+
+  claim cursor.is_ready(list.names, depth, end)
+  claim if result is some(letter) {
+    (old cursor).letters(list.names, depth, end)
+      == [letter] + cursor.letters(list.names, depth, end)
+  } else {
+    cursor == old cursor
+  }
+
   if cursor.spelling >= 0x80 or cursor.stops == 0 { return none }
   letter = Char(u8(cursor.spelling))
-  cursor.move_to_stop(list)
+  proof unfold cursor.is_ready(list.names, depth, end)
+  cursor.move_to_stop(list, depth)
+  proof ready_after(cursor, list, depth, old cursor.index, end)
   letter
 }
 
-pub inline fn Cursor.move_to_stop(edit self, list: Columns) {
+pub inline fn Cursor.move_to_stop(edit self, list: Columns, depth: ProofOnly<Size>) {
+  proved require @index < list.name_count, depth <= 254, @stops != 0, @has_stops(list.names, depth)
+
+  claim @is_after(list.names, depth, old @index)
+
+  spec stop = @window + @stops.trailing_zeros()
+  prove @stops.trailing_zeros() < @stops.bit_width(), has_bit(@stops, @stops.trailing_zeros())
+  prove every i in @index + 1..stop {
+    i < list.name_count and shared_of(list.names, i) > depth
+  } by {
+    prove not has_bit(@stops, min(i, list.name_count) - @window)
+  }
+
+  proof column_runs.run_ends(list.names, depth + 1, @index, stop)
+  prove masks.clear_first_set_bit(@stops).bit_width() <= @stops.bit_width()
   @index = @window + @stops.trailing_zeros()
   @stops = masks.clear_first_set_bit(@stops)
   @spelling = list.lead(@index)
 }
 
 // Returns the cursor's letter, and a cursor for the next.
-pub simd fn hop(list: Columns, cursor: Cursor, depth: NameSize) -> (Char, Cursor) {
-  claim result.1.index > cursor.index
+pub simd fn hop(
+  list: Columns,
+  cursor: Cursor,
+  depth: NameSize,
+  end: ProofOnly<Size>,
+) -> (Char, Cursor) {
+  proved require cursor.is_ready(list.names, depth, end), cursor.index != end
 
+  claim result.1.index > cursor.index
+  claim result.1.is_ready(list.names, depth, end)
+  claim cursor.letters(list.names, depth, end)
+    == [result.0] + result.1.letters(list.names, depth, end)
+  claim never panics
+
+  proof unfold cursor.is_ready(list.names, depth, end)
   if cursor.spelling < 0x80 {
-    return (Char(u8(cursor.spelling)), start_after(list, cursor.index, depth))
+    next = start_after(list, cursor.index, depth)
+    proof ready_after(next, list, depth, cursor.index, end)
+    return (Char(u8(cursor.spelling)), next)
   }
 
+  spec name = list.names[cursor.index]
   spelling = spell(list, cursor, depth)
+  proof letters.same_bytes(name, depth, spelling.le_bytes())
   (letter, size) = spelling.le_bytes().decode_char(0) else panic("every name is UTF-8")
+  proof letters.decodes(spelling.le_bytes())
   index = next_stop(list, cursor.index, depth + size - 1)
-  (letter, Cursor { index, spelling, window: 0, stops: 0 })
+  next = Cursor { index, spelling, window: 0, stops: 0 }
+  proof ready_after_letter(next, list, depth, cursor.index, end)
+  (letter, next)
+}
+
+proof fn ready_after_letter(cursor: Cursor, list: Columns, depth: NameSize, passed: Int, end: Int) {
+  spec name = order.name_at(list.names, passed)
+
+  require is_run(list.names, depth, passed, end),
+    letter_at(name, depth) is not none,
+    name[depth] >= 0x80
+  require is_run(list.names, letter_end(name, depth), passed, cursor.index)
+  require shared_of(list.names, cursor.index) < letter_end(name, depth), cursor.stops == 0
+  require every k in depth..letter_end(name, depth) {
+    byte_of(cursor.spelling, k - depth) == byte_at(name, k)
+  }
+
+  claim cursor.is_ready(list.names, depth, end)
+  claim letter_at(name, depth) is some(letter)
+    and letters_in(list.names, depth, passed, end)
+      == [letter] + cursor.letters(list.names, depth, end)
+
+  letters.hop_over(list.names, depth, passed, cursor.index, end)
+  if cursor.index < end {
+    (next, shared) = (list.names[cursor.index], shared_of(list.names, cursor.index))
+    column_entries.entry(list.bytes, list.names, passed)
+    column_entries.entry(list.bytes, list.names, cursor.index)
+    column_runs.shares(list.names, cursor.index, shared)
+    prove order.agree(list.names[cursor.index - 1], name, letter_end(name, depth))
+    prove order.agree(next, name, shared), order.agree(next, name, depth)
+    order.in_order(list.names, passed, cursor.index)
+    order.decided_at(next, name, depth)
+    prove byte_of(cursor.spelling, 0) == byte_at(name, depth)
+    prove shared <= depth or byte_at(next, depth) == byte_at(name, depth)
+    prove cursor.is_spelled(list.names, depth)
+  }
+
+  unfold cursor.is_ready(list.names, depth, end)
 }
 
 // Returns the four bytes from `depth` on in the cursor's name, with junk for any past its end.
 inline fn spell(list: Columns, cursor: Cursor, depth: NameSize) -> u32 {
+  spec name = order.name_at(list.names, cursor.index)
+  proved require cursor.index < list.name_count, cursor.is_spelled(list.names, depth)
+  proved require letter_at(name, depth) is not none, cursor.spelling >= 0x80
+
+  claim every k in depth..letter_end(name, depth) { byte_of(result, k - depth) == byte_at(name, k) }
+
+  proof column_entries.entry(list.bytes, list.names, cursor.index)
   from_tail = list.bytes.load_le32(list.place(cursor.index).origin + depth)
+  prove every k in 0..4 {
+    byte_of(from_tail, k)
+      == byte_at(list.bytes, column_format.origin_of(list.names, cursor.index) + depth + k)
+  }
+
   shared_bits = 8 * (Int(list.shared(cursor.index)) - depth)
   if shared_bits < 0 { return from_tail }
 
   shared_part = cursor.spelling & ((u32(1) << shared_bits) - 1)
   lead_part = u32(list.lead(cursor.index)) << shared_bits
+  proof splices(cursor.spelling, list.lead(cursor.index), from_tail, shared_bits / 8)
   shared_part | lead_part | (from_tail & (u32(0xffff_ff00) <<% shared_bits))
+}
+
+proof fn splices(last: u32, lead: u8, tail: u32, shared: Int) {
+  require 0 <= shared < 4
+
+  spec bits = 8 * shared
+  spec word =
+    (last & ((u32(1) << bits) - 1)) | (u32(lead) << bits) | (tail & (u32(0xffff_ff00) <<% bits))
+  claim every k in 0..4 {
+    byte_of(word, k)
+      == if k < shared { byte_of(last, k) } else if k == shared { lead } else { byte_of(tail, k) }
+  } by bits
 }

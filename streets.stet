@@ -154,8 +154,11 @@ pub Letters is Iterator {
     }
 
     if @cursor.index != @end {
-      if hops.quick_hop(@list, edit @cursor) is some(letter) { return letter }
-      (letter, cursor) = hops.hop(@list, @cursor, @depth)
+      if hops.quick_hop(@list, edit @cursor, proof_only(@depth), proof_only(@end)) is some(letter) {
+        return letter
+      }
+
+      (letter, cursor) = hops.hop(@list, @cursor, @depth, proof_only(@end))
       @cursor = cursor
       return letter
     }

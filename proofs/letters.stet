@@ -89,6 +89,24 @@ pub proof fn same_letter(a: [u8], b: [u8], at: Int) {
   }
 }
 
+pub proof fn decodes(bytes: [u8]) {
+  claim if bytes.decode_char(0) is some((letter, _)) { letter_at(bytes, 0) == letter }
+
+  prove if bytes.decode_char(0) is some((letter, _)) { Int(letter) == utf8_point(bytes, 0) }
+}
+
+// A letter can be read from a copy of its bytes.
+pub proof fn same_bytes(name: [u8], at: Int, spelling: [u8]) {
+  require letter_at(name, at) is not none
+  require every k in at..letter_end(name, at) { byte_at(spelling, k - at) == byte_at(name, k) }
+  claim letter_at(spelling, 0) == letter_at(name, at), spelling[0] == name[at]
+
+  prove byte_at(spelling, 0) == byte_at(name, at)
+  prove name[at] < 128 or byte_at(spelling, 1) == byte_at(name, at + 1)
+  prove name[at] < 224 or byte_at(spelling, 2) == byte_at(name, at + 2)
+  prove name[at] < 240 or byte_at(spelling, 3) == byte_at(name, at + 3)
+}
+
 // UTF-8 sorts the same way by bytes as by letters.
 proof fn letters_rise(a: [u8], b: [u8], at: Int) {
   require 0 <= at < min(a.size, b.size), utf8_whole(a, at), utf8_whole(b, at)
