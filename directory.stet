@@ -23,7 +23,15 @@
 // in `make` a part of the layout, down to where a cell goes: change one, and the lists that are
 // already stored are refused.
 
+part proofs/directory_parts
+
 import masks
+import /model/column_format { shared_of }
+import /model/scan { is_range, leads_somewhere }
+import /proofs/beginnings
+import /proofs/column_entries
+import /proofs/letters { letters_in }
+import /proofs/order { byte_at, is_run, name_at }
 import ./columns { Columns, NameSize, Position, block_size }
 import ./hops
 
@@ -91,6 +99,12 @@ pub inline fn Directory.keys_from(self, block: Size) -> [u8] {
 // The four bytes from `depth` on, each plus 1, with 0 for those past the end. Keys that differ sort
 // as their names do, and first differ in the same byte.
 pub inline fn key_of(name: [u8], depth: NameSize) -> u32 {
+  proved require is_utf8(name), depth <= name.size
+
+  claim result == beginnings.key(name, depth)
+  claim never panics
+
+  proof beginnings.text_lacks_255(name)
   if name.size < key_size {
     var key: u32 = 0
     for at in depth..name.size { key |= (u32(name[at]) + 1) << (24 - 8 * (at - depth)) }
@@ -202,26 +216,83 @@ inline fn find_branches(
   start: hops.Cursor,
   edit branches: List<Branch>,
 ) {
+  spec text = names.text(list.names)
+  proved require names.is_of(list.names, text), is_start(start, names, list.names, text)
+
+  claim are_branches(branches, list.names, text)
+  claim never panics
+
   branches.clear()
   var first = start.index, label = u8(start.spelling)
   while first < names.end {
+    invariant names.first <= first <= names.end
+    invariant first == names.end
+      or (label == byte_at(list.names[first], names.depth)
+        and shared_of(list.names, first) <= names.depth)
+    invariant every branch in branches { branch.is_of(list.names, text) }
+    invariant every i in names.first..first {
+      list.names[i].size == names.depth
+        or any branch in branches { branch.label == byte_at(list.names[i], names.depth) }
+    }
+
     end = hops.next_stop(list, first, names.depth)
+    proof next_branch(list, names, text, first, end, label)
     branches.push(Branch { label, names: Run { first, end, depth: names.depth + 1 } })
+    prove branches[branches.size - 1].is_of(list.names, text) by {
+      unfold branches[branches.size - 1].is_of(list.names, text)
+    }
+
     (first, label) = (end, list.lead(end))
+  }
+
+  prove every following: u8 {
+    every i in 0..list.names.size {
+      if list.names[i].starts_with(text + [following]) {
+        any branch in branches { branch.label == following }
+      }
+    }
+  } by {
+    beginnings.one_byte_more(list.names[i], text, following)
   }
 }
 
 inline fn first_letter(list: Columns, names: Run) -> hops.Cursor {
+  spec text = names.text(list.names)
+  proved require names.is_of(list.names, text)
+
+  claim is_start(result, names, list.names, text)
+  claim never panics
+
+  proof hops.ready_at_end(hops.ended_at(0), list.names, names.depth)
   if list.name_count == 0 { return hops.ended_at(0) }
 
+  proof first_of_run(list, names, text)
   placed = list.place(names.first)
-  if placed.size == names.depth { return hops.start_after(list, names.first, names.depth) }
+  if placed.size == names.depth {
+    cursor = hops.start_after(list, names.first, names.depth)
+    proof started_after(cursor, list, names, text)
+    return cursor
+  }
 
   // Only the list's first name can have its lead at `depth`, and that's stored whole.
-  hops.start(list, names.first, names.depth, list.bytes[placed.origin + names.depth])
+  cursor = hops.start(list, names.first, names.depth, list.bytes[placed.origin + names.depth])
+  proof if is_utf8(text) {
+    letters.text_ends_at_boundary(list.names[names.first], text)
+    hops.ready_at_first(cursor, list, names.depth, names.end)
+  }
+
+  cursor
 }
 
 inline fn Maker.add_answer(edit self, list: Columns, names: Run, start: hops.Cursor) {
+  spec text = names.text(list.names)
+  proved require names.is_of(list.names, text), is_start(start, names, list.names, text)
+
+  claim (old @answers).is_prefix_of(@answers), @answers.size % 4 == old @answers.size % 4
+  claim has_answer(@answers, old @answers.size, list.names, text)
+  claim never panics
+
+  spec offered = letters_in(list.names, names.depth, names.first, names.end)
   @answers.put_le32(u32(names.first))
   @answers.put_le32(u32(names.end))
   sizes_at = @answers.size
@@ -229,23 +300,75 @@ inline fn Maker.add_answer(edit self, list: Columns, names: Run, start: hops.Cur
 
   // Nobody can type part of a letter, so no letters are listed after one.
   is_inside_letter = start.spelling is 0x80..=0xbf
+  proof if start.index < names.end { inside_letter(list, text, start.index) }
+  proof if is_utf8(text) {
+    letters.no_more_than_unicode(list.names, text, names.first, names.end)
+  }
+
   var cursor = start, sizes = u32(start.index > names.first)
   while cursor.index < names.end and not is_inside_letter {
     decreases max(names.end - cursor.index, 0)
+    invariant (old @answers).is_prefix_of(@answers), @answers.size == sizes_at + 4 + sizes / 4 * 4
+    invariant number_at(@answers, sizes_at - 8) == names.first,
+      number_at(@answers, sizes_at - 4) == names.end
+    invariant sizes % 4 == Int(start.index > names.first)
+    invariant if is_utf8(text) {
+      cursor.is_ready(list.names, names.depth, names.end)
+        and cursor.index <= names.end
+        and sizes / 4 <= offered.size
+        and cursor.letters(list.names, names.depth, names.end) == offered[sizes / 4..]
+        and every k in 0..sizes / 4 { number_at(@answers, sizes_at + 4 + 4 * k) == Int(offered[k]) }
+    } else {
+      cursor == start
+    }
 
+    spec before = @answers
     (letter, next) = hops.hop(list, cursor, names.depth, proof_only(names.end))
     @answers.put_le32(u32(Int(letter)))
+    proof numbers_stay(before, @answers)
+    prove next.index <= names.end by { unfold next.is_ready(list.names, names.depth, names.end) }
     cursor = next
     sizes += letter_size
   }
 
+  spec listed = @answers
   @answers.store_le32(sizes_at, sizes)
+  prove every at in 0..=listed.size - 4 {
+    if at <= sizes_at - 4 or at >= sizes_at + 4 { number_at(@answers, at) == number_at(listed, at) }
+  }
+
+  proof unfold has_answer(@answers, old @answers.size, list.names, text)
 }
 
 inline fn Maker.add_keys(edit self, list: Columns, bucket: Run) {
+  spec low = (bucket.first + 15) / 16
+  spec high = (bucket.end + 15) / 16
+  proved require bucket.end <= list.name_count, @keys.size >= 4 * (list.name_count / 16 + 1)
+  proved require every i in bucket.first..bucket.end { list.names[i].size >= bucket.depth }
+
+  claim @keys.size == old @keys.size,
+    has_keys(@keys, list.names, bucket.first, bucket.end, bucket.depth)
+  claim every block in 0..@keys.size / 4 {
+    low <= block < high or number_at(@keys, 4 * block) == number_at(old @keys, 4 * block)
+  }
+
+  claim never panics
+
   for block in bucket.first.ceil_div(block_size)..bucket.end.ceil_div(block_size) {
+    invariant @keys.size == old @keys.size
+    invariant every other in 0..@keys.size / 4 {
+      number_at(@keys, 4 * other)
+        == if low <= other < block {
+          beginnings.key(name_at(list.names, 16 * other), bucket.depth)
+        } else {
+          number_at(old @keys, 4 * other)
+        }
+    }
+
+    proof column_entries.entry(list.bytes, list.names, block * block_size)
     placed = list.place(block * block_size)
     name = list.bytes[placed.origin..placed.origin + placed.size]
+    prove name == list.names[block * block_size]
     @keys.store_le32(block * key_size, key_of(name, bucket.depth))
   }
 }

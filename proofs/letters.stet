@@ -247,6 +247,25 @@ proof fn lists_in_order(names: [[u8]], typed: [u8], first: Int, end: Int) {
   }
 }
 
+proof fn rising_past(letters: [Char], i: Int) {
+  require 0 <= i < letters.size, every k in 1..letters.size { letters[k - 1] < letters[k] }
+  decreases i
+  claim Int(letters[i]) >= i
+
+  if i > 0 { rising_past(letters, i - 1) }
+}
+
+pub proof fn no_more_than_unicode(names: [[u8]], typed: [u8], first: Int, end: Int) {
+  spec letters = letters_in(names, typed.size, first, end)
+
+  require is_street_list(names), is_utf8(typed), is_range(names, typed, first, end)
+
+  claim letters.size <= 0x11_0000
+
+  lists_in_order(names, typed, first, end)
+  if letters.size > 0 { rising_past(letters, letters.size - 1) }
+}
+
 proof fn goes_on_with(name: [u8], typed: [u8], letter: Char) {
   claim name.starts_with(typed + "{letter}")
     == (name.starts_with(typed) and letter_at(name, typed.size) == letter)
