@@ -23,7 +23,7 @@
 // in `make` a part of the layout, down to where a cell goes: change one, and the lists that are
 // already stored are refused.
 
-part proofs/directory_parts
+part proofs/directory_cells, proofs/directory_parts
 
 import masks
 import /model/column_format { shared_of }
@@ -45,7 +45,11 @@ const letters_at = 12
 
 const unused_label: u8 = 255  // UTF-8 doesn't have this byte.
 
-pub type Directory { keys: [u8], cells: [u8], answers: [u8] }
+pub type Directory { keys: [u8], cells: [u8], answers: [u8], made: ProofOnly<Maker> }
+  claim @keys == @made.keys, @cells == @made.cells, @answers == @made.answers, @made.is_finished()
+
+// The names that it was made for.
+pub spec fn Directory.names(self) -> [[u8]] { @made.names }
 
 pub data Answer { first: Position, end: Position, is_whole_name: Bool, letters: [u8] }
 
@@ -60,10 +64,17 @@ type ThreeBytes = Int where 0 <= it < 1 << 24
 type Cell { bits: u64 }
 
 fn Cell.to_bucket(label: u8, count: u8, first: Position) -> Cell {
+  claim result.label() == label, result.count() == count, result.first() == first
+
   Cell { bits: u64(label) | (u64(count) << 8) | (u64(first) << 32) }
 }
 
 fn Cell.to_busy(label: u8, answer: ThreeBytes, base: ThreeBytes) -> Cell {
+  claim result.label() == label,
+    result.count() == 0,
+    result.answer() == answer,
+    result.base() == base
+
   Cell { bits: u64(label) | (u64(answer) << 16) | (u64(base) << 40) }
 }
 
@@ -154,11 +165,18 @@ pub fn write(list: Columns) -> List<u8>? {
 pub fn open(list: Columns, stored: [u8]) -> Directory? {
   from stored
 
+  claim if result is some(directory) { directory.names() == list.names }
+
   made = try make(list)
   after_keys = try stored.strip_prefix(made.keys)
   answers = try after_keys.strip_prefix(made.cells)
   if answers != made.answers { return none }
-  Directory { keys: stored[..made.keys.size], cells: after_keys[..made.cells.size], answers }
+  Directory {
+    keys: stored[..made.keys.size],
+    cells: after_keys[..made.cells.size],
+    answers,
+    made: proof_only(made),
+  }
 }
 
 type Maker {
@@ -167,6 +185,9 @@ type Maker {
   answers: List<u8> = [],
   is_taken: List<Bool> = [],
   is_base: List<Bool> = [],  // Two beginnings with one base would mistake each other's cells.
+  names: ProofOnly<List<List<u8>>>,
+  beginnings: ProofOnly<SpecMap<Int, List<u8>>> = proof_only(SpecMap()),  // What each base is for.
+  labels: ProofOnly<SpecMap<Int, u8>> = proof_only(SpecMap()),  // What each cell was taken for.
 }
 
 // All of the names that begin with some `depth` bytes.
@@ -179,35 +200,103 @@ data Branch { label: u8, names: Run }
 data Pending { branch: Branch, parent_base: ThreeBytes? }
 
 simd fn make(list: Columns) -> Maker? {
+  claim if result is some(made) { made.is_finished() and made.names == list.names }
+  claim never panics
+
   key_count = list.name_count / block_size + bucket_blocks
-  var maker = Maker { keys: List.filled(key_count * key_size, u8(0)) }
+  var maker = Maker { keys: List.filled(key_count * key_size, u8(0)), names: list.names }
   root = Branch { label: 0, names: Run { first: 0, end: list.name_count, depth: 0 } }
   var pending: List<Pending> = [Pending { branch: root, parent_base: none }]
   var branches = List<Branch>()
+  proof {
+    beginnings.everything_begins_empty(list.names)
+    beginnings.busy_by_count(list.names, [], 0, list.name_count)
+    run_has_its_text(root.names, list.names, [])
+    unfold maker.is_sound()
+  }
+
   while pending.pop() is some(busy) {
+    invariant maker.is_under_way(list.names)
+    invariant if maker.is_taken.is_empty() {
+      maker.answers.is_empty() and pending == [Pending { branch: root, parent_base: none }]
+    } else {
+      maker.has_root() and every other in pending { other.is_due(maker) }
+    }
+
+    invariant every at in 0..maker.is_taken.size { maker.is_set(at) or is_pending(pending, at) }
+
     Branch { label, names } = busy.branch
+    spec text = names.text(list.names)
+    spec before = maker
     start = first_letter(list, names)
     answer = try ThreeBytes.of(maker.answers.size / 4)
     maker.add_answer(list, names, start)
+    proof stays_sound(before, maker)
 
     find_branches(list, names, start, edit branches)
-    base = try ThreeBytes.of(maker.take_cells(branches))
+    base = try ThreeBytes.of(maker.take_cells(branches, proof_only(text)))
     if busy.parent_base is some(parent) {
+      proof unfold maker.leads_to(Cell.to_busy(label, answer, base), text)
       maker.set_cell(parent, Cell.to_busy(label, answer, base))
     }
 
-    for branch in reverse branches {
+    for _left, branch in reverse branches {
+      invariant maker.is_under_way(list.names), maker.has_root(), not maker.is_taken.is_empty()
+      invariant maker.beginnings.get(base) == text
+      invariant every other in branches { maker.labels.get(base + other.label) == other.label }
+      invariant every other in pending { other.is_due(maker) }
+      invariant every at in 0..maker.is_taken.size {
+        maker.is_set(at)
+          or is_pending(pending, at)
+          or any k in 0.._left { base + branches[k].label == at }
+      }
+
+      proof {
+        unfold branch.is_of(list.names, text)
+        run_has_its_text(branch.names, list.names, text + [branch.label])
+        beginnings.busy_by_count(
+          list.names,
+          text + [branch.label],
+          branch.names.first,
+          branch.names.end,
+        )
+      }
+
       count = branch.names.end - branch.names.first
       if count > max_bucket_size {
         pending.push(Pending { branch, parent_base: base })
       } else {
-        maker.set_cell(base, Cell.to_bucket(branch.label, u8(count), branch.names.first))
-        maker.add_keys(list, branch.names)
+        maker.add_bucket(list, base, branch)
       }
     }
   }
 
   maker
+}
+
+inline fn Maker.add_bucket(edit self, list: Columns, base: ThreeBytes, branch: Branch) {
+  spec run = branch.names
+  spec label = branch.label
+  spec text = branch.names.text(list.names)
+  proved require @is_under_way(list.names), @has_root(), @labels.get(base + label) == label
+  proved require @beginnings.get(base) is some(parent) and parent + [label] == text
+  proved require run.is_of(list.names, text), run.end - run.first <= max_bucket_size
+  proved require beginnings.begins_bucket(list.names, text)
+
+  claim @is_under_way(list.names), @has_root()
+  claim @beginnings == old @beginnings, @labels == old @labels, @is_taken == old @is_taken
+  claim every at in 0..@is_taken.size {
+    @is_set(at) == (at == base + label or (old self).is_set(at))
+  }
+
+  claim never panics
+
+  @add_keys(list, branch.names)
+  proof keys_were_added(old @keys, @keys, list.names, run, text)
+  proof stays_sound(old self, self)
+  cell = Cell.to_bucket(branch.label, u8(branch.names.end - branch.names.first), branch.names.first)
+  proof unfold @leads_to(cell, text)
+  @set_cell(base, cell)
 }
 
 inline fn find_branches(
@@ -374,20 +463,79 @@ inline fn Maker.add_keys(edit self, list: Columns, bucket: Run) {
 }
 
 // Takes a cell for each branch, and returns their base. To stay quick, it only looks near the end.
-inline fn Maker.take_cells(edit self, branches: [Branch]) -> Size {
+inline fn Maker.take_cells(edit self, branches: [Branch], text: ProofOnly<List<u8>>) -> Size {
+  proved require @has_true_flags(),
+    @is_sound(),
+    text.size <= 254,
+    are_branches(branches, @names, text)
+
+  claim @has_true_flags(),
+    @is_sound(),
+    @builds_on(old self),
+    if (old self).has_root() { @has_root() }
+  claim @beginnings.get(result) == text, if (old @is_taken).is_empty() { result == 0 }
+  claim every branch in branches { @labels.get(result + branch.label) == branch.label }
+  claim every at in 0..@is_taken.size {
+    @is_set(at)
+      or (at < old @is_taken.size and not (old self).is_set(at))
+      or any branch in branches { result + branch.label == at }
+  }
+
+  claim never panics
+
   end = @is_taken.size
   for window in max(end - 512, 0)..end + 32 by 32 {
+    invariant @has_true_flags(), @labels == old @labels, @beginnings == old @beginnings
+    invariant every at: Int { cell_at(@cells, at) == cell_at(old @cells, at) }
+    invariant window < end + 32, if end == 0 { window == 0 }
+
+    spec cells = @cells
     cell_count = window + 32 + 256
     @is_taken.grow_to(cell_count, false)
     @is_base.grow_to(cell_count, false)
     @cells.grow_to(cell_count * cell_size, unused_label)
 
+    proof new_cells_are_unused(cells, @cells)
+    prove @has_true_flags()
+
     var fitting = unset_among(@is_base, window)
-    for branch in branches { fitting &= unset_among(@is_taken, window + branch.label) }
+    for _done, branch in branches {
+      invariant every k in 0..32 {
+        has_bit32(fitting, k)
+          == (not @is_base[window + k]
+            and every i in 0.._done { not @is_taken[window + branches[i].label + k] })
+      }
+
+      fitting &= unset_among(@is_taken, window + branch.label)
+    }
+
+    prove if window >= end { has_bit32(fitting, 0) } by {
+      prove not @beginnings.has(window),
+        every branch in branches { not @labels.has(window + branch.label) }
+    }
+
     if fitting != 0 {
       base = window + fitting.trailing_zeros()
+      prove has_bit32(fitting, base - window)
+      prove not @beginnings.has(base),
+        every branch in branches { not @labels.has(base + branch.label) }
       @is_base[base] = true
-      for branch in branches { @is_taken[base + branch.label] = true }
+      @beginnings = proof_only(@beginnings.with_entry(base, text))
+      for _done, branch in branches {
+        invariant @has_true_flags(), every at, label in old @labels { @labels.get(at) == label }
+        invariant every i in 0.._done { @labels.get(base + branches[i].label) == branches[i].label }
+        invariant every at: Int {
+          (old @labels).has(at)
+            or not @labels.has(at)
+            or any other in branches { base + other.label == at }
+        }
+
+        @is_taken[base + branch.label] = true
+        @labels = proof_only(@labels.with_entry(base + branch.label, branch.label))
+      }
+
+      prove @has_cells_for(base, text)
+      proof stays_sound(old self, self)
       return base
     }
   }
@@ -396,10 +544,37 @@ inline fn Maker.take_cells(edit self, branches: [Branch]) -> Size {
 }
 
 inline fn unset_among(flags: [Bool], at: Size) -> u32 {
+  proved require at + 32 <= flags.size
+
+  claim every k in 0..32 { has_bit32(result, k) == not flags[at + k] }
+
   row = flags[at..at + 32]
   masks.bitmask_x32(k => not row[k])
 }
 
 fn Maker.set_cell(edit self, base: ThreeBytes, cell: Cell) {
+  spec at = base + cell.label()
+  proved require @is_sound(),
+    @has_true_flags(),
+    @is_right(at, cell),
+    @labels.get(at) == cell.label()
+
+  claim @is_sound(), @has_true_flags()
+  claim every other in 0..@is_taken.size {
+    @is_set(other) == (other == at or (old self).is_set(other))
+  }
+
+  claim never panics
+
+  prove @labels.has(at)
   @cells.store_le64((base + cell.label()) * cell_size, cell.bits)
+  prove every other in 0..@is_taken.size {
+    cell_at(@cells, other) == if other == at { cell } else { cell_at(old @cells, other) }
+  }
+
+  proof if @beginnings.get(base) is some(text) {
+    still_leads_to(old self, self, cell, text + [cell.label()])
+  }
+
+  proof stays_sound(old self, self)
 }
