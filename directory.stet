@@ -47,6 +47,7 @@ const unused_label: u8 = 255  // UTF-8 doesn't have this byte.
 
 pub type Directory { keys: [u8], cells: [u8], answers: [u8], made: ProofOnly<Maker> }
   claim @keys == @made.keys, @cells == @made.cells, @answers == @made.answers, @made.is_finished()
+  claim scan.is_street_list(@made.names)
 
 // The names that it was made for.
 pub spec fn Directory.names(self) -> [[u8]] { @made.names }
@@ -85,25 +86,62 @@ fn Cell.first(self) -> Position { Int(@bits >> 32) }
 fn Cell.answer(self) -> ThreeBytes { Int((@bits >> 16) & 0xff_ffff) }
 fn Cell.base(self) -> ThreeBytes { Int(@bits >> 40) }
 
+pub spec fn Answer.is_for(self, names: [[u8]], typed: [u8]) -> Bool {
+  is_range(names, typed, @first, @end)
+    and @is_whole_name == (@first < @end and names[@first].size == typed.size)
+    and (not is_utf8(typed) or lists(@letters, letters_in(names, typed.size, @first, @end)))
+}
+
+pub spec fn Bucket.is_for(self, directory: Directory, typed: [u8]) -> Bool {
+  0 < @depth <= typed.size
+    and 0 < @count <= max_bucket_size
+    and is_range(directory.names(), typed[..@depth], @first, @first + @count)
+    and has_keys(directory.keys, directory.names(), @first, @first + @count, @depth)
+}
+
+pub spec fn Directory.key(self, block: Int) -> Int { number_at(@keys, 4 * block) }
+
 pub inline fn Directory.look_up(self, typed: [u8]) -> Route {
   from self
+  proved require is_utf8(typed)
 
+  claim match result {
+    :busy(answer) => answer.is_for(@names(), typed)
+    :bucket(bucket) => bucket.is_for(self, typed)
+    :nowhere(index) => is_range(@names(), typed, index, index)
+  }
+
+  claim never panics
+
+  proof beginnings.text_lacks_255(typed)
   var cell = Cell.to_busy(0, 0, 0)
   for at, byte in typed {
+    invariant @made.is_busy_cell(cell, typed[..at])
+
+    prove typed[..at] + [byte] == typed[..at + 1]
+    proof child_is_right(@made, cell.base(), typed[..at], byte)
     parent = cell
     cell = @child(parent, byte)
+    proof unfold @made.leads_to(cell, typed[..at + 1])
     if not cell.is_busy_with(byte) {
-      if cell.label() != byte { return :nowhere(@first_after(parent, byte)) }
+      if cell.label() != byte {
+        return :nowhere(@first_after(parent, byte, proof_only(typed), proof_only(at)))
+      }
+
       first = cell.first()
       return :bucket(Bucket { first, count: cell.count(), depth: at + 1 })
     }
   }
 
-  :busy(@answer(cell))
+  :busy(@answer(cell, proof_only(typed)))
 }
 
 // Returns the keys of the restart points that a bucket may have, from the one in `block` on.
 pub inline fn Directory.keys_from(self, block: Size) -> [u8] {
+  proved require block <= @names().size / block_size
+
+  claim result.size == 32, every k in 0..8 { result.load_le32(4 * k) == @key(block + k) }
+
   @keys[block * key_size..(block + bucket_blocks) * key_size]
 }
 
@@ -127,12 +165,21 @@ pub inline fn key_of(name: [u8], depth: NameSize) -> u32 {
 }
 
 inline fn Directory.child(self, busy: Cell, label: u8) -> Cell {
+  proved require (busy.base() + 256) * cell_size <= @cells.size
+
+  claim result == cell_at(@cells, busy.base() + label)
+
   at = busy.base() * cell_size
   Cell { bits: @cells[at..at + 256 * cell_size].load_le64(Int(label) * cell_size) }
 }
 
-inline fn Directory.answer(self, busy: Cell) -> Answer {
+inline fn Directory.answer(self, busy: Cell, text: ProofOnly<List<u8>>) -> Answer {
+  proved require has_answer(@answers, 4 * busy.answer(), @names(), text)
+
+  claim result.is_for(@names(), text)
+
   at = 4 * busy.answer()
+  proof unfold has_answer(@answers, at, @names(), text)
   fields = @answers[at..at + letters_at]
   sizes = Int(fields.load_le32(8))
   Answer {
@@ -144,15 +191,44 @@ inline fn Directory.answer(self, busy: Cell) -> Answer {
 }
 
 // Returns the first name that sorts after a busy beginning and a byte that never follows it.
-fn Directory.first_after(self, busy: Cell, byte: u8) -> Position {
+fn Directory.first_after(
+  self,
+  busy: Cell,
+  byte: u8,
+  typed: ProofOnly<List<u8>>,
+  depth: ProofOnly<Size>,
+) -> Position {
+  spec text = typed[..depth]
+  proved require depth < typed.size, typed[depth] == byte, byte != unused_label
+  proved require @made.is_busy_cell(busy, text), not leads_somewhere(@names(), text + [byte])
+
+  claim is_range(@names(), typed, result, result)
+  claim never panics
+
   for label in Int(byte) + 1..Int(unused_label) {
+    invariant every gap: u8 {
+      if byte <= gap < label { not leads_somewhere(@names(), text + [gap]) }
+    }
+
+    proof child_is_right(@made, busy.base(), text, u8(label))
     cell = @child(busy, u8(label))
     if cell.label() == label {
-      return if cell.is_busy_with(u8(label)) { @answer(cell).first } else { cell.first() }
+      proof unfold @made.leads_to(cell, text + [u8(label)])
+      first = if cell.is_busy_with(u8(label)) {
+        @answer(cell, proof_only(text + [u8(label)])).first
+      } else {
+        cell.first()
+      }
+
+      proof beginnings.in_a_gap(@names(), text, typed, u8(label), first)
+      return first
     }
   }
 
-  @answer(busy).end
+  all = @answer(busy, proof_only(text))
+  proof beginnings.all_sort_before_255(@names(), text, all.first, all.end)
+  proof beginnings.in_a_gap(@names(), text, typed, unused_label, all.end)
+  all.end
 }
 
 // Returns none if the directory is too large for its offsets.

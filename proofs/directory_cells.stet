@@ -25,12 +25,16 @@ proof fn new_cells_are_unused(before: [u8], after: [u8]) {
   }
 }
 
+spec fn Maker.is_busy_cell(self, cell: Cell, text: [u8]) -> Bool {
+  @beginnings.get(cell.base()) == text and has_answer(@answers, 4 * cell.answer(), @names, text)
+}
+
 // The cell is right for the beginning `text`.
 spec fn Maker.leads_to(self, cell: Cell, text: [u8]) -> Bool {
   opaque
 
   if cell.count() == 0 {
-    @beginnings.get(cell.base()) == text and has_answer(@answers, 4 * cell.answer(), @names, text)
+    @is_busy_cell(cell, text)
   } else {
     (first, end) = (cell.first(), cell.first() + cell.count())
     cell.count() <= max_bucket_size
@@ -217,4 +221,23 @@ spec fn is_pending(pending: [Pending], at: Int) -> Bool {
   any busy in pending {
     busy.parent_base is some(base) and base + busy.branch.label == at
   }
+}
+
+// What a search finds in a cell of a finished directory.
+proof fn child_is_right(maker: Maker, base: Int, text: [u8], label: u8) {
+  spec cell = cell_at(maker.cells, base + label)
+
+  require maker.is_finished(), maker.beginnings.get(base) == text, label != unused_label
+
+  claim 0 <= base, 8 * (base + 256) <= maker.cells.size
+  claim if cell.label() == label {
+    maker.leads_to(cell, text + [label])
+  } else {
+    not leads_somewhere(maker.names, text + [label])
+  }
+
+  unfold maker.is_sound()
+  prove maker.beginnings.has(base), maker.has_cells_for(base, text)
+  prove maker.is_set(base + label)
+  prove cell.label() != label or maker.is_right(base + label, cell)
 }
