@@ -2,6 +2,14 @@
 // points of one bucket, and then scans forward without rebuilding any name.
 
 import masks
+import /model/column_format { origin_of, shared_of }
+import /model/scan { is_range }
+import /proofs/beginnings
+import /proofs/column_entries
+import /proofs/column_runs
+import /proofs/column_scan { falls_short }
+import /proofs/letters { letters_in }
+import /proofs/order { agree, byte_at, name_at }
 import ./chunks { Chunk }
 import ./columns { Columns, Span, block_size }
 import ./directory { Bucket, Directory, key_size }
@@ -10,9 +18,27 @@ import ./hops { Cursor }
 // The cursor is at `end` if there's no hop to make.
 pub data Found { first: Size, end: Size, is_whole_name: Bool, cursor: Cursor }
 
+// The range is right, and the letters are either all `listed` or all ahead of the cursor.
+pub spec fn Found.is_for(self, names: [[u8]], typed: [u8], listed: [u8]) -> Bool {
+  offered = letters_in(names, typed.size, @first, @end)
+  is_range(names, typed, @first, @end)
+    and @is_whole_name == (@first < @end and names[@first].size == typed.size)
+    and if @cursor.index == @end {
+      directory.lists(listed, offered)
+    } else {
+      listed.size == 0
+        and @cursor.is_ready(names, typed.size, @end)
+        and @cursor.letters(names, typed.size, @end) == offered
+    }
+}
+
 // Also returns the letters that the directory lists, if any.
 pub inline fn search(list: Columns, shortcuts: Directory, typed: [u8]) -> (Found, [u8]) {
   from shortcuts
+  proved require shortcuts.names() == list.names, is_utf8(typed)
+
+  claim result.0.is_for(list.names, typed, result.1)
+  claim never panics
 
   match shortcuts.look_up(typed) {
     :busy(answer) => (without_hops(answer.first, answer.end, answer.is_whole_name), answer.letters)
@@ -28,6 +54,12 @@ inline fn without_hops(first: Size, end: Size, is_whole_name: Bool) -> Found {
 inline fn nothing_at(index: Size) -> Found { without_hops(index, index, false) }
 
 simd fn search_bucket(list: Columns, shortcuts: Directory, bucket: Bucket, typed: [u8]) -> Found {
+  spec names = list.names
+  proved require shortcuts.names() == names, is_utf8(typed), bucket.is_for(shortcuts, typed)
+
+  claim result.is_for(names, typed, [])
+  claim never panics
+
   list.prefetch_from(bucket.first)
   chunk = chunks.first_of(typed)
   (start, start_matched) = bisect(list, shortcuts, bucket, typed)
@@ -36,30 +68,63 @@ simd fn search_bucket(list: Columns, shortcuts: Directory, bucket: Bucket, typed
   // does each later one that shares more, or that shares those and has too low a lead.
   var matched = start_matched
   var block = start / block_size, unseen = u32.max_value() <<% (start % block_size)
+  spec var next: Int = start
   loop {
+    decreases list.name_count - block * block_size
+    invariant block * block_size <= next <= block * block_size + 32,
+      can_scan_from(names, typed, next, matched)
+    invariant every k in 0..32 { has_bit32(unseen, k) == (block * block_size + k >= next) }
+
     span = list.span(block)
     loop {
       decreases unseen
+      invariant span.first <= next <= span.first + 32, can_scan_from(names, typed, next, matched)
+      invariant every k in 0..32 { has_bit32(unseen, k) == (span.first + k >= next) }
 
       wanted = typed[matched]
       stops =
         unseen & masks.bitmask_x32(k => span.shared[k] < matched +% u8(span.leads[k] >= wanted))
+      spec stop = span.first + stops.trailing_zeros()
+      prove every k in 0..32 {
+        has_bit32(stops, k) == (span.first + k >= next and is_stop(span, k, matched, wanted))
+      }
+
+      prove every k in next - span.first..stop - span.first {
+        not is_stop(span, k, matched, wanted)
+      } by {
+        prove not has_bit32(stops, k)
+      }
+
+      proof scans_to(list, span, typed, matched, next, stop)
+      spec next = stop
       if stops == 0 { break }
       lane = stops.trailing_zeros()
+      prove has_bit32(stops, lane)
+      proof stops_at(list, span, typed, matched, lane)
       if span.shared[lane] != matched or span.leads[lane] != wanted {
         return nothing_at(span.first + lane)
       }
 
+      spec name = names[stop]
+      spec matched_before = matched
+      proof column_entries.entry(list.bytes, names, stop)
       placed = span.place(lane)
       agreed = first_difference(list.bytes, placed.origin, typed, chunk, Int(matched) + 1)
       matched = u8(min(agreed, placed.size))
       following = list.bytes[placed.origin + matched]
       has_more = matched < placed.size
+      prove agree(name, typed, matched), if has_more { following == name[matched] }
       if matched == typed.size {
-        return found_at(list, span, lane, matched, has_more, following)
+        proof order.starts_with_agrees(name, typed)
+        return found_at(list, span, lane, matched, has_more, following, proof_only(typed))
+      }
+
+      proof if has_more and following > typed[matched] {
+        column_scan.nothing_between(names, typed, matched_before, stop, matched)
       }
 
       if has_more & (following > typed[matched]) { return nothing_at(span.first + lane) }
+      spec next = stop + 1
       unseen &= lanes_after(lane)
     }
 
@@ -68,18 +133,101 @@ simd fn search_bucket(list: Columns, shortcuts: Directory, bucket: Bucket, typed
   }
 }
 
-inline fn lanes_after(lane: masks.Lane32) -> u32 { u32(0xffff_fffe) <<% lane }
+// With nothing matched, the scan wouldn't stop at the list's end, so it has to match at once.
+spec fn can_scan_from(names: [[u8]], typed: [u8], next: Int, matched: u8) -> Bool {
+  0 <= next <= names.size
+    and matched < 255
+    and falls_short(name_at(names, next - 1), typed, matched)
+    and (matched > 0 or byte_at(name_at(names, next), 0) == byte_at(typed, 0))
+}
+
+spec fn is_stop(span: Span, lane: Int, matched: u8, wanted: u8) -> Bool {
+  require 0 <= lane < 32
+
+  span.shared[lane] < matched or (span.shared[lane] == matched and span.leads[lane] >= wanted)
+}
+
+proof fn scans_to(list: Columns, span: Span, typed: [u8], matched: u8, next: Int, stop: Int) {
+  spec names = list.names
+
+  require span.names == names, span.first <= next <= stop <= span.first + 32
+  require can_scan_from(names, typed, next, matched)
+  require every k in next - span.first..stop - span.first {
+    not is_stop(span, k, matched, typed[matched])
+  }
+
+  claim can_scan_from(names, typed, stop, matched)
+
+  if matched == 0 and next < stop {
+    column_runs.shares(names, next, 1)
+    prove is_stop(span, next - span.first, matched, typed[matched])
+  }
+
+  prove every i in next..stop {
+    i < names.size
+      and (shared_of(names, i) > matched
+        or (shared_of(names, i) == matched and byte_at(names[i], matched) < typed[matched]))
+  } by {
+    prove not is_stop(span, min(i, names.size) - span.first, matched, typed[matched])
+  }
+
+  prove stop == next or shared_of(names, stop - 1) >= matched
+  column_scan.skips(names, typed, matched, next, stop)
+}
+
+// A scan stops either at a name that has one more byte of `typed`, or where `typed` would have
+// been.
+proof fn stops_at(list: Columns, span: Span, typed: [u8], matched: u8, lane: masks.Lane32) {
+  spec names = list.names
+  spec index = span.first + lane
+
+  require span.names == names, can_scan_from(names, typed, index, matched)
+  require is_stop(span, lane, matched, typed[matched])
+
+  claim if span.shared[lane] == matched and span.leads[lane] == typed[matched] {
+    index < names.size
+      and shared_of(names, index) == matched
+      and agree(names[index], typed, matched + 1)
+  } else {
+    is_range(names, typed, index, index)
+  }
+
+  shared = shared_of(names, index)
+  if index < names.size {
+    column_entries.entry(list.bytes, names, index)
+    column_runs.shares(names, index, shared)
+  }
+
+  if span.shared[lane] != matched or span.leads[lane] != typed[matched] {
+    column_scan.nothing_between(names, typed, matched, index, shared)
+  }
+}
+
+inline fn lanes_after(lane: masks.Lane32) -> u32 {
+  claim every k in 0..32 { has_bit32(result, k) == (k > lane) }
+
+  u32(0xffff_fffe) <<% lane
+}
 
 // Returns the name to scan from, and how many bytes of `typed` the one before it has. That's the
 // bucket's last restart point with a lower key than `typed`, if it has one. The rounds can't reach
 // a ninth block, which a full bucket may just touch, but the scan then does.
 inline fn bisect(list: Columns, shortcuts: Directory, bucket: Bucket, typed: [u8]) -> (Size, u8) {
+  spec names = list.names
+  proved require shortcuts.names() == names, is_utf8(typed), bucket.is_for(shortcuts, typed)
+
+  claim can_scan_from(names, typed, result.0, result.1)
+  claim never panics
+
   key = directory.key_of(typed, bucket.depth)
   first_block = bucket.first / block_size
   keys = shortcuts.keys_from(first_block)
   blocks = (bucket.first % block_size + bucket.count).ceil_div(block_size)
   var low = 0
   for bit in reverse 0..directory.bucket_bits {
+    invariant 0 <= low <= 8 - (1 << bit)
+    invariant low == 0 or (low < blocks and keys.load_le32(low * key_size) < key)
+
     middle = low + (1 << bit)
     low = if (middle < blocks) & (keys.load_le32(middle * key_size) < key) { middle } else { low }
   }
@@ -88,6 +236,20 @@ inline fn bisect(list: Columns, shortcuts: Directory, bucket: Bucket, typed: [u8
   at_first = Int(list.shared(bucket.first))
   start = if low == 0 { bucket.first } else { (first_block + low) * block_size + 1 }
   matched = if low == 0 { at_first } else { by_key }
+  proof {
+    index = if low == 0 { bucket.first } else { start - 1 }
+    prove names[index].starts_with(typed[..bucket.depth])
+    order.starts_with_agrees(names[index], typed[..bucket.depth])
+    column_entries.entry(list.bytes, names, index)
+    if low == 0 {
+      beginnings.first_shares_less(names, typed[..bucket.depth], index, index + bucket.count)
+      column_runs.shares(names, index, at_first)
+    } else {
+      prove shortcuts.key(first_block + low) == beginnings.key(names[index], bucket.depth)
+      column_scan.lower_key(names[index], typed, bucket.depth, keys.load_le32(low * key_size), key)
+    }
+  }
+
   (start, u8(matched))
 }
 
@@ -99,6 +261,15 @@ inline fn first_difference(
   chunk: Chunk,
   start: Size,
 ) -> Size {
+  proved require 0 <= origin <= bytes.size - 32, start <= typed.size, chunks.begins(typed, chunk)
+
+  claim start <= result <= typed.size,
+    every k in start..result { byte_at(bytes, origin + k) == typed[k] }
+  claim result == typed.size
+    or origin + result + 32 > bytes.size
+    or bytes[origin + result] != typed[result]
+  claim never panics
+
   if typed.size < 32 {
     stored = bytes[origin..origin + 32]
     differing = masks.bitmask_x32(k => stored[k] != chunk[k]) | (u32(1) << typed.size)
@@ -108,9 +279,23 @@ inline fn first_difference(
   // The stored bytes can only run out after the name's end, where the caller stops anyway.
   var done = start
   while done < typed.size and origin + done + 32 <= bytes.size {
+    invariant start <= done <= typed.size,
+      every k in start..done { byte_at(bytes, origin + k) == typed[k] }
+
     at = min(done, typed.size - 32)
     stored = bytes[origin + at..origin + at + 32]
     differing = masks.bitmask_x32(k => stored[k] != typed[at + k]) >> (done - at)
+    prove every k in 0..32 {
+      has_bit32(differing, k)
+        == (done + k < at + 32 and bytes[origin + done + k] != typed[done + k])
+    }
+
+    prove every k in done..min(done + differing.trailing_zeros(), at + 32) {
+      bytes[origin + k] == typed[k]
+    } by {
+      prove not has_bit32(differing, k - done)
+    }
+
     if differing != 0 { return done + differing.trailing_zeros() }
     done = at + 32
   }
@@ -127,8 +312,21 @@ inline fn found_at(
   depth: u8,
   has_more: Bool,
   following: u8,
+  typed: ProofOnly<List<u8>>,
 ) -> Found {
+  spec names = list.names
+  spec name = name_at(list.names, span.first + lane)
+  proved require span.names == names, span.first + lane < names.size, is_utf8(typed)
+  proved require depth == typed.size,
+    name.starts_with(typed),
+    shared_of(names, span.first + lane) < depth
+  proved require has_more == (depth < name.size), if has_more { following == name[depth] }
+
+  claim result.is_for(names, typed, [])
+  claim never panics
+
   first = span.first + lane
+  proof column_entries.entry(list.bytes, names, first)
   ends = lanes_after(lane) & masks.bitmask_x32(k => span.shared[k] < depth)
   if ends == 0 {
     // The matches go on past this span.
@@ -138,16 +336,64 @@ inline fn found_at(
       hops.start_after(list, first, depth)
     }
 
-    return Found {
+    found = Found {
       first,
       end: hops.next_stop(list, first, depth - 1),
       is_whole_name: not has_more,
       cursor,
     }
+
+    proof found_rightly(found, list, typed)
+    return found
   }
+
+  spec end = span.first + ends.trailing_zeros()
+  prove every i in first + 1..end { i < names.size and shared_of(names, i) >= depth } by {
+    prove not has_bit32(ends, min(i, names.size) - span.first)
+  }
+
+  prove has_bit32(ends, end - span.first)
+  proof column_runs.run_ends(names, depth, first, end)
 
   stops = lanes_after(lane) & masks.bitmask_x32(k => span.shared[k] <= depth)
   var cursor = Cursor { index: first, spelling: following, window: span.first, stops }
+  prove has_bit32(stops, end - span.first), cursor.has_stops(names, depth)
   if not has_more { cursor.move_to_stop(list, proof_only(depth)) }
-  Found { first, end: span.first + ends.trailing_zeros(), is_whole_name: not has_more, cursor }
+  found = Found {
+    first,
+    end: span.first + ends.trailing_zeros(),
+    is_whole_name: not has_more,
+    cursor,
+  }
+
+  proof found_rightly(found, list, typed)
+  found
+}
+
+proof fn found_rightly(found: Found, list: Columns, typed: [u8]) {
+  spec names = list.names
+  spec name = name_at(list.names, found.first)
+  spec cursor = found.cursor
+
+  require is_utf8(typed), name.starts_with(typed), shared_of(names, found.first) < typed.size <= 254
+  require order.is_run(names, typed.size, found.first, found.end),
+    found.is_whole_name == (name.size == typed.size)
+  require if found.is_whole_name {
+    cursor.is_after(names, typed.size, found.first)
+  } else {
+    cursor.index == found.first
+      and cursor.spelling == name[typed.size]
+      and cursor.has_stops(names, typed.size)
+  }
+
+  claim found.is_for(names, typed, [])
+
+  beginnings.range_of_run(names, typed, found.first, found.end)
+  order.is_text(names, found.first)
+  letters.text_ends_at_boundary(name, typed)
+  if found.is_whole_name {
+    hops.ready_after(cursor, list, typed.size, found.first, found.end)
+  } else {
+    hops.ready_at_first(cursor, list, typed.size, found.end)
+  }
 }
