@@ -16,13 +16,26 @@
 // the one in which it differs from the name before, and the searches rely on that.
 
 import leb128
+import /model/row_format { holds, offset_of, row_at, share_letters, shares_rightly }
+import /model/scan
+import /proofs/letters
+import /proofs/order { name_at }
+import /proofs/row_entries { name_in, names_in, passes }
 import ./header { Damaged }
 
 const offset_size = 8
 pub const block_size = 16
 
 // The parts of a stored list. Only `open` makes one, so the entries have been checked.
-pub type Blocks { pub readonly name_count: Size, restart_table: [u8], entries: [u8] }
+pub type Blocks {
+  pub readonly name_count: Size,
+  restart_table: [u8],
+  entries: [u8],
+  pub readonly names: ProofOnly<List<List<u8>>>,
+}
+  claim @names.size == @name_count,
+    holds(@restart_table, @entries, @names),
+    scan.is_street_list(@names)
 
 // `next` is the offset of the entry after this one.
 pub data Entry { shared: Size, remainder: [u8], next: Size }
@@ -33,7 +46,7 @@ pub fn write(names: [Text]) -> List<u8> {
   for index, name in names {
     is_restart = index % block_size == 0
     if is_restart { stored.put_le64(u64(entries.size)) }
-    shared = if is_restart { 0 } else { name.common_prefix(names[index - 1]).size }
+    shared = if is_restart { 0 } else { shared_letters(names[index - 1], name) }
     leb128.put(edit entries, u64(shared))
     leb128.put(edit entries, u64(name.size - shared))
     entries.extend(name.bytes[shared..])
@@ -44,35 +57,56 @@ pub fn write(names: [Text]) -> List<u8> {
   stored
 }
 
+// Whether the bytes are a header and the rows of these names.
+pub spec fn is_stored(stored: [u8], names: [[u8]]) -> Bool {
+  at = row_format.entries_at(names.size)
+  header.heads(stored, "SLG1", names.size)
+    and at <= stored.size
+    and holds(stored[16..at], stored[at..], names)
+}
+
+pub spec fn names_of(stored: [u8]) -> [[u8]] {
+  count = header.count_in(stored)
+  names_in(stored[min(row_format.entries_at(count), stored.size)..], count)
+}
+
 pub fn open(stored: [u8]) -> Blocks fails Damaged {
-  claim if succeeds { header.is_sealed(stored) }
+  claim succeeds == is_stored(stored, names_of(stored))
+  claim if succeeds { result.names == names_of(stored) }
   claim never panics
 
   name_count = header.check(stored, :rows)
   entries_at = header.size + name_count.ceil_div(block_size) * offset_size
   if entries_at > stored.size { fail :bad_count }
 
-  blocks = Blocks {
-    name_count,
-    restart_table: stored[header.size..entries_at],
-    entries: stored[entries_at..],
-  }
-
-  blocks.check_entries()
-  blocks
+  (restart_table, entries) = (stored[header.size..entries_at], stored[entries_at..])
+  proof row_entries.checks_suffice(restart_table, entries, name_count)
+  check_entries(restart_table, entries, name_count)
+  proof unfold holds(restart_table, entries, names_of(stored))
+  Blocks { name_count, restart_table, entries, names: proof_only(names_of(stored)) }
 }
 
 // A faulty writer gets its checksum right too, so this checks all that the readers rely on.
-fn Blocks.check_entries(self) fails Damaged {
+fn check_entries(restart_table: [u8], entries: [u8], name_count: Size) fails Damaged {
+  claim succeeds
+    == (offset_of(entries, name_count) == entries.size
+      and every i in 0..name_count { passes(restart_table, entries, i) })
+
   var name = "", at: Size = 0
-  for index in 0..@name_count {
-    entry = read_entry(@entries, at) else fail :bad_entry(index)
+  for index in 0..name_count {
+    invariant at == offset_of(entries, index),
+      at <= entries.size,
+      name == name_in(entries, index - 1)
+    invariant every i in 0..index { passes(restart_table, entries, i) }
+
+    proof unfold passes(restart_table, entries, index)
+    entry = read_entry(entries, at) else fail :bad_entry(index)
     remainder = entry.remainder.utf8() else fail :bad_entry(index)
     replaced = name.slice(entry.shared, name.size) else fail :bad_entry(index)
     is_well_formed = if index % block_size == 0 {
-      entry.shared == 0 and @restart_table.le64(index / block_size * offset_size) == u64(at)
+      entry.shared == 0 and restart_table.le64(index / block_size * offset_size) == u64(at)
     } else {
-      remainder.common_prefix(replaced).is_empty()
+      shared_letters(replaced, remainder) == 0
     }
 
     if not is_well_formed or remainder < replaced { fail :bad_entry(index) }
@@ -81,7 +115,28 @@ fn Blocks.check_entries(self) fails Damaged {
     at = entry.next
   }
 
-  if at < @entries.size { fail :trailing_bytes }
+  if at < entries.size { fail :trailing_bytes }
+}
+
+// Counts the bytes of the whole letters that two names begin with in common.
+inline fn shared_letters(previous: Str, name: Str) -> Size {
+  claim share_letters(previous, name, result)
+  claim (result == 0) == share_letters(previous, name, 0)
+
+  shared = previous.common_prefix(name).size
+  prove order.agree(previous, name, shared)
+  proof letters.boundary_is_shared(previous, name, shared)
+  spec in_common = previous.bytes.common_prefix(name).size
+  prove every at in shared + 1..=in_common { not previous.is_boundary(at) }
+  proof if shared < previous.size {
+    letters.has_letter_at(previous, shared)
+    prove in_common < letters.letter_end(previous, shared)
+    prove order.byte_at(previous, in_common) != order.byte_at(name, in_common)
+  }
+
+  prove share_letters(previous, name, shared)
+  proof if previous.size > 0 { letters.has_letter_at(previous, 0) }
+  shared
 }
 
 // Returns the offset of a block's first entry.
@@ -106,6 +161,17 @@ pub inline fn Blocks.entry(self, at: Size) -> Entry {
 }
 
 fn read_entry(entries: [u8], start: Size) -> Entry? {
+  proved require start <= entries.size
+
+  claim match row_at(entries, start) {
+    some(row) => result is some(entry)
+      and entry.shared == row.shared
+      and entry.next == row.next
+      and entry.remainder == entries[row.start..row.next]
+    none => result is none
+  }
+
+  proof unfold row_at(entries, start)
   var at: Int = start
   shared = try Size.of(try leb128.read(entries, edit at))
   size = try Size.of(try leb128.read(entries, edit at))

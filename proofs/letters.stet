@@ -33,10 +33,11 @@ pub spec fn letters_in(names: [[u8]], depth: Int, first: Int, end: Int) -> List<
 
 pub proof fn has_letter_at(name: [u8], at: Int) {
   require is_utf8(name), 0 <= at < name.size, name.is_boundary(at)
-  claim utf8_whole(name, at), letter_end(name, at) <= name.size
+  claim utf8_whole(name, at), name.is_boundary(letter_end(name, at))
 
   utf8_chars_cut(name, at)
   utf8_rest(name[at..])
+  if letter_end(name, at) < name.size { utf8_rest(name[at..][utf8_width(name[at])..]) }
 }
 
 // Text that's shared ends between letters in both names.

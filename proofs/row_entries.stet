@@ -1,0 +1,178 @@
+// Reads names out of any bytes, as opening does, and shows that its checks pass just when the bytes
+// hold those names in rows.
+
+import /model/row_format { has_restart, has_row, holds, offset_of, row_at, share_letters }
+import /model/scan { is_street_list }
+import ./letters { letter_end }
+import ./order { agree, byte_at, name_at }
+
+pub spec fn name_in(entries: [u8], i: Int) -> [u8] {
+  decreases max(i + 1, 0)
+
+  if i < 0 { return [] }
+  previous = name_in(entries, i - 1)
+  row = row_at(entries, offset_of(entries, i)) else return []
+  previous[..min(row.shared, previous.size)] + entries[row.start..row.next]
+}
+
+pub spec fn names_in(entries: [u8], count: Int) -> [[u8]] {
+  opaque
+
+  claim result.size == max(count, 0)
+  claim every i in 0..count { result[i] == name_in(entries, i) }
+
+  range_list(0, count).map(i => name_in(entries, i))
+}
+
+// What opening checks of an entry.
+pub spec fn passes(table: [u8], entries: [u8], i: Int) -> Bool {
+  opaque
+
+  (previous, at) = (name_in(entries, i - 1), offset_of(entries, i))
+  row = row_at(entries, at) else return false
+  if not previous.is_boundary(row.shared) { return false }
+  (replaced, remainder) = (previous[row.shared..], entries[row.start..row.next])
+  is_utf8(remainder)
+    and not remainder.less(replaced)
+    and has_restart(table, i, at)
+    and if i % 16 == 0 { row.shared == 0 } else { share_letters(replaced, remainder, 0) }
+}
+
+pub spec fn is_good(table: [u8], entries: [u8], names: [[u8]], i: Int) -> Bool {
+  has_row(entries, offset_of(entries, i), names, i)
+    and has_restart(table, i, offset_of(entries, i))
+    and is_utf8(name_at(names, i))
+    and not name_at(names, i).less(name_at(names, i - 1))
+}
+
+pub proof fn entry(table: [u8], entries: [u8], names: [[u8]], i: Int) {
+  require holds(table, entries, names), 0 <= i < names.size
+  claim is_good(table, entries, names, i), is_utf8(name_at(names, i - 1))
+
+  unfold holds(table, entries, names)
+  order.is_text(names, i)
+  order.is_text(names, i - 1)
+  if i > 0 { order.in_order(names, i - 1, i) }
+}
+
+// What follows the shared letters says all that the whole names do.
+proof fn after_shared(previous: [u8], name: [u8], shared: Int) {
+  spec replaced = previous[shared..]
+  spec remainder = name[shared..]
+
+  require is_utf8(previous),
+    0 <= shared <= min(previous.size, name.size),
+    previous.is_boundary(shared)
+  require previous[..shared] == name[..shared]
+
+  claim name.less(previous) == remainder.less(replaced)
+  claim is_utf8(remainder) == (is_utf8(name) and name.is_boundary(shared))
+  claim share_letters(replaced, remainder, 0) == share_letters(previous, name, shared)
+
+  less_past(name, previous, shared)
+  utf8_chars_cut(previous, shared)
+  prove name == name[..shared] + remainder
+  if is_utf8(remainder) {
+    utf8_join(name[..shared], remainder)
+    if remainder.size > 0 { utf8_rest(remainder) }
+  }
+
+  if is_utf8(name) and name.is_boundary(shared) { utf8_chars_cut(name, shared) }
+  prove agree(previous, name, shared)
+  end = letter_end(previous, shared)
+  prove every k in 0..4 {
+    byte_at(replaced, k) == byte_at(previous, shared + k)
+      and byte_at(remainder, k) == byte_at(name, shared + k)
+  }
+
+  prove if agree(previous, name, end) { agree(replaced, remainder, end - shared) }
+  if agree(replaced, remainder, end - shared) {
+    prove every k in shared..end { byte_at(previous, k) == byte_at(name, k) } by {
+      prove byte_at(replaced, k - shared) == byte_at(remainder, k - shared)
+    }
+  }
+}
+
+proof fn passing_entries(table: [u8], entries: [u8], count: Int, i: Int) {
+  spec names = names_in(entries, count)
+
+  require 0 <= i < count, every j in 0..count { passes(table, entries, j) }
+  decreases i
+
+  claim is_good(table, entries, names, i)
+
+  if i > 0 { passing_entries(table, entries, count, i - 1) }
+  unfold passes(table, entries, i)
+  prove name_at(names, i - 1) == name_in(entries, i - 1), names[i] == name_in(entries, i)
+  if row_at(entries, offset_of(entries, i)) is some(row) {
+    prove names[i][row.shared..] == entries[row.start..row.next]
+    after_shared(name_at(names, i - 1), names[i], row.shared)
+  }
+}
+
+proof fn held_entries(table: [u8], entries: [u8], names: [[u8]], i: Int) {
+  require holds(table, entries, names), 0 <= i < names.size
+  decreases i
+  claim name_in(entries, i) == names[i], passes(table, entries, i)
+
+  if i > 0 { held_entries(table, entries, names, i - 1) }
+  entry(table, entries, names, i)
+  (previous, name) = (name_at(names, i - 1), names[i])
+  prove previous == name_in(entries, i - 1)
+  if row_at(entries, offset_of(entries, i)) is some(row) {
+    starts_at_a_boundary(previous)
+    starts_at_a_boundary(name)
+    prove previous[..row.shared] == name[..row.shared]
+    after_shared(previous, name, row.shared)
+  }
+
+  unfold passes(table, entries, i)
+}
+
+pub proof fn starts_at_a_boundary(text: [u8]) {
+  require is_utf8(text)
+  claim text.is_boundary(0)
+
+  if text.size > 0 { utf8_rest(text) }
+}
+
+// The bytes decide the names.
+pub proof fn read_back(table: [u8], entries: [u8], names: [[u8]]) {
+  require holds(table, entries, names)
+  claim names_in(entries, names.size) == names
+
+  prove every i in 0..names.size { name_in(entries, i) == names[i] } by {
+    held_entries(table, entries, names, i)
+  }
+}
+
+pub proof fn checks_suffice(table: [u8], entries: [u8], count: Int) {
+  spec names = names_in(entries, count)
+
+  require 0 <= count
+
+  claim holds(table, entries, names)
+    == (offset_of(entries, count) == entries.size
+      and every i in 0..count { passes(table, entries, i) })
+
+  unfold holds(table, entries, names)
+  if holds(table, entries, names) {
+    prove every i in 0..count { passes(table, entries, i) } by {
+      held_entries(table, entries, names, i)
+    }
+  } else if every i in 0..count { passes(table, entries, i) } {
+    prove every i in 0..count { is_good(table, entries, names, i) } by {
+      passing_entries(table, entries, count, i)
+    }
+
+    unfold is_street_list(names)
+  }
+}
+
+// An entry shares any whole letters that its name has in common with the one before.
+pub proof fn shares(previous: [u8], name: [u8], shared: Int, count: Int) {
+  require is_utf8(previous), share_letters(previous, name, shared), previous.is_boundary(count)
+  claim (shared >= count) == agree(previous, name, count)
+
+  if shared < count { letters.has_letter_at(previous, shared) }
+}
