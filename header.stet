@@ -39,6 +39,14 @@ pub fn start(layout: Layout, name_count: Size) -> List<u8> {
 }
 
 pub fn seal(edit stored: [u8]) {
+  require stored.size >= size
+
+  claim stored.size == old stored.size,
+    stored[..4] == (old stored)[..4],
+    stored[8..] == (old stored)[8..]
+  claim stored.load_le32(4) == crc.crc32_of(0, stored[8..]),
+    count_in(stored) == count_in(old stored)
+
   stored.store_le32(checksum_at, crc.crc32(0, stored[count_at..]))
 }
 

@@ -51,7 +51,7 @@ fn first_not_before(blocks: Blocks, typed: [u8]) -> (Cursor, Fit) {
   // that shares more than those has the same byte too low, or the same end, and needs no look.
   var at = blocks.restart_at(block), matched: Size = 0
   for index in block * block_size..blocks.name_count {
-    entry = blocks.entry(at)
+    entry = blocks.entry(at, proof_only(index))
     if entry.shared <= matched {
       common = entry.remainder.common_prefix(typed[entry.shared..]).size
       matched = entry.shared + common
@@ -93,7 +93,7 @@ fn skip_copies(blocks: Blocks, start: Cursor, end: Size, typed_size: Size) -> Cu
 // typed.
 fn hop(blocks: Blocks, edit cursor: Cursor, end: Size, typed_size: Size) -> Char {
   // The name before doesn't have this letter, so it's in the remainder.
-  first = blocks.entry(cursor.at)
+  first = blocks.entry(cursor.at, proof_only(cursor.index))
   rest = first.remainder[typed_size - first.shared..]
   (letter, size) = rest.decode_char(0) else panic("names only share whole letters")
   cursor = skip_run(
@@ -127,9 +127,9 @@ inline fn skip_run(
 
   // The next restart point isn't in the run, so the scan stays in this block.
   stop = min((block + 1) * block_size, end)
-  var at = blocks.entry(last_known.at).next
+  var at = blocks.entry(last_known.at, proof_only(last_known.index)).next
   for index in last_known.index + 1..stop {
-    entry = blocks.entry(at)
+    entry = blocks.entry(at, proof_only(index))
     if not continues_run(entry) { return Cursor { index, at } }
     at = entry.next
   }

@@ -21,6 +21,7 @@ import /model/scan
 import /proofs/letters
 import /proofs/order { name_at }
 import /proofs/row_entries { name_in, names_in, passes }
+import /proofs/row_writing { is_written }
 import ./header { Damaged }
 
 const offset_size = 8
@@ -41,19 +42,43 @@ pub type Blocks {
 pub data Entry { shared: Size, remainder: [u8], next: Size }
 
 pub fn write(names: [Text]) -> List<u8> {
+  proved require scan.is_street_list(names)
+
+  claim is_stored(result, names)
+  claim never panics
+
   var stored = header.start(:rows, names.size)
   var entries = List<u8>()
+  spec head = stored
+  spec var offsets: List<Int> = [0]
   for index, name in names {
+    invariant stored.starts_with(head), stored.size == row_format.entries_at(index)
+    invariant offsets.size == index + 1, offsets[0] == 0, offsets[index] == entries.size
+    invariant every i in 0..index { is_written(stored[16..], entries, names, offsets, i) }
+
+    spec (table, before, earlier) = (stored[16..], entries, offsets)
     is_restart = index % block_size == 0
     if is_restart { stored.put_le64(u64(entries.size)) }
     shared = if is_restart { 0 } else { shared_letters(names[index - 1], name) }
     leb128.put(edit entries, u64(shared))
     leb128.put(edit entries, u64(name.size - shared))
     entries.extend(name.bytes[shared..])
+    spec offsets = offsets + [entries.size]
+    proof row_writing.row_was_added(before, entries, shared, name.bytes[shared..])
+    prove is_written(stored[16..], entries, names, offsets, index)
+    prove every i in 0..index { is_written(stored[16..], entries, names, offsets, i) } by {
+      prove is_written(table, before, names, earlier, i)
+      row_writing.row_stays(before, entries, offsets[i])
+      prove stored[16..].le64(i / 16 * 8) == table.le64(i / 16 * 8)
+    }
   }
 
+  spec table = stored[16..]
+  proof row_writing.all_written(table, entries, names, offsets)
+  spec rows = entries
   stored.append(entries)
   header.seal(edit stored)
+  prove stored[16..16 + table.size] == table, stored[16 + table.size..] == rows
   stored
 }
 
@@ -139,20 +164,45 @@ inline fn shared_letters(previous: Str, name: Str) -> Size {
   shared
 }
 
+pub spec fn Blocks.offset(self, index: Int) -> Int { offset_of(@entries, index) }
+
+pub spec fn Entry.is_of(self, names: [[u8]], index: Int) -> Bool {
+  shares_rightly(names, index, @shared) and @remainder == name_at(names, index)[@shared..]
+}
+
 // Returns the offset of a block's first entry.
 pub fn Blocks.restart_at(self, block: Size) -> Size {
+  proved require block * block_size < @name_count
+
+  claim result == @offset(block * block_size)
+  claim never panics
+
+  proof row_entries.entry(@restart_table, @entries, @names, block * block_size)
   Size(@restart_table.load_le64(block * offset_size))
 }
 
 pub inline fn Blocks.restart_name(self, block: Size) -> [u8] {
-  @entry(@restart_at(block)).remainder
+  proved require block * block_size < @name_count
+
+  claim result == @names[block * block_size]
+
+  @entry(@restart_at(block), proof_only(block * block_size)).remainder
 }
 
-pub inline fn Blocks.entry(self, at: Size) -> Entry {
+// The entry at this offset is that of the name at `index`.
+pub inline fn Blocks.entry(self, at: Size, index: ProofOnly<Size>) -> Entry {
+  proved require index < @name_count, at == @offset(index)
+
+  claim result.is_of(@names, index), result.next == @offset(index + 1)
+  claim never panics
+
+  proof row_entries.entry(@restart_table, @entries, @names, index)
+
   // Nearly every entry has two numbers of one byte each.
   shared = @entries[at]
   size = @entries[at + 1]
   if (shared | size) < 0x80 {
+    proof row_entries.short_row(@entries, at)
     next = at + 2 + size
     return Entry { shared, remainder: @entries[at + 2..next], next }
   }
@@ -179,28 +229,74 @@ fn read_entry(entries: [u8], start: Size) -> Entry? {
 }
 
 // Rebuilds names one after another. `name` is the one before the entry at `at`.
-pub type Reader { blocks: Blocks, at: Size, name: Text }
+pub type Reader {
+  pub readonly blocks: Blocks,
+  at: Size,
+  name: Text,
+  pub readonly index: ProofOnly<Size>,
+}
+  claim @index >= @blocks.name_count
+    or (@at == @blocks.offset(@index)
+      and (@index % block_size == 0 or @name == @blocks.names[@index - 1]))
 
 // Returns a reader whose next name is the one at `first`.
 pub fn Blocks.read_from(self, first: Size) -> Reader {
-  var reader = Reader { blocks: self, at: 0, name: "" }
-  if first < @name_count {
-    // A name can only be rebuilt from the restart point before it.
-    reader.at = @restart_at(first / block_size)
-    for _ in 0..first % block_size { reader.advance() }
+  claim result.blocks.names == @names, result.index == first
+  claim never panics
+
+  if first >= @name_count {
+    return Reader { blocks: self, at: 0, name: "", index: proof_only(first) }
+  }
+
+  // A name can only be rebuilt from the restart point before it.
+  block = first / block_size
+  var reader = Reader {
+    blocks: self,
+    at: @restart_at(block),
+    name: "",
+    index: proof_only(block * block_size),
+  }
+
+  for _skipped in 0..first % block_size {
+    invariant reader.blocks.names == @names, reader.index == block * block_size + _skipped
+
+    reader.advance()
   }
 
   reader
 }
 
 pub fn Reader.next_name(edit self) -> Text {
+  proved require @index < @blocks.name_count
+
+  claim result == @blocks.names[old @index],
+    @index == old @index + 1,
+    @blocks.names == old @blocks.names
+  claim never panics
+
   @advance()
   @name
 }
 
 fn Reader.advance(edit self) {
-  entry = @blocks.entry(@at)
+  proved require @index < @blocks.name_count
+
+  claim @name == @blocks.names[old @index],
+    @index == old @index + 1,
+    @blocks.names == old @blocks.names
+  claim never panics
+
+  entry = @blocks.entry(@at, @index)
+  proof {
+    order.is_text(@blocks.names, @index)
+    row_entries.starts_at_a_boundary(@name)
+    row_entries.starts_at_a_boundary(@blocks.names[@index])
+    utf8_chars_cut(@blocks.names[@index], entry.shared)
+    prove @name.bytes[..entry.shared] == @blocks.names[@index][..entry.shared]
+  }
+
   @name.truncate(entry.shared)
   @name.add(entry.remainder.utf8() else panic("every name was checked when the list was opened"))
   @at = entry.next
+  @index = proof_only(@index + 1)
 }

@@ -1,6 +1,7 @@
 // Reads names out of any bytes, as opening does, and shows that its checks pass just when the bytes
 // hold those names in rows.
 
+import leb128
 import /model/row_format { has_restart, has_row, holds, offset_of, row_at, share_letters }
 import /model/scan { is_street_list }
 import ./letters { letter_end }
@@ -175,4 +176,17 @@ pub proof fn shares(previous: [u8], name: [u8], shared: Int, count: Int) {
   claim (shared >= count) == agree(previous, name, count)
 
   if shared < count { letters.has_letter_at(previous, shared) }
+}
+
+pub proof fn short_row(entries: [u8], at: Int) {
+  require row_at(entries, at) is not none, entries[at] < 0x80, entries[at + 1] < 0x80
+  claim row_at(entries, at) is some(row)
+    and row.shared == entries[at]
+    and row.start == at + 2
+    and row.next == at + 2 + entries[at + 1]
+
+  unfold row_at(entries, at)
+  prove leb128.end(entries[at..], 0) == 1, leb128.end(entries[at + 1..], 0) == 1
+  prove leb128.first(entries[at..]) == entries[at],
+    leb128.first(entries[at + 1..]) == entries[at + 1]
 }
