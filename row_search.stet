@@ -1,6 +1,14 @@
 // Searches of the row layout, which never rebuild a name. UTF-8 sorts the same way by bytes as by
 // letters, so these only compare bytes.
 
+part proofs/row_runs
+
+import /model/row_format
+import /model/scan { is_range }
+import /proofs/column_scan { falls_short }
+import /proofs/letters { has_letters, letter_at, letter_end, letters_in }
+import /proofs/order { agree, byte_at, is_first, is_run, name_at }
+import /proofs/row_entries
 import ./rows { Blocks, Entry, block_size }
 
 // A name's index, and the offset of its entry.
@@ -18,17 +26,67 @@ pub data Letters {
   is_at_whole_name: Bool,
 }
 
+pub spec fn Letters.is_ready(self) -> Bool {
+  opaque
+
+  names = @blocks.names
+  if @is_at_whole_name {
+    is_run(names, @typed_size, @cursor.index, @end)
+      and names[@cursor.index].size == @typed_size
+      and @cursor.is_in(@blocks)
+  } else {
+    can_hop(@blocks, @cursor, @typed_size, @end)
+  }
+}
+
+pub spec fn Letters.remaining(self) -> List<Char> {
+  letters_in(@blocks.names, @typed_size, @cursor.index, @end)
+}
+
 // The matches run from the result's cursor to its end.
 pub fn search(blocks: Blocks, typed: [u8]) -> Letters {
   from blocks
+  proved require is_utf8(typed)
+
+  claim is_range(blocks.names, typed, result.cursor.index, result.end)
+  claim result.is_at_whole_name
+    == (result.cursor.index < result.end and blocks.names[result.cursor.index].size == typed.size)
+  claim result.is_ready(),
+    result.remaining() == letters_in(blocks.names, typed.size, result.cursor.index, result.end)
+  claim never panics
 
   (cursor, fit) = first_not_before(blocks, typed)
   end = if fit is :no_match { cursor.index } else { end_of_matches(blocks, cursor, typed) }
-  Letters { blocks, cursor, end, typed_size: typed.size, is_at_whole_name: fit is :whole_name }
+  proof if fit is :no_match {
+    order.range_is_empty(blocks.names, typed, cursor.index)
+  } else {
+    found_matches(blocks.names, typed, cursor.index, end)
+  }
+
+  found = Letters {
+    blocks,
+    cursor,
+    end,
+    typed_size: typed.size,
+    is_at_whole_name: fit is :whole_name,
+  }
+
+  proof unfold found.is_ready()
+  found
 }
 
 // Returns the first letter, and the others.
 pub fn Letters.split_first(self) -> (Char, Letters)? {
+  proved require @is_ready()
+
+  claim match result {
+    some((letter, others)) => others.is_ready() and @remaining() == [letter] + others.remaining()
+    none => @remaining().size == 0
+  }
+
+  claim never panics
+
+  proof unfold @is_ready()
   var cursor = if @is_at_whole_name {
     skip_copies(@blocks, @cursor, @end, @typed_size)
   } else {
@@ -37,11 +95,23 @@ pub fn Letters.split_first(self) -> (Char, Letters)? {
 
   if cursor.index == @end { return none }
   letter = hop(@blocks, edit cursor, @end, @typed_size)
-  (letter, Letters { ..self, cursor, is_at_whole_name: false })
+  others = Letters { ..self, cursor, is_at_whole_name: false }
+  proof unfold others.is_ready()
+  (letter, others)
 }
 
 // Finds the first name that doesn't sort before `typed`, or else the end of the list.
 fn first_not_before(blocks: Blocks, typed: [u8]) -> (Cursor, Fit) {
+  spec names = blocks.names
+  claim is_first(names, typed, result.0.index), result.0.is_in(blocks)
+  claim (result.1 is :no_match)
+    == (result.0.index == names.size or not names[result.0.index].starts_with(typed))
+  claim if result.1 is not :no_match {
+    (result.1 is :whole_name) == (names[result.0.index].size == typed.size)
+  }
+
+  claim never panics
+
   if blocks.name_count == 0 { return (Cursor { index: 0, at: 0 }, :no_match) }
 
   block_count = blocks.name_count.ceil_div(block_size)
@@ -51,10 +121,26 @@ fn first_not_before(blocks: Blocks, typed: [u8]) -> (Cursor, Fit) {
   // that shares more than those has the same byte too low, or the same end, and needs no look.
   var at = blocks.restart_at(block), matched: Size = 0
   for index in block * block_size..blocks.name_count {
+    invariant at == blocks.offset(index), matched <= typed.size
+    invariant if index == block * block_size {
+      matched == 0
+    } else {
+      falls_short(names[index - 1], typed, matched)
+    }
+
+    spec name = names[index]
+    proof if index > block * block_size { order.decided_at(names[index - 1], typed, matched) }
     entry = blocks.entry(at, proof_only(index))
     if entry.shared <= matched {
       common = entry.remainder.common_prefix(typed[entry.shared..]).size
       matched = entry.shared + common
+      prove every k in 0..matched { byte_at(name, k) == byte_at(typed, k) } by {
+        prove k < entry.shared
+          or entry.remainder[k - entry.shared] == typed[entry.shared..][k - entry.shared]
+      }
+
+      proof order.decided_at(name, typed, matched)
+      proof order.starts_with_agrees(name, typed)
       is_used_up = common == entry.remainder.size
       if matched == typed.size {
         return (Cursor { index, at }, if is_used_up { :whole_name } else { :beginning })
@@ -68,15 +154,46 @@ fn first_not_before(blocks: Blocks, typed: [u8]) -> (Cursor, Fit) {
     at = entry.next
   }
 
+  proof order.decided_at(names[names.size - 1], typed, matched)
   (Cursor { index: blocks.name_count, at }, :no_match)
 }
 
 // Returns the index after the last name that begins with `typed`, as the one at `start` does.
 fn end_of_matches(blocks: Blocks, start: Cursor, typed: [u8]) -> Size {
+  spec names = blocks.names
+  proved require start.index < names.size,
+    start.is_in(blocks),
+    is_utf8(typed),
+    names[start.index].starts_with(typed)
+
+  claim is_run(names, typed.size, start.index, result)
+  claim never panics
+
+  spec stop = run_end(names, typed.size, start.index)
+  proof {
+    order.is_text(names, start.index)
+    letters.text_ends_at_boundary(names[start.index], typed)
+    order.starts_with_agrees(names[start.index], typed)
+  }
+
+  prove every i in start.index..names.size { names[i].starts_with(typed) == (i < stop) } by {
+    order.starts_with_agrees(names[i], typed)
+    prove agree(names[i], names[start.index], typed.size) == (i < stop)
+  }
+
+  prove every i in start.index + 1..min(stop + 1, names.size) {
+    every entry: Entry {
+      if follows(entry, names, i) { (entry.shared >= typed.size) == (i < stop) }
+    }
+  } by {
+    goes_on(names, typed.size, start.index, stop, i, entry.shared)
+  }
+
   skip_run(
     blocks,
     start,
     blocks.name_count,
+    proof_only(stop),
     name => name.starts_with(typed),
     entry => entry.shared >= typed.size,
   ).index
@@ -85,25 +202,95 @@ fn end_of_matches(blocks: Blocks, start: Cursor, typed: [u8]) -> Size {
 // Skips the name at `start`, which is just what was typed, and its duplicates. The names up to
 // `end` all begin with what was typed.
 fn skip_copies(blocks: Blocks, start: Cursor, end: Size, typed_size: Size) -> Cursor {
-  skip_run(blocks, start, end, name => name.size == typed_size, entry => entry.remainder.is_empty())
+  spec names = blocks.names
+  proved require is_run(names, typed_size, start.index, end),
+    start.is_in(blocks),
+    names[start.index].size == typed_size
+
+  claim can_hop(blocks, result, typed_size, end)
+  claim letters_in(names, typed_size, result.index, end)
+    == letters_in(names, typed_size, start.index, end)
+  claim never panics
+
+  spec stop = run_end(names, typed_size + 1, start.index)
+  proof letters.run_within(names, typed_size, typed_size + 1, start.index, stop, end)
+  prove every i in start.index..end { (names[i].size == typed_size) == (i < stop) } by {
+    prove agree(names[i], names[start.index], typed_size),
+      agree(names[i], names[start.index], typed_size + 1) == (i < stop)
+    order.agree_up_to_common(names[i], names[start.index], typed_size)
+    order.agree_up_to_common(names[i], names[start.index], typed_size + 1)
+  }
+
+  prove every i in start.index + 1..min(stop + 1, end) {
+    every entry: Entry {
+      if follows(entry, names, i) { (entry.remainder.size == 0) == (i < stop) }
+    }
+  } by {
+    copy_goes_on(names, start.index, stop, i, entry.shared)
+  }
+
+  next = skip_run(
+    blocks,
+    start,
+    end,
+    proof_only(stop),
+    name => name.size == typed_size,
+    entry => entry.remainder.is_empty(),
+  )
+  proof hopped(blocks, typed_size, start.index, next, end)
+  next
 }
 
 // Returns the letter that follows what was typed in the cursor's name, which is the first with that
 // letter, and moves to the first name with another. The names up to `end` all begin with what was
 // typed.
 fn hop(blocks: Blocks, edit cursor: Cursor, end: Size, typed_size: Size) -> Char {
+  spec names = blocks.names
+  proved require can_hop(blocks, cursor, typed_size, end), cursor.index != end
+
+  claim can_hop(blocks, cursor, typed_size, end)
+  claim letters_in(names, typed_size, old cursor.index, end)
+    == [result] + letters_in(names, typed_size, cursor.index, end)
+  claim never panics
+
   // The name before doesn't have this letter, so it's in the remainder.
+  spec index = cursor.index
   first = blocks.entry(cursor.at, proof_only(cursor.index))
+  prove first.shared <= typed_size
   rest = first.remainder[typed_size - first.shared..]
+  prove rest == names[index][typed_size..]
+  proof letters.same_bytes(names[index], typed_size, rest)
+  proof letters.decodes(rest)
   (letter, size) = rest.decode_char(0) else panic("names only share whole letters")
+
+  spec stop = run_end(names, typed_size + size, index)
+  proof letters.run_within(names, typed_size, typed_size + size, index, stop, end)
+  prove every i in index..end {
+    typed_size <= names[i].size and names[i][typed_size..].starts_with(rest[..size]) == (i < stop)
+  } by {
+    prove agree(names[i], names[index], typed_size),
+      agree(names[i], names[index], typed_size + size) == (i < stop)
+    goes_on_alike(names[i], names[index], typed_size, size)
+  }
+
+  prove every i in index + 1..min(stop + 1, end) {
+    every entry: Entry {
+      if follows(entry, names, i) { (entry.shared > typed_size) == (i < stop) }
+    }
+  } by {
+    letter_goes_on(names, typed_size, index, stop, i, entry.shared)
+  }
+
   cursor = skip_run(
     blocks,
     cursor,
     end,
+    proof_only(stop),
     name => name[typed_size..].starts_with(rest[..size]),
     entry => entry.shared > typed_size,
   )
 
+  proof hopped(blocks, typed_size, index, cursor, end)
   letter
 }
 
@@ -114,9 +301,20 @@ inline fn skip_run(
   blocks: Blocks,
   start: Cursor,
   end: Size,
+  after_run: ProofOnly<Size>,
   is_in_run: fn([u8]) -> Bool,
   continues_run: fn(Entry) -> Bool,
 ) -> Cursor {
+  proved require start.is_in(blocks), start.index < after_run <= end <= blocks.name_count
+  proved require every i in start.index..end { is_in_run(blocks.names[i]) == (i < after_run) }
+  proved require every i in start.index + 1..min(after_run + 1, end) {
+    every entry: Entry {
+      if follows(entry, blocks.names, i) { continues_run(entry) == (i < after_run) }
+    }
+  }
+
+  claim result.index == after_run, result.is_in(blocks)
+
   start_block = start.index / block_size
   block = gallop(blocks, start_block, end.ceil_div(block_size), is_in_run)
   last_known = if block == start_block {
@@ -129,6 +327,8 @@ inline fn skip_run(
   stop = min((block + 1) * block_size, end)
   var at = blocks.entry(last_known.at, proof_only(last_known.index)).next
   for index in last_known.index + 1..stop {
+    invariant at == blocks.offset(index), index <= after_run
+
     entry = blocks.entry(at, proof_only(index))
     if not continues_run(entry) { return Cursor { index, at } }
     at = entry.next
@@ -139,8 +339,15 @@ inline fn skip_run(
 
 // Gives the same answer as `bisect`, but in fewer steps if it's near `first`. Most runs are short.
 inline fn gallop(blocks: Blocks, first: Size, end: Size, passes: fn([u8]) -> Bool) -> Size {
+  proved require first < end, (end - 1) * block_size < blocks.name_count
+
+  claim first <= result < end, result == first or passes(blocks.names[result * block_size])
+  claim result + 1 == end or not passes(blocks.names[(result + 1) * block_size])
+
   var low = first, step = 1
   while step < end - low and passes(blocks.restart_name(low + step)) {
+    invariant first <= low < end, low == first or passes(blocks.names[low * block_size])
+
     low += step
     step *= 2
   }
@@ -151,8 +358,16 @@ inline fn gallop(blocks: Blocks, first: Size, end: Size, passes: fn([u8]) -> Boo
 // Returns the last block after `first` and before `end` whose restart point passes, or `first` if
 // there's none. Those that pass have to come before those that don't.
 inline fn bisect(blocks: Blocks, first: Size, end: Size, passes: fn([u8]) -> Bool) -> Size {
+  proved require first < end, (end - 1) * block_size < blocks.name_count
+
+  claim first <= result < end, result == first or passes(blocks.names[result * block_size])
+  claim result + 1 == end or not passes(blocks.names[(result + 1) * block_size])
+
   var low = first, high = end
   while high - low > 1 {
+    invariant first <= low < high <= end, low == first or passes(blocks.names[low * block_size])
+    invariant high == end or not passes(blocks.names[high * block_size])
+
     middle = (low + high) / 2
     if passes(blocks.restart_name(middle)) { low = middle } else { high = middle }
   }

@@ -37,6 +37,7 @@ pub type Blocks {
   claim @names.size == @name_count,
     holds(@restart_table, @entries, @names),
     scan.is_street_list(@names)
+  claim every name in @names { name.size <= Size.max_items() }
 
 // `next` is the offset of the entry after this one.
 pub data Entry { shared: Size, remainder: [u8], next: Size }
@@ -117,12 +118,18 @@ fn check_entries(restart_table: [u8], entries: [u8], name_count: Size) fails Dam
     == (offset_of(entries, name_count) == entries.size
       and every i in 0..name_count { passes(restart_table, entries, i) })
 
+  claim if succeeds {
+    every i in 0..name_count { name_in(entries, i).size <= Size.max_items() }
+  }
+
   var name = "", at: Size = 0
   for index in 0..name_count {
     invariant at == offset_of(entries, index),
       at <= entries.size,
       name == name_in(entries, index - 1)
-    invariant every i in 0..index { passes(restart_table, entries, i) }
+    invariant every i in 0..index {
+      passes(restart_table, entries, i) and name_in(entries, i).size <= Size.max_items()
+    }
 
     proof unfold passes(restart_table, entries, index)
     entry = read_entry(entries, at) else fail :bad_entry(index)

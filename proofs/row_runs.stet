@@ -1,0 +1,146 @@
+// Why each run that a search of the rows skips can be told by its restart points and its entries.
+
+part of row_search
+
+// Where the names that agree with the one at `first` in `depth` bytes end.
+spec fn run_end(names: [[u8]], depth: Int, first: Int) -> Int {
+  opaque
+
+  require scan.is_street_list(names), 0 <= first < names.size
+  claim is_run(names, depth, first, result)
+
+  for end in first + 1..names.size {
+    invariant agree(names[end - 1], names[first], depth)
+
+    if not agree(names[end], names[first], depth) {
+      order.run_from_its_ends(names, depth, first, end)
+      return end
+    }
+  }
+
+  order.run_from_its_ends(names, depth, first, names.size)
+  names.size
+}
+
+spec fn Cursor.is_in(self, blocks: Blocks) -> Bool {
+  @index >= blocks.name_count or @at == blocks.offset(@index)
+}
+
+// The name before the one at `index` doesn't have its letter at `depth`.
+spec fn has_new_letter(names: [[u8]], depth: Int, index: Int) -> Bool {
+  name = name_at(names, index)
+  not agree(name, name_at(names, index - 1), letter_end(name, depth))
+}
+
+// The letters from the cursor on can be found by hopping.
+spec fn can_hop(blocks: Blocks, cursor: Cursor, depth: Int, end: Int) -> Bool {
+  has_letters(blocks.names, depth, cursor.index, end)
+    and (cursor.index == end
+      or (cursor.is_in(blocks) and has_new_letter(blocks.names, depth, cursor.index)))
+}
+
+proof fn hopped(blocks: Blocks, depth: Int, first: Int, next: Cursor, end: Int) {
+  spec names = blocks.names
+
+  require is_run(names, depth, first, end), 0 <= depth, names[first].is_boundary(depth)
+  require is_run(names, letter_end(names[first], depth), first, next.index), next.is_in(blocks)
+
+  claim can_hop(blocks, next, depth, end)
+  claim letters_in(names, depth, first, end) == match letter_at(names[first], depth) {
+    some(letter) => [letter] + letters_in(names, depth, next.index, end)
+    none => letters_in(names, depth, next.index, end)
+  }
+
+  letters.hop_over(names, depth, first, next.index, end)
+  if next.index < end {
+    (name, last) = (names[next.index], names[next.index - 1])
+    prove agree(last, names[first], letter_end(names[first], depth))
+    prove not agree(name, names[first], letter_end(names[first], depth))
+    prove byte_at(last, depth) == byte_at(names[first], depth)
+  }
+}
+
+// Within a block, a name is in its neighbor's run if it shares all of the run's whole letters.
+proof fn goes_on(names: [[u8]], depth: Int, first: Int, end: Int, i: Int, shared: Int) {
+  require scan.is_street_list(names),
+    is_run(names, depth, first, end),
+    names[first].is_boundary(depth)
+  require first < i <= end, i < names.size, row_format.share_letters(names[i - 1], names[i], shared)
+  claim (shared >= depth) == (i < end)
+
+  order.is_text(names, first)
+  order.is_text(names, i - 1)
+  prove agree(names[i - 1], names[first], depth), agree(names[i], names[first], depth) == (i < end)
+  letters.boundary_is_shared(names[first], names[i - 1], depth)
+  row_entries.shares(names[i - 1], names[i], shared, depth)
+}
+
+// A name that has the letter at `depth` shares all of it, or none.
+proof fn letter_goes_on(names: [[u8]], depth: Int, first: Int, end: Int, i: Int, shared: Int) {
+  require scan.is_street_list(names),
+    is_run(names, letter_end(name_at(names, first), depth), first, end)
+  require letter_at(names[first], depth) is not none
+  require first < i <= end, i < names.size, row_format.share_letters(names[i - 1], names[i], shared)
+  claim (shared > depth) == (i < end)
+
+  order.is_text(names, first)
+  letters.has_letter_at(names[first], depth)
+  goes_on(names, letter_end(names[first], depth), first, end, i, shared)
+  prove agree(names[i - 1], names[first], letter_end(names[first], depth))
+  prove byte_at(names[i - 1], shared) == byte_at(names[first], shared)
+    or shared >= letter_end(names[first], depth)
+}
+
+// A copy of a name has no remainder.
+proof fn copy_goes_on(names: [[u8]], first: Int, end: Int, i: Int, shared: Int) {
+  require scan.is_street_list(names), is_run(names, name_at(names, first).size + 1, first, end)
+  require first < i <= end, i < names.size, row_format.share_letters(names[i - 1], names[i], shared)
+  claim (shared == names[i].size) == (i < end)
+
+  depth = names[first].size + 1
+  prove agree(names[i - 1], names[first], depth), agree(names[i], names[first], depth) == (i < end)
+  order.agree_up_to_common(names[i - 1], names[first], depth)
+  order.agree_up_to_common(names[i], names[first], depth)
+  order.in_order(names, i - 1, i)
+  order.decided_at(names[i - 1], names[i], shared)
+}
+
+// The entry is that of the name at `i`, which isn't a restart point.
+spec fn follows(entry: Entry, names: [[u8]], i: Int) -> Bool {
+  i % 16 != 0 and entry.is_of(names, i)
+}
+
+proof fn goes_on_alike(a: [u8], b: [u8], depth: Int, size: Int) {
+  require 0 <= depth, 0 < size <= b.size - depth, agree(a, b, depth)
+  claim depth <= a.size and a[depth..].starts_with(b[depth..][..size]) == agree(a, b, depth + size)
+
+  order.agree_up_to_common(a, b, depth)
+  (rest, letter) = (a[depth..], b[depth..][..size])
+  order.starts_with_agrees(rest, letter)
+  prove every k in depth..depth + size {
+    byte_at(a, k) == byte_at(rest, k - depth) and byte_at(b, k) == byte_at(letter, k - depth)
+  }
+
+  prove every k in 0..size {
+    byte_at(a, depth + k) == byte_at(rest, k) and byte_at(b, depth + k) == byte_at(letter, k)
+  }
+}
+
+proof fn found_matches(names: [[u8]], typed: [u8], first: Int, end: Int) {
+  require scan.is_street_list(names), is_utf8(typed), is_first(names, typed, first)
+  require is_run(names, typed.size, first, end), names[first].starts_with(typed)
+  claim is_range(names, typed, first, end)
+  claim if names[first].size > typed.size {
+    has_letters(names, typed.size, first, end) and has_new_letter(names, typed.size, first)
+  }
+
+  order.range_is_run(names, typed, first, end)
+  if names[first].size > typed.size {
+    order.is_text(names, first)
+    letters.text_ends_at_boundary(names[first], typed)
+    letters.has_letter_at(names[first], typed.size)
+    order.starts_with_agrees(names[first], typed)
+    order.starts_with_agrees(name_at(names, first - 1), typed)
+    prove byte_at(names[first], 0) >= 0
+  }
+}
