@@ -18,18 +18,35 @@ import ./hops { Cursor }
 // The cursor is at `end` if there's no hop to make.
 pub data Found { first: Size, end: Size, is_whole_name: Bool, cursor: Cursor }
 
-// The range is right, and the letters are either all `listed` or all ahead of the cursor.
+// These letters are either all `listed`, or all ahead of the cursor.
+pub spec fn offers(
+  names: [[u8]],
+  listed: [u8],
+  cursor: Cursor,
+  depth: Int,
+  end: Int,
+  offered: [Char],
+) -> Bool {
+  if cursor.index == end {
+    directory.lists(listed, offered)
+  } else {
+    listed.size == 0
+      and cursor.is_ready(names, depth, end)
+      and cursor.letters(names, depth, end) == offered
+  }
+}
+
 pub spec fn Found.is_for(self, names: [[u8]], typed: [u8], listed: [u8]) -> Bool {
-  offered = letters_in(names, typed.size, @first, @end)
   is_range(names, typed, @first, @end)
     and @is_whole_name == (@first < @end and names[@first].size == typed.size)
-    and if @cursor.index == @end {
-      directory.lists(listed, offered)
-    } else {
-      listed.size == 0
-        and @cursor.is_ready(names, typed.size, @end)
-        and @cursor.letters(names, typed.size, @end) == offered
-    }
+    and offers(
+      names,
+      listed,
+      @cursor,
+      typed.size,
+      @end,
+      letters_in(names, typed.size, @first, @end),
+    )
 }
 
 // Also returns the letters that the directory lists, if any.

@@ -292,6 +292,7 @@ simd fn make(list: Columns) -> Maker? {
   }
 
   while pending.pop() is some(busy) {
+    decreases max((4 << 24) - maker.answers.size, 0)
     invariant maker.is_under_way(list.names)
     invariant if maker.is_taken.is_empty() {
       maker.answers.is_empty() and pending == [Pending { branch: root, parent_base: none }]
@@ -453,7 +454,8 @@ inline fn Maker.add_answer(edit self, list: Columns, names: Run, start: hops.Cur
   spec text = names.text(list.names)
   proved require names.is_of(list.names, text), is_start(start, names, list.names, text)
 
-  claim (old @answers).is_prefix_of(@answers), @answers.size % 4 == old @answers.size % 4
+  claim (old @answers).is_prefix_of(@answers), @answers.size > old @answers.size
+  claim @answers.size % 4 == old @answers.size % 4
   claim has_answer(@answers, old @answers.size, list.names, text)
   claim never panics
 

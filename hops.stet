@@ -100,6 +100,13 @@ pub spec fn Cursor.is_after(self, names: [[u8]], depth: Int, passed: Int) -> Boo
     and (@index == names.size or @has_stops(names, depth))
 }
 
+pub proof fn depth_fits(cursor: Cursor, names: [[u8]], depth: Int, end: Int) {
+  require cursor.is_ready(names, depth, end), cursor.index != end
+  claim depth <= 254
+
+  unfold cursor.is_ready(names, depth, end)
+}
+
 pub proof fn ready_at_end(cursor: Cursor, names: [[u8]], depth: Int) {
   claim cursor.is_ready(names, depth, cursor.index)
 

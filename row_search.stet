@@ -262,11 +262,13 @@ fn hop(blocks: Blocks, edit cursor: Cursor, end: Size, typed_size: Size) -> Char
   proof letters.same_bytes(names[index], typed_size, rest)
   proof letters.decodes(rest)
   (letter, size) = rest.decode_char(0) else panic("names only share whole letters")
+  spelling = rest[..size]
 
   spec stop = run_end(names, typed_size + size, index)
   proof letters.run_within(names, typed_size, typed_size + size, index, stop, end)
   prove every i in index..end {
-    typed_size <= names[i].size and names[i][typed_size..].starts_with(rest[..size]) == (i < stop)
+    (typed_size + size <= names[i].size and names[i][typed_size..typed_size + size] == spelling)
+      == (i < stop)
   } by {
     prove agree(names[i], names[index], typed_size),
       agree(names[i], names[index], typed_size + size) == (i < stop)
@@ -286,7 +288,7 @@ fn hop(blocks: Blocks, edit cursor: Cursor, end: Size, typed_size: Size) -> Char
     cursor,
     end,
     proof_only(stop),
-    name => name[typed_size..].starts_with(rest[..size]),
+    name => name.slice(typed_size, typed_size + size) == spelling,
     entry => entry.shared > typed_size,
   )
 

@@ -4,6 +4,9 @@
 
 pub module
 
+import /model/scan
+import /proofs/letters as letter_proofs
+import /proofs/order
 import ./column_search
 import ./columns { Columns }
 import ./directory { Directory }
@@ -25,12 +28,14 @@ Unsorted is Shown {
 // aren't sorted here, and duplicates are kept, so each name keeps its index in the caller's list.
 pub fn encode(names: [Text]) -> List<u8> fails Unsorted {
   claim fails == any i in 1..names.size { names[i] < names[i - 1] }
+  claim never panics
 
   if write_columns(names) is some(stored) { return stored }
   for index in 1..names.size {
     if names[index] < names[index - 1] { fail Unsorted { index } }
   }
 
+  proof unfold scan.is_street_list(names)
   rows.write(names)
 }
 
@@ -44,13 +49,24 @@ fn write_columns(names: [Text]) -> List<u8>? {
 
 // A list that has been opened. It borrows the stored bytes, and keeps nothing else.
 pub type Guide { list: Opened }
+  claim if @list is :in_columns(list, shortcuts) { shortcuts.names() == list.names }
+
+// The plain list that the stored bytes stand for. The claims below are about a scan of this.
+pub spec fn Guide.plain_list(self) -> [[u8]] {
+  claim scan.is_street_list(result)
+
+  match @list {
+    :in_columns(list, _) => list.names
+    :in_rows(blocks) => blocks.names
+  }
+}
 
 type Opened = in_columns(Columns, Directory) | in_rows(Blocks)
 
 // Checks all of the stored bytes, in a time that's proportional to their size.
 pub fn Guide.open(stored: [u8]) -> Guide fails Damaged {
   claim if succeeds { header.is_sealed(stored) }
-  tested claim never panics
+  claim never panics
   claim terminates
 
   if stored.starts_with(header.Layout.rows.magic) {
@@ -63,6 +79,8 @@ pub fn Guide.open(stored: [u8]) -> Guide fails Damaged {
 }
 
 pub fn Guide.name_count(self) -> Size {
+  claim result == @plain_list().size
+
   match @list {
     :in_columns(list, _) => list.name_count
     :in_rows(blocks) => blocks.name_count
@@ -77,16 +95,22 @@ pub type Matches {
   pub readonly is_whole_name: Bool,  // What was typed is itself a name, the one at `first`.
   next_letters: Letters,
 }
+  claim @first <= @end
 
 pub inline fn Guide.search(self, typed: Str) -> Matches {
   from self  // The caller may go on typing while it holds the result.
 
+  claim scan.is_range(@plain_list(), typed, result.first, result.end)
+  claim result.is_whole_name == @plain_list().has(typed.bytes)
+  claim scan.are_next_letters(@plain_list(), typed, result.offered())
+  claim never panics
   claim never allocates
   claim terminates
 
   match @list {
     :in_columns(list, shortcuts) => {
       (found, listed) = column_search.search(list, shortcuts, typed)
+      proof as_a_scan(list.names, typed, found.first, found.end)
       Matches {
         first: found.first,
         end: found.end,
@@ -98,11 +122,15 @@ pub inline fn Guide.search(self, typed: Str) -> Matches {
           end: found.end,
           depth: typed.size,
           in_rows: none,
+          left: proof_only(
+            letter_proofs.letters_in(list.names, typed.size, found.first, found.end)
+          ),
         },
       }
     }
     :in_rows(blocks) => {
       letters = row_search.search(blocks, typed)
+      proof as_a_scan(blocks.names, typed, letters.cursor.index, letters.end)
       Matches {
         first: letters.cursor.index,
         end: letters.end,
@@ -114,16 +142,35 @@ pub inline fn Guide.search(self, typed: Str) -> Matches {
           end: 0,
           depth: 0,
           in_rows: letters,
+          left: proof_only(letters.remaining()),
         },
       }
     }
   }
 }
 
-pub fn Matches.count(self) -> Size { @end - @first }
+proof fn as_a_scan(names: [[u8]], typed: [u8], first: Int, end: Int) {
+  require scan.is_street_list(names), is_utf8(typed), scan.is_range(names, typed, first, end)
+  claim names.has(typed) == (first < end and names[first].size == typed.size)
+  claim scan.are_next_letters(names, typed, letter_proofs.letters_in(names, typed.size, first, end))
+
+  order.whole_name_is_first(names, typed, first, end)
+  letter_proofs.same_as_scan(names, typed, first, end)
+}
+
+pub fn Matches.count(self) -> Size {
+  claim never panics
+
+  @end - @first
+}
+
+// The letters that `letters` goes through.
+pub spec fn Matches.offered(self) -> List<Char> { @next_letters.remaining() }
 
 // Lists the letters that can follow what was typed, in order and once each.
 pub fn Matches.letters(self) -> Letters {
+  claim result.remaining() == @offered()
+  claim never panics
   claim never allocates
   claim terminates
 
@@ -140,41 +187,71 @@ pub type Letters {
   end: columns.Position,
   depth: Size,
   in_rows: row_search.Letters?,
+  left: ProofOnly<List<Char>>,
 }
+  claim match @in_rows {
+    some(letters) => @listed.size == 0
+      and @cursor.index == @end
+      and letters.is_ready()
+      and @left == letters.remaining()
+    none => column_search.offers(@list.names, @listed, @cursor, @depth, @end, @left)
+  }
+
+// The letters that are still to come.
+pub spec fn Letters.remaining(self) -> List<Char> { @left }
 
 pub Letters is Iterator {
   inline fn next(edit self) -> Char? {
+    claim (old self).remaining() == match result {
+      some(letter) => [letter] + @remaining()
+      none => []
+    }
+
+    claim if result is none { @remaining().size == 0 }
+    claim never panics
     claim never allocates
     claim terminates
 
     if @listed.size >= directory.letter_size {
       code = @listed.load_le32(0)
+      proof directory.first_is_listed(@listed, @left)
       @listed = @listed[directory.letter_size..]
+      @left = proof_only(@left[1..])
       return Char.of(code) else panic("the directory only lists letters")
     }
 
     if @cursor.index != @end {
-      if hops.quick_hop(@list, edit @cursor, proof_only(@depth), proof_only(@end)) is some(letter) {
-        return letter
-      }
-
+      proof hops.depth_fits(@cursor, @list.names, @depth, @end)
+      quick = hops.quick_hop(@list, edit @cursor, proof_only(@depth), proof_only(@end))
+      @left = proof_only(@cursor.letters(@list.names, @depth, @end))
+      if quick is some(letter) { return letter }
       (letter, cursor) = hops.hop(@list, @cursor, @depth, proof_only(@end))
       @cursor = cursor
+      @left = proof_only(@cursor.letters(@list.names, @depth, @end))
       return letter
     }
 
     (letter, rest) = try (try @in_rows).split_first()
     @in_rows = rest
+    @left = proof_only(rest.remaining())
     letter
   }
 }
 
 // Lists every name, in order.
-pub fn Guide.names(self) -> Names { @names_in(0, @name_count()) }
+pub fn Guide.names(self) -> Names {
+  claim result.remaining() == @plain_list()
+  claim never panics
+
+  @names_in(0, @name_count())
+}
 
 // Lists the names from index `first` up to, but not including, `end`.
 pub fn Guide.names_in(self, first: Size, end: Size) -> Names {
   require first <= end <= @name_count()
+
+  claim result.remaining() == @plain_list()[first..end]
+  claim never panics
 
   source: NameSource = match @list {
     :in_columns(list, _) => :in_columns(list)
@@ -185,11 +262,32 @@ pub fn Guide.names_in(self, first: Size, end: Size) -> Names {
 }
 
 pub type Names { source: NameSource, index: Size, end: Size }
+  claim @index <= @end <= @source.plain_list().size
+  claim if @source is :in_rows(reader) { reader.index == @index }
+
+// The names that are still to come.
+pub spec fn Names.remaining(self) -> [[u8]] { @source.plain_list()[@index..@end] }
 
 type NameSource = in_columns(Columns) | in_rows(rows.Reader)
 
+spec fn NameSource.plain_list(self) -> [[u8]] {
+  match self {
+    :in_columns(list) => list.names
+    :in_rows(reader) => reader.blocks.names
+  }
+}
+
 pub Names is Iterator {
   fn next(edit self) -> Text? {
+    claim (old self).remaining() == match result {
+      some(name) => [name.bytes] + @remaining()
+      none => []
+    }
+
+    claim if result is none { @remaining().size == 0 }
+    claim never panics
+    claim terminates
+
     if @index == @end { return none }
     index = @index
     @index += 1

@@ -19,6 +19,16 @@ pub proof fn same_number(a: [u8], at: Int, b: [u8], b_at: Int) {
   claim number_at(a, at) == number_at(b, b_at)
 }
 
+pub proof fn first_is_listed(bytes: [u8], letters: [Char]) {
+  require lists(bytes, letters), bytes.size > 0
+  claim bytes.load_le32(0) == Int(letters[0]), lists(bytes[4..], letters[1..])
+
+  prove number_at(bytes, 4 * 0) == Int(letters[0])
+  prove every k in 1..letters.size {
+    number_at(bytes[4..], 4 * (k - 1)) == number_at(bytes, 4 * k)
+  }
+}
+
 proof fn numbers_stay(before: [u8], after: [u8]) {
   require before.is_prefix_of(after)
   claim every at in 0..=before.size - 4 { number_at(after, at) == number_at(before, at) } by {
