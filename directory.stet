@@ -23,10 +23,14 @@
 // in `make` a part of the layout, down to where a cell goes: change one, and the lists that are
 // already stored are refused.
 
-part proofs/directory_cells, proofs/directory_parts
+part proofs/directory_cells, proofs/directory_drafts, proofs/directory_parts
 
 import masks
 import /model/column_format { shared_of }
+import /model/directory_format {
+  Busy, Draft, answer_of, busy_after, count_of, eights, first_of, follows, fours, is_directory,
+  is_on,
+}
 import /model/scan { is_range, leads_somewhere }
 import /proofs/beginnings
 import /proofs/column_entries
@@ -66,6 +70,7 @@ type Cell { bits: u64 }
 
 fn Cell.to_bucket(label: u8, count: u8, first: Position) -> Cell {
   claim result.label() == label, result.count() == count, result.first() == first
+  claim result.bits == label + count * (1 << 8) + first * (1 << 32)
 
   Cell { bits: u64(label) | (u64(count) << 8) | (u64(first) << 32) }
 }
@@ -75,6 +80,7 @@ fn Cell.to_busy(label: u8, answer: ThreeBytes, base: ThreeBytes) -> Cell {
     result.count() == 0,
     result.answer() == answer,
     result.base() == base
+  claim result.bits == label + answer * (1 << 16) + base * (1 << 40)
 
   Cell { bits: u64(label) | (u64(answer) << 16) | (u64(base) << 40) }
 }
@@ -233,7 +239,10 @@ fn Directory.first_after(
 
 // Returns none if the directory is too large for its offsets.
 pub fn write(list: Columns) -> List<u8>? {
+  claim if result is some(bytes) { is_directory(bytes, list.names) }
+
   made = try make(list)
+  proof only_directory(made, made.keys + made.cells + made.answers)
   concat([made.keys, made.cells, made.answers])
 }
 
@@ -242,8 +251,11 @@ pub fn open(list: Columns, stored: [u8]) -> Directory? {
   from stored
 
   claim if result is some(directory) { directory.names() == list.names }
+  claim (result is not none) == is_directory(stored, list.names)
 
+  proof unfold is_directory(stored, list.names)
   made = try make(list)
+  proof only_directory(made, stored)
   after_keys = try stored.strip_prefix(made.keys)
   answers = try after_keys.strip_prefix(made.cells)
   if answers != made.answers { return none }
@@ -277,6 +289,8 @@ data Pending { branch: Branch, parent_base: ThreeBytes? }
 
 simd fn make(list: Columns) -> Maker? {
   claim if result is some(made) { made.is_finished() and made.names == list.names }
+  claim directory_format.draft_of(list.names)
+    == if result is some(made) { made.draft() } else { none }
   claim never panics
 
   key_count = list.name_count / block_size + bucket_blocks
@@ -289,6 +303,9 @@ simd fn make(list: Columns) -> Maker? {
     beginnings.busy_by_count(list.names, [], 0, list.name_count)
     run_has_its_text(root.names, list.names, [])
     unfold maker.is_sound()
+    unfold maker.draft()
+    prove maker.draft().keys == range_list(0, key_count).map(_ => 0)
+    prove all_busy(pending, list.names) == [Busy { text: [], cell: none }]
   }
 
   while pending.pop() is some(busy) {
@@ -301,14 +318,20 @@ simd fn make(list: Columns) -> Maker? {
     }
 
     invariant every at in 0..maker.is_taken.size { maker.is_set(at) or is_pending(pending, at) }
+    invariant maker.draft().finished(list.names, all_busy(pending, list.names))
+      == directory_format.draft_of(list.names)
 
     Branch { label, names } = busy.branch
     spec text = names.text(list.names)
     spec before = maker
+    spec others = all_busy(pending, list.names)
+    prove all_busy(pending + [busy], list.names) == others + [busy.busy(list.names)]
+    proof unfold maker.draft().finished(list.names, others + [busy.busy(list.names)])
     start = first_letter(list, names)
     answer = try ThreeBytes.of(maker.answers.size / 4)
     maker.add_answer(list, names, start)
     proof stays_sound(before, maker)
+    proof drafted_answer(before, maker, names, text)
 
     find_branches(list, names, start, edit branches)
     base = try ThreeBytes.of(maker.take_cells(branches, proof_only(text)))
@@ -317,7 +340,12 @@ simd fn make(list: Columns) -> Maker? {
       maker.set_cell(parent, Cell.to_busy(label, answer, base))
     }
 
+    spec linked = maker.draft()
     for _left, branch in reverse branches {
+      invariant maker.draft()
+        == linked.with_buckets(list.names, text, base, label_from(branches, _left))
+      invariant all_busy(pending, list.names)
+        == others + busy_after(list.names, text, base, label_from(branches, _left))
       invariant maker.is_under_way(list.names), maker.has_root(), not maker.is_taken.is_empty()
       invariant maker.beginnings.get(base) == text
       invariant every other in branches { maker.labels.get(base + other.label) == other.label }
@@ -331,6 +359,8 @@ simd fn make(list: Columns) -> Maker? {
       proof {
         unfold branch.is_of(list.names, text)
         run_has_its_text(branch.names, list.names, text + [branch.label])
+        counted(branch.names, list.names, text + [branch.label])
+        between_branches(linked, branches, list.names, text, base, _left + 1)
         beginnings.busy_by_count(
           list.names,
           text + [branch.label],
@@ -343,25 +373,35 @@ simd fn make(list: Columns) -> Maker? {
       if count > max_bucket_size {
         pending.push(Pending { branch, parent_base: base })
       } else {
-        maker.add_bucket(list, base, branch)
+        maker.add_bucket(list, base, branch, proof_only(text))
       }
     }
+
+    proof between_branches(linked, branches, list.names, text, base, 0)
   }
 
+  proof unfold maker.draft().finished(list.names, all_busy(pending, list.names))
   maker
 }
 
-inline fn Maker.add_bucket(edit self, list: Columns, base: ThreeBytes, branch: Branch) {
+inline fn Maker.add_bucket(
+  edit self,
+  list: Columns,
+  base: ThreeBytes,
+  branch: Branch,
+  parent: ProofOnly<List<u8>>,
+) {
   spec run = branch.names
   spec label = branch.label
-  spec text = branch.names.text(list.names)
+  spec text = parent + [branch.label]
   proved require @is_under_way(list.names), @has_root(), @labels.get(base + label) == label
-  proved require @beginnings.get(base) is some(parent) and parent + [label] == text
+  proved require @beginnings.get(base) == parent
   proved require run.is_of(list.names, text), run.end - run.first <= max_bucket_size
   proved require beginnings.begins_bucket(list.names, text)
 
   claim @is_under_way(list.names), @has_root()
   claim @beginnings == old @beginnings, @labels == old @labels, @is_taken == old @is_taken
+  claim @draft() == (old self).draft().with_bucket(list.names, parent, base, label)
   claim every at in 0..@is_taken.size {
     @is_set(at) == (at == base + label or (old self).is_set(at))
   }
@@ -371,6 +411,7 @@ inline fn Maker.add_bucket(edit self, list: Columns, base: ThreeBytes, branch: B
   @add_keys(list, branch.names)
   proof keys_were_added(old @keys, @keys, list.names, run, text)
   proof stays_sound(old self, self)
+  proof drafted_bucket(old self, self, parent, base, branch)
   cell = Cell.to_bucket(branch.label, u8(branch.names.end - branch.names.first), branch.names.first)
   proof unfold @leads_to(cell, text)
   @set_cell(base, cell)
@@ -385,7 +426,7 @@ inline fn find_branches(
   spec text = names.text(list.names)
   proved require names.is_of(list.names, text), is_start(start, names, list.names, text)
 
-  claim are_branches(branches, list.names, text)
+  claim are_branches(branches, list.names, text), are_in_order(branches)
   claim never panics
 
   branches.clear()
@@ -396,6 +437,8 @@ inline fn find_branches(
       or (label == byte_at(list.names[first], names.depth)
         and shared_of(list.names, first) <= names.depth)
     invariant every branch in branches { branch.is_of(list.names, text) }
+    invariant are_in_order(branches),
+      first == names.end or every branch in branches { branch.label < label }
     invariant every i in names.first..first {
       list.names[i].size == names.depth
         or any branch in branches { branch.label == byte_at(list.names[i], names.depth) }
@@ -457,6 +500,7 @@ inline fn Maker.add_answer(edit self, list: Columns, names: Run, start: hops.Cur
   claim (old @answers).is_prefix_of(@answers), @answers.size > old @answers.size
   claim @answers.size % 4 == old @answers.size % 4
   claim has_answer(@answers, old @answers.size, list.names, text)
+  claim ends_with_answer(@answers, old @answers.size, text)
   claim never panics
 
   spec offered = letters_in(list.names, names.depth, names.first, names.end)
@@ -486,7 +530,7 @@ inline fn Maker.add_answer(edit self, list: Columns, names: Run, start: hops.Cur
         and cursor.letters(list.names, names.depth, names.end) == offered[sizes / 4..]
         and every k in 0..sizes / 4 { number_at(@answers, sizes_at + 4 + 4 * k) == Int(offered[k]) }
     } else {
-      cursor == start
+      cursor == start and sizes < 4
     }
 
     spec before = @answers
@@ -542,6 +586,7 @@ inline fn Maker.add_keys(edit self, list: Columns, bucket: Run) {
 
 // Takes a cell for each branch, and returns their base. To stay quick, it only looks near the end.
 inline fn Maker.take_cells(edit self, branches: [Branch], text: ProofOnly<List<u8>>) -> Size {
+  spec draft = (old self).draft()
   proved require @has_true_flags(),
     @is_sound(),
     text.size <= 254,
@@ -552,6 +597,8 @@ inline fn Maker.take_cells(edit self, branches: [Branch], text: ProofOnly<List<u
     @builds_on(old self),
     if (old self).has_root() { @has_root() }
   claim @beginnings.get(result) == text, if (old @is_taken).is_empty() { result == 0 }
+  claim result == draft.first_fit(@names, text, draft.first_tried()),
+    @draft() == draft.with_base(@names, text, result)
   claim every branch in branches { @labels.get(result + branch.label) == branch.label }
   claim every at in 0..@is_taken.size {
     @is_set(at)
@@ -566,6 +613,9 @@ inline fn Maker.take_cells(edit self, branches: [Branch], text: ProofOnly<List<u
     invariant @has_true_flags(), @labels == old @labels, @beginnings == old @beginnings
     invariant every at: Int { cell_at(@cells, at) == cell_at(old @cells, at) }
     invariant window < end + 32, if end == 0 { window == 0 }
+    invariant @is_base.size
+      == if window == draft.first_tried() { end } else { max(end, window + 256) }
+    invariant every tried in draft.first_tried()..window { not draft.fits(@names, text, tried) }
 
     spec cells = @cells
     cell_count = window + 32 + 256
@@ -592,6 +642,12 @@ inline fn Maker.take_cells(edit self, branches: [Branch], text: ProofOnly<List<u
         every branch in branches { not @labels.has(window + branch.label) }
     }
 
+    prove every tried in window..window + 32 {
+      draft.fits(@names, text, tried) == has_bit32(fitting, tried - window)
+    } by {
+      fits_by_flags(old self, self, branches, text, tried)
+    }
+
     if fitting != 0 {
       base = window + fitting.trailing_zeros()
       prove has_bit32(fitting, base - window)
@@ -614,6 +670,7 @@ inline fn Maker.take_cells(edit self, branches: [Branch], text: ProofOnly<List<u
 
       prove @has_cells_for(base, text)
       proof stays_sound(old self, self)
+      proof drafted_base(old self, self, branches, text, base)
       return base
     }
   }
@@ -637,7 +694,7 @@ fn Maker.set_cell(edit self, base: ThreeBytes, cell: Cell) {
     @is_right(at, cell),
     @labels.get(at) == cell.label()
 
-  claim @is_sound(), @has_true_flags()
+  claim @is_sound(), @has_true_flags(), @draft() == (old self).draft().with_cell(at, cell.bits)
   claim every other in 0..@is_taken.size {
     @is_set(other) == (other == at or (old self).is_set(other))
   }
@@ -650,6 +707,7 @@ fn Maker.set_cell(edit self, base: ThreeBytes, cell: Cell) {
     cell_at(@cells, other) == if other == at { cell } else { cell_at(old @cells, other) }
   }
 
+  proof drafted_cell(old self, self, at, cell)
   proof if @beginnings.get(base) is some(text) {
     still_leads_to(old self, self, cell, text + [cell.label()])
   }

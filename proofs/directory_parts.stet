@@ -178,7 +178,8 @@ proof fn next_branch(
 
   claim run.depth < 254, label != 255, is_range(names, text + [label], first, end), end <= run.end
   claim every i in first..end { byte_at(names[i], run.depth) == label }
-  claim end == run.end or (shared_of(names, end) == run.depth and names[end].size > run.depth)
+  claim end == run.end
+    or (shared_of(names, end) == run.depth and byte_at(names[end], run.depth) > label)
 
   column_entries.entry(list.bytes, names, first)
   beginnings.text_lacks_255(names[first])
@@ -192,6 +193,7 @@ proof fn next_branch(
   if end < run.end {
     beginnings.inside_range(names, text, run.first, run.end, end)
     column_entries.entry(list.bytes, names, end)
+    prove byte_at(names[end - 1], run.depth) == label
   }
 }
 
