@@ -1,7 +1,66 @@
 // Rules about more than one call.
 
 import crc
+import /model/scan
 import ./streets { Guide }
+
+// Any names that are in order can be stored and opened, and are then listed as they were.
+pub fn listed_after_storing(names: [Text]) -> List<Text> {
+  claim succeeds == names.is_sorted()
+  claim if succeeds { result == names }
+  claim never panics
+
+  stored = streets.encode(names)
+  var listed = List<Text>()
+  for name in Guide.open(stored).names() {
+    invariant listed + _rest.remaining() == names
+
+    listed.push(name)
+  }
+
+  listed
+}
+
+pub data Screen { first: Size, end: Size, is_whole_name: Bool, letters: List<Char> }
+
+// A driver then sees just what a scan of those names would give.
+pub fn typed_after_storing(names: [Text], typed: Str) -> Screen {
+  claim succeeds == names.is_sorted()
+  claim if succeeds {
+    scan.is_range(names, typed, result.first, result.end)
+      and result.is_whole_name == names.has(typed)
+      and scan.are_next_letters(names, typed, result.letters)
+  }
+
+  claim never panics
+
+  stored = streets.encode(names)
+  matches = Guide.open(stored).search(typed)
+  var letters = List<Char>()
+  for letter in matches.letters() {
+    invariant letters + _rest.remaining() == matches.offered()
+
+    letters.push(letter)
+  }
+
+  Screen { first: matches.first, end: matches.end, is_whole_name: matches.is_whole_name, letters }
+}
+
+// A driver who spells any of the names never meets a grey key.
+pub proof fn every_name_can_be_typed(guide: Guide, typed: Str, letter: Char, rest: Str) {
+  require guide.plain_list().has("{typed}{letter}{rest}".bytes)
+
+  claim guide.search(typed).offered().has(letter)
+
+  prove scan.leads_somewhere(guide.plain_list(), typed + "{letter}")
+}
+
+// A key that's lit never leaves the driver with no names to choose from.
+pub proof fn no_lit_key_is_a_dead_end(guide: Guide, typed: Str, letter: Char, longer: Str) {
+  require guide.search(typed).offered().has(letter), longer == "{typed}{letter}"
+
+  claim guide.search(longer).count() > 0
+}
 
 fn opens(stored: [u8]) -> Bool {
   _ = Guide.open(stored) catch _ { return false }

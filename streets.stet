@@ -4,9 +4,14 @@
 
 pub module
 
+import /model/column_format
+import /model/directory_format
 import /model/scan
+import /proofs/column_entries
 import /proofs/letters as letter_proofs
 import /proofs/order
+import /proofs/row_entries
+import /model/row_format
 import ./column_search
 import ./columns { Columns }
 import ./directory { Directory }
@@ -24,10 +29,20 @@ Unsorted is Shown {
   fn text(self) -> Text { "the name at index {@index} sorts before the one above it" }
 }
 
+// The bytes are a whole stored list of these names, in one layout or the other.
+pub spec fn holds(stored: [u8], names: [[u8]]) -> Bool {
+  directory_at = column_format.size_of(names)
+  rows.is_stored(stored, names)
+    or (columns.is_stored(stored, names)
+      and directory_at <= stored.size
+      and directory_format.is_directory(stored[directory_at..], names))
+}
+
 // Returns the stored form of the names, which have to be in the order that `sort` gives. They
 // aren't sorted here, and duplicates are kept, so each name keeps its index in the caller's list.
 pub fn encode(names: [Text]) -> List<u8> fails Unsorted {
   claim fails == any i in 1..names.size { names[i] < names[i - 1] }
+  claim if succeeds { holds(result, names) }
   claim never panics
 
   if write_columns(names) is some(stored) { return stored }
@@ -40,10 +55,17 @@ pub fn encode(names: [Text]) -> List<u8> fails Unsorted {
 }
 
 fn write_columns(names: [Text]) -> List<u8>? {
+  claim if result is some(stored) { holds(stored, names) }
+
   var stored = try columns.write(names)
-  stored.append(try directory.write(columns.just_written(stored, names)))
+  spec written = stored
+  shortcuts = try directory.write(columns.just_written(stored, names))
+  spec directory_bytes = shortcuts
+  stored.append(shortcuts)
   if stored.size > columns.max_stored_size { return none }
   header.seal(edit stored)
+  prove stored[written.size..] == directory_bytes
+  proof column_entries.holds_alike(written, stored, names)
   stored
 }
 
@@ -65,9 +87,22 @@ type Opened = in_columns(Columns, Directory) | in_rows(Blocks)
 
 // Checks all of the stored bytes, in a time that's proportional to their size.
 pub fn Guide.open(stored: [u8]) -> Guide fails Damaged {
-  claim if succeeds { header.is_sealed(stored) }
+  claim if succeeds {
+    header.is_sealed(stored) and holds(stored, result.plain_list())
+  }
+
+  claim every names: List<Text> {
+    if holds(stored, names) { succeeds and result.plain_list() == names }
+  }
+
   claim never panics
   claim terminates
+
+  prove every names: List<Text> {
+    if holds(stored, names) { names == names_in(stored) }
+  } by {
+    read_back(stored, names)
+  }
 
   if stored.starts_with(header.Layout.rows.magic) {
     return Guide { list: :in_rows(rows.open(stored)) }
@@ -76,6 +111,26 @@ pub fn Guide.open(stored: [u8]) -> Guide fails Damaged {
   list = columns.open(stored)
   shortcuts = directory.open(list, stored[list.bytes.size..]) else fail :trailing_bytes
   Guide { list: :in_columns(list, shortcuts) }
+}
+
+spec fn names_in(stored: [u8]) -> [[u8]] {
+  if stored.starts_with("SLG1") {
+    rows.names_of(stored)
+  } else {
+    column_entries.names_in(stored, header.count_in(stored))
+  }
+}
+
+proof fn read_back(stored: [u8], names: [[u8]]) {
+  require holds(stored, names)
+  claim names == names_in(stored)
+
+  if rows.is_stored(stored, names) {
+    at = row_format.entries_at(names.size)
+    row_entries.read_back(stored[header.size..at], stored[at..], names)
+  } else {
+    column_entries.read_back(stored, names)
+  }
 }
 
 pub fn Guide.name_count(self) -> Size {
