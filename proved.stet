@@ -1,7 +1,14 @@
 // Rules about more than one call.
 
 import crc
+import /model/column_format
+import /model/directory_format { is_directory }
+import /model/row_format
 import /model/scan
+import /proofs/column_entries
+import /proofs/row_writing
+import ./header
+import ./rows
 import ./streets { Guide }
 
 // Any names that are in order can be stored and opened, and are then listed as they were.
@@ -75,4 +82,40 @@ pub proof fn a_changed_byte_is_refused(stored: [u8], damaged: [u8], at: Size, by
   // The checksum covers the bytes from 8 on. The earlier ones are the magic and the checksum
   // itself.
   if at >= 8 { crc.crc32_shows_change(0, stored[8..], at - 8, byte) }
+}
+
+// So a list is refused if it's cut short or added to, even if its checksum is then mended.
+pub proof fn only_one_size_opens(short: [u8], long: [u8]) {
+  require 16 <= short.size < long.size, short[..4] == long[..4], short[8..] == long[8..short.size]
+
+  claim not (opens(short) and opens(long))
+
+  if Guide.open(short) returns a and Guide.open(long) returns b {
+    same_size(short, a.plain_list(), long, b.plain_list())
+  }
+}
+
+proof fn same_size(short: [u8], names: [[u8]], long: [u8], others: [[u8]]) {
+  require 16 <= short.size <= long.size, short[..4] == long[..4], short[8..] == long[8..short.size]
+  require streets.holds(short, names), streets.holds(long, others)
+  claim short.size == long.size
+
+  prove every at in 8..short.size { short[at] == long[at] } by {
+    prove short[8..][at - 8] == long[8..short.size][at - 8]
+  }
+
+  prove header.count_in(short) == header.count_in(long)
+
+  if rows.is_stored(short, names) {
+    at = row_format.entries_at(names.size)
+    unfold row_format.holds(short[16..at], short[at..], names)
+    unfold row_format.holds(long[16..at], long[at..], others)
+    row_writing.offsets_stay(short[at..], long[at..], names.size)
+  } else {
+    column_entries.holds_alike(short, long, names)
+    column_entries.read_back(long, names)
+    column_entries.read_back(long, others)
+    unfold is_directory(short[column_format.size_of(names)..], names)
+    unfold is_directory(long[column_format.size_of(names)..], names)
+  }
 }

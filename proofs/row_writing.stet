@@ -87,3 +87,15 @@ pub proof fn all_written(table: [u8], entries: [u8], names: [[u8]], offsets: [In
 
   unfold holds(table, entries, names)
 }
+
+// More bytes after some entries don't move them.
+pub proof fn offsets_stay(before: [u8], after: [u8], i: Int) {
+  require before.is_prefix_of(after), 0 <= i, offset_of(before, i) >= 0
+  decreases i
+  claim offset_of(after, i) == offset_of(before, i)
+
+  if i > 0 {
+    offsets_stay(before, after, i - 1)
+    row_stays(before, after, offset_of(before, i - 1))
+  }
+}
