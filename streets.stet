@@ -42,6 +42,10 @@ pub spec fn holds(stored: [u8], names: [[u8]]) -> Bool {
 // aren't sorted here, and duplicates are kept, so each name keeps its index in the caller's list.
 pub fn encode(names: [Text]) -> List<u8> fails Unsorted {
   claim fails == any i in 1..names.size { names[i] < names[i - 1] }
+  claim if fails Unsorted { index } {
+    0 < index < names.size and names[index] < names[index - 1] and names[..index].is_sorted()
+  }
+
   claim if succeeds { holds(result, names) }
   claim never panics
 
@@ -135,6 +139,7 @@ proof fn read_back(stored: [u8], names: [[u8]]) {
 
 pub fn Guide.name_count(self) -> Size {
   claim result == @plain_list().size
+  claim never panics
 
   match @list {
     :in_columns(list, _) => list.name_count
@@ -307,6 +312,7 @@ pub fn Guide.names_in(self, first: Size, end: Size) -> Names {
 
   claim result.remaining() == @plain_list()[first..end]
   claim never panics
+  claim terminates
 
   source: NameSource = match @list {
     :in_columns(list, _) => :in_columns(list)

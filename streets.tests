@@ -206,6 +206,13 @@ test "a forged list is refused, or else answers as a scan of its own names does"
   }
 }
 
+test "a list whose directory doesn't match its names is refused, though its checksum is right" {
+  var stored = encode(sample_names())
+  stored[stored.size - each(1, 100)] ^= 1
+  header.seal(edit stored)
+  expect Guide.open(stored) fails :trailing_bytes
+}
+
 test "a list that the first version stored still opens" {
   stored = concat([
     "SLG1",
