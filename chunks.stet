@@ -108,12 +108,12 @@ pub inline fn is_utf8(bytes: [u8], count: u8) -> Bool {
           and has_bit(seconds, k) == (k < count and 0x80 <= bytes[k] <= 0xbf)
       }
 
+      // Each byte that isn't ASCII starts a letter of two bytes, or follows one that does.
       prove every k in 0..32 {
         has_bit(high, k) == (has_bit(starts, k) or has_bit(seconds, k))
           and has_bit(seconds, k + 1) == has_bit(starts, k)
       }
 
-      prove not has_bit(seconds, 0)
       proof short_letters_are_utf8(bytes[..count])
       return true
     }

@@ -108,15 +108,12 @@ simd fn search_bucket(list: Columns, shortcuts: Directory, bucket: Bucket, typed
 
       prove every k in next - span.first..stop - span.first {
         not is_stop(span, k, matched, wanted)
-      } by {
-        prove not has_bit32(stops, k)
       }
 
       proof scans_to(list, span, typed, matched, next, stop)
       spec next = stop
       if stops == 0 { break }
       lane = stops.trailing_zeros()
-      prove has_bit32(stops, lane)
       proof stops_at(list, span, typed, matched, lane)
       if span.shared[lane] != matched or span.leads[lane] != wanted {
         return nothing_at(span.first + lane)
@@ -175,11 +172,6 @@ proof fn scans_to(list: Columns, span: Span, typed: [u8], matched: u8, next: Int
 
   claim can_scan_from(names, typed, stop, matched)
 
-  if matched == 0 and next < stop {
-    column_runs.shares(names, next, 1)
-    prove is_stop(span, next - span.first, matched, typed[matched])
-  }
-
   prove every i in next..stop {
     i < names.size
       and (shared_of(names, i) > matched
@@ -188,7 +180,6 @@ proof fn scans_to(list: Columns, span: Span, typed: [u8], matched: u8, next: Int
     prove not is_stop(span, min(i, names.size) - span.first, matched, typed[matched])
   }
 
-  prove stop == next or shared_of(names, stop - 1) >= matched
   column_scan.skips(names, typed, matched, next, stop)
 }
 
@@ -210,10 +201,7 @@ proof fn stops_at(list: Columns, span: Span, typed: [u8], matched: u8, lane: mas
   }
 
   shared = shared_of(names, index)
-  if index < names.size {
-    column_entries.entry(list.bytes, names, index)
-    column_runs.shares(names, index, shared)
-  }
+  if index < names.size { column_runs.shares(names, index, shared) }
 
   if span.shared[lane] != matched or span.leads[lane] != typed[matched] {
     column_scan.nothing_between(names, typed, matched, index, shared)
@@ -296,22 +284,9 @@ inline fn first_difference(
   // The stored bytes can only run out after the name's end, where the caller stops anyway.
   var done = start
   while done < typed.size and origin + done + 32 <= bytes.size {
-    invariant start <= done <= typed.size,
-      every k in start..done { byte_at(bytes, origin + k) == typed[k] }
-
     at = min(done, typed.size - 32)
     stored = bytes[origin + at..origin + at + 32]
     differing = masks.bitmask_x32(k => stored[k] != typed[at + k]) >> (done - at)
-    prove every k in 0..32 {
-      has_bit32(differing, k)
-        == (done + k < at + 32 and bytes[origin + done + k] != typed[done + k])
-    }
-
-    prove every k in done..min(done + differing.trailing_zeros(), at + 32) {
-      bytes[origin + k] == typed[k]
-    } by {
-      prove not has_bit32(differing, k - done)
-    }
 
     if differing != 0 { return done + differing.trailing_zeros() }
     done = at + 32
@@ -406,11 +381,8 @@ proof fn found_rightly(found: Found, list: Columns, typed: [u8]) {
   claim found.is_for(names, typed, [])
 
   beginnings.range_of_run(names, typed, found.first, found.end)
-  order.is_text(names, found.first)
   letters.text_ends_at_boundary(name, typed)
   if found.is_whole_name {
     hops.ready_after(cursor, list, typed.size, found.first, found.end)
-  } else {
-    hops.ready_at_first(cursor, list, typed.size, found.end)
   }
 }

@@ -81,8 +81,8 @@ pub simd fn write(names: [Text]) -> List<u8>? {
 
   var at = tails_at(count), previous: [u8] = "", previous_chunk = chunks.first_of("")
   for index, name in names {
-    invariant chunks.begins(previous, previous_chunk)
-    invariant if index > 0 { previous == names[index - 1].bytes }
+    // No later write spoils an entry, though each may leave junk after its tail.
+    invariant every i in 0..index { is_written(stored, names, i) }
     invariant if index == 0 {
       previous.size == 0 and stored.size == 16
     } else {
@@ -90,7 +90,6 @@ pub simd fn write(names: [Text]) -> List<u8>? {
     }
 
     invariant at == tail_at(names, index), stored.starts_with(head)
-    invariant every i in 0..index { is_written(stored, names, i) }
 
     spec before = stored
 
@@ -102,9 +101,7 @@ pub simd fn write(names: [Text]) -> List<u8>? {
     shared = chunks.shared_size(name, chunk, previous, previous_chunk)
     if not is_in_order(previous, name, shared) { return none }
     prove previous == order.name_at(names, index - 1), name == order.name_at(names, index)
-    prove shared == order.common(name, previous) by {
-      order.agree_up_to_common(name, previous, shared)
-    }
+    prove shared == order.common(name, previous)
 
     prove (shared == name.size) == (name == previous)
     stored[shared_at + index] = if shared == name.size { duplicate } else { u8(shared) }
@@ -119,7 +116,7 @@ pub simd fn write(names: [Text]) -> List<u8>? {
 
     chunks.copy_rest(name, chunk, left_out, edit stored[at..at + 256])
     prove left_out == column_format.left_out(names, index)
-    prove is_written(stored, names, index) by { unfold is_written(stored, names, index) }
+    prove is_written(stored, names, index)
     proof column_writing.stay_written(before, stored, names, index)
     at += name.size - left_out
     (previous, previous_chunk) = (name.bytes, chunk)
@@ -132,7 +129,6 @@ pub simd fn write(names: [Text]) -> List<u8>? {
   if stored.size > max_stored_size { return none }
   proof {
     column_writing.stay_written(before, stored, names, count)
-    unfold scan.is_street_list(names)
     column_writing.all_written(stored, names)
   }
 
@@ -160,7 +156,6 @@ pub fn just_written(bytes: [u8], names: [Text]) -> Columns {
 
   claim result.names == names
 
-  proof unfold holds(bytes, names)
   Columns { bytes, name_count: names.size, names: proof_only(names) }
 }
 
@@ -304,7 +299,6 @@ pub inline fn Columns.shared(self, index: Size) -> u8 {
 
   claim result == shared_of(@names, index)
 
-  proof column_entries.shared_column(@bytes, @names)
   @bytes[shared_at + index]
 }
 
@@ -319,7 +313,6 @@ pub inline fn Columns.lead(self, index: Size) -> u8 {
 
   claim is_lead(@names, index, result)
 
-  proof if index < @name_count { column_entries.entry(@bytes, @names, index) }
   @bytes[leads_at(@name_count) + index]
 }
 
@@ -335,7 +328,6 @@ pub inline fn Columns.shared_after(self, index: Size) -> [u8] {
   claim result.size == 64
   claim every k in 0..min(64, @name_count - index) { result[k] == shared_of(@names, index + 1 + k) }
 
-  proof column_entries.shared_column(@bytes, @names)
   @bytes[shared_at + 1 + index..shared_at + 1 + index + 64]
 }
 
@@ -523,9 +515,7 @@ pub simd fn Columns.name(self, index: Size) -> Text {
   }
 
   prove not has_bit32(parts, 0)
-  prove every i in first + done + 1..=index { not is_part(@names, i, index) } by {
-    prove not has_bit32(parts, i - first)
-  }
+  prove every i in first + done + 1..=index { not is_part(@names, i, index) }
 
   proof {
     column_runs.between_parts(@names, first + done, index + 1, index)

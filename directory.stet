@@ -128,7 +128,6 @@ pub inline fn Directory.look_up(self, typed: [u8]) -> Route {
     proof child_is_right(@made, cell.base(), typed[..at], byte)
     parent = cell
     cell = @child(parent, byte)
-    proof unfold @made.leads_to(cell, typed[..at + 1])
     if not cell.is_busy_with(byte) {
       if cell.label() != byte {
         return :nowhere(@first_after(parent, byte, proof_only(typed), proof_only(at)))
@@ -185,7 +184,6 @@ inline fn Directory.answer(self, busy: Cell, text: ProofOnly<List<u8>>) -> Answe
   claim result.is_for(@names(), text)
 
   at = 4 * busy.answer()
-  proof unfold has_answer(@answers, at, @names(), text)
   fields = @answers[at..at + letters_at]
   sizes = Int(fields.load_le32(8))
   Answer {
@@ -242,7 +240,6 @@ pub fn write(list: Columns) -> List<u8>? {
   claim if result is some(bytes) { is_directory(bytes, list.names) }
 
   made = try make(list)
-  proof only_directory(made, made.keys + made.cells + made.answers)
   concat([made.keys, made.cells, made.answers])
 }
 
@@ -253,7 +250,6 @@ pub fn open(list: Columns, stored: [u8]) -> Directory? {
   claim if result is some(directory) { directory.names() == list.names }
   claim (result is not none) == is_directory(stored, list.names)
 
-  proof unfold is_directory(stored, list.names)
   made = try make(list)
   proof only_directory(made, stored)
   after_keys = try stored.strip_prefix(made.keys)
@@ -413,7 +409,6 @@ inline fn Maker.add_bucket(
   proof stays_sound(old self, self)
   proof drafted_bucket(old self, self, parent, base, branch)
   cell = Cell.to_bucket(branch.label, u8(branch.names.end - branch.names.first), branch.names.first)
-  proof unfold @leads_to(cell, text)
   @set_cell(base, cell)
 }
 
@@ -432,7 +427,6 @@ inline fn find_branches(
   branches.clear()
   var first = start.index, label = u8(start.spelling)
   while first < names.end {
-    invariant names.first <= first <= names.end
     invariant first == names.end
       or (label == byte_at(list.names[first], names.depth)
         and shared_of(list.names, first) <= names.depth)
@@ -447,21 +441,8 @@ inline fn find_branches(
     end = hops.next_stop(list, first, names.depth)
     proof next_branch(list, names, text, first, end, label)
     branches.push(Branch { label, names: Run { first, end, depth: names.depth + 1 } })
-    prove branches[branches.size - 1].is_of(list.names, text) by {
-      unfold branches[branches.size - 1].is_of(list.names, text)
-    }
 
     (first, label) = (end, list.lead(end))
-  }
-
-  prove every following: u8 {
-    every i in 0..list.names.size {
-      if list.names[i].starts_with(text + [following]) {
-        any branch in branches { branch.label == following }
-      }
-    }
-  } by {
-    beginnings.one_byte_more(list.names[i], text, following)
   }
 }
 
@@ -472,7 +453,6 @@ inline fn first_letter(list: Columns, names: Run) -> hops.Cursor {
   claim is_start(result, names, list.names, text)
   claim never panics
 
-  proof hops.ready_at_end(hops.ended_at(0), list.names, names.depth)
   if list.name_count == 0 { return hops.ended_at(0) }
 
   proof first_of_run(list, names, text)
@@ -610,9 +590,7 @@ inline fn Maker.take_cells(edit self, branches: [Branch], text: ProofOnly<List<u
 
   end = @is_taken.size
   for window in max(end - 512, 0)..end + 32 by 32 {
-    invariant @has_true_flags(), @labels == old @labels, @beginnings == old @beginnings
     invariant every at: Int { cell_at(@cells, at) == cell_at(old @cells, at) }
-    invariant window < end + 32, if end == 0 { window == 0 }
     invariant @is_base.size
       == if window == draft.first_tried() { end } else { max(end, window + 256) }
     invariant every tried in draft.first_tried()..window { not draft.fits(@names, text, tried) }
@@ -637,6 +615,7 @@ inline fn Maker.take_cells(edit self, branches: [Branch], text: ProofOnly<List<u
       fitting &= unset_among(@is_taken, window + branch.label)
     }
 
+    // The last window is past the end, where everything is free, so the panic is never reached.
     prove if window >= end { has_bit32(fitting, 0) } by {
       prove not @beginnings.has(window),
         every branch in branches { not @labels.has(window + branch.label) }
@@ -650,19 +629,11 @@ inline fn Maker.take_cells(edit self, branches: [Branch], text: ProofOnly<List<u
 
     if fitting != 0 {
       base = window + fitting.trailing_zeros()
-      prove has_bit32(fitting, base - window)
-      prove not @beginnings.has(base),
-        every branch in branches { not @labels.has(base + branch.label) }
       @is_base[base] = true
       @beginnings = proof_only(@beginnings.with_entry(base, text))
       for _done, branch in branches {
         invariant @has_true_flags(), every at, label in old @labels { @labels.get(at) == label }
         invariant every i in 0.._done { @labels.get(base + branches[i].label) == branches[i].label }
-        invariant every at: Int {
-          (old @labels).has(at)
-            or not @labels.has(at)
-            or any other in branches { base + other.label == at }
-        }
 
         @is_taken[base + branch.label] = true
         @labels = proof_only(@labels.with_entry(base + branch.label, branch.label))
@@ -701,16 +672,12 @@ fn Maker.set_cell(edit self, base: ThreeBytes, cell: Cell) {
 
   claim never panics
 
-  prove @labels.has(at)
   @cells.store_le64((base + cell.label()) * cell_size, cell.bits)
   prove every other in 0..@is_taken.size {
     cell_at(@cells, other) == if other == at { cell } else { cell_at(old @cells, other) }
   }
 
-  proof drafted_cell(old self, self, at, cell)
   proof if @beginnings.get(base) is some(text) {
     still_leads_to(old self, self, cell, text + [cell.label()])
   }
-
-  proof stays_sound(old self, self)
 }

@@ -100,19 +100,6 @@ pub spec fn Cursor.is_after(self, names: [[u8]], depth: Int, passed: Int) -> Boo
     and (@index == names.size or @has_stops(names, depth))
 }
 
-pub proof fn depth_fits(cursor: Cursor, names: [[u8]], depth: Int, end: Int) {
-  require cursor.is_ready(names, depth, end), cursor.index != end
-  claim depth <= 254
-
-  unfold cursor.is_ready(names, depth, end)
-}
-
-pub proof fn ready_at_end(cursor: Cursor, names: [[u8]], depth: Int) {
-  claim cursor.is_ready(names, depth, cursor.index)
-
-  unfold cursor.is_ready(names, depth, cursor.index)
-}
-
 pub proof fn ready_at_first(cursor: Cursor, list: Columns, depth: NameSize, end: Int) {
   spec name = order.name_at(list.names, cursor.index)
 
@@ -123,8 +110,6 @@ pub proof fn ready_at_first(cursor: Cursor, list: Columns, depth: NameSize, end:
   claim cursor.is_ready(list.names, depth, end)
 
   column_entries.entry(list.bytes, list.names, cursor.index)
-  letters.has_letter_at(name, depth)
-  unfold cursor.is_ready(list.names, depth, end)
 }
 
 // The name that was passed has an ASCII letter at `depth`, or ends there.
@@ -140,14 +125,7 @@ pub proof fn ready_after(cursor: Cursor, list: Columns, depth: NameSize, passed:
       + cursor.letters(list.names, depth, end)
 
   letters.hop_over(list.names, depth, passed, cursor.index, end)
-  if cursor.index < end {
-    prove order.agree(list.names[cursor.index], list.names[passed], depth)
-    prove order.agree(list.names[cursor.index - 1], list.names[passed], depth)
-    column_runs.shares(list.names, cursor.index, depth)
-    ready_at_first(cursor, list, depth, end)
-  } else {
-    ready_at_end(cursor, list.names, depth)
-  }
+  if cursor.index < end { ready_at_first(cursor, list, depth, end) }
 }
 
 pub fn ended_at(end: Size) -> Cursor { Cursor { index: end, spelling: 0, window: 0, stops: 0 } }
@@ -197,7 +175,6 @@ pub inline fn quick_hop(
 
   if cursor.spelling >= 0x80 or cursor.stops == 0 { return none }
   letter = Char(u8(cursor.spelling))
-  proof unfold cursor.is_ready(list.names, depth, end)
   cursor.move_to_stop(list, depth)
   proof ready_after(cursor, list, depth, old cursor.index, end)
   letter
@@ -238,7 +215,6 @@ pub simd fn hop(
     == [result.0] + result.1.letters(list.names, depth, end)
   claim never panics
 
-  proof unfold cursor.is_ready(list.names, depth, end)
   if cursor.spelling < 0x80 {
     next = start_after(list, cursor.index, depth)
     proof ready_after(next, list, depth, cursor.index, end)
@@ -278,14 +254,8 @@ proof fn ready_after_letter(cursor: Cursor, list: Columns, depth: NameSize, pass
     (next, shared) = (list.names[cursor.index], shared_of(list.names, cursor.index))
     column_entries.entry(list.bytes, list.names, passed)
     column_entries.entry(list.bytes, list.names, cursor.index)
-    column_runs.shares(list.names, cursor.index, shared)
     prove order.agree(list.names[cursor.index - 1], name, letter_end(name, depth))
-    prove order.agree(next, name, shared), order.agree(next, name, depth)
-    order.in_order(list.names, passed, cursor.index)
     order.decided_at(next, name, depth)
-    prove byte_of(cursor.spelling, 0) == byte_at(name, depth)
-    prove shared <= depth or byte_at(next, depth) == byte_at(name, depth)
-    prove cursor.is_spelled(list.names, depth)
   }
 
   unfold cursor.is_ready(list.names, depth, end)

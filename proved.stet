@@ -58,8 +58,6 @@ pub proof fn every_name_can_be_typed(guide: Guide, typed: Str, letter: Char, res
   require guide.plain_list().has("{typed}{letter}{rest}".bytes)
 
   claim guide.search(typed).offered().has(letter)
-
-  prove scan.leads_somewhere(guide.plain_list(), typed + "{letter}")
 }
 
 // A key that's lit never leaves the driver with no names to choose from.
@@ -100,22 +98,14 @@ proof fn same_size(short: [u8], names: [[u8]], long: [u8], others: [[u8]]) {
   require streets.holds(short, names), streets.holds(long, others)
   claim short.size == long.size
 
-  prove every at in 8..short.size { short[at] == long[at] } by {
-    prove short[8..][at - 8] == long[8..short.size][at - 8]
-  }
-
   prove header.count_in(short) == header.count_in(long)
 
   if rows.is_stored(short, names) {
     at = row_format.entries_at(names.size)
-    unfold row_format.holds(short[16..at], short[at..], names)
-    unfold row_format.holds(long[16..at], long[at..], others)
     row_writing.offsets_stay(short[at..], long[at..], names.size)
   } else {
     column_entries.holds_alike(short, long, names)
     column_entries.read_back(long, names)
     column_entries.read_back(long, others)
-    unfold is_directory(short[column_format.size_of(names)..], names)
-    unfold is_directory(long[column_format.size_of(names)..], names)
   }
 }

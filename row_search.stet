@@ -57,11 +57,7 @@ pub fn search(blocks: Blocks, typed: [u8]) -> Letters {
 
   (cursor, fit) = first_not_before(blocks, typed)
   end = if fit is :no_match { cursor.index } else { end_of_matches(blocks, cursor, typed) }
-  proof if fit is :no_match {
-    order.range_is_empty(blocks.names, typed, cursor.index)
-  } else {
-    found_matches(blocks.names, typed, cursor.index, end)
-  }
+  proof if fit is not :no_match { found_matches(blocks.names, typed, cursor.index, end) }
 
   found = Letters {
     blocks,
@@ -71,7 +67,6 @@ pub fn search(blocks: Blocks, typed: [u8]) -> Letters {
     is_at_whole_name: fit is :whole_name,
   }
 
-  proof unfold found.is_ready()
   found
 }
 
@@ -86,7 +81,6 @@ pub fn Letters.split_first(self) -> (Char, Letters)? {
 
   claim never panics
 
-  proof unfold @is_ready()
   var cursor = if @is_at_whole_name {
     skip_copies(@blocks, @cursor, @end, @typed_size)
   } else {
@@ -96,7 +90,6 @@ pub fn Letters.split_first(self) -> (Char, Letters)? {
   if cursor.index == @end { return none }
   letter = hop(@blocks, edit cursor, @end, @typed_size)
   others = Letters { ..self, cursor, is_at_whole_name: false }
-  proof unfold others.is_ready()
   (letter, others)
 }
 
@@ -121,7 +114,6 @@ fn first_not_before(blocks: Blocks, typed: [u8]) -> (Cursor, Fit) {
   // that shares more than those has the same byte too low, or the same end, and needs no look.
   var at = blocks.restart_at(block), matched: Size = 0
   for index in block * block_size..blocks.name_count {
-    invariant at == blocks.offset(index), matched <= typed.size
     invariant if index == block * block_size {
       matched == 0
     } else {
@@ -134,13 +126,8 @@ fn first_not_before(blocks: Blocks, typed: [u8]) -> (Cursor, Fit) {
     if entry.shared <= matched {
       common = entry.remainder.common_prefix(typed[entry.shared..]).size
       matched = entry.shared + common
-      prove every k in 0..matched { byte_at(name, k) == byte_at(typed, k) } by {
-        prove k < entry.shared
-          or entry.remainder[k - entry.shared] == typed[entry.shared..][k - entry.shared]
-      }
 
       proof order.decided_at(name, typed, matched)
-      proof order.starts_with_agrees(name, typed)
       is_used_up = common == entry.remainder.size
       if matched == typed.size {
         return (Cursor { index, at }, if is_used_up { :whole_name } else { :beginning })
@@ -170,15 +157,10 @@ fn end_of_matches(blocks: Blocks, start: Cursor, typed: [u8]) -> Size {
   claim never panics
 
   spec stop = run_end(names, typed.size, start.index)
-  proof {
-    order.is_text(names, start.index)
-    letters.text_ends_at_boundary(names[start.index], typed)
-    order.starts_with_agrees(names[start.index], typed)
-  }
+  proof letters.text_ends_at_boundary(names[start.index], typed)
 
   prove every i in start.index..names.size { names[i].starts_with(typed) == (i < stop) } by {
     order.starts_with_agrees(names[i], typed)
-    prove agree(names[i], names[start.index], typed.size) == (i < stop)
   }
 
   prove every i in start.index + 1..min(stop + 1, names.size) {
@@ -215,18 +197,7 @@ fn skip_copies(blocks: Blocks, start: Cursor, end: Size, typed_size: Size) -> Cu
   spec stop = run_end(names, typed_size + 1, start.index)
   proof letters.run_within(names, typed_size, typed_size + 1, start.index, stop, end)
   prove every i in start.index..end { (names[i].size == typed_size) == (i < stop) } by {
-    prove agree(names[i], names[start.index], typed_size),
-      agree(names[i], names[start.index], typed_size + 1) == (i < stop)
     order.agree_up_to_common(names[i], names[start.index], typed_size)
-    order.agree_up_to_common(names[i], names[start.index], typed_size + 1)
-  }
-
-  prove every i in start.index + 1..min(stop + 1, end) {
-    every entry: Entry {
-      if follows(entry, names, i) { (entry.remainder.size == 0) == (i < stop) }
-    }
-  } by {
-    copy_goes_on(names, start.index, stop, i, entry.shared)
   }
 
   next = skip_run(
@@ -253,9 +224,10 @@ fn hop(blocks: Blocks, edit cursor: Cursor, end: Size, typed_size: Size) -> Char
     == [result] + letters_in(names, typed_size, cursor.index, end)
   claim never panics
 
-  // The name before doesn't have this letter, so it's in the remainder.
   spec index = cursor.index
   first = blocks.entry(cursor.at, proof_only(cursor.index))
+
+  // The name before doesn't have this letter, so it's in the remainder.
   prove first.shared <= typed_size
   rest = first.remainder[typed_size - first.shared..]
   prove rest == names[index][typed_size..]
@@ -270,8 +242,6 @@ fn hop(blocks: Blocks, edit cursor: Cursor, end: Size, typed_size: Size) -> Char
     (typed_size + size <= names[i].size and names[i][typed_size..typed_size + size] == spelling)
       == (i < stop)
   } by {
-    prove agree(names[i], names[index], typed_size),
-      agree(names[i], names[index], typed_size + size) == (i < stop)
     goes_on_alike(names[i], names[index], typed_size, size)
   }
 
@@ -329,8 +299,6 @@ inline fn skip_run(
   stop = min((block + 1) * block_size, end)
   var at = blocks.entry(last_known.at, proof_only(last_known.index)).next
   for index in last_known.index + 1..stop {
-    invariant at == blocks.offset(index), index <= after_run
-
     entry = blocks.entry(at, proof_only(index))
     if not continues_run(entry) { return Cursor { index, at } }
     at = entry.next
@@ -368,7 +336,6 @@ inline fn bisect(blocks: Blocks, first: Size, end: Size, passes: fn([u8]) -> Boo
   var low = first, high = end
   while high - low > 1 {
     invariant first <= low < high <= end, low == first or passes(blocks.names[low * block_size])
-    invariant high == end or not passes(blocks.names[high * block_size])
 
     middle = (low + high) / 2
     if passes(blocks.restart_name(middle)) { low = middle } else { high = middle }

@@ -66,7 +66,6 @@ pub fn write(names: [Text]) -> List<u8> {
     entries.extend(name.bytes[shared..])
     spec offsets = offsets + [entries.size]
     proof row_writing.row_was_added(before, entries, shared, name.bytes[shared..])
-    prove is_written(stored[16..], entries, names, offsets, index)
     prove every i in 0..index { is_written(stored[16..], entries, names, offsets, i) } by {
       prove is_written(table, before, names, earlier, i)
       row_writing.row_stays(before, entries, offsets[i])
@@ -76,10 +75,8 @@ pub fn write(names: [Text]) -> List<u8> {
 
   spec table = stored[16..]
   proof row_writing.all_written(table, entries, names, offsets)
-  spec rows = entries
   stored.append(entries)
   header.seal(edit stored)
-  prove stored[16..16 + table.size] == table, stored[16 + table.size..] == rows
   stored
 }
 
@@ -108,7 +105,6 @@ pub fn open(stored: [u8]) -> Blocks fails Damaged {
   (restart_table, entries) = (stored[header.size..entries_at], stored[entries_at..])
   proof row_entries.checks_suffice(restart_table, entries, name_count)
   check_entries(restart_table, entries, name_count)
-  proof unfold holds(restart_table, entries, names_of(stored))
   Blocks { name_count, restart_table, entries, names: proof_only(names_of(stored)) }
 }
 
@@ -156,17 +152,10 @@ inline fn shared_letters(previous: Str, name: Str) -> Size {
   claim (result == 0) == share_letters(previous, name, 0)
 
   shared = previous.common_prefix(name).size
-  prove order.agree(previous, name, shared)
   proof letters.boundary_is_shared(previous, name, shared)
   spec in_common = previous.bytes.common_prefix(name).size
   prove every at in shared + 1..=in_common { not previous.is_boundary(at) }
-  proof if shared < previous.size {
-    letters.has_letter_at(previous, shared)
-    prove in_common < letters.letter_end(previous, shared)
-    prove order.byte_at(previous, in_common) != order.byte_at(name, in_common)
-  }
 
-  prove share_letters(previous, name, shared)
   proof if previous.size > 0 { letters.has_letter_at(previous, 0) }
   shared
 }
@@ -203,8 +192,6 @@ pub inline fn Blocks.entry(self, at: Size, index: ProofOnly<Size>) -> Entry {
   claim result.is_of(@names, index), result.next == @offset(index + 1)
   claim never panics
 
-  proof row_entries.entry(@restart_table, @entries, @names, index)
-
   // Nearly every entry has two numbers of one byte each.
   shared = @entries[at]
   size = @entries[at + 1]
@@ -228,7 +215,6 @@ fn read_entry(entries: [u8], start: Size) -> Entry? {
     none => result is none
   }
 
-  proof unfold row_at(entries, start)
   var at: Int = start
   shared = try Size.of(try leb128.read(entries, edit at))
   size = try Size.of(try leb128.read(entries, edit at))
@@ -264,11 +250,7 @@ pub fn Blocks.read_from(self, first: Size) -> Reader {
     index: proof_only(block * block_size),
   }
 
-  for _skipped in 0..first % block_size {
-    invariant reader.blocks.names == @names, reader.index == block * block_size + _skipped
-
-    reader.advance()
-  }
+  for _skipped in 0..first % block_size { reader.advance() }
 
   reader
 }
@@ -294,13 +276,6 @@ fn Reader.advance(edit self) {
   claim never panics
 
   entry = @blocks.entry(@at, @index)
-  proof {
-    order.is_text(@blocks.names, @index)
-    row_entries.starts_at_a_boundary(@name)
-    row_entries.starts_at_a_boundary(@blocks.names[@index])
-    utf8_chars_cut(@blocks.names[@index], entry.shared)
-    prove @name.bytes[..entry.shared] == @blocks.names[@index][..entry.shared]
-  }
 
   @name.truncate(entry.shared)
   @name.add(entry.remainder.utf8() else panic("every name was checked when the list was opened"))

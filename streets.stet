@@ -54,7 +54,6 @@ pub fn encode(names: [Text]) -> List<u8> fails Unsorted {
     if names[index] < names[index - 1] { fail Unsorted { index } }
   }
 
-  proof unfold scan.is_street_list(names)
   rows.write(names)
 }
 
@@ -64,11 +63,9 @@ fn write_columns(names: [Text]) -> List<u8>? {
   var stored = try columns.write(names)
   spec written = stored
   shortcuts = try directory.write(columns.just_written(stored, names))
-  spec directory_bytes = shortcuts
   stored.append(shortcuts)
   if stored.size > columns.max_stored_size { return none }
   header.seal(edit stored)
-  prove stored[written.size..] == directory_bytes
   proof column_entries.holds_alike(written, stored, names)
   stored
 }
@@ -190,7 +187,6 @@ pub inline fn Guide.search(self, typed: Str) -> Matches {
     }
     :in_rows(blocks) => {
       letters = row_search.search(blocks, typed)
-      proof as_a_scan(blocks.names, typed, letters.cursor.index, letters.end)
       Matches {
         first: letters.cursor.index,
         end: letters.end,
@@ -214,7 +210,6 @@ proof fn as_a_scan(names: [[u8]], typed: [u8], first: Int, end: Int) {
   claim names.has(typed) == (first < end and names[first].size == typed.size)
   claim scan.are_next_letters(names, typed, letter_proofs.letters_in(names, typed.size, first, end))
 
-  order.whole_name_is_first(names, typed, first, end)
   letter_proofs.same_as_scan(names, typed, first, end)
 }
 
@@ -274,14 +269,12 @@ pub Letters is Iterator {
 
     if @listed.size >= directory.letter_size {
       code = @listed.load_le32(0)
-      proof directory.first_is_listed(@listed, @left)
       @listed = @listed[directory.letter_size..]
       @left = proof_only(@left[1..])
       return Char.of(code) else panic("the directory only lists letters")
     }
 
     if @cursor.index != @end {
-      proof hops.depth_fits(@cursor, @list.names, @depth, @end)
       quick = hops.quick_hop(@list, edit @cursor, proof_only(@depth), proof_only(@end))
       @left = proof_only(@cursor.letters(@list.names, @depth, @end))
       if quick is some(letter) { return letter }

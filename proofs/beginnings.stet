@@ -16,25 +16,12 @@ pub proof fn one_byte_more(name: [u8], text: [u8], label: u8) {
   claim if name.starts_with(text) {
     name.less(text + [label]) == (byte_at(name, text.size) < label)
   }
-
-  longer = text + [label]
-  order.starts_with_agrees(name, text)
-  order.starts_with_agrees(name, longer)
-  prove agree(name, text, text.size) == agree(name, longer, text.size)
-  if name.starts_with(text) { order.decided_at(name, longer, text.size) }
 }
 
 // A name that lacks a beginning sorts the same way against anything that has it.
 pub proof fn apart(name: [u8], text: [u8], typed: [u8]) {
   require typed.starts_with(text), not name.starts_with(text)
   claim name.less(typed) == name.less(text), not name.starts_with(typed)
-
-  order.starts_with_agrees(name, text)
-  order.starts_with_agrees(name, typed)
-  order.starts_with_agrees(typed, text)
-  at = order.common(name, text)
-  order.decided_at(name, text, at)
-  order.decided_at(name, typed, at)
 }
 
 pub proof fn everything_begins_empty(names: [[u8]]) { claim is_range(names, [], 0, names.size) }
@@ -43,10 +30,6 @@ pub proof fn everything_begins_empty(names: [[u8]]) { claim is_range(names, [], 
 pub proof fn first_shares_less(names: [[u8]], text: [u8], first: Int, end: Int) {
   require is_range(names, text, first, end), first < end, 0 < text.size <= 255
   claim shared_of(names, first) < text.size
-
-  column_runs.shares(names, first, text.size)
-  order.starts_with_agrees(names[first], text)
-  order.starts_with_agrees(name_at(names, first - 1), text)
 }
 
 pub proof fn range_of_run(names: [[u8]], text: [u8], first: Int, end: Int) {
@@ -64,16 +47,6 @@ pub proof fn range_of_run(names: [[u8]], text: [u8], first: Int, end: Int) {
   }
 
   order.range_is_run(names, text, first, end)
-}
-
-// A name inside a range shares all of its beginning with the one before.
-pub proof fn inside_range(names: [[u8]], text: [u8], first: Int, end: Int, i: Int) {
-  require is_range(names, text, first, end), first < i < end, text.size <= 255
-  claim shared_of(names, i) >= text.size
-
-  column_runs.shares(names, i, text.size)
-  order.starts_with_agrees(names[i], text)
-  order.starts_with_agrees(names[i - 1], text)
 }
 
 // No name has a byte from `byte` up to `label` after the beginning, so what was typed would go just
@@ -100,12 +73,8 @@ pub proof fn in_a_gap(names: [[u8]], text: [u8], typed: [u8], label: u8, first: 
         prove not (typed[text.size] <= name[text.size] < label)
       }
 
-      order.starts_with_agrees(name, text)
       order.starts_with_agrees(typed, text)
-      order.starts_with_agrees(name, typed)
-      order.decided_at(name, typed, text.size)
     } else {
-      apart(name, text, typed)
       apart(name, text, text + [label])
     }
   }
@@ -114,8 +83,6 @@ pub proof fn in_a_gap(names: [[u8]], text: [u8], typed: [u8], label: u8, first: 
 pub proof fn all_sort_before_255(names: [[u8]], text: [u8], first: Int, end: Int) {
   require is_street_list(names), is_range(names, text, first, end)
   claim every i in 0..names.size { names[i].less(text + [u8(255)]) == (i < end) } by {
-    order.is_text(names, i)
-    text_lacks_255(names[i])
     one_byte_more(names[i], text, 255)
     if not names[i].starts_with(text) { apart(names[i], text, text + [u8(255)]) }
   }
@@ -132,32 +99,11 @@ pub spec fn is_busy(names: [[u8]], text: [u8]) -> Bool {
 pub proof fn busy_by_count(names: [[u8]], text: [u8], first: Int, end: Int) {
   require is_range(names, text, first, end)
   claim is_busy(names, text) == (text.size == 0 or end - first > 128)
-
-  unfold is_busy(names, text)
-  prove if end - first > 128 {
-    names[first].starts_with(text) and names[first + 128].starts_with(text)
-  }
 }
 
 // The names that have this beginning are a bucket.
 pub spec fn begins_bucket(names: [[u8]], text: [u8]) -> Bool {
   text.size > 0 and is_busy(names, text[..text.size - 1]) and not is_busy(names, text)
-}
-
-pub proof fn in_one_bucket(names: [[u8]], name: [u8], a: [u8], b: [u8]) {
-  require begins_bucket(names, a), begins_bucket(names, b), name.starts_with(a), name.starts_with(b)
-  claim a.size >= b.size
-
-  if a.size < b.size {
-    parent = b[..b.size - 1]
-    prove parent.starts_with(a)
-    prove every i in 0..names.size {
-      if names[i].starts_with(parent) { names[i].starts_with(a) }
-    }
-
-    unfold is_busy(names, a)
-    unfold is_busy(names, parent)
-  }
 }
 
 // What `key_of` gives.

@@ -117,12 +117,7 @@ pub proof fn entry(bytes: [u8], names: [[u8]], i: Int) {
       > byte_at(name_at(names, i - 1), shared_of(names, i)))
 
   unfold holds(bytes, names)
-  prove i == 0 or has_entry(bytes, names, i - 1)
-  order.is_text(names, i)
   origin_is_inside(names, i)
-  tails_rise(names, i + 1, names.size)
-  if i > 0 { order.in_order(names, i - 1, i) }
-  order.decided_where_they_part(names[i], name_at(names, i - 1))
 }
 
 proof fn passing_entry(bytes: [u8], count: Int, i: Int) {
@@ -237,10 +232,7 @@ pub proof fn checks_suffice(bytes: [u8], count: Int) {
     }
 
     unfold is_street_list(names)
-    if count > 0 {
-      passing_entries(bytes, count, count - 1)
-      unfold passes(bytes, count, count - 1)
-    }
+    if count > 0 { passing_entries(bytes, count, count - 1) }
   }
 }
 
@@ -252,24 +244,15 @@ pub proof fn holds_alike(a: [u8], b: [u8], names: [[u8]]) {
 
   unfold holds(a, names)
   prove every i in 0..names.size { has_entry(b, names, i) } by {
-    entry(a, names, i)
     tails_rise(names, i + 1, names.size)
     at = restart_at(names.size, i / 16)
-    prove every k in 0..4 { a[at + k] == b[at + k] } by {
-      prove byte_at(a, at + k) == byte_at(b, at + k)
-    }
-
-    prove a.le32(at) == b.le32(at)
+    prove every k in 0..4 { a[at + k] == b[at + k] }
   }
-
-  unfold holds(b, names)
 }
 
 pub proof fn shared_column(bytes: [u8], names: [[u8]]) {
   require holds(bytes, names)
   claim every i in 0..=names.size { byte_at(bytes, shared_at(i)) == shared_of(names, i) }
-
-  unfold holds(bytes, names)
 }
 
 // These parts of a span are enough to find its tails.

@@ -7,20 +7,6 @@ import ./order { agree, is_run, name_at }
 pub proof fn shares(names: [[u8]], i: Int, depth: Int) {
   require 0 <= i < names.size, depth <= 255
   claim (shared_of(names, i) >= depth) == agree(names[i], name_at(names, i - 1), depth)
-
-  order.agree_up_to_common(names[i], name_at(names, i - 1), depth)
-}
-
-pub proof fn all_share(names: [[u8]], depth: Int, first: Int, last: Int) {
-  require 0 <= first <= last < names.size, depth <= 255
-  require every i in first + 1..=last { shared_of(names, i) >= depth }
-  decreases last
-  claim agree(names[last], names[first], depth)
-
-  if first < last {
-    all_share(names, depth, first, last - 1)
-    shares(names, last, depth)
-  }
 }
 
 // A run ends at the first name that shares less.
@@ -30,8 +16,6 @@ pub proof fn run_ends(names: [[u8]], depth: Int, first: Int, end: Int) {
   require shared_of(names, end) < depth
   claim is_run(names, depth, first, end)
 
-  all_share(names, depth, first, end - 1)
-  if end < names.size { shares(names, end, depth) }
   order.run_from_its_ends(names, depth, first, end)
 }
 
@@ -70,5 +54,4 @@ pub proof fn between_parts(names: [[u8]], part: Int, end: Int, last: Int) {
   claim agree(names[end - 1], names[part], least_shared(names, end, last))
 
   if part + 1 < end { between_parts(names, part + 1, end, last) }
-  all_share(names, least_shared(names, end, last), part, end - 1)
 }

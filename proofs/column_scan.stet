@@ -22,11 +22,7 @@ pub proof fn skips(names: [[u8]], typed: [u8], matched: u8, next: Int, stop: Int
   decreases stop
   claim falls_short(name_at(names, stop - 1), typed, matched)
 
-  if next < stop {
-    skips(names, typed, matched, next, stop - 1)
-    column_runs.shares(names, stop - 1, matched)
-    column_runs.shares(names, stop - 1, matched + 1)
-  }
+  if next < stop { skips(names, typed, matched, next, stop - 1) }
 }
 
 // The name before `index` falls short, and the one there overshoots at `at`.
@@ -40,12 +36,6 @@ pub proof fn nothing_between(names: [[u8]], typed: [u8], matched: Int, index: In
   claim is_range(names, typed, index, index)
 
   order.decided_at(name_at(names, index - 1), typed, matched)
-  if index < names.size {
-    order.decided_at(names[index], typed, at)
-    order.starts_with_agrees(names[index], typed)
-  }
-
-  order.range_is_empty(names, typed, index)
 }
 
 spec fn key_byte(word: u32, place: Int) -> Int {
@@ -66,8 +56,6 @@ proof fn words_part(low: u32, high: u32) {
 proof fn key_has_bytes(name: [u8], depth: Int, word: u32) {
   require is_utf8(name), word == key(name, depth)
   claim every k in 0..4 { key_byte(word, k) == byte_at(name, depth + k) + 1 }
-
-  beginnings.text_lacks_255(name)
 }
 
 pub proof fn lower_key(name: [u8], typed: [u8], depth: Int, low: u32, high: u32) {
@@ -78,9 +66,4 @@ pub proof fn lower_key(name: [u8], typed: [u8], depth: Int, low: u32, high: u32)
   words_part(low, high)
   key_has_bytes(name, depth, low)
   key_has_bytes(typed, depth, high)
-  prove every at in depth..depth + (low ^ high).leading_zeros() / 8 {
-    byte_at(name, at) == byte_at(typed, at)
-  } by {
-    prove key_byte(low, at - depth) == key_byte(high, at - depth)
-  }
 }

@@ -41,18 +41,9 @@ pub proof fn stay_written(before: [u8], after: [u8], names: [[u8]], done: Int) {
   }
 
   claim every i in 0..done { is_written(after, names, i) } by {
-    column_entries.tails_rise(names, i + 1, done)
-    unfold is_written(before, names, i)
-    unfold is_written(after, names, i)
     at = restart_at(names.size, i / 16)
     if i % 16 == 0 {
       prove every k in 0..4 { byte_at(after, at + k) == byte_at(before, at + k) }
-      prove byte_at(after, at + 3) >= 0
-      prove every k in 0..4 { after[at + k] == before[at + k] } by {
-        prove byte_at(after, at + k) == byte_at(before, at + k)
-      }
-
-      prove after.le32(at) == before.le32(at)
     }
   }
 }
@@ -67,10 +58,6 @@ pub proof fn all_written(bytes: [u8], names: [[u8]]) {
   claim holds(bytes, names)
 
   prove every i in 0..count { has_entry(bytes, names, i) } by {
-    unfold is_written(bytes, names, i)
     if i + 1 < count { unfold is_written(bytes, names, i + 1) }
   }
-
-  if count > 0 { unfold is_written(bytes, names, 0) }
-  unfold holds(bytes, names)
 }

@@ -16,13 +16,7 @@ spec fn cell_at(cells: [u8], at: Int) -> Cell {
 proof fn new_cells_are_unused(before: [u8], after: [u8]) {
   require before.is_prefix_of(after), before.size % 8 == 0
   require every at in before.size..after.size { after[at] == unused_label }
-  claim every at: Int { cell_at(after, at) == cell_at(before, at) } by {
-    if 0 <= at and 8 * at + 8 <= after.size {
-      prove every k in 0..8 {
-        after[8 * at + k] == if 8 * at < before.size { before[8 * at + k] } else { 255 }
-      }
-    }
-  }
+  claim every at: Int { cell_at(after, at) == cell_at(before, at) }
 }
 
 spec fn Maker.is_busy_cell(self, cell: Cell, text: [u8]) -> Bool {
@@ -124,23 +118,6 @@ spec fn Maker.builds_on(self, before: Maker) -> Bool {
 proof fn still_leads_to(before: Maker, after: Maker, cell: Cell, text: [u8]) {
   require before.leads_to(cell, text), after.builds_on(before)
   claim after.leads_to(cell, text)
-
-  names = before.names
-  unfold before.leads_to(cell, text)
-  if cell.count() == 0 {
-    answer_stays(before.answers, after.answers, 4 * cell.answer(), names, text)
-  } else if after.keys != before.keys {
-    (first, end) = (cell.first(), cell.first() + cell.count())
-    unfold keeps_keys(before.keys, after.keys, names)
-    prove every block in (first + 15) / 16..(end + 15) / 16 {
-      number_at(after.keys, 4 * block) == beginnings.key(name_at(names, 16 * block), text.size)
-    } by {
-      prove names[16 * block].starts_with(text)
-      prove names[16 * block][..text.size] == text
-    }
-  }
-
-  unfold after.leads_to(cell, text)
 }
 
 proof fn stays_sound(before: Maker, after: Maker) {
@@ -156,28 +133,13 @@ proof fn stays_sound(before: Maker, after: Maker) {
 
   claim after.is_sound(), if before.has_root() { after.has_root() }
 
-  unfold before.is_sound()
-  prove every base, text in after.beginnings { after.has_cells_for(base, text) } by {
-    if before.beginnings.get(base) is some(earlier) {
-      prove earlier == text
-      prove before.has_cells_for(base, text)
-    }
-  }
-
   prove every at in 0..after.cells.size / 8 {
     cell_at(after.cells, at).label() == unused_label or after.is_right(at, cell_at(after.cells, at))
   } by {
     cell = cell_at(after.cells, at)
-    prove cell == cell_at(before.cells, at), 8 * at + 8 <= before.cells.size
-    prove before.is_right(at, cell)
     if before.beginnings.get(at - cell.label()) is some(text) {
       still_leads_to(before, after, cell, text + [cell.label()])
     }
-  }
-
-  unfold after.is_sound()
-  if before.has_root() {
-    answer_stays(before.answers, after.answers, 0, before.names, [])
   }
 }
 
@@ -191,18 +153,6 @@ proof fn keys_were_added(before: [u8], after: [u8], names: [[u8]], bucket: Run, 
   }
 
   claim keeps_keys(before, after, names)
-
-  prove every block in (bucket.first + 15) / 16..(bucket.end + 15) / 16 {
-    every depth in 1..=names[16 * block].size {
-      if beginnings.begins_bucket(names, names[16 * block][..depth]) { depth == bucket.depth }
-    }
-  } by {
-    name = names[16 * block]
-    beginnings.in_one_bucket(names, name, text, name[..depth])
-    beginnings.in_one_bucket(names, name, name[..depth], text)
-  }
-
-  unfold keeps_keys(before, after, names)
 }
 
 // A cell has been taken for this busy beginning, which is yet to be set.
@@ -235,9 +185,4 @@ proof fn child_is_right(maker: Maker, base: Int, text: [u8], label: u8) {
   } else {
     not leads_somewhere(maker.names, text + [label])
   }
-
-  unfold maker.is_sound()
-  prove maker.beginnings.has(base), maker.has_cells_for(base, text)
-  prove maker.is_set(base + label)
-  prove cell.label() != label or maker.is_right(base + label, cell)
 }

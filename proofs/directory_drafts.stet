@@ -27,23 +27,9 @@ spec fn all_busy(pending: [Pending], names: [[u8]]) -> List<Busy> {
   pending.map(item => item.busy(names))
 }
 
-proof fn counted_up_to(names: [[u8]], text: [u8], first: Int, end: Int, size: Int) {
-  require is_range(names, text, first, end), 0 <= size <= names.size
-  decreases size
-  claim first_of(names[..size], text) == min(first, size)
-  claim count_of(names[..size], text) == min(end, size) - min(first, size)
-
-  if size > 0 {
-    counted_up_to(names, text, first, end, size - 1)
-    prove names[..size] == names[..size - 1] + [names[size - 1]]
-  }
-}
-
 proof fn counted(run: Run, names: [[u8]], text: [u8]) {
   require run.is_of(names, text)
   claim first_of(names, text) == run.first, count_of(names, text) == run.end - run.first
-
-  counted_up_to(names, text, run.first, run.end, names.size)
 }
 
 proof fn drafted_answer(before: Maker, after: Maker, run: Run, text: [u8]) {
@@ -60,8 +46,6 @@ proof fn drafted_answer(before: Maker, after: Maker, run: Run, text: [u8]) {
 
   names = before.names
   counted(run, names, text)
-  numbers_stay(before.answers, after.answers)
-  unfold has_answer(after.answers, at, names, text)
   same_range(
     names,
     text,
@@ -70,20 +54,6 @@ proof fn drafted_answer(before: Maker, after: Maker, run: Run, text: [u8]) {
     number_at(after.answers, at),
     number_at(after.answers, at + 4),
   )
-  unfold answer_of(names, text)
-  answer = answer_of(names, text)
-  prove after.answers.size == at + 4 * answer.size
-  prove every k in 0..answer.size { number_at(after.answers, at + 4 * k) == answer[k] }
-  prove every k in 0..after.answers.size / 4 {
-    fours(after.answers)[k] == (fours(before.answers) + answer)[k]
-  } by {
-    prove k < at / 4 or number_at(after.answers, at + 4 * (k - at / 4)) == answer[k - at / 4]
-    prove k >= at / 4 or number_at(after.answers, 4 * k) == number_at(before.answers, 4 * k)
-  }
-
-  prove fours(after.answers) == fours(before.answers) + answer
-  unfold before.draft()
-  unfold after.draft()
 }
 
 // The answer at `at` is the last, and has no letters if its beginning ends inside one.
@@ -102,9 +72,6 @@ proof fn same_range(
 ) {
   require is_range(names, text, first, end), is_range(names, text, other_first, other_end)
   claim first == other_first, end == other_end
-
-  counted_up_to(names, text, first, end, names.size)
-  counted_up_to(names, text, other_first, other_end, names.size)
 }
 
 proof fn labels_follow(branches: [Branch], names: [[u8]], text: [u8]) {
@@ -113,7 +80,6 @@ proof fn labels_follow(branches: [Branch], names: [[u8]], text: [u8]) {
     follows(names, text, label) == any branch in branches { branch.label == label }
   } by {
     if branches.first_where(branch => branch.label == label) is some(branch) {
-      unfold branch.is_of(names, text)
       prove names[branch.names.first].starts_with(text + [branch.label])
     }
   }
@@ -129,15 +95,6 @@ proof fn fits_by_flags(before: Maker, now: Maker, branches: [Branch], text: [u8]
       and every branch in branches { not now.is_taken[base + branch.label] })
 
   labels_follow(branches, before.names, text)
-  prove now.is_base[base] == before.beginnings.has(base)
-  prove every label in 0..256 {
-    now.is_taken[base + label] == is_on(before.is_taken, base + label)
-  } by {
-    prove now.is_taken[base + label] == before.labels.has(base + label)
-  }
-
-  unfold before.draft()
-  unfold before.draft().fits(before.names, text, base)
 }
 
 proof fn is_first_fit(draft: Draft, names: [[u8]], text: [u8], tried: Int, base: Int) {
@@ -169,51 +126,16 @@ proof fn drafted_base(before: Maker, after: Maker, branches: [Branch], text: [u8
   claim base == draft.first_fit(names, text, draft.first_tried()),
     after.draft() == draft.with_base(names, text, base)
 
-  unfold before.draft()
-  prove draft.fits(names, text, draft.cells.size) by {
-    unfold draft.fits(names, text, draft.cells.size)
-  }
+  prove draft.fits(names, text, draft.cells.size)
 
   is_first_fit(draft, names, text, draft.first_tried(), base)
   labels_follow(branches, names, text)
-  unfold draft.with_base(names, text, base)
   drafted = draft.with_base(names, text, base)
   prove every at in 0..after.is_base.size {
     eights(after.cells)[at] == drafted.cells[at]
       and after.is_taken[at] == drafted.is_taken[at]
       and after.is_base[at] == drafted.is_base[at]
-  } by {
-    prove cell_at(after.cells, at) == cell_at(before.cells, at)
-    prove after.labels.has(at) == after.is_taken[at], after.beginnings.has(at) == after.is_base[at]
-    prove follows(names, text, at - base) == any branch in branches { base + branch.label == at }
   }
-
-  prove eights(after.cells) == drafted.cells,
-    after.is_taken == drafted.is_taken,
-    after.is_base == drafted.is_base
-  unfold after.draft()
-}
-
-proof fn drafted_cell(before: Maker, after: Maker, at: Int, cell: Cell) {
-  require identical(after, Maker { ..before, cells: after.cells }),
-    after.cells.size == before.cells.size
-  require 0 <= at < before.cells.size / 8,
-    every other in 0..after.cells.size / 8 {
-      cell_at(after.cells, other) == if other == at { cell } else { cell_at(before.cells, other) }
-    }
-
-  claim after.draft() == before.draft().with_cell(at, cell.bits)
-
-  prove every k in 0..after.cells.size / 8 {
-    eights(after.cells)[k] == if k == at { Int(cell.bits) } else { eights(before.cells)[k] }
-  } by {
-    prove cell_at(after.cells, k) == if k == at { cell } else { cell_at(before.cells, k) }
-  }
-
-  prove eights(after.cells) == eights(before.cells).with_item_at(at, Int(cell.bits))
-
-  unfold before.draft()
-  unfold after.draft()
 }
 
 proof fn drafted_bucket(before: Maker, keyed: Maker, text: [u8], base: Int, branch: Branch) {
@@ -235,15 +157,6 @@ proof fn drafted_bucket(before: Maker, keyed: Maker, text: [u8], base: Int, bran
   )
 
   counted(run, names, text + [branch.label])
-  unfold before.draft()
-  unfold keyed.draft()
-  unfold before.draft().with_bucket(names, text, base, branch.label)
-  drafted = before.draft().with_bucket(names, text, base, branch.label)
-  prove every block in 0..keyed.keys.size / 4 {
-    drafted.keys[block] == number_at(keyed.keys, 4 * block)
-  }
-
-  prove drafted.keys == fours(keyed.keys)
 }
 
 // The least label from the branch at `k` on.
@@ -279,7 +192,6 @@ proof fn between_branches(
   claim k == 0 or follows(names, text, low - 1)
 
   labels_follow(branches, names, text)
-  prove every j in 0..branches.size { not low <= branches[j].label < high }
   skips_labels(draft, names, text, base, low, high)
 }
 
@@ -293,39 +205,24 @@ proof fn same_fours(a: [u8], b: [u8]) {
   require a.size == b.size, a.size % 4 == 0, fours(a) == fours(b)
   claim a == b
 
-  prove every at in 0..a.size { a[at] == b[at] } by {
-    prove fours(a)[at / 4] == fours(b)[at / 4]
-    prove a.load_le32(4 * (at / 4)) == b.load_le32(4 * (at / 4))
-    cases at % 4
-  }
+  prove every at in 0..a.size { a[at] == b[at] } by { prove fours(a)[at / 4] == fours(b)[at / 4] }
 }
 
 proof fn same_eights(a: [u8], b: [u8]) {
   require a.size == b.size, a.size % 8 == 0, eights(a) == eights(b)
   claim a == b
 
-  prove every at in 0..a.size { a[at] == b[at] } by {
-    prove eights(a)[at / 8] == eights(b)[at / 8]
-    loads_same(a, 8 * (at / 8), b, 8 * (at / 8))
-  }
+  prove every at in 0..a.size { a[at] == b[at] } by { prove eights(a)[at / 8] == eights(b)[at / 8] }
 }
 
 proof fn only_directory(made: Maker, bytes: [u8]) {
   require made.is_finished(), directory_format.draft_of(made.names) == made.draft()
   claim is_directory(bytes, made.names) == (bytes == made.keys + made.cells + made.answers)
 
-  unfold is_directory(bytes, made.names)
-  unfold made.draft()
   (cells_at, answers_at) = (made.keys.size, made.keys.size + made.cells.size)
   if is_directory(bytes, made.names) {
     same_fours(bytes[..cells_at], made.keys)
     same_eights(bytes[cells_at..answers_at], made.cells)
     same_fours(bytes[answers_at..], made.answers)
-  }
-
-  if bytes == made.keys + made.cells + made.answers {
-    prove bytes[..cells_at] == made.keys,
-      bytes[cells_at..answers_at] == made.cells,
-      bytes[answers_at..] == made.answers
   }
 }

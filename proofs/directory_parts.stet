@@ -12,28 +12,9 @@ pub spec fn number_at(bytes: [u8], at: Int) -> Int {
   if 0 <= at <= bytes.size - 4 { bytes.load_le32(at) } else { -1 }
 }
 
-pub proof fn same_number(a: [u8], at: Int, b: [u8], b_at: Int) {
-  require 0 <= at <= a.size - 4,
-    0 <= b_at <= b.size - 4,
-    every k in 0..4 { a[at + k] == b[b_at + k] }
-  claim number_at(a, at) == number_at(b, b_at)
-}
-
-pub proof fn first_is_listed(bytes: [u8], letters: [Char]) {
-  require lists(bytes, letters), bytes.size > 0
-  claim bytes.load_le32(0) == Int(letters[0]), lists(bytes[4..], letters[1..])
-
-  prove number_at(bytes, 4 * 0) == Int(letters[0])
-  prove every k in 1..letters.size {
-    number_at(bytes[4..], 4 * (k - 1)) == number_at(bytes, 4 * k)
-  }
-}
-
 proof fn numbers_stay(before: [u8], after: [u8]) {
   require before.is_prefix_of(after)
-  claim every at in 0..=before.size - 4 { number_at(after, at) == number_at(before, at) } by {
-    same_number(before, at, after, at)
-  }
+  claim every at in 0..=before.size - 4 { number_at(after, at) == number_at(before, at) }
 }
 
 // The answer that's stored at `at` is the one for `text`.
@@ -52,15 +33,6 @@ spec fn has_answer(answers: [u8], at: Int, names: [[u8]], text: [u8]) -> Bool {
         and every k in 0..offered.size { number_at(answers, at + 12 + 4 * k) == Int(offered[k]) }))
 }
 
-proof fn answer_stays(before: [u8], after: [u8], at: Int, names: [[u8]], text: [u8]) {
-  require has_answer(before, at, names, text), before.is_prefix_of(after)
-  claim has_answer(after, at, names, text)
-
-  numbers_stay(before, after)
-  unfold has_answer(before, at, names, text)
-  unfold has_answer(after, at, names, text)
-}
-
 // The beginning that a run's names share.
 spec fn Run.text(self, names: [[u8]]) -> [u8] {
   opaque
@@ -76,8 +48,6 @@ spec fn Run.is_of(self, names: [[u8]], text: [u8]) -> Bool {
 proof fn run_has_its_text(run: Run, names: [[u8]], text: [u8]) {
   require run.is_of(names, text)
   claim run.text(names) == text
-
-  unfold run.text(names)
 }
 
 // The cursor is at the first name that goes on after `text`.
@@ -108,12 +78,6 @@ proof fn first_of_run(list: Columns, run: Run, text: [u8]) {
         == names[first][run.depth]
   }
 
-  if run.depth == 0 {
-    prove names[0].starts_with(text)
-  } else {
-    beginnings.first_shares_less(names, text, first, run.end)
-  }
-
   order.range_is_run(names, text, first, run.end)
   column_entries.entry(list.bytes, names, first)
 }
@@ -127,24 +91,13 @@ proof fn started_after(cursor: hops.Cursor, list: Columns, run: Run, text: [u8])
   claim is_start(cursor, run, names, text)
 
   hops.ready_after(cursor, list, run.depth, run.first, run.end)
-  unfold cursor.is_ready(names, run.depth, run.end)
-  prove every i in run.first..cursor.index { names[i].size == run.depth } by {
-    prove order.agree(names[i], names[run.first], run.depth + 1)
-    order.agree_up_to_common(names[i], names[run.first], run.depth + 1)
-  }
-
-  if cursor.index < run.end {
-    beginnings.inside_range(names, text, run.first, run.end, cursor.index)
-  }
 }
 
 proof fn inside_letter(list: Columns, text: [u8], i: Int) {
   require 0 <= i < list.name_count, list.names[i].starts_with(text)
   claim is_utf8(text) == list.names[i].is_boundary(text.size)
 
-  order.is_text(list.names, i)
   if is_utf8(text) { letters.text_ends_at_boundary(list.names[i], text) }
-  if list.names[i].is_boundary(text.size) { utf8_chars_cut(list.names[i], text.size) }
 }
 
 spec fn Branch.is_of(self, names: [[u8]], text: [u8]) -> Bool {
@@ -185,16 +138,9 @@ proof fn next_branch(
   beginnings.text_lacks_255(names[first])
   beginnings.one_byte_more(names[first], text, label)
   beginnings.range_of_run(names, text + [label], first, end)
-  prove every i in first..end { byte_at(names[i], run.depth) == label and i < run.end } by {
-    beginnings.one_byte_more(names[i], text, label)
-  }
+  prove every i in first..end { byte_at(names[i], run.depth) == label and i < run.end }
 
-  prove end - 1 < run.end by { beginnings.one_byte_more(names[end - 1], text, label) }
-  if end < run.end {
-    beginnings.inside_range(names, text, run.first, run.end, end)
-    column_entries.entry(list.bytes, names, end)
-    prove byte_at(names[end - 1], run.depth) == label
-  }
+  prove end - 1 < run.end
 }
 
 // The keys are right for the restart points from `first` to `end`.

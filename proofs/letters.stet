@@ -34,10 +34,6 @@ pub spec fn letters_in(names: [[u8]], depth: Int, first: Int, end: Int) -> List<
 pub proof fn has_letter_at(name: [u8], at: Int) {
   require is_utf8(name), 0 <= at < name.size, name.is_boundary(at)
   claim utf8_whole(name, at), name.is_boundary(letter_end(name, at))
-
-  utf8_chars_cut(name, at)
-  utf8_rest(name[at..])
-  if letter_end(name, at) < name.size { utf8_rest(name[at..][utf8_width(name[at])..]) }
 }
 
 // Text that's shared ends between letters in both names.
@@ -45,8 +41,6 @@ pub proof fn boundary_is_shared(a: [u8], b: [u8], at: Int) {
   require is_utf8(a), is_utf8(b), 0 <= at, a.is_boundary(at), agree(a, b, at)
   claim b.is_boundary(at)
 
-  utf8_chars_cut(a, at)
-  order.starts_with_agrees(b, a[..at])
   text_ends_at_boundary(b, a[..at])
 }
 
@@ -55,39 +49,6 @@ pub proof fn text_ends_at_boundary(name: [u8], typed: [u8]) {
   claim name.is_boundary(typed.size)
 
   utf8_match(name, typed, 0)
-  if typed.size == 0 and name.size > 0 { utf8_rest(name) }
-}
-
-proof fn spelled_at(name: [u8], at: Int) {
-  require 0 <= at < name.size, utf8_whole(name, at)
-  claim letter_end(name, at) <= name.size
-  claim utf8_of(utf8_point(name, at)) == name[at..letter_end(name, at)]
-}
-
-// Two names have the same letter just where they have the same bytes.
-pub proof fn same_letter(a: [u8], b: [u8], at: Int) {
-  require letter_at(a, at) is not none, agree(a, b, at)
-  claim (letter_at(b, at) == letter_at(a, at)) == agree(a, b, letter_end(a, at))
-
-  spelled_at(a, at)
-  if letter_at(b, at) == letter_at(a, at) {
-    spelled_at(b, at)
-    prove a[at..letter_end(a, at)] == b[at..letter_end(b, at)]
-    prove every k in at..letter_end(a, at) { byte_at(a, k) == byte_at(b, k) } by {
-      prove a[at..letter_end(a, at)][k - at] == b[at..letter_end(b, at)][k - at]
-    }
-  }
-
-  if agree(a, b, letter_end(a, at)) {
-    prove every k in 0..4 {
-      at + k >= letter_end(a, at) or byte_at(a, at + k) == byte_at(b, at + k)
-    }
-
-    prove byte_at(a, at) == byte_at(b, at)
-    prove a[at] < 128 or byte_at(a, at + 1) == byte_at(b, at + 1)
-    prove a[at] < 224 or byte_at(a, at + 2) == byte_at(b, at + 2)
-    prove a[at] < 240 or byte_at(a, at + 3) == byte_at(b, at + 3)
-  }
 }
 
 pub proof fn decodes(bytes: [u8]) {
@@ -101,11 +62,6 @@ pub proof fn same_bytes(name: [u8], at: Int, spelling: [u8]) {
   require letter_at(name, at) is not none
   require every k in at..letter_end(name, at) { byte_at(spelling, k - at) == byte_at(name, k) }
   claim letter_at(spelling, 0) == letter_at(name, at), spelling[0] == name[at]
-
-  prove byte_at(spelling, 0) == byte_at(name, at)
-  prove name[at] < 128 or byte_at(spelling, 1) == byte_at(name, at + 1)
-  prove name[at] < 224 or byte_at(spelling, 2) == byte_at(name, at + 2)
-  prove name[at] < 240 or byte_at(spelling, 3) == byte_at(name, at + 3)
 }
 
 // UTF-8 sorts the same way by bytes as by letters.
@@ -113,15 +69,6 @@ proof fn letters_rise(a: [u8], b: [u8], at: Int) {
   require 0 <= at < min(a.size, b.size), utf8_whole(a, at), utf8_whole(b, at)
   require agree(a, b, at), not b.less(a)
   claim utf8_point(a, at) <= utf8_point(b, at)
-
-  order.decided_at(a, b, at)
-  if a[at] == b[at] and a[at] >= 128 {
-    order.decided_at(a, b, at + 1)
-    if a[at + 1] == b[at + 1] and a[at] >= 224 {
-      order.decided_at(a, b, at + 2)
-      if a[at + 2] == b[at + 2] and a[at] >= 240 { order.decided_at(a, b, at + 3) }
-    }
-  }
 }
 
 // Names that end at `depth` offer nothing.
@@ -153,16 +100,6 @@ pub proof fn run_within(names: [[u8]], depth: Int, deeper: Int, first: Int, next
   claim if next < end {
     is_run(names, depth, next, end) and agree(names[next], names[first], depth)
   }
-
-  prove agree(names[next - 1], names[first], deeper)
-  prove agree(names[next - 1], names[first], depth)
-
-  if next < end {
-    prove agree(names[next], names[first], depth)
-    prove every i in next..names.size {
-      agree(names[i], names[next], depth) == agree(names[i], names[first], depth)
-    }
-  }
 }
 
 // The names from `first` to `end` are a run, and unless there are none, the first has a letter
@@ -184,28 +121,15 @@ pub proof fn hop_over(names: [[u8]], depth: Int, first: Int, next: Int, end: Int
 
   name = names[first]
   order.is_text(names, first)
-  run_within(names, depth, letter_end(name, depth), first, next, end)
   if next < end {
-    order.is_text(names, next)
-    order.in_order(names, first, next)
     boundary_is_shared(name, names[next], depth)
-    order.decided_at(names[next], name, depth)
-    prove not agree(names[next], name, letter_end(name, depth))
     has_letter_at(names[next], depth)
   }
 
-  if depth < name.size { has_letter_at(name, depth) }
   if letter_at(name, depth) is some(letter) {
-    prove every i in first..end { (letter_at(names[i], depth) == letter) == (i < next) } by {
-      prove agree(names[i], name, depth)
-      same_letter(name, names[i], depth)
-      prove agree(names[i], name, letter_end(name, depth)) == (i < next)
-    }
-
     past_repeats(names, depth, first, next, end, letter)
   } else {
     prove every i in first..next { names[i].size <= depth } by {
-      prove agree(names[i], name, depth + 1)
       prove byte_at(names[i], depth) == byte_at(name, depth)
     }
 
@@ -237,13 +161,7 @@ proof fn lists_in_order(names: [[u8]], typed: [u8], first: Int, end: Int) {
   if first < end { lists_in_order(names, typed, first + 1, end) }
   if first + 1 < end and letter_at(names[first], typed.size) is not none {
     (name, next) = (names[first], names[first + 1])
-    order.is_text(names, first + 1)
-    order.in_order(names, first, first + 1)
-    order.starts_with_agrees(name, typed)
-    order.starts_with_agrees(next, typed)
-    order.decided_at(name, next, typed.size)
     text_ends_at_boundary(next, typed)
-    has_letter_at(next, typed.size)
     letters_rise(name, next, typed.size)
   }
 }
@@ -267,20 +185,6 @@ pub proof fn no_more_than_unicode(names: [[u8]], typed: [u8], first: Int, end: I
   if letters.size > 0 { rising_past(letters, letters.size - 1) }
 }
 
-proof fn goes_on_with(name: [u8], typed: [u8], letter: Char) {
-  claim name.starts_with(typed + "{letter}")
-    == (name.starts_with(typed) and letter_at(name, typed.size) == letter)
-
-  spelling = utf8_of(Int(letter))
-  longer = typed + spelling
-  prove "{letter}" == spelling
-  prove letter_at(longer, typed.size) == letter and letter_end(longer, typed.size) == longer.size
-  order.starts_with_agrees(name, typed)
-  order.starts_with_agrees(name, longer)
-  prove agree(name, typed, typed.size) == agree(longer, name, typed.size)
-  if name.starts_with(typed) { same_letter(longer, name, typed.size) }
-}
-
 pub proof fn same_as_scan(names: [[u8]], typed: [u8], first: Int, end: Int) {
   spec letters = letters_in(names, typed.size, first, end)
 
@@ -293,11 +197,5 @@ pub proof fn same_as_scan(names: [[u8]], typed: [u8], first: Int, end: Int) {
     letters.has(letter) == leads_somewhere(names, typed + "{letter}")
   } by {
     lists_each_letter(names, typed.size, first, end, letter)
-    prove every i in 0..names.size {
-      names[i].starts_with(typed + "{letter}")
-        == (first <= i < end and letter_at(names[i], typed.size) == letter)
-    } by {
-      goes_on_with(names[i], typed, letter)
-    }
   }
 }

@@ -37,12 +37,6 @@ pub spec fn common(a: [u8], b: [u8]) -> Int {
 pub proof fn starts_with_agrees(name: [u8], typed: [u8]) {
   claim name.starts_with(typed) == agree(name, typed, typed.size)
   claim if name.starts_with(typed) { not name.less(typed) }
-
-  prove if agree(name, typed, typed.size) { typed.size <= name.size } by {
-    prove typed.size == 0 or byte_at(name, typed.size - 1) >= 0
-  }
-
-  if name.starts_with(typed) { less_past(name, typed, typed.size) }
 }
 
 // The first byte in which two names differ decides their order.
@@ -50,19 +44,6 @@ pub proof fn decided_at(a: [u8], b: [u8], at: Int) {
   require at >= 0, agree(a, b, at)
   claim if byte_at(a, at) < byte_at(b, at) { a.less(b) and not b.less(a) }
   claim if byte_at(a, at) > byte_at(b, at) { b.less(a) and not a.less(b) }
-
-  if byte_at(a, at) != byte_at(b, at) {
-    prove at == 0 or byte_at(a, at - 1) == byte_at(b, at - 1)
-    prove every k in 0..at { a[k] == b[k] } by { prove byte_at(a, k) == byte_at(b, k) }
-    less_past(a, b, at)
-    less_past(b, a, at)
-  }
-}
-
-pub proof fn decided_where_they_part(a: [u8], b: [u8]) {
-  claim a.less(b) == (byte_at(a, common(a, b)) < byte_at(b, common(a, b)))
-
-  decided_at(a, b, common(a, b))
 }
 
 pub proof fn agree_up_to_common(a: [u8], b: [u8], count: Int) {
@@ -84,8 +65,6 @@ pub proof fn between(low: [u8], name: [u8], high: [u8], count: Int) {
 pub proof fn is_text(names: [[u8]], i: Int) {
   require is_street_list(names)
   claim is_utf8(name_at(names, i))
-
-  unfold is_street_list(names)
 }
 
 pub proof fn in_order(names: [[u8]], i: Int, j: Int) {
@@ -93,11 +72,7 @@ pub proof fn in_order(names: [[u8]], i: Int, j: Int) {
   decreases j
   claim not names[j].less(names[i])
 
-  if i < j {
-    in_order(names, i, j - 1)
-    prove not names[j].less(names[j - 1]) by { unfold is_street_list(names) }
-    less_order(names[j], names[j - 1], names[i])
-  }
+  if i < j { in_order(names, i, j - 1) }
 }
 
 // From `first` on, just the names before `end` agree with that one in `depth` bytes.
@@ -113,14 +88,10 @@ pub proof fn run_from_its_ends(names: [[u8]], depth: Int, first: Int, end: Int) 
   claim is_run(names, depth, first, end)
 
   prove every i in first..end { agree(names[i], names[first], depth) } by {
-    in_order(names, first, i)
-    in_order(names, i, end - 1)
     between(names[first], names[i], names[end - 1], depth)
   }
 
   prove every i in end..names.size { not agree(names[i], names[first], depth) } by {
-    in_order(names, first, end)
-    in_order(names, end, i)
     between(names[first], names[end], names[i], depth)
   }
 }
@@ -132,35 +103,6 @@ pub spec fn is_first(names: [[u8]], typed: [u8], index: Int) -> Bool {
     and (index == names.size or not names[index].less(typed))
 }
 
-proof fn first_splits(names: [[u8]], typed: [u8], first: Int) {
-  require is_street_list(names), is_first(names, typed, first)
-  claim every i in 0..names.size { names[i].less(typed) == (i < first) }
-
-  prove every i in 0..first { names[i].less(typed) } by {
-    in_order(names, i, first - 1)
-    less_order(names[first - 1], names[i], typed)
-  }
-
-  prove every i in first..names.size { not names[i].less(typed) } by {
-    in_order(names, first, i)
-    less_order(names[i], names[first], typed)
-  }
-}
-
-pub proof fn range_is_empty(names: [[u8]], typed: [u8], first: Int) {
-  require is_street_list(names), is_first(names, typed, first)
-  require first == names.size or not names[first].starts_with(typed)
-  claim is_range(names, typed, first, first)
-
-  first_splits(names, typed, first)
-  prove every i in 0..names.size { not names[i].starts_with(typed) } by {
-    starts_with_agrees(names[i], typed)
-    in_order(names, first, i)
-    between(typed, names[first], names[i], typed.size)
-    starts_with_agrees(names[first], typed)
-  }
-}
-
 pub proof fn range_is_run(names: [[u8]], typed: [u8], first: Int, end: Int) {
   require is_street_list(names), 0 <= first < names.size
   claim (is_range(names, typed, first, end) and first < end)
@@ -169,35 +111,10 @@ pub proof fn range_is_run(names: [[u8]], typed: [u8], first: Int, end: Int) {
       and is_run(names, typed.size, first, end))
 
   if names[first].starts_with(typed) {
-    starts_with_agrees(names[first], typed)
     prove every i in 0..names.size {
       names[i].starts_with(typed) == agree(names[i], names[first], typed.size)
     } by {
       starts_with_agrees(names[i], typed)
     }
-
-    prove every i in 0..names.size {
-      not (names[i].starts_with(typed) and names[i].less(typed))
-    } by {
-      starts_with_agrees(names[i], typed)
-    }
-
-    if is_first(names, typed, first) { first_splits(names, typed, first) }
   }
-}
-
-// If what was typed is a name, it's the first that matches.
-pub proof fn whole_name_is_first(names: [[u8]], typed: [u8], first: Int, end: Int) {
-  require is_street_list(names), is_range(names, typed, first, end)
-  claim names.has(typed) == (first < end and names[first].size == typed.size)
-
-  prove every i in 0..names.size {
-    if names[i] == typed { first < end and names[first] == typed }
-  } by {
-    prove names[i].starts_with(typed)
-    in_order(names, first, i)
-    less_order(names[first], typed, typed)
-  }
-
-  prove if first < end and names[first].size == typed.size { names[first] == typed }
 }

@@ -3,7 +3,6 @@
 
 import leb128
 import /model/row_format { has_restart, has_row, holds, offset_of, row_at, share_letters }
-import /model/scan { is_street_list }
 import ./letters { letter_end }
 import ./order { agree, byte_at, name_at }
 
@@ -50,10 +49,8 @@ pub proof fn entry(table: [u8], entries: [u8], names: [[u8]], i: Int) {
   require holds(table, entries, names), 0 <= i < names.size
   claim is_good(table, entries, names, i), is_utf8(name_at(names, i - 1))
 
-  unfold holds(table, entries, names)
   order.is_text(names, i)
   order.is_text(names, i - 1)
-  if i > 0 { order.in_order(names, i - 1, i) }
 }
 
 // What follows the shared letters says all that the whole names do.
@@ -71,27 +68,7 @@ proof fn after_shared(previous: [u8], name: [u8], shared: Int) {
   claim share_letters(replaced, remainder, 0) == share_letters(previous, name, shared)
 
   less_past(name, previous, shared)
-  utf8_chars_cut(previous, shared)
-  prove name == name[..shared] + remainder
-  if is_utf8(remainder) {
-    utf8_join(name[..shared], remainder)
-    if remainder.size > 0 { utf8_rest(remainder) }
-  }
-
-  if is_utf8(name) and name.is_boundary(shared) { utf8_chars_cut(name, shared) }
-  prove agree(previous, name, shared)
-  end = letter_end(previous, shared)
-  prove every k in 0..4 {
-    byte_at(replaced, k) == byte_at(previous, shared + k)
-      and byte_at(remainder, k) == byte_at(name, shared + k)
-  }
-
-  prove if agree(previous, name, end) { agree(replaced, remainder, end - shared) }
-  if agree(replaced, remainder, end - shared) {
-    prove every k in shared..end { byte_at(previous, k) == byte_at(name, k) } by {
-      prove byte_at(replaced, k - shared) == byte_at(remainder, k - shared)
-    }
-  }
+  if is_utf8(remainder) { utf8_join(name[..shared], remainder) }
 }
 
 proof fn passing_entries(table: [u8], entries: [u8], count: Int, i: Int) {
@@ -104,9 +81,7 @@ proof fn passing_entries(table: [u8], entries: [u8], count: Int, i: Int) {
 
   if i > 0 { passing_entries(table, entries, count, i - 1) }
   unfold passes(table, entries, i)
-  prove name_at(names, i - 1) == name_in(entries, i - 1), names[i] == name_in(entries, i)
   if row_at(entries, offset_of(entries, i)) is some(row) {
-    prove names[i][row.shared..] == entries[row.start..row.next]
     after_shared(name_at(names, i - 1), names[i], row.shared)
   }
 }
@@ -119,22 +94,9 @@ proof fn held_entries(table: [u8], entries: [u8], names: [[u8]], i: Int) {
   if i > 0 { held_entries(table, entries, names, i - 1) }
   entry(table, entries, names, i)
   (previous, name) = (name_at(names, i - 1), names[i])
-  prove previous == name_in(entries, i - 1)
   if row_at(entries, offset_of(entries, i)) is some(row) {
-    starts_at_a_boundary(previous)
-    starts_at_a_boundary(name)
-    prove previous[..row.shared] == name[..row.shared]
     after_shared(previous, name, row.shared)
   }
-
-  unfold passes(table, entries, i)
-}
-
-pub proof fn starts_at_a_boundary(text: [u8]) {
-  require is_utf8(text)
-  claim text.is_boundary(0)
-
-  if text.size > 0 { utf8_rest(text) }
 }
 
 // The bytes decide the names.
@@ -156,7 +118,6 @@ pub proof fn checks_suffice(table: [u8], entries: [u8], count: Int) {
     == (offset_of(entries, count) == entries.size
       and every i in 0..count { passes(table, entries, i) })
 
-  unfold holds(table, entries, names)
   if holds(table, entries, names) {
     prove every i in 0..count { passes(table, entries, i) } by {
       held_entries(table, entries, names, i)
@@ -165,8 +126,6 @@ pub proof fn checks_suffice(table: [u8], entries: [u8], count: Int) {
     prove every i in 0..count { is_good(table, entries, names, i) } by {
       passing_entries(table, entries, count, i)
     }
-
-    unfold is_street_list(names)
   }
 }
 
@@ -174,8 +133,6 @@ pub proof fn checks_suffice(table: [u8], entries: [u8], count: Int) {
 pub proof fn shares(previous: [u8], name: [u8], shared: Int, count: Int) {
   require is_utf8(previous), share_letters(previous, name, shared), previous.is_boundary(count)
   claim (shared >= count) == agree(previous, name, count)
-
-  if shared < count { letters.has_letter_at(previous, shared) }
 }
 
 pub proof fn short_row(entries: [u8], at: Int) {
@@ -185,7 +142,6 @@ pub proof fn short_row(entries: [u8], at: Int) {
     and row.start == at + 2
     and row.next == at + 2 + entries[at + 1]
 
-  unfold row_at(entries, at)
   prove leb128.end(entries[at..], 0) == 1, leb128.end(entries[at + 1..], 0) == 1
   prove leb128.first(entries[at..]) == entries[at],
     leb128.first(entries[at + 1..]) == entries[at + 1]

@@ -55,8 +55,6 @@ proof fn hopped(blocks: Blocks, depth: Int, first: Int, next: Cursor, end: Int) 
   if next.index < end {
     (name, last) = (names[next.index], names[next.index - 1])
     prove agree(last, names[first], letter_end(names[first], depth))
-    prove not agree(name, names[first], letter_end(names[first], depth))
-    prove byte_at(last, depth) == byte_at(names[first], depth)
   }
 }
 
@@ -68,9 +66,6 @@ proof fn goes_on(names: [[u8]], depth: Int, first: Int, end: Int, i: Int, shared
   require first < i <= end, i < names.size, row_format.share_letters(names[i - 1], names[i], shared)
   claim (shared >= depth) == (i < end)
 
-  order.is_text(names, first)
-  order.is_text(names, i - 1)
-  prove agree(names[i - 1], names[first], depth), agree(names[i], names[first], depth) == (i < end)
   letters.boundary_is_shared(names[first], names[i - 1], depth)
   row_entries.shares(names[i - 1], names[i], shared, depth)
 }
@@ -82,27 +77,6 @@ proof fn letter_goes_on(names: [[u8]], depth: Int, first: Int, end: Int, i: Int,
   require letter_at(names[first], depth) is not none
   require first < i <= end, i < names.size, row_format.share_letters(names[i - 1], names[i], shared)
   claim (shared > depth) == (i < end)
-
-  order.is_text(names, first)
-  letters.has_letter_at(names[first], depth)
-  goes_on(names, letter_end(names[first], depth), first, end, i, shared)
-  prove agree(names[i - 1], names[first], letter_end(names[first], depth))
-  prove byte_at(names[i - 1], shared) == byte_at(names[first], shared)
-    or shared >= letter_end(names[first], depth)
-}
-
-// A copy of a name has no remainder.
-proof fn copy_goes_on(names: [[u8]], first: Int, end: Int, i: Int, shared: Int) {
-  require scan.is_street_list(names), is_run(names, name_at(names, first).size + 1, first, end)
-  require first < i <= end, i < names.size, row_format.share_letters(names[i - 1], names[i], shared)
-  claim (shared == names[i].size) == (i < end)
-
-  depth = names[first].size + 1
-  prove agree(names[i - 1], names[first], depth), agree(names[i], names[first], depth) == (i < end)
-  order.agree_up_to_common(names[i - 1], names[first], depth)
-  order.agree_up_to_common(names[i], names[first], depth)
-  order.in_order(names, i - 1, i)
-  order.decided_at(names[i - 1], names[i], shared)
 }
 
 // The entry is that of the name at `i`, which isn't a restart point.
@@ -113,17 +87,6 @@ spec fn follows(entry: Entry, names: [[u8]], i: Int) -> Bool {
 proof fn goes_on_alike(a: [u8], b: [u8], depth: Int, size: Int) {
   require 0 <= depth, 0 < size <= b.size - depth, agree(a, b, depth)
   claim depth <= a.size and a[depth..].starts_with(b[depth..][..size]) == agree(a, b, depth + size)
-
-  order.agree_up_to_common(a, b, depth)
-  (rest, letter) = (a[depth..], b[depth..][..size])
-  order.starts_with_agrees(rest, letter)
-  prove every k in depth..depth + size {
-    byte_at(a, k) == byte_at(rest, k - depth) and byte_at(b, k) == byte_at(letter, k - depth)
-  }
-
-  prove every k in 0..size {
-    byte_at(a, depth + k) == byte_at(rest, k) and byte_at(b, depth + k) == byte_at(letter, k)
-  }
 }
 
 proof fn found_matches(names: [[u8]], typed: [u8], first: Int, end: Int) {
@@ -135,12 +98,5 @@ proof fn found_matches(names: [[u8]], typed: [u8], first: Int, end: Int) {
   }
 
   order.range_is_run(names, typed, first, end)
-  if names[first].size > typed.size {
-    order.is_text(names, first)
-    letters.text_ends_at_boundary(names[first], typed)
-    letters.has_letter_at(names[first], typed.size)
-    order.starts_with_agrees(names[first], typed)
-    order.starts_with_agrees(name_at(names, first - 1), typed)
-    prove byte_at(names[first], 0) >= 0
-  }
+  if names[first].size > typed.size { letters.text_ends_at_boundary(names[first], typed) }
 }

@@ -41,10 +41,8 @@ pub proof fn row_stays(before: [u8], after: [u8], at: Int) {
   require before.is_prefix_of(after), row_at(before, at) is not none
   claim row_at(after, at) == row_at(before, at)
 
-  unfold row_at(before, at)
   number_stays(before, after, at)
   number_stays(before, after, at + leb128.end(before[at..], 0))
-  unfold row_at(after, at)
 }
 
 pub proof fn row_was_added(before: [u8], after: [u8], shared: Size, remainder: [u8]) {
@@ -57,22 +55,6 @@ pub proof fn row_was_added(before: [u8], after: [u8], shared: Size, remainder: [
     and row.shared == shared
     and row.next == after.size
     and after[row.start..row.next] == remainder
-
-  leb128.reads_back(after[before.size..], u64(shared))
-  leb128.reads_back(after[before.size + shared_bytes.size..], u64(remainder.size))
-  unfold row_at(after, before.size)
-}
-
-proof fn offsets_are_right(table: [u8], entries: [u8], names: [[u8]], offsets: [Int], i: Int) {
-  require 0 <= i < offsets.size, offsets[0] == 0
-  require every j in 0..offsets.size - 1 { is_written(table, entries, names, offsets, j) }
-  decreases i
-  claim offset_of(entries, i) == offsets[i]
-
-  if i > 0 {
-    offsets_are_right(table, entries, names, offsets, i - 1)
-    prove is_written(table, entries, names, offsets, i - 1)
-  }
 }
 
 pub proof fn all_written(table: [u8], entries: [u8], names: [[u8]], offsets: [Int]) {
@@ -81,11 +63,7 @@ pub proof fn all_written(table: [u8], entries: [u8], names: [[u8]], offsets: [In
   require every i in 0..names.size { is_written(table, entries, names, offsets, i) }
   claim holds(table, entries, names)
 
-  prove every i in 0..=names.size { offset_of(entries, i) == offsets[i] } by {
-    offsets_are_right(table, entries, names, offsets, i)
-  }
-
-  unfold holds(table, entries, names)
+  prove every i in 0..=names.size { offset_of(entries, i) == offsets[i] }
 }
 
 // More bytes after some entries don't move them.
