@@ -4,14 +4,16 @@
 
 pub module
 
+part proofs/guides
+
 import /model/column_format
 import /model/directory_format
+import /model/row_format
 import /model/scan
 import /proofs/column_entries
 import /proofs/letters as letter_proofs
 import /proofs/order
 import /proofs/row_entries
-import /model/row_format
 import ./column_search
 import ./columns { Columns }
 import ./directory { Directory }
@@ -88,6 +90,7 @@ type Opened = in_columns(Columns, Directory) | in_rows(Blocks)
 
 // Checks all of the stored bytes, in a time that's proportional to their size.
 pub fn Guide.open(stored: [u8]) -> Guide fails Damaged {
+  // It accepts just the bytes that hold some list, and then stands for that list.
   claim if succeeds {
     header.is_sealed(stored) and holds(stored, result.plain_list())
   }
@@ -112,26 +115,6 @@ pub fn Guide.open(stored: [u8]) -> Guide fails Damaged {
   list = columns.open(stored)
   shortcuts = directory.open(list, stored[list.bytes.size..]) else fail :trailing_bytes
   Guide { list: :in_columns(list, shortcuts) }
-}
-
-spec fn names_in(stored: [u8]) -> [[u8]] {
-  if stored.starts_with("SLG1") {
-    rows.names_of(stored)
-  } else {
-    column_entries.names_in(stored, header.count_in(stored))
-  }
-}
-
-proof fn read_back(stored: [u8], names: [[u8]]) {
-  require holds(stored, names)
-  claim names == names_in(stored)
-
-  if rows.is_stored(stored, names) {
-    at = row_format.entries_at(names.size)
-    row_entries.read_back(stored[header.size..at], stored[at..], names)
-  } else {
-    column_entries.read_back(stored, names)
-  }
 }
 
 pub fn Guide.name_count(self) -> Size {
@@ -203,14 +186,6 @@ pub inline fn Guide.search(self, typed: Str) -> Matches {
       }
     }
   }
-}
-
-proof fn as_a_scan(names: [[u8]], typed: [u8], first: Int, end: Int) {
-  require scan.is_street_list(names), is_utf8(typed), scan.is_range(names, typed, first, end)
-  claim names.has(typed) == (first < end and names[first].size == typed.size)
-  claim scan.are_next_letters(names, typed, letter_proofs.letters_in(names, typed.size, first, end))
-
-  letter_proofs.same_as_scan(names, typed, first, end)
 }
 
 pub fn Matches.count(self) -> Size {
