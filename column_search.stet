@@ -4,14 +4,14 @@
 part proofs/bucket_scan
 
 import masks
-import /model/column_format { origin_of, shared_of }
-import /model/scan { is_range }
-import /proofs/beginnings
-import /proofs/column_entries
-import /proofs/column_runs
-import /proofs/column_scan { falls_short }
-import /proofs/letters { letters_in }
-import /proofs/order { agree, byte_at, name_at }
+import ./model/column_format { origin_of, shared_of }
+import ./model/scan { is_range }
+import ./proofs/beginnings
+import ./proofs/column_entries
+import ./proofs/column_runs
+import ./proofs/column_scan { falls_short }
+import ./proofs/letters { letters_in }
+import ./proofs/order { agree, byte_at, name_at }
 import ./chunks { Chunk }
 import ./columns { Columns, Span, block_size }
 import ./directory { Bucket, Directory, key_size }

@@ -16,12 +16,12 @@
 // them. The name before the first is taken to be empty.
 
 import masks
-import /model/column_format { holds, origin_of, shared_of, tail_at }
-import /model/scan
-import /proofs/column_entries { name_in, names_in, passes, tail_in }
-import /proofs/column_runs { is_part, least_shared }
-import /proofs/column_writing { is_written }
-import /proofs/order { byte_at }
+import ./model/column_format { holds, origin_of, shared_of, tail_at }
+import ./model/scan
+import ./proofs/column_entries { name_in, names_in, passes, tail_in }
+import ./proofs/column_runs { is_part, least_shared }
+import ./proofs/column_writing { is_written }
+import ./proofs/order { byte_at }
 import ./chunks
 import ./header { Damaged }
 

@@ -26,16 +26,16 @@
 part proofs/directory_cells, proofs/directory_drafts, proofs/directory_parts
 
 import masks
-import /model/column_format { shared_of }
-import /model/directory_format {
+import ./model/column_format { shared_of }
+import ./model/directory_format {
   Busy, Draft, answer_of, busy_after, count_of, eights, first_of, follows, fours, is_directory,
   is_on,
 }
-import /model/scan { is_range, leads_somewhere }
-import /proofs/beginnings
-import /proofs/column_entries
-import /proofs/letters { letters_in }
-import /proofs/order { byte_at, is_run, name_at }
+import ./model/scan { is_range, leads_somewhere }
+import ./proofs/beginnings
+import ./proofs/column_entries
+import ./proofs/letters { letters_in }
+import ./proofs/order { byte_at, is_run, name_at }
 import ./columns { Columns, NameSize, Position, block_size }
 import ./hops
 

@@ -4,11 +4,11 @@
 part proofs/cursors
 
 import masks
-import /model/column_format { shared_of }
-import /proofs/column_entries
-import /proofs/column_runs
-import /proofs/letters { has_letters, letter_at, letter_end, letters_in }
-import /proofs/order { byte_at, is_run }
+import ./model/column_format { shared_of }
+import ./proofs/column_entries
+import ./proofs/column_runs
+import ./proofs/letters { has_letters, letter_at, letter_end, letters_in }
+import ./proofs/order { byte_at, is_run }
 import ./columns { Columns, NameSize }
 
 // Has a bit for each of the 64 names after `index` that shares no more than `depth` bytes.

@@ -1,12 +1,12 @@
 // Rules about more than one call.
 
 import crc
-import /model/column_format
-import /model/directory_format { is_directory }
-import /model/row_format
-import /model/scan
-import /proofs/column_entries
-import /proofs/row_writing
+import ./model/column_format
+import ./model/directory_format { is_directory }
+import ./model/row_format
+import ./model/scan
+import ./proofs/column_entries
+import ./proofs/row_writing
 import ./header
 import ./rows
 import ./streets { Guide }

@@ -3,12 +3,12 @@
 
 part proofs/row_runs
 
-import /model/row_format
-import /model/scan { is_range }
-import /proofs/column_scan { falls_short }
-import /proofs/letters { has_letters, letter_at, letter_end, letters_in }
-import /proofs/order { agree, byte_at, is_first, is_run, name_at }
-import /proofs/row_entries
+import ./model/row_format
+import ./model/scan { is_range }
+import ./proofs/column_scan { falls_short }
+import ./proofs/letters { has_letters, letter_at, letter_end, letters_in }
+import ./proofs/order { agree, byte_at, is_first, is_run, name_at }
+import ./proofs/row_entries
 import ./rows { Blocks, Entry, block_size }
 
 // A name's index, and the offset of its entry.

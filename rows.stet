@@ -16,12 +16,12 @@
 // the one in which it differs from the name before, and the searches rely on that.
 
 import leb128
-import /model/row_format { holds, offset_of, row_at, share_letters, shares_rightly }
-import /model/scan
-import /proofs/letters
-import /proofs/order { name_at }
-import /proofs/row_entries { name_in, names_in, passes }
-import /proofs/row_writing { is_written }
+import ./model/row_format { holds, offset_of, row_at, share_letters, shares_rightly }
+import ./model/scan
+import ./proofs/letters
+import ./proofs/order { name_at }
+import ./proofs/row_entries { name_in, names_in, passes }
+import ./proofs/row_writing { is_written }
 import ./header { Damaged }
 
 const offset_size = 8

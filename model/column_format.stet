@@ -1,7 +1,7 @@
 // What it means for bytes to hold some names in columns. columns.stet describes the layout. The
 // numbers are written out again here, so that a change to the code's can't be proved.
 
-import /proofs/order { byte_at, common, name_at }
+import ../proofs/order { byte_at, common, name_at }
 import ./scan { is_street_list }
 
 pub spec fn shared_at(i: Int) -> Int { 16 + i }

@@ -2,9 +2,9 @@
 // has to be just this one, so every choice is made again here, slowly and from the plain list. A
 // change to the code's choices then can't be proved.
 
-import /proofs/beginnings { key }
-import /proofs/letters { letters_in }
-import /proofs/order { name_at }
+import ../proofs/beginnings { key }
+import ../proofs/letters { letters_in }
+import ../proofs/order { name_at }
 import ./scan { leads_somewhere }
 
 // The keys, the cells and the answers so far, as numbers, and which cells and bases are in use.

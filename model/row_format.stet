@@ -2,8 +2,8 @@
 // are written out again here, so that a change to the code's can't be proved.
 
 import leb128
-import /proofs/letters { letter_end }
-import /proofs/order { agree, name_at }
+import ../proofs/letters { letter_end }
+import ../proofs/order { agree, name_at }
 import ./scan { is_street_list }
 
 // The remainder runs from `start` to `next`.

@@ -1,7 +1,7 @@
 // How the names that have a beginning divide among the bytes that follow it.
 
-import /model/column_format { shared_of }
-import /model/scan { is_range, is_street_list, leads_somewhere }
+import ../model/column_format { shared_of }
+import ../model/scan { is_range, is_street_list, leads_somewhere }
 import ./column_runs
 import ./order { agree, byte_at, is_run, name_at }
 

@@ -1,11 +1,11 @@
 // Reads names out of any bytes, as opening does, and shows that its checks pass just when the bytes
 // hold those names in columns.
 
-import /model/column_format {
+import ../model/column_format {
   has_entry, holds, lead_at, left_out, low_at, origin_of, restart_at, shared_at, shared_of, size_of,
   tail_at, tails_at,
 }
-import /model/scan { is_street_list }
+import ../model/scan { is_street_list }
 import ./order { agree, byte_at, common, name_at }
 
 pub spec fn tail_in(bytes: [u8], count: Int, i: Int) -> Int {

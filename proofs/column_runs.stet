@@ -1,7 +1,7 @@
 // What the column of shared sizes says about the names, without a look at their bytes.
 
-import /model/column_format { shared_of }
-import /model/scan { is_street_list }
+import ../model/column_format { shared_of }
+import ../model/scan { is_street_list }
 import ./order { agree, is_run, name_at }
 
 pub proof fn shares(names: [[u8]], i: Int, depth: Int) {

@@ -1,7 +1,7 @@
 // What a scan of the columns knows of a name without rebuilding it.
 
-import /model/column_format { shared_of }
-import /model/scan { is_range, is_street_list }
+import ../model/column_format { shared_of }
+import ../model/scan { is_range, is_street_list }
 import ./beginnings { key }
 import ./column_runs
 import ./order { agree, byte_at, name_at }

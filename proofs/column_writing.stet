@@ -1,10 +1,10 @@
 // What the columns' writer has done after each name.
 
-import /model/column_format {
+import ../model/column_format {
   has_entry, holds, lead_at, left_out, low_at, origin_of, restart_at, shared_at, shared_of, size_of,
   tail_at, tails_at,
 }
-import /model/scan { is_street_list }
+import ../model/scan { is_street_list }
 import ./column_entries
 import ./order { byte_at, name_at }
 

@@ -1,6 +1,6 @@
 // The letters that a run of sorted names offers, and why they're the ones that a scan finds.
 
-import /model/scan { are_next_letters, is_range, is_street_list, leads_somewhere }
+import ../model/scan { are_next_letters, is_range, is_street_list, leads_somewhere }
 import ./order { agree, byte_at, common, is_run, name_at }
 
 pub spec fn letter_at(name: [u8], at: Int) -> Char? {

@@ -1,6 +1,6 @@
 // How sorted names agree and differ, a byte at a time. The proofs of both layouts rest on these.
 
-import /model/scan { is_range, is_street_list }
+import ../model/scan { is_range, is_street_list }
 
 // Past its end a name has -1, which sorts before every byte.
 pub spec fn byte_at(bytes: [u8], at: Int) -> Int {

@@ -2,7 +2,7 @@
 // hold those names in rows.
 
 import leb128
-import /model/row_format { has_restart, has_row, holds, offset_of, row_at, share_letters }
+import ../model/row_format { has_restart, has_row, holds, offset_of, row_at, share_letters }
 import ./letters { letter_end }
 import ./order { agree, byte_at, name_at }
 

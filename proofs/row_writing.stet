@@ -1,8 +1,8 @@
 // What the rows' writer has done after each name.
 
 import leb128
-import /model/row_format { has_restart, has_row, holds, offset_of, row_at }
-import /model/scan { is_street_list }
+import ../model/row_format { has_restart, has_row, holds, offset_of, row_at }
+import ../model/scan { is_street_list }
 
 pub spec fn is_written(table: [u8], entries: [u8], names: [[u8]], offsets: [Int], i: Int) -> Bool {
   require 0 <= i < offsets.size - 1

@@ -1,0 +1,17 @@
+#!/bin/sh
+# Adds the package to a new program, as a user would, and runs the example in README.md. An import
+# that only works inside this project would pass every other test.
+set -eu
+
+package=$PWD
+app=$(mktemp -d)
+trap 'rm -rf "$app"' EXIT
+
+stet new "$app/keyboard" tool empty > /dev/null
+cd "$app/keyboard"
+stet add "$package" local/streets
+rm -f src/*.tests
+sed -n '/^    import local/,/^    }/s/^    //p' "$package/README.md" > src/main.stet
+stet run src/main.stet > printed
+
+printf '%s\n' "key ' '" "key 'W'" "ELM" "ELM ROAD" "ELMWOOD DRIVE" | diff - printed
