@@ -62,7 +62,7 @@ proof fn rotating_moves_bytes(word: u64, count: Int, place: Int) {
 }
 
 // Counts the bytes that two names begin with in common. Each comes with its first chunk.
-pub inline fn shared_size(a: [u8], a_chunk: Chunk, b: [u8], b_chunk: Chunk) -> Size {
+internal inline fn shared_size(a: [u8], a_chunk: Chunk, b: [u8], b_chunk: Chunk) -> Size {
   proved require begins(a, a_chunk), begins(b, b_chunk)
 
   claim share_exactly(a, b, result)
@@ -73,7 +73,7 @@ pub inline fn shared_size(a: [u8], a_chunk: Chunk, b: [u8], b_chunk: Chunk) -> S
 }
 
 // Copies a name from `start` on, and may put junk after it. `chunk` is its first chunk.
-pub inline fn copy_rest(name: [u8], chunk: Chunk, start: Size, edit to: [u8]) {
+internal inline fn copy_rest(name: [u8], chunk: Chunk, start: Size, edit to: [u8]) {
   require start <= name.size <= to.size, size <= to.size
   proved require begins(name, chunk)
 

@@ -52,7 +52,7 @@ pub spec fn Found.is_for(self, names: [[u8]], typed: [u8], listed: [u8]) -> Bool
 }
 
 // Also returns the letters that the directory lists, if any.
-pub inline fn search(list: Columns, shortcuts: Directory, typed: [u8]) -> (Found, [u8]) {
+internal inline fn search(list: Columns, shortcuts: Directory, typed: [u8]) -> (Found, [u8]) {
   from shortcuts
   proved require shortcuts.names() == list.names, is_utf8(typed)
 

@@ -151,7 +151,7 @@ pub fn empty() -> Columns {
 }
 
 // Views what `write` returned, which needs no check.
-pub fn just_written(bytes: [u8], names: [Text]) -> Columns {
+internal fn just_written(bytes: [u8], names: [Text]) -> Columns {
   proved require holds(bytes, names), bytes.size <= max_stored_size
 
   claim result.names == names
@@ -294,7 +294,7 @@ inline fn overwrite_chunk(edit name: NameBuffer, at: Size, shared: u8, lead: u8,
   for k in 0..chunks.size { name[at + k] = chunk[k] }
 }
 
-pub inline fn Columns.shared(self, index: Size) -> u8 {
+internal inline fn Columns.shared(self, index: Size) -> u8 {
   proved require index <= @name_count
 
   claim result == shared_of(@names, index)
@@ -308,7 +308,7 @@ pub spec fn is_lead(names: [[u8]], index: Int, lead: Int) -> Bool {
   index >= names.size or shared == 255 or lead == byte_at(order.name_at(names, index), shared)
 }
 
-pub inline fn Columns.lead(self, index: Size) -> u8 {
+internal inline fn Columns.lead(self, index: Size) -> u8 {
   proved require index <= @name_count
 
   claim is_lead(@names, index, result)
@@ -322,7 +322,7 @@ inline fn Columns.part_of(self, at: Size, index: Size, count: Size) -> [u8] {
 }
 
 // Returns what each of the 64 names after `index` shares.
-pub inline fn Columns.shared_after(self, index: Size) -> [u8] {
+internal inline fn Columns.shared_after(self, index: Size) -> [u8] {
   proved require index <= @name_count
 
   claim result.size == 64
@@ -368,7 +368,7 @@ pub type Span {
   }
   claim column_entries.finds_tails(@names, @first, @lows, @base, @wraps)
 
-pub inline fn Columns.span(self, block: Size) -> Span {
+internal inline fn Columns.span(self, block: Size) -> Span {
   proved require block * block_size <= @name_count
 
   claim result.first == block * block_size, result.names == @names
@@ -406,7 +406,7 @@ pub spec fn Placed.is_of(self, names: [[u8]], index: Int) -> Bool {
 }
 
 // A duplicate has no place, unless it's a restart point.
-pub inline fn Span.place(self, lane: masks.Lane32) -> Placed {
+internal inline fn Span.place(self, lane: masks.Lane32) -> Placed {
   proved require has_place(@names, @first + lane)
 
   claim result.is_of(@names, @first + lane)
@@ -417,7 +417,7 @@ pub inline fn Span.place(self, lane: masks.Lane32) -> Placed {
   Placed { origin: start - left_out, size: left_out + (@lows[lane + 1] -% @lows[lane]) }
 }
 
-pub inline fn Columns.place(self, index: Size) -> Placed {
+internal inline fn Columns.place(self, index: Size) -> Placed {
   proved require has_place(@names, index)
 
   claim result.is_of(@names, index)

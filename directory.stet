@@ -107,7 +107,7 @@ pub spec fn Bucket.is_for(self, directory: Directory, typed: [u8]) -> Bool {
 
 pub spec fn Directory.key(self, block: Int) -> Int { number_at(@keys, 4 * block) }
 
-pub inline fn Directory.look_up(self, typed: [u8]) -> Route {
+internal inline fn Directory.look_up(self, typed: [u8]) -> Route {
   from self
   proved require is_utf8(typed)
 
@@ -142,7 +142,7 @@ pub inline fn Directory.look_up(self, typed: [u8]) -> Route {
 }
 
 // Returns the keys of the restart points that a bucket may have, from the one in `block` on.
-pub inline fn Directory.keys_from(self, block: Size) -> [u8] {
+internal inline fn Directory.keys_from(self, block: Size) -> [u8] {
   proved require block <= @names().size / block_size
 
   claim result.size == 32, every k in 0..8 { result.load_le32(4 * k) == @key(block + k) }
@@ -152,7 +152,7 @@ pub inline fn Directory.keys_from(self, block: Size) -> [u8] {
 
 // The four bytes from `depth` on, each plus 1, with 0 for those past the end. Keys that differ sort
 // as their names do, and first differ in the same byte.
-pub inline fn key_of(name: [u8], depth: NameSize) -> u32 {
+internal inline fn key_of(name: [u8], depth: NameSize) -> u32 {
   proved require is_utf8(name), depth <= name.size
 
   claim result == beginnings.key(name, depth)

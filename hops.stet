@@ -25,7 +25,7 @@ inline fn stops_after(list: Columns, index: Size, depth: NameSize) -> u64 {
 }
 
 // Returns the first name after `index` that shares no more than `depth` bytes, or the list's end.
-pub inline fn next_stop(list: Columns, index: Size, depth: NameSize) -> Size {
+internal inline fn next_stop(list: Columns, index: Size, depth: NameSize) -> Size {
   proved require index < list.name_count
 
   claim result > index
@@ -106,7 +106,7 @@ pub fn ended_at(end: Size) -> Cursor { Cursor { index: end, spelling: 0, window:
 
 // Starts at the name at `first`, which is the first to begin with some `depth` bytes, and has the
 // byte `following` after them.
-pub inline fn start(list: Columns, first: Size, depth: NameSize, following: u8) -> Cursor {
+internal inline fn start(list: Columns, first: Size, depth: NameSize, following: u8) -> Cursor {
   proved require first <= list.name_count
 
   claim result.index == first, result.spelling == following, result.has_stops(list.names, depth)
@@ -120,7 +120,7 @@ pub inline fn start(list: Columns, first: Size, depth: NameSize, following: u8) 
 }
 
 // Starts after the name at `index`, and after the names that share over `depth` bytes with it.
-pub inline fn start_after(list: Columns, index: Size, depth: NameSize) -> Cursor {
+internal inline fn start_after(list: Columns, index: Size, depth: NameSize) -> Cursor {
   proved require index < list.name_count
 
   claim result.index > index
@@ -131,7 +131,7 @@ pub inline fn start_after(list: Columns, index: Size, depth: NameSize) -> Cursor
 }
 
 // Does what `hop` does in the usual case, and otherwise returns none.
-pub inline fn quick_hop(
+internal inline fn quick_hop(
   list: Columns,
   edit cursor: Cursor,
   depth: ProofOnly<Size>,
@@ -154,7 +154,7 @@ pub inline fn quick_hop(
   letter
 }
 
-pub inline fn Cursor.move_to_stop(edit self, list: Columns, depth: ProofOnly<Size>) {
+internal inline fn Cursor.move_to_stop(edit self, list: Columns, depth: ProofOnly<Size>) {
   proved require @index < list.name_count, depth <= 254, @stops != 0, @has_stops(list.names, depth)
 
   claim @is_after(list.names, depth, old @index)
@@ -175,7 +175,7 @@ pub inline fn Cursor.move_to_stop(edit self, list: Columns, depth: ProofOnly<Siz
 }
 
 // Returns the cursor's letter, and a cursor for the next.
-pub simd fn hop(
+internal simd fn hop(
   list: Columns,
   cursor: Cursor,
   depth: NameSize,

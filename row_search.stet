@@ -44,7 +44,7 @@ pub spec fn Letters.remaining(self) -> List<Char> {
 }
 
 // The matches run from the result's cursor to its end.
-pub fn search(blocks: Blocks, typed: [u8]) -> Letters {
+internal fn search(blocks: Blocks, typed: [u8]) -> Letters {
   from blocks
   proved require is_utf8(typed)
 
@@ -71,7 +71,7 @@ pub fn search(blocks: Blocks, typed: [u8]) -> Letters {
 }
 
 // Returns the first letter, and the others.
-pub fn Letters.split_first(self) -> (Char, Letters)? {
+internal fn Letters.split_first(self) -> (Char, Letters)? {
   proved require @is_ready()
 
   claim match result {

@@ -42,7 +42,7 @@ pub type Blocks {
 // `next` is the offset of the entry after this one.
 pub data Entry { shared: Size, remainder: [u8], next: Size }
 
-pub fn write(names: [Text]) -> List<u8> {
+internal fn write(names: [Text]) -> List<u8> {
   proved require scan.is_street_list(names)
 
   claim is_stored(result, names)
@@ -146,15 +146,26 @@ fn check_entries(restart_table: [u8], entries: [u8], name_count: Size) fails Dam
   if at < entries.size { fail :trailing_bytes }
 }
 
-// Counts the bytes of the whole letters that two names begin with in common.
+// Counts the bytes of the whole letters that two names begin with in common. `Str.common_prefix`
+// gives the same, but doesn't claim to be the longest, so a user's proof couldn't rely on it.
 inline fn shared_letters(previous: Str, name: Str) -> Size {
   claim share_letters(previous, name, result)
   claim (result == 0) == share_letters(previous, name, 0)
 
-  shared = previous.common_prefix(name).size
+  in_common = previous.bytes.common_prefix(name).size
+  var shared = in_common
+  while shared > 0 and not previous.is_boundary(shared) {
+    invariant shared <= in_common,
+      every at in shared + 1..=in_common { not previous.is_boundary(at) }
+
+    shared -= 1
+  }
+
   proof letters.boundary_is_shared(previous, name, shared)
-  spec in_common = previous.bytes.common_prefix(name).size
-  prove every at in shared + 1..=in_common { not previous.is_boundary(at) }
+  proof if shared < previous.size {
+    letters.has_letter_at(previous, shared)
+    prove order.byte_at(previous, in_common) != order.byte_at(name, in_common)
+  }
 
   proof if previous.size > 0 { letters.has_letter_at(previous, 0) }
   shared
@@ -167,7 +178,7 @@ pub spec fn Entry.is_of(self, names: [[u8]], index: Int) -> Bool {
 }
 
 // Returns the offset of a block's first entry.
-pub fn Blocks.restart_at(self, block: Size) -> Size {
+internal fn Blocks.restart_at(self, block: Size) -> Size {
   proved require block * block_size < @name_count
 
   claim result == @offset(block * block_size)
@@ -177,7 +188,7 @@ pub fn Blocks.restart_at(self, block: Size) -> Size {
   Size(@restart_table.load_le64(block * offset_size))
 }
 
-pub inline fn Blocks.restart_name(self, block: Size) -> [u8] {
+internal inline fn Blocks.restart_name(self, block: Size) -> [u8] {
   proved require block * block_size < @name_count
 
   claim result == @names[block * block_size]
@@ -186,7 +197,7 @@ pub inline fn Blocks.restart_name(self, block: Size) -> [u8] {
 }
 
 // The entry at this offset is that of the name at `index`.
-pub inline fn Blocks.entry(self, at: Size, index: ProofOnly<Size>) -> Entry {
+internal inline fn Blocks.entry(self, at: Size, index: ProofOnly<Size>) -> Entry {
   proved require index < @name_count, at == @offset(index)
 
   claim result.is_of(@names, index), result.next == @offset(index + 1)
@@ -255,7 +266,7 @@ pub fn Blocks.read_from(self, first: Size) -> Reader {
   reader
 }
 
-pub fn Reader.next_name(edit self) -> Text {
+internal fn Reader.next_name(edit self) -> Text {
   proved require @index < @blocks.name_count
 
   claim result == @blocks.names[old @index],

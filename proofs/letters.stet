@@ -52,6 +52,7 @@ pub proof fn text_ends_at_boundary(name: [u8], typed: [u8]) {
 }
 
 pub proof fn decodes(bytes: [u8]) {
+  require bytes.size <= Size.max_items()
   claim if bytes.decode_char(0) is some((letter, _)) { letter_at(bytes, 0) == letter }
 
   prove if bytes.decode_char(0) is some((letter, _)) { Int(letter) == utf8_point(bytes, 0) }

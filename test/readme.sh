@@ -1,6 +1,7 @@
 #!/bin/sh
 # Adds the package to a new program, as a user would, and runs the example in README.md. An import
-# that only works inside this project would pass every other test.
+# that only works inside this project would pass every other test. So would a `proved require` on a
+# `pub` function, which makes each user prove the package again.
 set -eu
 
 package=$PWD
@@ -13,5 +14,7 @@ stet add "$package" local/streets
 rm -f src/*.tests
 sed -n '/^    import local/,/^    }/s/^    //p' "$package/README.md" > src/main.stet
 stet run src/main.stet > printed
+stet prove > proved
+if grep '^Proved' proved; then exit 1; fi
 
 printf '%s\n' "key ' '" "key 'W'" "ELM" "ELM ROAD" "ELMWOOD DRIVE" | diff - printed
