@@ -11,7 +11,7 @@
 4. A damaged list is refused when it's opened, and a list that opens never crashes the navigator.
 5. A keystroke is answered straight from the stored bytes, without allocating.
 6. With a million streets, a few hundred thousand keystrokes are answered in seconds.
-7. A list that an earlier version stored still opens, and gives the same answers.
+7. A list that an earlier version stored still opens, and gives the same answers. A directory is checked by making it again, so any change to how one is made needs a new layout, with a magic of its own.
 
 ## Other rules
 - When no name matches, `first` and `end` are both the index at which such a name would be inserted.

@@ -16,7 +16,7 @@ Add the package with `stet add DIR local/streets`, where DIR is this folder.
 
 | Call | What it does |
 |-|-|
-| `encode(names)` | Returns the bytes to store. It fails with `Unsorted` unless the names are in the order that `sort` gives. |
+| `encode(names)` | Returns the bytes to store. Unless the names are in the order that `sort` gives, it fails with `Unsorted`, which has the first index that's out of order. |
 | `Guide.open(stored)` | Checks all of the bytes, and borrows them. It fails with `Damaged`. |
 | `guide.search(typed)` | Returns the range of names that begin with `typed`, as `first`, `end` and `count()`. `is_whole_name` says whether `typed` is itself a name. |
 | `matches.letters()` | Goes through the letters that can come next, in order and once each. |
@@ -51,14 +51,25 @@ bench/main.stet invents a million streets, and gives them five million keystroke
 Even a tiny list takes about 2.6 KB in columns.
 
 ## What's proved
-- Searching and going through the letters never allocate, and each call always ends.
-- Opening always ends, whatever the bytes. Its checks of the header and of the entries never panic.
-- A list that opens has the right checksum, and is refused if any one of its bytes is changed (proved.stet).
-- `encode` refuses exactly the lists that are out of order.
+These hold in both layouts, for every list and whatever is typed. The claims are in streets.stet, and proved.stet follows a list through the real calls. model/ says what a scan gives and what each layout is, and proofs/ has the lemmas.
+
+- **Storing.** `encode` refuses exactly the lists that are out of order. Whatever it returns opens, and lists the original names in order. `names_in` lists just its range of them.
+- **Searching.** The range, `is_whole_name` and the letters are those that a scan of the plain list gives, and the letters come in order and once each. So a driver who spells a name never meets a grey key, and a lit key never leads to no names.
+- **Opening.** `Guide.open` accepts exactly the bytes that hold a sorted list in one of the two layouts, with the right checksum and, in columns, the right directory. The guide then answers as a scan of that list does, whoever wrote the bytes.
+- **Damage.** A list that opens is refused if any one of its bytes is changed. It's also refused if it's cut short or added to, even if the checksum is then mended.
+- **No crashes.** Encoding, opening, searching, and going through the letters or the names never panic. Each call that opens, searches, or gives the next letter or name always ends.
+- **No allocation.** Searching and going through the letters never allocate.
+
+The proofs take the standard library's claims as given, and don't cover running out of memory. Damage to several bytes that leaves a right checksum and a well-formed list can't be noticed: that list opens, with its own names.
+
+## What's checked at run time
+- `names_in` panics if its range is outside the list. That's the one panic that a caller can cause.
 
 ## What's only tested
-- The letters and the range are those that a scan of the plain list gives. They're compared in both layouts, on generated lists and on lists full of duplicates and of names that begin others, and in columns on a million streets (test/million.stet).
-- `encode` doesn't panic, and what it writes can be opened, and lists the original names in order.
-- A list is refused if it's cut short or added to, or has a right checksum but malformed or unsorted entries, or a directory that doesn't match them.
-- The last step of opening, which checks the directory, doesn't panic.
-- Searching and listing an opened list don't panic. Their indexes are checked at run time. `names_in` panics if its range is outside the list.
+- That the layouts in model/ are the ones that earlier versions wrote. golden/ has whole lists that they stored, which have to open, give a scan's answers and be written again byte for byte. The million streets have to keep their size and checksum (test/million.stet).
+- Speed: 300,000 keystrokes on a million streets have to take under five seconds.
+- That `encode` chooses columns for an ordinary list, and rows for a name of over 254 bytes. No test has a list that's too large for the columns' offsets, though the proofs cover its answers.
+- Which case of `Damaged` a refused list gets.
+- That a new program can add the package and run the example above (test/readme.sh).
+
+The tests also compare the answers with a scan of their own, which shares nothing with model/.
