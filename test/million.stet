@@ -1,5 +1,5 @@
-// Stores a million invented streets, times 300,000 keystrokes, and checks every answer against a
-// scan of the plain list.
+// Stores a million invented streets in each layout, times 300,000 keystrokes, and checks every
+// answer against a scan of the plain list.
 
 import random { Rng }
 import streets { Guide }
@@ -8,9 +8,12 @@ const street_count = 1_000_000
 const keystroke_count = 300_000
 const time_limit = 5s
 
-// The size and the checksum that these streets had when they were first stored in columns. Opening
-// makes the directory again, so if they changed, the list that was stored then would be refused.
-const first_stored_as = (10_162_246, u32(0x43a2_0cc5))
+data Fingerprint { magic: Text, size: Size, checksum: u32 }
+
+// How these streets were stored by the version that brought in each layout. If these changed, a
+// list that was stored then might be refused.
+const in_columns = Fingerprint { magic: "SLC2", size: 10_162_246, checksum: 0x43a2_0cc5 }
+const in_rows = Fingerprint { magic: "SLG1", size: 9_438_419, checksum: 0x1c82_6589 }
 
 // Real names crowd behind a few openings, and many towns use the same ones.
 const openings: List<Text> = ["", "", "", "", "NORTH ", "OLD ", "SAINT ", "RUE DE LA "]
@@ -88,11 +91,7 @@ fn ask(guide: Guide, typed: Str) -> Answer {
   }
 }
 
-fn main() {
-  var rng = random.new(1)
-  names = invent_streets(edit rng)
-  screens = invent_keystrokes(names, edit rng)
-
+fn try_list(names: [Text], screens: [Text], expected: Fingerprint) {
   var start = Clock.monotonic()
   stored = streets.encode(names)
   plain_size = names.sum(name => name.size)
@@ -102,7 +101,8 @@ fn main() {
 
   start = Clock.monotonic()
   guide = Guide.open(stored)
-  Console.print("opened {guide.name_count()} names in {Clock.monotonic() - start}")
+  opening_time = Clock.monotonic() - start
+  Console.print("opened {guide.name_count()} names in {opening_time}")
 
   start = Clock.monotonic()
   var letter_count = 0
@@ -110,10 +110,25 @@ fn main() {
   elapsed = Clock.monotonic() - start
   Console.print("offered {letter_count} letters for {screens.size} keystrokes in {elapsed}")
 
+  if opening_time > time_limit { panic("opening took more than {time_limit}") }
   if elapsed > time_limit { panic("the keystrokes took more than {time_limit}") }
-  if (stored.size, stored.load_le32(4)) != first_stored_as { panic("the layout has changed") }
+
+  magic = stored[..4].utf8_lossy()
+  found = Fingerprint { magic, size: stored.size, checksum: stored.load_le32(4) }
+  if found != expected { panic("the layout has changed") }
   if guide.names().list() != names { panic("the listing isn't the original names") }
   for typed, answer in scan(names, screens) {
     if ask(guide, typed) != answer { panic("the answer for {typed} isn't the scan's") }
   }
+}
+
+fn main() {
+  var rng = random.new(1)
+  var names = invent_streets(edit rng)
+  screens = invent_keystrokes(names, edit rng)
+  try_list(names, screens, in_columns)
+
+  // One name of over 254 bytes puts the whole list in rows. This one sorts last.
+  names.push("Ž".repeat(128))
+  try_list(names, screens, in_rows)
 }
