@@ -68,7 +68,7 @@ The proofs take the standard library's claims as given, and don't cover running 
 ## What's only tested
 - That the layouts in model/ are the ones that earlier versions wrote. golden/ has whole lists that they stored, which have to open, give a scan's answers and be written again byte for byte. The million streets have to keep their size and checksum in each layout (test/million.stet).
 - Speed: in each layout, opening a million streets in Latin letters has to take under five seconds, and so do 300,000 keystrokes.
-- That `encode` chooses columns for an ordinary list, and rows for a name of over 254 bytes. No test has a list that's too large for the columns' offsets, though the proofs cover its answers.
+- That `encode` chooses columns for an ordinary list, and rows for a name of over 254 bytes or a list that's too large for the directory's offsets (test/full_directory.stet). No test has a list of over 4 GB, which takes 13 GB to encode, though the proofs cover its answers.
 - Which case of `Damaged` a refused list gets.
 - That a new program can add the package and run the example above (test/readme.sh).
 
