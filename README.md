@@ -54,11 +54,11 @@ Even a tiny list takes about 2.6 KB in columns.
 These hold in both layouts, for every list and whatever is typed. The claims are in streets.stet, and proved.stet follows a list through the real calls. model/ says what a scan gives and what each layout is, and proofs/ has the lemmas.
 
 - **Storing.** `encode` refuses exactly the lists that are out of order. Whatever it returns opens, and lists the original names in order. `names_in` lists just its range of them.
-- **Searching.** The range, `is_whole_name` and the letters are those that a scan of the plain list gives, and the letters come in order and once each. So a driver who spells a name never meets a grey key, and a lit key never leads to no names.
+- **Searching.** The range, its `count()`, `is_whole_name` and the letters are those that a scan of the plain list gives, and the letters come in order and once each. So a driver who spells a name never meets a grey key, and a lit key never leads to no names.
 - **Opening.** `Guide.open` accepts exactly the bytes that hold a sorted list in one of the two layouts, with the right checksum and, in columns, the right directory. The guide then answers as a scan of that list does, whoever wrote the bytes.
 - **Damage.** A list that opens is refused if any one of its bytes is changed. It's also refused if it's cut short or added to, even if the checksum is then mended.
 - **No crashes.** Encoding, opening, searching, and going through the letters or the names never panic. Each call that opens, searches, or gives the next letter or name always ends.
-- **No allocation.** Searching and going through the letters never allocate.
+- **No allocation.** Searching, counting the matches and going through the letters never allocate. The compiler checks that in native code, and not in a JavaScript build.
 
 The proofs take the standard library's claims as given, and don't cover running out of memory. Damage to several bytes that leaves a right checksum and a well-formed list can't be noticed: that list opens, with its own names.
 
@@ -70,6 +70,6 @@ The proofs take the standard library's claims as given, and don't cover running 
 - Speed: in each layout, opening a million streets in Latin letters has to take under five seconds, and so do 300,000 keystrokes.
 - That `encode` chooses columns for an ordinary list, and rows for a name of over 254 bytes or a list that's too large for the directory's offsets (test/full_directory.stet). No test has a list of over 4 GB, which takes 13 GB to encode, though the proofs cover its answers.
 - Which case of `Damaged` a refused list gets.
-- That a new program can add the package and run the example above (test/readme.sh).
+- That a new program can add the package, run the example above, and answer a keystroke without allocating (test/readme.sh).
 
 The tests also compare the answers with a scan of their own, which shares nothing with model/.

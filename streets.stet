@@ -189,7 +189,9 @@ pub inline fn Guide.search(self, typed: Str) -> Matches {
 }
 
 pub fn Matches.count(self) -> Size {
+  claim @first + result == @end
   claim never panics
+  claim never allocates
 
   @end - @first
 }

@@ -18,3 +18,23 @@ stet prove > proved
 if grep '^Proved' proved; then exit 1; fi
 
 printf '%s\n' "key ' '" "key 'W'" "ELM" "ELM ROAD" "ELMWOOD DRIVE" | diff - printed
+
+# The package's own `never allocates` claims aren't checked for a program that imports it.
+cat > src/main.stet <<'END'
+import local/streets { Guide }
+
+fn keystroke(guide: Guide, typed: Str) -> (Size, Char?) {
+  claim never allocates
+
+  matches = guide.search(typed)
+  var last: Char? = none
+  for letter in matches.letters() { last = letter }
+  (matches.count(), last)
+}
+
+fn main() {
+  stored = streets.encode(["ELM"])
+  _ = keystroke(Guide.open(stored), "E")
+}
+END
+stet prove
