@@ -56,8 +56,8 @@ These hold in both layouts, for every list and whatever is typed. The claims are
 - **Storing.** `encode` refuses exactly the lists that are out of order. Whatever it returns opens, and lists the original names in order. `names_in` lists just its range of them.
 - **Searching.** The range, its `count()`, `is_whole_name` and the letters are those that a scan of the plain list gives, and the letters come in order and once each. So a driver who spells a name never meets a grey key, and a lit key never leads to no names.
 - **Opening.** `Guide.open` accepts exactly the bytes that hold a sorted list in one of the two layouts, with the right checksum and, in columns, the right directory. The guide then answers as a scan of that list does, whoever wrote the bytes.
-- **Damage.** A list that opens is refused if any one of its bytes is changed. It's also refused if it's cut short or added to, even if the checksum is then mended.
-- **No crashes.** Encoding, opening, searching, and going through the letters or the names never panic. Each call that opens, searches, or gives the next letter or name always ends.
+- **Damage.** A list that opens is refused if any one of its bytes is changed. It's also refused if it's cut short or added to, even if the checksum is then mended. The failure is `not_a_list` just when the header is missing or has an unknown magic, and `bad_checksum` just when it's there and its checksum is wrong.
+- **No crashes.** Encoding, opening, searching, and going through the letters or the names never panic. Each call that encodes, opens, searches, or gives the next letter or name always ends.
 - **No allocation.** Searching, counting the matches and going through the letters never allocate. The compiler checks that in native code, and not in a JavaScript build.
 
 The proofs take the standard library's claims as given, and don't cover running out of memory. Damage to several bytes that leaves a right checksum and a well-formed list can't be noticed: that list opens, with its own names.
@@ -69,7 +69,7 @@ The proofs take the standard library's claims as given, and don't cover running 
 - That the layouts in model/ are the ones that earlier versions wrote. golden/ has whole lists that they stored, which have to open, give a scan's answers and be written again byte for byte. The million streets have to keep their size and checksum in each layout (test/million.stet).
 - Speed: in each layout, opening a million streets in Latin letters has to take under five seconds, and so do 300,000 keystrokes.
 - That `encode` chooses columns for an ordinary list, and rows for a name of over 254 bytes or a list that's too large for the directory's offsets (test/full_directory.stet). No test has a list of over 4 GB, which takes 13 GB to encode, though the proofs cover its answers.
-- Which case of `Damaged` a refused list gets.
+- Which case of `Damaged` a refused list gets if its checksum is right.
 - That a new program can add the package, run the example above, and answer a keystroke without allocating (test/readme.sh).
 
 The tests also compare the answers with a scan of their own, which shares nothing with model/.

@@ -176,6 +176,8 @@ pub fn open(stored: [u8]) -> Columns fails Damaged {
       and holds(result.bytes, names)
   }
 
+  claim (fails :not_a_list) == not header.begins(stored, "SLC2")
+  claim (fails :bad_checksum) == (header.begins(stored, "SLC2") and not header.is_sealed(stored))
   claim never panics
 
   proof column_entries.checks_suffice(stored, header.count_in(stored))
@@ -198,6 +200,7 @@ simd fn check_entries(bytes: [u8], name_count: Position) -> Size fails Damaged {
     == (byte_at(bytes, lows_at(name_count)) == tails_at(name_count) % 256
       and every i in 0..name_count { passes(bytes, name_count, i) })
   claim if succeeds { result == tail_in(bytes, name_count, name_count) }
+  claim succeeds or fails :bad_entry(_)
 
   shareds = bytes[shared_at..shared_at + name_count]
   leads = bytes[leads_at(name_count)..leads_at(name_count) + name_count]

@@ -50,11 +50,16 @@ pub fn seal(edit stored: [u8]) {
   stored.store_le32(checksum_at, crc.crc32(0, stored[count_at..]))
 }
 
+// Whether the bytes have a whole header with this magic.
+pub spec fn begins(stored: [u8], magic: [u8]) -> Bool {
+  stored.size >= 16 and stored.starts_with(magic)
+}
+
+pub spec fn is_present(stored: [u8]) -> Bool { begins(stored, "SLG1") or begins(stored, "SLC2") }
+
 // Whether the bytes have a header, and match its checksum.
 pub spec fn is_sealed(stored: [u8]) -> Bool {
-  stored.size >= 16
-    and (stored.starts_with("SLG1") or stored.starts_with("SLC2"))
-    and stored.load_le32(4) == crc.crc32_of(0, stored[8..])
+  is_present(stored) and stored.load_le32(4) == crc.crc32_of(0, stored[8..])
 }
 
 // Whether they're also in this layout, and have this count of names.
@@ -68,6 +73,8 @@ pub spec fn count_in(stored: [u8]) -> Int { stored.le64(8) else 0 }
 pub fn check(stored: [u8], layout: Layout) -> Size fails Damaged {
   claim succeeds == (heads(stored, layout.magic, count_in(stored)) and count_in(stored) <= 1 << 56)
   claim if succeeds { result == count_in(stored) }
+  claim (fails :not_a_list) == not begins(stored, layout.magic)
+  claim (fails :bad_checksum) == (begins(stored, layout.magic) and not is_sealed(stored))
 
   if stored.size < size or not stored.starts_with(layout.magic) { fail :not_a_list }
   if stored.load_le32(checksum_at) != crc.crc32(0, stored[count_at..]) { fail :bad_checksum }

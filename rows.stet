@@ -96,6 +96,8 @@ pub spec fn names_of(stored: [u8]) -> [[u8]] {
 pub fn open(stored: [u8]) -> Blocks fails Damaged {
   claim succeeds == is_stored(stored, names_of(stored))
   claim if succeeds { result.names == names_of(stored) }
+  claim (fails :not_a_list) == not header.begins(stored, "SLG1")
+  claim (fails :bad_checksum) == (header.begins(stored, "SLG1") and not header.is_sealed(stored))
   claim never panics
 
   name_count = header.check(stored, :rows)
@@ -117,6 +119,8 @@ fn check_entries(restart_table: [u8], entries: [u8], name_count: Size) fails Dam
   claim if succeeds {
     every i in 0..name_count { name_in(entries, i).size <= Size.max_items() }
   }
+
+  claim succeeds or fails :bad_entry(_) or fails :trailing_bytes
 
   var name = "", at: Size = 0
   for index in 0..name_count {

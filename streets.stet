@@ -50,6 +50,7 @@ pub fn encode(names: [Text]) -> List<u8> fails Unsorted {
 
   claim if succeeds { holds(result, names) }
   claim never panics
+  claim terminates
 
   if write_columns(names) is some(stored) { return stored }
   for index in 1..names.size {
@@ -98,6 +99,10 @@ pub fn Guide.open(stored: [u8]) -> Guide fails Damaged {
   claim every names: List<Text> {
     if holds(stored, names) { succeeds and result.plain_list() == names }
   }
+
+  // A caller can tell the wrong file from a spoiled copy, and both from a faulty writer's list.
+  claim (fails :not_a_list) == not header.is_present(stored)
+  claim (fails :bad_checksum) == (header.is_present(stored) and not header.is_sealed(stored))
 
   claim never panics
   claim terminates
@@ -272,6 +277,7 @@ pub Letters is Iterator {
 pub fn Guide.names(self) -> Names {
   claim result.remaining() == @plain_list()
   claim never panics
+  claim terminates
 
   @names_in(0, @name_count())
 }

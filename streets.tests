@@ -90,6 +90,12 @@ test "a list that's cut short or added to is refused" {
   expect Guide.open(stored + [0]) fails :bad_checksum
 }
 
+test "a file of another kind, or in a later layout, isn't called a spoiled list" {
+  later = concat(["SLC3", encode(["ELM"])[4..]])
+  expect Guide.open(later) fails :not_a_list
+  expect Guide.open(each("", "SLC2", "SLG1", "ASH LANE\nELM STREET\n")) fails :not_a_list
+}
+
 // Compares the package's answer with a scan of the plain list.
 fn expect_same_as_scan(guide: Guide, names: [Text], typed: Str) {
   matches = guide.search(typed)
