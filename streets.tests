@@ -219,6 +219,18 @@ test "a list whose directory doesn't match its names is refused, though its chec
   expect Guide.open(stored) fails :trailing_bytes
 }
 
+// Mends the checksum, as a faulty writer would, and returns what opening says is wrong.
+fn complaint_about(take stored: List<u8>) -> Text {
+  header.seal(edit stored)
+  _ = Guide.open(stored) catch e { return "{e}" }
+  panic("the list opened")
+}
+
+test "a list that lacks its last byte isn't just said to have too much data" {
+  stored = encode(["ASH", "ELM"])
+  expect complaint_about(stored[..stored.size - 1]) != "there's more data after the last name"
+}
+
 test "a list that the first version stored still opens" {
   stored = concat([
     "SLG1",
