@@ -231,6 +231,26 @@ test "a list that lacks its last byte isn't just said to have too much data" {
   expect complaint_about(stored[..stored.size - 1]) != "there's more data after the last name"
 }
 
+test "wherever a faulty writer stops, the refusal says that the list may be short" {
+  stored = in_each_layout(sample_names())[each(0, 1)]
+  for size in header.size..stored.size { expect complaint_about(stored[..size]).contains("short") }
+}
+
+test "whatever a faulty writer adds, the refusal says that there may be more data" (extra: u8) {
+  for stored in in_each_layout(sample_names()) {
+    expect complaint_about(stored + [extra]).contains("more data")
+  }
+}
+
+test "wherever a faulty writer spoils the directory, the refusal mentions it" {
+  original = encode(sample_names())
+  for at in columns.open(original).bytes.size..original.size {
+    var stored = copy original
+    stored[at] ^= 1
+    expect complaint_about(stored).contains("directory")
+  }
+}
+
 test "a list that the first version stored still opens" {
   stored = concat([
     "SLG1",
