@@ -16,7 +16,8 @@ pub table Layout | magic: Str {
   columns        | "SLC2"
 }
 
-// A bad entry comes with the index of its name.
+// The last three have a right checksum, so their writer was probably at fault. `bad_entry` has the
+// index of the name at which reading stopped, and `trailing_bytes` is any fault after the names.
 pub type Damaged = not_a_list | bad_checksum | bad_count | bad_entry(Size) | trailing_bytes
 
 pub Damaged is Shown {
@@ -25,8 +26,9 @@ pub Damaged is Shown {
       :not_a_list => "the bytes don't begin with the header of a street list"
       :bad_checksum => "the street list doesn't match its checksum"
       :bad_count => "the street list is too short for its count of names"
-      :bad_entry(index) => "the name at index {index} is malformed or out of order"
-      :trailing_bytes => "there's more data after the last name"
+      :bad_entry(index) =>
+        "the list stops short, or its name at index {index} is malformed or out of order"
+      :trailing_bytes => "there's more data after the list, or its directory is short or wrong"
     }
   }
 }
