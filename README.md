@@ -50,6 +50,8 @@ bench/main.stet invents a million streets, and gives them five million keystroke
 
 Even a tiny list takes about 2.6 KB in columns.
 
+In rows, a keystroke's time grows with the letters that it offers. With 3,000 different Chinese letters, 300,000 keystrokes take 26 s there, and 0.3 s in columns. So if your alphabet is large, keep every name within 254 bytes. A list in columns begins with the bytes `SLC2`.
+
 ## What's proved
 These hold in both layouts, for every list and whatever is typed. The claims are in streets.stet, and proved.stet follows a list through the real calls. model/ says what a scan gives and what each layout is, and proofs/ has the lemmas.
 
@@ -63,7 +65,7 @@ These hold in both layouts, for every list and whatever is typed. The claims are
 The proofs take the standard library's claims as given, and don't cover running out of memory. Damage to several bytes that leaves a right checksum and a well-formed list can't be noticed: that list opens, with its own names.
 
 ## What's checked at run time
-- `names_in` panics if its range is outside the list. That's the one panic that a caller can cause.
+- `names_in` panics if its range is outside the list, or `first` is after `end`. That's the one panic that a caller can cause.
 
 ## What's only tested
 - That the layouts in model/ are the ones that earlier versions wrote. golden/ has whole lists that they stored, which have to open, give a scan's answers and be written again byte for byte. The million streets have to keep their size and checksum in each layout (test/million.stet).
