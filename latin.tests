@@ -1,0 +1,44 @@
+import unicode
+
+// These are the letters that do more than lose an accent, as README.md lists them.
+table unusual(letter: Char) -> Str? {
+  'Æ' or 'æ'               => "AE"
+  'Œ' or 'œ'               => "OE"
+  'Ĳ' or 'ĳ'               => "IJ"
+  'Þ' or 'þ'               => "TH"
+  'ß'                      => "SS"
+  'Ð' or 'ð' or 'Đ' or 'đ' => "D"
+  'Ħ' or 'ħ'               => "H"
+  'ı'                      => "I"
+  'ĸ'                      => "K"
+  'Ŀ' or 'ŀ' or 'Ł' or 'ł' => "L"
+  'ŉ' or 'Ŋ' or 'ŋ'        => "N"
+  'Ø' or 'ø'               => "O"
+  'ſ'                      => "S"
+  'Ŧ' or 'ŧ'               => "T"
+  else                     => none
+}
+
+fn wanted_for(letter: Char) -> Text? {
+  if letter is '.' | ',' | '\'' | '’' or Int(letter) is 0x300..=0x36f { return "" }
+  if letter == '-' { return " " }
+  if unusual(letter) is some(spelling) { return spelling }
+  if Int(letter) is not 0x61..=0x7a | 0xc0..=0x17f | 0x218..=0x21b { return none }
+  if not unicode.is_letter(letter) { return none }
+  unicode.nfd("{letter}").first_chars(1).upper_ascii()
+}
+
+test "the Latin table has just the entries that Unicode's decompositions and README.md give" {
+  var wanted = List<KeyEntry>()
+  for code in 0..0x3000 {
+    letter = Char.of(u32(code)) else panic("it's below the surrogates")
+    if wanted_for(letter) is some(spelling) { wanted.push(KeyEntry { letter, spelling }) }
+  }
+
+  expect entries().sorted_by(entry => entry.letter) == wanted
+}
+
+test "the Latin table passes, and spells only with capitals and the space" {
+  expect keys.write(entries()) succeeds
+  expect entries().all(entry => entry.spelling.chars.all(c => c is 'A'..='Z' | ' '))
+}
