@@ -30,13 +30,14 @@ pub spec fn Letters.is_ready(self) -> Bool {
   opaque
 
   names = @blocks.names
-  if @is_at_whole_name {
-    is_run(names, @typed_size, @cursor.index, @end)
-      and names[@cursor.index].size == @typed_size
-      and @cursor.is_in(@blocks)
-  } else {
-    can_hop(@blocks, @cursor, @typed_size, @end)
-  }
+  scan.is_street_list(names)
+    and if @is_at_whole_name {
+      is_run(names, @typed_size, @cursor.index, @end)
+        and names[@cursor.index].size == @typed_size
+        and @cursor.is_in(@blocks)
+    } else {
+      can_hop(@blocks, @cursor, @typed_size, @end)
+    }
 }
 
 pub spec fn Letters.remaining(self) -> List<Char> {
@@ -46,7 +47,7 @@ pub spec fn Letters.remaining(self) -> List<Char> {
 // The matches run from the result's cursor to its end.
 internal fn search(blocks: Blocks, typed: [u8]) -> Letters {
   from blocks
-  proved require is_utf8(typed)
+  proved require scan.is_street_list(blocks.names), is_utf8(typed)
 
   claim is_range(blocks.names, typed, result.cursor.index, result.end)
   claim result.is_at_whole_name
@@ -96,6 +97,8 @@ internal fn Letters.split_first(self) -> (Char, Letters)? {
 // Finds the first name that doesn't sort before `typed`, or else the end of the list.
 fn first_not_before(blocks: Blocks, typed: [u8]) -> (Cursor, Fit) {
   spec names = blocks.names
+  proved require scan.is_street_list(names)
+
   claim is_first(names, typed, result.0.index), result.0.is_in(blocks)
   claim (result.1 is :no_match)
     == (result.0.index == names.size or not names[result.0.index].starts_with(typed))
@@ -148,6 +151,7 @@ fn first_not_before(blocks: Blocks, typed: [u8]) -> (Cursor, Fit) {
 // Returns the index after the last name that begins with `typed`, as the one at `start` does.
 fn end_of_matches(blocks: Blocks, start: Cursor, typed: [u8]) -> Size {
   spec names = blocks.names
+  proved require scan.is_street_list(names)
   proved require start.index < names.size,
     start.is_in(blocks),
     is_utf8(typed),
@@ -185,6 +189,7 @@ fn end_of_matches(blocks: Blocks, start: Cursor, typed: [u8]) -> Size {
 // `end` all begin with what was typed.
 fn skip_copies(blocks: Blocks, start: Cursor, end: Size, typed_size: Size) -> Cursor {
   spec names = blocks.names
+  proved require scan.is_street_list(names)
   proved require is_run(names, typed_size, start.index, end),
     start.is_in(blocks),
     names[start.index].size == typed_size
@@ -217,6 +222,7 @@ fn skip_copies(blocks: Blocks, start: Cursor, end: Size, typed_size: Size) -> Cu
 // typed.
 fn hop(blocks: Blocks, edit cursor: Cursor, end: Size, typed_size: Size) -> Char {
   spec names = blocks.names
+  proved require scan.is_street_list(names)
   proved require can_hop(blocks, cursor, typed_size, end), cursor.index != end
 
   claim can_hop(blocks, cursor, typed_size, end)

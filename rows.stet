@@ -14,6 +14,8 @@
 // The first entry of a block is a restart point, which shares nothing and so holds its whole name.
 // Every other entry shares as many whole letters as it can. So the first letter of its remainder is
 // the one in which it differs from the name before, and the searches rely on that.
+//
+// Rows can hold names in any order, but can only be searched if they're sorted.
 
 import leb128
 import ./model/row_format { holds, offset_of, row_at, share_letters, shares_rightly }
@@ -34,17 +36,13 @@ pub type Blocks {
   entries: [u8],
   pub readonly names: ProofOnly<List<List<u8>>>,
 }
-  claim @names.size == @name_count,
-    holds(@restart_table, @entries, @names),
-    scan.is_street_list(@names)
+  claim @names.size == @name_count, holds(@restart_table, @entries, @names)
   claim every name in @names { name.size <= Size.max_items() }
 
 // `next` is the offset of the entry after this one.
 pub data Entry { shared: Size, remainder: [u8], next: Size }
 
 internal fn write(names: [Text]) -> List<u8> {
-  proved require scan.is_street_list(names)
-
   claim is_stored(result, names)
   claim never panics
 
@@ -93,8 +91,10 @@ pub spec fn names_of(stored: [u8]) -> [[u8]] {
   names_in(stored[min(row_format.entries_at(count), stored.size)..], count)
 }
 
-pub fn open(stored: [u8]) -> Blocks fails Damaged {
-  claim succeeds == is_stored(stored, names_of(stored))
+pub fn open(stored: [u8], must_be_sorted: Bool = true) -> Blocks fails Damaged {
+  claim succeeds
+    == (is_stored(stored, names_of(stored))
+      and (not must_be_sorted or scan.is_street_list(names_of(stored))))
   claim if succeeds { result.names == names_of(stored) }
   claim (fails :not_a_list) == not header.begins(stored, "SLG1")
   claim (fails :bad_checksum) == (header.begins(stored, "SLG1") and not header.is_sealed(stored))
@@ -106,15 +106,17 @@ pub fn open(stored: [u8]) -> Blocks fails Damaged {
 
   (restart_table, entries) = (stored[header.size..entries_at], stored[entries_at..])
   proof row_entries.checks_suffice(restart_table, entries, name_count)
-  check_entries(restart_table, entries, name_count)
+  check_entries(restart_table, entries, name_count, must_be_sorted)
   Blocks { name_count, restart_table, entries, names: proof_only(names_of(stored)) }
 }
 
 // A faulty writer gets its checksum right too, so this checks all that the readers rely on.
-fn check_entries(restart_table: [u8], entries: [u8], name_count: Size) fails Damaged {
+fn check_entries(restart_table: [u8], entries: [u8], name_count: Size, must_be_sorted: Bool)
+    fails Damaged {
   claim succeeds
-    == (offset_of(entries, name_count) == entries.size
-      and every i in 0..name_count { passes(restart_table, entries, i) })
+    == (offset_of(entries, name_count) == entries.size and every i in 0..name_count {
+      passes(restart_table, entries, i) and not (must_be_sorted and row_entries.falls(entries, i))
+    })
 
   claim if succeeds {
     every i in 0..name_count { name_in(entries, i).size <= Size.max_items() }
@@ -131,6 +133,8 @@ fn check_entries(restart_table: [u8], entries: [u8], name_count: Size) fails Dam
       passes(restart_table, entries, i) and name_in(entries, i).size <= Size.max_items()
     }
 
+    invariant not must_be_sorted or every i in 0..index { not row_entries.falls(entries, i) }
+
     proof unfold passes(restart_table, entries, index)
     entry = read_entry(entries, at) else fail :bad_entry(index)
     remainder = entry.remainder.utf8() else fail :bad_entry(index)
@@ -141,7 +145,8 @@ fn check_entries(restart_table: [u8], entries: [u8], name_count: Size) fails Dam
       shared_letters(replaced, remainder) == 0
     }
 
-    if not is_well_formed or remainder < replaced { fail :bad_entry(index) }
+    proof less_past(name_in(entries, index), name, entry.shared)
+    if not is_well_formed or (must_be_sorted and remainder < replaced) { fail :bad_entry(index) }
     name.truncate(entry.shared)
     name.add(remainder)
     at = entry.next

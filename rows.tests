@@ -74,3 +74,10 @@ test "a restart point has to be whole, in order and where the table says" {
   expect open(after_block_of_b(33, [0, 1, 'A'])) fails :bad_entry(16)
   expect open(after_block_of_b(0, [0, 1, 'B'])) fails :bad_entry(16)
 }
+
+test "names in any order are read back, but only if that's asked for" (names: List<Text>) {
+  stored = write(names)
+  var reader = open(stored, must_be_sorted: false).read_from(0)
+  for name in names { expect reader.next_name() == name }
+  if not names.is_sorted() { expect open(stored) fails :bad_entry(_) }
+}

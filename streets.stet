@@ -34,7 +34,7 @@ Unsorted is Shown {
 // The bytes are a whole stored list of these names, in one layout or the other.
 pub spec fn holds(stored: [u8], names: [[u8]]) -> Bool {
   directory_at = column_format.size_of(names)
-  rows.is_stored(stored, names)
+  (rows.is_stored(stored, names) and scan.is_street_list(names))
     or (columns.is_stored(stored, names)
       and directory_at <= stored.size
       and directory_format.is_directory(stored[directory_at..], names))
@@ -76,6 +76,7 @@ fn write_columns(names: [Text]) -> List<u8>? {
 // A list that has been opened. It borrows the stored bytes, and keeps nothing else.
 pub type Guide { list: Opened }
   claim if @list is :in_columns(list, shortcuts) { shortcuts.names() == list.names }
+  claim if @list is :in_rows(blocks) { scan.is_street_list(blocks.names) }
 
 // The plain list that the stored bytes stand for. The claims below are about a scan of this.
 pub spec fn Guide.plain_list(self) -> [[u8]] {

@@ -4,7 +4,7 @@
 import leb128
 import ../proofs/letters { letter_end }
 import ../proofs/order { agree, name_at }
-import ./scan { is_street_list }
+import ./scan { are_text }
 
 // The remainder runs from `start` to `next`.
 pub spec data Row { shared: Int, start: Int, next: Int }
@@ -61,12 +61,10 @@ pub spec fn has_restart(table: [u8], i: Int, at: Int) -> Bool {
 pub spec fn holds(table: [u8], entries: [u8], names: [[u8]]) -> Bool {
   opaque
 
-  is_street_list(names)
-    and offset_of(entries, names.size) == entries.size
-    and every i in 0..names.size {
-      has_row(entries, offset_of(entries, i), names, i)
-        and has_restart(table, i, offset_of(entries, i))
-    }
+  are_text(names) and offset_of(entries, names.size) == entries.size and every i in 0..names.size {
+    has_row(entries, offset_of(entries, i), names, i)
+      and has_restart(table, i, offset_of(entries, i))
+  }
 }
 
 pub spec fn entries_at(count: Int) -> Int { 16 + (count + 15) / 16 * 8 }

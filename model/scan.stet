@@ -1,6 +1,10 @@
 // What a scan of the plain list gives. The package's promises are stated in these words, which know
 // nothing of how a list is stored.
 
+pub spec fn are_text(names: [[u8]]) -> Bool {
+  every i in 0..names.size { is_utf8(names[i]) }
+}
+
 // The names are text, and are in order.
 pub spec fn is_street_list(names: [[u8]]) -> Bool {
   opaque

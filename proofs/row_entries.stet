@@ -24,7 +24,7 @@ pub spec fn names_in(entries: [u8], count: Int) -> [[u8]] {
   range_list(0, count).map(i => name_in(entries, i))
 }
 
-// What opening checks of an entry.
+// What opening checks of an entry, apart from its order.
 pub spec fn passes(table: [u8], entries: [u8], i: Int) -> Bool {
   opaque
 
@@ -33,24 +33,24 @@ pub spec fn passes(table: [u8], entries: [u8], i: Int) -> Bool {
   if not previous.is_boundary(row.shared) { return false }
   (replaced, remainder) = (previous[row.shared..], entries[row.start..row.next])
   is_utf8(remainder)
-    and not remainder.less(replaced)
     and has_restart(table, i, at)
     and if i % 16 == 0 { row.shared == 0 } else { share_letters(replaced, remainder, 0) }
+}
+
+// The name at `i` sorts before the one above it.
+pub spec fn falls(entries: [u8], i: Int) -> Bool {
+  name_in(entries, i).less(name_in(entries, i - 1))
 }
 
 pub spec fn is_good(table: [u8], entries: [u8], names: [[u8]], i: Int) -> Bool {
   has_row(entries, offset_of(entries, i), names, i)
     and has_restart(table, i, offset_of(entries, i))
     and is_utf8(name_at(names, i))
-    and not name_at(names, i).less(name_at(names, i - 1))
 }
 
 pub proof fn entry(table: [u8], entries: [u8], names: [[u8]], i: Int) {
   require holds(table, entries, names), 0 <= i < names.size
   claim is_good(table, entries, names, i), is_utf8(name_at(names, i - 1))
-
-  order.is_text(names, i)
-  order.is_text(names, i - 1)
 }
 
 // What follows the shared letters says all that the whole names do.
@@ -63,11 +63,9 @@ proof fn after_shared(previous: [u8], name: [u8], shared: Int) {
     previous.is_boundary(shared)
   require previous[..shared] == name[..shared]
 
-  claim name.less(previous) == remainder.less(replaced)
   claim is_utf8(remainder) == (is_utf8(name) and name.is_boundary(shared))
   claim share_letters(replaced, remainder, 0) == share_letters(previous, name, shared)
 
-  less_past(name, previous, shared)
   if is_utf8(remainder) { utf8_join(name[..shared], remainder) }
 }
 

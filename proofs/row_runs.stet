@@ -42,6 +42,7 @@ spec fn can_hop(blocks: Blocks, cursor: Cursor, depth: Int, end: Int) -> Bool {
 proof fn hopped(blocks: Blocks, depth: Int, first: Int, next: Cursor, end: Int) {
   spec names = blocks.names
 
+  require scan.is_street_list(names)
   require is_run(names, depth, first, end), 0 <= depth, names[first].is_boundary(depth)
   require is_run(names, letter_end(names[first], depth), first, next.index), next.is_in(blocks)
 

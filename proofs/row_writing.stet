@@ -2,7 +2,7 @@
 
 import leb128
 import ../model/row_format { has_restart, has_row, holds, offset_of, row_at }
-import ../model/scan { is_street_list }
+import ../model/scan { are_text }
 
 pub spec fn is_written(table: [u8], entries: [u8], names: [[u8]], offsets: [Int], i: Int) -> Bool {
   require 0 <= i < offsets.size - 1
@@ -58,7 +58,7 @@ pub proof fn row_was_added(before: [u8], after: [u8], shared: Size, remainder: [
 }
 
 pub proof fn all_written(table: [u8], entries: [u8], names: [[u8]], offsets: [Int]) {
-  require is_street_list(names), offsets.size == names.size + 1
+  require are_text(names), offsets.size == names.size + 1
   require offsets[0] == 0, offsets[names.size] == entries.size
   require every i in 0..names.size { is_written(table, entries, names, offsets, i) }
   claim holds(table, entries, names)
