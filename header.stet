@@ -14,11 +14,19 @@ pub const size = 16
 pub table Layout | magic: Str {
   rows           | "SLG1"
   columns        | "SLC2"
+  keyed          | "SLK3"
 }
 
-// The last three have a right checksum, so their writer was probably at fault. `bad_entry` has the
+// The last four have a right checksum, so their writer was probably at fault. `bad_entry` has the
 // index of the name at which reading stopped, and `trailing_bytes` is any fault after the names.
-pub type Damaged = not_a_list | bad_checksum | bad_count | bad_entry(Size) | trailing_bytes
+// `bad_keyed_list` is any fault in the parts of a keyed list, or between them.
+pub type Damaged =
+  | not_a_list
+  | bad_checksum
+  | bad_count
+  | bad_entry(Size)
+  | trailing_bytes
+  | bad_keyed_list
 
 pub Damaged is Shown {
   fn text(self) -> Text {
@@ -29,6 +37,8 @@ pub Damaged is Shown {
       :bad_entry(index) =>
         "the list stops short, or its name at index {index} is malformed or out of order"
       :trailing_bytes => "there's more data after the list, or its directory is short or wrong"
+      :bad_keyed_list =>
+        "the keyed list is short, has more data, or isn't what storing its names would give"
     }
   }
 }
@@ -57,7 +67,9 @@ pub spec fn begins(stored: [u8], magic: [u8]) -> Bool {
   stored.size >= 16 and stored.starts_with(magic)
 }
 
-pub spec fn is_present(stored: [u8]) -> Bool { begins(stored, "SLG1") or begins(stored, "SLC2") }
+pub spec fn is_present(stored: [u8]) -> Bool {
+  begins(stored, "SLG1") or begins(stored, "SLC2") or begins(stored, "SLK3")
+}
 
 // Whether the bytes have a header, and match its checksum.
 pub spec fn is_sealed(stored: [u8]) -> Bool {

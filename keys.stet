@@ -56,6 +56,21 @@ fn check(entries: [KeyEntry]) fails BadKeyEntry {
   }
 }
 
+// Undoes `write`. Other bytes may give entries too, so write those again to be sure of them.
+pub fn read(bytes: [u8]) -> List<KeyEntry>? {
+  var entries = List<KeyEntry>()
+  for index in 0..bytes.size / entry_size {
+    at = index * entry_size
+    spelling = try bytes.slice(at + spelling_at, at + spelling_at + bytes[at + size_at])
+    entries.push(KeyEntry {
+      letter: try Char.of(code_at(bytes, index)),
+      spelling: try spelling.utf8(),
+    })
+  }
+
+  entries
+}
+
 // A view of what `write` returned.
 pub type Keys { bytes: [u8] }
 
