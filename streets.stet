@@ -1,6 +1,7 @@
 // Stores sorted street names in front-coded form, and says which letters can follow whatever a
 // driver has typed. A list is stored in columns (columns.stet), which are quick to search. One that
-// they can't hold is stored in rows (rows.stet), as every list was by the first version.
+// they can't hold is stored in rows (rows.stet), as every list was by the first version. A keyed
+// list (keyed.stet) has such a list of the names' spellings, and keeps the names beside it.
 
 pub module
 
@@ -19,10 +20,16 @@ import ./columns { Columns }
 import ./directory { Directory }
 import ./header
 import ./hops
+import ./keyed { Keyed }
+import ./keys
+import ./latin
 import ./row_search
 import ./rows { Blocks }
 
 pub type Damaged = header.Damaged
+pub type KeyEntry = keys.KeyEntry
+pub type BadKeyEntry = keys.BadKeyEntry
+pub type LongSpelling = keyed.LongSpelling
 
 // The name at this index sorts before the one above it.
 pub data Unsorted { index: Size }
@@ -73,8 +80,18 @@ fn write_columns(names: [Text]) -> List<u8>? {
   stored
 }
 
-// A list that has been opened. It borrows the stored bytes, and keeps nothing else.
-pub type Guide { list: Opened }
+// Returns a key table for names in Latin letters, and a keyboard of capitals, digits and a space.
+pub fn latin_table() -> List<KeyEntry> { latin.entries() }
+
+// Returns the stored form of a keyed list, which is searched by the spellings that the table gives,
+// and lists the names as written. They may be in any order.
+pub fn encode_keyed(table: [KeyEntry], names: [Text]) -> List<u8> fails BadKeyEntry | LongSpelling {
+  keyed.write(table, names)
+}
+
+// A list that has been opened. It borrows the stored bytes, and keeps nothing else. If it's
+// keyed, `list` has the spellings.
+pub type Guide { list: Opened, keyed: Keyed? }
   claim if @list is :in_columns(list, shortcuts) { shortcuts.names() == list.names }
   claim if @list is :in_rows(blocks) { scan.is_street_list(blocks.names) }
 
@@ -108,19 +125,26 @@ pub fn Guide.open(stored: [u8]) -> Guide fails Damaged {
   claim never panics
   claim terminates
 
+  if not stored.starts_with(header.Layout.keyed.magic) {
+    return Guide { list: open_plain(stored), keyed: none }
+  }
+
+  (parts, spellings) = keyed.open(stored)
+  Guide { list: open_plain(spellings), keyed: parts }
+}
+
+fn open_plain(stored: [u8]) -> Opened fails Damaged {
   prove every names: List<Text> {
     if holds(stored, names) { names == names_in(stored) }
   } by {
     read_back(stored, names)
   }
 
-  if stored.starts_with(header.Layout.rows.magic) {
-    return Guide { list: :in_rows(rows.open(stored)) }
-  }
+  if stored.starts_with(header.Layout.rows.magic) { return :in_rows(rows.open(stored)) }
 
   list = columns.open(stored)
   shortcuts = directory.open(list, stored[list.bytes.size..]) else fail :trailing_bytes
-  Guide { list: :in_columns(list, shortcuts) }
+  :in_columns(list, shortcuts)
 }
 
 pub fn Guide.name_count(self) -> Size {
@@ -133,8 +157,18 @@ pub fn Guide.name_count(self) -> Size {
   }
 }
 
+// Returns the index, in the list that the caller stored, of the name at this position.
+pub fn Guide.callers_index(self, position: Size) -> Size {
+  require position < @name_count()
+
+  claim never allocates
+
+  if @keyed is some(parts) { parts.indexes.at(position) } else { position }
+}
+
 // The names that begin with what was typed are those from index `first` up to, but not including,
-// `end`. If there are none, both are the index at which such a name would be inserted.
+// `end`. If there are none, both are the index at which such a name would be inserted. In a
+// keyed list, all of this goes by the spellings of the names and of what was typed.
 pub type Matches {
   pub readonly first: Size,
   pub readonly end: Size,
@@ -153,7 +187,22 @@ pub inline fn Guide.search(self, typed: Str) -> Matches {
   claim never allocates
   claim terminates
 
-  match @list {
+  if @keyed is some(parts) { return @list.search_by_spelling(parts.table, typed) }
+  @list.search(typed)
+}
+
+fn Opened.search_by_spelling(self, table: keys.Keys, typed: Str) -> Matches {
+  from self
+
+  var buffer = keys.blank_buffer()
+  size = table.spell(typed, edit buffer)
+  @search(buffer[..size])
+}
+
+inline fn Opened.search(self, typed: [u8]) -> Matches {
+  from self
+
+  match self {
     :in_columns(list, shortcuts) => {
       (found, listed) = column_search.search(list, shortcuts, typed)
       proof as_a_scan(list.names, typed, found.first, found.end)
@@ -290,6 +339,10 @@ pub fn Guide.names_in(self, first: Size, end: Size) -> Names {
   claim result.remaining() == @plain_list()[first..end]
   claim never panics
   claim terminates
+
+  if @keyed is some(parts) {
+    return Names { source: :in_rows(parts.names.read_from(first)), index: first, end }
+  }
 
   source: NameSource = match @list {
     :in_columns(list, _) => :in_columns(list)

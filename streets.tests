@@ -1,5 +1,6 @@
 import crc
 import sim
+import ./slow_keys { DrawnEntry, Letter, spelling_of, table_of }
 
 // The first version stored every list in rows, and those have to go on working.
 fn in_each_layout(names: [Text]) -> List<List<u8>> { [encode(names), rows.write(names)] }
@@ -98,7 +99,10 @@ test "a file of another kind, or in a later layout, isn't called a spoiled list"
 
 // Compares the package's answer with a scan of the plain list.
 fn expect_same_as_scan(guide: Guide, names: [Text], typed: Str) {
-  matches = guide.search(typed)
+  expect_matches_as_scan(guide.search(typed), names, typed)
+}
+
+fn expect_matches_as_scan(matches: Matches, names: [Text], typed: Str) {
   matching = names.filter(name => name.starts_with(typed))
   expect matches.first == names.count(name => name < typed)
   expect matches.count() == matching.size
@@ -400,4 +404,152 @@ test "matches borrow only the stored bytes, and their letters can be listed twic
   stored = in_each_layout(["ELM", "ELMS"])[each(0, 1)]
   matches = matches_for_elm(stored)
   for _ in 0..2 { expect matches.letters().list() == ['S'] }
+}
+
+const mixed_names: List<Text> = [
+  "St. John's Road", "Mühlenweg", "Muhlenweg", "Mulde", "St John", "Mühlenweg",
+  "Karl - Marx-Straße",
+]
+
+// Returns the names, and the caller's index of each.
+fn listing_of(stored: [u8]) -> (List<Text>, List<Size>) {
+  guide = Guide.open(stored)
+  (guide.names().list(), List.filled_by(guide.name_count(), at => guide.callers_index(at)))
+}
+
+fn screen_of(guide: Guide, typed: Str) -> (Size, Size, Bool, Text) {
+  matches = guide.search(typed)
+  (matches.first, matches.end, matches.is_whole_name, Text.from_chars(matches.letters().list()))
+}
+
+test "a keyed list is ordered by spelling, then by the name, and then by the caller's index" {
+  expect listing_of(encode_keyed(latin_table(), mixed_names))
+    == (
+      [
+        "Karl - Marx-Straße", "Muhlenweg", "Mühlenweg", "Mühlenweg", "Mulde", "St John",
+        "St. John's Road",
+      ],
+      [6, 2, 1, 5, 3, 4, 0],
+    )
+  expect listing_of(encode_keyed([], ["b", "B", "a"])) == (["B", "a", "b"], [1, 2, 0])
+}
+
+test "what's typed is spelled too, however long it is" {
+  stored = encode_keyed(latin_table(), mixed_names)
+  guide = Guide.open(stored)
+  expect screen_of(guide, "") == (0, 7, false, "KMS")
+  for typed in ["MU", "mü", " m.u", "mu\u{308}", ".".repeat(100_000) + "mu"] {
+    expect screen_of(guide, typed) == (1, 5, false, "HL")
+  }
+
+  expect screen_of(guide, "MZ") == (5, 5, false, "")
+  expect screen_of(guide, "M".repeat(100_000)) == (1, 1, false, "")
+  expect screen_of(guide, "st. john") == (5, 7, true, "S")
+  expect screen_of(guide, "ST JOHN ") == (6, 6, false, "")
+  expect screen_of(guide, "karl--") == (0, 1, false, "M")
+  expect screen_of(guide, "KARL MARX STRAS") == (0, 1, false, "S")
+  expect screen_of(guide, "karl marx straß") == (0, 1, false, "E")
+}
+
+test "an altered table is stored with the list" {
+  var table = latin_table()
+  for edit entry in table {
+    if entry.letter == 'ü' { entry.spelling = "UE" }
+  }
+
+  stored = encode_keyed(table, ["Mühle", "Muff", "Muehle"])
+  expect listing_of(stored) == (["Muehle", "Mühle", "Muff"], [2, 0, 1])
+  expect screen_of(Guide.open(stored), "MU") == (0, 3, false, "EF")
+  expect screen_of(Guide.open(stored), "mü") == (0, 2, false, "H")
+}
+
+test "the first spelling of over 254 bytes is refused, once the table has passed" {
+  long = "ß".repeat(128)
+  expect encode_keyed(latin_table(), ["Elm", long, "A".repeat(255)]) fails LongSpelling { index: 1 }
+  expect encode_keyed(latin_table(), ["A".repeat(254) + "-"]) fails LongSpelling { index: 0 }
+  expect encode_keyed(table_of([('a', "A"), ('B', "B")]), [long]) fails BadKeyEntry { index: 1 }
+}
+
+test "a name as written may be any length" {
+  name = each("ß".repeat(127), "é".repeat(254), "Elm" + "- ".repeat(50_000))
+  (listed, indexes) = listing_of(encode_keyed(latin_table(), ["Elm", name]))
+  expect (listed, indexes)
+    == if name.starts_with("é") { ([name, "Elm"], [1, 0]) } else { (["Elm", name], [0, 1]) }
+}
+
+test "a spelling may be empty, and so may a keyed list" {
+  stored = encode_keyed(latin_table(), ["A", "...", ""])
+  expect listing_of(stored) == (["", "...", "A"], [2, 1, 0])
+  expect screen_of(Guide.open(stored), "") == (0, 3, true, "A")
+
+  empty = encode_keyed(latin_table(), [])
+  expect screen_of(Guide.open(empty), each("", "a")) == (0, 0, false, "")
+}
+
+test "in a plain list, the caller's index is the position" {
+  for stored in in_each_layout(["ASH", "ELM", "ELM"]) { expect listing_of(stored).1 == [0, 1, 2] }
+}
+
+// Compares a keyed list with the slow model, for the beginnings of its names and for `others`.
+fn expect_keyed_as_model(stored: [u8], table: [KeyEntry], names: [Text], others: [Text]) {
+  wanted = List.filled_by(names.size, i => (spelling_of(table, names[i]), names[i], i)).sorted()
+  spellings = wanted.map(row => row.0)
+  guide = Guide.open(stored)
+  expect guide.names().list() == wanted.map(row => row.1)
+
+  var tried = Set.of(others)
+  for at, (spelling, name, index) in wanted {
+    expect guide.callers_index(at) == index and guide.names_in(at, at + 1).list() == [name]
+    for count in 0..=6 {
+      tried.extend([name.first_chars(count), spelling.first_chars(count)])
+    }
+  }
+
+  for typed in tried {
+    expect_matches_as_scan(guide.search(typed), spellings, spelling_of(table, typed))
+  }
+}
+
+test "keyed lists full of overlaps answer as the model does" (
+  entries: List<DrawnEntry>,
+  drawn: List<[Letter?; 4]>,
+  typed: List<Letter?>,
+) {
+  (table, names) = (slow_keys.good_table(entries), drawn.map(name => slow_keys.text_of(name)))
+  expect_keyed_as_model(encode_keyed(table, names), table, names, [slow_keys.text_of(typed)])
+}
+
+test "any text answers as the model does with the Latin table" (names: List<Text>, typed: Text) {
+  table = latin_table()
+  first_long = names.find_where(name => spelling_of(table, name).size > 254)
+  stored = encode_keyed(table, names) catch LongSpelling(refusal) {
+    expect first_long == refusal.index
+    return
+  }
+
+  expect first_long is none
+  expect_keyed_as_model(stored, table, names, [typed])
+}
+
+test "typing may pass the longest spelling at any byte of a letter" {
+  table = table_of([('x', "𠮷𠮷𠮷𠮷"), ('.', "")])
+  opening = "A".repeat(each(237..=254))
+  endings: List<Text> = ["", " ", "A", "ä", "𠮟", "𠮷", "x", "\0", ".", "..A"]
+  texts = endings.flat_map(first => endings.map(second => opening + first + second))
+  names = texts.filter(text => spelling_of(table, text).size <= 254)
+  expect_keyed_as_model(encode_keyed(table, names), table, names, texts)
+}
+
+test "a keyed list that has a bit flipped, or is cut short or added to, is refused" {
+  var stored = encode_keyed(table_of([('ü', "UE")]), mixed_names)
+  expect complaint_about(stored + [0]).contains("more data")
+  for at in 0..stored.size {
+    expect Guide.open(stored[..at]) fails _
+    if at >= header.size { expect complaint_about(stored[..at]).contains("short") }
+    for bit in 0..8 {
+      stored[at] ^= u8(1) << bit
+      expect Guide.open(stored) fails :not_a_list | :bad_checksum
+      stored[at] ^= u8(1) << bit
+    }
+  }
 }
