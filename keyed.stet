@@ -63,7 +63,10 @@ fn spell_all(table: Keys, names: [Text]) -> List<Text> fails LongSpelling {
 // Returns the caller's index for each position in the list.
 fn order_of(spellings: [Text], names: [Text]) -> List<Size> {
   var order: List<Size> = List.filled_by(names.size, index => index)
-  order.sort_by(index => (spellings[index][..], names[index][..], index))
+
+  // A sort keeps ties in order, and these two are much faster than one that compares tuples.
+  order.sort_by(index => names[index][..])
+  order.sort_by(index => spellings[index][..])
   order
 }
 

@@ -1,0 +1,143 @@
+// Stores a million invented streets in mixed case as a keyed list, checks its size and speed, and
+// compares its answers with those of a plain list of the spellings, which million.stet checks.
+
+import random { Rng }
+import streets { Guide }
+
+const street_count = 1_000_000
+const keystroke_count = 300_000
+const time_limit = 5s
+
+// Each piece is given as written and as spelled, so the package's table isn't used to check itself.
+type Pieces = List<(Text, Text)>
+
+const openings: Pieces = [
+  ("", ""),
+  ("", ""),
+  ("", ""),
+  ("", ""),
+  ("North ", "NORTH "),
+  ("St. ", "ST "),
+  ("Karl-", "KARL "),
+  ("Rue de l’", "RUE DE L"),
+]
+
+const capitals = letter_pairs("BCDFGHJKLMNPRSTVWZŁŠ", "BCDFGHJKLMNPRSTVWZLS")
+const consonants = letter_pairs("bcdfghjklmnprstvwzłš", "BCDFGHJKLMNPRSTVWZLS")
+const vowels = letter_pairs("aaeeiioouyäéö", "AAEEIIOOUYAEO")
+
+const endings: Pieces = [
+  ("", ""),
+  (" Avenue", " AVENUE"),
+  ("'s Close", "S CLOSE"),
+  (" Lane", " LANE"),
+  (" Road", " ROAD"),
+  (" - Allee", " ALLEE"),
+  ("straße", "STRASSE"),
+  ("weg", "WEG"),
+]
+
+fn letter_pairs(written: Str, spelled: Str) -> Pieces {
+  letters = written.char_list()
+  List.filled_by(letters.size, at => ("{letters[at]}", "{Char(spelled[at])}"))
+}
+
+data Street { spelling: Text, name: Text, index: Size }
+
+Street is Ordered
+
+fn Street.add_one_of(edit self, pieces: Pieces, edit rng: Rng) {
+  (written, spelled) = pieces[rng.below(pieces.size)]
+  @name.add(written)
+  @spelling.add(spelled)
+}
+
+// After the first `new_count` streets, each has the name of an earlier one.
+fn invent_streets(new_count: Size, edit rng: Rng) -> List<Street> {
+  var all = List<Street>()
+  for index in 0..new_count {
+    var street = Street { spelling: "", name: "", index }
+    street.add_one_of(openings, edit rng)
+    street.add_one_of(capitals, edit rng)
+    for position in 0..2 + rng.below(6) {
+      street.add_one_of(if position % 2 == 0 { vowels } else { consonants }, edit rng)
+    }
+
+    street.add_one_of(endings, edit rng)
+    all.push(street)
+  }
+
+  for index in new_count..street_count { all.push(Street { ..all[rng.below(index)], index }) }
+  all
+}
+
+// Returns each beginning of some streets, as drivers type them.
+fn invent_keystrokes(all: [Street], edit rng: Rng) -> List<Text> {
+  var screens = List<Text>()
+  while screens.size < keystroke_count {
+    spelling = all[rng.below(all.size)].spelling
+    for size in 0..=spelling.size {
+      screens.push(spelling[..size])
+      if rng.below(20) == 0 { screens.push("{spelling[..size]}Q") }
+    }
+  }
+
+  screens.truncate(keystroke_count)
+  screens
+}
+
+fn check_time(job: Str, start: MonotonicTime) {
+  elapsed = Clock.monotonic() - start
+  Console.print("{job} took {elapsed}")
+  if elapsed > time_limit { panic("{job} took more than {time_limit}") }
+}
+
+fn ask(guide: Guide, typed: Str) -> (Size, Size, Bool, List<Char>) {
+  matches = guide.search(typed)
+  (matches.first, matches.end, matches.is_whole_name, matches.letters().list())
+}
+
+fn try_list(take all: List<Street>, edit rng: Rng) {
+  names = all.map(street => street.name)
+  screens = invent_keystrokes(all, edit rng)
+
+  var start = Clock.monotonic()
+  stored = streets.encode_keyed(streets.latin_table(), names)
+  check_time("storing", start)
+
+  start = Clock.monotonic()
+  guide = Guide.open(stored)
+  check_time("opening", start)
+
+  start = Clock.monotonic()
+  letter_count = screens.sum(typed => guide.search(typed).letters().count())
+  check_time("offering {letter_count} letters for {screens.size} keystrokes", start)
+
+  // The plain list may be taken to have the names or their spellings, so both are tried.
+  all.sort()
+  stored_spellings = streets.encode(all.map(street => street.spelling))
+  plain_size = min(streets.encode(names.sorted()).size, stored_spellings.size)
+  Console.print("the keyed list has {stored.size} bytes, and the plain one {plain_size}")
+  if stored.size > 3 * plain_size { panic("the keyed list is too large") }
+
+  if guide.names().list() != all.map(street => street.name) { panic("the listing is wrong") }
+  for position, street in all {
+    if guide.callers_index(position) != street.index { panic("a name has the wrong index") }
+  }
+
+  plain = Guide.open(stored_spellings)
+  for typed in screens {
+    wanted = ask(plain, typed)
+    if ask(guide, typed) != wanted or ask(guide, "-{typed.lower_ascii()}.") != wanted {
+      panic("the answer for {typed} isn't the plain list's")
+    }
+  }
+}
+
+fn main() {
+  // In the second list, a name is shared by a hundred towns on average.
+  var rng = random.new(1)
+  for new_count in [street_count, street_count / 100] {
+    try_list(invent_streets(new_count, edit rng), edit rng)
+  }
+}
