@@ -1,22 +1,24 @@
 // Draws a navigator's keyboard after each letter of its argument, with a dot for each key that
-// leads nowhere.
+// leads nowhere. The list is keyed, so the keyboard needs no small letters, accents or punctuation.
 
 import streets { Guide }
 
-const key_rows: List<Text> = ["QWERTYUIOPÜ", "ASDFGHJKLÖÄ", "ZXCVBNM "]
+const key_rows: List<Text> = ["1234567890", "QWERTYUIOP", "ASDFGHJKL", "ZXCVBNM "]
 const names_shown = 3
 
 const town: List<Text> = [
-  "MILL LANE",
-  "MAIN STREET",
-  "MARKET SQUARE",
-  "MARKET",
-  "MAPLE AVENUE",
-  "MÜHLENWEG",
-  "HIGH STREET",
-  "ELM ROAD",
-  "ELMWOOD DRIVE",
-  "STATION ROAD",
+  "Mill Lane",
+  "Main Street",
+  "Market Square",
+  "Market",
+  "Maple Avenue",
+  "Mühlenweg",
+  "High Street",
+  "Elm Road",
+  "Elmwood Drive",
+  "Station Road",
+  "St. John's Road",
+  "5th Avenue",
 ]
 
 fn draw(guide: Guide, typed: Str) {
@@ -41,7 +43,7 @@ fn draw(guide: Guide, typed: Str) {
 
 fn main() {
   // A map maker does this once, and ships the bytes.
-  stored = streets.encode(town.sorted())
+  stored = streets.encode_keyed(streets.latin_table(), town)
 
   // The navigator does this when it starts.
   guide = Guide.open(stored)
