@@ -553,3 +553,18 @@ test "a keyed list that has a bit flipped, or is cut short or added to, is refus
     }
   }
 }
+
+// As with the plain lists in golden/, never write this again.
+const keyed_towns: [u8] = embed "golden/towns.slk3"
+
+test "a whole keyed list still opens, gives the same answers, and is written as it first was" {
+  table = table_of([('ß', "SS"), ('é', "E"), ('ü', "UE"), ('.', ""), ('\'', " "), ('t', "T")])
+  var names: List<Text> = ["", "...", "銀座", "𠮷田", "ß".repeat(127), "é".repeat(254)]
+  for number in 0..300 {
+    names.push(if number % 2 == 0 { "St. John's {number}" } else { "Mühlenweg" })
+  }
+
+  expect_keyed_as_model(keyed_towns, table, names, ["ST John s 1"])
+  expect encode_keyed(table, names) == keyed_towns
+  expect encode_keyed(table.reversed(), names) == keyed_towns
+}
