@@ -33,7 +33,11 @@ data Parts { table: [u8], spellings: [u8], names: [u8], indexes: [u8] }
 
 pub fn write(entries: [KeyEntry], names: [Text]) -> List<u8> fails BadKeyEntry | LongSpelling {
   table = keys.write(entries)
-  spellings = spell_all(keys.view(table), names)
+  write_with(keys.just_written(table, entries), names)
+}
+
+fn write_with(table: Keys, names: [Text]) -> List<u8> fails LongSpelling {
+  spellings = spell_all(table, names)
   order = order_of(spellings, names)
   stored_spellings = streets.encode(picked(spellings, order)) catch _ {
     panic("they've just been sorted")
@@ -42,7 +46,7 @@ pub fn write(entries: [KeyEntry], names: [Text]) -> List<u8> fails BadKeyEntry |
   stored_names = rows.write(picked(names, order))
   stored_indexes = indexes.write(order)
   join(names.size, Parts {
-    table,
+    table: table.bytes,
     spellings: stored_spellings,
     names: stored_names,
     indexes: stored_indexes,
@@ -109,12 +113,12 @@ pub fn open(stored: [u8]) -> (Keyed, [u8]) fails Damaged {
 
 fn open_parts(stored: [u8]) -> (Keyed, [u8])? {
   parts = try split(stored)
-  entries = try keys.read(parts.table)
+  table = try keys.open(parts.table)
   names = rows.open(parts.names, must_be_sorted: false) catch _ { return none }
   order = try indexes.open(parts.indexes, names.name_count)
-  again = write(entries, try callers_names(names, order)) catch _ { return none }
+  again = write_with(table, try callers_names(names, order)) catch _ { return none }
   if again != stored { return none }
-  (Keyed { table: keys.view(parts.table), names, indexes: order }, parts.spellings)
+  (Keyed { table, names, indexes: order }, parts.spellings)
 }
 
 // Puts the names back in the caller's order. An index that's given twice isn't noticed here, but

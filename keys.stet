@@ -5,6 +5,10 @@
 //   1 byte    how many bytes its spelling has
 //   16 bytes  the spelling in UTF-8, and then zeros
 
+import ./model/key_format { has_entries, holds, is_entry, is_rising }
+import ./model/spelling { entry_for, has_entry, is_bad_entry, is_good, replaced, spelled, tidied }
+import ./proofs/key_entries
+import ./proofs/spellings
 import ./columns { max_name_size }
 
 const max_letters = 4
@@ -28,27 +32,47 @@ pub BadKeyEntry is Shown {
 
 // Returns the stored form of a table.
 pub fn write(entries: [KeyEntry]) -> List<u8> fails BadKeyEntry {
-  check(entries)
-  var in_order = copy entries
-  in_order.sort_by_int(entry => Int(entry.letter))
+  claim succeeds == is_good(entries)
+  claim if fails BadKeyEntry { index } { spelling.is_first_bad(entries, index) }
+  claim if succeeds { holds(result, in_order(entries)) }
+  claim never panics
 
+  check(entries)
+  sorted = in_order(entries)
   var bytes = List<u8>()
-  for entry in in_order {
-    bytes.put_le32(u32(Int(entry.letter)))
-    bytes.push(u8(entry.spelling.size))
-    bytes.extend(entry.spelling)
-    bytes.grow_by(max_spelling_size - entry.spelling.size, 0)
+  for _done, entry in sorted {
+    invariant has_entries(bytes, sorted[.._done])
+
+    prove not is_bad_entry(sorted, _done)
+    proof utf8_chars_size(entry.spelling)
+    stored = write_entry(entry)
+    proof key_entries.one_more(bytes, sorted[.._done], stored, entry)
+    prove sorted[.._done] + [entry] == sorted[.._done + 1]
+    bytes.extend(stored)
   }
 
   bytes
 }
 
 fn check(entries: [KeyEntry]) fails BadKeyEntry {
+  claim succeeds == is_good(entries)
+  claim if fails BadKeyEntry { index } { spelling.is_first_bad(entries, index) }
+  claim never panics
+
   letters = Set.of(entries.map(entry => entry.letter))
+  prove every letter: Char { letters.has(letter) == has_entry(entries, Int(letter)) }
   var earlier = Set<Char>()
   for index, entry in entries {
+    invariant every i in 0..index { not is_bad_entry(entries, i) }
+    invariant every letter: Char {
+      earlier.has(letter) == any i in 0..index { entries[i].letter == letter }
+    }
+
     used = entry.spelling.char_list()
+    prove used.size == utf8_chars(entry.spelling).size
+    prove every k in 0..used.size { Int(used[k]) == utf8_chars(entry.spelling)[k] }
     if earlier.has(entry.letter) or used.size > max_letters or used.any(c => letters.has(c)) {
+      prove is_bad_entry(entries, index)
       fail BadKeyEntry { index }
     }
 
@@ -56,42 +80,139 @@ fn check(entries: [KeyEntry]) fails BadKeyEntry {
   }
 }
 
-// Undoes `write`. Other bytes may give entries too, so write those again to be sure of them.
-pub fn read(bytes: [u8]) -> List<KeyEntry>? {
+pub fn in_order(entries: [KeyEntry]) -> List<KeyEntry> {
+  claim is_permutation(result, entries)
+  claim if is_good(entries) { is_good(result) and is_rising(result) }
+  claim if is_rising(entries) { result == entries }
+  claim never panics
+  claim terminates
+
+  var sorted = copy entries
+  sorted.sort_by_int(entry => Int(entry.letter))
+  proof if is_good(entries) { key_entries.stays_good(entries, sorted) }
+  proof if is_rising(entries) {
+    permutation_sorted(sorted, entries, (a, b) => Int(a.letter) < Int(b.letter))
+  }
+
+  sorted
+}
+
+fn write_entry(entry: KeyEntry) -> [u8; entry_size] {
+  require entry.spelling.size <= max_spelling_size
+
+  claim is_entry(result, entry)
+  claim never panics
+
+  var bytes = [u8(0); entry_size]
+  bytes.store_le32(0, u32(Int(entry.letter)))
+  bytes[size_at] = u8(entry.spelling.size)
+  bytes[spelling_at..spelling_at + entry.spelling.size].copy_from(entry.spelling)
+  bytes
+}
+
+fn read_entry(bytes: [u8]) -> KeyEntry? {
+  require bytes.size == entry_size
+
+  claim every entry: KeyEntry {
+    if is_entry(bytes, entry) { result == entry }
+  }
+
+  claim never panics
+
+  letter = try Char.of(bytes.load_le32(0))
+  text = try bytes.slice(spelling_at, spelling_at + Int(bytes[size_at]))
+  KeyEntry { letter, spelling: try text.utf8() }
+}
+
+// Undoes `write`, though other bytes may give entries too.
+fn read(bytes: [u8]) -> List<KeyEntry>? {
+  claim every table: List<KeyEntry> {
+    if has_entries(bytes, table) { result == table }
+  }
+
+  claim never panics
+
   var entries = List<KeyEntry>()
   for index in 0..bytes.size / entry_size {
-    at = index * entry_size
-    spelling = try bytes.slice(at + spelling_at, at + spelling_at + bytes[at + size_at])
-    entries.push(KeyEntry {
-      letter: try Char.of(code_at(bytes, index)),
-      spelling: try spelling.utf8(),
-    })
+    invariant entries.size == index
+    invariant every table: List<KeyEntry> {
+      if has_entries(bytes, table) { entries == table[..index] }
+    }
+
+    entries.push(try read_entry(entry_at(bytes, index)))
   }
 
   entries
 }
 
-// A view of what `write` returned.
-pub type Keys { bytes: [u8] }
+inline fn entry_at(bytes: [u8], index: Size) -> [u8] {
+  bytes[entry_size * index..entry_size * index + entry_size]
+}
 
-internal fn view(bytes: [u8]) -> Keys { Keys { bytes } }
+// A stored table that has been checked.
+pub type Keys { pub readonly bytes: [u8], pub readonly entries: ProofOnly<List<KeyEntry>> }
+  claim holds(@bytes, @entries)
 
-inline fn code_at(bytes: [u8], index: Size) -> u32 { bytes.load_le32(index * entry_size) }
+// Views what `write` returned, which needs no check.
+internal fn just_written(bytes: [u8], entries: [KeyEntry]) -> Keys {
+  from bytes
+  proved require holds(bytes, in_order(entries))
+
+  claim result.bytes == bytes, result.entries == in_order(entries)
+
+  Keys { bytes, entries: proof_only(in_order(entries)) }
+}
+
+// Returns none unless the bytes are just what `write` gives for some table.
+pub fn open(bytes: [u8]) -> Keys? {
+  claim if result is some(opened) { opened.bytes == bytes }
+  claim every table: List<KeyEntry> {
+    if holds(bytes, table) { result is some(opened) and opened.entries == table }
+  }
+
+  claim never panics
+
+  entries = try read(bytes)
+  again = write(entries) catch _ { return none }
+  proof if holds(bytes, entries) { key_entries.same_bytes(again, bytes, entries) }
+  if again != bytes { return none }
+  just_written(bytes, entries)
+}
+
+inline fn Keys.code_at(self, index: Size) -> u32 {
+  proved require index < @entries.size
+
+  claim Int(result) == Int(@entries[index].letter)
+
+  prove is_entry(entry_at(@bytes, index), @entries[index])
+  entry_at(@bytes, index).load_le32(0)
+}
 
 // Returns what spells a letter, or none if it has no entry.
 inline fn Keys.look_up(self, letter: Char) -> [u8]? {
+  claim match entry_for(@entries, Int(letter)) {
+    some(entry) => result is some(text) and text == entry.spelling.bytes and text.size <= 16
+    none => result is none
+  }
+
+  claim never panics
+
   code = u32(Int(letter))
   var low: Size = 0, count: Size = @bytes.size / entry_size
   if count == 0 { return none }
   while count > 1 {
+    invariant 1 <= count, low + count <= @entries.size
+    invariant every i in 0..@entries.size { @entries[i].letter != letter or low <= i < low + count }
+
     half = count / 2
-    low = if code_at(@bytes, low + half) <= code { low + half } else { low }
+    low = if @code_at(low + half) <= code { low + half } else { low }
     count -= half
   }
 
-  if code_at(@bytes, low) != code { return none }
-  at = low * entry_size
-  @bytes[at + spelling_at..at + spelling_at + @bytes[at + size_at]]
+  if @code_at(low) != code { return none }
+  found = entry_at(@bytes, low)
+  prove is_entry(found, @entries[low]), entry_for(@entries, Int(letter)) == @entries[low]
+  found[spelling_at..spelling_at + Int(found[size_at])]
 }
 
 // Has room for the longest spelling that can be stored, and for one more letter's.
@@ -102,15 +223,59 @@ pub inline fn blank_buffer() -> Buffer { [0; max_name_size + max_spelling_size] 
 // Spells the text into the buffer, and returns the size. It stops once the spelling is longer than
 // any that can be stored, since the rest can't change how it sorts among those.
 pub fn Keys.spell(self, text: Str, edit buffer: Buffer) -> Size {
+  claim result <= buffer.size, is_utf8(buffer[..result])
+  claim buffer[..result].is_prefix_of(spelled(@entries, text))
+  claim result > 254 or buffer[..result] == spelled(@entries, text)
+  claim never panics
+
   var size: Size = 0, rest = text
+  spec var done: List<u8> = []
   while size <= max_name_size {
+    decreases rest.size
+    invariant size <= buffer.size, buffer[..size] == tidied(done), is_utf8(done)
+    invariant done + replaced(@entries, rest) == replaced(@entries, text)
+
     before = rest.bytes
     letter = rest.next_char() else break
-    for byte in @look_up(letter) else before[..before.size - rest.size] {
-      if byte == ' ' and (size == 0 or buffer[size - 1] == ' ') { continue }
-      buffer[size] = byte
-      size += 1
-    }
+    replacement = @look_up(letter) else before[..before.size - rest.size]
+    proof utf8_chars_cut(before, before.size - rest.size)
+    prove replaced(@entries, before) == replacement + replaced(@entries, rest)
+    proof utf8_join(done, replacement)
+    size = add_tidily(edit buffer, size, replacement, proof_only(done))
+    spec done = done + replacement
+  }
+
+  proof {
+    spellings.tidied_begins(done, replaced(@entries, rest))
+    spellings.tidied_is_text([], done)
+    unfold spelled(@entries, text)
+  }
+
+  size
+}
+
+// Adds some bytes after the first `start`, but no space that would come first or follow another.
+// Returns the new size.
+inline fn add_tidily(
+  edit buffer: Buffer,
+  start: Size,
+  more: [u8],
+  done: ProofOnly<List<u8>>,
+) -> Size {
+  proved require start + more.size <= buffer.size, buffer[..start] == tidied(done)
+
+  claim result <= buffer.size, buffer[..result] == tidied(done + more)
+  claim never panics
+
+  var size = start
+  for _at, byte in more {
+    invariant size <= start + _at, buffer[..size] == tidied(done + more[.._at])
+
+    prove (done + more[.._at + 1])[..done.size + _at] == done + more[.._at]
+    proof unfold tidied(done + more[.._at + 1])
+    if byte == ' ' and (size == 0 or buffer[size - 1] == ' ') { continue }
+    buffer[size] = byte
+    size += 1
   }
 
   size

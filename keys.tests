@@ -34,7 +34,7 @@ test "just the tables with a bad entry are refused" (
 fn spelled_by(entries: [KeyEntry], text: Str) -> Text {
   bytes = write(entries)
   var buffer = blank_buffer()
-  size = view(bytes).spell(text, edit buffer)
+  size = just_written(bytes, entries).spell(text, edit buffer)
   buffer[..size].utf8() else panic("a spelling isn't text")
 }
 
