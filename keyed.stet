@@ -11,6 +11,12 @@
 // makes every byte that `write` gives a part of the layout, even the spare ones among the
 // spellings.
 
+part proofs/keyed_parts
+
+import ./model/listing { all_fit, arranged, is_first_long, is_order, spellings_of }
+import ./model/spelling { is_first_bad, is_good, spelled }
+import ./proofs/key_entries
+import ./proofs/listings
 import ./columns { max_name_size }
 import ./header { Damaged }
 import ./indexes { Indexes }
@@ -31,19 +37,66 @@ pub LongSpelling is Shown {
 
 data Parts { table: [u8], spellings: [u8], names: [u8], indexes: [u8] }
 
+// The bytes are just what storing these names gives, with a table that has these entries in order.
+pub spec fn is_stored(stored: [u8], entries: [KeyEntry], names: [[u8]]) -> Bool {
+  opaque
+
+  any table: Keys, texts: List<Text> {
+    table.entries == entries and texts == names and is_made(stored, table, texts)
+  }
+}
+
+spec fn is_made(stored: [u8], table: Keys, names: [Text]) -> Bool {
+  write_again(table, names) is some(made) and made == stored
+}
+
 pub fn write(entries: [KeyEntry], names: [Text]) -> List<u8> fails BadKeyEntry | LongSpelling {
+  claim (fails BadKeyEntry) == not is_good(entries)
+  claim succeeds == (is_good(entries) and all_fit(entries, names))
+  claim if fails BadKeyEntry { index } { is_first_bad(entries, index) }
+  claim if fails LongSpelling { index } { is_first_long(entries, names, index) }
+  claim if succeeds { is_stored(result, keys.in_order(entries), names) }
+  claim every stored: List<u8> {
+    if is_stored(stored, entries, names) { succeeds and result == stored }
+  }
+
+  claim never panics
+
   table = keys.write(entries)
-  write_with(keys.just_written(table, entries), names)
+  prove every name in names {
+    spelled(keys.in_order(entries), name) == spelled(entries, name)
+  } by {
+    key_entries.same_spelling(entries, keys.in_order(entries), name)
+  }
+
+  view = keys.just_written(table, entries)
+  prove every other: Keys {
+    if other.entries == view.entries { identical(other, view) }
+  } by {
+    same_table(other, view)
+  }
+
+  write_with(view, names)
 }
 
 fn write_with(table: Keys, names: [Text]) -> List<u8> fails LongSpelling {
+  claim succeeds == all_fit(table.entries, names)
+  claim if fails LongSpelling { index } { is_first_long(table.entries, names, index) }
+  claim if succeeds { has_parts(result, table, names) }
+
+  claim never panics
+  claim terminates
+
   spellings = spell_all(table, names)
   order = order_of(spellings, names)
+  proof listings.each_index_once(order, spellings, names)
+  proof listings.spellings_are_sorted(order, spellings, names)
   stored_spellings = streets.encode(picked(spellings, order)) catch _ {
     panic("they've just been sorted")
   }
 
   stored_names = rows.write(picked(names, order))
+  proof rows.read_back(stored_names, arranged(names, order))
   stored_indexes = indexes.write(order)
   join(names.size, Parts {
     table: table.bytes,
@@ -54,8 +107,19 @@ fn write_with(table: Keys, names: [Text]) -> List<u8> fails LongSpelling {
 }
 
 fn spell_all(table: Keys, names: [Text]) -> List<Text> fails LongSpelling {
+  claim succeeds == all_fit(table.entries, names)
+  claim if fails LongSpelling { index } { is_first_long(table.entries, names, index) }
+  claim if succeeds { result == spellings_of(table.entries, names) }
+  claim never panics
+
   var spellings = List<Text>(), buffer = keys.blank_buffer()
   for index, name in names {
+    invariant spellings.size == index
+    invariant every i in 0..index {
+      spellings[i] == spelled(table.entries, names[i])
+        and spelled(table.entries, names[i]).size <= 254
+    }
+
     size = table.spell(name, edit buffer)
     if size > max_name_size { fail LongSpelling { index } }
     spellings.push(buffer[..size].utf8() else panic("a spelling has whole letters"))
@@ -65,23 +129,54 @@ fn spell_all(table: Keys, names: [Text]) -> List<Text> fails LongSpelling {
 }
 
 // Returns the caller's index for each position in the list.
-fn order_of(spellings: [Text], names: [Text]) -> List<Size> {
-  var order: List<Size> = List.filled_by(names.size, index => index)
+fn order_of(spellings: [Text], names: [Text]) -> List<Int> {
+  require spellings.size == names.size
+
+  claim is_order(result, spellings, names)
+  claim never panics
+
+  var order: List<Int> = List.filled_by(names.size, index => index)
+  prove order == range_list(0, names.size)
 
   // A sort keeps ties in order, and these two are much faster than one that compares tuples.
   order.sort_by(index => names[index][..])
+  prove every index in order { 0 <= index < names.size }
+  prove every j in 0..order.size {
+    every i in 0..j { listing.comes_before([], names, order[i], order[j]) }
+  }
+
   order.sort_by(index => spellings[index][..])
+  prove every index in order { 0 <= index < names.size }
+  prove is_permutation(order, range_list(0, names.size))
+  prove every i in 1..order.size {
+    listing.comes_before(spellings, names, order[i - 1], order[i])
+  }
+
   order
 }
 
-fn picked(texts: [Text], order: [Size]) -> List<Text> { order.map(index => texts[index]) }
+inline fn picked(texts: [Text], order: [Int]) -> List<Text> {
+  proved require every index in order { 0 <= index < texts.size }
+
+  claim result == arranged(texts, order)
+
+  order.map(index => texts[index])
+}
 
 fn join(name_count: Size, parts: Parts) -> List<u8> {
+  claim header.heads(result, "SLK3", name_count), split(result) == parts
+  claim never panics
+
   var stored = header.start(:keyed, name_count)
-  all = [parts.table, parts.spellings, parts.names, parts.indexes]
-  for part in all { stored.put_le64(u64(part.size)) }
-  for part in all { stored.extend(part) }
+  stored.put_le64(u64(parts.table.size))
+  stored.put_le64(u64(parts.spellings.size))
+  stored.put_le64(u64(parts.names.size))
+  stored.put_le64(u64(parts.indexes.size))
+  stored.append(concat([parts.table, parts.spellings, parts.names, parts.indexes]))
   header.seal(edit stored)
+  prove size_of_part(stored, 0) == parts.table.size, size_of_part(stored, 1) == parts.spellings.size
+  prove size_of_part(stored, 2) == parts.names.size, size_of_part(stored, 3) == parts.indexes.size
+  prove stored[48..] == parts.table + parts.spellings + parts.names + parts.indexes
   stored
 }
 
@@ -103,29 +198,105 @@ fn size_of_part(stored: [u8], part: u8) -> Size? {
 }
 
 // What a keyed list has beside the plain list of its spellings.
-pub data Keyed { table: Keys, names: Blocks, indexes: Indexes }
+pub type Keyed {
+  pub readonly table: Keys,
+  pub readonly names: Blocks,
+  pub readonly indexes: Indexes,
+  pub readonly given: ProofOnly<List<List<u8>>>,  // The names, in the caller's order.
+}
+  claim all_fit(@table.entries, @given), @names.names == arranged(@given, @indexes.all)
+  claim is_order(@indexes.all, spellings_of(@table.entries, @given), @given)
+
+pub spec fn Keyed.spellings(self) -> [[u8]] {
+  arranged(spellings_of(@table.entries, @given), @indexes.all)
+}
 
 // Also returns the stored list of the spellings.
 pub fn open(stored: [u8]) -> (Keyed, [u8]) fails Damaged {
+  claim if succeeds {
+    header.is_sealed(stored)
+      and is_stored(stored, result.0.table.entries, result.0.given)
+      and streets.holds(result.1, result.0.spellings())
+  }
+
+  claim every entries: List<KeyEntry>, names: List<Text> {
+    if is_stored(stored, entries, names) {
+      succeeds and result.0.table.entries == entries and result.0.given == names
+    }
+  }
+
+  claim (fails :not_a_list) == not header.begins(stored, "SLK3")
+  claim (fails :bad_checksum) == (header.begins(stored, "SLK3") and not header.is_sealed(stored))
+  claim never panics
+
   _ = header.check(stored, :keyed)
   open_parts(stored) else fail :bad_keyed_list
 }
 
 fn open_parts(stored: [u8]) -> (Keyed, [u8])? {
+  claim if result is some((list, spellings)) {
+    is_stored(stored, list.table.entries, list.given) and streets.holds(spellings, list.spellings())
+  }
+
+  claim every used: Keys, original: List<Text> {
+    if is_made(stored, used, original) {
+      result is some((list, _)) and list.table.entries == used.entries and list.given == original
+    }
+  }
+
+  claim never panics
+
   parts = try split(stored)
   table = try keys.open(parts.table)
   names = rows.open(parts.names, must_be_sorted: false) catch _ { return none }
   order = try indexes.open(parts.indexes, names.name_count)
-  again = write_with(table, try callers_names(names, order)) catch _ { return none }
+  given = try callers_names(names, order)
+  prove every used: Keys, original: List<Text> {
+    if is_made(stored, used, original) { identical(used, table) and identical(original, given) }
+  }
+
+  again = try write_again(table, given)
   if again != stored { return none }
-  (Keyed { table, names, indexes: order }, parts.spellings)
+  prove is_made(stored, table, given)
+  (Keyed { table, names, indexes: order, given: proof_only(given) }, parts.spellings)
+}
+
+// A proof can follow a call that builds a list only if its result is optional, as this one's is.
+fn write_again(table: Keys, names: [Text]) -> List<u8>? {
+  claim if result is some(stored) {
+    all_fit(table.entries, names) and has_parts(stored, table, names)
+  }
+
+  claim never panics
+  claim terminates
+
+  write_with(table, names) catch _ { return none }
 }
 
 // Puts the names back in the caller's order. An index that's given twice isn't noticed here, but
 // storing the result can't give it twice.
 fn callers_names(listed: Blocks, order: Indexes) -> List<Text>? {
+  proved require order.all.size == listed.name_count
+
+  claim every given: List<Text> {
+    if is_permutation(order.all, range_list(0, given.size))
+        and listed.names == arranged(given, order.all) {
+      result == given
+    }
+  }
+
+  claim never panics
+
   var names: List<Text> = List.filled(listed.name_count, ""), reader = listed.read_from(0)
   for position in 0..listed.name_count {
+    invariant names.size == listed.name_count,
+      reader.index == position,
+      reader.blocks.names == listed.names
+    invariant every i in 0..position { 0 <= order.all[i] < names.size }
+    invariant if order.all.all_distinct(each => each) {
+      every i in 0..position { names[order.all[i]] == listed.names[i] }
+    }
+
     index = order.at(position)
     if index >= names.size { return none }
     names[index] = reader.next_name()

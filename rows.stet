@@ -91,6 +91,14 @@ pub spec fn names_of(stored: [u8]) -> [[u8]] {
   names_in(stored[min(row_format.entries_at(count), stored.size)..], count)
 }
 
+pub proof fn read_back(stored: [u8], names: [[u8]]) {
+  require is_stored(stored, names)
+  claim names == names_of(stored)
+
+  at = row_format.entries_at(names.size)
+  row_entries.read_back(stored[header.size..at], stored[at..], names)
+}
+
 pub fn open(stored: [u8], must_be_sorted: Bool = true) -> Blocks fails Damaged {
   claim succeeds
     == (is_stored(stored, names_of(stored))

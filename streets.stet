@@ -9,12 +9,10 @@ part proofs/guides
 
 import ./model/column_format
 import ./model/directory_format
-import ./model/row_format
 import ./model/scan
 import ./proofs/column_entries
 import ./proofs/letters as letter_proofs
 import ./proofs/order
-import ./proofs/row_entries
 import ./column_search
 import ./columns { Columns }
 import ./directory { Directory }

@@ -15,8 +15,7 @@ proof fn read_back(stored: [u8], names: [[u8]]) {
   claim names == names_in(stored)
 
   if rows.is_stored(stored, names) {
-    at = row_format.entries_at(names.size)
-    row_entries.read_back(stored[header.size..at], stored[at..], names)
+    rows.read_back(stored, names)
   } else {
     column_entries.read_back(stored, names)
   }

@@ -2,7 +2,9 @@
 
 import ../keys { KeyEntry }
 import ../model/key_format { has_entries, is_entry, is_rising }
-import ../model/spelling { has_entry, is_bad_entry, is_good, is_plain }
+import ../model/spelling {
+  entry_for, has_entry, is_bad_entry, is_good, is_plain, replaced, spelled,
+}
 
 pub proof fn stays_good(table: [KeyEntry], sorted: [KeyEntry]) {
   require is_good(table), is_permutation(sorted, table)
@@ -22,6 +24,27 @@ pub proof fn stays_good(table: [KeyEntry], sorted: [KeyEntry]) {
     table,
     entry => utf8_chars(entry.spelling).size <= 4 and is_plain(sorted, entry.spelling),
   )
+}
+
+proof fn same_replacements(table: [KeyEntry], sorted: [KeyEntry], text: [u8]) {
+  require is_good(table), is_permutation(sorted, table)
+  decreases text.size
+  claim replaced(sorted, text) == replaced(table, text)
+
+  if text.size > 0 and utf8_whole(text, 0) {
+    code = utf8_point(text, 0)
+    prove table.all_distinct(entry => entry.letter)
+    prove has_entry(sorted, code) == has_entry(table, code)
+    prove entry_for(sorted, code) == entry_for(table, code)
+    same_replacements(table, sorted, text[utf8_width(text[0])..])
+  }
+}
+
+pub proof fn same_spelling(table: [KeyEntry], sorted: [KeyEntry], text: [u8]) {
+  require is_good(table), is_permutation(sorted, table)
+  claim spelled(sorted, text) == spelled(table, text)
+
+  same_replacements(table, sorted, text)
 }
 
 proof fn same_entry(a: [u8], b: [u8], entry: KeyEntry) {
