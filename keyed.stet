@@ -41,9 +41,15 @@ data Parts { table: [u8], spellings: [u8], names: [u8], indexes: [u8] }
 pub spec fn is_stored(stored: [u8], entries: [KeyEntry], names: [[u8]]) -> Bool {
   opaque
 
+  claim if result { is_whole(stored) }
+
   any table: Keys, texts: List<Text> {
     table.entries == entries and texts == names and is_made(stored, table, texts)
   }
+}
+
+pub spec fn is_whole(stored: [u8]) -> Bool {
+  stored.starts_with("SLK3") and stored.size <= Size.max_items() and split(stored) is not none
 }
 
 spec fn is_made(stored: [u8], table: Keys, names: [Text]) -> Bool {

@@ -8,6 +8,7 @@ import ./model/scan
 import ./proofs/column_entries
 import ./proofs/row_writing
 import ./header
+import ./keyed
 import ./rows
 import ./streets { Guide }
 
@@ -55,9 +56,14 @@ pub fn typed_after_storing(names: [Text], typed: Str) -> Screen {
 
 // A driver who spells any of the names never meets a grey key.
 pub proof fn every_name_can_be_typed(guide: Guide, typed: Str, letter: Char, rest: Str) {
-  require guide.plain_list().has("{typed}{letter}{rest}".bytes)
+  require guide.spellings().has("{typed}{letter}{rest}".bytes)
 
   claim guide.search(typed).offered().has(letter)
+
+  if guide.spellings().find_where(name => name == "{typed}{letter}{rest}".bytes) is some(position) {
+    prove guide.spelled("") == []
+    streets.typing_on(guide, position, "", typed)
+  }
 }
 
 // A key that's lit never leaves the driver with no names to choose from.
@@ -65,6 +71,11 @@ pub proof fn no_lit_key_is_a_dead_end(guide: Guide, typed: Str, letter: Char, lo
   require guide.search(typed).offered().has(letter), longer == "{typed}{letter}"
 
   claim guide.search(longer).count() > 0
+
+  wanted = guide.spelled(typed) + "{letter}"
+  if guide.spellings().find_where(name => name.starts_with(wanted)) is some(position) {
+    streets.typing_on(guide, position, typed, "{letter}")
+  }
 }
 
 fn opens(stored: [u8]) -> Bool {
@@ -89,7 +100,12 @@ pub proof fn only_one_size_opens(short: [u8], long: [u8]) {
   claim not (opens(short) and opens(long))
 
   if Guide.open(short) returns a and Guide.open(long) returns b {
-    same_size(short, a.plain_list(), long, b.plain_list())
+    prove a.is_keyed() == b.is_keyed()
+    if a.is_keyed() {
+      keyed.same_size(short, long)
+    } else {
+      same_size(short, a.plain_list(), long, b.plain_list())
+    }
   }
 }
 

@@ -9,10 +9,14 @@ part proofs/guides
 
 import ./model/column_format
 import ./model/directory_format
+import ./model/listing
 import ./model/scan
+import ./model/spelling
+import ./proofs/beginnings
 import ./proofs/column_entries
 import ./proofs/letters as letter_proofs
 import ./proofs/order
+import ./proofs/spellings
 import ./column_search
 import ./columns { Columns }
 import ./directory { Directory }
@@ -36,7 +40,7 @@ Unsorted is Shown {
   fn text(self) -> Text { "the name at index {@index} sorts before the one above it" }
 }
 
-// The bytes are a whole stored list of these names, in one layout or the other.
+// The bytes are a whole plain list of these names, in one layout or the other.
 pub spec fn holds(stored: [u8], names: [[u8]]) -> Bool {
   directory_at = column_format.size_of(names)
   (rows.is_stored(stored, names) and scan.is_street_list(names))
@@ -81,39 +85,110 @@ fn write_columns(names: [Text]) -> List<u8>? {
 // Returns a key table for names in Latin letters, and a keyboard of capitals, digits and a space.
 pub fn latin_table() -> List<KeyEntry> { latin.entries() }
 
+// The bytes are a whole keyed list of these names, whose table has these entries in order.
+pub spec fn holds_keyed(stored: [u8], table: [KeyEntry], names: [[u8]]) -> Bool {
+  keyed.is_stored(stored, table, names)
+}
+
 // Returns the stored form of a keyed list, which is searched by the spellings that the table gives,
 // and lists the names as written. They may be in any order.
 pub fn encode_keyed(table: [KeyEntry], names: [Text]) -> List<u8> fails BadKeyEntry | LongSpelling {
+  claim (fails BadKeyEntry) == not spelling.is_good(table)
+  claim succeeds == (spelling.is_good(table) and listing.all_fit(table, names))
+  claim if fails BadKeyEntry { index } { spelling.is_first_bad(table, index) }
+  claim if fails LongSpelling { index } { listing.is_first_long(table, names, index) }
+
+  // No other bytes hold that list.
+  claim if succeeds { holds_keyed(result, keys.in_order(table), names) }
+  claim every stored: List<u8> {
+    if holds_keyed(stored, table, names) { succeeds and result == stored }
+  }
+
+  claim never panics
+  claim terminates
+
   keyed.write(table, names)
 }
 
 // A list that has been opened. It borrows the stored bytes, and keeps nothing else. If it's
 // keyed, `list` has the spellings.
 pub type Guide { list: Opened, keyed: Keyed? }
-  claim if @list is :in_columns(list, shortcuts) { shortcuts.names() == list.names }
-  claim if @list is :in_rows(blocks) { scan.is_street_list(blocks.names) }
+  claim @list.is_sound()
+  claim if @keyed is some(parts) { @list.names() == parts.spellings() }
 
-// The plain list that the stored bytes stand for. The claims below are about a scan of this.
+// The names that the stored bytes stand for, as they're listed.
 pub spec fn Guide.plain_list(self) -> [[u8]] {
-  claim scan.is_street_list(result)
+  if @keyed is some(parts) { parts.names.names } else { @list.names() }
+}
 
-  match @list {
+// The same names, in the order that the caller gave them.
+pub spec fn Guide.callers_list(self) -> [[u8]] {
+  if @keyed is some(parts) { parts.given } else { @list.names() }
+}
+
+// The caller's index of each name that's listed.
+pub spec fn Guide.indexes(self) -> [Int] {
+  if @keyed is some(parts) { parts.indexes.all } else { range_list(0, @list.names().size) }
+}
+
+pub spec fn Guide.is_keyed(self) -> Bool { @keyed is not none }
+
+pub spec fn Guide.table(self) -> [KeyEntry] {
+  if @keyed is some(parts) { parts.table.entries } else { [] }
+}
+
+pub spec fn Guide.spelled(self, text: [u8]) -> [u8] {
+  if @is_keyed() { spelling.spelled(@table(), text) } else { text }
+}
+
+// The spelling of each name that's listed. The claims of a search are about a scan of these.
+pub spec fn Guide.spellings(self) -> [[u8]] {
+  claim scan.is_street_list(result), result.size == @plain_list().size
+  claim every i in 0..result.size { result[i] == @spelled(@plain_list()[i]) }
+
+  if @keyed is some(parts) { keyed.spellings_match(parts) }
+  @list.names()
+}
+
+type Opened = in_columns(Columns, Directory) | in_rows(Blocks)
+
+spec fn Opened.names(self) -> [[u8]] {
+  match self {
     :in_columns(list, _) => list.names
     :in_rows(blocks) => blocks.names
   }
 }
 
-type Opened = in_columns(Columns, Directory) | in_rows(Blocks)
+spec fn Opened.is_sound(self) -> Bool {
+  match self {
+    :in_columns(list, shortcuts) => shortcuts.names() == list.names
+    :in_rows(blocks) => scan.is_street_list(blocks.names)
+  }
+}
 
-// Checks all of the stored bytes, in a time that's proportional to their size.
+// Checks all of the stored bytes. That takes a time that's proportional to their size for a plain
+// list, and a little more than storing did for a keyed one.
 pub fn Guide.open(stored: [u8]) -> Guide fails Damaged {
   // It accepts just the bytes that hold some list, and then stands for that list.
   claim if succeeds {
-    header.is_sealed(stored) and holds(stored, result.plain_list())
+    header.is_sealed(stored)
+      and if result.is_keyed() {
+        holds_keyed(stored, result.table(), result.callers_list())
+      } else {
+        holds(stored, result.plain_list())
+      }
   }
 
   claim every names: List<Text> {
-    if holds(stored, names) { succeeds and result.plain_list() == names }
+    if holds(stored, names) {
+      succeeds and not result.is_keyed() and result.plain_list() == names
+    }
+  }
+
+  claim every table: List<KeyEntry>, names: List<Text> {
+    if holds_keyed(stored, table, names) {
+      succeeds and result.is_keyed() and result.table() == table and result.callers_list() == names
+    }
   }
 
   // A caller can tell the wrong file from a spoiled copy, and both from a faulty writer's list.
@@ -123,19 +198,27 @@ pub fn Guide.open(stored: [u8]) -> Guide fails Damaged {
   claim never panics
   claim terminates
 
-  if not stored.starts_with(header.Layout.keyed.magic) {
-    return Guide { list: open_plain(stored), keyed: none }
-  }
-
-  (parts, spellings) = keyed.open(stored)
-  Guide { list: open_plain(spellings), keyed: parts }
-}
-
-fn open_plain(stored: [u8]) -> Opened fails Damaged {
   prove every names: List<Text> {
     if holds(stored, names) { names == names_in(stored) }
   } by {
     read_back(stored, names)
+  }
+
+  if not stored.starts_with(header.Layout.keyed.magic) {
+    return Guide { list: open_plain(stored), keyed: none }
+  }
+
+  (parts, stored_spellings) = keyed.open(stored)
+  proof read_back(stored_spellings, parts.spellings())
+  Guide { list: open_plain(stored_spellings), keyed: parts }
+}
+
+fn open_plain(stored: [u8]) -> Opened fails Damaged {
+  claim succeeds == holds(stored, names_in(stored))
+  claim if succeeds { result.is_sound() and result.names() == names_in(stored) }
+  claim if not stored.starts_with("SLK3") {
+    (fails :not_a_list) == (not header.is_present(stored))
+      and (fails :bad_checksum) == (header.is_present(stored) and not header.is_sealed(stored))
   }
 
   if stored.starts_with(header.Layout.rows.magic) { return :in_rows(rows.open(stored)) }
@@ -159,8 +242,12 @@ pub fn Guide.name_count(self) -> Size {
 pub fn Guide.callers_index(self, position: Size) -> Size {
   require position < @name_count()
 
+  claim result == @indexes()[position], @callers_list()[result] == @plain_list()[position]
+  claim never panics
   claim never allocates
+  claim terminates
 
+  proof if @keyed is some(parts) { keyed.spellings_match(parts) }
   if @keyed is some(parts) { parts.indexes.at(position) } else { position }
 }
 
@@ -175,30 +262,49 @@ pub type Matches {
 }
   claim @first <= @end
 
+// These are what a scan of the names gives.
+pub spec fn Matches.are_for(self, names: [[u8]], typed: [u8]) -> Bool {
+  scan.is_range(names, typed, @first, @end)
+    and @is_whole_name == names.has(typed)
+    and scan.are_next_letters(names, typed, @offered())
+}
+
 pub inline fn Guide.search(self, typed: Str) -> Matches {
   from self  // The caller may go on typing while it holds the result.
 
-  claim scan.is_range(@plain_list(), typed, result.first, result.end)
-  claim result.is_whole_name == @plain_list().has(typed.bytes)
-  claim scan.are_next_letters(@plain_list(), typed, result.offered())
+  claim result.are_for(@spellings(), @spelled(typed))
   claim never panics
   claim never allocates
   claim terminates
 
+  proof if @keyed is some(parts) { keyed.spellings_match(parts) }
   if @keyed is some(parts) { return @list.search_by_spelling(parts.table, typed) }
   @list.search(typed)
 }
 
 fn Opened.search_by_spelling(self, table: keys.Keys, typed: Str) -> Matches {
   from self
+  proved require @is_sound(), every name in @names() { name.size <= 254 }
+
+  claim result.are_for(@names(), spelling.spelled(table.entries, typed))
+  claim never panics
 
   var buffer = keys.blank_buffer()
   size = table.spell(typed, edit buffer)
-  @search(buffer[..size])
+  matches = @search(buffer[..size])
+  proof if size > 254 {
+    too_long_to_match(matches, @names(), buffer[..size], spelling.spelled(table.entries, typed))
+  }
+
+  matches
 }
 
 inline fn Opened.search(self, typed: [u8]) -> Matches {
   from self
+  proved require @is_sound(), is_utf8(typed)
+
+  claim result.are_for(@names(), typed)
+  claim never panics
 
   match self {
     :in_columns(list, shortcuts) => {
@@ -223,6 +329,7 @@ inline fn Opened.search(self, typed: [u8]) -> Matches {
     }
     :in_rows(blocks) => {
       letters = row_search.search(blocks, typed)
+      proof as_a_scan(blocks.names, typed, letters.cursor.index, letters.end)
       Matches {
         first: letters.cursor.index,
         end: letters.end,

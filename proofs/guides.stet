@@ -28,3 +28,30 @@ proof fn as_a_scan(names: [[u8]], typed: [u8], first: Int, end: Int) {
 
   letter_proofs.same_as_scan(names, typed, first, end)
 }
+
+// Once a beginning is longer than every name, the rest of what was typed makes no difference.
+proof fn too_long_to_match(matches: Matches, names: [[u8]], beginning: [u8], typed: [u8]) {
+  require matches.are_for(names, beginning), beginning.is_prefix_of(typed)
+  require every name in names { name.size < beginning.size }
+  claim matches.are_for(names, typed)
+
+  prove every i in 0..names.size { names[i].less(typed) == names[i].less(beginning) } by {
+    beginnings.apart(names[i], beginning, typed)
+  }
+
+  prove every letter: Char {
+    not scan.leads_somewhere(names, beginning + "{letter}")
+      and not scan.leads_somewhere(names, typed + "{letter}")
+  }
+}
+
+// Keys that follow the spelling of the name at `position` spell themselves.
+internal proof fn typing_on(guide: Guide, position: Int, typed: Str, more: [u8]) {
+  require 0 <= position < guide.spellings().size, is_utf8(more)
+  require guide.spellings()[position].starts_with(guide.spelled(typed) + more)
+  claim guide.spelled(typed.bytes + more) == guide.spelled(typed) + more
+
+  if guide.is_keyed() {
+    spellings.typing_on(guide.table(), guide.plain_list()[position], typed, more)
+  }
+}

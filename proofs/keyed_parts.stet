@@ -24,3 +24,32 @@ proof fn same_table(a: Keys, b: Keys) {
 
   key_entries.same_bytes(a.bytes, b.bytes, a.entries)
 }
+
+pub proof fn spellings_match(list: Keyed) {
+  claim list.indexes.all.size == list.given.size == list.names.name_count
+  claim every index in list.indexes.all { 0 <= index < list.given.size }
+  claim every i in 0..list.given.size {
+    list.spellings()[i] == spelled(list.table.entries, list.names.names[i])
+  }
+
+  claim every spelling in list.spellings() { spelling.size <= 254 }
+
+  listings.each_index_once(
+    list.indexes.all,
+    spellings_of(list.table.entries, list.given),
+    list.given,
+  )
+}
+
+// The sizes of the parts come first, and leave no room for more or less.
+pub proof fn same_size(short: [u8], long: [u8]) {
+  require is_whole(short),
+    is_whole(long),
+    short.size <= long.size,
+    short[8..] == long[8..short.size]
+  claim short.size == long.size
+
+  prove every part in 0..4 {
+    size_of_part(short, u8(part)) == size_of_part(long, u8(part))
+  }
+}
