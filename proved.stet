@@ -3,14 +3,18 @@
 import crc
 import ./model/column_format
 import ./model/directory_format { is_directory }
+import ./model/listing { all_fit, arranged, is_order, spellings_of }
 import ./model/row_format
 import ./model/scan
+import ./model/spelling { is_good, spelled }
 import ./proofs/column_entries
+import ./proofs/key_entries
+import ./proofs/listings
 import ./proofs/row_writing
 import ./header
 import ./keyed
 import ./rows
-import ./streets { Guide }
+import ./streets { Guide, KeyEntry }
 
 // Any names that are in order can be stored and opened, and are then listed as they were.
 pub fn listed_after_storing(names: [Text]) -> List<Text> {
@@ -43,7 +47,19 @@ pub fn typed_after_storing(names: [Text], typed: Str) -> Screen {
   claim never panics
 
   stored = streets.encode(names)
-  matches = Guide.open(stored).search(typed)
+  screen_of(Guide.open(stored), typed)
+}
+
+spec fn Screen.is_for(self, names: [[u8]], typed: [u8]) -> Bool {
+  scan.is_range(names, typed, @first, @end)
+    and @is_whole_name == names.has(typed)
+    and scan.are_next_letters(names, typed, @letters)
+}
+
+fn screen_of(guide: Guide, typed: Str) -> Screen {
+  claim result.is_for(guide.spellings(), guide.spelled(typed))
+
+  matches = guide.search(typed)
   var letters = List<Char>()
   for letter in matches.letters() {
     invariant letters + _rest.remaining() == matches.offered()
@@ -52,6 +68,54 @@ pub fn typed_after_storing(names: [Text], typed: Str) -> Screen {
   }
 
   Screen { first: matches.first, end: matches.end, is_whole_name: matches.is_whole_name, letters }
+}
+
+pub data KeyedUse { names: List<Text>, indexes: List<Int>, screen: Screen }
+
+// The same for a keyed list, which is stored, opened, listed and searched.
+pub fn used_after_keying(table: [KeyEntry], names: [Text], typed: Str) -> KeyedUse {
+  claim succeeds == (is_good(table) and all_fit(table, names))
+
+  // Every name comes back exactly once, as written, with the index that the caller gave it.
+  claim if succeeds {
+    is_permutation(result.indexes, range_list(0, names.size))
+      and result.names == arranged(names, result.indexes)
+  }
+
+  claim if succeeds { is_order(result.indexes, spellings_of(table, names), names) }
+  claim if succeeds {
+    result.screen.is_for(spellings_of(table, result.names), spelled(table, typed))
+  }
+
+  claim never panics
+
+  stored = streets.encode_keyed(table, names)
+  guide = Guide.open(stored)
+  var listed = List<Text>(), indexes = List<Int>()
+  for name in guide.names() {
+    invariant listed + _rest.remaining() == guide.plain_list()
+    invariant indexes == guide.indexes()[..listed.size]
+
+    indexes.push(guide.callers_index(listed.size))
+    listed.push(name)
+  }
+
+  proof {
+    listings.same_spellings(table, guide.table(), names)
+    listings.same_spellings(table, guide.table(), listed)
+    key_entries.same_spelling(table, guide.table(), typed)
+    prove indexes == guide.indexes(), guide.spellings() == spellings_of(table, listed)
+  }
+
+  KeyedUse { names: listed, indexes, screen: screen_of(guide, typed) }
+}
+
+// Typing a name as it's written always finds it.
+pub proof fn every_name_is_found(guide: Guide, position: Size, name: Str) {
+  require position < guide.plain_list().size, guide.plain_list()[position] == name.bytes
+
+  claim guide.search(name).is_whole_name
+  claim guide.search(name).first <= position < guide.search(name).end
 }
 
 // A driver who spells any of the names never meets a grey key.

@@ -8,3 +8,15 @@ expect typed_after_storing(names, "ELM")
 
 expect typed_after_storing(names, "FIR")
   == Screen { first: 6, end: 6, is_whole_name: false, letters: [] }
+
+// This does the same for model/spelling.stet and model/listing.stet.
+expect used_after_keying(
+  streets.latin_table(),
+  ["St. Ann", "Oak", "St - Éloi", "Oak", "OAK"],
+  " st--",
+)
+  == KeyedUse {
+    names: ["OAK", "Oak", "Oak", "St. Ann", "St - Éloi"],
+    indexes: [4, 1, 3, 0, 2],
+    screen: Screen { first: 3, end: 5, is_whole_name: false, letters: ['A', 'E'] },
+  }
