@@ -16,25 +16,68 @@ Add the package with `stet add DIR local/streets`, where DIR is this folder.
 
 | Call | What it does |
 |-|-|
-| `encode(names)` | Returns the bytes to store. Unless the names are in the order that `sort` gives, it fails with `Unsorted`, which has the first index that's out of order. |
+| `encode(names)` | Returns the bytes of a plain list. Unless the names are in the order that `sort` gives, it fails with `Unsorted`, which has the first index that's out of order. |
+| `encode_keyed(table, names)` | Returns the bytes of a keyed list (below), for names in any order. It fails with `BadKeyEntry` or `LongSpelling`, each of which has the first index that's at fault. |
+| `latin_table()` | Returns a key table for Latin letters, as a list of `KeyEntry { letter, spelling }` that you may alter. |
 | `Guide.open(stored)` | Checks all of the bytes, and borrows them. It fails with `Damaged`. |
 | `guide.search(typed)` | Returns the range of names that begin with `typed`, as `first`, `end` and `count()`. `is_whole_name` says whether `typed` is itself a name. |
 | `matches.letters()` | Goes through the letters that can come next, in order and once each. |
 | `guide.names()`, `guide.names_in(first, end)` | Go through all the names, or a range of them. These rebuild each name, and so allocate. |
 | `guide.name_count()` | Says how many names there are. |
+| `guide.callers_index(position)` | Returns the index in your own list of the name at that position, which can lead to its town. In a plain list, it's the position itself. |
 
-- **The alphabet** is all of Unicode, and a letter is one code point. Letters are compared exactly, so put the names in the keyboard's case and form of accents before you sort them.
-- **Duplicates** are kept, so a name's index is its index in your own list, and can lead to its town or position.
+- **The alphabet** is all of Unicode, and a letter is one code point. A plain list compares letters exactly, so use a keyed one unless the names are in the keyboard's case and form of accents.
+- **Duplicates** are kept, each with its own index.
 - **The encoding** has a restart point every 16 names, and no limit of its own on their number or length. Its checksum catches accidents, and not tampering.
 
-demo/main.stet draws a keyboard after each letter of its argument:
+demo/main.stet searches a keyed list, and draws a keyboard after each letter of its argument:
 
-    stet build demo/main.stet -o tmp/demo && tmp/demo MARKET
+    stet build demo/main.stet -o tmp/demo && tmp/demo ST JOHN
+
+## Keyed lists
+A keyed list finds names from a plain keyboard, and lists them as they were written. The stored bytes hold its table too, so the navigator opens it as it would a plain one.
+
+    import local/streets { Guide }
+
+    fn main() {
+      var table = streets.latin_table()
+      for edit entry in table {
+        if entry.letter is 'ü' | 'Ü' { entry.spelling = "UE" }
+      }
+
+      stored = streets.encode_keyed(table, ["St. John's Road", "Mulde", "Mühlenweg"])
+      guide = Guide.open(stored)
+
+      matches = guide.search("MU")
+      for letter in matches.letters() { Console.print("key '{letter}'") }  // 'E', and then 'L'
+      for name in guide.names_in(matches.first, matches.end) { Console.print(name) }  // Mühlenweg, Mulde
+      Console.print("index {guide.callers_index(matches.first)}")  // 2
+    }
+
+- **A table's entry** gives one letter, and the zero to four letters that spell it. A letter without an entry spells itself. An entry is bad if it repeats an earlier entry's letter, has over four letters, or uses a letter that has an entry. So to respell a letter, change its entry, and don't add another.
+- **To spell a text,** each letter is replaced. Then spaces at the start are dropped, and each run of spaces becomes one. A space at the end stays.
+- **A name's spelling** may have from 0 to 254 bytes. The name as written, and what's typed, may be any length.
+- **The order** is by spelling, then by the name as written, both by code point, and then by your index.
+- **A search** spells what's typed. The range, the count, `is_whole_name` and the letters all go by spellings.
+
+The Latin table makes capitals of a to z, and a space of the hyphen `-`. It drops full stops, commas, `'`, `’` and the combining accents U+0300 to U+036F. The letters from U+00C0 to U+017F and U+0218 to U+021B become capitals and lose their accents. × and ÷ aren't letters, and have no entry. These do more than lose an accent:
+
+| Letters | Spelling | Letters | Spelling |
+|-|-|-|-|
+| Æ æ | AE | ı | I |
+| Œ œ | OE | ĸ | K |
+| Ĳ ĳ | IJ | Ŀ ŀ Ł ł | L |
+| Þ þ | TH | ŉ Ŋ ŋ | N |
+| ß | SS | Ø ø | O |
+| Ð ð Đ đ | D | ſ | S |
+| Ħ ħ | H | Ŧ ŧ | T |
 
 ## How it works
 The entries are stored in columns (columns.stet), so that a scan tests 32 of them at once. A directory (directory.stet) is stored with them. It has the finished answer for each beginning that more than 128 names share, and narrows any other search to at most 128 names. The search then bisects their restart points and scans forward (column_search.stet), and hops from one next letter to another (hops.stet).
 
 The first version stored each entry in one piece (rows.stet). Those lists still open, and are searched as they were then, so encode them again to get the speed below. `encode` also uses that layout if a name has over 254 bytes, or if a list is too large for the offsets in the columns (4 GB) or in their directory. The first version can't open a list that's in columns.
+
+A keyed list (keyed.stet) holds its table (keys.stet), a plain list of the spellings, the names as written in rows, and your indexes (indexes.stet). A keystroke is spelled into a buffer on the stack, and then sought among the spellings. Opening reads back the table and the names, stores them again and compares the bytes. Earlier versions refuse a keyed list as `not_a_list`, and `Damaged` has a new case for it, `bad_keyed_list`.
 
 ## Speed
 bench/main.stet invents a million streets, and gives them five million keystrokes. Each asks for the range and all of the letters, and each finished name lists its first ten matches.
@@ -52,26 +95,30 @@ Even a tiny list takes about 2.6 KB in columns.
 
 In rows, a keystroke's time grows with the letters that it offers. With 3,000 different Chinese letters, 300,000 keystrokes take 26 s there, and 0.3 s in columns. So if your alphabet is large, keep every name within 254 bytes. A list in columns begins with the bytes `SLC2`.
 
+For the million streets in mixed case of test/keyed_million.stet, a keyed list takes 23.6 MB, which is 2.6 times the plain one. Storing takes 0.6 s, opening 0.9 s and 300,000 keystrokes 0.05 s. Opening needs about 180 MB, which it frees before it returns. A name is stored by what it shares with the one before, so a list whose neighbors keep changing between capitals and small letters takes more.
+
 ## What's proved
-These hold in both layouts, for every list and whatever is typed. The claims are in streets.stet, and proved.stet follows a list through the real calls. model/ says what a scan gives and what each layout is, and proofs/ has the lemmas.
+These hold in every layout, for every list and whatever is typed. The claims are in streets.stet, and proved.stet follows a list through the real calls. model/ says what a scan gives and what each layout is, and proofs/ has the lemmas.
 
 - **Storing.** `encode` refuses exactly the lists that are out of order. Whatever it returns opens, and lists the original names in order. `names_in` lists just its range of them.
-- **Searching.** The range, its `count()`, `is_whole_name` and the letters are those that a scan of the plain list gives, and the letters come in order and once each. So a driver who spells a name never meets a grey key, and a lit key never leads to no names.
-- **Opening.** `Guide.open` accepts exactly the bytes that hold a sorted list in one of the two layouts, with the right checksum and, in columns, the right directory. The guide then answers as a scan of that list does, whoever wrote the bytes.
+- **Storing a keyed list.** `encode_keyed` refuses exactly the tables with a bad entry, and then the lists with a spelling of over 254 bytes, and names the first. Whatever it returns opens, and lists every name exactly once, as written, in the order above, and with the index that you gave it.
+- **Searching.** The range, its `count()`, `is_whole_name` and the letters are those that a scan of the names gives, or in a keyed list a scan of their spellings, and the letters come in order and once each. So a driver who types a name's spelling never meets a grey key, a lit key never leads to no names, and typing a name as it's written finds it.
+- **Opening.** `Guide.open` accepts exactly the bytes that hold a sorted list in rows or columns, with the right checksum and, in columns, the right directory, and those that `encode_keyed` gives for some table and names. It checks that by storing a keyed list again each time. The guide then answers as a scan of that list does, whoever wrote the bytes.
 - **Damage.** A list that opens is refused if any one of its bytes is changed. It's also refused if it's cut short or added to, even if the checksum is then mended. The failure is `not_a_list` just when the header is missing or has an unknown magic, and `bad_checksum` just when it's there and its checksum is wrong.
-- **No crashes.** Encoding, opening, searching, and going through the letters or the names never panic. Each call that encodes, opens, searches, or gives the next letter or name always ends.
-- **No allocation.** Searching, counting the matches and going through the letters never allocate. The compiler checks that in native code, and not in a JavaScript build.
+- **No crashes.** Encoding, opening, searching, asking for an index, and going through the letters or the names never panic. Each call that encodes, opens, searches, or gives an index or the next letter or name always ends.
+- **No allocation.** Searching, counting the matches, going through the letters and `callers_index` never allocate. The compiler checks that in native code, and not in a JavaScript build.
 
 The proofs take the standard library's claims as given, and don't cover running out of memory. Damage to several bytes that leaves a right checksum and a well-formed list can't be noticed: that list opens, with its own names.
 
 ## What's checked at run time
-- `names_in` panics if its range is outside the list, or `first` is after `end`. That's the one panic that a caller can cause.
+- `names_in` panics if its range is outside the list, or `first` is after `end`. `callers_index` panics if its position is outside the list. Those are the only panics that a caller can cause.
 
 ## What's only tested
-- That the layouts in model/ are the ones that earlier versions wrote. golden/ has whole lists that they stored, which have to open, give a scan's answers and be written again byte for byte. The million streets have to keep their size and checksum in each layout (test/million.stet).
-- Speed: in each layout, opening a million streets in Latin letters has to take under five seconds, and so do 300,000 keystrokes.
+- That the layouts are the ones that earlier versions wrote. golden/ has whole lists that they stored, which have to open, give a scan's answers and be written again byte for byte. The million streets have to keep their size and checksum in rows and in columns (test/million.stet).
+- That the Latin table has the entries above, and none that's bad.
+- Speed: in each layout, opening a million streets in Latin letters has to take under five seconds, and so do 300,000 keystrokes. So does storing a keyed list of them, which may take at most three times the plain list's bytes (test/keyed_million.stet).
 - That `encode` chooses columns for an ordinary list, and rows for a name of over 254 bytes or a list that's too large for the directory's offsets (test/full_directory.stet). No test has a list of over 4 GB, which takes 13 GB to encode, though the proofs cover its answers.
 - Which case of `Damaged` a refused list gets if its checksum is right.
-- That a new program can add the package, run the example above, and answer a keystroke without allocating (test/readme.sh).
+- That a new program can add the package, run the examples above, and answer a keystroke without allocating (test/readme.sh).
 
 The tests also compare the answers with a scan of their own, which shares nothing with model/.
