@@ -6,9 +6,7 @@ type Width = Int where 0 <= it <= 8
 fn width_for(count: Size) -> Width {
   claim count < pow256(result), result < 8 or count == 1 << 56
 
-  width = u64(count).bit_width().ceil_div(8)
-  prove count < pow256(width) by { cases width }
-  width
+  u64(count).bit_width().ceil_div(8)
 }
 
 spec fn index_in(bytes: [u8], width: Int, position: Int) -> Int {
@@ -42,15 +40,9 @@ internal fn write(indexes: [Int]) -> List<u8> {
     invariant bytes.size == _done * width
     invariant every i in 0.._done { index_in(bytes, width, i) == indexes[i] }
 
-    spec before = bytes
     word = u64(index).be_bytes()
     proof low_bytes(u64(index), width)
     bytes.extend(word[8 - width..])
-    prove bytes[before.size..before.size + width] == word[8 - width..]
-    prove every i in 0.._done { index_in(bytes, width, i) == indexes[i] } by {
-      prove index_in(before, width, i) >= 0
-      prove bytes[i * width..i * width + width] == before[i * width..i * width + width]
-    }
   }
 
   bytes
@@ -59,11 +51,6 @@ internal fn write(indexes: [Int]) -> List<u8> {
 proof fn low_bytes(number: u64, width: Width) {
   require number < pow256(width)
   claim big_endian(number.be_bytes()[8 - width..]) == number
-
-  bytes = number.be_bytes()
-  prove big_endian(bytes) == number
-  prove bytes[..8 - width] + bytes[8 - width..] == bytes
-  big_endian_join(bytes[..8 - width], bytes[8 - width..])
 }
 
 pub type Indexes { bytes: [u8], width: Width, pub readonly all: ProofOnly<List<Int>> }
@@ -92,8 +79,7 @@ internal fn Indexes.at(self, position: Size) -> Size {
   for _done, digit in digits {
     invariant index == big_endian(digits[.._done])
 
-    prove digits[.._done + 1][.._done] == digits[.._done]
-    prove pow256(_done) <= 1 << 48 by { cases _done }
+    prove pow256(_done) <= 1 << 48
     index = 256 * index + digit
   }
 

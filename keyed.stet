@@ -16,7 +16,6 @@ part proofs/keyed_parts
 import ./model/listing { all_fit, arranged, is_first_long, is_order, spellings_of }
 import ./model/spelling { is_first_bad, is_good, spelled }
 import ./proofs/key_entries
-import ./proofs/listings
 import ./columns { max_name_size }
 import ./header { Damaged }
 import ./indexes { Indexes }
@@ -95,8 +94,6 @@ fn write_with(table: Keys, names: [Text]) -> List<u8> fails LongSpelling {
 
   spellings = spell_all(table, names)
   order = order_of(spellings, names)
-  proof listings.each_index_once(order, spellings, names)
-  proof listings.spellings_are_sorted(order, spellings, names)
   stored_spellings = streets.encode(picked(spellings, order)) catch _ {
     panic("they've just been sorted")
   }
@@ -120,12 +117,6 @@ fn spell_all(table: Keys, names: [Text]) -> List<Text> fails LongSpelling {
 
   var spellings = List<Text>(), buffer = keys.blank_buffer()
   for index, name in names {
-    invariant spellings.size == index
-    invariant every i in 0..index {
-      spellings[i] == spelled(table.entries, names[i])
-        and spelled(table.entries, names[i]).size <= 254
-    }
-
     size = table.spell(name, edit buffer)
     if size > max_name_size { fail LongSpelling { index } }
     spellings.push(buffer[..size].utf8() else panic("a spelling has whole letters"))
@@ -146,18 +137,7 @@ fn order_of(spellings: [Text], names: [Text]) -> List<Int> {
 
   // A sort keeps ties in order, and these two are much faster than one that compares tuples.
   order.sort_by(index => names[index][..])
-  prove every index in order { 0 <= index < names.size }
-  prove every j in 0..order.size {
-    every i in 0..j { listing.comes_before([], names, order[i], order[j]) }
-  }
-
   order.sort_by(index => spellings[index][..])
-  prove every index in order { 0 <= index < names.size }
-  prove is_permutation(order, range_list(0, names.size))
-  prove every i in 1..order.size {
-    listing.comes_before(spellings, names, order[i - 1], order[i])
-  }
-
   order
 }
 
@@ -263,7 +243,6 @@ fn open_parts(stored: [u8]) -> (Keyed, [u8])? {
 
   again = try write_again(table, given)
   if again != stored { return none }
-  prove is_made(stored, table, given)
   (Keyed { table, names, indexes: order, given: proof_only(given) }, parts.spellings)
 }
 
@@ -298,7 +277,6 @@ fn callers_names(listed: Blocks, order: Indexes) -> List<Text>? {
     invariant names.size == listed.name_count,
       reader.index == position,
       reader.blocks.names == listed.names
-    invariant every i in 0..position { 0 <= order.all[i] < names.size }
     invariant if order.all.all_distinct(each => each) {
       every i in 0..position { names[order.all[i]] == listed.names[i] }
     }

@@ -40,15 +40,9 @@ pub fn write(entries: [KeyEntry]) -> List<u8> fails BadKeyEntry {
   check(entries)
   sorted = in_order(entries)
   var bytes = List<u8>()
-  for _done, entry in sorted {
-    invariant has_entries(bytes, sorted[.._done])
-
-    prove not is_bad_entry(sorted, _done)
+  for entry in sorted {
     proof utf8_chars_size(entry.spelling)
-    stored = write_entry(entry)
-    proof key_entries.one_more(bytes, sorted[.._done], stored, entry)
-    prove sorted[.._done] + [entry] == sorted[.._done + 1]
-    bytes.extend(stored)
+    bytes.extend(write_entry(entry))
   }
 
   bytes
@@ -90,9 +84,6 @@ pub fn in_order(entries: [KeyEntry]) -> List<KeyEntry> {
   var sorted = copy entries
   sorted.sort_by_int(entry => Int(entry.letter))
   proof if is_good(entries) { key_entries.stays_good(entries, sorted) }
-  proof if is_rising(entries) {
-    permutation_sorted(sorted, entries, (a, b) => Int(a.letter) < Int(b.letter))
-  }
 
   sorted
 }
@@ -134,7 +125,6 @@ fn read(bytes: [u8]) -> List<KeyEntry>? {
 
   var entries = List<KeyEntry>()
   for index in 0..bytes.size / entry_size {
-    invariant entries.size == index
     invariant every table: List<KeyEntry> {
       if has_entries(bytes, table) { entries == table[..index] }
     }
@@ -184,7 +174,6 @@ inline fn Keys.code_at(self, index: Size) -> u32 {
 
   claim Int(result) == Int(@entries[index].letter)
 
-  prove is_entry(entry_at(@bytes, index), @entries[index])
   entry_at(@bytes, index).load_le32(0)
 }
 
@@ -201,7 +190,7 @@ inline fn Keys.look_up(self, letter: Char) -> [u8]? {
   var low: Size = 0, count: Size = @bytes.size / entry_size
   if count == 0 { return none }
   while count > 1 {
-    invariant 1 <= count, low + count <= @entries.size
+    decreases count
     invariant every i in 0..@entries.size { @entries[i].letter != letter or low <= i < low + count }
 
     half = count / 2
@@ -211,7 +200,6 @@ inline fn Keys.look_up(self, letter: Char) -> [u8]? {
 
   if @code_at(low) != code { return none }
   found = entry_at(@bytes, low)
-  prove is_entry(found, @entries[low]), entry_for(@entries, Int(letter)) == @entries[low]
   found[spelling_at..spelling_at + Int(found[size_at])]
 }
 
@@ -232,15 +220,14 @@ pub fn Keys.spell(self, text: Str, edit buffer: Buffer) -> Size {
   spec var done: List<u8> = []
   while size <= max_name_size {
     decreases rest.size
+
+    // `done` is the letters so far, once they've been replaced, and the buffer has it tidied.
     invariant size <= buffer.size, buffer[..size] == tidied(done), is_utf8(done)
     invariant done + replaced(@entries, rest) == replaced(@entries, text)
 
     before = rest.bytes
     letter = rest.next_char() else break
     replacement = @look_up(letter) else before[..before.size - rest.size]
-    proof utf8_chars_cut(before, before.size - rest.size)
-    prove replaced(@entries, before) == replacement + replaced(@entries, rest)
-    proof utf8_join(done, replacement)
     size = add_tidily(edit buffer, size, replacement, proof_only(done))
     spec done = done + replacement
   }
@@ -248,7 +235,6 @@ pub fn Keys.spell(self, text: Str, edit buffer: Buffer) -> Size {
   proof {
     spellings.tidied_begins(done, replaced(@entries, rest))
     spellings.tidied_is_text([], done)
-    unfold spelled(@entries, text)
   }
 
   size
@@ -268,11 +254,7 @@ inline fn add_tidily(
   claim never panics
 
   var size = start
-  for _at, byte in more {
-    invariant size <= start + _at, buffer[..size] == tidied(done + more[.._at])
-
-    prove (done + more[.._at + 1])[..done.size + _at] == done + more[.._at]
-    proof unfold tidied(done + more[.._at + 1])
+  for byte in more {
     if byte == ' ' and (size == 0 or buffer[size - 1] == ' ') { continue }
     buffer[size] = byte
     size += 1

@@ -9,7 +9,6 @@ import ./model/scan
 import ./model/spelling { is_good, spelled }
 import ./proofs/column_entries
 import ./proofs/key_entries
-import ./proofs/listings
 import ./proofs/row_writing
 import ./header
 import ./keyed
@@ -101,8 +100,8 @@ pub fn used_after_keying(table: [KeyEntry], names: [Text], typed: Str) -> KeyedU
   }
 
   proof {
-    listings.same_spellings(table, guide.table(), names)
-    listings.same_spellings(table, guide.table(), listed)
+    key_entries.same_spellings(table, guide.table(), names)
+    key_entries.same_spellings(table, guide.table(), listed)
     key_entries.same_spelling(table, guide.table(), typed)
     prove indexes == guide.indexes(), guide.spellings() == spellings_of(table, listed)
   }

@@ -198,6 +198,7 @@ pub fn Guide.open(stored: [u8]) -> Guide fails Damaged {
   claim never panics
   claim terminates
 
+  // The bytes of a plain list decide its names.
   prove every names: List<Text> {
     if holds(stored, names) { names == names_in(stored) }
   } by {
@@ -247,7 +248,6 @@ pub fn Guide.callers_index(self, position: Size) -> Size {
   claim never allocates
   claim terminates
 
-  proof if @keyed is some(parts) { keyed.spellings_match(parts) }
   if @keyed is some(parts) { parts.indexes.at(position) } else { position }
 }
 
@@ -277,7 +277,6 @@ pub inline fn Guide.search(self, typed: Str) -> Matches {
   claim never allocates
   claim terminates
 
-  proof if @keyed is some(parts) { keyed.spellings_match(parts) }
   if @keyed is some(parts) { return @list.search_by_spelling(parts.table, typed) }
   @list.search(typed)
 }
@@ -329,7 +328,6 @@ inline fn Opened.search(self, typed: [u8]) -> Matches {
     }
     :in_rows(blocks) => {
       letters = row_search.search(blocks, typed)
-      proof as_a_scan(blocks.names, typed, letters.cursor.index, letters.end)
       Matches {
         first: letters.cursor.index,
         end: letters.end,

@@ -38,11 +38,6 @@ proof fn too_long_to_match(matches: Matches, names: [[u8]], beginning: [u8], typ
   prove every i in 0..names.size { names[i].less(typed) == names[i].less(beginning) } by {
     beginnings.apart(names[i], beginning, typed)
   }
-
-  prove every letter: Char {
-    not scan.leads_somewhere(names, beginning + "{letter}")
-      and not scan.leads_somewhere(names, typed + "{letter}")
-  }
 }
 
 // Keys that follow the spelling of the name at `position` spell themselves.

@@ -21,8 +21,6 @@ spec fn has_parts(stored: [u8], table: Keys, names: [Text]) -> Bool {
 proof fn same_table(a: Keys, b: Keys) {
   require a.entries == b.entries
   claim identical(a, b)
-
-  key_entries.same_bytes(a.bytes, b.bytes, a.entries)
 }
 
 pub proof fn spellings_match(list: Keyed) {
@@ -33,12 +31,6 @@ pub proof fn spellings_match(list: Keyed) {
   }
 
   claim every spelling in list.spellings() { spelling.size <= 254 }
-
-  listings.each_index_once(
-    list.indexes.all,
-    spellings_of(list.table.entries, list.given),
-    list.given,
-  )
 }
 
 // The sizes of the parts come first, and leave no room for more or less.
@@ -48,8 +40,4 @@ pub proof fn same_size(short: [u8], long: [u8]) {
     short.size <= long.size,
     short[8..] == long[8..short.size]
   claim short.size == long.size
-
-  prove every part in 0..4 {
-    size_of_part(short, u8(part)) == size_of_part(long, u8(part))
-  }
 }

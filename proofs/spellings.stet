@@ -8,10 +8,7 @@ pub proof fn tidied_begins(text: [u8], more: [u8]) {
   decreases more.size
   claim tidied(text).is_prefix_of(tidied(text + more))
 
-  if more.size > 0 {
-    tidied_begins(text, more[..more.size - 1])
-    prove (text + more)[..text.size + more.size - 1] == text + more[..more.size - 1]
-  }
+  if more.size > 0 { tidied_begins(text, more[..more.size - 1]) }
 }
 
 proof fn tidied_without_spaces(text: [u8], more: [u8]) {
@@ -19,10 +16,7 @@ proof fn tidied_without_spaces(text: [u8], more: [u8]) {
   decreases more.size
   claim tidied(text + more) == tidied(text) + more
 
-  if more.size > 0 {
-    tidied_without_spaces(text, more[..more.size - 1])
-    prove (text + more)[..text.size + more.size - 1] == text + more[..more.size - 1]
-  }
+  if more.size > 0 { tidied_without_spaces(text, more[..more.size - 1]) }
 }
 
 pub proof fn tidied_is_text(text: [u8], more: [u8]) {
@@ -70,10 +64,7 @@ proof fn tidy_stays(text: [u8], more: [u8]) {
 
   if more.size > 0 {
     most = more[..more.size - 1]
-    prove (tidied(text) + most).is_prefix_of(tidied(text) + more)
     tidy_stays(text, most)
-    prove (text + more)[..text.size + most.size] == text + most
-    prove (tidied(text) + more)[tidied(text).size + most.size] == more[most.size]
   }
 }
 
@@ -83,9 +74,7 @@ proof fn replaced_is_plain(table: [KeyEntry], text: [u8]) {
   claim is_utf8(replaced(table, text)), is_plain(table, replaced(table, text))
 
   if text.size > 0 {
-    utf8_rest(text)
     size = utf8_width(text[0])
-    utf8_chars_cut(text, size)
     replaced_is_plain(table, text[size..])
     first = if entry_for(table, utf8_point(text, 0)) is some(entry) {
       entry.spelling.bytes
@@ -93,10 +82,7 @@ proof fn replaced_is_plain(table: [KeyEntry], text: [u8]) {
       text[..size]
     }
 
-    prove utf8_chars(text[..size]) == [utf8_point(text, 0)]
-    prove is_utf8(first), is_plain(table, first)
     utf8_join(first, replaced(table, text[size..]))
-    utf8_chars_join(first, replaced(table, text[size..]))
   }
 }
 
@@ -105,11 +91,7 @@ proof fn plain_stays(table: [KeyEntry], text: [u8]) {
   decreases text.size
   claim replaced(table, text) == text
 
-  if text.size > 0 {
-    utf8_rest(text)
-    prove utf8_chars(text) == [utf8_point(text, 0)] + utf8_chars(text[utf8_width(text[0])..])
-    plain_stays(table, text[utf8_width(text[0])..])
-  }
+  if text.size > 0 { plain_stays(table, text[utf8_width(text[0])..]) }
 }
 
 proof fn replaced_join(table: [KeyEntry], text: [u8], more: [u8]) {
@@ -121,8 +103,6 @@ proof fn replaced_join(table: [KeyEntry], text: [u8], more: [u8]) {
     utf8_rest(text)
     size = utf8_width(text[0])
     replaced_join(table, text[size..], more)
-    prove utf8_whole(text + more, 0), utf8_point(text + more, 0) == utf8_point(text, 0)
-    prove (text + more)[size..] == text[size..] + more, (text + more)[..size] == text[..size]
   }
 }
 
@@ -134,12 +114,8 @@ pub proof fn typing_on(table: [KeyEntry], name: [u8], typed: [u8], more: [u8]) {
 
   (whole, so_far) = (spelled(table, name), spelled(table, typed))
   spelled_is_plain(table, name)
-  spelled_is_plain(table, typed)
-  utf8_join(so_far, more)
   letters.text_ends_at_boundary(whole, so_far + more)
   utf8_chars_cut(whole, so_far.size + more.size)
-  utf8_chars_join(so_far, more)
-  prove whole[..so_far.size + more.size] == so_far + more
   plain_stays(table, more)
   replaced_join(table, typed, more)
   tidy_stays(replaced(table, typed), more)
