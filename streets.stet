@@ -118,6 +118,8 @@ pub type Guide { list: Opened, keyed: Keyed? }
 
 // The names that the stored bytes stand for, as they're listed.
 pub spec fn Guide.plain_list(self) -> [[u8]] {
+  claim @is_keyed() or scan.is_street_list(result)
+
   if @keyed is some(parts) { parts.names.names } else { @list.names() }
 }
 
