@@ -114,7 +114,7 @@ The proofs take the standard library's claims as given, and don't cover running 
 - `names_in` panics if its range is outside the list, or `first` is after `end`. `callers_index` panics if its position is outside the list. Those are the only panics that a caller can cause.
 
 ## What's only tested
-- That the layouts are the ones that earlier versions wrote. golden/ has whole lists that they stored, which have to open, give a scan's answers and be written again byte for byte. The million streets have to keep their size and checksum in rows and in columns (test/million.stet).
+- That the layouts are the ones that earlier versions wrote. golden/ has whole lists that they stored, which have to open, give a scan's answers and be written again byte for byte. The million streets have to keep their size and checksum in each layout (test/million.stet, test/keyed_million.stet).
 - That the Latin table has the entries above, and none that's bad.
 - Speed: in each layout, opening a million streets in Latin letters has to take under five seconds, and so do 300,000 keystrokes. So does storing a keyed list of them, which may take at most three times the plain list's bytes (test/keyed_million.stet).
 - That `encode` chooses columns for an ordinary list, and rows for a name of over 254 bytes or a list that's too large for the directory's offsets (test/full_directory.stet). No test has a list of over 4 GB, which takes 13 GB to encode, though the proofs cover its answers.

@@ -97,7 +97,7 @@ fn ask(guide: Guide, typed: Str) -> (Size, Size, Bool, List<Char>) {
   (matches.first, matches.end, matches.is_whole_name, matches.letters().list())
 }
 
-fn try_list(take all: List<Street>, edit rng: Rng) {
+fn try_list(take all: List<Street>, checksum: u32, edit rng: Rng) {
   names = all.map(street => street.name)
   screens = invent_keystrokes(all, edit rng)
 
@@ -119,6 +119,8 @@ fn try_list(take all: List<Street>, edit rng: Rng) {
   plain_size = min(streets.encode(names.sorted()).size, stored_spellings.size)
   Console.print("the keyed list has {stored.size} bytes, and the plain one {plain_size}")
   if stored.size > 3 * plain_size { panic("the keyed list is too large") }
+  Console.print("its checksum is {stored.load_le32(4).hex(8)}")
+  if stored.load_le32(4) != checksum { panic("the layout has changed") }
 
   if guide.names().list() != all.map(street => street.name) { panic("the listing is wrong") }
   for position, street in all {
@@ -135,9 +137,11 @@ fn try_list(take all: List<Street>, edit rng: Rng) {
 }
 
 fn main() {
-  // In the second list, a name is shared by a hundred towns on average.
+  // The checksums are those of the version that brought in keyed lists. If they changed, a list
+  // that was stored then would be refused.
   var rng = random.new(1)
-  for new_count in [street_count, street_count / 100] {
-    try_list(invent_streets(new_count, edit rng), edit rng)
-  }
+  try_list(invent_streets(street_count, edit rng), 0xd6bc_a60f, edit rng)
+
+  // Here a name is shared by a hundred towns, on average.
+  try_list(invent_streets(street_count / 100, edit rng), 0x1030_f8e4, edit rng)
 }
