@@ -98,7 +98,7 @@ In rows, a keystroke's time grows with the letters that it offers. With 3,000 di
 For the million streets in mixed case of test/keyed_million.stet, a keyed list takes 23.6 MB, which is 2.6 times the plain one. Storing takes 0.6 s, opening 0.9 s and 300,000 keystrokes 0.05 s. Opening needs about 180 MB, which it frees before it returns. A name is stored by what it shares with the one before, so a list whose neighbors keep changing between capitals and small letters takes more.
 
 ## What's proved
-These hold in every layout, for every list and whatever is typed. The claims are in streets.stet, and proved.stet follows a list through the real calls. model/ says what a scan gives and what each layout is, and proofs/ has the lemmas.
+These hold in every layout, for every list and whatever is typed. The claims are in streets.stet, and proved.stet follows a list through the real calls. model/ says what a scan gives, what spellings and their order are, and how rows, columns and tables are laid out. proofs/ has the lemmas.
 
 - **Storing.** `encode` refuses exactly the lists that are out of order. Whatever it returns opens, and lists the original names in order. `names_in` lists just its range of them.
 - **Storing a keyed list.** `encode_keyed` refuses exactly the tables with a bad entry, and then the lists with a spelling of over 254 bytes, and names the first. Whatever it returns opens, and lists every name exactly once, as written, in the order above, and with the index that you gave it.
