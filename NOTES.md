@@ -1,7 +1,7 @@
 # Notes
 
 ## Open questions
-- In the Latin table, "a hyphen" is read as just U+002D, and the apostrophes as just U+0027 and U+2019. So the typographer's hyphens U+2010 and U+2011, dashes, the no-break space and the capital ẞ spell themselves, and are offered as letters that a plain keyboard lacks. Should the table have them? Callers can add them, and stored lists wouldn't be affected, since each has its own table.
+- Is stopping at a whole name "a choice to make"? It's taken to be one: with ELM and ELM ROAD, E has the fill LM, and ELM has none, though only the space is lit. Otherwise the navigator would type past ELM, and the driver could never enter it (rule 1).
 
 ## Rules that must always hold
 In a plain list, each name and whatever is typed is its own spelling.
@@ -10,10 +10,12 @@ In a plain list, each name and whatever is typed is its own spelling.
 2. The range of matching names is exactly the one that a scan of the spellings would give.
 3. Listing everything gives back each name that was stored exactly once, as written, in the list's order, and with the index that the caller gave it.
 4. A damaged list is refused when it's opened, and so is a keyed list that storing couldn't have made. A list that opens never crashes the navigator.
-5. A keystroke is answered straight from the stored bytes, without allocating. So is a request for a caller's index.
-6. With a million streets, a few hundred thousand keystrokes are answered in seconds. A plain list with a name of over 254 bytes may be slower.
+5. A keystroke is answered straight from the stored bytes, without allocating. That includes its fill, and a request for a caller's index.
+6. With a million streets, a few hundred thousand keystrokes are answered in seconds, with their fills. A plain list with a name of over 254 bytes may be slower.
 7. For a million ordinary streets in mixed case, a keyed list takes at most three times the plain list's bytes, and storing, opening and 300,000 keystrokes each take under five seconds.
 8. A list that an earlier version stored still opens, and gives the same answers. A directory, and all of a keyed list, is checked by making it again, so any change to how one is made needs a new layout, with a magic of its own.
+9. The fill is all of the whole letters that every matching spelling has next, however many. It's empty if no name matches.
+10. Adding the fill to what's typed loses none of the matching names, and the next fill is then empty.
 
 ## Other rules
 - When no name matches, `first` and `end` are both the index at which such a name would be inserted.
