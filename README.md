@@ -60,7 +60,7 @@ A keyed list finds names from a plain keyboard, and lists them as they were writ
 - **The order** is by spelling, then by the name as written, both by code point, and then by your index.
 - **A search** spells what's typed. The range, the count, `is_whole_name` and the letters all go by spellings.
 
-The Latin table makes capitals of a to z, and a space of the hyphen `-`. It drops full stops, commas, `'`, `’` and the combining accents U+0300 to U+036F. The letters from U+00C0 to U+017F and U+0218 to U+021B become capitals and lose their accents. × and ÷ aren't letters, and have no entry. These do more than lose an accent:
+The Latin table makes capitals of a to z, and a space of the hyphen `-`, the hyphens and dashes U+2010 to U+2014, and the no-break spaces U+00A0 and U+202F. It drops full stops, commas, `'`, `’` and the combining accents U+0300 to U+036F. The letters from U+00C0 to U+017F and U+0218 to U+021B become capitals and lose their accents. × and ÷ aren't letters, and have no entry. These do more than lose an accent:
 
 | Letters | Spelling | Letters | Spelling |
 |-|-|-|-|
@@ -68,9 +68,11 @@ The Latin table makes capitals of a to z, and a space of the hyphen `-`. It drop
 | Œ œ | OE | ĸ | K |
 | Ĳ ĳ | IJ | Ŀ ŀ Ł ł | L |
 | Þ þ | TH | ŉ Ŋ ŋ | N |
-| ß | SS | Ø ø | O |
+| ẞ ß | SS | Ø ø | O |
 | Ð ð Đ đ | D | ſ | S |
 | Ħ ħ | H | Ŧ ŧ | T |
+
+The first Latin table lacked U+2010 to U+2014, the no-break spaces and ẞ. A list keeps the table that it was stored with, so store it again to get them. If you added any of them yourself, take your entries out, since they're now repeats.
 
 ## How it works
 The entries are stored in columns (columns.stet), so that a scan tests 32 of them at once. A directory (directory.stet) is stored with them. It has the finished answer for each beginning that more than 128 names share, and narrows any other search to at most 128 names. The search then bisects their restart points and scans forward (column_search.stet), and hops from one next letter to another (hops.stet).

@@ -21,14 +21,15 @@ const groups: List<(Text, Text)> = [
   ("OE", "Œœ"),
   ("R", "ŔŕŖŗŘř"),
   ("S", "ŚśŜŝŞşŠšſȘș"),
-  ("SS", "ß"),
+  ("SS", "ßẞ"),
   ("T", "ŢţŤťŦŧȚț"),
   ("TH", "Þþ"),
   ("U", "ÙÚÛÜùúûüŨũŪūŬŭŮůŰűŲų"),
   ("W", "Ŵŵ"),
   ("Y", "ÝýÿŶŷŸ"),
   ("Z", "ŹźŻżŽž"),
-  (" ", "-"),
+  (" ", "-\u{2010}\u{2011}\u{2012}\u{2013}\u{2014}"),  // Hyphens and dashes
+  (" ", "\u{a0}\u{202f}"),                             // No-break spaces
   ("", ".,'’"),
 ]
 

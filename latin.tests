@@ -6,7 +6,7 @@ table unusual(letter: Char) -> Str? {
   'Œ' or 'œ'               => "OE"
   'Ĳ' or 'ĳ'               => "IJ"
   'Þ' or 'þ'               => "TH"
-  'ß'                      => "SS"
+  'ß' or 'ẞ'               => "SS"
   'Ð' or 'ð' or 'Đ' or 'đ' => "D"
   'Ħ' or 'ħ'               => "H"
   'ı'                      => "I"
@@ -21,7 +21,7 @@ table unusual(letter: Char) -> Str? {
 
 fn wanted_for(letter: Char) -> Text? {
   if letter is '.' | ',' | '\'' | '’' or Int(letter) is 0x300..=0x36f { return "" }
-  if letter == '-' { return " " }
+  if letter == '-' or Int(letter) is 0x2010..=0x2014 | 0xa0 | 0x202f { return " " }
   if unusual(letter) is some(spelling) { return spelling }
   if Int(letter) is not 0x61..=0x7a | 0xc0..=0x17f | 0x218..=0x21b { return none }
   if not unicode.is_letter(letter) { return none }

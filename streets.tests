@@ -451,6 +451,16 @@ test "what's typed is spelled too, however long it is" {
   expect screen_of(guide, "karl marx straß") == (0, 1, false, "E")
 }
 
+const typeset_names: List<Text> = ["Bonn\u{2013}Beuel", "Rue\u{a0}Haute", "GROẞE GASSE"]
+
+test "a dash, a no-break space and a capital ẞ are typed on plain keys" {
+  stored = encode_keyed(latin_table(), typeset_names)
+  guide = Guide.open(stored)
+  expect screen_of(guide, "BONN") == (0, 1, false, " ")
+  expect screen_of(guide, "GROS") == (1, 2, false, "S")
+  expect screen_of(guide, "RUE") == (2, 3, false, " ")
+}
+
 test "an altered table is stored with the list" {
   var table = latin_table()
   for edit entry in table {

@@ -97,12 +97,19 @@ fn ask(guide: Guide, typed: Str) -> (Size, Size, Bool, List<Char>) {
   (matches.first, matches.end, matches.is_whole_name, matches.letters().list())
 }
 
+// A list holds its table, so the checksums below need the Latin table as it was when they were
+// taken.
+fn first_latin_table() -> List<streets.KeyEntry> {
+  streets.latin_table()
+    .filter(entry => Int(entry.letter) is not 0xa0 | 0x1e9e | 0x2010..=0x2014 | 0x202f)
+}
+
 fn try_list(take all: List<Street>, checksum: u32, edit rng: Rng) {
   names = all.map(street => street.name)
   screens = invent_keystrokes(all, edit rng)
 
   var start = Clock.monotonic()
-  stored = streets.encode_keyed(streets.latin_table(), names)
+  stored = streets.encode_keyed(first_latin_table(), names)
   check_time("storing", start)
 
   start = Clock.monotonic()
