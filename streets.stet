@@ -20,6 +20,7 @@ import ./proofs/spellings
 import ./column_search
 import ./columns { Columns }
 import ./directory { Directory }
+import ./fills
 import ./header
 import ./hops
 import ./keyed { Keyed }
@@ -354,6 +355,18 @@ pub fn Matches.count(self) -> Size {
   claim never allocates
 
   @end - @first
+}
+
+// Returns the letters that the driver would have to type next anyway. They stop where the matching
+// names differ, or where one of them ends. They're borrowed from the stored bytes.
+pub inline fn Matches.fill(self) -> Str {
+  claim never allocates
+
+  if @first == @end { return "" }
+  match @next_letters.in_rows {
+    some(found) => fills.in_rows(found.blocks, found.cursor, @end, found.typed_size)
+    none => fills.in_columns(@next_letters.list, @first, @end, @next_letters.depth)
+  }
 }
 
 // The letters that `letters` goes through.

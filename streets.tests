@@ -111,6 +111,17 @@ fn expect_matches_as_scan(matches: Matches, names: [Text], typed: Str) {
 
   letters = Set.of(matching.filter_map(name => name[typed.size..].chars.first()))
   expect matches.letters().list() == letters.keys().sorted()
+  expect matches.fill() == slow_fill(matching, typed)
+}
+
+// Presses keys for as long as the driver has just one thing to do. Stopping at a whole name is one.
+fn slow_fill(matching: [Text], typed: Str) -> Text {
+  var fill = ""
+  loop {
+    choices = Set.of(matching.map(name => name[typed.size + fill.size..].chars.first()))
+    [some(letter)] = choices.keys() else return fill
+    fill.push_char(letter)
+  }
 }
 
 // Stores the names, and types every beginning of each one, alone and with each of the keys after
@@ -577,4 +588,65 @@ test "a whole keyed list still opens, gives the same answers, and is written as 
   expect_keyed_as_model(keyed_towns, table, names, ["ST John s 1"])
   expect encode_keyed(table, names) == keyed_towns
   expect encode_keyed(table.reversed(), names) == keyed_towns
+}
+
+fn fill_of(stored: [u8], typed: Str) -> Str {
+  from stored  // The fill outlives the guide, the matches and what was typed.
+
+  Guide.open(stored).search(typed).fill()
+}
+
+fn expect_fills(names: [Text], cases: [(Str, Str)]) {
+  for stored in in_each_layout(names) {
+    for (typed, fill) in cases { expect fill_of(stored, typed) == fill }
+  }
+}
+
+const stations: List<Text> = ["HIGH STREET", "HIGH STREET", "STATION ROAD", "STATION WAY"]
+
+test "the fill goes up to a choice or a name's end, and duplicates aren't a choice" {
+  expect_fills(stations, [("S", "TATION "), ("STATION W", "AY"), ("H", "IGH STREET")])
+}
+
+test "the fill is empty at a choice, at a name's end and when no name matches" {
+  typed = each("", "STATION ", "HIGH STREET", "X", "s")
+  expect_fills(stations, [(typed, "")])
+  expect_fills([], [(typed, "")])
+}
+
+test "the fill never types past a name that begins another" {
+  expect_fills(["ELM", "ELM ROAD"], [("", "ELM"), ("E", "LM"), ("ELM", ""), ("ELM ", "ROAD")])
+  expect_fills(["", "ELM"], [("", ""), ("E", "LM")])
+}
+
+test "the fill has whole letters, wherever in one the names part" {
+  expect_fills(["MÄHNE", "MÖWE"], [("", "M"), ("M", ""), ("MÖ", "WE")])
+  expect_fills(["Ä東", "Ä松"], [("", "Ä"), ("Ä", "")])
+  expect_fills(["東𠮟", "東𠮷"], [("", "東"), ("東", "")])
+}
+
+test "the fill may be any length" {
+  opening = "A".repeat(each(253, 300, 70_000))
+  expect_fills([opening + "B", opening + "C"], [("A", opening[1..])])
+}
+
+test "a busy beginning has a fill too" {
+  names = List.filled_by(1000, number => "RUE DE LA {number.zero_pad(3)}")
+  expect_fills(names, [("R", "UE DE LA ")])
+}
+
+test "a keyed list's fill goes by spellings" {
+  stored = encode_keyed(latin_table(), ["Karl - Marx-Straße", "Mühlenweg", "Muhlenweg"])
+  expect fill_of(stored, "k") == "ARL MARX STRASSE"
+  expect fill_of(stored, "karl--") == "MARX STRASSE"
+  expect fill_of(stored, "KARL MARX STRAS") == "SE"
+  expect fill_of(stored, "mü") == "HLENWEG"
+  expect fill_of(stored, "M".repeat(100_000)) == ""
+}
+
+test "a dash, a no-break space and a capital ẞ are filled in with plain keys" {
+  stored = encode_keyed(latin_table(), typeset_names)
+  expect fill_of(stored, "B") == "ONN BEUEL"
+  expect fill_of(stored, "R") == "UE HAUTE"
+  expect fill_of(stored, "G") == "ROSSE GASSE"
 }
