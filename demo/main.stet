@@ -1,5 +1,6 @@
 // Draws a navigator's keyboard after each letter of its argument, with a dot for each key that
 // leads nowhere. The list is keyed, so the keyboard needs no small letters, accents or punctuation.
+// Any fill is shown in brackets, beside what's typed.
 
 import streets { Guide }
 
@@ -24,7 +25,9 @@ const town: List<Text> = [
 fn draw(guide: Guide, typed: Str) {
   matches = guide.search(typed)
   shown = guide.names_in(matches.first, min(matches.first + names_shown, matches.end)).list()
-  Console.print("> {typed}_  {matches.count().with_noun("street", "streets")} {shown}")
+  fill = matches.fill()
+  hint = if fill.is_empty() { "" } else { "[{fill}]" }
+  Console.print("> {typed}_{hint}  {matches.count().with_noun("street", "streets")} {shown}")
 
   live_keys = matches.letters().list()
   for row in key_rows {

@@ -21,6 +21,10 @@ test "after ELM, only the space bar and W are lit" {
 }
 
 test "plain keys find names as they're written" {
-  expect last_screen("MU")[0] == `> MU_  1 street ["Mühlenweg"]`
-  expect last_screen("ST JOHN")[0] == `> ST JOHN_  1 street ["St. John's Road"]`
+  expect last_screen("MU")[0] == `> MU_[HLENWEG]  1 street ["Mühlenweg"]`
+  expect last_screen("ST JOHN")[0] == `> ST JOHN_[S ROAD]  1 street ["St. John's Road"]`
+}
+
+test "the fill is shown beside what's typed, and stops at a whole name" {
+  expect last_screen("MAR")[0] == `> MAR_[KET]  2 streets ["Market", "Market Square"]`
 }
