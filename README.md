@@ -22,6 +22,7 @@ Add the package with `stet add DIR local/streets`, where DIR is this folder.
 | `Guide.open(stored)` | Checks all of the bytes, and borrows them. It fails with `Damaged`. |
 | `guide.search(typed)` | Returns the range of names that begin with `typed`, as `first`, `end` and `count()`. `is_whole_name` says whether `typed` is itself a name. |
 | `matches.letters()` | Goes through the letters that can come next, in order and once each. |
+| `matches.fill()` | Returns the letters that the driver would have to type next anyway (below). |
 | `guide.names()`, `guide.names_in(first, end)` | Go through all the names, or a range of them. These rebuild each name, and so allocate. |
 | `guide.name_count()` | Says how many names there are. |
 | `guide.callers_index(position)` | Returns the index in your own list of the name at that position, which can lead to its town. In a plain list, it's the position itself. |
@@ -30,7 +31,7 @@ Add the package with `stet add DIR local/streets`, where DIR is this folder.
 - **Duplicates** are kept, each with its own index.
 - **The encoding** has a restart point every 16 names, and no limit of its own on their number or length. Its checksum catches accidents, and not tampering.
 
-demo/main.stet searches a keyed list, and draws a keyboard after each letter of its argument:
+demo/main.stet searches a keyed list, and draws a keyboard after each letter of its argument. It shows the fill in brackets, as in `ST J_[OHNS ROAD]`:
 
     stet build demo/main.stet -o tmp/demo && tmp/demo ST JOHN
 
@@ -74,8 +75,32 @@ The Latin table makes capitals of a to z, and a space of the hyphen `-`, the hyp
 
 The first Latin table lacked U+2010 to U+2014, the no-break spaces and ẞ. A list keeps the table that it was stored with, so store it again to get them. If you added any of them yourself, take your entries out, since they're now repeats.
 
+## The fill
+The fill is the letters that leave no choice, so the navigator can add them to what's typed.
+
+    import local/streets { Guide }
+
+    fn main() {
+      stored = streets.encode(["HIGH STREET", "STATION ROAD", "STATION WAY"])
+      guide = Guide.open(stored)
+
+      var typed = ""
+      for key in "SW".chars {
+        typed.push_char(key)
+        typed.add(guide.search(typed).fill())
+        Console.print("'{typed}'")  // 'STATION ', and then 'STATION WAY'
+      }
+    }
+
+- **It stops** where the matching names differ, or where one of them ends. So with ELM and ELM ROAD, E has the fill LM, and ELM has none. Duplicates aren't a choice.
+- **It has whole letters,** and may be any length. It's empty if no name matches, and there may be one before anything is typed.
+- **Adding it** leaves the same names matching, and the next fill is empty. Search again for the letters to offer after it.
+- **In a keyed list** it goes by spellings, so names with the same spelling aren't a choice either. With Mühlenweg and Muhlenweg, mü has the fill HLENWEG.
+
 ## How it works
 The entries are stored in columns (columns.stet), so that a scan tests 32 of them at once. A directory (directory.stet) is stored with them. It has the finished answer for each beginning that more than 128 names share, and narrows any other search to at most 128 names. The search then bisects their restart points and scans forward (column_search.stet), and hops from one next letter to another (hops.stet).
+
+A fill is only worked out when you ask for it (fills.stet). That reads at most 17 entries, and returns a part of the stored bytes.
 
 The first version stored each entry in one piece (rows.stet). Those lists still open, and are searched as they were then, so encode them again to get the speed below. `encode` also uses that layout if a name has over 254 bytes, or if a list is too large for the offsets in the columns (4 GB) or in their directory. The first version can't open a list that's in columns.
 

@@ -25,19 +25,21 @@ run_example 1
 printf '%s\n' "key ' '" "key 'W'" "ELM" "ELM ROAD" "ELMWOOD DRIVE" | diff - printed
 run_example 2
 printf '%s\n' "key 'E'" "key 'L'" "Mühlenweg" "Mulde" "index 2" | diff - printed
+run_example 3
+printf '%s\n' "'STATION '" "'STATION WAY'" | diff - printed
 
 # The package's own `never allocates` claims aren't checked for a program that imports it.
 cat > src/main.stet <<'END'
 import local/streets { Guide }
 
-fn keystroke(guide: Guide, typed: Str) -> (Size, Char?, Size?) {
+fn keystroke(guide: Guide, typed: Str) -> (Size, Char?, Size?, Str) {
   claim never allocates
 
   matches = guide.search(typed)
   var last: Char? = none
   for letter in matches.letters() { last = letter }
   index: Size? = if matches.count() > 0 { guide.callers_index(matches.first) } else { none }
-  (matches.count(), last, index)
+  (matches.count(), last, index, matches.fill())
 }
 
 fn main() {
