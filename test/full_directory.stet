@@ -29,6 +29,8 @@ fn try_list(street_count: Size, magic: Str) {
       if matches.letters().list() != name[size..].first_chars(1).char_list() {
         panic("a search offers the wrong letters")
       }
+
+      if matches.fill() != name[size..] { panic("a search has the wrong fill") }
     }
   }
 }

@@ -92,9 +92,9 @@ fn check_time(job: Str, start: MonotonicTime) {
   if elapsed > time_limit { panic("{job} took more than {time_limit}") }
 }
 
-fn ask(guide: Guide, typed: Str) -> (Size, Size, Bool, List<Char>) {
+fn ask(guide: Guide, typed: Str) -> (Size, Size, Bool, List<Char>, Text) {
   matches = guide.search(typed)
-  (matches.first, matches.end, matches.is_whole_name, matches.letters().list())
+  (matches.first, matches.end, matches.is_whole_name, matches.letters().list(), matches.fill())
 }
 
 // A list holds its table, so the checksums below need the Latin table as it was when they were
@@ -117,8 +117,15 @@ fn try_list(take all: List<Street>, checksum: u32, edit rng: Rng) {
   check_time("opening", start)
 
   start = Clock.monotonic()
-  letter_count = screens.sum(typed => guide.search(typed).letters().count())
+  var letter_count = 0, filled_size = 0
+  for typed in screens {
+    matches = guide.search(typed)
+    letter_count += matches.letters().count()
+    filled_size += matches.fill().size
+  }
+
   check_time("offering {letter_count} letters for {screens.size} keystrokes", start)
+  Console.print("that includes {filled_size} bytes of fills")
 
   // The plain list may be taken to have the names or their spellings, so both are tried.
   all.sort()

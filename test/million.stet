@@ -60,6 +60,7 @@ data Answer {
   count: Size = 0,
   is_whole_name: Bool = false,
   letters: List<Char> = [],
+  fill: Text = "",
 }
 
 // Answers all of the keystrokes in one pass over the plain list.
@@ -70,6 +71,12 @@ fn scan(names: [Text], screens: [Text]) -> Map<Text, Answer> {
       typed = name.slice(0, size) else continue
       edit answer = answers.get(typed) else continue
       answer.first = answer.first else index
+      answer.fill = if answer.count == 0 {
+        name[size..]
+      } else {
+        name[size..].common_prefix(answer.fill)
+      }
+
       answer.count += 1
       match name[size..].chars.first() {
         some(letter) => _ = answer.letters.push_unique(letter)
@@ -88,6 +95,7 @@ fn ask(guide: Guide, typed: Str) -> Answer {
     count: matches.count(),
     is_whole_name: matches.is_whole_name,
     letters: matches.letters().list(),
+    fill: matches.fill(),
   }
 }
 
@@ -105,10 +113,16 @@ fn try_list(names: [Text], screens: [Text], expected: Fingerprint) {
   Console.print("opened {guide.name_count()} names in {opening_time}")
 
   start = Clock.monotonic()
-  var letter_count = 0
-  for typed in screens { letter_count += guide.search(typed).letters().count() }
+  var letter_count = 0, filled_size = 0
+  for typed in screens {
+    matches = guide.search(typed)
+    letter_count += matches.letters().count()
+    filled_size += matches.fill().size
+  }
+
   elapsed = Clock.monotonic() - start
   Console.print("offered {letter_count} letters for {screens.size} keystrokes in {elapsed}")
+  Console.print("that includes {filled_size} bytes of fills")
 
   if opening_time > time_limit { panic("opening took more than {time_limit}") }
   if elapsed > time_limit { panic("the keystrokes took more than {time_limit}") }
