@@ -130,10 +130,11 @@ These hold in every layout, for every list and whatever is typed. The claims are
 - **Storing.** `encode` refuses exactly the lists that are out of order. Whatever it returns opens, and lists the original names in order. `names_in` lists just its range of them.
 - **Storing a keyed list.** `encode_keyed` refuses exactly the tables with a bad entry, and then the lists with a spelling of over 254 bytes, and names the first. Whatever it returns opens, and lists every name exactly once, as written, in the order above, and with the index that you gave it.
 - **Searching.** The range, its `count()`, `is_whole_name` and the letters are those that a scan of the names gives, or in a keyed list a scan of their spellings, and the letters come in order and once each. So a driver who types a name's spelling never meets a grey key, a lit key never leads to no names, and typing a name as it's written finds it.
+- **The fill** is all of the whole letters that every matching name has next, or in a keyed list every matching spelling, and is empty if there's none. So there's a fill just when one key is lit and what's typed isn't a whole name, and it begins with that key. Adding it to what's typed leaves the same range of names, and the next fill is empty.
 - **Opening.** `Guide.open` accepts exactly the bytes that hold a sorted list in rows or columns, with the right checksum and, in columns, the right directory, and those that `encode_keyed` gives for some table and names. It checks that by storing a keyed list again each time. The guide then answers as a scan of that list does, whoever wrote the bytes.
 - **Damage.** A list that opens is refused if any one of its bytes is changed. It's also refused if it's cut short or added to, even if the checksum is then mended. The failure is `not_a_list` just when the header is missing or has an unknown magic, and `bad_checksum` just when it's there and its checksum is wrong.
-- **No crashes.** Encoding, opening, searching, asking for an index, and going through the letters or the names never panic. Each call that encodes, opens, searches, or gives an index or the next letter or name always ends.
-- **No allocation.** Searching, counting the matches, going through the letters and `callers_index` never allocate. The compiler checks that in native code, and not in a JavaScript build.
+- **No crashes.** Encoding, opening, searching, asking for a fill or an index, and going through the letters or the names never panic. Each call that encodes, opens, searches, or gives a fill, an index or the next letter or name always ends.
+- **No allocation.** Searching, counting the matches, going through the letters, `fill` and `callers_index` never allocate. The compiler checks that in native code, and not in a JavaScript build.
 
 The proofs take the standard library's claims as given, and don't cover running out of memory. Damage to several bytes that leaves a right checksum and a well-formed list can't be noticed: that list opens, with its own names.
 
@@ -143,7 +144,7 @@ The proofs take the standard library's claims as given, and don't cover running 
 ## What's only tested
 - That the layouts are the ones that earlier versions wrote. golden/ has whole lists that they stored, which have to open, give a scan's answers and be written again byte for byte. The million streets have to keep their size and checksum in each layout (test/million.stet, test/keyed_million.stet).
 - That the Latin table has the entries above, and none that's bad.
-- Speed: in each layout, opening a million streets in Latin letters has to take under five seconds, and so do 300,000 keystrokes. So does storing a keyed list of them, which may take at most three times the plain list's bytes (test/keyed_million.stet).
+- Speed: in each layout, opening a million streets in Latin letters has to take under five seconds, and so do 300,000 keystrokes with their fills. So does storing a keyed list of them, which may take at most three times the plain list's bytes (test/keyed_million.stet).
 - That `encode` chooses columns for an ordinary list, and rows for a name of over 254 bytes or a list that's too large for the directory's offsets (test/full_directory.stet). No test has a list of over 4 GB, which takes 13 GB to encode, though the proofs cover its answers.
 - Which case of `Damaged` a refused list gets if its checksum is right.
 - That a new program can add the package, run the examples above, and answer a keystroke without allocating (test/readme.sh).

@@ -8,6 +8,7 @@ import ./model/row_format
 import ./model/scan
 import ./model/spelling { is_good, spelled }
 import ./proofs/column_entries
+import ./proofs/filling_in
 import ./proofs/key_entries
 import ./proofs/row_writing
 import ./header
@@ -32,7 +33,7 @@ pub fn listed_after_storing(names: [Text]) -> List<Text> {
   listed
 }
 
-pub data Screen { first: Size, end: Size, is_whole_name: Bool, letters: List<Char> }
+pub data Screen { first: Size, end: Size, is_whole_name: Bool, letters: List<Char>, fill: Text }
 
 // A driver then sees just what a scan of those names would give.
 pub fn typed_after_storing(names: [Text], typed: Str) -> Screen {
@@ -41,6 +42,7 @@ pub fn typed_after_storing(names: [Text], typed: Str) -> Screen {
     scan.is_range(names, typed, result.first, result.end)
       and result.is_whole_name == names.has(typed)
       and scan.are_next_letters(names, typed, result.letters)
+      and scan.is_fill(names, typed, result.fill)
   }
 
   claim never panics
@@ -53,6 +55,7 @@ spec fn Screen.is_for(self, names: [[u8]], typed: [u8]) -> Bool {
   scan.is_range(names, typed, @first, @end)
     and @is_whole_name == names.has(typed)
     and scan.are_next_letters(names, typed, @letters)
+    and scan.is_fill(names, typed, @fill)
 }
 
 fn screen_of(guide: Guide, typed: Str) -> Screen {
@@ -66,7 +69,13 @@ fn screen_of(guide: Guide, typed: Str) -> Screen {
     letters.push(letter)
   }
 
-  Screen { first: matches.first, end: matches.end, is_whole_name: matches.is_whole_name, letters }
+  Screen {
+    first: matches.first,
+    end: matches.end,
+    is_whole_name: matches.is_whole_name,
+    letters,
+    fill: matches.fill(),
+  }
 }
 
 pub data KeyedUse { names: List<Text>, indexes: List<Int>, screen: Screen }
@@ -139,6 +148,47 @@ pub proof fn no_lit_key_is_a_dead_end(guide: Guide, typed: Str, letter: Char, lo
   if guide.spellings().find_where(name => name.starts_with(wanted)) is some(position) {
     streets.typing_on(guide, position, typed, "{letter}")
   }
+}
+
+// Adding the fill leaves the driver just the same names to choose from, and nothing more to fill
+// in.
+pub proof fn filling_in_loses_no_name(guide: Guide, typed: Str, longer: Str) {
+  require longer.bytes == typed.bytes + guide.search(typed).fill().bytes
+
+  claim guide.search(longer).first == guide.search(typed).first
+  claim guide.search(longer).end == guide.search(typed).end
+  claim guide.search(longer).fill().size == 0
+
+  (before, after) = (guide.search(typed), guide.search(longer))
+  (names, so_far) = (guide.spellings(), guide.spelled(typed))
+  unfold scan.is_fill(names, so_far, before.fill())
+  if before.first < before.end {
+    streets.typing_on(guide, before.first, typed, before.fill())
+    filling_in.same_range(
+      names,
+      so_far,
+      before.fill(),
+      before.first,
+      before.end,
+      after.first,
+      after.end,
+    )
+    filling_in.nothing_after(names, so_far, before.fill(), after.fill())
+  } else {
+    prove longer == typed
+  }
+}
+
+// There's a fill just when one key is lit and the driver can't stop here, and it begins with that
+// key.
+pub proof fn only_a_forced_key_is_filled_in(guide: Guide, typed: Str) {
+  spec matches = guide.search(typed)
+
+  claim (matches.fill().size > 0) == (matches.offered().size == 1 and not matches.is_whole_name)
+  claim if matches.fill().size > 0 { matches.fill().starts_with("{matches.offered()[0]}") }
+
+  streets.spelled_is_text(guide, typed)
+  filling_in.as_the_keys(guide.spellings(), guide.spelled(typed), matches.fill(), matches.offered())
 }
 
 fn opens(stored: [u8]) -> Bool {

@@ -54,6 +54,9 @@ internal fn search(blocks: Blocks, typed: [u8]) -> Letters {
     == (result.cursor.index < result.end and blocks.names[result.cursor.index].size == typed.size)
   claim result.is_ready(),
     result.remaining() == letters_in(blocks.names, typed.size, result.cursor.index, result.end)
+  claim result.cursor.is_in(result.blocks),
+    result.blocks.names == blocks.names,
+    result.typed_size == typed.size
   claim never panics
 
   (cursor, fit) = first_not_before(blocks, typed)

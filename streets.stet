@@ -261,15 +261,28 @@ pub type Matches {
   pub readonly first: Size,
   pub readonly end: Size,
   pub readonly is_whole_name: Bool,  // What was typed is itself a name, the one at `first`.
-  next_letters: Letters,
+  next_letters: Letters,  // These are still at their start, so the fill can use their list too.
+  sought: ProofOnly<List<u8>>,
 }
-  claim @first <= @end
+  claim @first <= @end, is_utf8(@sought), scan.is_range(@searched(), @sought, @first, @end)
+  claim match @next_letters.in_rows {
+    some(found) => scan.is_street_list(found.blocks.names)
+      and found.cursor.index == @first
+      and found.cursor.is_in(found.blocks)
+      and found.typed_size == @sought.size
+    none => @next_letters.depth == @sought.size
+  }
+
+spec fn Matches.searched(self) -> [[u8]] {
+  if @next_letters.in_rows is some(found) { found.blocks.names } else { @next_letters.list.names }
+}
 
 // These are what a scan of the names gives.
 pub spec fn Matches.are_for(self, names: [[u8]], typed: [u8]) -> Bool {
   scan.is_range(names, typed, @first, @end)
     and @is_whole_name == names.has(typed)
     and scan.are_next_letters(names, typed, @offered())
+    and scan.is_fill(names, typed, @fill())
 }
 
 pub inline fn Guide.search(self, typed: Str) -> Matches {
@@ -327,6 +340,7 @@ inline fn Opened.search(self, typed: [u8]) -> Matches {
             letter_proofs.letters_in(list.names, typed.size, found.first, found.end)
           ),
         },
+        sought: proof_only(typed),
       }
     }
     :in_rows(blocks) => {
@@ -344,6 +358,7 @@ inline fn Opened.search(self, typed: [u8]) -> Matches {
           in_rows: letters,
           left: proof_only(letters.remaining()),
         },
+        sought: proof_only(typed),
       }
     }
   }
@@ -360,12 +375,15 @@ pub fn Matches.count(self) -> Size {
 // Returns the letters that the driver would have to type next anyway. They stop where the matching
 // names differ, or where one of them ends. They're borrowed from the stored bytes.
 pub inline fn Matches.fill(self) -> Str {
+  claim scan.is_fill(@searched(), @sought, result)
+  claim never panics
   claim never allocates
+  claim terminates
 
   if @first == @end { return "" }
   match @next_letters.in_rows {
-    some(found) => fills.in_rows(found.blocks, found.cursor, @end, found.typed_size)
-    none => fills.in_columns(@next_letters.list, @first, @end, @next_letters.depth)
+    some(found) => fills.in_rows(found.blocks, found.cursor, @end, found.typed_size, @sought)
+    none => fills.in_columns(@next_letters.list, @first, @end, @next_letters.depth, @sought)
   }
 }
 

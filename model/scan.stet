@@ -31,3 +31,20 @@ pub spec fn are_next_letters(names: [[u8]], typed: [u8], letters: [Char]) -> Boo
 pub spec fn leads_somewhere(names: [[u8]], typed: [u8]) -> Bool {
   any i in 0..names.size { names[i].starts_with(typed) }
 }
+
+// Every name that begins with `typed` begins with `longer` too.
+pub spec fn keeps_every_match(names: [[u8]], typed: [u8], longer: [u8]) -> Bool {
+  every i in 0..names.size {
+    if names[i].starts_with(typed) { names[i].starts_with(longer) }
+  }
+}
+
+// The fill is whole letters that rule out no name, and any further letter would rule one out.
+pub spec fn is_fill(names: [[u8]], typed: [u8], fill: [u8]) -> Bool {
+  opaque
+
+  if not leads_somewhere(names, typed) { return fill.size == 0 }
+  is_utf8(fill) and keeps_every_match(names, typed, typed + fill) and every letter: Char {
+    not keeps_every_match(names, typed, typed + fill + "{letter}")
+  }
+}

@@ -50,3 +50,9 @@ internal proof fn typing_on(guide: Guide, position: Int, typed: Str, more: [u8])
     spellings.typing_on(guide.table(), guide.plain_list()[position], typed, more)
   }
 }
+
+internal proof fn spelled_is_text(guide: Guide, typed: Str) {
+  claim is_utf8(guide.spelled(typed))
+
+  if guide.is_keyed() { spellings.spelled_is_plain(guide.table(), typed) }
+}

@@ -22,7 +22,7 @@ spec fn run_end(names: [[u8]], depth: Int, first: Int) -> Int {
   names.size
 }
 
-spec fn Cursor.is_in(self, blocks: Blocks) -> Bool {
+pub spec fn Cursor.is_in(self, blocks: Blocks) -> Bool {
   @index >= blocks.name_count or @at == blocks.offset(@index)
 }
 

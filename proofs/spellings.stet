@@ -121,7 +121,7 @@ pub proof fn typing_on(table: [KeyEntry], name: [u8], typed: [u8], more: [u8]) {
   tidy_stays(replaced(table, typed), more)
 }
 
-proof fn spelled_is_plain(table: [KeyEntry], text: [u8]) {
+pub proof fn spelled_is_plain(table: [KeyEntry], text: [u8]) {
   require is_good(table), is_utf8(text)
   claim is_utf8(spelled(table, text)),
     is_plain(table, spelled(table, text)),
