@@ -12,7 +12,6 @@ import ./model/column_format { shared_of }
 import ./model/row_format { share_letters }
 import ./model/scan
 import ./proofs/column_entries
-import ./proofs/column_runs
 import ./proofs/letters
 import ./proofs/order { agree, byte_at }
 import ./proofs/row_entries
@@ -34,13 +33,7 @@ internal simd fn in_columns(
   claim scan.is_fill(names, typed, result)
   claim never panics
 
-  proof {
-    a_match(names, typed, first, end, first)
-    column_entries.entry(list.bytes, names, first)
-    column_runs.shares(names, first, depth)
-    compared(names[first], names[first], names[first].size)
-  }
-
+  proof a_match(names, typed, first, end, first)
   rest = rest_of(list, first, depth)
   restart = (end - 1).round_down(columns.block_size)
   var shared = depth + rest.size
@@ -51,15 +44,10 @@ internal simd fn in_columns(
   }
 
   for index in max(first, restart) + 1..end {
-    invariant depth <= shared <= names[first].size,
-      has_in_common(names[first], names[index - 1], shared)
+    // `shared` is what the first match has in common with the last one that was read.
+    invariant has_in_common(names[first], names[index - 1], shared)
 
-    proof {
-      a_match(names, typed, first, end, index)
-      column_runs.shares(names, index, depth)
-      next_in_columns(names, first, index, shared)
-    }
-
+    proof next_in_columns(names, first, index, shared)
     shared = min(shared, Int(list.shared(index)))
   }
 
@@ -97,31 +85,21 @@ internal fn in_rows(
 
   spec name = names[first.index]
   var entry = blocks.entry(first.at, proof_only(first.index))
-  proof {
-    a_match(names, typed, first.index, end, first.index)
-    compared(name, name, name.size)
-  }
-
-  prove entry.shared <= depth
+  proof a_match(names, typed, first.index, end, first.index)
   rest = entry.remainder[depth - entry.shared..]
   prove rest == name[depth..]
   restart = (end - 1).round_down(rows.block_size)
   var shared = depth + rest.size
   if restart > first.index {
-    proof a_match(names, typed, first.index, end, restart)
     entry = blocks.entry(blocks.restart_at(restart / rows.block_size), proof_only(restart))
     shared = depth + rest.common_prefix(entry.remainder[depth..]).size
     proof compared(name, names[restart], shared)
   }
 
   for index in max(first.index, restart) + 1..end {
-    invariant depth <= shared <= name.size, has_in_common(name, names[index - 1], shared)
-    invariant entry.next == blocks.offset(index)
-
     entry = blocks.entry(entry.next, proof_only(index))
     proof {
       a_match(names, typed, first.index, end, index - 1)
-      a_match(names, typed, first.index, end, index)
       row_entries.shares(names[index - 1], names[index], entry.shared, depth)
       next_in_rows(names, first.index, index, shared, entry.shared)
     }

@@ -174,8 +174,6 @@ pub proof fn filling_in_loses_no_name(guide: Guide, typed: Str, longer: Str) {
       after.end,
     )
     filling_in.nothing_after(names, so_far, before.fill(), after.fill())
-  } else {
-    prove longer == typed
   }
 }
 

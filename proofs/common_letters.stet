@@ -24,18 +24,13 @@ proof fn a_match(names: [[u8]], typed: [u8], first: Int, end: Int, i: Int) {
   claim is_utf8(names[i]), names[i].starts_with(typed), names[i].is_boundary(typed.size)
   claim if i > 0 { agree(names[i], names[i - 1], typed.size) == (i > first) }
 
-  order.is_text(names, i)
   letters.text_ends_at_boundary(names[i], typed)
-  order.starts_with_agrees(names[i], typed)
-  if i > 0 { order.starts_with_agrees(names[i - 1], typed) }
 }
 
 proof fn compared(name: [u8], other: [u8], shared: Int) {
   require 0 <= shared <= name.size, agree(name, other, shared)
   require shared == name.size or byte_at(name, shared) != byte_at(other, shared)
   claim has_in_common(name, other, shared)
-
-  unfold has_in_common(name, other, shared)
 }
 
 // Sorted names that have parted never agree again.
@@ -44,8 +39,6 @@ proof fn one_further(names: [[u8]], first: Int, i: Int, count: Int) {
   claim agree(names[first], names[i], count)
     == (agree(names[first], names[i - 1], count) and agree(names[i - 1], names[i], count))
 
-  order.in_order(names, first, i - 1)
-  order.in_order(names, i - 1, i)
   if agree(names[first], names[i], count) {
     order.between(names[first], names[i - 1], names[i], count)
   }
@@ -57,15 +50,11 @@ proof fn next_in_columns(names: [[u8]], first: Int, i: Int, shared: Int) {
   claim has_in_common(names[first], names[i], min(shared, shared_of(names, i)))
 
   (name, least) = (names[first], min(shared, shared_of(names, i)))
-  unfold has_in_common(name, names[i - 1], shared)
   prove every count in 0..=name.size {
     if name.is_boundary(count) { agree(name, names[i], count) == (count <= least) }
   } by {
     one_further(names, first, i, count)
-    column_runs.shares(names, i, count)
   }
-
-  unfold has_in_common(name, names[i], least)
 }
 
 proof fn next_in_rows(names: [[u8]], first: Int, i: Int, shared: Int, stored: Int) {
@@ -75,9 +64,6 @@ proof fn next_in_rows(names: [[u8]], first: Int, i: Int, shared: Int, stored: In
   claim has_in_common(names[first], names[i], min(shared, stored))
 
   (name, least) = (names[first], min(shared, stored))
-  order.is_text(names, first)
-  order.is_text(names, i - 1)
-  unfold has_in_common(name, names[i - 1], shared)
   prove every count in 0..=name.size {
     if name.is_boundary(count) { agree(name, names[i], count) == (count <= least) }
   } by {
@@ -87,8 +73,6 @@ proof fn next_in_rows(names: [[u8]], first: Int, i: Int, shared: Int, stored: In
       row_entries.shares(names[i - 1], names[i], stored, count)
     }
   }
-
-  unfold has_in_common(name, names[i], least)
 }
 
 // `size` is the last place between letters that isn't past `limit`.
@@ -106,23 +90,16 @@ proof fn is_the_fill(names: [[u8]], typed: [u8], first: Int, end: Int, shared: I
   require is_last_boundary(names[first][typed.size..], shared - typed.size, fill.size)
   claim scan.is_fill(names, typed, fill)
 
-  (name, last, longer) = (names[first], names[end - 1], typed + fill)
-  a_match(names, typed, first, end, first)
-  utf8_join(typed, fill)
+  (name, longer) = (names[first], typed + fill)
   prove name.starts_with(longer)
   ends_decide(names, typed, first, end, shared, longer)
   prove every letter: Char {
     not scan.keeps_every_match(names, typed, longer + "{letter}")
   } by {
-    utf8_join(longer, "{letter}")
-    ends_decide(names, typed, first, end, shared, longer + "{letter}")
     if name.starts_with(longer + "{letter}") {
       letters.text_ends_at_boundary(name, longer + "{letter}")
-      prove name[typed.size..].is_boundary(fill.size + "{letter}".size)
     }
   }
-
-  unfold scan.is_fill(names, typed, fill)
 }
 
 // The first match and the last decide whether all of them begin with some text.
@@ -133,20 +110,14 @@ proof fn ends_decide(names: [[u8]], typed: [u8], first: Int, end: Int, shared: I
     == (names[first].starts_with(longer) and longer.size <= shared)
 
   (name, last) = (names[first], names[end - 1])
-  prove name.starts_with(typed), last.starts_with(typed)
   if name.starts_with(longer) {
     order.is_text(names, first)
     letters.text_ends_at_boundary(name, longer)
     unfold has_in_common(name, last, shared)
-    prove agree(name, last, longer.size) == (longer.size <= shared)
-    order.starts_with_agrees(name, longer)
     order.starts_with_agrees(last, longer)
     if longer.size <= shared {
       prove every i in first..end { names[i].starts_with(longer) } by {
         order.in_order(names, first, i)
-        order.in_order(names, i, end - 1)
-        order.between(name, names[i], last, longer.size)
-        order.starts_with_agrees(names[i], longer)
       }
     }
   }

@@ -28,9 +28,6 @@ pub proof fn same_range(
   require keeps_every_match(names, typed, typed + fill), first < end
   require is_range(names, typed, first, end), is_range(names, typed + fill, new_first, new_end)
   claim new_first == first, new_end == end
-
-  prove names[first].starts_with(typed + fill), names[end - 1].starts_with(typed + fill)
-  prove names[new_first].starts_with(typed), names[new_end - 1].starts_with(typed)
 }
 
 pub proof fn nothing_after(names: [[u8]], typed: [u8], fill: [u8], next: [u8]) {
