@@ -125,15 +125,15 @@ In rows, a keystroke's time grows with the letters that it offers. With 3,000 di
 For the million streets in mixed case of test/keyed_million.stet, a keyed list takes 23.6 MB, which is 2.6 times the plain one. Storing takes 0.6 s, opening 0.9 s and 300,000 keystrokes 0.05 s. Opening needs about 180 MB, which it frees before it returns. A name is stored by what it shares with the one before, so a list whose neighbors keep changing between capitals and small letters takes more.
 
 ## What's proved
-These hold in every layout, for every list and whatever is typed. The claims are in streets.stet, and proved.stet follows a list through the real calls. model/ says what a scan gives, what spellings and their order are, and how rows, columns and tables are laid out. proofs/ has the lemmas.
+These hold in every layout, for every list and whatever is typed. In a plain list, a name's spelling is the name itself. The claims are in streets.stet, and proved.stet follows a list through the real calls. model/ says what a scan gives, what spellings and their order are, and how rows, columns and tables are laid out. proofs/ has the lemmas.
 
 - **Storing.** `encode` refuses exactly the lists that are out of order. Whatever it returns opens, and lists the original names in order. `names_in` lists just its range of them.
 - **Storing a keyed list.** `encode_keyed` refuses exactly the tables with a bad entry, and then the lists with a spelling of over 254 bytes, and names the first. Whatever it returns opens, and lists every name exactly once, as written, in the order above, and with the index that you gave it.
-- **Searching.** The range, its `count()`, `is_whole_name` and the letters are those that a scan of the names gives, or in a keyed list a scan of their spellings, and the letters come in order and once each. So a driver who types a name's spelling never meets a grey key, a lit key never leads to no names, and typing a name as it's written finds it.
-- **The fill** is all of the whole letters that every matching name has next, or in a keyed list every matching spelling, and is empty if there's none. So there's a fill just when one key is lit and what's typed isn't a whole name, and it begins with that key. Adding it to what's typed leaves the same range of names, and the next fill is empty.
-- **Opening.** `Guide.open` accepts exactly the bytes that hold a sorted list in rows or columns, with the right checksum and, in columns, the right directory, and those that `encode_keyed` gives for some table and names. It checks that by storing a keyed list again each time. The guide then answers as a scan of that list does, whoever wrote the bytes.
+- **Searching.** The range, its `count()`, `is_whole_name` and the letters are those that a scan of the spellings gives, and the letters come in order and once each. So each next letter of a spelling is offered, every letter that's offered leads to a name, and typing a name as it's written finds it. Nothing checks that your keyboard has those letters: the Latin table leaves `(`, `‘` and `ễ` as they are, for example.
+- **The fill** is all of the whole letters that every matching spelling has next, and is empty if no name matches. So there's a fill just when one key is lit and what's typed isn't a whole name, and it begins with that key. Adding it to what's typed leaves the same range of names, and the next fill is empty.
+- **Opening.** `Guide.open` accepts a plain list just when it's well formed and sorted, and has the right checksum and, in columns, the right directory. It accepts a keyed list just when `encode_keyed` could have given those bytes, which it checks on every call by storing the list again. The guide then answers as a scan of that list does, whoever wrote the bytes.
 - **Damage.** A list that opens is refused if any one of its bytes is changed. It's also refused if it's cut short or added to, even if the checksum is then mended. The failure is `not_a_list` just when the header is missing or has an unknown magic, and `bad_checksum` just when it's there and its checksum is wrong.
-- **No crashes.** Encoding, opening, searching, asking for a fill or an index, and going through the letters or the names never panic. Each call that encodes, opens, searches, or gives a fill, an index or the next letter or name always ends.
+- **No crashes.** Encoding, opening, searching, asking for a fill or an index, and going through the letters or the names never panic, unless you give a range or a position that's outside the list (below). Each call that encodes, opens, searches, or gives a fill, an index or the next letter or name always ends.
 - **No allocation.** Searching, counting the matches, going through the letters, `fill` and `callers_index` never allocate. The compiler checks that in native code, and not in a JavaScript build.
 
 The proofs take the standard library's claims as given, and don't cover running out of memory. Damage to several bytes that leaves a right checksum and a well-formed list can't be noticed: that list opens, with its own names.
