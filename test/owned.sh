@@ -1,5 +1,6 @@
 #!/bin/sh
-# Keeps an opened list between calls, in a new program, as a navigator would.
+# Keeps an opened list between calls, as a navigator would: in a record of a new program, and then in
+# a handle for another language, which can hold nothing that borrows.
 set -eu
 
 package=$PWD
@@ -40,3 +41,41 @@ fn main() {
 END
 stet run src/main.stet > printed
 printf '%s\n' "0 to 2" HL Mühlenweg Mulde "index 1" "index 2" "T JOHNS ROAD" | diff - printed
+
+cat > src/navigator.stet <<'END'
+import local/streets { Damaged, OwnedGuide }
+
+pub type Navigator { list: OwnedGuide }
+
+export fn Navigator.new(take stored: List<u8>) -> Navigator fails Damaged {
+  Navigator { list: OwnedGuide.open(stored) }
+}
+
+export fn Navigator.fill(self, typed: Str) -> Text { @list.guide().search(typed).fill() }
+END
+stet check src/navigator.stet --lib c,js,python
+stet build --lib python src/navigator.stet -o dist/python
+python3 -m zipfile -e dist/python/*.whl dist/site-packages
+
+PYTHONPATH=dist/site-packages python3 -B - "$package/golden" <<'END'
+import sys
+from pathlib import Path
+from stet_navigator import Damaged, Navigator
+
+for file, typed, fill in [
+    ("roads.slg1", "1999", " ROAD"),
+    ("roads.slc2", "1999", " ROAD"),
+    ("towns.slk3", "M", "UEhlenweg"),
+]:
+    stored = bytearray(Path(sys.argv[1], file).read_bytes())
+    with Navigator(stored) as navigator:
+        stored[:] = bytes(len(stored))  # The host is free to use its own memory again.
+        assert navigator.fill(typed) == fill, file
+
+try:
+    Navigator(b"SLC")
+except Damaged:
+    pass
+else:
+    sys.exit("a damaged list opened")
+END
