@@ -16,6 +16,7 @@ In a plain list, each name and whatever is typed is its own spelling.
 8. A list that an earlier version stored still opens, and gives the same answers. A directory, and all of a keyed list, is checked by making it again, so any change to how one is made needs a new layout, with a magic of its own.
 9. The fill is all of the whole letters that every matching spelling has next, however many. It's empty if no name matches.
 10. Adding the fill to what's typed loses none of the matching names, and the next fill is then empty.
+11. A list that owns its bytes answers and refuses exactly as one that borrows them. It's checked once, its bytes aren't copied, and its keystrokes never allocate.
 
 ## Other rules
 - When no name matches, `first` and `end` are both the index at which such a name would be inserted.

@@ -192,6 +192,16 @@ pub fn open(stored: [u8]) -> Columns fails Damaged {
   Columns { bytes: stored[..tails_end + spare_size], name_count, names: proof_only(names) }
 }
 
+// Views the bytes of what `open` returned, which need no further check.
+internal inline fn view(bytes: [u8], opened: ProofOnly<Columns>) -> Columns {
+  from bytes
+  proved require bytes == opened.bytes, header.count_in(bytes) == opened.name_count
+
+  claim identical(result, opened)
+
+  Columns { bytes, name_count: header.checked_count(bytes), names: proof_only(opened.names) }
+}
+
 // Returns where the tails end.
 simd fn check_entries(bytes: [u8], name_count: Position) -> Size fails Damaged {
   require tails_at(name_count) + spare_size <= bytes.size

@@ -247,7 +247,10 @@ pub fn write(list: Columns) -> List<u8>? {
 pub fn open(list: Columns, stored: [u8]) -> Directory? {
   from stored
 
-  claim if result is some(directory) { directory.names() == list.names }
+  claim if result is some(directory) {
+    directory.names() == list.names and directory.lies_in(stored)
+  }
+
   claim (result is not none) == is_directory(stored, list.names)
 
   made = try make(list)
@@ -260,6 +263,45 @@ pub fn open(list: Columns, stored: [u8]) -> Directory? {
     cells: after_keys[..made.cells.size],
     answers,
     made: proof_only(made),
+  }
+}
+
+pub spec fn Directory.lies_in(self, stored: [u8]) -> Bool { stored == @keys + @cells + @answers }
+
+// Where a directory's parts are. The stored bytes don't say, so only `open` can find that out.
+pub type Outline {
+  cells_at: Size,
+  answers_at: Size,
+  pub readonly size: Size,
+  pub readonly opened: ProofOnly<Directory>,
+}
+  claim @cells_at == @opened.keys.size, @answers_at == @cells_at + @opened.cells.size
+  claim @size == @answers_at + @opened.answers.size
+
+pub fn Directory.outline(self) -> Outline {
+  claim identical(result.opened, self)
+
+  answers_at = @keys.size + @cells.size
+  Outline {
+    cells_at: @keys.size,
+    answers_at,
+    size: answers_at + @answers.size,
+    opened: proof_only(self),
+  }
+}
+
+// Views what `open` has accepted, which needs no further check.
+internal inline fn view(stored: [u8], outline: Outline) -> Directory {
+  from stored
+  proved require outline.opened.lies_in(stored)
+
+  claim identical(result, outline.opened)
+
+  Directory {
+    keys: stored[..outline.cells_at],
+    cells: stored[outline.cells_at..outline.answers_at],
+    answers: stored[outline.answers_at..],
+    made: proof_only(outline.opened.made),
   }
 }
 

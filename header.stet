@@ -83,6 +83,15 @@ pub spec fn heads(stored: [u8], magic: [u8], name_count: Int) -> Bool {
 
 pub spec fn count_in(stored: [u8]) -> Int { stored.le64(8) else 0 }
 
+// Returns the count of names in a header that has been checked.
+internal inline fn checked_count(stored: [u8]) -> Size {
+  proved require stored.size >= size, count_in(stored) <= 1 << 56
+
+  claim result == count_in(stored)
+
+  Size(stored.load_le64(count_at))
+}
+
 // Checks the magic and the checksum, and returns the count of names.
 pub fn check(stored: [u8], layout: Layout) -> Size fails Damaged {
   claim succeeds == (heads(stored, layout.magic, count_in(stored)) and count_in(stored) <= 1 << 56)

@@ -203,6 +203,8 @@ pub fn open(stored: [u8]) -> (Keyed, [u8]) fails Damaged {
     header.is_sealed(stored)
       and is_stored(stored, result.0.table.entries, result.0.given)
       and streets.holds(result.1, result.0.spellings())
+      and result.0.lies_in(stored)
+      and result.1 == spellings_in(stored)
   }
 
   claim every entries: List<KeyEntry>, names: List<Text> {
@@ -221,7 +223,10 @@ pub fn open(stored: [u8]) -> (Keyed, [u8]) fails Damaged {
 
 fn open_parts(stored: [u8]) -> (Keyed, [u8])? {
   claim if result is some((list, spellings)) {
-    is_stored(stored, list.table.entries, list.given) and streets.holds(spellings, list.spellings())
+    is_stored(stored, list.table.entries, list.given)
+      and streets.holds(spellings, list.spellings())
+      and list.lies_in(stored)
+      and spellings == spellings_in(stored)
   }
 
   claim every used: Keys, original: List<Text> {
@@ -244,6 +249,36 @@ fn open_parts(stored: [u8]) -> (Keyed, [u8])? {
   again = try write_again(table, given)
   if again != stored { return none }
   (Keyed { table, names, indexes: order, given: proof_only(given) }, parts.spellings)
+}
+
+pub spec fn spellings_in(stored: [u8]) -> [u8] {
+  if split(stored) is some(parts) { parts.spellings } else { [] }
+}
+
+pub spec fn Keyed.lies_in(self, stored: [u8]) -> Bool {
+  split(stored) is some(parts)
+    and parts.table == @table.bytes
+    and @names.lies_in(parts.names)
+    and identical(indexes.open(parts.indexes, @names.name_count), some(@indexes))
+}
+
+// Views what `open` has accepted, which needs no further check.
+internal inline fn view(stored: [u8], opened: ProofOnly<Keyed>) -> (Keyed, [u8]) {
+  from stored
+  proved require opened.lies_in(stored)
+
+  claim identical(result.0, opened), result.1 == spellings_in(stored)
+
+  parts = split(stored) else panic("it was split when the list was opened")
+  names = rows.view(parts.names, proof_only(opened.names))
+  list = Keyed {
+    table: keys.view(parts.table, proof_only(opened.table)),
+    names,
+    indexes: indexes.open(parts.indexes, names.name_count) else panic("they've been opened before"),
+    given: proof_only(opened.given),
+  }
+
+  (list, parts.spellings)
 }
 
 // A proof can follow a call that builds a list only if its result is optional, as this one's is.

@@ -169,6 +169,16 @@ pub fn open(bytes: [u8]) -> Keys? {
   just_written(bytes, entries)
 }
 
+// Views what `open` has accepted, which needs no further check.
+internal inline fn view(bytes: [u8], opened: ProofOnly<Keys>) -> Keys {
+  from bytes
+  proved require bytes == opened.bytes
+
+  claim identical(result, opened)
+
+  Keys { bytes, entries: proof_only(opened.entries) }
+}
+
 inline fn Keys.code_at(self, index: Size) -> u32 {
   proved require index < @entries.size
 

@@ -29,7 +29,7 @@ import ./header { Damaged }
 const offset_size = 8
 pub const block_size = 16
 
-// The parts of a stored list. Only `open` makes one, so the entries have been checked.
+// The parts of a stored list. Each comes from `open`, so the entries have been checked.
 pub type Blocks {
   pub readonly name_count: Size,
   restart_table: [u8],
@@ -103,19 +103,48 @@ pub fn open(stored: [u8], must_be_sorted: Bool = true) -> Blocks fails Damaged {
   claim succeeds
     == (is_stored(stored, names_of(stored))
       and (not must_be_sorted or scan.is_street_list(names_of(stored))))
-  claim if succeeds { result.names == names_of(stored) }
+  claim if succeeds { result.names == names_of(stored) and result.lies_in(stored) }
   claim (fails :not_a_list) == not header.begins(stored, "SLG1")
   claim (fails :bad_checksum) == (header.begins(stored, "SLG1") and not header.is_sealed(stored))
   claim never panics
 
   name_count = header.check(stored, :rows)
-  entries_at = header.size + name_count.ceil_div(block_size) * offset_size
-  if entries_at > stored.size { fail :bad_count }
+  at = entries_at(name_count)
+  if at > stored.size { fail :bad_count }
 
-  (restart_table, entries) = (stored[header.size..entries_at], stored[entries_at..])
+  (restart_table, entries) = (stored[header.size..at], stored[at..])
   proof row_entries.checks_suffice(restart_table, entries, name_count)
   check_entries(restart_table, entries, name_count, must_be_sorted)
   Blocks { name_count, restart_table, entries, names: proof_only(names_of(stored)) }
+}
+
+inline fn entries_at(name_count: Size) -> Int {
+  header.size + name_count.ceil_div(block_size) * offset_size
+}
+
+pub spec fn Blocks.lies_in(self, stored: [u8]) -> Bool {
+  at = row_format.entries_at(@name_count)
+  header.count_in(stored) == @name_count
+    and at <= stored.size
+    and @restart_table == stored[16..at]
+    and @entries == stored[at..]
+}
+
+// Views what `open` has accepted, which needs no further check.
+internal inline fn view(stored: [u8], opened: ProofOnly<Blocks>) -> Blocks {
+  from stored
+  proved require opened.lies_in(stored)
+
+  claim identical(result, opened)
+
+  name_count = header.checked_count(stored)
+  at = entries_at(name_count)
+  Blocks {
+    name_count,
+    restart_table: stored[header.size..at],
+    entries: stored[at..],
+    names: proof_only(opened.names),
+  }
 }
 
 // A faulty writer gets its checksum right too, so this checks all that the readers rely on.

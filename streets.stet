@@ -7,6 +7,7 @@ pub module
 
 part proofs/guides
 
+import cost
 import ./model/column_format
 import ./model/directory_format
 import ./model/listing
@@ -198,6 +199,7 @@ pub fn Guide.open(stored: [u8]) -> Guide fails Damaged {
   claim (fails :not_a_list) == not header.is_present(stored)
   claim (fails :bad_checksum) == (header.is_present(stored) and not header.is_sealed(stored))
 
+  claim if succeeds { result.lies_in(stored) }
   claim never panics
   claim terminates
 
@@ -219,7 +221,10 @@ pub fn Guide.open(stored: [u8]) -> Guide fails Damaged {
 
 fn open_plain(stored: [u8]) -> Opened fails Damaged {
   claim succeeds == holds(stored, names_in(stored))
-  claim if succeeds { result.is_sound() and result.names() == names_in(stored) }
+  claim if succeeds {
+    result.is_sound() and result.names() == names_in(stored) and result.lies_in(stored)
+  }
+
   claim if not stored.starts_with("SLK3") {
     (fails :not_a_list) == (not header.is_present(stored))
       and (fails :bad_checksum) == (header.is_present(stored) and not header.is_sealed(stored))
@@ -230,6 +235,69 @@ fn open_plain(stored: [u8]) -> Opened fails Damaged {
   list = columns.open(stored)
   shortcuts = directory.open(list, stored[list.bytes.size..]) else fail :trailing_bytes
   :in_columns(list, shortcuts)
+}
+
+// A list that has been opened and owns the stored bytes, so it can be kept anywhere. A record can't
+// borrow from itself, so in place of a guide this has what's needed to find one's parts again.
+pub type OwnedGuide {
+  stored: List<u8>,
+  list: Outline,
+  keyed: ProofOnly<Keyed>?,  // All that this has at run time is whether the list is keyed.
+  opened: ProofOnly<Guide>,
+}
+  claim identical(@list.opened(), @opened.list), identical(@keyed, @opened.keyed)
+  claim @opened.lies_in(@stored)
+
+// Takes the bytes, and checks them just as `Guide.open` does.
+pub fn OwnedGuide.open(take stored: List<u8>) -> OwnedGuide fails Damaged {
+  claim if Guide.open(old stored) returns guide { succeeds and identical(result.guide(), guide) }
+  claim every refusal: Damaged { (fails refusal) == (Guide.open(old stored) fails refusal) }
+  claim never panics
+  claim terminates
+
+  guide = Guide.open(stored)
+  list = guide.list.outline()
+  parts: ProofOnly<Keyed>? = if guide.keyed is some(found) { some(proof_only(found)) } else { none }
+  OwnedGuide { stored, list, keyed: parts, opened: proof_only(guide) }
+}
+
+// Lends a guide to the list. Nothing is checked or copied, so this can be done for each keystroke.
+pub inline fn OwnedGuide.guide(self) -> Guide {
+  claim identical(result, @opened)
+  claim cost.steps() == 0  // It has no loop, and compares and copies no bytes.
+  claim never panics
+  claim never allocates
+
+  opened = @keyed else return Guide { list: @list.view(@stored), keyed: none }
+  (parts, stored_spellings) = keyed.view(@stored, opened)
+  Guide { list: @list.view(stored_spellings), keyed: parts }
+}
+
+// An opened list, without the bytes that it borrows.
+type Outline = in_columns(ProofOnly<Columns>, directory.Outline) | in_rows(ProofOnly<Blocks>)
+
+fn Opened.outline(self) -> Outline {
+  claim identical(result.opened(), self)
+
+  match self {
+    :in_columns(list, shortcuts) => :in_columns(proof_only(list), shortcuts.outline())
+    :in_rows(blocks) => :in_rows(proof_only(blocks))
+  }
+}
+
+inline fn Outline.view(self, stored: [u8]) -> Opened {
+  from stored
+  proved require @opened().lies_in(stored)
+
+  claim identical(result, @opened())
+
+  match self {
+    :in_columns(list, shortcuts) => {
+      at = stored.size - shortcuts.size
+      :in_columns(columns.view(stored[..at], list), directory.view(stored[at..], shortcuts))
+    }
+    :in_rows(blocks) => :in_rows(rows.view(stored, blocks))
+  }
 }
 
 pub fn Guide.name_count(self) -> Size {

@@ -21,6 +21,31 @@ proof fn read_back(stored: [u8], names: [[u8]]) {
   }
 }
 
+// The guide's parts are borrowed from these bytes.
+spec fn Guide.lies_in(self, stored: [u8]) -> Bool {
+  match @keyed {
+    some(parts) => parts.lies_in(stored) and @list.lies_in(keyed.spellings_in(stored))
+    none => @list.lies_in(stored)
+  }
+}
+
+spec fn Opened.lies_in(self, stored: [u8]) -> Bool {
+  match self {
+    :in_columns(list, shortcuts) => stored.starts_with(list.bytes)
+      and header.count_in(stored) == list.name_count
+      and shortcuts.lies_in(stored[list.bytes.size..])
+    :in_rows(blocks) => blocks.lies_in(stored)
+  }
+}
+
+// The list that an outline was taken from.
+spec fn Outline.opened(self) -> Opened {
+  match self {
+    :in_columns(list, shortcuts) => :in_columns(list, shortcuts.opened)
+    :in_rows(blocks) => :in_rows(blocks)
+  }
+}
+
 proof fn as_a_scan(names: [[u8]], typed: [u8], first: Int, end: Int) {
   require scan.is_street_list(names), is_utf8(typed), scan.is_range(names, typed, first, end)
   claim names.has(typed) == (first < end and names[first].size == typed.size)
