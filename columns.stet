@@ -23,7 +23,8 @@ import ./proofs/column_runs { is_part, least_shared }
 import ./proofs/column_writing { is_written }
 import ./proofs/order { byte_at }
 import ./chunks
-import ./header { Damaged }
+import ./damage { Damaged }
+import ./header
 
 pub const block_size = 16
 pub const duplicate: u8 = 255

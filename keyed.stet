@@ -17,7 +17,8 @@ import ./model/listing { all_fit, arranged, is_first_long, is_order, spellings_o
 import ./model/spelling { is_first_bad, is_good, spelled }
 import ./proofs/key_entries
 import ./columns { max_name_size }
-import ./header { Damaged }
+import ./damage { Damaged }
+import ./header
 import ./indexes { Indexes }
 import ./keys { BadKeyEntry, KeyEntry, Keys }
 import ./rows { Blocks }

@@ -24,7 +24,8 @@ import ./proofs/letters
 import ./proofs/order { name_at }
 import ./proofs/row_entries { name_in, names_in, passes }
 import ./proofs/row_writing { is_written }
-import ./header { Damaged }
+import ./damage { Damaged }
+import ./header
 
 const offset_size = 8
 pub const block_size = 16

@@ -20,6 +20,7 @@ import ./proofs/order
 import ./proofs/spellings
 import ./column_search
 import ./columns { Columns }
+import ./damage
 import ./directory { Directory }
 import ./fills
 import ./header
@@ -30,7 +31,7 @@ import ./latin
 import ./row_search
 import ./rows { Blocks }
 
-pub type Damaged = header.Damaged
+pub type Damaged = damage.Damaged
 pub type KeyEntry = keys.KeyEntry
 pub type BadKeyEntry = keys.BadKeyEntry
 pub type LongSpelling = keyed.LongSpelling
