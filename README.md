@@ -20,6 +20,8 @@ Add the package with `stet add DIR local/streets`, where DIR is this folder.
 | `encode_keyed(table, names)` | Returns the bytes of a keyed list (below), for names in any order. It fails with `BadKeyEntry` or `LongSpelling`, each of which has the first index that's at fault. |
 | `latin_table()` | Returns a key table for Latin letters, as a list of `KeyEntry { letter, spelling }` that you may alter. |
 | `Guide.open(stored)` | Checks all of the bytes, and borrows them. It fails with `Damaged`. |
+| `OwnedGuide.open(stored)` | Checks the bytes in the same way, and takes them, so that the list can be kept (below). |
+| `owned.guide()` | Lends a `Guide` to that list, with no further check or copy. |
 | `guide.search(typed)` | Returns the range of names that begin with `typed`, as `first`, `end` and `count()`. `is_whole_name` says whether `typed` is itself a name. |
 | `matches.letters()` | Goes through the letters that can come next, in order and once each. |
 | `matches.fill()` | Returns the letters that the driver would have to type next anyway (below). |

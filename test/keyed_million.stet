@@ -1,8 +1,9 @@
 // Stores a million invented streets in mixed case as a keyed list, checks its size and speed, and
-// compares its answers with those of a plain list of the spellings, which million.stet checks.
+// compares its answers with those of a plain list of the spellings, which million.stet checks. The
+// list is then handed over, and timed again.
 
 import random { Rng }
-import streets { Guide }
+import streets { Guide, OwnedGuide }
 
 const street_count = 1_000_000
 const keystroke_count = 300_000
@@ -97,6 +98,31 @@ fn ask(guide: Guide, typed: Str) -> (Size, Size, Bool, List<Char>, Text) {
   (matches.first, matches.end, matches.is_whole_name, matches.letters().list(), matches.fill())
 }
 
+// Returns how many letters are offered, and the size of the fill.
+fn keystroke(list: OwnedGuide, typed: Str) -> (Size, Size) {
+  claim never allocates
+
+  matches = list.guide().search(typed)
+  (matches.letters().count(), matches.fill().size)
+}
+
+fn try_owned(take stored: List<u8>, screens: [Text], plain: Guide) {
+  var start = Clock.monotonic()
+  list = OwnedGuide.open(stored)
+  check_time("handing over", start)
+
+  start = Clock.monotonic()
+  sizes = screens.map(typed => keystroke(list, typed))
+  check_time("answering {screens.size} keystrokes in separate calls", start)
+
+  for at, typed in screens {
+    wanted = ask(plain, typed)
+    if ask(list.guide(), typed) != wanted or sizes[at] != (wanted.3.size, wanted.4.size) {
+      panic("the owned list's answer for {typed} isn't the plain list's")
+    }
+  }
+}
+
 // A list holds its table, so the checksums below need the Latin table as it was when they were
 // taken.
 fn first_latin_table() -> List<streets.KeyEntry> {
@@ -148,6 +174,8 @@ fn try_list(take all: List<Street>, checksum: u32, edit rng: Rng) {
       panic("the answer for {typed} isn't the plain list's")
     }
   }
+
+  try_owned(stored, screens, plain)
 }
 
 fn main() {

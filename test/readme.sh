@@ -30,7 +30,7 @@ printf '%s\n' "'STATION '" "'STATION WAY'" | diff - printed
 
 # The package's own `never allocates` claims aren't checked for a program that imports it.
 cat > src/main.stet <<'END'
-import local/streets { Guide }
+import local/streets { Guide, OwnedGuide }
 
 fn keystroke(guide: Guide, typed: Str) -> (Size, Char?, Size?, Str) {
   claim never allocates
@@ -42,9 +42,16 @@ fn keystroke(guide: Guide, typed: Str) -> (Size, Char?, Size?, Str) {
   (matches.count(), last, index, matches.fill())
 }
 
+fn owned_keystroke(list: OwnedGuide, typed: Str) -> (Size, Char?, Size?, Str) {
+  claim never allocates
+
+  keystroke(list.guide(), typed)
+}
+
 fn main() {
   stored = streets.encode(["ELM"])
   _ = keystroke(Guide.open(stored), "E")
+  _ = owned_keystroke(OwnedGuide.open(stored), "E")
 }
 END
 stet prove
