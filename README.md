@@ -37,6 +37,34 @@ demo/main.stet searches a keyed list, and draws a keyboard after each letter of 
 
     stet build demo/main.stet -o tmp/demo && tmp/demo ST JOHN
 
+## Keeping a list open
+A `Guide` borrows the stored bytes, as above, so it can't be kept in a record with them. If your navigator is called once for each keystroke, hand the bytes over to an `OwnedGuide`. You can return that, keep it in a record, or hold it in a handle for another language.
+
+    import local/streets { OwnedGuide }
+
+    type Navigator { list: OwnedGuide }
+
+    fn Navigator.start(take stored: List<u8>) -> Navigator {
+      Navigator { list: OwnedGuide.open(stored) }
+    }
+
+    fn Navigator.show(self, typed: Str) {
+      guide = @list.guide()
+      matches = guide.search(typed)
+      for letter in matches.letters() { Console.print("key '{letter}'") }
+      for name in guide.names_in(matches.first, matches.end) { Console.print(name) }
+    }
+
+    fn main() {
+      navigator = Navigator.start(streets.encode(["ELM ROAD", "OAK LANE", "OLD STREET"]))
+      navigator.show("OA")  // The key 'K', and then OAK LANE
+    }
+
+- **The bytes,** of any layout, are checked once, with the refusals of `Guide.open`. They're moved, unless you use them again afterward.
+- **`guide()`** takes the same short time for any list, so call it on each keystroke.
+- **A copy** of an `OwnedGuide` has its own copy of the bytes, so keep just one, and lend it.
+- **For another language,** export your own record's methods, as test/owned.sh does for Python. An export may fail with `Damaged`.
+
 ## Keyed lists
 A keyed list finds names from a plain keyboard, and lists them as they were written. The stored bytes hold its table too, so the navigator opens it as it would a plain one.
 
@@ -102,6 +130,8 @@ The fill is the letters that leave no choice, so the navigator can add them to w
 ## How it works
 The entries are stored in columns (columns.stet), so that a scan tests 32 of them at once. A directory (directory.stet) is stored with them. It has the finished answer for each beginning that more than 128 names share, and narrows any other search to at most 128 names. The search then bisects their restart points and scans forward (column_search.stet), and hops from one next letter to another (hops.stet).
 
+An `OwnedGuide` keeps the bytes, their layout and where the directory's parts are. It finds the other parts again from the sizes that are stored with them.
+
 A fill is only worked out when you ask for it (fills.stet). That reads at most 17 entries, and returns a part of the stored bytes.
 
 The first version stored each entry in one piece (rows.stet). Those lists still open, and are searched as they were then, so encode them again to get the speed below. `encode` also uses that layout if a name has over 254 bytes, or if a list is too large for the offsets in the columns (4 GB) or in their directory. The first version can't open a list that's in columns.
@@ -134,9 +164,10 @@ These hold in every layout, for every list and whatever is typed. In a plain lis
 - **Searching.** The range, its `count()`, `is_whole_name` and the letters are those that a scan of the spellings gives, and the letters come in order and once each. So each next letter of a spelling is offered, every letter that's offered leads to a name, and typing a name as it's written finds it. Nothing checks that your keyboard has those letters: the Latin table leaves `(`, `‘` and `ễ` as they are, for example.
 - **The fill** is all of the whole letters that every matching spelling has next, and is empty if no name matches. So there's a fill just when one key is lit and what's typed isn't a whole name, and it begins with that key. Adding it to what's typed leaves the same range of names, and the next fill is empty.
 - **Opening.** `Guide.open` accepts a plain list just when it's well formed and sorted, and has the right checksum and, in columns, the right directory. It accepts a keyed list just when `encode_keyed` could have given those bytes, which it checks on every call by storing the list again. The guide then answers as a scan of that list does, whoever wrote the bytes.
+- **Owning the bytes.** `OwnedGuide.open` accepts just the bytes that `Guide.open` does, and refuses the rest with the same failure. `guide()` then gives the very guide that `Guide.open` would, so all of this holds for it too. That call runs no loop, and compares and copies none of the list, by Stet's count of steps.
 - **Damage.** A list that opens is refused if any one of its bytes is changed. It's also refused if it's cut short or added to, even if the checksum is then mended. The failure is `not_a_list` just when the header is missing or has an unknown magic, and `bad_checksum` just when it's there and its checksum is wrong.
-- **No crashes.** Encoding, opening, searching, asking for a fill or an index, and going through the letters or the names never panic, unless you give a range or a position that's outside the list (below). Each call that encodes, opens, searches, or gives a fill, an index or the next letter or name always ends.
-- **No allocation.** Searching, counting the matches, going through the letters, `fill` and `callers_index` never allocate. The compiler checks that in native code, and not in a JavaScript build.
+- **No crashes.** Encoding, opening, lending a guide, searching, asking for a fill or an index, and going through the letters or the names never panic, unless you give a range or a position that's outside the list (below). Each call that encodes, opens, searches, or gives a guide, a fill, an index or the next letter or name always ends.
+- **No allocation.** Lending a guide, searching, counting the matches, going through the letters, `fill` and `callers_index` never allocate. The compiler checks that in native code, and not in a JavaScript build.
 
 The proofs take the standard library's claims as given, and don't cover running out of memory. Damage to several bytes that leaves a right checksum and a well-formed list can't be noticed: that list opens, with its own names.
 
@@ -146,9 +177,9 @@ The proofs take the standard library's claims as given, and don't cover running 
 ## What's only tested
 - That the layouts are the ones that earlier versions wrote. golden/ has whole lists that they stored, which have to open, give a scan's answers and be written again byte for byte. The million streets have to keep their size and checksum in each layout (test/million.stet, test/keyed_million.stet).
 - That the Latin table has the entries above, and none that's bad.
-- Speed: in each layout, opening a million streets in Latin letters has to take under five seconds, and so do 300,000 keystrokes with their fills. So does storing a keyed list of them, which may take at most three times the plain list's bytes (test/keyed_million.stet).
+- Speed: in each layout, opening a million streets in Latin letters has to take under five seconds, and so do 300,000 keystrokes with their fills. So does storing a keyed list of them, which may take at most three times the plain list's bytes. That list is timed both borrowed and owned (test/keyed_million.stet).
 - That `encode` chooses columns for an ordinary list, and rows for a name of over 254 bytes or a list that's too large for the directory's offsets (test/full_directory.stet). No test has a list of over 4 GB, which takes 13 GB to encode, though the proofs cover its answers.
 - Which case of `Damaged` a refused list gets if its checksum is right.
-- That a new program can add the package, run the examples above, and answer a keystroke without allocating (test/readme.sh).
+- That a new program can add the package, run the examples above, and answer a keystroke without allocating (test/readme.sh). That it can keep a list in a record, and in a handle for Python (test/owned.sh).
 
 The tests also compare the answers with a scan of their own, which shares nothing with model/.

@@ -13,19 +13,30 @@ cd "$app/keyboard"
 stet add "$package" local/streets
 rm -f src/*.tests
 
+# Prints the program that's under a heading.
+example() {
+  awk -v wanted="$1" '
+    /^#/ { sub(/^#+ /, ""); heading = $0 }
+    /^[^ ]/ { is_code = 0 }
+    /^    import / { is_code = heading == wanted }
+    is_code { print substr($0, 5) }
+  ' "$package/README.md"
+}
+
 run_example() {
-  sed -n '/^    import local/,/^    }/s/^    //p' "$package/README.md" |
-    awk -v wanted="$1" '/^import local/ { count++ } count == wanted' > src/main.stet
+  example "$1" > src/main.stet
   stet run src/main.stet > printed
   stet prove > proved
   if grep '^Proved' proved; then exit 1; fi
 }
 
-run_example 1
+run_example "streets"
 printf '%s\n' "key ' '" "key 'W'" "ELM" "ELM ROAD" "ELMWOOD DRIVE" | diff - printed
-run_example 2
+run_example "Keeping a list open"
+printf '%s\n' "key 'K'" "OAK LANE" | diff - printed
+run_example "Keyed lists"
 printf '%s\n' "key 'E'" "key 'L'" "Mühlenweg" "Mulde" "index 2" | diff - printed
-run_example 3
+run_example "The fill"
 printf '%s\n' "'STATION '" "'STATION WAY'" | diff - printed
 
 # The package's own `never allocates` claims aren't checked for a program that imports it.
