@@ -590,6 +590,24 @@ test "a whole keyed list still opens, gives the same answers, and is written as 
   expect encode_keyed(table.reversed(), names) == keyed_towns
 }
 
+// This has the Latin table as it was with 345 entries. Never write it again either.
+const earlier_latin: [u8] = embed "golden/latin.slk3"
+
+test "a list that was stored with an earlier Latin table answers by its own table" {
+  expect listing_of(earlier_latin)
+    == (
+      ["Bonn–Beuel", "Elm Road (North)", "Nguyễn Huệ", "Oak Road", "O‘Connell Street", "Paral·lel"],
+      [5, 2, 4, 1, 0, 3],
+    )
+
+  guide = Guide.open(earlier_latin)
+  expect screen_of(guide, "o") == (3, 5, false, "A‘")
+  expect screen_of(guide, "OC") == (4, 4, false, "")
+  expect fill_of(earlier_latin, "e") == "LM ROAD (NORTH)"
+  expect fill_of(earlier_latin, "nguyễ") == "N HUệ"
+  expect fill_of(earlier_latin, "p") == "ARAL·LEL"
+}
+
 fn fill_of(stored: [u8], typed: Str) -> Str {
   from stored  // The fill outlives the guide, the matches and what was typed.
 
@@ -682,7 +700,10 @@ fn expect_refused_alike(damaged: [u8]) {
 }
 
 test "each list in golden/ answers and is refused alike, whether it's owned or borrowed" {
-  stored = each(roads_in_rows, roads_in_columns, oddities_in_rows, oddities_in_columns, keyed_towns)
+  stored = each(
+    roads_in_rows, roads_in_columns, oddities_in_rows, oddities_in_columns, keyed_towns,
+    earlier_latin,
+  )
   expect_owned_as_borrowed(stored)
   expect_refused_alike(stored[..3])
 

@@ -126,8 +126,10 @@ fn try_owned(take stored: List<u8>, screens: [Text], plain: Guide) {
 // A list holds its table, so the checksums below need the Latin table as it was when they were
 // taken.
 fn first_latin_table() -> List<streets.KeyEntry> {
-  streets.latin_table()
-    .filter(entry => Int(entry.letter) is not 0xa0 | 0x1e9e | 0x2010..=0x2014 | 0x202f)
+  streets.latin_table().filter(entry => {
+    entry.letter is 'a'..='z' | '-' | '.' | ',' | '\'' | '’'
+      or Int(entry.letter) is 0xc0..=0x17f | 0x218..=0x21b | 0x300..=0x36f
+  })
 }
 
 fn try_list(take all: List<Street>, checksum: u32, edit rng: Rng) {
