@@ -1,5 +1,6 @@
 import crc
 import sim
+import unicode
 import ./slow_keys { DrawnEntry, Letter, spelling_of, table_of }
 
 // The first version stored every list in rows, and those have to go on working.
@@ -721,4 +722,44 @@ test "any list answers alike, whether it's owned or borrowed" (
   names = drawn.map(name => slow_keys.text_of(name))
   expect_owned_as_borrowed(encode_keyed(slow_keys.good_table(entries), names))
   for stored in in_each_layout(names.sorted()) { expect_owned_as_borrowed(stored) }
+}
+
+test "a turned comma and brackets need no keys of their own" {
+  names: List<Text> = ["O‘Connell Street", "Oak Road", "Elm Road (North)", "Elm Road East"]
+  stored = encode_keyed(latin_table(), names)
+  guide = Guide.open(stored)
+  expect listing_of(stored).1 == [3, 2, 1, 0]
+  expect screen_of(guide, "O") == (2, 4, false, "AC")
+  expect screen_of(guide, "OC") == (3, 4, false, "O") and fill_of(stored, "OC") == "ONNELL STREET"
+  expect screen_of(guide, "ELM ROAD ") == (0, 2, false, "EN")
+  expect screen_of(guide, "ELM ROAD NORTH") == (1, 2, true, "")
+}
+
+test "the Latin table drops marks and accents, and leaves other letters as they are" {
+  cases: List<(Text, Text)> = [
+    ("Paral·lel", "PARALLEL"),
+    ("Kalaniʻanaʻole", "KALANIANAOLE"),
+    ("Via «Roma»", "VIA ROMA"),
+    ("Dock 1/2", "DOCK 1 2"),
+    ("(Old) Mill", "OLD MILL"),
+    ("ǿ", "O"),
+    ("\u{1e9b}", "S"),
+    ("ễưǣ", "EUAE"),
+    ("\u{18f}&", "\u{18f}&"),
+  ]
+
+  // The only name in a list is filled in whole.
+  for (name, spelling) in cases {
+    expect fill_of(encode_keyed(latin_table(), [name]), "") == spelling
+  }
+
+  expect latin_table().size == 690
+}
+
+test "a Vietnamese name is typed on plain keys, whether its accents are composed or separate" {
+  names: List<Text> = ["Nguyễn Huệ", unicode.nfd("Nguyễn Huệ"), "Trần Hưng Đạo"]
+  stored = encode_keyed(latin_table(), names)
+  expect screen_of(Guide.open(stored), "NGUY") == (0, 2, false, "E")
+  expect fill_of(stored, "NGUY") == "EN HUE"
+  expect fill_of(stored, "T") == "RAN HUNG DAO"
 }
