@@ -20,8 +20,22 @@ table unusual(letter: Char) -> Str? {
 }
 
 fn wanted_for(letter: Char) -> Text? {
-  if letter is '.' | ',' | '\'' | '’' or Int(letter) is 0x300..=0x36f { return "" }
-  if letter == '-' or Int(letter) is 0x2010..=0x2014 | 0xa0 | 0x202f { return " " }
+  if ".,'’‘ʻʼ`´·\"“”„«»)".contains("{letter}") or Int(letter) is 0x300..=0x36f { return "" }
+  if letter is '-' | '(' | '/' or Int(letter) is 0x2010..=0x2014 | 0xa0 | 0x202f { return " " }
+  if basic_letter(letter) is some(spelling) { return spelling }
+  if Int(letter) is not 0x180..=0x24f | 0x1e00..=0x1eff { return none }
+
+  var spelling = ""
+  for piece in unicode.nfd("{letter}").chars {
+    if Int(piece) is not 0x300..=0x36f { spelling.add(basic_letter(piece) else "{piece}") }
+  }
+
+  if is_capitals(spelling) { spelling } else { none }
+}
+
+fn is_capitals(text: Str) -> Bool { not text.is_empty() and text.chars.all(c => c is 'A'..='Z') }
+
+fn basic_letter(letter: Char) -> Text? {
   if unusual(letter) is some(spelling) { return spelling }
   if Int(letter) is not 0x61..=0x7a | 0xc0..=0x17f | 0x218..=0x21b { return none }
   if not unicode.is_letter(letter) { return none }
@@ -41,4 +55,28 @@ test "the Latin table has just the entries that Unicode's decompositions and REA
 test "the Latin table passes, and spells only with capitals and the space" {
   expect keys.write(entries()) succeeds
   expect entries().all(entry => entry.spelling.chars.all(c => c is 'A'..='Z' | ' '))
+}
+
+fn spelled_by(table: keys.Keys, text: Str) -> Text {
+  var buffer = keys.blank_buffer()
+  size = table.spell(text, edit buffer)
+  buffer[..size].utf8() else panic("a spelling isn't text")
+}
+
+// This knows nothing of which letters the table is meant to have.
+test "in all of Unicode, composing a letter's accents neither changes nor loses its keys" {
+  set_time_limit(120s)
+  stored = keys.write(entries())
+  table = keys.open(stored) else panic("it was just written")
+  with_entries = Set.of(entries().map(entry => entry.letter))
+  for code in 0..=0x10ffff {
+    letter = Char.of(u32(code)) else continue
+
+    // The A keeps a space from being dropped, and gives a lone accent something to join.
+    separate = spelled_by(table, unicode.nfd("A{letter}"))
+    if with_entries.has(letter) { expect spelled_by(table, "A{letter}") == separate }
+    if with_entries.has(letter) or is_capitals(separate) {
+      expect spelled_by(table, unicode.nfc("A{letter}")) == separate
+    }
+  }
 }
