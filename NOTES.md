@@ -17,6 +17,7 @@ In a plain list, each name and whatever is typed is its own spelling.
 9. The fill is all of the whole letters that every matching spelling has next, however many. It's empty if no name matches.
 10. Adding the fill to what's typed loses none of the matching names, and the next fill is then empty.
 11. A list that owns its bytes answers and refuses exactly as one that borrows them. It's checked once, its bytes aren't copied, and its keystrokes never allocate.
+12. With the unaltered Latin table, a letter that has an entry is spelled the same whether its accents are composed or separate.
 
 ## Other rules
 - When no name matches, `first` and `end` are both the index at which such a name would be inserted.

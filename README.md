@@ -91,7 +91,15 @@ A keyed list finds names from a plain keyboard, and lists them as they were writ
 - **The order** is by spelling, then by the name as written, both by code point, and then by your index.
 - **A search** spells what's typed. The range, the count, `is_whole_name` and the letters all go by spellings.
 
-The Latin table makes capitals of a to z, and a space of the hyphen `-`, the hyphens and dashes U+2010 to U+2014, and the no-break spaces U+00A0 and U+202F. It drops full stops, commas, `'`, `’` and the combining accents U+0300 to U+036F. The letters from U+00C0 to U+017F and U+0218 to U+021B become capitals and lose their accents. × and ÷ aren't letters, and have no entry. These do more than lose an accent:
+### The Latin table
+It makes capitals of a to z, and a space of `(`, `/`, the hyphen `-`, the hyphens and dashes U+2010 to U+2014, and the no-break spaces U+00A0 and U+202F. It drops these:
+
+- Full stops, commas, `)` and `·` (U+00B7).
+- `'`, `‘`, `’`, `ʻ` (U+02BB), `ʼ` (U+02BC), the grave `` ` `` (U+0060) and `´` (U+00B4).
+- The quotation marks `"`, `“`, `”`, `„`, `«` and `»`.
+- The combining accents U+0300 to U+036F.
+
+The letters from U+00C0 to U+017F and U+0218 to U+021B become capitals and lose their accents. × and ÷ aren't letters, and have no entry. These do more than lose an accent:
 
 | Letters | Spelling | Letters | Spelling |
 |-|-|-|-|
@@ -103,7 +111,11 @@ The Latin table makes capitals of a to z, and a space of the hyphen `-`, the hyp
 | Ð ð Đ đ | D | ſ | S |
 | Ħ ħ | H | Ŧ ŧ | T |
 
-The first Latin table lacked U+2010 to U+2014, the no-break spaces and ẞ. A list keeps the table that it was stored with, so store it again to get them. If you added any of them yourself, take your entries out, since they're now repeats.
+A letter from U+0180 to U+024F or U+1E00 to U+1EFF is spelled as its canonical decomposition is, if that comes out wholly in A to Z. So ễ is E, ư is U and ǣ is AE. Unless you alter the table, a letter that has an entry is spelled the same whether its accents are composed or separate.
+
+**Anything else spells itself,** such as `&`, `[`, Ə (U+018F), and all of Greek and Cyrillic. Storing doesn't warn of those, and a driver can't type past one that the keyboard lacks, so add entries for any that your names have.
+
+The table has 690 entries, and earlier versions had fewer. A list keeps the table that it was stored with, so store it again to get the rest. If you added any of them yourself, take your entries out, since they're now repeats. An entry of yours is also bad if it spells with one of them, such as `/`.
 
 ## The fill
 The fill is the letters that leave no choice, so the navigator can add them to what's typed.
@@ -161,7 +173,7 @@ These hold in every layout, for every list and whatever is typed. In a plain lis
 
 - **Storing.** `encode` refuses exactly the lists that are out of order. Whatever it returns opens, and lists the original names in order. `names_in` lists just its range of them.
 - **Storing a keyed list.** `encode_keyed` refuses exactly the tables with a bad entry, and then the lists with a spelling of over 254 bytes, and names the first. Whatever it returns opens, and lists every name exactly once, as written, in the order above, and with the index that you gave it.
-- **Searching.** The range, its `count()`, `is_whole_name` and the letters are those that a scan of the spellings gives, and the letters come in order and once each. So each next letter of a spelling is offered, every letter that's offered leads to a name, and typing a name as it's written finds it. Nothing checks that your keyboard has those letters: the Latin table leaves `(`, `‘` and `ễ` as they are, for example.
+- **Searching.** The range, its `count()`, `is_whole_name` and the letters are those that a scan of the spellings gives, and the letters come in order and once each. So each next letter of a spelling is offered, every letter that's offered leads to a name, and typing a name as it's written finds it. Nothing checks that your keyboard has those letters: the Latin table leaves `&` and Ə as they are, for example.
 - **The fill** is all of the whole letters that every matching spelling has next, and is empty if no name matches. So there's a fill just when one key is lit and what's typed isn't a whole name, and it begins with that key. Adding it to what's typed leaves the same range of names, and the next fill is empty.
 - **Opening.** `Guide.open` accepts a plain list just when it's well formed and sorted, and has the right checksum and, in columns, the right directory. It accepts a keyed list just when `encode_keyed` could have given those bytes, which it checks on every call by storing the list again. The guide then answers as a scan of that list does, whoever wrote the bytes.
 - **Owning the bytes.** `OwnedGuide.open` accepts just the bytes that `Guide.open` does, and refuses the rest with the same failure. `guide()` then gives the very guide that `Guide.open` would, so all of this holds for it too. That call runs no loop, and compares and copies none of the list, by Stet's count of steps.
@@ -175,8 +187,8 @@ The proofs take the standard library's claims as given, and don't cover running 
 - `names_in` panics if its range is outside the list, or `first` is after `end`. `callers_index` panics if its position is outside the list. Those are the only panics that a caller can cause.
 
 ## What's only tested
-- That the layouts are the ones that earlier versions wrote. golden/ has whole lists that they stored, which have to open, give a scan's answers and be written again byte for byte. The million streets have to keep their size and checksum in each layout (test/million.stet, test/keyed_million.stet).
-- That the Latin table has the entries above, and none that's bad.
+- That the layouts are the ones that earlier versions wrote. golden/ has whole lists that they stored, which have to open, give a scan's answers and be written again byte for byte. One more has an earlier Latin table, and has to go on answering by that. The million streets have to keep their size and checksum in each layout (test/million.stet, test/keyed_million.stet).
+- That the Latin table has the entries above, and none that's bad, and that it spells composed and separate accents alike. That's tried for each letter in Unicode.
 - Speed: in each layout, opening a million streets in Latin letters has to take under five seconds, and so do 300,000 keystrokes with their fills. So does storing a keyed list of them, which may take at most three times the plain list's bytes. That list is timed both borrowed and owned (test/keyed_million.stet).
 - That `encode` chooses columns for an ordinary list, and rows for a name of over 254 bytes or a list that's too large for the directory's offsets (test/full_directory.stet). No test has a list of over 4 GB, which takes 13 GB to encode, though the proofs cover its answers.
 - Which case of `Damaged` a refused list gets if its checksum is right.
