@@ -39,6 +39,50 @@ printf '%s\n' "key 'E'" "key 'L'" "Mühlenweg" "Mulde" "index 2" | diff - printe
 run_example "The fill"
 printf '%s\n' "'STATION '" "'STATION WAY'" | diff - printed
 
+# Makes an example into a module whose function is given the names, and what's typed.
+open_example() {
+  example "$2" | sed -e 's/\["[^]]*"\]/any_names/' -e "s/\"$3\"/any_typed/" \
+    -e 's/^fn main()/pub fn run(any_names: [Text], any_typed: Str)/' > "src/$1.stet"
+}
+
+open_example first "streets" ELM
+open_example owned "Keeping a list open" OA
+open_example keyed "Keyed lists" MU
+open_example fill "The fill" SW
+echo 'fn main() {}' > src/main.stet
+cat > src/main.tests <<'END'
+import system { FakeStdout }
+import ./fill
+import ./first
+import ./keyed
+import ./owned
+
+type Example = first | owned | keyed | fill
+
+// Returns the names and indexes that an example prints, without its keys or what's typed.
+fn shown_by(example: Example, names: [Text], typed: Str) -> List<Text> {
+  var stdout = FakeStdout.new()
+  with Console = edit stdout {
+    match example {
+      :first => first.run(names, typed)
+      :owned => owned.run(names, typed)
+      :keyed => keyed.run(names, typed)
+      :fill => fill.run(names, typed)
+    }
+  }
+
+  stdout.out.utf8_lossy().lines().filter(line => not line.ends_with("'")).map(line => "{line}")
+}
+
+test "no example shows a name or an index when nothing matches" {
+  expect shown_by(each(Example.all), ["Elm", "Oak"], each("F", "Z")) == []
+}
+
+expect shown_by(:keyed, ["Elm", "Oak"], "E") == ["Elm", "index 0"]
+END
+stet test
+rm src/main.tests
+
 # The package's own `never allocates` claims aren't checked for a program that imports it.
 cat > src/main.stet <<'END'
 import local/streets { Guide, OwnedGuide }
