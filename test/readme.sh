@@ -79,6 +79,29 @@ test "no example shows a name or an index when nothing matches" {
 }
 
 expect shown_by(:keyed, ["Elm", "Oak"], "E") == ["Elm", "index 0"]
+
+// These are their own spellings, and are so few that many names often match.
+type Key = a | b | c
+
+fn text_of(keys: [Key?]) -> Text { keys.map(key => key?.name else "").join("").upper_ascii() }
+
+test "each example shows just what a scan finds, whatever is typed" (
+  drawn: List<(Key, [Key?; 2])>,
+  keys: [Key?; 3],
+) {
+  names = drawn.repeat(each(1, 11)).map(((start, rest)) => text_of([start]) + text_of(rest)).sorted()
+  typed = text_of(keys)
+  matching = names.filter(name => name.starts_with(typed))
+  expect shown_by(:first, names, typed) == matching
+  expect shown_by(:owned, names, typed) == matching
+  expect shown_by(:fill, names, typed) == []
+
+  // A keyed list may be given in any order. This example shows a page, and its first name's index.
+  given = names.reversed()
+  var page = copy matching.first_items(10)
+  if matching.first() is some(name) { page.push("index {try given.find(name)}") }
+  expect shown_by(:keyed, given, typed) == page
+}
 END
 stet test
 rm src/main.tests
