@@ -22,7 +22,7 @@ Add the package with `stet add DIR local/streets`, where DIR is this folder.
 | `Guide.open(stored)` | Checks all of the bytes, and borrows them. It fails with `Damaged`. |
 | `OwnedGuide.open(stored)` | Checks the bytes in the same way, and takes them, so that the list can be kept (below). |
 | `owned.guide()` | Lends a `Guide` to that list, with no further check or copy. |
-| `guide.search(typed)` | Returns the range of names that begin with `typed`, as `first`, `end` and `count()`. `is_whole_name` says whether `typed` is itself a name. |
+| `guide.search(typed)` | Returns the range of names that begin with `typed`, as `first`, `end` and `count()`. `is_whole_name` says whether `typed` is itself a name. Unless `count()` is above 0, `first` isn't a match. |
 | `matches.letters()` | Goes through the letters that can come next, in order and once each. |
 | `matches.fill()` | Returns the letters that the driver would have to type next anyway (below). |
 | `guide.names()`, `guide.names_in(first, end)` | Go through all the names, or a range of them. These rebuild each name, and so allocate. |
@@ -81,8 +81,13 @@ A keyed list finds names from a plain keyboard, and lists them as they were writ
 
       matches = guide.search("MU")
       for letter in matches.letters() { Console.print("key '{letter}'") }  // 'E', and then 'L'
-      for name in guide.names_in(matches.first, matches.end) { Console.print(name) }  // Mühlenweg, Mulde
-      Console.print("index {guide.callers_index(matches.first)}")  // 2
+
+      // A page has at most ten names, and stops where the matches do.
+      page_end = min(matches.first + 10, matches.end)
+      for name in guide.names_in(matches.first, page_end) { Console.print(name) }  // Mühlenweg, Mulde
+
+      // With no match, `first` is some other street's position, or is past the end.
+      if matches.count() > 0 { Console.print("index {guide.callers_index(matches.first)}") }  // 2
     }
 
 - **A table's entry** gives one letter, and the zero to four letters that spell it. A letter without an entry spells itself. An entry is bad if it repeats an earlier entry's letter, has over four letters, or uses a letter that has an entry. So to respell a letter, change its entry, and don't add another.
@@ -192,6 +197,7 @@ The proofs take the standard library's claims as given, and don't cover running 
 - Speed: in each layout, opening a million streets in Latin letters has to take under five seconds, and so do 300,000 keystrokes with their fills. So does storing a keyed list of them, which may take at most three times the plain list's bytes. That list is timed both borrowed and owned (test/keyed_million.stet).
 - That `encode` chooses columns for an ordinary list, and rows for a name of over 254 bytes or a list that's too large for the directory's offsets (test/full_directory.stet). No test has a list of over 4 GB, which takes 13 GB to encode, though the proofs cover its answers.
 - Which case of `Damaged` a refused list gets if its checksum is right.
-- That a new program can add the package, run the examples above, and answer a keystroke without allocating (test/readme.sh). That it can keep a list in a record, and in a handle for Python (test/owned.sh).
+- That a new program can add the package, run the examples above, and answer a keystroke without allocating. The examples are also given drawn names and text, and have to show what a scan finds (test/readme.sh).
+- That a new program can keep a list in a record, and in a handle for Python (test/owned.sh).
 
 The tests also compare the answers with a scan of their own, which shares nothing with model/.
