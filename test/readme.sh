@@ -80,6 +80,11 @@ test "no example shows a name or an index when nothing matches" {
 
 expect shown_by(:keyed, ["Elm", "Oak"], "E") == ["Elm", "index 0"]
 
+test "the example that spells ü as UE finds it, whether it's composed or separate" {
+  names: List<Text> = ["Muff", each("Mühlenweg", "Mu\u{308}hlenweg")]
+  expect shown_by(:keyed, names, each("MUE", "Mü", "Mu\u{308}")) == ["Mühlenweg", "index 1"]
+}
+
 // These are their own spellings, and are so few that many names often match.
 type Key = a | b | c
 
