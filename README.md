@@ -68,6 +68,7 @@ A `Guide` borrows the stored bytes, as above, so it can't be kept in a record wi
 ## Keyed lists
 A keyed list finds names from a plain keyboard, and lists them as they were written. The stored bytes hold its table too, so the navigator opens it as it would a plain one.
 
+    import unicode
     import local/streets { Guide }
 
     fn main() {
@@ -76,10 +77,12 @@ A keyed list finds names from a plain keyboard, and lists them as they were writ
         if entry.letter is 'ü' | 'Ü' { entry.spelling = "UE" }
       }
 
-      stored = streets.encode_keyed(table, ["St. John's Road", "Mulde", "Mühlenweg"])
+      // Those entries only see a ü that's one code point, so all text is composed first.
+      names: List<Text> = ["St. John's Road", "Mulde", "Mühlenweg"]
+      stored = streets.encode_keyed(table, names.map(name => unicode.nfc(name)))
       guide = Guide.open(stored)
 
-      matches = guide.search("MU")
+      matches = guide.search(unicode.nfc("MU"))
       for letter in matches.letters() { Console.print("key '{letter}'") }  // 'E', and then 'L'
 
       // A page has at most ten names, and stops where the matches do.
@@ -91,6 +94,7 @@ A keyed list finds names from a plain keyboard, and lists them as they were writ
     }
 
 - **A table's entry** gives one letter, and the zero to four letters that spell it. A letter without an entry spells itself. An entry is bad if it repeats an earlier entry's letter, has over four letters, or uses a letter that has an entry. So to respell a letter, change its entry, and don't add another.
+- **A table that respells an accented letter** needs the names and the typed text in composed form (NFC), since a table goes by single code points. Otherwise a ü that's written as u and U+0308 is spelled U, and MUE doesn't find that Mühlenweg. The names are then listed as composed. Composing allocates, so skip it for what's typed if your keyboard can't give a separate accent.
 - **To spell a text,** each letter is replaced. Then spaces at the start are dropped, and each run of spaces becomes one. A space at the end stays.
 - **A name's spelling** may have from 0 to 254 bytes. The name as written, and what's typed, may be any length.
 - **The order** is by spelling, then by the name as written, both by code point, and then by your index.

@@ -109,7 +109,7 @@ test "each example shows just what a scan finds, whatever is typed" (
 }
 END
 stet test
-rm src/main.tests
+rm src/*
 
 # The package's own `never allocates` claims aren't checked for a program that imports it.
 cat > src/main.stet <<'END'
