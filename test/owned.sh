@@ -2,15 +2,7 @@
 # Keeps an opened list between calls, as a navigator would: in a record of a new program, and then in
 # a handle for another language, which can hold nothing that borrows.
 set -eu
-
-package=$PWD
-app=$(mktemp -d)
-trap 'rm -rf "$app"' EXIT
-
-stet new "$app/navigator" tool empty > /dev/null
-cd "$app/navigator"
-stet add "$package" local/streets
-rm -f src/*.tests
+. test/new_program.sh
 
 cat > src/main.stet <<'END'
 import local/streets { OwnedGuide }

@@ -1,27 +1,9 @@
 #!/bin/sh
-# Adds the package to a new program, as a user would, and runs the examples in README.md. An import
-# that only works inside this project would pass every other test. So would a `proved require` on a
-# `pub` function, which makes each user prove the package again.
+# Runs the examples in README.md, in a new program. An import that only works inside this project
+# would pass every other test. So would a `proved require` on a `pub` function, which makes each user
+# prove the package again.
 set -eu
-
-package=$PWD
-app=$(mktemp -d)
-trap 'rm -rf "$app"' EXIT
-
-stet new "$app/keyboard" tool empty > /dev/null
-cd "$app/keyboard"
-stet add "$package" local/streets
-rm -f src/*.tests
-
-# Prints the program that's under a heading.
-example() {
-  awk -v wanted="$1" '
-    /^#/ { sub(/^#+ /, ""); heading = $0 }
-    /^[^ ]/ { is_code = 0 }
-    /^    import / { is_code = heading == wanted }
-    is_code { print substr($0, 5) }
-  ' "$package/README.md"
-}
+. test/new_program.sh
 
 run_example() {
   example "$1" > src/main.stet
