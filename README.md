@@ -148,6 +148,29 @@ The fill is the letters that leave no choice, so the navigator can add them to w
 - **Adding it** leaves the same names matching, and the next fill is empty. Search again for the letters to offer after it.
 - **In a keyed list** it goes by spellings, so names with the same spelling aren't a choice either. With Mühlenweg and Muhlenweg, mü has the fill HLENWEG.
 
+## Ruling out crashes
+The package is proved not to crash (below), but Stet's two usual ways to ask for that don't work with it:
+
+- With `must not panic`, a release is refused for places inside the package. It has guards and calls of `panic`, which only its claims rule out.
+- With `must only panic explicitly`, it's refused at `names_in`, even for the range that the search just gave.
+
+Leave those lines out, and put `claim never panics` on your own function. On `main`, it covers the whole program, and `stet release` proves it:
+
+    import local/streets { Guide }
+
+    fn main() {
+      claim never panics
+
+      stored = streets.encode(["ASH LANE", "ELM", "ELM ROAD", "ELMWOOD DRIVE", "OAK STREET"])
+      guide = Guide.open(stored)
+
+      matches = guide.search("ELM")
+      for letter in matches.letters() { Console.print("key '{letter}'") }
+      for name in guide.names_in(matches.first, matches.end) { Console.print(name) }
+    }
+
+That release relies on the package's claims, which `stet prove deps` proves again. It's refused if a range or a position could be outside the list.
+
 ## How it works
 The entries are stored in columns (columns.stet), so that a scan tests 32 of them at once. A directory (directory.stet) is stored with them. It has the finished answer for each beginning that more than 128 names share, and narrows any other search to at most 128 names. The search then bisects their restart points and scans forward (column_search.stet), and hops from one next letter to another (hops.stet).
 
@@ -187,7 +210,7 @@ These hold in every layout, for every list and whatever is typed. In a plain lis
 - **Opening.** `Guide.open` accepts a plain list just when it's well formed and sorted, and has the right checksum and, in columns, the right directory. It accepts a keyed list just when `encode_keyed` could have given those bytes, which it checks on every call by storing the list again. The guide then answers as a scan of that list does, whoever wrote the bytes.
 - **Owning the bytes.** `OwnedGuide.open` accepts just the bytes that `Guide.open` does, and refuses the rest with the same failure. `guide()` then gives the very guide that `Guide.open` would, so all of this holds for it too. That call runs no loop, and compares and copies none of the list, by Stet's count of steps.
 - **Damage.** A list that opens is refused if any one of its bytes is changed. It's also refused if it's cut short or added to, even if the checksum is then mended. The failure is `not_a_list` just when the header is missing or has an unknown magic, and `bad_checksum` just when it's there and its checksum is wrong.
-- **No crashes.** Encoding, opening, lending a guide, searching, asking for a fill or an index, and going through the letters or the names never panic, unless you give a range or a position that's outside the list (below). Each call that encodes, opens, searches, or gives a guide, a fill, an index or the next letter or name always ends.
+- **No crashes.** Encoding, opening, lending a guide, searching, asking for a fill or an index, and going through the letters or the names never panic, unless you give a range or a position that's outside the list (below). A caller makes use of that by `claim never panics`, and not by `must not panic` (above). Each call that encodes, opens, searches, or gives a guide, a fill, an index or the next letter or name always ends.
 - **No allocation.** Lending a guide, searching, counting the matches, going through the letters, `fill` and `callers_index` never allocate. The compiler checks that in native code, and not in a JavaScript build.
 
 The proofs take the standard library's claims as given, and don't cover running out of memory. Damage to several bytes that leaves a right checksum and a well-formed list can't be noticed: that list opens, with its own names.
@@ -203,5 +226,6 @@ The proofs take the standard library's claims as given, and don't cover running 
 - Which case of `Damaged` a refused list gets if its checksum is right.
 - That a new program can add the package, run the examples above, and answer a keystroke without allocating. The examples are also given drawn names and text, and have to show what a scan finds (test/readme.sh).
 - That a new program can keep a list in a record, and in a handle for Python (test/owned.sh).
+- That the program which rules out crashes is released (test/no_crashes.sh).
 
 The tests also compare the answers with a scan of their own, which shares nothing with model/.
