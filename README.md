@@ -198,7 +198,14 @@ Even a tiny list takes about 2.6 KB in columns.
 
 In rows, a keystroke's time grows with the letters that it offers. With 3,000 different Chinese letters, 300,000 keystrokes take 26 s there, and 0.3 s in columns. So if your alphabet is large, keep every name within 254 bytes. A list in columns begins with the bytes `SLC2`.
 
-For the million streets in mixed case of test/keyed_million.stet, a keyed list takes 23.6 MB, which is 2.6 times the plain one. Storing takes 0.6 s, opening 0.9 s and 300,000 keystrokes 0.05 s. Opening needs about 180 MB, which it frees before it returns. A name is stored by what it shares with the one before, so a list whose neighbors keep changing between capitals and small letters takes more.
+For the million streets in mixed case of test/keyed_million.stet, a keyed list takes 23.6 MB, which is 2.6 times the plain one. Storing takes 0.6 s, opening 0.9 s and 300,000 keystrokes 0.05 s. Opening needs about 180 MB, which it frees before it returns. A name is stored by what it shares with the one before, so a list whose neighbors keep changing between capitals and small letters takes more. With a large share of names in all capitals, it may pass three times the plain list's bytes.
+
+An `OwnedGuide` opens and answers in about the same time as a `Guide`.
+
+**The time limits are for native builds.** They give a million streets five seconds each for storing, for opening and for 300,000 keystrokes. These builds miss them:
+
+- **JavaScript,** even as a release. Storing a keyed million takes 10 to 15 s, and so does opening it. 300,000 keystrokes take about 2 s, but 9 s in a plain list that's in rows.
+- **Wasm, when it's built for development.** Storing a keyed million takes about 6 s, and opening it up to 8 s. A Wasm release has been within the limits, but no test holds it to them.
 
 ## What's proved
 These hold in every layout, for every list and whatever is typed. In a plain list, a name's spelling is the name itself. The claims are in streets.stet, and proved.stet follows a list through the real calls. model/ says what a scan gives, what spellings and their order are, and how rows, columns and tables are laid out. proofs/ has the lemmas.
@@ -221,7 +228,7 @@ The proofs take the standard library's claims as given, and don't cover running 
 ## What's only tested
 - That the layouts are the ones that earlier versions wrote. golden/ has whole lists that they stored, which have to open, give a scan's answers and be written again byte for byte. One more has an earlier Latin table, and has to go on answering by that. The million streets have to keep their size and checksum in each layout (test/million.stet, test/keyed_million.stet).
 - That the Latin table has the entries above, and none that's bad, and that it spells composed and separate accents alike. That's tried for each letter in Unicode.
-- Speed: in each layout, opening a million streets in Latin letters has to take under five seconds, and so do 300,000 keystrokes with their fills. So does storing a keyed list of them, which may take at most three times the plain list's bytes. That list is timed both borrowed and owned (test/keyed_million.stet).
+- Speed, in a native build: in each layout, opening a million streets in Latin letters has to take under five seconds, and so do 300,000 keystrokes with their fills. So does storing a keyed list of them, which may take at most three times the plain list's bytes. That list is timed both borrowed and owned (test/keyed_million.stet).
 - That `encode` chooses columns for an ordinary list, and rows for a name of over 254 bytes or a list that's too large for the directory's offsets (test/full_directory.stet). No test has a list of over 4 GB, which takes 13 GB to encode, though the proofs cover its answers.
 - Which case of `Damaged` a refused list gets if its checksum is right.
 - That a new program can add the package, run the examples above, and answer a keystroke without allocating. The examples are also given drawn names and text, and have to show what a scan finds (test/readme.sh).

@@ -38,3 +38,6 @@ No bug was found, unless rule 7 is meant to cover JavaScript (item 7 below). Thi
 7. **A JavaScript build misses rule 7's five seconds.** `stet run --js --release test/keyed_million.stet` stops at "storing took more than 5s". With the limit lifted, storing takes 9.9 s and opening 11.4 s, and the answers are right. A Wasm release takes 1.9 s and 1.4 s, and passes. README.md mentions JavaScript builds, but not their speed. Is rule 7 only for native code and Wasm?
 8. **A program that says `must not panic` can't be released with this package,** though README.md says "No crashes". With that line, README.md's first example is refused at `encode`, `open` and `search`, for panics and guards inside the package. With `must only panic explicitly`, it's refused at `names_in(matches.first, matches.end)` until the caller tests that range itself. A caller can write `claim never panics` instead, which is proved and releases. Should README.md say so?
 9. **README.md's way to spell ü as UE misses a ü that's written as u and U+0308.** With its keyed example's table, "Mühlenweg" in that form is spelled MUHLENWEG, so neither MUE nor Mü finds it. The unaltered table spells both forms alike, and README.md suggests a keyed list for names in another form of accents. Should it say to compose the names before using such a table?
+
+## 2027-01-07, the owner's answers
+All nine points above are settled. Points 1, 4, 6, 8 and 9 were faults, and have been mended. Points 2, 3, 5 and 7 stay as they were, and NOTES.md's rules now say so.
