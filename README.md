@@ -215,7 +215,7 @@ These hold in every layout, for every list and whatever is typed. In a plain lis
 - **Searching.** The range, its `count()`, `is_whole_name` and the letters are those that a scan of the spellings gives, and the letters come in order and once each. So each next letter of a spelling is offered, every letter that's offered leads to a name, and typing a name as it's written finds it. Nothing checks that your keyboard has those letters: the Latin table leaves `&` and Ə as they are, for example.
 - **The fill** is all of the whole letters that every matching spelling has next, and is empty if no name matches. So there's a fill just when one key is lit and what's typed isn't a whole name, and it begins with that key. Adding it to what's typed leaves the same range of names, and the next fill is empty.
 - **Opening.** `Guide.open` accepts a plain list just when it's well formed and sorted, and has the right checksum and, in columns, the right directory. It accepts a keyed list just when `encode_keyed` could have given those bytes, which it checks on every call by storing the list again. The guide then answers as a scan of that list does, whoever wrote the bytes.
-- **Owning the bytes.** `OwnedGuide.open` accepts just the bytes that `Guide.open` does, and refuses the rest with the same failure. `guide()` then gives the very guide that `Guide.open` would, so all of this holds for it too. That call runs no loop, and compares and copies none of the list, by Stet's count of steps.
+- **Owning the bytes.** `OwnedGuide.open` accepts just the bytes that `Guide.open` does, and refuses the rest with the same failure. `guide()` then gives the very guide that `Guide.open` would, so all of this holds for it too. That it doesn't check the list again is only tested, by its speed.
 - **Damage.** A list that opens is refused if any one of its bytes is changed. It's also refused if it's cut short or added to, even if the checksum is then mended. The failure is `not_a_list` just when the header is missing or has an unknown magic, and `bad_checksum` just when it's there and its checksum is wrong.
 - **No crashes.** Encoding, opening, lending a guide, searching, asking for a fill or an index, and going through the letters or the names never panic, unless you give a range or a position that's outside the list (below). A caller makes use of that by `claim never panics`, and not by `must not panic` (above). Each call that encodes, opens, searches, or gives a guide, a fill, an index or the next letter or name always ends.
 - **No allocation.** Lending a guide, searching, counting the matches, going through the letters, `fill` and `callers_index` never allocate. The compiler checks that in native code, and not in a JavaScript build.
