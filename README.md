@@ -233,6 +233,6 @@ The proofs take the standard library's claims as given, and don't cover running 
 - Which case of `Damaged` a refused list gets if its checksum is right.
 - That a new program can add the package, run the examples above, and answer a keystroke without allocating. The examples are also given drawn names and text, and have to show what a scan finds (test/readme.sh).
 - That a new program can keep a list in a record, and in a handle for Python (test/owned.sh).
-- That the program which rules out crashes is released (test/no_crashes.sh).
+- That the program which rules out crashes is released (slow/no_crashes.sh). That takes minutes the first time, so `stet test --scripts` doesn't run it.
 
 The tests also compare the answers with a scan of their own, which shares nothing with model/.

@@ -1,4 +1,4 @@
-# The scripts here begin by reading this. It adds the package to a new, empty program, as a user
+# The shell scripts begin by reading this. It adds the package to a new, empty program, as a user
 # would, and leaves them in that program's folder.
 
 package=$PWD

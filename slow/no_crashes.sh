@@ -1,5 +1,5 @@
 #!/bin/sh
-# Releases README.md's program for a caller who rules out crashes.
+# Releases README.md's program for a caller who rules out crashes. Run it from the project's top.
 set -eu
 . test/new_program.sh
 
