@@ -33,7 +33,14 @@ pub fn listed_after_storing(names: [Text]) -> List<Text> {
   listed
 }
 
-pub data Screen { first: Size, end: Size, is_whole_name: Bool, letters: List<Char>, fill: Text }
+// The whole answer to a keystroke. The tests compare these too.
+pub data Screen {
+  first: Size,
+  end: Size,
+  is_whole_name: Bool = false,
+  letters: List<Char> = [],
+  fill: Text = "",
+}
 
 // A driver then sees just what a scan of those names would give.
 pub fn typed_after_storing(names: [Text], typed: Str) -> Screen {
@@ -58,7 +65,7 @@ spec fn Screen.is_for(self, names: [[u8]], typed: [u8]) -> Bool {
     and scan.is_fill(names, typed, @fill)
 }
 
-fn screen_of(guide: Guide, typed: Str) -> Screen {
+pub fn screen_of(guide: Guide, typed: Str) -> Screen {
   claim result.is_for(guide.spellings(), guide.spelled(typed))
 
   matches = guide.search(typed)

@@ -1,6 +1,7 @@
 import crc
 import sim
 import unicode
+import ./proved { Screen, screen_of }
 import ./slow_keys { DrawnEntry, Letter, spelling_of, table_of }
 
 // The first version stored every list in rows, and those have to go on working.
@@ -418,6 +419,17 @@ test "matches borrow only the stored bytes, and their letters can be listed twic
   for _ in 0..2 { expect matches.letters().list() == ['S'] }
 }
 
+fn fill_after(stored: [u8], typed: Str) -> Str {
+  from stored
+
+  Guide.open(stored).search(typed).fill()
+}
+
+test "a fill outlives the guide, the matches and what was typed" {
+  stored = in_each_layout(["ELMS", "ELMS END"])[each(0, 1)]
+  expect fill_after(stored, "ELM") == "S"
+}
+
 const mixed_names: List<Text> = [
   "St. John's Road", "Mühlenweg", "Muhlenweg", "Mulde", "St John", "Mühlenweg",
   "Karl - Marx-Straße",
@@ -427,11 +439,6 @@ const mixed_names: List<Text> = [
 fn listing_of(stored: [u8]) -> (List<Text>, List<Size>) {
   guide = Guide.open(stored)
   (guide.names().list(), List.filled_by(guide.name_count(), at => guide.callers_index(at)))
-}
-
-fn screen_of(guide: Guide, typed: Str) -> (Size, Size, Bool, Text) {
-  matches = guide.search(typed)
-  (matches.first, matches.end, matches.is_whole_name, Text.from_chars(matches.letters().list()))
 }
 
 test "a keyed list is ordered by spelling, then by the name, and then by the caller's index" {
@@ -449,18 +456,22 @@ test "a keyed list is ordered by spelling, then by the name, and then by the cal
 test "what's typed is spelled too, however long it is" {
   stored = encode_keyed(latin_table(), mixed_names)
   guide = Guide.open(stored)
-  expect screen_of(guide, "") == (0, 7, false, "KMS")
+  expect screen_of(guide, "") == Screen { first: 0, end: 7, letters: ['K', 'M', 'S'] }
   for typed in ["MU", "mü", " m.u", "mu\u{308}", ".".repeat(100_000) + "mu"] {
-    expect screen_of(guide, typed) == (1, 5, false, "HL")
+    expect screen_of(guide, typed) == Screen { first: 1, end: 5, letters: ['H', 'L'] }
   }
 
-  expect screen_of(guide, "MZ") == (5, 5, false, "")
-  expect screen_of(guide, "M".repeat(100_000)) == (1, 1, false, "")
-  expect screen_of(guide, "st. john") == (5, 7, true, "S")
-  expect screen_of(guide, "ST JOHN ") == (6, 6, false, "")
-  expect screen_of(guide, "karl--") == (0, 1, false, "M")
-  expect screen_of(guide, "KARL MARX STRAS") == (0, 1, false, "S")
-  expect screen_of(guide, "karl marx straß") == (0, 1, false, "E")
+  expect screen_of(guide, "MZ") == Screen { first: 5, end: 5 }
+  expect screen_of(guide, "M".repeat(100_000)) == Screen { first: 1, end: 1 }
+  expect screen_of(guide, "st. john")
+    == Screen { first: 5, end: 7, is_whole_name: true, letters: ['S'] }
+  expect screen_of(guide, "ST JOHN ") == Screen { first: 6, end: 6 }
+  expect screen_of(guide, "karl--")
+    == Screen { first: 0, end: 1, letters: ['M'], fill: "MARX STRASSE" }
+  expect screen_of(guide, "KARL MARX STRAS")
+    == Screen { first: 0, end: 1, letters: ['S'], fill: "SE" }
+  expect screen_of(guide, "karl marx straß")
+    == Screen { first: 0, end: 1, letters: ['E'], fill: "E" }
 }
 
 const typeset_names: List<Text> = ["Bonn\u{2013}Beuel", "Rue\u{a0}Haute", "GROẞE GASSE"]
@@ -468,9 +479,9 @@ const typeset_names: List<Text> = ["Bonn\u{2013}Beuel", "Rue\u{a0}Haute", "GRO�
 test "a dash, a no-break space and a capital ẞ are typed on plain keys" {
   stored = encode_keyed(latin_table(), typeset_names)
   guide = Guide.open(stored)
-  expect screen_of(guide, "BONN") == (0, 1, false, " ")
-  expect screen_of(guide, "GROS") == (1, 2, false, "S")
-  expect screen_of(guide, "RUE") == (2, 3, false, " ")
+  expect screen_of(guide, "BONN") == Screen { first: 0, end: 1, letters: [' '], fill: " BEUEL" }
+  expect screen_of(guide, "GROS") == Screen { first: 1, end: 2, letters: ['S'], fill: "SE GASSE" }
+  expect screen_of(guide, "RUE") == Screen { first: 2, end: 3, letters: [' '], fill: " HAUTE" }
 }
 
 test "an altered table is stored with the list" {
@@ -481,8 +492,9 @@ test "an altered table is stored with the list" {
 
   stored = encode_keyed(table, ["Mühle", "Muff", "Muehle"])
   expect listing_of(stored) == (["Muehle", "Mühle", "Muff"], [2, 0, 1])
-  expect screen_of(Guide.open(stored), "MU") == (0, 3, false, "EF")
-  expect screen_of(Guide.open(stored), "mü") == (0, 2, false, "H")
+  expect screen_of(Guide.open(stored), "MU") == Screen { first: 0, end: 3, letters: ['E', 'F'] }
+  expect screen_of(Guide.open(stored), "mü")
+    == Screen { first: 0, end: 2, letters: ['H'], fill: "HLE" }
 }
 
 test "the first spelling of over 254 bytes is refused, once the table has passed" {
@@ -502,10 +514,11 @@ test "a name as written may be any length" {
 test "a spelling may be empty, and so may a keyed list" {
   stored = encode_keyed(latin_table(), ["A", "...", ""])
   expect listing_of(stored) == (["", "...", "A"], [2, 1, 0])
-  expect screen_of(Guide.open(stored), "") == (0, 3, true, "A")
+  expect screen_of(Guide.open(stored), "")
+    == Screen { first: 0, end: 3, is_whole_name: true, letters: ['A'] }
 
   empty = encode_keyed(latin_table(), [])
-  expect screen_of(Guide.open(empty), each("", "a")) == (0, 0, false, "")
+  expect screen_of(Guide.open(empty), each("", "a")) == Screen { first: 0, end: 0 }
 }
 
 test "in a plain list, the caller's index is the position" {
@@ -602,22 +615,17 @@ test "a list that was stored with an earlier Latin table answers by its own tabl
     )
 
   guide = Guide.open(earlier_latin)
-  expect screen_of(guide, "o") == (3, 5, false, "A‘")
-  expect screen_of(guide, "OC") == (4, 4, false, "")
-  expect fill_of(earlier_latin, "e") == "LM ROAD (NORTH)"
-  expect fill_of(earlier_latin, "nguyễ") == "N HUệ"
-  expect fill_of(earlier_latin, "p") == "ARAL·LEL"
-}
-
-fn fill_of(stored: [u8], typed: Str) -> Str {
-  from stored  // The fill outlives the guide, the matches and what was typed.
-
-  Guide.open(stored).search(typed).fill()
+  expect screen_of(guide, "o") == Screen { first: 3, end: 5, letters: ['A', '‘'] }
+  expect screen_of(guide, "OC") == Screen { first: 4, end: 4 }
+  expect screen_of(guide, "e").fill == "LM ROAD (NORTH)"
+  expect screen_of(guide, "nguyễ").fill == "N HUệ"
+  expect screen_of(guide, "p").fill == "ARAL·LEL"
 }
 
 fn expect_fills(names: [Text], cases: [(Str, Str)]) {
   for stored in in_each_layout(names) {
-    for (typed, fill) in cases { expect fill_of(stored, typed) == fill }
+    guide = Guide.open(stored)
+    for (typed, fill) in cases { expect screen_of(guide, typed).fill == fill }
   }
 }
 
@@ -656,18 +664,20 @@ test "a busy beginning has a fill too" {
 
 test "a keyed list's fill goes by spellings" {
   stored = encode_keyed(latin_table(), ["Karl - Marx-Straße", "Mühlenweg", "Muhlenweg"])
-  expect fill_of(stored, "k") == "ARL MARX STRASSE"
-  expect fill_of(stored, "karl--") == "MARX STRASSE"
-  expect fill_of(stored, "KARL MARX STRAS") == "SE"
-  expect fill_of(stored, "mü") == "HLENWEG"
-  expect fill_of(stored, "M".repeat(100_000)) == ""
+  guide = Guide.open(stored)
+  expect screen_of(guide, "k").fill == "ARL MARX STRASSE"
+  expect screen_of(guide, "karl--").fill == "MARX STRASSE"
+  expect screen_of(guide, "KARL MARX STRAS").fill == "SE"
+  expect screen_of(guide, "mü").fill == "HLENWEG"
+  expect screen_of(guide, "M".repeat(100_000)).fill == ""
 }
 
 test "a dash, a no-break space and a capital ẞ are filled in with plain keys" {
   stored = encode_keyed(latin_table(), typeset_names)
-  expect fill_of(stored, "B") == "ONN BEUEL"
-  expect fill_of(stored, "R") == "UE HAUTE"
-  expect fill_of(stored, "G") == "ROSSE GASSE"
+  guide = Guide.open(stored)
+  expect screen_of(guide, "B").fill == "ONN BEUEL"
+  expect screen_of(guide, "R").fill == "UE HAUTE"
+  expect screen_of(guide, "G").fill == "ROSSE GASSE"
 }
 
 // Compares every answer of a list that owns the bytes with that of one that borrows them.
@@ -687,7 +697,6 @@ fn expect_owned_as_borrowed(stored: [u8]) {
 
   for typed in tried {
     expect screen_of(owned.guide(), typed) == screen_of(borrowed, typed)
-    expect owned.guide().search(typed).fill() == borrowed.search(typed).fill()
   }
 }
 
@@ -729,10 +738,11 @@ test "a turned comma and brackets need no keys of their own" {
   stored = encode_keyed(latin_table(), names)
   guide = Guide.open(stored)
   expect listing_of(stored).1 == [3, 2, 1, 0]
-  expect screen_of(guide, "O") == (2, 4, false, "AC")
-  expect screen_of(guide, "OC") == (3, 4, false, "O") and fill_of(stored, "OC") == "ONNELL STREET"
-  expect screen_of(guide, "ELM ROAD ") == (0, 2, false, "EN")
-  expect screen_of(guide, "ELM ROAD NORTH") == (1, 2, true, "")
+  expect screen_of(guide, "O") == Screen { first: 2, end: 4, letters: ['A', 'C'] }
+  expect screen_of(guide, "OC")
+    == Screen { first: 3, end: 4, letters: ['O'], fill: "ONNELL STREET" }
+  expect screen_of(guide, "ELM ROAD ") == Screen { first: 0, end: 2, letters: ['E', 'N'] }
+  expect screen_of(guide, "ELM ROAD NORTH") == Screen { first: 1, end: 2, is_whole_name: true }
 }
 
 test "the Latin table drops marks and accents, and leaves other letters as they are" {
@@ -750,7 +760,8 @@ test "the Latin table drops marks and accents, and leaves other letters as they 
 
   // The only name in a list is filled in whole.
   for (name, spelling) in cases {
-    expect fill_of(encode_keyed(latin_table(), [name]), "") == spelling
+    stored = encode_keyed(latin_table(), [name])
+    expect screen_of(Guide.open(stored), "").fill == spelling
   }
 
   expect latin_table().size == 690
@@ -759,7 +770,7 @@ test "the Latin table drops marks and accents, and leaves other letters as they 
 test "a Vietnamese name is typed on plain keys, whether its accents are composed or separate" {
   names: List<Text> = ["Nguyễn Huệ", unicode.nfd("Nguyễn Huệ"), "Trần Hưng Đạo"]
   stored = encode_keyed(latin_table(), names)
-  expect screen_of(Guide.open(stored), "NGUY") == (0, 2, false, "E")
-  expect fill_of(stored, "NGUY") == "EN HUE"
-  expect fill_of(stored, "T") == "RAN HUNG DAO"
+  expect screen_of(Guide.open(stored), "NGUY")
+    == Screen { first: 0, end: 2, letters: ['E'], fill: "EN HUE" }
+  expect screen_of(Guide.open(stored), "T").fill == "RAN HUNG DAO"
 }
