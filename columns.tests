@@ -1,12 +1,8 @@
-fn written(names: [Text]) -> List<u8> {
-  var stored = write(names) else panic("these names fit")
-  header.seal(edit stored)
-  stored
-}
+import ./helpers { written_in_columns }
 
 test "the format, worked by hand" {
   spare = List.filled(64, u8(0))
-  stored = written(["ELM", "ELM ST", "ELM ST", "EMU"])
+  stored = written_in_columns(["ELM", "ELM ST", "ELM ST", "EMU"])
   expect stored.starts_with("SLC2")
   expect stored[8..] == concat([
     u64(4).le_bytes(),
@@ -21,7 +17,7 @@ test "the format, worked by hand" {
 test "names are read back from any index, though a block's tails take over 256 bytes" {
   size = each(3, 30, 254)
   names = List.filled_by(40, i => "{i / 2}".pad_end(size, 'X')).sorted()
-  stored = written(names)
+  stored = written_in_columns(names)
   list = open(stored)
   for index, name in names { expect list.name(index) == name }
 }
@@ -30,7 +26,7 @@ test "a name of 255 bytes doesn't fit" { expect write(["A", "B".repeat(255)]) is
 
 // Changes a byte and mends the checksum, as a faulty writer would.
 fn forged(names: [Text], at: Size, byte: u8) -> List<u8> {
-  var stored = written(names)
+  var stored = written_in_columns(names)
   stored[at] = byte
   header.seal(edit stored)
   stored

@@ -1,10 +1,4 @@
-import ./header
-
-fn written(names: [Text]) -> List<u8> {
-  var stored = columns.write(names) else panic("these names fit")
-  header.seal(edit stored)
-  stored
-}
+import ./helpers { written_in_columns }
 
 // "", "E", "EL" and "ELM" are busy, and "O" is one name short of it.
 fn elms_and_oaks() -> List<Text> {
@@ -13,7 +7,7 @@ fn elms_and_oaks() -> List<Text> {
 }
 
 test "a busy beginning has its answer, and any other is sent to its bucket" {
-  stored = written(elms_and_oaks())
+  stored = written_in_columns(elms_and_oaks())
   list = columns.open(stored)
   bytes = write(list) else panic("it's small")
   directory = open(list, bytes) else panic("it was just written")
@@ -34,7 +28,7 @@ test "a busy beginning has its answer, and any other is sent to its bucket" {
 }
 
 test "a directory that's changed, cut short or added to is refused" {
-  stored = written(elms_and_oaks())
+  stored = written_in_columns(elms_and_oaks())
   list = columns.open(stored)
   var bytes = write(list) else panic("it's small")
   expect open(list, bytes + [0]) is none

@@ -1,3 +1,4 @@
+import ./helpers { spelled_by }
 import ./slow_keys { DrawnEntry, Letter, table_of }
 
 test "the format, worked by hand" {
@@ -31,31 +32,29 @@ test "just the tables with a bad entry are refused" (
   }
 }
 
-fn spelled_by(entries: [KeyEntry], text: Str) -> Text {
+fn spelled_with(entries: [KeyEntry], text: Str) -> Text {
   bytes = write(entries)
-  var buffer = blank_buffer()
-  size = just_written(bytes, entries).spell(text, edit buffer)
-  buffer[..size].utf8() else panic("a spelling isn't text")
+  spelled_by(open(bytes) else panic("it was just written"), text)
 }
 
 test "spaces are dropped at the start and joined elsewhere, once letters have been replaced" {
   entries = table_of([('-', " "), ('.', ""), ('&', " U  ")])
-  expect spelled_by(entries, " .-A . -B--") == "A B "
-  expect spelled_by(entries, "&A&&") == "U A U U "
-  expect spelled_by(entries, each("", "...", " - ")) == ""
-  expect spelled_by([], "\t a  b") == "\t a b"
-  expect spelled_by(table_of([(' ', "_")]), " a  b") == "_a__b"
+  expect spelled_with(entries, " .-A . -B--") == "A B "
+  expect spelled_with(entries, "&A&&") == "U A U U "
+  expect spelled_with(entries, each("", "...", " - ")) == ""
+  expect spelled_with([], "\t a  b") == "\t a b"
+  expect spelled_with(table_of([(' ', "_")]), " a  b") == "_a__b"
 }
 
 test "a spelling is whole up to 254 bytes, and stops after the letter that passes them" {
   entries = table_of([('x', "𠮷𠮷𠮷𠮷"), ('.', "")])
   longest = "A".repeat(254)
-  expect spelled_by(entries, longest + "...") == longest
-  expect spelled_by(entries, longest + "...BC") == longest + "B"
-  expect spelled_by(entries, longest + "xx") == longest + "𠮷𠮷𠮷𠮷"
+  expect spelled_with(entries, longest + "...") == longest
+  expect spelled_with(entries, longest + "...BC") == longest + "B"
+  expect spelled_with(entries, longest + "xx") == longest + "𠮷𠮷𠮷𠮷"
 }
 
 test "any text is spelled as the model says" (drawn: List<DrawnEntry>, letters: [Letter?; 15]) {
   (entries, text) = (slow_keys.good_table(drawn), slow_keys.text_of(letters))
-  expect spelled_by(entries, text) == slow_keys.spelling_of(entries, text)
+  expect spelled_with(entries, text) == slow_keys.spelling_of(entries, text)
 }

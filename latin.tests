@@ -1,4 +1,5 @@
 import unicode
+import ./helpers { spelled_by }
 
 // These are the letters that do more than lose an accent, as README.md lists them.
 table unusual(letter: Char) -> Str? {
@@ -55,12 +56,6 @@ test "the Latin table has just the entries that Unicode's decompositions and REA
 test "the Latin table passes, and spells only with capitals and the space" {
   expect keys.write(entries()) succeeds
   expect entries().all(entry => entry.spelling.chars.all(c => c is 'A'..='Z' | ' '))
-}
-
-fn spelled_by(table: keys.Keys, text: Str) -> Text {
-  var buffer = keys.blank_buffer()
-  size = table.spell(text, edit buffer)
-  buffer[..size].utf8() else panic("a spelling isn't text")
 }
 
 // This knows nothing of which letters the table is meant to have.

@@ -1,5 +1,5 @@
-// A slow model of key tables for the tests, from the ticket's words. It shares nothing with the
-// code, or with model/.
+// A slow model of key tables for the tests, from README.md's rules for entries and for spelling a
+// text. It shares nothing with the code, or with model/.
 
 import ./keys { KeyEntry }
 

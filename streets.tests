@@ -1,11 +1,12 @@
 import crc
 import sim
 import unicode
+import ./helpers {
+  any_letter, branching_names, in_each_layout, listing_of, mixed_names, sample_names,
+}
 import ./proved { Screen, screen_of }
 import ./slow_keys { DrawnEntry, Letter, spelling_of, table_of }
-
-// The first version stored every list in rows, and those have to go on working.
-fn in_each_layout(names: [Text]) -> List<List<u8>> { [encode(names), rows.write(names)] }
+import ./slow_scan { expect_all_typing_same_as_scan, expect_keyed_as_model, expect_same_as_scan }
 
 test "names that are out of order are refused" {
   expect encode(["ASH", "OAK", "ELM"]) fails Unsorted { index: 2 }
@@ -27,27 +28,6 @@ test "just the lists that are out of order are refused, wherever two names first
       }
     }
   }
-}
-
-// These fill three blocks, and have an empty name, duplicates, names that begin others, letters of
-// every size, and sizes that take two bytes to store in rows.
-fn sample_names() -> List<Text> {
-  long = "LLAN".repeat(33)
-  var names: List<Text> = [
-    "",
-    "ELM",
-    "ELM",
-    "ELM ST",
-    "BÄR",
-    "BÖE",
-    "銀座",
-    "銀杏",
-    "𠮷田",
-    long,
-    long + "DAF",
-  ]
-  for number in 0..25 { names.push("ROUTE {number}") }
-  names.sorted()
 }
 
 test "listing everything returns the original names" (unsorted: List<Text>) {
@@ -97,50 +77,6 @@ test "a file of another kind, or in a later layout, isn't called a spoiled list"
   later = concat(["SLC3", encode(["ELM"])[4..]])
   expect Guide.open(later) fails :not_a_list
   expect Guide.open(each("", "SLC2", "SLG1", "ASH LANE\nELM STREET\n")) fails :not_a_list
-}
-
-// Compares the package's answer with a scan of the plain list.
-fn expect_same_as_scan(guide: Guide, names: [Text], typed: Str) {
-  expect_matches_as_scan(guide.search(typed), names, typed)
-}
-
-fn expect_matches_as_scan(matches: Matches, names: [Text], typed: Str) {
-  matching = names.filter(name => name.starts_with(typed))
-  expect matches.first == names.count(name => name < typed)
-  expect matches.count() == matching.size
-  expect names[matches.first..matches.end] == matching
-  expect matches.is_whole_name == names.any(name => name == typed)
-
-  letters = Set.of(matching.filter_map(name => name[typed.size..].chars.first()))
-  expect matches.letters().list() == letters.keys().sorted()
-  expect matches.fill() == slow_fill(matching, typed)
-}
-
-// Presses keys for as long as the driver has just one thing to do. Stopping at a whole name is one.
-fn slow_fill(matching: [Text], typed: Str) -> Text {
-  var fill = ""
-  loop {
-    choices = Set.of(matching.map(name => name[typed.size + fill.size..].chars.first()))
-    [some(letter)] = choices.keys() else return fill
-    fill.push_char(letter)
-  }
-}
-
-// Stores the names, and types every beginning of each one, alone and with each of the keys after
-// it.
-fn expect_all_typing_same_as_scan(names: [Text], keys: Str) {
-  var beginnings = Set.of<Text>([""])
-  for name in names {
-    for count in 1..=name.char_count() { beginnings.add(name.first_chars(count)) }
-  }
-
-  for stored in in_each_layout(names) {
-    guide = Guide.open(stored)
-    for typed in beginnings {
-      expect_same_as_scan(guide, names, typed)
-      for key in keys.chars { expect_same_as_scan(guide, names, "{typed}{key}") }
-    }
-  }
 }
 
 test "a name that begins another matches along with it" {
@@ -349,24 +285,6 @@ test "the longest name that fits in columns may be a busy one" {
   }
 }
 
-fn any_letter() -> Str {
-  sim.one_of(["\0", " ", "A", "B", "Z", "Ä", "Ö", "東", "松", "𠮷", "𠮟"])
-}
-
-// Each name branches off an earlier one. Some have long tails, and some have enough copies to make
-// a beginning busy, or to carry a hop past its window.
-fn branching_names(count: Size) -> List<Text> {
-  var names: List<Text> = [any_letter()]
-  while names.size < count {
-    parent = names[Sim.below(names.size)]
-    var name: Text = parent.first_chars(Sim.below(min(parent.char_count(), 36) + 1))
-    for _ in 0..Sim.below(if Sim.below(8) == 0 { 25 } else { 4 }) { name.add(any_letter()) }
-    names.grow_by(if Sim.below(100) == 0 { Sim.below(150) } else { 1 }, name)
-  }
-
-  names.sorted()
-}
-
 test "lists with busy beginnings answer as a scan does" (size: u8) {
   names = branching_names(3 * Int(size))
   stored = encode(names)
@@ -428,17 +346,6 @@ fn fill_after(stored: [u8], typed: Str) -> Str {
 test "a fill outlives the guide, the matches and what was typed" {
   stored = in_each_layout(["ELMS", "ELMS END"])[each(0, 1)]
   expect fill_after(stored, "ELM") == "S"
-}
-
-const mixed_names: List<Text> = [
-  "St. John's Road", "Mühlenweg", "Muhlenweg", "Mulde", "St John", "Mühlenweg",
-  "Karl - Marx-Straße",
-]
-
-// Returns the names, and the caller's index of each.
-fn listing_of(stored: [u8]) -> (List<Text>, List<Size>) {
-  guide = Guide.open(stored)
-  (guide.names().list(), List.filled_by(guide.name_count(), at => guide.callers_index(at)))
 }
 
 test "a keyed list is ordered by spelling, then by the name, and then by the caller's index" {
@@ -523,26 +430,6 @@ test "a spelling may be empty, and so may a keyed list" {
 
 test "in a plain list, the caller's index is the position" {
   for stored in in_each_layout(["ASH", "ELM", "ELM"]) { expect listing_of(stored).1 == [0, 1, 2] }
-}
-
-// Compares a keyed list with the slow model, for the beginnings of its names and for `others`.
-fn expect_keyed_as_model(stored: [u8], table: [KeyEntry], names: [Text], others: [Text]) {
-  wanted = List.filled_by(names.size, i => (spelling_of(table, names[i]), names[i], i)).sorted()
-  spellings = wanted.map(row => row.0)
-  guide = Guide.open(stored)
-  expect guide.names().list() == wanted.map(row => row.1)
-
-  var tried = Set.of(others)
-  for at, (spelling, name, index) in wanted {
-    expect guide.callers_index(at) == index and guide.names_in(at, at + 1).list() == [name]
-    for count in 0..=6 {
-      tried.extend([name.first_chars(count), spelling.first_chars(count)])
-    }
-  }
-
-  for typed in tried {
-    expect_matches_as_scan(guide.search(typed), spellings, spelling_of(table, typed))
-  }
 }
 
 test "keyed lists full of overlaps answer as the model does" (
