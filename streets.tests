@@ -179,11 +179,6 @@ fn complaint_about(take stored: List<u8>) -> Text {
   panic("the list opened")
 }
 
-test "a list that lacks its last byte isn't just said to have too much data" {
-  stored = encode(["ASH", "ELM"])
-  expect complaint_about(stored[..stored.size - 1]) != "there's more data after the last name"
-}
-
 test "wherever a faulty writer stops, the refusal says that the list may be short" {
   stored = in_each_layout(sample_names())[each(0, 1)]
   for size in header.size..stored.size { expect complaint_about(stored[..size]).contains("short") }
