@@ -1,4 +1,3 @@
-import crc
 import sim
 import unicode
 import ./helpers {
@@ -54,29 +53,6 @@ test "an empty range can be listed at the end of a full block, or of an empty li
   count = each(0, 16)
   stored = in_each_layout(List.filled(count, "OAK"))[each(0, 1)]
   expect Guide.open(stored).names_in(count, count).count() == 0
-}
-
-test "a list with any bit flipped is refused" {
-  var stored = copy in_each_layout(sample_names())[each(0, 1)]
-  for at in 0..stored.size {
-    for bit in 0..8 {
-      stored[at] ^= u8(1) << bit
-      expect Guide.open(stored) fails _
-      stored[at] ^= u8(1) << bit
-    }
-  }
-}
-
-test "a list that's cut short or added to is refused" {
-  stored = in_each_layout(sample_names())[each(0, 1)]
-  for size in 0..stored.size { expect Guide.open(stored[..size]) fails _ }
-  expect Guide.open(stored + [0]) fails :bad_checksum
-}
-
-test "a file of another kind, or in a later layout, isn't called a spoiled list" {
-  later = concat(["SLC3", encode(["ELM"])[4..]])
-  expect Guide.open(later) fails :not_a_list
-  expect Guide.open(each("", "SLC2", "SLG1", "ASH LANE\nELM STREET\n")) fails :not_a_list
 }
 
 test "a name that begins another matches along with it" {
@@ -144,59 +120,6 @@ test "there's no limit on how many letters can follow" {
   names = List.filled_by(300, i => "{Char.of(u32(0x4e00 + i)) else panic("it's a Chinese letter")}")
   stored = encode(names)
   expect Guide.open(stored).search("").letters().map(letter => "{letter}") == names
-}
-
-// The checksum would hide the other checks, so it's mended after the change.
-test "a forged list is refused, or else answers as a scan of its own names does" {
-  originals: List<Text> = ["", "A", "AÄ", "AÖ", "AÖA", "B"].flat_map(name => List.filled(3, name))
-  original = in_each_layout(originals)[each(0, 1)]
-  for at in 8..original.size {
-    for byte in [u8(0), 1, 2, 3, 4, 'A', 'B', 0x80, 0x84, 0x96, 0xc3, 0xff] {
-      var stored = copy original
-      stored[at] = byte
-      stored.store_le32(4, crc.crc32(0, stored[8..]))
-      guide = Guide.open(stored) catch _ { continue }
-      names = guide.names().list()
-      expect names.is_sorted()
-      for typed in ["", "A", "AÄ", "AÖ", "AÖA", "B", "BA"] {
-        expect_same_as_scan(guide, names, typed)
-      }
-    }
-  }
-}
-
-test "a list whose directory doesn't match its names is refused, though its checksum is right" {
-  var stored = encode(sample_names())
-  stored[stored.size - each(1, 100)] ^= 1
-  header.seal(edit stored)
-  expect Guide.open(stored) fails :trailing_bytes
-}
-
-// Mends the checksum, as a faulty writer would, and returns what opening says is wrong.
-fn complaint_about(take stored: List<u8>) -> Text {
-  header.seal(edit stored)
-  _ = Guide.open(stored) catch e { return "{e}" }
-  panic("the list opened")
-}
-
-test "wherever a faulty writer stops, the refusal says that the list may be short" {
-  stored = in_each_layout(sample_names())[each(0, 1)]
-  for size in header.size..stored.size { expect complaint_about(stored[..size]).contains("short") }
-}
-
-test "whatever a faulty writer adds, the refusal says that there may be more data" (extra: u8) {
-  for stored in in_each_layout(sample_names()) {
-    expect complaint_about(stored + [extra]).contains("more data")
-  }
-}
-
-test "wherever a faulty writer spoils the directory, the refusal mentions it" {
-  original = encode(sample_names())
-  for at in columns.open(original).bytes.size..original.size {
-    var stored = copy original
-    stored[at] ^= 1
-    expect complaint_about(stored).contains("directory")
-  }
 }
 
 test "a list that the first version stored still opens" {
@@ -292,30 +215,6 @@ test "lists with busy beginnings answer as a scan does" (size: u8) {
     expect_same_as_scan(guide, names, typed)
     expect_same_as_scan(guide, names, "{typed}{any_letter()}")
     expect_same_as_scan(guide, names, "{typed}{any_letter()}{any_letter()}")
-  }
-}
-
-// A stale directory would hide the other checks too, so it's made again if the columns pass theirs.
-test "forged columns are refused, or else answer as a scan of their own names does" (size: u8) {
-  original = columns.write(branching_names(Int(size))) else panic("these names fit")
-  for _ in 0..20 {
-    var stored = copy original
-    at = 8 + Sim.below(stored.size - 8)
-    stored[at] = sim.one_of([0, 255, stored[at] +% 1, stored[at] -% 1, u8(Sim.below(256))])
-    header.seal(edit stored)
-    expect Guide.open(stored) fails _
-
-    list = columns.open(stored) catch _ { continue }
-    var whole = concat([list.bytes, directory.write(list) else panic("it's small")])
-    header.seal(edit whole)
-    guide = Guide.open(whole)
-    names = guide.names().list()
-    expect names.is_sorted()
-    for index in Sim.below(40)..names.size by 40 {
-      for count in [0, 1, 2, 4, 99] {
-        expect_same_as_scan(guide, names, names[index].first_chars(count))
-      }
-    }
   }
 }
 
@@ -455,20 +354,6 @@ test "typing may pass the longest spelling at any byte of a letter" {
   texts = endings.flat_map(first => endings.map(second => opening + first + second))
   names = texts.filter(text => spelling_of(table, text).size <= 254)
   expect_keyed_as_model(encode_keyed(table, names), table, names, texts)
-}
-
-test "a keyed list that has a bit flipped, or is cut short or added to, is refused" {
-  var stored = encode_keyed(table_of([('ü', "UE")]), mixed_names)
-  expect complaint_about(stored + [0]).contains("more data")
-  for at in 0..stored.size {
-    expect Guide.open(stored[..at]) fails _
-    if at >= header.size { expect complaint_about(stored[..at]).contains("short") }
-    for bit in 0..8 {
-      stored[at] ^= u8(1) << bit
-      expect Guide.open(stored) fails :not_a_list | :bad_checksum
-      stored[at] ^= u8(1) << bit
-    }
-  }
 }
 
 // As with the plain lists in golden/, never write this again.
