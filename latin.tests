@@ -1,5 +1,7 @@
 import unicode
-import ./helpers { spelled_by }
+import ./helpers { listing_of, spelled_by }
+import ./proved { Screen, screen_of }
+import ./streets { Guide, encode_keyed, latin_table }
 
 // These are the letters that do more than lose an accent, as README.md lists them.
 table unusual(letter: Char) -> Str? {
@@ -74,4 +76,64 @@ test "in all of Unicode, composing a letter's accents neither changes nor loses 
       expect spelled_by(table, unicode.nfc("A{letter}")) == separate
     }
   }
+}
+
+test "the Latin table drops marks and accents, and leaves other letters as they are" {
+  cases: List<(Text, Text)> = [
+    ("Paral·lel", "PARALLEL"),
+    ("Kalaniʻanaʻole", "KALANIANAOLE"),
+    ("Via «Roma»", "VIA ROMA"),
+    ("Dock 1/2", "DOCK 1 2"),
+    ("(Old) Mill", "OLD MILL"),
+    ("ǿ", "O"),
+    ("\u{1e9b}", "S"),
+    ("ễưǣ", "EUAE"),
+    ("\u{18f}&", "\u{18f}&"),
+  ]
+
+  // The only name in a list is filled in whole.
+  for (name, spelling) in cases {
+    stored = encode_keyed(latin_table(), [name])
+    expect screen_of(Guide.open(stored), "").fill == spelling
+  }
+
+  expect latin_table().size == 690
+}
+
+const typeset_names: List<Text> = ["Bonn\u{2013}Beuel", "Rue\u{a0}Haute", "GROẞE GASSE"]
+
+test "a dash, a no-break space and a capital ẞ are typed on plain keys" {
+  stored = encode_keyed(latin_table(), typeset_names)
+  guide = Guide.open(stored)
+  expect screen_of(guide, "BONN") == Screen { first: 0, end: 1, letters: [' '], fill: " BEUEL" }
+  expect screen_of(guide, "GROS") == Screen { first: 1, end: 2, letters: ['S'], fill: "SE GASSE" }
+  expect screen_of(guide, "RUE") == Screen { first: 2, end: 3, letters: [' '], fill: " HAUTE" }
+}
+
+test "a dash, a no-break space and a capital ẞ are filled in with plain keys" {
+  stored = encode_keyed(latin_table(), typeset_names)
+  guide = Guide.open(stored)
+  expect screen_of(guide, "B").fill == "ONN BEUEL"
+  expect screen_of(guide, "R").fill == "UE HAUTE"
+  expect screen_of(guide, "G").fill == "ROSSE GASSE"
+}
+
+test "a turned comma and brackets need no keys of their own" {
+  names: List<Text> = ["O‘Connell Street", "Oak Road", "Elm Road (North)", "Elm Road East"]
+  stored = encode_keyed(latin_table(), names)
+  guide = Guide.open(stored)
+  expect listing_of(stored).1 == [3, 2, 1, 0]
+  expect screen_of(guide, "O") == Screen { first: 2, end: 4, letters: ['A', 'C'] }
+  expect screen_of(guide, "OC")
+    == Screen { first: 3, end: 4, letters: ['O'], fill: "ONNELL STREET" }
+  expect screen_of(guide, "ELM ROAD ") == Screen { first: 0, end: 2, letters: ['E', 'N'] }
+  expect screen_of(guide, "ELM ROAD NORTH") == Screen { first: 1, end: 2, is_whole_name: true }
+}
+
+test "a Vietnamese name is typed on plain keys, whether its accents are composed or separate" {
+  names: List<Text> = ["Nguyễn Huệ", unicode.nfd("Nguyễn Huệ"), "Trần Hưng Đạo"]
+  stored = encode_keyed(latin_table(), names)
+  expect screen_of(Guide.open(stored), "NGUY")
+    == Screen { first: 0, end: 2, letters: ['E'], fill: "EN HUE" }
+  expect screen_of(Guide.open(stored), "T").fill == "RAN HUNG DAO"
 }

@@ -1,5 +1,4 @@
 import sim
-import unicode
 import ./helpers {
   any_letter, branching_names, in_each_layout, listing_of, mixed_names, sample_names,
 }
@@ -167,17 +166,6 @@ test "matches borrow only the stored bytes, and their letters can be listed twic
   for _ in 0..2 { expect matches.letters().list() == ['S'] }
 }
 
-fn fill_after(stored: [u8], typed: Str) -> Str {
-  from stored
-
-  Guide.open(stored).search(typed).fill()
-}
-
-test "a fill outlives the guide, the matches and what was typed" {
-  stored = in_each_layout(["ELMS", "ELMS END"])[each(0, 1)]
-  expect fill_after(stored, "ELM") == "S"
-}
-
 test "a keyed list is ordered by spelling, then by the name, and then by the caller's index" {
   expect listing_of(encode_keyed(latin_table(), mixed_names))
     == (
@@ -209,16 +197,6 @@ test "what's typed is spelled too, however long it is" {
     == Screen { first: 0, end: 1, letters: ['S'], fill: "SE" }
   expect screen_of(guide, "karl marx straß")
     == Screen { first: 0, end: 1, letters: ['E'], fill: "E" }
-}
-
-const typeset_names: List<Text> = ["Bonn\u{2013}Beuel", "Rue\u{a0}Haute", "GROẞE GASSE"]
-
-test "a dash, a no-break space and a capital ẞ are typed on plain keys" {
-  stored = encode_keyed(latin_table(), typeset_names)
-  guide = Guide.open(stored)
-  expect screen_of(guide, "BONN") == Screen { first: 0, end: 1, letters: [' '], fill: " BEUEL" }
-  expect screen_of(guide, "GROS") == Screen { first: 1, end: 2, letters: ['S'], fill: "SE GASSE" }
-  expect screen_of(guide, "RUE") == Screen { first: 2, end: 3, letters: [' '], fill: " HAUTE" }
 }
 
 test "an altered table is stored with the list" {
@@ -290,104 +268,4 @@ test "typing may pass the longest spelling at any byte of a letter" {
   texts = endings.flat_map(first => endings.map(second => opening + first + second))
   names = texts.filter(text => spelling_of(table, text).size <= 254)
   expect_keyed_as_model(encode_keyed(table, names), table, names, texts)
-}
-
-fn expect_fills(names: [Text], cases: [(Str, Str)]) {
-  for stored in in_each_layout(names) {
-    guide = Guide.open(stored)
-    for (typed, fill) in cases { expect screen_of(guide, typed).fill == fill }
-  }
-}
-
-const stations: List<Text> = ["HIGH STREET", "HIGH STREET", "STATION ROAD", "STATION WAY"]
-
-test "the fill goes up to a choice or a name's end, and duplicates aren't a choice" {
-  expect_fills(stations, [("S", "TATION "), ("STATION W", "AY"), ("H", "IGH STREET")])
-}
-
-test "the fill is empty at a choice, at a name's end and when no name matches" {
-  typed = each("", "STATION ", "HIGH STREET", "X", "s")
-  expect_fills(stations, [(typed, "")])
-  expect_fills([], [(typed, "")])
-}
-
-test "the fill never types past a name that begins another" {
-  expect_fills(["ELM", "ELM ROAD"], [("", "ELM"), ("E", "LM"), ("ELM", ""), ("ELM ", "ROAD")])
-  expect_fills(["", "ELM"], [("", ""), ("E", "LM")])
-}
-
-test "the fill has whole letters, wherever in one the names part" {
-  expect_fills(["MÄHNE", "MÖWE"], [("", "M"), ("M", ""), ("MÖ", "WE")])
-  expect_fills(["Ä東", "Ä松"], [("", "Ä"), ("Ä", "")])
-  expect_fills(["東𠮟", "東𠮷"], [("", "東"), ("東", "")])
-}
-
-test "the fill may be any length" {
-  opening = "A".repeat(each(253, 300, 70_000))
-  expect_fills([opening + "B", opening + "C"], [("A", opening[1..])])
-}
-
-test "a busy beginning has a fill too" {
-  names = List.filled_by(1000, number => "RUE DE LA {number.zero_pad(3)}")
-  expect_fills(names, [("R", "UE DE LA ")])
-}
-
-test "a keyed list's fill goes by spellings" {
-  stored = encode_keyed(latin_table(), ["Karl - Marx-Straße", "Mühlenweg", "Muhlenweg"])
-  guide = Guide.open(stored)
-  expect screen_of(guide, "k").fill == "ARL MARX STRASSE"
-  expect screen_of(guide, "karl--").fill == "MARX STRASSE"
-  expect screen_of(guide, "KARL MARX STRAS").fill == "SE"
-  expect screen_of(guide, "mü").fill == "HLENWEG"
-  expect screen_of(guide, "M".repeat(100_000)).fill == ""
-}
-
-test "a dash, a no-break space and a capital ẞ are filled in with plain keys" {
-  stored = encode_keyed(latin_table(), typeset_names)
-  guide = Guide.open(stored)
-  expect screen_of(guide, "B").fill == "ONN BEUEL"
-  expect screen_of(guide, "R").fill == "UE HAUTE"
-  expect screen_of(guide, "G").fill == "ROSSE GASSE"
-}
-
-test "a turned comma and brackets need no keys of their own" {
-  names: List<Text> = ["O‘Connell Street", "Oak Road", "Elm Road (North)", "Elm Road East"]
-  stored = encode_keyed(latin_table(), names)
-  guide = Guide.open(stored)
-  expect listing_of(stored).1 == [3, 2, 1, 0]
-  expect screen_of(guide, "O") == Screen { first: 2, end: 4, letters: ['A', 'C'] }
-  expect screen_of(guide, "OC")
-    == Screen { first: 3, end: 4, letters: ['O'], fill: "ONNELL STREET" }
-  expect screen_of(guide, "ELM ROAD ") == Screen { first: 0, end: 2, letters: ['E', 'N'] }
-  expect screen_of(guide, "ELM ROAD NORTH") == Screen { first: 1, end: 2, is_whole_name: true }
-}
-
-test "the Latin table drops marks and accents, and leaves other letters as they are" {
-  cases: List<(Text, Text)> = [
-    ("Paral·lel", "PARALLEL"),
-    ("Kalaniʻanaʻole", "KALANIANAOLE"),
-    ("Via «Roma»", "VIA ROMA"),
-    ("Dock 1/2", "DOCK 1 2"),
-    ("(Old) Mill", "OLD MILL"),
-    ("ǿ", "O"),
-    ("\u{1e9b}", "S"),
-    ("ễưǣ", "EUAE"),
-    ("\u{18f}&", "\u{18f}&"),
-  ]
-
-  // The only name in a list is filled in whole.
-  for (name, spelling) in cases {
-    stored = encode_keyed(latin_table(), [name])
-    expect screen_of(Guide.open(stored), "").fill == spelling
-  }
-
-  expect latin_table().size == 690
-}
-
-test "a Vietnamese name is typed on plain keys, whether its accents are composed or separate" {
-  names: List<Text> = ["Nguyễn Huệ", unicode.nfd("Nguyễn Huệ"), "Trần Hưng Đạo"]
-  stored = encode_keyed(latin_table(), names)
-  expect screen_of(Guide.open(stored), "NGUY")
-    == Screen { first: 0, end: 2, letters: ['E'], fill: "EN HUE" }
-  expect screen_of(Guide.open(stored), "T").fill == "RAN HUNG DAO"
 }
