@@ -8,7 +8,7 @@ import ./header
 import ./helpers { branching_names, in_each_layout, mixed_names, sample_names }
 import ./slow_keys { table_of }
 import ./slow_scan { expect_same_as_scan }
-import ./streets { Guide, encode, encode_keyed }
+import ./streets { Guide, encode, encode_keyed, latin_table }
 
 test "a list with any bit flipped is refused" {
   var stored = copy in_each_layout(sample_names())[each(0, 1)]
@@ -40,11 +40,31 @@ test "a list whose directory doesn't match its names is refused, though its chec
   expect Guide.open(stored) fails :trailing_bytes
 }
 
+fn refusal_of(stored: [u8]) -> Text {
+  _ = Guide.open(stored) catch refusal { return "{refusal}" }
+  panic("the list opened")
+}
+
 // Mends the checksum, as a faulty writer would, and returns what opening says is wrong.
 fn complaint_about(take stored: List<u8>) -> Text {
   header.seal(edit stored)
-  _ = Guide.open(stored) catch e { return "{e}" }
-  panic("the list opened")
+  refusal_of(stored)
+}
+
+test "the refusal says whether the header, the checksum or the count of names is at fault" {
+  var stored = encode(["ELM", "OAK"])
+  expect refusal_of(stored[..15]) == "the bytes don't begin with the header of a street list"
+  expect refusal_of(stored + [0]) == "the street list doesn't match its checksum"
+
+  stored.store_le64(8, 1_000_000)
+  expect complaint_about(stored) == "the street list is too short for its count of names"
+}
+
+test "a keyed list with a wrong count of names is refused, though its checksum is right" {
+  var stored = encode_keyed(latin_table(), ["Elm", "Oak"])
+  stored.store_le64(8, 3)
+  header.seal(edit stored)
+  expect Guide.open(stored) fails :bad_keyed_list
 }
 
 test "wherever a faulty writer stops, the refusal says that the list may be short" {

@@ -1,7 +1,7 @@
 import unicode
 import ./helpers { listing_of, spelled_by }
 import ./proved { Screen, screen_of }
-import ./streets { Guide, encode_keyed, latin_table }
+import ./streets { BadKeyEntry, Guide, encode_keyed, latin_table }
 
 // These are the letters that do more than lose an accent, as README.md lists them.
 table unusual(letter: Char) -> Str? {
@@ -136,4 +136,28 @@ test "a Vietnamese name is typed on plain keys, whether its accents are composed
   expect screen_of(Guide.open(stored), "NGUY")
     == Screen { first: 0, end: 2, letters: ['E'], fill: "EN HUE" }
   expect screen_of(Guide.open(stored), "T").fill == "RAN HUNG DAO"
+}
+
+test "a letter that the table lacks can be given an entry" {
+  table = latin_table() + [KeyEntry { letter: '&', spelling: "AND" }]
+  stored = encode_keyed(table, ["Rose & Crown Yard", "Rose and Crown Yard", "Rose Lane"])
+  guide = Guide.open(stored)
+  expect listing_of(stored).1 == [0, 1, 2]
+  expect screen_of(guide, "") == Screen { first: 0, end: 3, letters: ['R'], fill: "ROSE " }
+  expect screen_of(guide, "rose ") == Screen { first: 0, end: 3, letters: ['A', 'L'] }
+  expect screen_of(guide, "rose &")
+    == Screen { first: 0, end: 2, letters: [' '], fill: " CROWN YARD" }
+}
+
+test "a further entry is refused if the table has its letter, or one that it spells with" {
+  entry = each(KeyEntry { letter: '(', spelling: "" }, KeyEntry { letter: '&', spelling: "/" })
+  expect encode_keyed(latin_table() + [entry], ["Elm"]) fails BadKeyEntry { index: 690 }
+}
+
+test "Cyrillic spells itself, so its capitals and small letters are different keys" {
+  stored = encode_keyed(latin_table(), ["улица Мира", "Улица Мира", "Mira"])
+  guide = Guide.open(stored)
+  expect listing_of(stored).1 == [2, 1, 0]
+  expect screen_of(guide, "") == Screen { first: 0, end: 3, letters: ['M', '\u{423}', '\u{443}'] }
+  expect screen_of(guide, "у") == Screen { first: 2, end: 3, letters: ['л'], fill: "лица Мира" }
 }

@@ -43,6 +43,20 @@ test "matches borrow only the stored bytes, and their letters can be listed twic
   for _ in 0..2 { expect matches.letters().list() == ['S'] }
 }
 
+test "each run through the letters keeps its own place, and stays ended" {
+  stored = in_each_layout(["ELM A", "ELM B", "ELM C"])[each(0, 1)]
+  matches = Guide.open(stored).search("ELM ")
+  var first = matches.letters()
+  expect first.next() == 'A'
+
+  var second = matches.letters()
+  expect second.next() == 'A'
+  expect first.next() == 'B'
+  expect first.next() == 'C'
+  for _ in 0..5 { expect first.next() is none }
+  expect second.next() == 'B'
+}
+
 test "the sample answers as a scan does" {
   expect_all_typing_same_as_scan(sample_names(), " 5LÜ銀𠮷")
 }

@@ -2,9 +2,9 @@
 
 import ./header
 import ./helpers { in_each_layout }
-import ./proved { screen_of }
+import ./proved { Screen, screen_of }
 import ./slow_keys { DrawnEntry, Letter }
-import ./streets { Guide, OwnedGuide, encode_keyed }
+import ./streets { Guide, OwnedGuide, encode, encode_keyed, latin_table }
 
 // Compares every answer of a list that owns the bytes with that of one that borrows them.
 fn expect_owned_as_borrowed(stored: [u8]) {
@@ -56,4 +56,14 @@ test "any list answers alike, whether it's owned or borrowed" (
   names = drawn.map(name => slow_keys.text_of(name))
   expect_owned_as_borrowed(encode_keyed(slow_keys.good_table(entries), names))
   for stored in in_each_layout(names.sorted()) { expect_owned_as_borrowed(stored) }
+}
+
+test "a copy goes on answering once the original has been replaced" {
+  var original = OwnedGuide.open(encode_keyed(latin_table(), ["Oak", "Elm"]))
+  kept = copy original
+  original = OwnedGuide.open(encode(["ASH"]))
+
+  expect screen_of(kept.guide(), "e") == Screen { first: 0, end: 1, letters: ['L'], fill: "LM" }
+  expect kept.guide().callers_index(0) == 1
+  expect screen_of(original.guide(), "").fill == "ASH"
 }

@@ -76,6 +76,23 @@ test "the first spelling of over 254 bytes is refused, once the table has passed
   expect encode_keyed(table_of([('a', "A"), ('B', "B")]), [long]) fails BadKeyEntry { index: 1 }
 }
 
+fn refusal_of(store: fn() -> List<u8> fails Unsorted | BadKeyEntry | LongSpelling) -> Text {
+  _ = store() catch refusal { return "{refusal}" }
+  panic("the list was stored")
+}
+
+test "each refusal to store says which name or entry is at fault" {
+  expect refusal_of(() => encode(["ASH", "OAK", "ELM"]))
+    == "the name at index 2 sorts before the one above it"
+  expect refusal_of(() => encode_keyed(latin_table(), ["Elm", "A".repeat(255)]))
+    == "the spelling of the name at index 1 has over 254 bytes"
+
+  table = latin_table() + table_of([each(('(', ""), ('&', "/"))])
+  expect refusal_of(() => encode_keyed(table, ["Elm"]))
+    == "the key table's entry at index 690 repeats an earlier entry's letter, "
+      + "has over four letters, or uses a letter that has an entry"
+}
+
 test "a name as written may be any length" {
   name = each("ß".repeat(127), "é".repeat(254), "Elm" + "- ".repeat(50_000))
   (listed, indexes) = listing_of(encode_keyed(latin_table(), ["Elm", name]))

@@ -7,7 +7,9 @@ fn last_screen(typed: Str) -> List<Text> {
   }
 
   expect code == 0
-  stdout.out.utf8_lossy().lines().last_items(5).map(line => "{line}")
+  lines = stdout.out.utf8_lossy().lines().map(line => "{line}")
+  top = lines.find_last_where(line => line.starts_with(">")) else panic("nothing was drawn")
+  lines[top..]
 }
 
 test "after ELM, only the space bar and W are lit" {
@@ -27,4 +29,25 @@ test "plain keys find names as they're written" {
 
 test "the fill is shown beside what's typed, and stops at a whole name" {
   expect last_screen("MAR")[0] == `> MAR_[KET]  2 streets ["Market", "Market Square"]`
+}
+
+test "a whole name can be accepted, or typed past" {
+  expect last_screen("MARKET") == [
+    `> MARKET_  2 streets ["Market", "Market Square"]`,
+    "  . . . . . . . . . .",
+    "  . . . . . . . . . .",
+    "  . . . . . . . . .",
+    "  . . . . . . . [space]",
+    "  [OK]",
+  ]
+}
+
+test "when no street matches, no key is lit and there's nothing to accept" {
+  expect last_screen("MX") == [
+    "> MX_  0 streets []",
+    "  . . . . . . . . . .",
+    "  . . . . . . . . . .",
+    "  . . . . . . . . .",
+    "  . . . . . . . .",
+  ]
 }
