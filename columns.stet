@@ -18,7 +18,7 @@
 import masks
 import ./model/column_format { holds, origin_of, shared_of, tail_at }
 import ./model/scan
-import ./proofs/column_entries { name_in, names_in, passes, tail_in }
+import ./proofs/column_entries { name_in, names_held, passes, tail_in }
 import ./proofs/column_runs { is_part, least_shared }
 import ./proofs/column_writing { is_written }
 import ./proofs/order { byte_at }
@@ -168,7 +168,7 @@ pub spec fn is_stored(stored: [u8], names: [[u8]]) -> Bool {
 // Checks all that comes before the directory. A faulty writer gets its checksum right too, so this
 // checks all that the readers rely on.
 pub fn open(stored: [u8]) -> Columns fails Damaged {
-  spec names = names_in(stored, header.count_in(stored))
+  spec names = names_held(stored, header.count_in(stored))
 
   claim succeeds == is_stored(stored, names)
   claim if succeeds {

@@ -108,7 +108,7 @@ pub fn used_after_keying(table: [KeyEntry], names: [Text], typed: Str) -> KeyedU
   guide = Guide.open(stored)
   var listed = List<Text>(), indexes = List<Int>()
   for name in guide.names() {
-    invariant listed + _rest.remaining() == guide.plain_list()
+    invariant listed + _rest.remaining() == guide.listed_names()
     invariant indexes == guide.indexes()[..listed.size]
 
     indexes.push(guide.callers_index(listed.size))
@@ -127,7 +127,7 @@ pub fn used_after_keying(table: [KeyEntry], names: [Text], typed: Str) -> KeyedU
 
 // Typing a name as it's written always finds it.
 pub proof fn every_name_is_found(guide: Guide, position: Size, name: Str) {
-  require position < guide.plain_list().size, guide.plain_list()[position] == name.bytes
+  require position < guide.listed_names().size, guide.listed_names()[position] == name.bytes
 
   claim guide.search(name).is_whole_name
   claim guide.search(name).first <= position < guide.search(name).end
@@ -222,7 +222,7 @@ pub proof fn only_one_size_opens(short: [u8], long: [u8]) {
     if a.is_keyed() {
       keyed.same_size(short, long)
     } else {
-      same_size(short, a.plain_list(), long, b.plain_list())
+      same_size(short, a.listed_names(), long, b.listed_names())
     }
   }
 }

@@ -22,7 +22,7 @@ import ./model/row_format { holds, offset_of, row_at, share_letters, shares_righ
 import ./model/scan
 import ./proofs/letters
 import ./proofs/order { name_at }
-import ./proofs/row_entries { name_in, names_in, passes }
+import ./proofs/row_entries { name_in, passes }
 import ./proofs/row_writing { is_written }
 import ./damage { Damaged }
 import ./header
@@ -87,14 +87,14 @@ pub spec fn is_stored(stored: [u8], names: [[u8]]) -> Bool {
     and holds(stored[16..at], stored[at..], names)
 }
 
-pub spec fn names_of(stored: [u8]) -> [[u8]] {
+pub spec fn names_held(stored: [u8]) -> [[u8]] {
   count = header.count_in(stored)
-  names_in(stored[min(row_format.entries_at(count), stored.size)..], count)
+  row_entries.names_held(stored[min(row_format.entries_at(count), stored.size)..], count)
 }
 
 pub proof fn read_back(stored: [u8], names: [[u8]]) {
   require is_stored(stored, names)
-  claim names == names_of(stored)
+  claim names == names_held(stored)
 
   at = row_format.entries_at(names.size)
   row_entries.read_back(stored[header.size..at], stored[at..], names)
@@ -102,9 +102,12 @@ pub proof fn read_back(stored: [u8], names: [[u8]]) {
 
 pub fn open(stored: [u8], must_be_sorted: Bool = true) -> Blocks fails Damaged {
   claim succeeds
-    == (is_stored(stored, names_of(stored))
-      and (not must_be_sorted or scan.is_street_list(names_of(stored))))
-  claim if succeeds { result.names == names_of(stored) and result.lies_in(stored) }
+    == (is_stored(stored, names_held(stored))
+      and (not must_be_sorted or scan.is_street_list(names_held(stored))))
+  claim if succeeds {
+    result.names == names_held(stored) and result.lies_in(stored)
+  }
+
   claim (fails :not_a_list) == not header.begins(stored, "SLG1")
   claim (fails :bad_checksum) == (header.begins(stored, "SLG1") and not header.is_sealed(stored))
   claim never panics
@@ -116,7 +119,7 @@ pub fn open(stored: [u8], must_be_sorted: Bool = true) -> Blocks fails Damaged {
   (restart_table, entries) = (stored[header.size..at], stored[at..])
   proof row_entries.checks_suffice(restart_table, entries, name_count)
   check_entries(restart_table, entries, name_count, must_be_sorted)
-  Blocks { name_count, restart_table, entries, names: proof_only(names_of(stored)) }
+  Blocks { name_count, restart_table, entries, names: proof_only(names_held(stored)) }
 }
 
 inline fn entries_at(name_count: Size) -> Int {

@@ -119,7 +119,7 @@ pub type Guide { list: Opened, keyed: Keyed? }
   claim if @keyed is some(parts) { @list.names() == parts.spellings() }
 
 // The names that the stored bytes stand for, as they're listed.
-pub spec fn Guide.plain_list(self) -> [[u8]] {
+pub spec fn Guide.listed_names(self) -> [[u8]] {
   claim @is_keyed() or scan.is_street_list(result)
 
   if @keyed is some(parts) { parts.names.names } else { @list.names() }
@@ -147,8 +147,8 @@ pub spec fn Guide.spelled(self, text: [u8]) -> [u8] {
 
 // The spelling of each name that's listed. The claims of a search are about a scan of these.
 pub spec fn Guide.spellings(self) -> [[u8]] {
-  claim scan.is_street_list(result), result.size == @plain_list().size
-  claim every i in 0..result.size { result[i] == @spelled(@plain_list()[i]) }
+  claim scan.is_street_list(result), result.size == @listed_names().size
+  claim every i in 0..result.size { result[i] == @spelled(@listed_names()[i]) }
 
   if @keyed is some(parts) { keyed.spellings_match(parts) }
   @list.names()
@@ -179,13 +179,13 @@ pub fn Guide.open(stored: [u8]) -> Guide fails Damaged {
       and if result.is_keyed() {
         holds_keyed(stored, result.table(), result.callers_list())
       } else {
-        holds(stored, result.plain_list())
+        holds(stored, result.listed_names())
       }
   }
 
   claim every names: List<Text> {
     if holds(stored, names) {
-      succeeds and not result.is_keyed() and result.plain_list() == names
+      succeeds and not result.is_keyed() and result.listed_names() == names
     }
   }
 
@@ -205,7 +205,7 @@ pub fn Guide.open(stored: [u8]) -> Guide fails Damaged {
 
   // The bytes of a plain list decide its names.
   prove every names: List<Text> {
-    if holds(stored, names) { names == names_in(stored) }
+    if holds(stored, names) { names == names_held(stored) }
   } by {
     read_back(stored, names)
   }
@@ -220,9 +220,9 @@ pub fn Guide.open(stored: [u8]) -> Guide fails Damaged {
 }
 
 fn open_plain(stored: [u8]) -> Opened fails Damaged {
-  claim succeeds == holds(stored, names_in(stored))
+  claim succeeds == holds(stored, names_held(stored))
   claim if succeeds {
-    result.is_sound() and result.names() == names_in(stored) and result.lies_in(stored)
+    result.is_sound() and result.names() == names_held(stored) and result.lies_in(stored)
   }
 
   claim if not stored.starts_with("SLK3") {
@@ -301,7 +301,7 @@ inline fn Outline.view(self, stored: [u8]) -> Opened {
 }
 
 pub fn Guide.name_count(self) -> Size {
-  claim result == @plain_list().size
+  claim result == @listed_names().size
   claim never panics
 
   match @list {
@@ -314,7 +314,7 @@ pub fn Guide.name_count(self) -> Size {
 pub fn Guide.callers_index(self, position: Size) -> Size {
   require position < @name_count()
 
-  claim result == @indexes()[position], @callers_list()[result] == @plain_list()[position]
+  claim result == @indexes()[position], @callers_list()[result] == @listed_names()[position]
   claim never panics
   claim never allocates
   claim terminates
@@ -529,7 +529,7 @@ pub Letters is Iterator {
 
 // Lists every name, in order.
 pub fn Guide.names(self) -> Names {
-  claim result.remaining() == @plain_list()
+  claim result.remaining() == @listed_names()
   claim never panics
   claim terminates
 
@@ -540,7 +540,7 @@ pub fn Guide.names(self) -> Names {
 pub fn Guide.names_in(self, first: Size, end: Size) -> Names {
   require first <= end <= @name_count()
 
-  claim result.remaining() == @plain_list()[first..end]
+  claim result.remaining() == @listed_names()[first..end]
   claim never panics
   claim terminates
 
@@ -557,15 +557,15 @@ pub fn Guide.names_in(self, first: Size, end: Size) -> Names {
 }
 
 pub type Names { source: NameSource, index: Size, end: Size }
-  claim @index <= @end <= @source.plain_list().size
+  claim @index <= @end <= @source.all_names().size
   claim if @source is :in_rows(reader) { reader.index == @index }
 
 // The names that are still to come.
-pub spec fn Names.remaining(self) -> [[u8]] { @source.plain_list()[@index..@end] }
+pub spec fn Names.remaining(self) -> [[u8]] { @source.all_names()[@index..@end] }
 
 type NameSource = in_columns(Columns) | in_rows(rows.Reader)
 
-spec fn NameSource.plain_list(self) -> [[u8]] {
+spec fn NameSource.all_names(self) -> [[u8]] {
   match self {
     :in_columns(list) => list.names
     :in_rows(reader) => reader.blocks.names

@@ -53,7 +53,7 @@ pub spec fn name_in(bytes: [u8], count: Int, i: Int) -> [u8] {
   range_list(0, size).map(k => laid_over(previous, shared, lead, bytes, origin, k))
 }
 
-pub spec fn names_in(bytes: [u8], count: Int) -> [[u8]] {
+pub spec fn names_held(bytes: [u8], count: Int) -> [[u8]] {
   opaque
 
   claim result.size == max(count, 0)
@@ -121,7 +121,7 @@ pub proof fn entry(bytes: [u8], names: [[u8]], i: Int) {
 }
 
 proof fn passing_entry(bytes: [u8], count: Int, i: Int) {
-  spec names = names_in(bytes, count)
+  spec names = names_held(bytes, count)
 
   require 0 <= i < count, passes(bytes, count, i), tail_at(names, i) == tail_in(bytes, count, i)
   require name_at(names, i - 1).size <= 254, is_utf8(name_at(names, i - 1))
@@ -148,7 +148,7 @@ proof fn passing_entry(bytes: [u8], count: Int, i: Int) {
 }
 
 proof fn passing_entries(bytes: [u8], count: Int, i: Int) {
-  spec names = names_in(bytes, count)
+  spec names = names_held(bytes, count)
 
   require 0 <= i < count, every j in 0..count { passes(bytes, count, j) }
   decreases i
@@ -201,7 +201,7 @@ proof fn held_entries(bytes: [u8], names: [[u8]], i: Int) {
 // The bytes decide the names.
 pub proof fn read_back(bytes: [u8], names: [[u8]]) {
   require holds(bytes, names)
-  claim names_in(bytes, names.size) == names
+  claim names_held(bytes, names.size) == names
 
   prove every i in 0..names.size { name_in(bytes, names.size, i) == names[i] } by {
     held_entries(bytes, names, i)
@@ -209,7 +209,7 @@ pub proof fn read_back(bytes: [u8], names: [[u8]]) {
 }
 
 pub proof fn checks_suffice(bytes: [u8], count: Int) {
-  spec names = names_in(bytes, count)
+  spec names = names_held(bytes, count)
 
   require 0 <= count
 

@@ -2,17 +2,17 @@
 
 part of streets
 
-spec fn names_in(stored: [u8]) -> [[u8]] {
+spec fn names_held(stored: [u8]) -> [[u8]] {
   if stored.starts_with("SLG1") {
-    rows.names_of(stored)
+    rows.names_held(stored)
   } else {
-    column_entries.names_in(stored, header.count_in(stored))
+    column_entries.names_held(stored, header.count_in(stored))
   }
 }
 
 proof fn read_back(stored: [u8], names: [[u8]]) {
   require holds(stored, names)
-  claim names == names_in(stored)
+  claim names == names_held(stored)
 
   if rows.is_stored(stored, names) {
     rows.read_back(stored, names)
@@ -72,7 +72,7 @@ internal proof fn typing_on(guide: Guide, position: Int, typed: Str, more: [u8])
   claim guide.spelled(typed.bytes + more) == guide.spelled(typed) + more
 
   if guide.is_keyed() {
-    spellings.typing_on(guide.table(), guide.plain_list()[position], typed, more)
+    spellings.typing_on(guide.table(), guide.listed_names()[position], typed, more)
   }
 }
 

@@ -9,7 +9,7 @@ spec fn Parts.are_for(self, table: Keys, names: [Text]) -> Bool {
     and is_order(order, spellings, names)
     and streets.holds(@spellings, arranged(spellings, order))
     and rows.is_stored(@names, arranged(names, order))
-    and rows.names_of(@names) == arranged(names, order)
+    and rows.names_held(@names) == arranged(names, order)
 }
 
 spec fn has_parts(stored: [u8], table: Keys, names: [Text]) -> Bool {

@@ -15,7 +15,7 @@ pub spec fn name_in(entries: [u8], i: Int) -> [u8] {
   previous[..min(row.shared, previous.size)] + entries[row.start..row.next]
 }
 
-pub spec fn names_in(entries: [u8], count: Int) -> [[u8]] {
+pub spec fn names_held(entries: [u8], count: Int) -> [[u8]] {
   opaque
 
   claim result.size == max(count, 0)
@@ -70,7 +70,7 @@ proof fn after_shared(previous: [u8], name: [u8], shared: Int) {
 }
 
 proof fn passing_entries(table: [u8], entries: [u8], count: Int, i: Int) {
-  spec names = names_in(entries, count)
+  spec names = names_held(entries, count)
 
   require 0 <= i < count, every j in 0..count { passes(table, entries, j) }
   decreases i
@@ -100,7 +100,7 @@ proof fn held_entries(table: [u8], entries: [u8], names: [[u8]], i: Int) {
 // The bytes decide the names.
 pub proof fn read_back(table: [u8], entries: [u8], names: [[u8]]) {
   require holds(table, entries, names)
-  claim names_in(entries, names.size) == names
+  claim names_held(entries, names.size) == names
 
   prove every i in 0..names.size { name_in(entries, i) == names[i] } by {
     held_entries(table, entries, names, i)
@@ -108,7 +108,7 @@ pub proof fn read_back(table: [u8], entries: [u8], names: [[u8]]) {
 }
 
 pub proof fn checks_suffice(table: [u8], entries: [u8], count: Int) {
-  spec names = names_in(entries, count)
+  spec names = names_held(entries, count)
 
   require 0 <= count
 
