@@ -14,7 +14,7 @@ import ./proofs/letters { letters_in }
 import ./proofs/order { agree, byte_at, name_at }
 import ./chunks { Chunk }
 import ./columns { Columns, Span, block_size }
-import ./directory { Bucket, Directory, key_size }
+import ./directory { Bucket, Directory, bucket_bits, lists, preview_of, preview_size }
 import ./hops { Cursor }
 
 // The cursor is at `end` if there's no hop to make.
@@ -30,7 +30,7 @@ pub spec fn offers(
   offered: [Char],
 ) -> Bool {
   if cursor.index == end {
-    directory.lists(listed, offered)
+    lists(listed, offered)
   } else {
     listed.size == 0
       and cursor.is_ready(names, depth, end)
@@ -52,16 +52,16 @@ pub spec fn Found.is_for(self, names: [[u8]], typed: [u8], listed: [u8]) -> Bool
 }
 
 // Also returns the letters that the directory lists, if any.
-internal inline fn search(list: Columns, shortcuts: Directory, typed: [u8]) -> (Found, [u8]) {
-  from shortcuts
-  proved require shortcuts.names() == list.names, is_utf8(typed)
+internal inline fn search(list: Columns, directory: Directory, typed: [u8]) -> (Found, [u8]) {
+  from directory
+  proved require directory.names() == list.names, is_utf8(typed)
 
   claim result.0.is_for(list.names, typed, result.1)
   claim never panics
 
-  match shortcuts.look_up(typed) {
+  match directory.look_up(typed) {
     :busy(answer) => (without_hops(answer.first, answer.end, answer.is_whole_name), answer.letters)
-    :bucket(bucket) => (search_bucket(list, shortcuts, bucket, typed), "")
+    :bucket(bucket) => (search_bucket(list, directory, bucket, typed), "")
     :nowhere(index) => (nothing_at(index), "")
   }
 }
@@ -72,16 +72,16 @@ inline fn without_hops(first: Size, end: Size, is_whole_name: Bool) -> Found {
 
 inline fn nothing_at(index: Size) -> Found { without_hops(index, index, false) }
 
-simd fn search_bucket(list: Columns, shortcuts: Directory, bucket: Bucket, typed: [u8]) -> Found {
+simd fn search_bucket(list: Columns, directory: Directory, bucket: Bucket, typed: [u8]) -> Found {
   spec names = list.names
-  proved require shortcuts.names() == names, is_utf8(typed), bucket.is_for(shortcuts, typed)
+  proved require directory.names() == names, is_utf8(typed), bucket.is_for(directory, typed)
 
   claim result.is_for(names, typed, [])
   claim never panics
 
   list.prefetch_from(bucket.first)
   chunk = chunks.first_of(typed)
-  (start, start_matched) = bisect(list, shortcuts, bucket, typed)
+  (start, start_matched) = bisect(list, directory, bucket, typed)
 
   // The last name that was passed agrees with `typed` in `matched` bytes, and then falls short. So
   // does each later one that shares more, or that shares those and has too low a lead.
@@ -156,32 +156,36 @@ inline fn lanes_after(lane: masks.Lane32) -> u32 {
 }
 
 // Returns the name to scan from, and how many bytes of `typed` the one before it has. That's the
-// bucket's last restart point with a lower key than `typed`, if it has one. The rounds can't reach
-// a ninth block, which a full bucket may just touch, but the scan then does.
-inline fn bisect(list: Columns, shortcuts: Directory, bucket: Bucket, typed: [u8]) -> (Size, u8) {
+// bucket's last restart point with a lower preview than `typed`, if it has one. The rounds can't
+// reach a ninth block, which a full bucket may just touch, but the scan then does.
+inline fn bisect(list: Columns, directory: Directory, bucket: Bucket, typed: [u8]) -> (Size, u8) {
   spec names = list.names
-  proved require shortcuts.names() == names, is_utf8(typed), bucket.is_for(shortcuts, typed)
+  proved require directory.names() == names, is_utf8(typed), bucket.is_for(directory, typed)
 
   claim can_scan_from(names, typed, result.0, result.1)
   claim never panics
 
-  key = directory.key_of(typed, bucket.depth)
+  preview = preview_of(typed, bucket.depth)
   first_block = bucket.first / block_size
-  keys = shortcuts.keys_from(first_block)
+  previews = directory.previews_from(first_block)
   blocks = (bucket.first % block_size + bucket.count).ceil_div(block_size)
   var low = 0
-  for bit in reverse 0..directory.bucket_bits {
+  for bit in reverse 0..bucket_bits {
     invariant 0 <= low <= 8 - (1 << bit)
-    invariant low == 0 or (low < blocks and keys.load_le32(low * key_size) < key)
+    invariant low == 0 or (low < blocks and previews.load_le32(low * preview_size) < preview)
 
     middle = low + (1 << bit)
-    low = if (middle < blocks) & (keys.load_le32(middle * key_size) < key) { middle } else { low }
+    low = if (middle < blocks) & (previews.load_le32(middle * preview_size) < preview) {
+      middle
+    } else {
+      low
+    }
   }
 
-  by_key = bucket.depth + (keys.load_le32(low * key_size) ^ key).leading_zeros() / 8
+  by_preview = bucket.depth + (previews.load_le32(low * preview_size) ^ preview).leading_zeros() / 8
   at_first = Int(list.shared(bucket.first))
   start = if low == 0 { bucket.first } else { (first_block + low) * block_size + 1 }
-  matched = if low == 0 { at_first } else { by_key }
+  matched = if low == 0 { at_first } else { by_preview }
   proof {
     index = if low == 0 { bucket.first } else { start - 1 }
     prove names[index].starts_with(typed[..bucket.depth])
@@ -191,8 +195,14 @@ inline fn bisect(list: Columns, shortcuts: Directory, bucket: Bucket, typed: [u8
       beginnings.first_shares_less(names, typed[..bucket.depth], index, index + bucket.count)
       column_runs.shares(names, index, at_first)
     } else {
-      prove shortcuts.key(first_block + low) == beginnings.key(names[index], bucket.depth)
-      column_scan.lower_key(names[index], typed, bucket.depth, keys.load_le32(low * key_size), key)
+      prove directory.preview(first_block + low) == beginnings.preview(names[index], bucket.depth)
+      column_scan.lower_preview(
+        names[index],
+        typed,
+        bucket.depth,
+        previews.load_le32(low * preview_size),
+        preview,
+      )
     }
   }
 

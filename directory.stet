@@ -3,8 +3,8 @@
 // take the most hops, so their answers are worked out once and stored. The names that have a busy
 // beginning and one more byte are a *bucket*, and any other search only has to bisect one of those.
 //
-//   4 bytes each  a key for each restart point, which is the 4 bytes after its bucket's beginning,
-//                 and then a few spare ones
+//   4 bytes each  a *preview* of each restart point, which is the 4 bytes after its bucket's
+//                 beginning, and then a few spare ones
 //   8 bytes each  the cells
 //   the rest      the answers
 //
@@ -42,15 +42,18 @@ import ./hops
 pub const bucket_bits = 3
 const bucket_blocks = 1 << bucket_bits
 pub const max_bucket_size = bucket_blocks * block_size
-pub const key_size = 4
+pub const preview_size = 4
 pub const letter_size = 4
 const cell_size = 8
 const letters_at = 12
 
 const unused_label: u8 = 255  // UTF-8 doesn't have this byte.
 
-pub type Directory { keys: [u8], cells: [u8], answers: [u8], made: ProofOnly<Maker> }
-  claim @keys == @made.keys, @cells == @made.cells, @answers == @made.answers, @made.is_finished()
+pub type Directory { previews: [u8], cells: [u8], answers: [u8], made: ProofOnly<Maker> }
+  claim @previews == @made.previews,
+    @cells == @made.cells,
+    @answers == @made.answers,
+    @made.is_finished()
   claim scan.is_street_list(@made.names)
 
 // The names that it was made for.
@@ -102,10 +105,10 @@ pub spec fn Bucket.is_for(self, directory: Directory, typed: [u8]) -> Bool {
   0 < @depth <= typed.size
     and 0 < @count <= max_bucket_size
     and is_range(directory.names(), typed[..@depth], @first, @first + @count)
-    and has_keys(directory.keys, directory.names(), @first, @first + @count, @depth)
+    and has_previews(directory.previews, directory.names(), @first, @first + @count, @depth)
 }
 
-pub spec fn Directory.key(self, block: Int) -> Int { number_at(@keys, 4 * block) }
+pub spec fn Directory.preview(self, block: Int) -> Int { number_at(@previews, 4 * block) }
 
 internal inline fn Directory.look_up(self, typed: [u8]) -> Route {
   from self
@@ -141,31 +144,31 @@ internal inline fn Directory.look_up(self, typed: [u8]) -> Route {
   :busy(@answer(cell, proof_only(typed)))
 }
 
-// Returns the keys of the restart points that a bucket may have, from the one in `block` on.
-internal inline fn Directory.keys_from(self, block: Size) -> [u8] {
+// Returns the previews of the restart points that a bucket may have, from the one in `block` on.
+internal inline fn Directory.previews_from(self, block: Size) -> [u8] {
   proved require block <= @names().size / block_size
 
-  claim result.size == 32, every k in 0..8 { result.load_le32(4 * k) == @key(block + k) }
+  claim result.size == 32, every k in 0..8 { result.load_le32(4 * k) == @preview(block + k) }
 
-  @keys[block * key_size..(block + bucket_blocks) * key_size]
+  @previews[block * preview_size..(block + bucket_blocks) * preview_size]
 }
 
-// The four bytes from `depth` on, each plus 1, with 0 for those past the end. Keys that differ sort
-// as their names do, and first differ in the same byte.
-internal inline fn key_of(name: [u8], depth: NameSize) -> u32 {
+// The four bytes from `depth` on, each plus 1, with 0 for those past the end. Previews that differ
+// sort as their names do, and first differ in the same byte.
+internal inline fn preview_of(name: [u8], depth: NameSize) -> u32 {
   proved require is_utf8(name), depth <= name.size
 
-  claim result == beginnings.key(name, depth)
+  claim result == beginnings.preview(name, depth)
   claim never panics
 
   proof beginnings.text_lacks_255(name)
-  if name.size < key_size {
-    var key: u32 = 0
-    for at in depth..name.size { key |= (u32(name[at]) + 1) << (24 - 8 * (at - depth)) }
-    return key
+  if name.size < preview_size {
+    var preview: u32 = 0
+    for at in depth..name.size { preview |= (u32(name[at]) + 1) << (24 - 8 * (at - depth)) }
+    return preview
   }
 
-  at = min(depth, name.size - key_size)
+  at = min(depth, name.size - preview_size)
   u32.wrap((u64(name.load_be32(at)) + 0x0101_0101) <<% (8 * (depth - at)))
 }
 
@@ -240,7 +243,7 @@ pub fn write(list: Columns) -> List<u8>? {
   claim if result is some(bytes) { is_directory(bytes, list.names) }
 
   made = try make(list)
-  concat([made.keys, made.cells, made.answers])
+  concat([made.previews, made.cells, made.answers])
 }
 
 // Returns none unless `stored` is just what `write` gives.
@@ -255,18 +258,20 @@ pub fn open(list: Columns, stored: [u8]) -> Directory? {
 
   made = try make(list)
   proof only_directory(made, stored)
-  after_keys = try stored.strip_prefix(made.keys)
-  answers = try after_keys.strip_prefix(made.cells)
+  after_previews = try stored.strip_prefix(made.previews)
+  answers = try after_previews.strip_prefix(made.cells)
   if answers != made.answers { return none }
   Directory {
-    keys: stored[..made.keys.size],
-    cells: after_keys[..made.cells.size],
+    previews: stored[..made.previews.size],
+    cells: after_previews[..made.cells.size],
     answers,
     made: proof_only(made),
   }
 }
 
-pub spec fn Directory.lies_in(self, stored: [u8]) -> Bool { stored == @keys + @cells + @answers }
+pub spec fn Directory.lies_in(self, stored: [u8]) -> Bool {
+  stored == @previews + @cells + @answers
+}
 
 // Where a directory's parts are. The stored bytes don't say, so only `open` can find that out.
 pub type Outline {
@@ -275,15 +280,15 @@ pub type Outline {
   pub readonly size: Size,
   pub readonly opened: ProofOnly<Directory>,
 }
-  claim @cells_at == @opened.keys.size, @answers_at == @cells_at + @opened.cells.size
+  claim @cells_at == @opened.previews.size, @answers_at == @cells_at + @opened.cells.size
   claim @size == @answers_at + @opened.answers.size
 
 pub fn Directory.outline(self) -> Outline {
   claim identical(result.opened, self)
 
-  answers_at = @keys.size + @cells.size
+  answers_at = @previews.size + @cells.size
   Outline {
-    cells_at: @keys.size,
+    cells_at: @previews.size,
     answers_at,
     size: answers_at + @answers.size,
     opened: proof_only(self),
@@ -298,7 +303,7 @@ internal inline fn view(stored: [u8], outline: Outline) -> Directory {
   claim identical(result, outline.opened)
 
   Directory {
-    keys: stored[..outline.cells_at],
+    previews: stored[..outline.cells_at],
     cells: stored[outline.cells_at..outline.answers_at],
     answers: stored[outline.answers_at..],
     made: proof_only(outline.opened.made),
@@ -306,7 +311,7 @@ internal inline fn view(stored: [u8], outline: Outline) -> Directory {
 }
 
 type Maker {
-  keys: List<u8>,
+  previews: List<u8>,
   cells: List<u8> = [],
   answers: List<u8> = [],
   is_taken: List<Bool> = [],
@@ -331,8 +336,12 @@ simd fn make(list: Columns) -> Maker? {
     == if result is some(made) { made.draft() } else { none }
   claim never panics
 
-  key_count = list.name_count / block_size + bucket_blocks
-  var maker = Maker { keys: List.filled(key_count * key_size, u8(0)), names: list.names }
+  preview_count = list.name_count / block_size + bucket_blocks
+  var maker = Maker {
+    previews: List.filled(preview_count * preview_size, u8(0)),
+    names: list.names,
+  }
+
   root = Branch { label: 0, names: Run { first: 0, end: list.name_count, depth: 0 } }
   var pending: List<Pending> = [Pending { branch: root, parent_base: none }]
   var branches = List<Branch>()
@@ -342,7 +351,7 @@ simd fn make(list: Columns) -> Maker? {
     run_has_its_text(root.names, list.names, [])
     unfold maker.is_sound()
     unfold maker.draft()
-    prove maker.draft().keys == range_list(0, key_count).map(_ => 0)
+    prove maker.draft().previews == range_list(0, preview_count).map(_ => 0)
     prove all_busy(pending, list.names) == [Busy { text: [], cell: none }]
   }
 
@@ -446,8 +455,8 @@ inline fn Maker.add_bucket(
 
   claim never panics
 
-  @add_keys(list, branch.names)
-  proof keys_were_added(old @keys, @keys, list.names, run, text)
+  @add_previews(list, branch.names)
+  proof previews_were_added(old @previews, @previews, list.names, run, text)
   proof stays_sound(old self, self)
   proof drafted_bucket(old self, self, parent, base, branch)
   cell = Cell.to_bucket(branch.label, u8(branch.names.end - branch.names.first), branch.names.first)
@@ -573,28 +582,28 @@ inline fn Maker.add_answer(edit self, list: Columns, names: Run, start: hops.Cur
   proof unfold has_answer(@answers, old @answers.size, list.names, text)
 }
 
-inline fn Maker.add_keys(edit self, list: Columns, bucket: Run) {
+inline fn Maker.add_previews(edit self, list: Columns, bucket: Run) {
   spec low = (bucket.first + 15) / 16
   spec high = (bucket.end + 15) / 16
-  proved require bucket.end <= list.name_count, @keys.size >= 4 * (list.name_count / 16 + 1)
+  proved require bucket.end <= list.name_count, @previews.size >= 4 * (list.name_count / 16 + 1)
   proved require every i in bucket.first..bucket.end { list.names[i].size >= bucket.depth }
 
-  claim @keys.size == old @keys.size,
-    has_keys(@keys, list.names, bucket.first, bucket.end, bucket.depth)
-  claim every block in 0..@keys.size / 4 {
-    low <= block < high or number_at(@keys, 4 * block) == number_at(old @keys, 4 * block)
+  claim @previews.size == old @previews.size,
+    has_previews(@previews, list.names, bucket.first, bucket.end, bucket.depth)
+  claim every block in 0..@previews.size / 4 {
+    low <= block < high or number_at(@previews, 4 * block) == number_at(old @previews, 4 * block)
   }
 
   claim never panics
 
   for block in bucket.first.ceil_div(block_size)..bucket.end.ceil_div(block_size) {
-    invariant @keys.size == old @keys.size
-    invariant every other in 0..@keys.size / 4 {
-      number_at(@keys, 4 * other)
+    invariant @previews.size == old @previews.size
+    invariant every other in 0..@previews.size / 4 {
+      number_at(@previews, 4 * other)
         == if low <= other < block {
-          beginnings.key(name_at(list.names, 16 * other), bucket.depth)
+          beginnings.preview(name_at(list.names, 16 * other), bucket.depth)
         } else {
-          number_at(old @keys, 4 * other)
+          number_at(old @previews, 4 * other)
         }
     }
 
@@ -602,7 +611,7 @@ inline fn Maker.add_keys(edit self, list: Columns, bucket: Run) {
     placed = list.place(block * block_size)
     name = list.bytes[placed.origin..placed.origin + placed.size]
     prove name == list.names[block * block_size]
-    @keys.store_le32(block * key_size, key_of(name, bucket.depth))
+    @previews.store_le32(block * preview_size, preview_of(name, bucket.depth))
   }
 }
 

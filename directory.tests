@@ -21,7 +21,7 @@ test "a busy beginning has its answer, and any other is sent to its bucket" {
   expect bucket == Bucket { first: oaks, count: max_bucket_size, depth: 1 }
 
   // "AK", with 1 added to each.
-  expect directory.keys_from(oaks.ceil_div(block_size)).load_le32(0) == 0x424c_0000
+  expect directory.previews_from(oaks.ceil_div(block_size)).load_le32(0) == 0x424c_0000
 
   expect directory.look_up(each("A", "EA")) is :nowhere(0)
   expect directory.look_up(each("FIR", "EX")) is :nowhere(at) and at == oaks

@@ -76,8 +76,7 @@ fn write_columns(names: [Text]) -> List<u8>? {
 
   var stored = try columns.write(names)
   spec written = stored
-  shortcuts = try directory.write(columns.just_written(stored, names))
-  stored.append(shortcuts)
+  stored.append(try directory.write(columns.just_written(stored, names)))
   if stored.size > columns.max_stored_size { return none }
   header.seal(edit stored)
   proof column_entries.holds_alike(written, stored, names)
@@ -165,7 +164,7 @@ spec fn Opened.names(self) -> [[u8]] {
 
 spec fn Opened.is_sound(self) -> Bool {
   match self {
-    :in_columns(list, shortcuts) => shortcuts.names() == list.names
+    :in_columns(list, directory) => directory.names() == list.names
     :in_rows(blocks) => scan.is_street_list(blocks.names)
   }
 }
@@ -233,8 +232,7 @@ fn open_plain(stored: [u8]) -> Opened fails Damaged {
   if stored.starts_with(header.Layout.rows.magic) { return :in_rows(rows.open(stored)) }
 
   list = columns.open(stored)
-  shortcuts = directory.open(list, stored[list.bytes.size..]) else fail :trailing_bytes
-  :in_columns(list, shortcuts)
+  :in_columns(list, directory.open(list, stored[list.bytes.size..]) else fail :trailing_bytes)
 }
 
 // A list that has been opened and owns the stored bytes, so it can be kept anywhere. A record can't
@@ -280,7 +278,7 @@ fn Opened.outline(self) -> Outline {
   claim identical(result.opened(), self)
 
   match self {
-    :in_columns(list, shortcuts) => :in_columns(proof_only(list), shortcuts.outline())
+    :in_columns(list, directory) => :in_columns(proof_only(list), directory.outline())
     :in_rows(blocks) => :in_rows(proof_only(blocks))
   }
 }
@@ -292,9 +290,9 @@ inline fn Outline.view(self, stored: [u8]) -> Opened {
   claim identical(result, @opened())
 
   match self {
-    :in_columns(list, shortcuts) => {
-      at = stored.size - shortcuts.size
-      :in_columns(columns.view(stored[..at], list), directory.view(stored[at..], shortcuts))
+    :in_columns(list, outline) => {
+      at = stored.size - outline.size
+      :in_columns(columns.view(stored[..at], list), directory.view(stored[at..], outline))
     }
     :in_rows(blocks) => :in_rows(rows.view(stored, blocks))
   }
@@ -390,8 +388,8 @@ inline fn Opened.search(self, typed: [u8]) -> Matches {
   claim never panics
 
   match self {
-    :in_columns(list, shortcuts) => {
-      (found, listed) = column_search.search(list, shortcuts, typed)
+    :in_columns(list, directory) => {
+      (found, listed) = column_search.search(list, directory, typed)
       proof as_a_scan(list.names, typed, found.first, found.end)
       Matches {
         first: found.first,

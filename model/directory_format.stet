@@ -2,14 +2,14 @@
 // has to be just this one, so every choice is made again here, slowly and from the plain list. A
 // change to the code's choices then can't be proved.
 
-import ../proofs/beginnings { key }
+import ../proofs/beginnings { preview }
 import ../proofs/letters { letters_in }
 import ../proofs/order { name_at }
 import ./scan { leads_somewhere }
 
-// The keys, the cells and the answers so far, as numbers, and which cells and bases are in use.
+// The previews, the cells and the answers so far, as numbers, and which cells and bases are in use.
 pub spec data Draft {
-  keys: List<Int>,
+  previews: List<Int>,
   cells: List<Int> = [],
   answers: List<Int> = [],
   is_taken: List<Bool> = [],
@@ -89,13 +89,13 @@ pub spec fn Draft.with_bucket(self, names: [[u8]], text: [u8], base: Int, label:
   claim result.answers == @answers
 
   (first, count) = (first_of(names, text + [label]), count_of(names, text + [label]))
-  keys = range_list(0, @keys.size).map(block => if first <= 16 * block < first + count {
-    key(name_at(names, 16 * block), text.size + 1)
+  previews = range_list(0, @previews.size).map(block => if first <= 16 * block < first + count {
+    preview(name_at(names, 16 * block), text.size + 1)
   } else {
-    @keys[block]
+    @previews[block]
   })
 
-  Draft { ..self, keys }.with_cell(base + label, label + count * (1 << 8) + first * (1 << 32))
+  Draft { ..self, previews }.with_cell(base + label, label + count * (1 << 8) + first * (1 << 32))
 }
 
 // Adds the buckets whose labels are at least `low`.
@@ -143,7 +143,7 @@ pub spec fn Draft.finished(self, names: [[u8]], pending: [Busy]) -> Draft? {
 }
 
 pub spec fn draft_of(names: [[u8]]) -> Draft? {
-  blank = Draft { keys: range_list(0, names.size / 16 + 8).map(_ => 0) }
+  blank = Draft { previews: range_list(0, names.size / 16 + 8).map(_ => 0) }
   blank.finished(names, [Busy { text: [], cell: none }])
 }
 
@@ -160,10 +160,10 @@ pub spec fn is_directory(bytes: [u8], names: [[u8]]) -> Bool {
   opaque
 
   draft = draft_of(names) else return false
-  cells_at = 4 * draft.keys.size
+  cells_at = 4 * draft.previews.size
   answers_at = cells_at + 8 * draft.cells.size
   bytes.size == answers_at + 4 * draft.answers.size
-    and fours(bytes[..cells_at]) == draft.keys
+    and fours(bytes[..cells_at]) == draft.previews
     and eights(bytes[cells_at..answers_at]) == draft.cells
     and fours(bytes[answers_at..]) == draft.answers
 }

@@ -106,8 +106,8 @@ pub spec fn begins_bucket(names: [[u8]], text: [u8]) -> Bool {
   text.size > 0 and is_busy(names, text[..text.size - 1]) and not is_busy(names, text)
 }
 
-// What `key_of` gives.
-pub spec fn key(name: [u8], depth: Int) -> Int {
+// What `preview_of` gives.
+pub spec fn preview(name: [u8], depth: Int) -> Int {
   (byte_at(name, depth) + 1) * 0x100_0000
     + (byte_at(name, depth + 1) + 1) * 0x1_0000
     + (byte_at(name, depth + 2) + 1) * 0x100

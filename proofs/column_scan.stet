@@ -2,7 +2,7 @@
 
 import ../model/column_format { shared_of }
 import ../model/scan { is_range, is_street_list }
-import ./beginnings { key }
+import ./beginnings { preview }
 import ./column_runs
 import ./order { agree, byte_at, name_at }
 
@@ -38,7 +38,7 @@ pub proof fn nothing_between(names: [[u8]], typed: [u8], matched: Int, index: In
   order.decided_at(name_at(names, index - 1), typed, matched)
 }
 
-spec fn key_byte(word: u32, place: Int) -> Int {
+spec fn preview_byte(word: u32, place: Int) -> Int {
   require 0 <= place < 4
 
   u8.wrap(word >> (24 - 8 * place))
@@ -49,21 +49,21 @@ proof fn words_part(low: u32, high: u32) {
 
   require low < high
 
-  claim 0 <= place < 4 and key_byte(low, place) < key_byte(high, place) by bits
-  claim every k in 0..4 { k >= place or key_byte(low, k) == key_byte(high, k) } by bits
+  claim 0 <= place < 4 and preview_byte(low, place) < preview_byte(high, place) by bits
+  claim every k in 0..4 { k >= place or preview_byte(low, k) == preview_byte(high, k) } by bits
 }
 
-proof fn key_has_bytes(name: [u8], depth: Int, word: u32) {
-  require is_utf8(name), word == key(name, depth)
-  claim every k in 0..4 { key_byte(word, k) == byte_at(name, depth + k) + 1 }
+proof fn preview_has_bytes(name: [u8], depth: Int, word: u32) {
+  require is_utf8(name), word == preview(name, depth)
+  claim every k in 0..4 { preview_byte(word, k) == byte_at(name, depth + k) + 1 }
 }
 
-pub proof fn lower_key(name: [u8], typed: [u8], depth: Int, low: u32, high: u32) {
+pub proof fn lower_preview(name: [u8], typed: [u8], depth: Int, low: u32, high: u32) {
   require is_utf8(name), is_utf8(typed), 0 <= depth, agree(name, typed, depth)
-  require low == key(name, depth), high == key(typed, depth), low < high
+  require low == preview(name, depth), high == preview(typed, depth), low < high
   claim falls_short(name, typed, depth + (low ^ high).leading_zeros() / 8)
 
   words_part(low, high)
-  key_has_bytes(name, depth, low)
-  key_has_bytes(typed, depth, high)
+  preview_has_bytes(name, depth, low)
+  preview_has_bytes(typed, depth, high)
 }

@@ -35,7 +35,7 @@ spec fn Maker.leads_to(self, cell: Cell, text: [u8]) -> Bool {
       and text.size <= 254
       and is_range(@names, text, first, end)
       and beginnings.begins_bucket(@names, text)
-      and has_keys(@keys, @names, first, end, text.size)
+      and has_previews(@previews, @names, first, end, text.size)
   }
 }
 
@@ -85,7 +85,7 @@ spec fn Maker.is_under_way(self, names: [[u8]]) -> Bool {
   @names == names
     and @is_sound()
     and @has_true_flags()
-    and @keys.size == 4 * (names.size / 16 + 8)
+    and @previews.size == 4 * (names.size / 16 + 8)
     and @answers.size % 4 == 0
 }
 
@@ -93,15 +93,15 @@ spec fn Maker.is_finished(self) -> Bool {
   @is_under_way(@names) and @has_root() and every at in 0..@is_taken.size { @is_set(at) }
 }
 
-// Whatever keys were right for a bucket still are.
-spec fn keeps_keys(before: [u8], after: [u8], names: [[u8]]) -> Bool {
+// Whatever previews were right for a bucket still are.
+spec fn keeps_previews(before: [u8], after: [u8], names: [[u8]]) -> Bool {
   opaque
 
   every block in 0..(names.size + 15) / 16 {
     number_at(after, 4 * block) == number_at(before, 4 * block)
       or every depth in 1..=names[16 * block].size {
         if beginnings.begins_bucket(names, names[16 * block][..depth]) {
-          number_at(after, 4 * block) == beginnings.key(names[16 * block], depth)
+          number_at(after, 4 * block) == beginnings.preview(names[16 * block], depth)
         }
       }
   }
@@ -110,7 +110,7 @@ spec fn keeps_keys(before: [u8], after: [u8], names: [[u8]]) -> Bool {
 spec fn Maker.builds_on(self, before: Maker) -> Bool {
   @names == before.names
     and before.answers.is_prefix_of(@answers)
-    and (@keys == before.keys or keeps_keys(before.keys, @keys, @names))
+    and (@previews == before.previews or keeps_previews(before.previews, @previews, @names))
     and (every base, text in before.beginnings { @beginnings.get(base) == text })
     and every at, label in before.labels { @labels.get(at) == label }
 }
@@ -143,16 +143,16 @@ proof fn stays_sound(before: Maker, after: Maker) {
   }
 }
 
-// A name is in one bucket at most, so a bucket's keys never spoil another's.
-proof fn keys_were_added(before: [u8], after: [u8], names: [[u8]], bucket: Run, text: [u8]) {
+// A name is in one bucket at most, so a bucket's previews never spoil another's.
+proof fn previews_were_added(before: [u8], after: [u8], names: [[u8]], bucket: Run, text: [u8]) {
   require bucket.is_of(names, text), beginnings.begins_bucket(names, text)
-  require has_keys(after, names, bucket.first, bucket.end, bucket.depth)
+  require has_previews(after, names, bucket.first, bucket.end, bucket.depth)
   require every block in 0..(names.size + 15) / 16 {
     (bucket.first + 15) / 16 <= block < (bucket.end + 15) / 16
       or number_at(after, 4 * block) == number_at(before, 4 * block)
   }
 
-  claim keeps_keys(before, after, names)
+  claim keeps_previews(before, after, names)
 }
 
 // A cell has been taken for this busy beginning, which is yet to be set.

@@ -8,7 +8,7 @@ spec fn Maker.draft(self) -> Draft {
   claim result.cells.size == @cells.size / 8, result.answers.size == @answers.size / 4
 
   Draft {
-    keys: fours(@keys),
+    previews: fours(@previews),
     cells: eights(@cells),
     answers: fours(@answers),
     is_taken: @is_taken,
@@ -111,7 +111,7 @@ proof fn drafted_base(before: Maker, after: Maker, branches: [Branch], text: [u8
   spec names = before.names
 
   require before.has_true_flags(), after.has_true_flags(), are_branches(branches, names, text)
-  require after.keys == before.keys, after.answers == before.answers
+  require after.previews == before.previews, after.answers == before.answers
   require every at: Int { cell_at(after.cells, at) == cell_at(before.cells, at) }
   require draft.first_tried() <= base <= after.is_base.size - 256, draft.fits(names, text, base)
   require every other in draft.first_tried()..base { not draft.fits(names, text, other) }
@@ -138,20 +138,20 @@ proof fn drafted_base(before: Maker, after: Maker, branches: [Branch], text: [u8
   }
 }
 
-proof fn drafted_bucket(before: Maker, keyed: Maker, text: [u8], base: Int, branch: Branch) {
+proof fn drafted_bucket(before: Maker, after: Maker, text: [u8], base: Int, branch: Branch) {
   spec run = branch.names
   spec names = before.names
 
-  require identical(keyed, Maker { ..before, keys: keyed.keys }),
-    keyed.keys.size == before.keys.size
+  require identical(after, Maker { ..before, previews: after.previews }),
+    after.previews.size == before.previews.size
   require run.is_of(names, text + [branch.label]),
-    has_keys(keyed.keys, names, run.first, run.end, run.depth)
-  require every block in 0..keyed.keys.size / 4 {
+    has_previews(after.previews, names, run.first, run.end, run.depth)
+  require every block in 0..after.previews.size / 4 {
     (run.first + 15) / 16 <= block < (run.end + 15) / 16
-      or number_at(keyed.keys, 4 * block) == number_at(before.keys, 4 * block)
+      or number_at(after.previews, 4 * block) == number_at(before.previews, 4 * block)
   }
 
-  claim before.draft().with_bucket(names, text, base, branch.label) == keyed.draft().with_cell(
+  claim before.draft().with_bucket(names, text, base, branch.label) == after.draft().with_cell(
     base + branch.label,
     branch.label + (run.end - run.first) * (1 << 8) + run.first * (1 << 32),
   )
@@ -217,11 +217,11 @@ proof fn same_eights(a: [u8], b: [u8]) {
 
 proof fn only_directory(made: Maker, bytes: [u8]) {
   require made.is_finished(), directory_format.draft_of(made.names) == made.draft()
-  claim is_directory(bytes, made.names) == (bytes == made.keys + made.cells + made.answers)
+  claim is_directory(bytes, made.names) == (bytes == made.previews + made.cells + made.answers)
 
-  (cells_at, answers_at) = (made.keys.size, made.keys.size + made.cells.size)
+  (cells_at, answers_at) = (made.previews.size, made.previews.size + made.cells.size)
   if is_directory(bytes, made.names) {
-    same_fours(bytes[..cells_at], made.keys)
+    same_fours(bytes[..cells_at], made.previews)
     same_eights(bytes[cells_at..answers_at], made.cells)
     same_fours(bytes[answers_at..], made.answers)
   }

@@ -1,4 +1,4 @@
-// What the answers, the branches and the keys of a directory say about its names.
+// What the answers, the branches and the previews of a directory say about its names.
 
 part of directory
 
@@ -143,9 +143,9 @@ proof fn next_branch(
   prove end - 1 < run.end
 }
 
-// The keys are right for the restart points from `first` to `end`.
-pub spec fn has_keys(keys: [u8], names: [[u8]], first: Int, end: Int, depth: Int) -> Bool {
+// The previews are right for the restart points from `first` to `end`.
+pub spec fn has_previews(previews: [u8], names: [[u8]], first: Int, end: Int, depth: Int) -> Bool {
   every block in (first + 15) / 16..(end + 15) / 16 {
-    number_at(keys, 4 * block) == beginnings.key(name_at(names, 16 * block), depth)
+    number_at(previews, 4 * block) == beginnings.preview(name_at(names, 16 * block), depth)
   }
 }

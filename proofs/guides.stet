@@ -31,9 +31,9 @@ spec fn Guide.lies_in(self, stored: [u8]) -> Bool {
 
 spec fn Opened.lies_in(self, stored: [u8]) -> Bool {
   match self {
-    :in_columns(list, shortcuts) => stored.starts_with(list.bytes)
+    :in_columns(list, directory) => stored.starts_with(list.bytes)
       and header.count_in(stored) == list.name_count
-      and shortcuts.lies_in(stored[list.bytes.size..])
+      and directory.lies_in(stored[list.bytes.size..])
     :in_rows(blocks) => blocks.lies_in(stored)
   }
 }
@@ -41,7 +41,7 @@ spec fn Opened.lies_in(self, stored: [u8]) -> Bool {
 // The list that an outline was taken from.
 spec fn Outline.opened(self) -> Opened {
   match self {
-    :in_columns(list, shortcuts) => :in_columns(list, shortcuts.opened)
+    :in_columns(list, outline) => :in_columns(list, outline.opened)
     :in_rows(blocks) => :in_rows(blocks)
   }
 }
