@@ -17,7 +17,7 @@ import ./proofs/order { agree, byte_at }
 import ./proofs/row_entries
 import ./columns { Columns }
 import ./row_search { Cursor }
-import ./rows { Blocks }
+import ./rows { SortedBlocks }
 
 // The names from `first` to `end` are those that begin with the `depth` bytes that were typed.
 internal simd fn in_columns(
@@ -70,20 +70,21 @@ inline fn rest_of(list: Columns, index: Size, depth: Size) -> [u8] {
 }
 
 internal fn in_rows(
-  blocks: Blocks,
+  list: SortedBlocks,
   first: Cursor,
   end: Size,
   depth: Size,
   typed: ProofOnly<List<u8>>,
 ) -> Str {
-  spec names = blocks.names
+  spec names = list.blocks.names
   proved require are_matches(names, typed, first.index, end), depth == typed.size
-  proved require first.at == blocks.offset(first.index)
+  proved require first.at == list.blocks.offset(first.index)
 
   claim scan.is_fill(names, typed, result)
   claim never panics
 
   spec name = names[first.index]
+  blocks = list.blocks
   var entry = blocks.entry(first.at, proof_only(first.index))
   proof a_match(names, typed, first.index, end, first.index)
   rest = entry.remainder[depth - entry.shared..]

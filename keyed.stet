@@ -240,7 +240,7 @@ fn open_parts(stored: [u8]) -> (Keyed, [u8])? {
 
   parts = try split(stored)
   table = try keys.open(parts.table)
-  names = rows.open(parts.names, must_be_sorted: false) catch _ { return none }
+  names = rows.open(parts.names) catch _ { return none }
   order = try indexes.open(parts.indexes, names.name_count)
   given = try callers_names(names, order)
   prove every used: Keys, original: List<Text> {

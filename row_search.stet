@@ -9,7 +9,7 @@ import ./proofs/column_scan { falls_short }
 import ./proofs/letters { has_letters, letter_at, letter_end, letters_in }
 import ./proofs/order { agree, byte_at, is_first, is_run, name_at }
 import ./proofs/row_entries
-import ./rows { Blocks, Entry, block_size }
+import ./rows { Blocks, Entry, SortedBlocks, block_size }
 
 // A name's index, and the offset of its entry.
 pub data Cursor { index: Size, at: Size }
@@ -19,7 +19,7 @@ type Fit = no_match | beginning | whole_name
 
 // The cursor is at the first name with the next letter, unless it's still at a whole name.
 pub data Letters {
-  blocks: Blocks,
+  list: SortedBlocks,
   cursor: Cursor,
   end: Size,
   typed_size: Size,
@@ -29,42 +29,42 @@ pub data Letters {
 pub spec fn Letters.is_ready(self) -> Bool {
   opaque
 
-  names = @blocks.names
-  scan.is_street_list(names)
-    and if @is_at_whole_name {
-      is_run(names, @typed_size, @cursor.index, @end)
-        and names[@cursor.index].size == @typed_size
-        and @cursor.is_in(@blocks)
-    } else {
-      can_hop(@blocks, @cursor, @typed_size, @end)
-    }
+  names = @list.blocks.names
+  if @is_at_whole_name {
+    is_run(names, @typed_size, @cursor.index, @end)
+      and names[@cursor.index].size == @typed_size
+      and @cursor.is_in(@list.blocks)
+  } else {
+    can_hop(@list.blocks, @cursor, @typed_size, @end)
+  }
 }
 
 pub spec fn Letters.remaining(self) -> List<Char> {
-  letters_in(@blocks.names, @typed_size, @cursor.index, @end)
+  letters_in(@list.blocks.names, @typed_size, @cursor.index, @end)
 }
 
 // The matches run from the result's cursor to its end.
-internal fn search(blocks: Blocks, typed: [u8]) -> Letters {
-  from blocks
-  proved require scan.is_street_list(blocks.names), is_utf8(typed)
+internal fn search(list: SortedBlocks, typed: [u8]) -> Letters {
+  from list
+  spec blocks = list.blocks
+  proved require is_utf8(typed)
 
   claim is_range(blocks.names, typed, result.cursor.index, result.end)
   claim result.is_at_whole_name
     == (result.cursor.index < result.end and blocks.names[result.cursor.index].size == typed.size)
   claim result.is_ready(),
     result.remaining() == letters_in(blocks.names, typed.size, result.cursor.index, result.end)
-  claim result.cursor.is_in(result.blocks),
-    result.blocks.names == blocks.names,
+  claim result.cursor.is_in(result.list.blocks),
+    result.list.blocks.names == blocks.names,
     result.typed_size == typed.size
   claim never panics
 
-  (cursor, fit) = first_not_before(blocks, typed)
-  end = if fit is :no_match { cursor.index } else { end_of_matches(blocks, cursor, typed) }
+  (cursor, fit) = first_not_before(list, typed)
+  end = if fit is :no_match { cursor.index } else { end_of_matches(list, cursor, typed) }
   proof if fit is not :no_match { found_matches(blocks.names, typed, cursor.index, end) }
 
   found = Letters {
-    blocks,
+    list,
     cursor,
     end,
     typed_size: typed.size,
@@ -86,23 +86,22 @@ internal fn Letters.split_first(self) -> (Char, Letters)? {
   claim never panics
 
   var cursor = if @is_at_whole_name {
-    skip_copies(@blocks, @cursor, @end, @typed_size)
+    skip_copies(@list, @cursor, @end, @typed_size)
   } else {
     @cursor
   }
 
   if cursor.index == @end { return none }
-  letter = hop(@blocks, edit cursor, @end, @typed_size)
+  letter = hop(@list, edit cursor, @end, @typed_size)
   others = Letters { ..self, cursor, is_at_whole_name: false }
   (letter, others)
 }
 
 // Finds the first name that doesn't sort before `typed`, or else the end of the list.
-fn first_not_before(blocks: Blocks, typed: [u8]) -> (Cursor, Fit) {
-  spec names = blocks.names
-  proved require scan.is_street_list(names)
+fn first_not_before(list: SortedBlocks, typed: [u8]) -> (Cursor, Fit) {
+  spec names = list.blocks.names
 
-  claim is_first(names, typed, result.0.index), result.0.is_in(blocks)
+  claim is_first(names, typed, result.0.index), result.0.is_in(list.blocks)
   claim (result.1 is :no_match)
     == (result.0.index == names.size or not names[result.0.index].starts_with(typed))
   claim if result.1 is not :no_match {
@@ -111,6 +110,7 @@ fn first_not_before(blocks: Blocks, typed: [u8]) -> (Cursor, Fit) {
 
   claim never panics
 
+  blocks = list.blocks
   if blocks.name_count == 0 { return (Cursor { index: 0, at: 0 }, :no_match) }
 
   block_count = blocks.name_count.ceil_div(block_size)
@@ -152,11 +152,10 @@ fn first_not_before(blocks: Blocks, typed: [u8]) -> (Cursor, Fit) {
 }
 
 // Returns the index after the last name that begins with `typed`, as the one at `start` does.
-fn end_of_matches(blocks: Blocks, start: Cursor, typed: [u8]) -> Size {
-  spec names = blocks.names
-  proved require scan.is_street_list(names)
+fn end_of_matches(list: SortedBlocks, start: Cursor, typed: [u8]) -> Size {
+  spec names = list.blocks.names
   proved require start.index < names.size,
-    start.is_in(blocks),
+    start.is_in(list.blocks),
     is_utf8(typed),
     names[start.index].starts_with(typed)
 
@@ -179,9 +178,9 @@ fn end_of_matches(blocks: Blocks, start: Cursor, typed: [u8]) -> Size {
   }
 
   skip_run(
-    blocks,
+    list.blocks,
     start,
-    blocks.name_count,
+    list.blocks.name_count,
     proof_only(stop),
     name => name.starts_with(typed),
     entry => entry.shared >= typed.size,
@@ -190,14 +189,13 @@ fn end_of_matches(blocks: Blocks, start: Cursor, typed: [u8]) -> Size {
 
 // Skips the name at `start`, which is just what was typed, and its duplicates. The names up to
 // `end` all begin with what was typed.
-fn skip_copies(blocks: Blocks, start: Cursor, end: Size, typed_size: Size) -> Cursor {
-  spec names = blocks.names
-  proved require scan.is_street_list(names)
+fn skip_copies(list: SortedBlocks, start: Cursor, end: Size, typed_size: Size) -> Cursor {
+  spec names = list.blocks.names
   proved require is_run(names, typed_size, start.index, end),
-    start.is_in(blocks),
+    start.is_in(list.blocks),
     names[start.index].size == typed_size
 
-  claim can_hop(blocks, result, typed_size, end)
+  claim can_hop(list.blocks, result, typed_size, end)
   claim letters_in(names, typed_size, result.index, end)
     == letters_in(names, typed_size, start.index, end)
   claim never panics
@@ -209,32 +207,31 @@ fn skip_copies(blocks: Blocks, start: Cursor, end: Size, typed_size: Size) -> Cu
   }
 
   next = skip_run(
-    blocks,
+    list.blocks,
     start,
     end,
     proof_only(stop),
     name => name.size == typed_size,
     entry => entry.remainder.is_empty(),
   )
-  proof hopped(blocks, typed_size, start.index, next, end)
+  proof hopped(list.blocks, typed_size, start.index, next, end)
   next
 }
 
 // Returns the letter that follows what was typed in the cursor's name, which is the first with that
 // letter, and moves to the first name with another. The names up to `end` all begin with what was
 // typed.
-fn hop(blocks: Blocks, edit cursor: Cursor, end: Size, typed_size: Size) -> Char {
-  spec names = blocks.names
-  proved require scan.is_street_list(names)
-  proved require can_hop(blocks, cursor, typed_size, end), cursor.index != end
+fn hop(list: SortedBlocks, edit cursor: Cursor, end: Size, typed_size: Size) -> Char {
+  spec names = list.blocks.names
+  proved require can_hop(list.blocks, cursor, typed_size, end), cursor.index != end
 
-  claim can_hop(blocks, cursor, typed_size, end)
+  claim can_hop(list.blocks, cursor, typed_size, end)
   claim letters_in(names, typed_size, old cursor.index, end)
     == [result] + letters_in(names, typed_size, cursor.index, end)
   claim never panics
 
   spec index = cursor.index
-  first = blocks.entry(cursor.at, proof_only(cursor.index))
+  first = list.blocks.entry(cursor.at, proof_only(cursor.index))
 
   // The name before doesn't have this letter, so it's in the remainder.
   prove first.shared <= typed_size
@@ -263,7 +260,7 @@ fn hop(blocks: Blocks, edit cursor: Cursor, end: Size, typed_size: Size) -> Char
   }
 
   cursor = skip_run(
-    blocks,
+    list.blocks,
     cursor,
     end,
     proof_only(stop),
@@ -271,7 +268,7 @@ fn hop(blocks: Blocks, edit cursor: Cursor, end: Size, typed_size: Size) -> Char
     entry => entry.shared > typed_size,
   )
 
-  proof hopped(blocks, typed_size, index, cursor, end)
+  proof hopped(list.blocks, typed_size, index, cursor, end)
   letter
 }
 

@@ -15,7 +15,8 @@
 // Every other entry shares as many whole letters as it can. So the first letter of its remainder is
 // the one in which it differs from the name before, and the searches rely on that.
 //
-// Rows can hold names in any order, but can only be searched if they're sorted.
+// Rows can hold names in any order. `Blocks` can list those, and only `SortedBlocks` can be
+// searched.
 
 import leb128
 import ./model/row_format { holds, offset_of, row_at, share_letters, shares_rightly }
@@ -39,6 +40,17 @@ pub type Blocks {
 }
   claim @names.size == @name_count, holds(@restart_table, @entries, @names)
   claim every name in @names { name.size <= Size.max_items() }
+
+pub type SortedBlocks { pub readonly blocks: Blocks }
+  claim scan.is_street_list(@blocks.names)
+
+internal inline fn Blocks.as_sorted(self) -> SortedBlocks {
+  proved require scan.is_street_list(@names)
+
+  claim identical(result.blocks, self)
+
+  SortedBlocks { blocks: self }
+}
 
 // `next` is the offset of the entry after this one.
 pub data Entry { shared: Size, remainder: [u8], next: Size }
@@ -100,7 +112,34 @@ pub proof fn read_back(stored: [u8], names: [[u8]]) {
   row_entries.read_back(stored[header.size..at], stored[at..], names)
 }
 
-pub fn open(stored: [u8], must_be_sorted: Bool = true) -> Blocks fails Damaged {
+pub fn open(stored: [u8]) -> Blocks fails Damaged {
+  claim succeeds == is_stored(stored, names_held(stored))
+  claim if succeeds {
+    result.names == names_held(stored) and result.lies_in(stored)
+  }
+
+  claim never panics
+
+  check(stored, must_be_sorted: false)
+}
+
+// Also refuses a name that's out of order.
+pub fn open_sorted(stored: [u8]) -> SortedBlocks fails Damaged {
+  claim succeeds
+    == (is_stored(stored, names_held(stored)) and scan.is_street_list(names_held(stored)))
+  claim if succeeds {
+    result.blocks.names == names_held(stored) and result.blocks.lies_in(stored)
+  }
+
+  claim (fails :not_a_list) == not header.begins(stored, "SLG1")
+  claim (fails :bad_checksum) == (header.begins(stored, "SLG1") and not header.is_sealed(stored))
+  claim never panics
+
+  check(stored, must_be_sorted: true).as_sorted()
+}
+
+// The order is checked in the same pass as the rest, so a refusal has the first fault of any kind.
+fn check(stored: [u8], must_be_sorted: Bool) -> Blocks fails Damaged {
   claim succeeds
     == (is_stored(stored, names_held(stored))
       and (not must_be_sorted or scan.is_street_list(names_held(stored))))

@@ -28,7 +28,7 @@ import ./keyed { Keyed }
 import ./keys
 import ./latin
 import ./row_search
-import ./rows { Blocks }
+import ./rows { SortedBlocks }
 
 pub type Damaged = damage.Damaged
 pub type KeyEntry = keys.KeyEntry
@@ -153,19 +153,19 @@ pub spec fn Guide.spellings(self) -> [[u8]] {
   @list.names()
 }
 
-type Opened = in_columns(Columns, Directory) | in_rows(Blocks)
+type Opened = in_columns(Columns, Directory) | in_rows(SortedBlocks)
 
 spec fn Opened.names(self) -> [[u8]] {
   match self {
     :in_columns(list, _) => list.names
-    :in_rows(blocks) => blocks.names
+    :in_rows(list) => list.blocks.names
   }
 }
 
 spec fn Opened.is_sound(self) -> Bool {
   match self {
     :in_columns(list, directory) => directory.names() == list.names
-    :in_rows(blocks) => scan.is_street_list(blocks.names)
+    :in_rows(_) => true
   }
 }
 
@@ -229,7 +229,7 @@ fn open_plain(stored: [u8]) -> Opened fails Damaged {
       and (fails :bad_checksum) == (header.is_present(stored) and not header.is_sealed(stored))
   }
 
-  if stored.starts_with(header.Layout.rows.magic) { return :in_rows(rows.open(stored)) }
+  if stored.starts_with(header.Layout.rows.magic) { return :in_rows(rows.open_sorted(stored)) }
 
   list = columns.open(stored)
   :in_columns(list, directory.open(list, stored[list.bytes.size..]) else fail :trailing_bytes)
@@ -272,14 +272,14 @@ pub inline fn OwnedGuide.guide(self) -> Guide {
 }
 
 // An opened list, without the bytes that it borrows.
-type Outline = in_columns(ProofOnly<Columns>, directory.Outline) | in_rows(ProofOnly<Blocks>)
+type Outline = in_columns(ProofOnly<Columns>, directory.Outline) | in_rows(ProofOnly<SortedBlocks>)
 
 fn Opened.outline(self) -> Outline {
   claim identical(result.opened(), self)
 
   match self {
     :in_columns(list, directory) => :in_columns(proof_only(list), directory.outline())
-    :in_rows(blocks) => :in_rows(proof_only(blocks))
+    :in_rows(list) => :in_rows(proof_only(list))
   }
 }
 
@@ -294,7 +294,7 @@ inline fn Outline.view(self, stored: [u8]) -> Opened {
       at = stored.size - outline.size
       :in_columns(columns.view(stored[..at], list), directory.view(stored[at..], outline))
     }
-    :in_rows(blocks) => :in_rows(rows.view(stored, blocks))
+    :in_rows(list) => :in_rows(rows.view(stored, proof_only(list.blocks)).as_sorted())
   }
 }
 
@@ -304,7 +304,7 @@ pub fn Guide.name_count(self) -> Size {
 
   match @list {
     :in_columns(list, _) => list.name_count
-    :in_rows(blocks) => blocks.name_count
+    :in_rows(list) => list.blocks.name_count
   }
 }
 
@@ -332,15 +332,18 @@ pub type Matches {
 }
   claim @first <= @end, is_utf8(@sought), scan.is_range(@searched(), @sought, @first, @end)
   claim match @next_letters.in_rows {
-    some(found) => scan.is_street_list(found.blocks.names)
-      and found.cursor.index == @first
-      and found.cursor.is_in(found.blocks)
+    some(found) => found.cursor.index == @first
+      and found.cursor.is_in(found.list.blocks)
       and found.typed_size == @sought.size
     none => @next_letters.depth == @sought.size
   }
 
 spec fn Matches.searched(self) -> [[u8]] {
-  if @next_letters.in_rows is some(found) { found.blocks.names } else { @next_letters.list.names }
+  if @next_letters.in_rows is some(found) {
+    found.list.blocks.names
+  } else {
+    @next_letters.list.names
+  }
 }
 
 // These are what a scan of the names gives.
@@ -409,8 +412,8 @@ inline fn Opened.search(self, typed: [u8]) -> Matches {
         sought: proof_only(typed),
       }
     }
-    :in_rows(blocks) => {
-      letters = row_search.search(blocks, typed)
+    :in_rows(list) => {
+      letters = row_search.search(list, typed)
       Matches {
         first: letters.cursor.index,
         end: letters.end,
@@ -448,7 +451,7 @@ pub inline fn Matches.fill(self) -> Str {
 
   if @first == @end { return "" }
   match @next_letters.in_rows {
-    some(found) => fills.in_rows(found.blocks, found.cursor, @end, found.typed_size, @sought)
+    some(found) => fills.in_rows(found.list, found.cursor, @end, found.typed_size, @sought)
     none => fills.in_columns(@next_letters.list, @first, @end, @next_letters.depth, @sought)
   }
 }
@@ -548,7 +551,7 @@ pub fn Guide.names_in(self, first: Size, end: Size) -> Names {
 
   source: NameSource = match @list {
     :in_columns(list, _) => :in_columns(list)
-    :in_rows(blocks) => :in_rows(blocks.read_from(first))
+    :in_rows(list) => :in_rows(list.blocks.read_from(first))
   }
 
   Names { source, index: first, end }

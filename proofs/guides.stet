@@ -34,7 +34,7 @@ spec fn Opened.lies_in(self, stored: [u8]) -> Bool {
     :in_columns(list, directory) => stored.starts_with(list.bytes)
       and header.count_in(stored) == list.name_count
       and directory.lies_in(stored[list.bytes.size..])
-    :in_rows(blocks) => blocks.lies_in(stored)
+    :in_rows(list) => list.blocks.lies_in(stored)
   }
 }
 
@@ -42,7 +42,7 @@ spec fn Opened.lies_in(self, stored: [u8]) -> Bool {
 spec fn Outline.opened(self) -> Opened {
   match self {
     :in_columns(list, outline) => :in_columns(list, outline.opened)
-    :in_rows(blocks) => :in_rows(blocks)
+    :in_rows(list) => :in_rows(list)
   }
 }
 
