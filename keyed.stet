@@ -21,8 +21,8 @@ import ./damage { Damaged }
 import ./header
 import ./indexes { Indexes }
 import ./keys { BadKeyEntry, KeyEntry, Keys }
+import ./plain
 import ./rows { Blocks }
-import ./streets
 
 const parts_at = header.size + 4 * 8
 
@@ -95,7 +95,7 @@ fn write_with(table: Keys, names: [Text]) -> List<u8> fails LongSpelling {
 
   spellings = spell_all(table, names)
   order = order_of(spellings, names)
-  stored_spellings = streets.encode(picked(spellings, order)) catch _ {
+  stored_spellings = plain.write(picked(spellings, order)) catch _ {
     panic("they've just been sorted")
   }
 
@@ -203,7 +203,7 @@ pub fn open(stored: [u8]) -> (Keyed, [u8]) fails Damaged {
   claim if succeeds {
     header.is_sealed(stored)
       and is_stored(stored, result.0.table.entries, result.0.given)
-      and streets.holds(result.1, result.0.spellings())
+      and plain.holds(result.1, result.0.spellings())
       and result.0.lies_in(stored)
       and result.1 == spellings_in(stored)
   }
@@ -225,7 +225,7 @@ pub fn open(stored: [u8]) -> (Keyed, [u8]) fails Damaged {
 fn open_parts(stored: [u8]) -> (Keyed, [u8])? {
   claim if result is some((list, spellings)) {
     is_stored(stored, list.table.entries, list.given)
-      and streets.holds(spellings, list.spellings())
+      and plain.holds(spellings, list.spellings())
       and list.lies_in(stored)
       and spellings == spellings_in(stored)
   }

@@ -10,7 +10,7 @@ fn forged(table: [u8], spellings: [u8], names: [Text], order: [u8]) -> List<u8> 
 }
 
 test "the format, worked by hand" {
-  spellings = streets.encode(["A", "B", "B"])
+  spellings = plain.write(["A", "B", "B"])
   names = rows.write(["a", "B", "b"])
   var rest = List<u8>()
   for number in [3, 3 * 21, spellings.size, names.size, 3] { rest.put_le64(u64(number)) }
@@ -20,7 +20,7 @@ test "the format, worked by hand" {
 }
 
 test "parts that are each well formed are refused unless they agree" {
-  (table, spellings) = (keys.write(small_table()), streets.encode(["A", "B", "B"]))
+  (table, spellings) = (keys.write(small_table()), plain.write(["A", "B", "B"]))
   expect open(forged(table, spellings, ["a", "B", "b"], [1, 2, 0])) succeeds
 
   faults: List<(List<Text>, List<u8>)> = [
@@ -39,13 +39,13 @@ test "parts that are each well formed are refused unless they agree" {
 }
 
 test "an index that's given twice is refused, even if the name that it hides is empty" {
-  spellings = streets.encode(["", ""])
+  spellings = plain.write(["", ""])
   expect open(forged([], spellings, ["", ""], [0, 1])) succeeds
   expect open(forged([], spellings, ["", ""], [u8(each(0, 1))].repeat(2))) fails :bad_keyed_list
 }
 
 test "a table that storing would refuse or sort is refused, though no name uses it" {
-  spellings = streets.encode(["Z"])
+  spellings = plain.write(["Z"])
   entry_for_b = keys.write(table_of([('b', "c")]))
   expect open(forged(entry_for_b, spellings, ["Z"], [0])) succeeds
 

@@ -1,55 +1,41 @@
 // Stores sorted street names in front-coded form, and says which letters can follow whatever a
-// driver has typed. A list is stored in columns (columns.stet), which are quick to search. One that
-// they can't hold is stored in rows (rows.stet), as every list was by the first version. A keyed
-// list (keyed.stet) has such a list of the names' spellings, and keeps the names beside it.
+// driver has typed. A plain list (plain.stet) is searched by its names as they're written. A keyed
+// list (keyed.stet) has a plain list of the names' spellings, and keeps the names beside it.
 
 pub module
 
 part proofs/guides
 
-import ./model/column_format
-import ./model/directory_format
 import ./model/listing
 import ./model/scan
 import ./model/spelling
 import ./proofs/beginnings
-import ./proofs/column_entries
 import ./proofs/letters as letter_proofs
 import ./proofs/order
 import ./proofs/spellings
 import ./column_search
 import ./columns { Columns }
 import ./damage
-import ./directory { Directory }
+import ./directory
 import ./fills
 import ./header
 import ./hops
 import ./keyed { Keyed }
 import ./keys
 import ./latin
+import ./plain { PlainList }
 import ./row_search
-import ./rows { SortedBlocks }
+import ./rows
+import ./unsorted
 
 pub type Damaged = damage.Damaged
+pub type Unsorted = unsorted.Unsorted
 pub type KeyEntry = keys.KeyEntry
 pub type BadKeyEntry = keys.BadKeyEntry
 pub type LongSpelling = keyed.LongSpelling
 
-// The name at this index sorts before the one above it.
-pub data Unsorted { index: Size }
-
-Unsorted is Shown {
-  fn text(self) -> Text { "the name at index {@index} sorts before the one above it" }
-}
-
-// The bytes are a whole plain list of these names, in one layout or the other.
-pub spec fn holds(stored: [u8], names: [[u8]]) -> Bool {
-  directory_at = column_format.size_of(names)
-  (rows.is_stored(stored, names) and scan.is_street_list(names))
-    or (columns.is_stored(stored, names)
-      and directory_at <= stored.size
-      and directory_format.is_directory(stored[directory_at..], names))
-}
+// The bytes are a whole plain list of these names.
+pub spec fn holds(stored: [u8], names: [[u8]]) -> Bool { plain.holds(stored, names) }
 
 // Returns the stored form of the names, which have to be in the order that `sort` gives. They
 // aren't sorted here, and duplicates are kept, so each name keeps its index in the caller's list.
@@ -63,24 +49,7 @@ pub fn encode(names: [Text]) -> List<u8> fails Unsorted {
   claim never panics
   claim terminates
 
-  if write_columns(names) is some(stored) { return stored }
-  for index in 1..names.size {
-    if names[index] < names[index - 1] { fail Unsorted { index } }
-  }
-
-  rows.write(names)
-}
-
-fn write_columns(names: [Text]) -> List<u8>? {
-  claim if result is some(stored) { holds(stored, names) }
-
-  var stored = try columns.write(names)
-  spec written = stored
-  stored.append(try directory.write(columns.just_written(stored, names)))
-  if stored.size > columns.max_stored_size { return none }
-  header.seal(edit stored)
-  proof column_entries.holds_alike(written, stored, names)
-  stored
+  plain.write(names)
 }
 
 // Returns a key table for names in Latin letters, and a keyboard of capitals, digits and a space.
@@ -113,7 +82,7 @@ pub fn encode_keyed(table: [KeyEntry], names: [Text]) -> List<u8> fails BadKeyEn
 
 // A list that has been opened. It borrows the stored bytes, and keeps nothing else. If it's
 // keyed, `list` has the spellings.
-pub type Guide { list: Opened, keyed: Keyed? }
+pub type Guide { list: PlainList, keyed: Keyed? }
   claim @list.is_sound()
   claim if @keyed is some(parts) { @list.names() == parts.spellings() }
 
@@ -153,22 +122,6 @@ pub spec fn Guide.spellings(self) -> [[u8]] {
   @list.names()
 }
 
-type Opened = in_columns(Columns, Directory) | in_rows(SortedBlocks)
-
-spec fn Opened.names(self) -> [[u8]] {
-  match self {
-    :in_columns(list, _) => list.names
-    :in_rows(list) => list.blocks.names
-  }
-}
-
-spec fn Opened.is_sound(self) -> Bool {
-  match self {
-    :in_columns(list, directory) => directory.names() == list.names
-    :in_rows(_) => true
-  }
-}
-
 // Checks all of the stored bytes. That takes a time that's proportional to their size for a plain
 // list, and a little more than storing did for a keyed one.
 pub fn Guide.open(stored: [u8]) -> Guide fails Damaged {
@@ -204,42 +157,25 @@ pub fn Guide.open(stored: [u8]) -> Guide fails Damaged {
 
   // The bytes of a plain list decide its names.
   prove every names: List<Text> {
-    if holds(stored, names) { names == names_held(stored) }
+    if holds(stored, names) { names == plain.names_held(stored) }
   } by {
-    read_back(stored, names)
+    plain.read_back(stored, names)
   }
 
   if not stored.starts_with(header.Layout.keyed.magic) {
-    return Guide { list: open_plain(stored), keyed: none }
+    return Guide { list: plain.open(stored), keyed: none }
   }
 
   (parts, stored_spellings) = keyed.open(stored)
-  proof read_back(stored_spellings, parts.spellings())
-  Guide { list: open_plain(stored_spellings), keyed: parts }
-}
-
-fn open_plain(stored: [u8]) -> Opened fails Damaged {
-  claim succeeds == holds(stored, names_held(stored))
-  claim if succeeds {
-    result.is_sound() and result.names() == names_held(stored) and result.lies_in(stored)
-  }
-
-  claim if not stored.starts_with("SLK3") {
-    (fails :not_a_list) == (not header.is_present(stored))
-      and (fails :bad_checksum) == (header.is_present(stored) and not header.is_sealed(stored))
-  }
-
-  if stored.starts_with(header.Layout.rows.magic) { return :in_rows(rows.open_sorted(stored)) }
-
-  list = columns.open(stored)
-  :in_columns(list, directory.open(list, stored[list.bytes.size..]) else fail :trailing_bytes)
+  proof plain.read_back(stored_spellings, parts.spellings())
+  Guide { list: plain.open(stored_spellings), keyed: parts }
 }
 
 // A list that has been opened and owns the stored bytes, so it can be kept anywhere. A record can't
 // borrow from itself, so in place of a guide this has what's needed to find one's parts again.
 pub type OwnedGuide {
   stored: List<u8>,
-  list: Outline,
+  list: plain.Outline,
   keyed: ProofOnly<Keyed>?,  // All that this has at run time is whether the list is keyed.
   opened: ProofOnly<Guide>,
 }
@@ -271,41 +207,11 @@ pub inline fn OwnedGuide.guide(self) -> Guide {
   Guide { list: @list.view(stored_spellings), keyed: parts }
 }
 
-// An opened list, without the bytes that it borrows.
-type Outline = in_columns(ProofOnly<Columns>, directory.Outline) | in_rows(ProofOnly<SortedBlocks>)
-
-fn Opened.outline(self) -> Outline {
-  claim identical(result.opened(), self)
-
-  match self {
-    :in_columns(list, directory) => :in_columns(proof_only(list), directory.outline())
-    :in_rows(list) => :in_rows(proof_only(list))
-  }
-}
-
-inline fn Outline.view(self, stored: [u8]) -> Opened {
-  from stored
-  proved require @opened().lies_in(stored)
-
-  claim identical(result, @opened())
-
-  match self {
-    :in_columns(list, outline) => {
-      at = stored.size - outline.size
-      :in_columns(columns.view(stored[..at], list), directory.view(stored[at..], outline))
-    }
-    :in_rows(list) => :in_rows(rows.view(stored, proof_only(list.blocks)).as_sorted())
-  }
-}
-
 pub fn Guide.name_count(self) -> Size {
   claim result == @listed_names().size
   claim never panics
 
-  match @list {
-    :in_columns(list, _) => list.name_count
-    :in_rows(list) => list.blocks.name_count
-  }
+  @list.name_count()
 }
 
 // Returns the index, in the list that the caller stored, of the name at this position.
@@ -362,35 +268,35 @@ pub inline fn Guide.search(self, typed: Str) -> Matches {
   claim never allocates
   claim terminates
 
-  if @keyed is some(parts) { return @list.search_by_spelling(parts.table, typed) }
-  @list.search(typed)
+  if @keyed is some(parts) { return search_by_spelling(@list, parts.table, typed) }
+  search_plain(@list, typed)
 }
 
-fn Opened.search_by_spelling(self, table: keys.Keys, typed: Str) -> Matches {
-  from self
-  proved require @is_sound(), every name in @names() { name.size <= 254 }
+fn search_by_spelling(list: PlainList, table: keys.Keys, typed: Str) -> Matches {
+  from list
+  proved require list.is_sound(), every name in list.names() { name.size <= 254 }
 
-  claim result.are_for(@names(), spelling.spelled(table.entries, typed))
+  claim result.are_for(list.names(), spelling.spelled(table.entries, typed))
   claim never panics
 
   var buffer = keys.blank_buffer()
   size = table.spell(typed, edit buffer)
-  matches = @search(buffer[..size])
+  matches = search_plain(list, buffer[..size])
   proof if size > 254 {
-    too_long_to_match(matches, @names(), buffer[..size], spelling.spelled(table.entries, typed))
+    too_long_to_match(matches, list.names(), buffer[..size], spelling.spelled(table.entries, typed))
   }
 
   matches
 }
 
-inline fn Opened.search(self, typed: [u8]) -> Matches {
-  from self
-  proved require @is_sound(), is_utf8(typed)
+inline fn search_plain(plain_list: PlainList, typed: [u8]) -> Matches {
+  from plain_list
+  proved require plain_list.is_sound(), is_utf8(typed)
 
-  claim result.are_for(@names(), typed)
+  claim result.are_for(plain_list.names(), typed)
   claim never panics
 
-  match self {
+  match plain_list {
     :in_columns(list, directory) => {
       (found, listed) = column_search.search(list, directory, typed)
       proof as_a_scan(list.names, typed, found.first, found.end)

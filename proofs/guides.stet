@@ -2,47 +2,11 @@
 
 part of streets
 
-spec fn names_held(stored: [u8]) -> [[u8]] {
-  if stored.starts_with("SLG1") {
-    rows.names_held(stored)
-  } else {
-    column_entries.names_held(stored, header.count_in(stored))
-  }
-}
-
-proof fn read_back(stored: [u8], names: [[u8]]) {
-  require holds(stored, names)
-  claim names == names_held(stored)
-
-  if rows.is_stored(stored, names) {
-    rows.read_back(stored, names)
-  } else {
-    column_entries.read_back(stored, names)
-  }
-}
-
 // The guide's parts are borrowed from these bytes.
 spec fn Guide.lies_in(self, stored: [u8]) -> Bool {
   match @keyed {
     some(parts) => parts.lies_in(stored) and @list.lies_in(keyed.spellings_in(stored))
     none => @list.lies_in(stored)
-  }
-}
-
-spec fn Opened.lies_in(self, stored: [u8]) -> Bool {
-  match self {
-    :in_columns(list, directory) => stored.starts_with(list.bytes)
-      and header.count_in(stored) == list.name_count
-      and directory.lies_in(stored[list.bytes.size..])
-    :in_rows(list) => list.blocks.lies_in(stored)
-  }
-}
-
-// The list that an outline was taken from.
-spec fn Outline.opened(self) -> Opened {
-  match self {
-    :in_columns(list, outline) => :in_columns(list, outline.opened)
-    :in_rows(list) => :in_rows(list)
   }
 }
 

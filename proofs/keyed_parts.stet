@@ -7,7 +7,7 @@ spec fn Parts.are_for(self, table: Keys, names: [Text]) -> Bool {
   @table == table.bytes
     and indexes.is_sized_for(@indexes, names.size)
     and is_order(order, spellings, names)
-    and streets.holds(@spellings, arranged(spellings, order))
+    and plain.holds(@spellings, arranged(spellings, order))
     and rows.is_stored(@names, arranged(names, order))
     and rows.names_held(@names) == arranged(names, order)
 }

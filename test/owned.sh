@@ -35,7 +35,9 @@ stet run src/main.stet > printed
 printf '%s\n' "0 to 2" HL Mühlenweg Mulde "index 1" "index 2" "T JOHNS ROAD" | diff - printed
 
 cat > src/navigator.stet <<'END'
-import local/streets { Damaged, OwnedGuide }
+import local/streets { Damaged, OwnedGuide, Unsorted }
+
+export fn store(names: [Text]) -> List<u8> fails Unsorted { streets.encode(names) }
 
 pub type Navigator { list: OwnedGuide }
 
