@@ -151,13 +151,15 @@ pub fn empty() -> Columns {
   Columns { bytes: no_names, name_count: 0, names: proof_only([]) }
 }
 
-// Views what `write` returned, which needs no check.
-internal fn just_written(bytes: [u8], names: [Text]) -> Columns {
-  proved require holds(bytes, names), bytes.size <= max_stored_size
+// Views bytes that are known to hold these names, with no check (owned.stet).
+internal inline fn view(bytes: [u8], names: ProofOnly<List<List<u8>>>) -> Columns {
+  from bytes
+  proved require holds(bytes, names), header.count_in(bytes) == names.size
+  proved require bytes.size <= max_stored_size
 
-  claim result.names == names
+  claim result.bytes == bytes, result.names == names
 
-  Columns { bytes, name_count: names.size, names: proof_only(names) }
+  Columns { bytes, name_count: header.checked_count(bytes), names }
 }
 
 // Whether the bytes are a header and the columns of these names, and then anything.
@@ -190,17 +192,7 @@ pub fn open(stored: [u8]) -> Columns fails Damaged {
   if stored[shared_at + name_count] != 0 { fail :trailing_bytes }
   tails_end = check_entries(stored, name_count)
   proof column_entries.holds_alike(stored, stored[..tails_end + spare_size], names)
-  Columns { bytes: stored[..tails_end + spare_size], name_count, names: proof_only(names) }
-}
-
-// Views the bytes of what `open` returned, which need no further check.
-internal inline fn view(bytes: [u8], opened: ProofOnly<Columns>) -> Columns {
-  from bytes
-  proved require bytes == opened.bytes, header.count_in(bytes) == opened.name_count
-
-  claim identical(result, opened)
-
-  Columns { bytes, name_count: header.checked_count(bytes), names: proof_only(opened.names) }
+  view(stored[..tails_end + spare_size], proof_only(names))
 }
 
 // Returns where the tails end.

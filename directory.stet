@@ -50,11 +50,8 @@ const letters_at = 12
 const unused_label: u8 = 255  // UTF-8 doesn't have this byte.
 
 pub type Directory { previews: [u8], cells: [u8], answers: [u8], made: ProofOnly<Maker> }
-  claim @previews == @made.previews,
-    @cells == @made.cells,
-    @answers == @made.answers,
-    @made.is_finished()
-  claim scan.is_street_list(@made.names)
+  claim @previews == @made.previews, @cells == @made.cells, @answers == @made.answers
+  claim @made.is_whole()
 
 // The names that it was made for.
 pub spec fn Directory.names(self) -> [[u8]] { @made.names }
@@ -251,7 +248,7 @@ pub fn open(list: Columns, stored: [u8]) -> Directory? {
   from stored
 
   claim if result is some(directory) {
-    directory.names() == list.names and directory.lies_in(stored)
+    directory.names() == list.names and identical(directory, view(stored, directory.outline()))
   }
 
   claim (result is not none) == is_directory(stored, list.names)
@@ -261,16 +258,7 @@ pub fn open(list: Columns, stored: [u8]) -> Directory? {
   after_previews = try stored.strip_prefix(made.previews)
   answers = try after_previews.strip_prefix(made.cells)
   if answers != made.answers { return none }
-  Directory {
-    previews: stored[..made.previews.size],
-    cells: after_previews[..made.cells.size],
-    answers,
-    made: proof_only(made),
-  }
-}
-
-pub spec fn Directory.lies_in(self, stored: [u8]) -> Bool {
-  stored == @previews + @cells + @answers
+  view(stored, Outline.of(made.previews, made.cells, answers, proof_only(made)))
 }
 
 // Where a directory's parts are. The stored bytes don't say, so only `open` can find that out.
@@ -278,35 +266,41 @@ pub type Outline {
   cells_at: Size,
   answers_at: Size,
   pub readonly size: Size,
-  pub readonly opened: ProofOnly<Directory>,
+  made: ProofOnly<Maker>,
 }
-  claim @cells_at == @opened.previews.size, @answers_at == @cells_at + @opened.cells.size
-  claim @size == @answers_at + @opened.answers.size
+  claim @cells_at == @made.previews.size, @answers_at == @cells_at + @made.cells.size
+  claim @size == @answers_at + @made.answers.size, @made.is_whole()
 
-pub fn Directory.outline(self) -> Outline {
-  claim identical(result.opened, self)
+pub spec fn Outline.names(self) -> [[u8]] { @made.names }
 
-  answers_at = @previews.size + @cells.size
-  Outline {
-    cells_at: @previews.size,
-    answers_at,
-    size: answers_at + @answers.size,
-    opened: proof_only(self),
-  }
+inline fn Outline.of(
+  previews: [u8],
+  cells: [u8],
+  answers: [u8],
+  made: ProofOnly<Maker>,
+) -> Outline {
+  proved require previews == made.previews, cells == made.cells, answers == made.answers
+  proved require made.is_whole()
+
+  answers_at = previews.size + cells.size
+  Outline { cells_at: previews.size, answers_at, size: answers_at + answers.size, made }
 }
 
-// Views what `open` has accepted, which needs no further check.
+pub fn Directory.outline(self) -> Outline { Outline.of(@previews, @cells, @answers, @made) }
+
+// Views bytes that are known to be the outline's directory, with no check (owned.stet).
 internal inline fn view(stored: [u8], outline: Outline) -> Directory {
   from stored
-  proved require outline.opened.lies_in(stored)
+  proved require is_directory(stored, outline.names())
 
-  claim identical(result, outline.opened)
+  claim result.names() == outline.names(), identical(result.outline(), outline)
 
+  proof only_directory(outline.made, stored)
   Directory {
     previews: stored[..outline.cells_at],
     cells: stored[outline.cells_at..outline.answers_at],
     answers: stored[outline.answers_at..],
-    made: proof_only(outline.opened.made),
+    made: outline.made,
   }
 }
 

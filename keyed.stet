@@ -75,14 +75,14 @@ pub fn write(entries: [KeyEntry], names: [Text]) -> List<u8> fails BadKeyEntry |
     key_entries.same_spelling(entries, keys.in_order(entries), name)
   }
 
-  view = keys.just_written(table, entries)
+  viewed = keys.view(table, proof_only(keys.in_order(entries)))
   prove every other: Keys {
-    if other.entries == view.entries { identical(other, view) }
+    if other.entries == viewed.entries { identical(other, viewed) }
   } by {
-    same_table(other, view)
+    same_table(other, viewed)
   }
 
-  write_with(view, names)
+  write_with(viewed, names)
 }
 
 fn write_with(table: Keys, names: [Text]) -> List<u8> fails LongSpelling {
@@ -204,8 +204,7 @@ pub fn open(stored: [u8]) -> (Keyed, [u8]) fails Damaged {
     header.is_sealed(stored)
       and is_stored(stored, result.0.table.entries, result.0.given)
       and plain.holds(result.1, result.0.spellings())
-      and result.0.lies_in(stored)
-      and result.1 == spellings_in(stored)
+      and identical(result, view(stored, result.0.table.entries, result.0.given))
   }
 
   claim every entries: List<KeyEntry>, names: List<Text> {
@@ -226,8 +225,7 @@ fn open_parts(stored: [u8]) -> (Keyed, [u8])? {
   claim if result is some((list, spellings)) {
     is_stored(stored, list.table.entries, list.given)
       and plain.holds(spellings, list.spellings())
-      and list.lies_in(stored)
-      and spellings == spellings_in(stored)
+      and identical((list, spellings), view(stored, list.table.entries, list.given))
   }
 
   claim every used: Keys, original: List<Text> {
@@ -249,34 +247,31 @@ fn open_parts(stored: [u8]) -> (Keyed, [u8])? {
 
   again = try write_again(table, given)
   if again != stored { return none }
-  (Keyed { table, names, indexes: order, given: proof_only(given) }, parts.spellings)
+  view(stored, table.entries, proof_only(given))
 }
 
-pub spec fn spellings_in(stored: [u8]) -> [u8] {
-  if split(stored) is some(parts) { parts.spellings } else { [] }
-}
-
-pub spec fn Keyed.lies_in(self, stored: [u8]) -> Bool {
-  split(stored) is some(parts)
-    and parts.table == @table.bytes
-    and @names.lies_in(parts.names)
-    and identical(indexes.open(parts.indexes, @names.name_count), some(@indexes))
-}
-
-// Views what `open` has accepted, which needs no further check.
-internal inline fn view(stored: [u8], opened: ProofOnly<Keyed>) -> (Keyed, [u8]) {
+// Views bytes that are known to hold this table and these names, with no check (owned.stet). It
+// also returns the stored list of the spellings.
+internal inline fn view(
+  stored: [u8],
+  entries: ProofOnly<List<KeyEntry>>,
+  given: ProofOnly<List<List<u8>>>,
+) -> (Keyed, [u8]) {
   from stored
-  proved require opened.lies_in(stored)
+  proved require is_stored(stored, entries, given)
 
-  claim identical(result.0, opened), result.1 == spellings_in(stored)
+  claim result.0.table.entries == entries, result.0.given == given
+  claim plain.holds(result.1, result.0.spellings())
 
-  parts = split(stored) else panic("it was split when the list was opened")
-  names = rows.view(parts.names, proof_only(opened.names))
+  proof unfold is_stored(stored, entries, given)
+  parts = split(stored) else panic("it was split when the list was checked")
+  names =
+    rows.view(parts.names, proof_only(arranged(given, indexes.all_in(parts.indexes, given.size))))
   list = Keyed {
-    table: keys.view(parts.table, proof_only(opened.table)),
+    table: keys.view(parts.table, entries),
     names,
     indexes: indexes.open(parts.indexes, names.name_count) else panic("they've been opened before"),
-    given: proof_only(opened.given),
+    given,
   }
 
   (list, parts.spellings)

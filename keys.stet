@@ -143,14 +143,14 @@ inline fn entry_at(bytes: [u8], index: Size) -> [u8] {
 pub type Keys { pub readonly bytes: [u8], pub readonly entries: ProofOnly<List<KeyEntry>> }
   claim holds(@bytes, @entries)
 
-// Views what `write` returned, which needs no check.
-internal fn just_written(bytes: [u8], entries: [KeyEntry]) -> Keys {
+// Views bytes that are known to hold these entries, with no check (owned.stet).
+internal inline fn view(bytes: [u8], entries: ProofOnly<List<KeyEntry>>) -> Keys {
   from bytes
-  proved require holds(bytes, in_order(entries))
+  proved require holds(bytes, entries)
 
-  claim result.bytes == bytes, result.entries == in_order(entries)
+  claim result.bytes == bytes, result.entries == entries
 
-  Keys { bytes, entries: proof_only(in_order(entries)) }
+  Keys { bytes, entries }
 }
 
 // Returns none unless the bytes are just what `write` gives for some table.
@@ -166,17 +166,7 @@ pub fn open(bytes: [u8]) -> Keys? {
   again = write(entries) catch _ { return none }
   proof if holds(bytes, entries) { key_entries.same_bytes(again, bytes, entries) }
   if again != bytes { return none }
-  just_written(bytes, entries)
-}
-
-// Views what `open` has accepted, which needs no further check.
-internal inline fn view(bytes: [u8], opened: ProofOnly<Keys>) -> Keys {
-  from bytes
-  proved require bytes == opened.bytes
-
-  claim identical(result, opened)
-
-  Keys { bytes, entries: proof_only(opened.entries) }
+  view(bytes, proof_only(in_order(entries)))
 }
 
 inline fn Keys.code_at(self, index: Size) -> u32 {

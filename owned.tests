@@ -4,7 +4,6 @@ import ./header
 import ./helpers { in_each_layout }
 import ./proved { Screen, screen_of }
 import ./slow_keys { DrawnEntry, Letter }
-import ./streets { Guide, OwnedGuide, encode, encode_keyed, latin_table }
 
 // Compares every answer of a list that owns the bytes with that of one that borrows them.
 fn expect_owned_as_borrowed(stored: [u8]) {

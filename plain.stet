@@ -8,7 +8,7 @@ import ./model/scan
 import ./proofs/column_entries
 import ./columns { Columns }
 import ./damage { Damaged }
-import ./directory { Directory }
+import ./directory { Directory, Outline }
 import ./header
 import ./rows { SortedBlocks }
 import ./unsorted { Unsorted }
@@ -45,7 +45,7 @@ fn write_columns(names: [Text]) -> List<u8>? {
 
   var stored = try columns.write(names)
   spec written = stored
-  stored.append(try directory.write(columns.just_written(stored, names)))
+  stored.append(try directory.write(columns.view(stored, proof_only(names))))
   if stored.size > columns.max_stored_size { return none }
   header.seal(edit stored)
   proof column_entries.holds_alike(written, stored, names)
@@ -82,7 +82,7 @@ pub fn PlainList.name_count(self) -> Size {
 pub fn open(stored: [u8]) -> PlainList fails Damaged {
   claim succeeds == holds(stored, names_held(stored))
   claim if succeeds {
-    result.is_sound() and result.names() == names_held(stored) and result.lies_in(stored)
+    result.is_sound() and result.names() == names_held(stored) and result.is_view_of(stored)
   }
 
   claim if not stored.starts_with("SLK3") {
@@ -96,35 +96,44 @@ pub fn open(stored: [u8]) -> PlainList fails Damaged {
   :in_columns(list, directory.open(list, stored[list.bytes.size..]) else fail :trailing_bytes)
 }
 
-// An opened list, without the bytes that it borrows.
-pub type Outline =
-  | in_columns(ProofOnly<Columns>, directory.Outline)
-  | in_rows(ProofOnly<SortedBlocks>)
-
-pub fn PlainList.outline(self) -> Outline {
-  claim identical(result.opened(), self)
-
+// Rows have no directory, and so no outline.
+pub fn PlainList.outline(self) -> Outline? {
   match self {
-    :in_columns(list, directory) => :in_columns(proof_only(list), directory.outline())
-    :in_rows(list) => :in_rows(proof_only(list))
+    :in_columns(_, directory) => directory.outline()
+    :in_rows(_) => none
   }
 }
 
-internal inline fn Outline.view(self, stored: [u8]) -> PlainList {
+// Views bytes that are known to hold these names, with no check (owned.stet).
+internal inline fn view(
+  stored: [u8],
+  outline: Outline?,
+  names: ProofOnly<List<List<u8>>>,
+) -> PlainList {
   from stored
-  proved require @opened().lies_in(stored)
+  proved require holds(stored, names), has_outline(stored, outline, names)
 
-  claim identical(result, @opened())
+  known = outline else return :in_rows(rows.view(stored, names).as_sorted())
+  proof directory.has_outline_size(stored[column_format.size_of(names)..], known)
+  at = stored.size - known.size
+  proof column_entries.holds_alike(stored, stored[..at], names)
+  :in_columns(columns.view(stored[..at], names), directory.view(stored[at..], known))
+}
 
-  match self {
-    :in_columns(list, outline) => {
-      at = stored.size - outline.size
-      :in_columns(columns.view(stored[..at], list), directory.view(stored[at..], outline))
-    }
-    :in_rows(list) => :in_rows(rows.view(stored, proof_only(list.blocks)).as_sorted())
+spec fn has_outline(stored: [u8], outline: Outline?, names: [[u8]]) -> Bool {
+  match outline {
+    some(known) => stored.starts_with("SLC2") and known.names() == names
+    none => stored.starts_with("SLG1")
   }
 }
 
+pub spec fn PlainList.is_view_of(self, stored: [u8]) -> Bool {
+  holds(stored, @names())
+    and has_outline(stored, @outline(), @names())
+    and identical(self, view(stored, @outline(), @names()))
+}
+
+// The names that the bytes hold, if they're a plain list.
 pub spec fn names_held(stored: [u8]) -> [[u8]] {
   if stored.starts_with("SLG1") {
     rows.names_held(stored)
@@ -141,22 +150,5 @@ pub proof fn read_back(stored: [u8], names: [[u8]]) {
     rows.read_back(stored, names)
   } else {
     column_entries.read_back(stored, names)
-  }
-}
-
-pub spec fn PlainList.lies_in(self, stored: [u8]) -> Bool {
-  match self {
-    :in_columns(list, directory) => stored.starts_with(list.bytes)
-      and header.count_in(stored) == list.name_count
-      and directory.lies_in(stored[list.bytes.size..])
-    :in_rows(list) => list.blocks.lies_in(stored)
-  }
-}
-
-// The list that an outline was taken from.
-pub spec fn Outline.opened(self) -> PlainList {
-  match self {
-    :in_columns(list, outline) => :in_columns(list, outline.opened)
-    :in_rows(list) => :in_rows(list)
   }
 }

@@ -115,12 +115,13 @@ pub proof fn read_back(stored: [u8], names: [[u8]]) {
 pub fn open(stored: [u8]) -> Blocks fails Damaged {
   claim succeeds == is_stored(stored, names_held(stored))
   claim if succeeds {
-    result.names == names_held(stored) and result.lies_in(stored)
+    result.names == names_held(stored) and identical(result, view(stored, result.names))
   }
 
   claim never panics
 
   check(stored, must_be_sorted: false)
+  view(stored, proof_only(names_held(stored)))
 }
 
 // Also refuses a name that's out of order.
@@ -128,66 +129,59 @@ pub fn open_sorted(stored: [u8]) -> SortedBlocks fails Damaged {
   claim succeeds
     == (is_stored(stored, names_held(stored)) and scan.is_street_list(names_held(stored)))
   claim if succeeds {
-    result.blocks.names == names_held(stored) and result.blocks.lies_in(stored)
+    result.blocks.names == names_held(stored)
+      and identical(result.blocks, view(stored, result.blocks.names))
   }
 
   claim (fails :not_a_list) == not header.begins(stored, "SLG1")
   claim (fails :bad_checksum) == (header.begins(stored, "SLG1") and not header.is_sealed(stored))
   claim never panics
 
-  check(stored, must_be_sorted: true).as_sorted()
+  check(stored, must_be_sorted: true)
+  view(stored, proof_only(names_held(stored))).as_sorted()
 }
 
-// The order is checked in the same pass as the rest, so a refusal has the first fault of any kind.
-fn check(stored: [u8], must_be_sorted: Bool) -> Blocks fails Damaged {
-  claim succeeds
-    == (is_stored(stored, names_held(stored))
-      and (not must_be_sorted or scan.is_street_list(names_held(stored))))
-  claim if succeeds {
-    result.names == names_held(stored) and result.lies_in(stored)
+// Views bytes that are known to hold these names, with no check (owned.stet).
+internal inline fn view(stored: [u8], names: ProofOnly<List<List<u8>>>) -> Blocks {
+  from stored
+  proved require is_stored(stored, names)
+
+  claim result.names == names
+
+  name_count = header.checked_count(stored)
+  (restart_table, entries) = split(stored, name_count)
+  prove every i in 0..name_count { names[i].size <= entries.size } by {
+    row_entries.name_fits(restart_table, entries, names, i)
   }
 
-  claim (fails :not_a_list) == not header.begins(stored, "SLG1")
-  claim (fails :bad_checksum) == (header.begins(stored, "SLG1") and not header.is_sealed(stored))
-  claim never panics
+  Blocks { name_count, restart_table, entries, names }
+}
 
-  name_count = header.check(stored, :rows)
+// Returns the restart table and the entries.
+inline fn split(stored: [u8], name_count: Size) -> ([u8], [u8]) {
   at = entries_at(name_count)
-  if at > stored.size { fail :bad_count }
-
-  (restart_table, entries) = (stored[header.size..at], stored[at..])
-  proof row_entries.checks_suffice(restart_table, entries, name_count)
-  check_entries(restart_table, entries, name_count, must_be_sorted)
-  Blocks { name_count, restart_table, entries, names: proof_only(names_held(stored)) }
+  (stored[header.size..at], stored[at..])
 }
 
 inline fn entries_at(name_count: Size) -> Int {
   header.size + name_count.ceil_div(block_size) * offset_size
 }
 
-pub spec fn Blocks.lies_in(self, stored: [u8]) -> Bool {
-  at = row_format.entries_at(@name_count)
-  header.count_in(stored) == @name_count
-    and at <= stored.size
-    and @restart_table == stored[16..at]
-    and @entries == stored[at..]
-}
+// The order is checked in the same pass as the rest, so a refusal has the first fault of any kind.
+fn check(stored: [u8], must_be_sorted: Bool) fails Damaged {
+  claim succeeds
+    == (is_stored(stored, names_held(stored))
+      and (not must_be_sorted or scan.is_street_list(names_held(stored))))
+  claim (fails :not_a_list) == not header.begins(stored, "SLG1")
+  claim (fails :bad_checksum) == (header.begins(stored, "SLG1") and not header.is_sealed(stored))
+  claim never panics
 
-// Views what `open` has accepted, which needs no further check.
-internal inline fn view(stored: [u8], opened: ProofOnly<Blocks>) -> Blocks {
-  from stored
-  proved require opened.lies_in(stored)
+  name_count = header.check(stored, :rows)
+  if entries_at(name_count) > stored.size { fail :bad_count }
 
-  claim identical(result, opened)
-
-  name_count = header.checked_count(stored)
-  at = entries_at(name_count)
-  Blocks {
-    name_count,
-    restart_table: stored[header.size..at],
-    entries: stored[at..],
-    names: proof_only(opened.names),
-  }
+  (restart_table, entries) = split(stored, name_count)
+  proof row_entries.checks_suffice(restart_table, entries, name_count)
+  check_entries(restart_table, entries, name_count, must_be_sorted)
 }
 
 // A faulty writer gets its checksum right too, so this checks all that the readers rely on.
@@ -198,10 +192,6 @@ fn check_entries(restart_table: [u8], entries: [u8], name_count: Size, must_be_s
       passes(restart_table, entries, i) and not (must_be_sorted and row_entries.falls(entries, i))
     })
 
-  claim if succeeds {
-    every i in 0..name_count { name_in(entries, i).size <= Size.max_items() }
-  }
-
   claim succeeds or fails :bad_entry(_) or fails :trailing_bytes
 
   var name = "", at: Size = 0
@@ -209,10 +199,7 @@ fn check_entries(restart_table: [u8], entries: [u8], name_count: Size, must_be_s
     invariant at == offset_of(entries, index),
       at <= entries.size,
       name == name_in(entries, index - 1)
-    invariant every i in 0..index {
-      passes(restart_table, entries, i) and name_in(entries, i).size <= Size.max_items()
-    }
-
+    invariant every i in 0..index { passes(restart_table, entries, i) }
     invariant not must_be_sorted or every i in 0..index { not row_entries.falls(entries, i) }
 
     proof unfold passes(restart_table, entries, index)

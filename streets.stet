@@ -4,7 +4,7 @@
 
 pub module
 
-part proofs/guides
+part owned, proofs/guides
 
 import ./model/listing
 import ./model/scan
@@ -151,7 +151,7 @@ pub fn Guide.open(stored: [u8]) -> Guide fails Damaged {
   claim (fails :not_a_list) == not header.is_present(stored)
   claim (fails :bad_checksum) == (header.is_present(stored) and not header.is_sealed(stored))
 
-  claim if succeeds { result.lies_in(stored) }
+  claim if succeeds { result.is_view_of(stored) }
   claim never panics
   claim terminates
 
@@ -169,42 +169,6 @@ pub fn Guide.open(stored: [u8]) -> Guide fails Damaged {
   (parts, stored_spellings) = keyed.open(stored)
   proof plain.read_back(stored_spellings, parts.spellings())
   Guide { list: plain.open(stored_spellings), keyed: parts }
-}
-
-// A list that has been opened and owns the stored bytes, so it can be kept anywhere. A record can't
-// borrow from itself, so in place of a guide this has what's needed to find one's parts again.
-pub type OwnedGuide {
-  stored: List<u8>,
-  list: plain.Outline,
-  keyed: ProofOnly<Keyed>?,  // All that this has at run time is whether the list is keyed.
-  opened: ProofOnly<Guide>,
-}
-  claim identical(@list.opened(), @opened.list), identical(@keyed, @opened.keyed)
-  claim @opened.lies_in(@stored)
-
-// Takes the bytes, and checks them just as `Guide.open` does.
-pub fn OwnedGuide.open(take stored: List<u8>) -> OwnedGuide fails Damaged {
-  claim if Guide.open(old stored) returns guide { succeeds and identical(result.guide(), guide) }
-  claim every refusal: Damaged { (fails refusal) == (Guide.open(old stored) fails refusal) }
-  claim never panics
-  claim terminates
-
-  guide = Guide.open(stored)
-  list = guide.list.outline()
-  parts: ProofOnly<Keyed>? = if guide.keyed is some(found) { some(proof_only(found)) } else { none }
-  OwnedGuide { stored, list, keyed: parts, opened: proof_only(guide) }
-}
-
-// Lends a guide to the list. Nothing is checked or copied, so this can be done for each keystroke.
-pub inline fn OwnedGuide.guide(self) -> Guide {
-  claim identical(result, @opened)
-  claim never panics
-  claim never allocates
-  claim terminates
-
-  opened = @keyed else return Guide { list: @list.view(@stored), keyed: none }
-  (parts, stored_spellings) = keyed.view(@stored, opened)
-  Guide { list: @list.view(stored_spellings), keyed: parts }
 }
 
 pub fn Guide.name_count(self) -> Size {

@@ -215,6 +215,18 @@ proof fn same_eights(a: [u8], b: [u8]) {
   prove every at in 0..a.size { a[at] == b[at] } by { prove eights(a)[at / 8] == eights(b)[at / 8] }
 }
 
+// It has made all of the directory that goes with its names.
+spec fn Maker.is_whole(self) -> Bool {
+  @is_finished() and scan.is_street_list(@names) and directory_format.draft_of(@names) == @draft()
+}
+
+pub proof fn has_outline_size(stored: [u8], outline: Outline) {
+  require is_directory(stored, outline.names())
+  claim stored.size == outline.size
+
+  only_directory(outline.made, stored)
+}
+
 proof fn only_directory(made: Maker, bytes: [u8]) {
   require made.is_finished(), directory_format.draft_of(made.names) == made.draft()
   claim is_directory(bytes, made.names) == (bytes == made.previews + made.cells + made.answers)

@@ -2,14 +2,6 @@
 
 part of streets
 
-// The guide's parts are borrowed from these bytes.
-spec fn Guide.lies_in(self, stored: [u8]) -> Bool {
-  match @keyed {
-    some(parts) => parts.lies_in(stored) and @list.lies_in(keyed.spellings_in(stored))
-    none => @list.lies_in(stored)
-  }
-}
-
 proof fn as_a_scan(names: [[u8]], typed: [u8], first: Int, end: Int) {
   require scan.is_street_list(names), is_utf8(typed), scan.is_range(names, typed, first, end)
   claim names.has(typed) == (first < end and names[first].size == typed.size)

@@ -97,6 +97,16 @@ proof fn held_entries(table: [u8], entries: [u8], names: [[u8]], i: Int) {
   }
 }
 
+// Each byte of a name is stored in its own entry, or in an earlier one.
+pub proof fn name_fits(table: [u8], entries: [u8], names: [[u8]], i: Int) {
+  require holds(table, entries, names), 0 <= i < names.size
+  decreases i
+  claim names[i].size <= offset_of(entries, i + 1) <= entries.size
+
+  if i > 0 { name_fits(table, entries, names, i - 1) }
+  entry(table, entries, names, i)
+}
+
 // The bytes decide the names.
 pub proof fn read_back(table: [u8], entries: [u8], names: [[u8]]) {
   require holds(table, entries, names)
