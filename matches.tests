@@ -1,10 +1,8 @@
 // Searches of plain lists, in each layout.
 
 import sim
-import ./directory
 import ./helpers { any_letter, branching_names, in_each_layout, sample_names }
 import ./slow_scan { expect_all_typing_same_as_scan, expect_same_as_scan }
-import ./streets { Guide, Matches, encode }
 
 test "a name that begins another matches along with it" {
   stored = encode(["ASH", "ELM", "ELM ST", "ELMS", "OAK"])

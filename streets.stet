@@ -4,7 +4,7 @@
 
 pub module
 
-part owned, proofs/guides
+part matches, owned, proofs/guides
 
 import ./model/listing
 import ./model/scan
@@ -190,40 +190,6 @@ pub fn Guide.callers_index(self, position: Size) -> Size {
   if @keyed is some(parts) { parts.indexes.at(position) } else { position }
 }
 
-// The names that begin with what was typed are those from index `first` up to, but not including,
-// `end`. If there are none, both are the index at which such a name would be inserted. In a
-// keyed list, all of this goes by the spellings of the names and of what was typed.
-pub type Matches {
-  pub readonly first: Size,
-  pub readonly end: Size,
-  pub readonly is_whole_name: Bool,  // What was typed is itself a name, the one at `first`.
-  next_letters: Letters,  // These are still at their start, so the fill can use their list too.
-  sought: ProofOnly<List<u8>>,
-}
-  claim @first <= @end, is_utf8(@sought), scan.is_range(@searched(), @sought, @first, @end)
-  claim match @next_letters.in_rows {
-    some(found) => found.cursor.index == @first
-      and found.cursor.is_in(found.list.blocks)
-      and found.typed_size == @sought.size
-    none => @next_letters.depth == @sought.size
-  }
-
-spec fn Matches.searched(self) -> [[u8]] {
-  if @next_letters.in_rows is some(found) {
-    found.list.blocks.names
-  } else {
-    @next_letters.list.names
-  }
-}
-
-// These are what a scan of the names gives.
-pub spec fn Matches.are_for(self, names: [[u8]], typed: [u8]) -> Bool {
-  scan.is_range(names, typed, @first, @end)
-    and @is_whole_name == names.has(typed)
-    and scan.are_next_letters(names, typed, @offered())
-    and scan.is_fill(names, typed, @fill())
-}
-
 pub inline fn Guide.search(self, typed: Str) -> Matches {
   from self  // The caller may go on typing while it holds the result.
 
@@ -234,168 +200,6 @@ pub inline fn Guide.search(self, typed: Str) -> Matches {
 
   if @keyed is some(parts) { return search_by_spelling(@list, parts.table, typed) }
   search_plain(@list, typed)
-}
-
-fn search_by_spelling(list: PlainList, table: keys.Keys, typed: Str) -> Matches {
-  from list
-  proved require list.is_sound(), every name in list.names() { name.size <= 254 }
-
-  claim result.are_for(list.names(), spelling.spelled(table.entries, typed))
-  claim never panics
-
-  var buffer = keys.blank_buffer()
-  size = table.spell(typed, edit buffer)
-  matches = search_plain(list, buffer[..size])
-  proof if size > 254 {
-    too_long_to_match(matches, list.names(), buffer[..size], spelling.spelled(table.entries, typed))
-  }
-
-  matches
-}
-
-inline fn search_plain(plain_list: PlainList, typed: [u8]) -> Matches {
-  from plain_list
-  proved require plain_list.is_sound(), is_utf8(typed)
-
-  claim result.are_for(plain_list.names(), typed)
-  claim never panics
-
-  match plain_list {
-    :in_columns(list, directory) => {
-      (found, listed) = column_search.search(list, directory, typed)
-      proof as_a_scan(list.names, typed, found.first, found.end)
-      Matches {
-        first: found.first,
-        end: found.end,
-        is_whole_name: found.is_whole_name,
-        next_letters: Letters {
-          listed,
-          list,
-          cursor: found.cursor,
-          end: found.end,
-          depth: typed.size,
-          in_rows: none,
-          left: proof_only(
-            letter_proofs.letters_in(list.names, typed.size, found.first, found.end)
-          ),
-        },
-        sought: proof_only(typed),
-      }
-    }
-    :in_rows(list) => {
-      letters = row_search.search(list, typed)
-      Matches {
-        first: letters.cursor.index,
-        end: letters.end,
-        is_whole_name: letters.is_at_whole_name,
-        next_letters: Letters {
-          listed: "",
-          list: columns.empty(),
-          cursor: hops.ended_at(0),
-          end: 0,
-          depth: 0,
-          in_rows: letters,
-          left: proof_only(letters.remaining()),
-        },
-        sought: proof_only(typed),
-      }
-    }
-  }
-}
-
-pub fn Matches.count(self) -> Size {
-  claim @first + result == @end
-  claim never panics
-  claim never allocates
-
-  @end - @first
-}
-
-// Returns the letters that the driver would have to type next anyway. They stop where the matching
-// names differ, or where one of them ends. They're borrowed from the stored bytes.
-pub inline fn Matches.fill(self) -> Str {
-  claim scan.is_fill(@searched(), @sought, result)
-  claim never panics
-  claim never allocates
-  claim terminates
-
-  if @first == @end { return "" }
-  match @next_letters.in_rows {
-    some(found) => fills.in_rows(found.list, found.cursor, @end, found.typed_size, @sought)
-    none => fills.in_columns(@next_letters.list, @first, @end, @next_letters.depth, @sought)
-  }
-}
-
-// The letters that `letters` goes through.
-pub spec fn Matches.offered(self) -> List<Char> { @next_letters.remaining() }
-
-// Lists the letters that can follow what was typed, in order and once each.
-pub fn Matches.letters(self) -> Letters {
-  claim result.remaining() == @offered()
-  claim never panics
-  claim never allocates
-  claim terminates
-
-  @next_letters
-}
-
-// The letters are `listed` in the directory, or are found by hopping through `list` up to `end`, or
-// are `in_rows`. The other two sources are then empty. With a variant instead, the caller's loop
-// wouldn't keep these in registers.
-pub type Letters {
-  listed: [u8],
-  list: Columns,
-  cursor: hops.Cursor,
-  end: columns.Position,
-  depth: Size,
-  in_rows: row_search.Letters?,
-  left: ProofOnly<List<Char>>,
-}
-  claim match @in_rows {
-    some(letters) => @listed.size == 0
-      and @cursor.index == @end
-      and letters.is_ready()
-      and @left == letters.remaining()
-    none => column_search.offers(@list.names, @listed, @cursor, @depth, @end, @left)
-  }
-
-// The letters that are still to come.
-pub spec fn Letters.remaining(self) -> List<Char> { @left }
-
-pub Letters is Iterator {
-  inline fn next(edit self) -> Char? {
-    claim (old self).remaining() == match result {
-      some(letter) => [letter] + @remaining()
-      none => []
-    }
-
-    claim if result is none { @remaining().size == 0 }
-    claim never panics
-    claim never allocates
-    claim terminates
-
-    if @listed.size >= directory.letter_size {
-      code = @listed.load_le32(0)
-      @listed = @listed[directory.letter_size..]
-      @left = proof_only(@left[1..])
-      return Char.of(code) else panic("the directory only lists letters")
-    }
-
-    if @cursor.index != @end {
-      quick = hops.quick_hop(@list, edit @cursor, proof_only(@depth), proof_only(@end))
-      @left = proof_only(@cursor.letters(@list.names, @depth, @end))
-      if quick is some(letter) { return letter }
-      (letter, cursor) = hops.hop(@list, @cursor, @depth, proof_only(@end))
-      @cursor = cursor
-      @left = proof_only(@cursor.letters(@list.names, @depth, @end))
-      return letter
-    }
-
-    (letter, rest) = try (try @in_rows).split_first()
-    @in_rows = rest
-    @left = proof_only(rest.remaining())
-    letter
-  }
 }
 
 // Lists every name, in order.
