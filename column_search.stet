@@ -15,68 +15,71 @@ import ./proofs/order { agree, byte_at, name_at }
 import ./chunks { Chunk }
 import ./columns { Columns, Span, block_size }
 import ./directory { Bucket, Directory, bucket_bits, lists, preview_of, preview_size }
+import ./found { Found }
 import ./hops { Cursor }
 
-// The cursor is at `end` if there's no hop to make.
-pub data Found { first: Size, end: Size, is_whole_name: Bool, cursor: Cursor }
+// The next letters are either all `listed` in the directory, or all ahead of the cursor. The cursor
+// is at the end of the matches if there's no hop to make.
+pub data Start { listed: [u8], cursor: Cursor }
 
-// These letters are either all `listed`, or all ahead of the cursor.
-pub spec fn offers(
-  names: [[u8]],
-  listed: [u8],
-  cursor: Cursor,
-  depth: Int,
-  end: Int,
-  offered: [Char],
-) -> Bool {
-  if cursor.index == end {
-    lists(listed, offered)
+pub spec fn Start.offers(self, names: [[u8]], depth: Int, end: Int, offered: [Char]) -> Bool {
+  if @cursor.index == end {
+    lists(@listed, offered)
   } else {
-    listed.size == 0
-      and cursor.is_ready(names, depth, end)
-      and cursor.letters(names, depth, end) == offered
+    @listed.size == 0
+      and @cursor.is_ready(names, depth, end)
+      and @cursor.letters(names, depth, end) == offered
   }
 }
 
-pub spec fn Found.is_for(self, names: [[u8]], typed: [u8], listed: [u8]) -> Bool {
-  is_range(names, typed, @first, @end)
-    and @is_whole_name == (@first < @end and names[@first].size == typed.size)
-    and offers(
-      names,
-      listed,
-      @cursor,
-      typed.size,
-      @end,
-      letters_in(names, typed.size, @first, @end),
-    )
+pub spec fn is_answer(found: Found<Start>, names: [[u8]], typed: [u8]) -> Bool {
+  offered = letters_in(names, typed.size, found.first, found.end)
+  found.is_for(names, typed) and found.start.offers(names, typed.size, found.end, offered)
 }
 
-// Also returns the letters that the directory lists, if any.
-internal inline fn search(list: Columns, directory: Directory, typed: [u8]) -> (Found, [u8]) {
+internal inline fn search(list: Columns, directory: Directory, typed: [u8]) -> Found<Start> {
   from directory
   proved require directory.names() == list.names, is_utf8(typed)
 
-  claim result.0.is_for(list.names, typed, result.1)
+  claim is_answer(result, list.names, typed)
   claim never panics
 
   match directory.look_up(typed) {
-    :busy(answer) => (without_hops(answer.first, answer.end, answer.is_whole_name), answer.letters)
-    :bucket(bucket) => (search_bucket(list, directory, bucket, typed), "")
-    :nowhere(index) => (nothing_at(index), "")
+    :busy(answer) => Found {
+      first: answer.first,
+      end: answer.end,
+      is_whole_name: answer.is_whole_name,
+      start: Start { listed: answer.letters, cursor: hops.ended_at(answer.end) },
+    }
+    :bucket(bucket) => unlisted(search_bucket(list, directory, bucket, typed))
+    :nowhere(index) => unlisted(nothing_at(index))
   }
 }
 
-inline fn without_hops(first: Size, end: Size, is_whole_name: Bool) -> Found {
-  Found { first, end, is_whole_name, cursor: hops.ended_at(end) }
+// Only a busy beginning has its letters listed.
+inline fn unlisted(found: Found<Cursor>) -> Found<Start> {
+  Found {
+    first: found.first,
+    end: found.end,
+    is_whole_name: found.is_whole_name,
+    start: Start { listed: "", cursor: found.start },
+  }
 }
 
-inline fn nothing_at(index: Size) -> Found { without_hops(index, index, false) }
+inline fn nothing_at(index: Size) -> Found<Cursor> {
+  Found { first: index, end: index, is_whole_name: false, start: hops.ended_at(index) }
+}
 
-simd fn search_bucket(list: Columns, directory: Directory, bucket: Bucket, typed: [u8]) -> Found {
+simd fn search_bucket(
+  list: Columns,
+  directory: Directory,
+  bucket: Bucket,
+  typed: [u8],
+) -> Found<Cursor> {
   spec names = list.names
   proved require directory.names() == names, is_utf8(typed), bucket.is_for(directory, typed)
 
-  claim result.is_for(names, typed, [])
+  claim is_answer(unlisted(result), names, typed)
   claim never panics
 
   list.prefetch_from(bucket.first)
@@ -256,7 +259,7 @@ inline fn found_at(
   has_more: Bool,
   following: u8,
   typed: ProofOnly<List<u8>>,
-) -> Found {
+) -> Found<Cursor> {
   spec names = list.names
   spec name = name_at(list.names, span.first + lane)
   proved require span.names == names, span.first + lane < names.size, is_utf8(typed)
@@ -265,7 +268,7 @@ inline fn found_at(
     shared_of(names, span.first + lane) < depth
   proved require has_more == (depth < name.size), if has_more { following == name[depth] }
 
-  claim result.is_for(names, typed, [])
+  claim is_answer(unlisted(result), names, typed)
   claim never panics
 
   first = span.first + lane
@@ -283,7 +286,7 @@ inline fn found_at(
       first,
       end: hops.next_stop(list, first, depth - 1),
       is_whole_name: not has_more,
-      cursor,
+      start: cursor,
     }
 
     proof found_rightly(found, list, typed)
@@ -306,7 +309,7 @@ inline fn found_at(
     first,
     end: span.first + ends.trailing_zeros(),
     is_whole_name: not has_more,
-    cursor,
+    start: cursor,
   }
 
   proof found_rightly(found, list, typed)

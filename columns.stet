@@ -144,13 +144,6 @@ inline fn is_in_order(previous: [u8], name: [u8], shared: Size) -> Bool {
   shared == previous.size or (shared < name.size and name[shared] > previous[shared])
 }
 
-const no_names = write([]) else panic("an empty list fits")
-
-// Stands in for the columns of a list that has none.
-pub fn empty() -> Columns {
-  Columns { bytes: no_names, name_count: 0, names: proof_only([]) }
-}
-
 // Views bytes that are known to hold these names, with no check (owned.stet).
 internal inline fn view(bytes: [u8], names: ProofOnly<List<List<u8>>>) -> Columns {
   from bytes

@@ -10,22 +10,27 @@ pub type Matches {
   pub readonly first: Size,
   pub readonly end: Size,
   pub readonly is_whole_name: Bool,  // What was typed is itself a name, the one at `first`.
-  next_letters: Letters,  // These are still at their start, so the fill can use their list too.
-  sought: ProofOnly<List<u8>>,
+  source: Source,
+  typed_size: Size,
+  typed: ProofOnly<List<u8>>,
 }
-  claim @first <= @end, is_utf8(@sought), scan.is_range(@searched(), @sought, @first, @end)
-  claim match @next_letters.in_rows {
-    some(found) => found.cursor.index == @first
-      and found.cursor.is_in(found.list.blocks)
-      and found.typed_size == @sought.size
-    none => @next_letters.depth == @sought.size
+  claim @first <= @end, is_utf8(@typed), @typed_size == @typed.size
+  claim match @source {
+    :in_columns(list, start) => column_search.is_answer(@found(start), list.names, @typed)
+    :in_rows(list, start) => row_search.is_answer(@found(start), list.blocks, @typed)
   }
 
+// The list that was searched, and where in it the letters and the fill are read from.
+type Source = in_columns(Columns, column_search.Start) | in_rows(SortedBlocks, row_search.Cursor)
+
+inline fn Matches.found<Start: Copy>(self, start: Start) -> Found<Start> {
+  Found { first: @first, end: @end, is_whole_name: @is_whole_name, start }
+}
+
 spec fn Matches.searched(self) -> [[u8]] {
-  if @next_letters.in_rows is some(found) {
-    found.list.blocks.names
-  } else {
-    @next_letters.list.names
+  match @source {
+    :in_columns(list, _) => list.names
+    :in_rows(list, _) => list.blocks.names
   }
 }
 
@@ -63,44 +68,28 @@ inline fn search_plain(plain_list: PlainList, typed: [u8]) -> Matches {
 
   match plain_list {
     :in_columns(list, directory) => {
-      (found, listed) = column_search.search(list, directory, typed)
+      found = column_search.search(list, directory, typed)
       proof as_a_scan(list.names, typed, found.first, found.end)
-      Matches {
-        first: found.first,
-        end: found.end,
-        is_whole_name: found.is_whole_name,
-        next_letters: Letters {
-          listed,
-          list,
-          cursor: found.cursor,
-          end: found.end,
-          depth: typed.size,
-          in_rows: none,
-          left: proof_only(
-            letter_proofs.letters_in(list.names, typed.size, found.first, found.end)
-          ),
-        },
-        sought: proof_only(typed),
-      }
+      Matches.of(found, :in_columns(list, found.start), typed)
     }
     :in_rows(list) => {
-      letters = row_search.search(list, typed)
-      Matches {
-        first: letters.cursor.index,
-        end: letters.end,
-        is_whole_name: letters.is_at_whole_name,
-        next_letters: Letters {
-          listed: "",
-          list: columns.empty(),
-          cursor: hops.ended_at(0),
-          end: 0,
-          depth: 0,
-          in_rows: letters,
-          left: proof_only(letters.remaining()),
-        },
-        sought: proof_only(typed),
-      }
+      found = row_search.search(list, typed)
+      proof as_a_scan(list.blocks.names, typed, found.first, found.end)
+      Matches.of(found, :in_rows(list, found.start), typed)
     }
+  }
+}
+
+inline fn Matches.of<Start>(found: Found<Start>, source: Source, typed: [u8]) -> Matches {
+  from source
+
+  Matches {
+    first: found.first,
+    end: found.end,
+    is_whole_name: found.is_whole_name,
+    source,
+    typed_size: typed.size,
+    typed: proof_only(typed),
   }
 }
 
@@ -115,34 +104,47 @@ pub fn Matches.count(self) -> Size {
 // Returns the letters that the driver would have to type next anyway. They stop where the matching
 // names differ, or where one of them ends. They're borrowed from the stored bytes.
 pub inline fn Matches.fill(self) -> Str {
-  claim scan.is_fill(@searched(), @sought, result)
+  claim scan.is_fill(@searched(), @typed, result)
   claim never panics
   claim never allocates
   claim terminates
 
   if @first == @end { return "" }
-  match @next_letters.in_rows {
-    some(found) => fills.in_rows(found.list, found.cursor, @end, found.typed_size, @sought)
-    none => fills.in_columns(@next_letters.list, @first, @end, @next_letters.depth, @sought)
+  match @source {
+    :in_columns(list, _) => fills.in_columns(list, @first, @end, @typed_size, @typed)
+    :in_rows(list, start) => fills.in_rows(list, start, @end, @typed_size, @typed)
   }
 }
 
 // The letters that `letters` goes through.
-pub spec fn Matches.offered(self) -> List<Char> { @next_letters.remaining() }
+pub spec fn Matches.offered(self) -> List<Char> {
+  letter_proofs.letters_in(@searched(), @typed_size, @first, @end)
+}
 
 // Lists the letters that can follow what was typed, in order and once each.
-pub fn Matches.letters(self) -> Letters {
+pub inline fn Matches.letters(self) -> Letters {
   claim result.remaining() == @offered()
   claim never panics
   claim never allocates
   claim terminates
 
-  @next_letters
+  match @source {
+    :in_columns(list, start) => Letters {
+      listed: start.listed,
+      list,
+      cursor: start.cursor,
+      end: @end,
+      depth: @typed_size,
+      in_rows: none,
+      left: proof_only(@offered()),
+    }
+    :in_rows(list, start) =>
+      Letters.from_rows(row_search.Letters.of(list, @found(start), @typed_size, @typed))
+  }
 }
 
 // The letters are `listed` in the directory, or are found by hopping through `list` up to `end`, or
-// are `in_rows`. The other two sources are then empty. With a variant instead, the caller's loop
-// wouldn't keep these in registers.
+// are `in_rows`. The other two sources are then empty.
 pub type Letters {
   listed: [u8],
   list: Columns,
@@ -153,12 +155,30 @@ pub type Letters {
   left: ProofOnly<List<Char>>,
 }
   claim match @in_rows {
-    some(letters) => @listed.size == 0
-      and @cursor.index == @end
-      and letters.is_ready()
-      and @left == letters.remaining()
-    none => column_search.offers(@list.names, @listed, @cursor, @depth, @end, @left)
+    some(letters) => @listed.size == 0 and @cursor.index == @end and @left == letters.remaining()
+    none => column_search.Start { listed: @listed, cursor: @cursor }.offers(
+      @list.names, @depth, @end, @left,
+    )
   }
+
+const no_names = columns.write([]) else panic("an empty list fits")
+
+// Rows have no columns, so empty ones stand in for them. A variant would be plainer, but the
+// caller's loop would have to test it for each letter, and bench/main.stet would run about 3% more
+// instructions.
+inline fn Letters.from_rows(letters: row_search.Letters) -> Letters {
+  claim result.remaining() == letters.remaining()
+
+  Letters {
+    listed: "",
+    list: columns.view(no_names, proof_only([])),
+    cursor: hops.ended_at(0),
+    end: 0,
+    depth: 0,
+    in_rows: letters,
+    left: proof_only(letters.remaining()),
+  }
+}
 
 // The letters that are still to come.
 pub spec fn Letters.remaining(self) -> List<Char> { @left }

@@ -9,6 +9,7 @@ import ./proofs/column_scan { falls_short }
 import ./proofs/letters { has_letters, letter_at, letter_end, letters_in }
 import ./proofs/order { agree, byte_at, is_first, is_run, name_at }
 import ./proofs/row_entries
+import ./found { Found }
 import ./rows { Blocks, Entry, SortedBlocks, block_size }
 
 // A name's index, and the offset of its entry.
@@ -17,84 +18,72 @@ pub data Cursor { index: Size, at: Size }
 // How much of a name has been typed.
 type Fit = no_match | beginning | whole_name
 
-// The cursor is at the first name with the next letter, unless it's still at a whole name.
-pub data Letters {
-  list: SortedBlocks,
-  cursor: Cursor,
-  end: Size,
-  typed_size: Size,
-  is_at_whole_name: Bool,
+// The start is at the first match.
+pub spec fn is_answer(found: Found<Cursor>, blocks: Blocks, typed: [u8]) -> Bool {
+  found.is_for(blocks.names, typed)
+    and found.start.index == found.first
+    and found.start.is_in(blocks)
 }
 
-pub spec fn Letters.is_ready(self) -> Bool {
-  opaque
+internal fn search(list: SortedBlocks, typed: [u8]) -> Found<Cursor> {
+  proved require is_utf8(typed)
 
-  names = @list.blocks.names
-  if @is_at_whole_name {
-    is_run(names, @typed_size, @cursor.index, @end)
-      and names[@cursor.index].size == @typed_size
-      and @cursor.is_in(@list.blocks)
-  } else {
-    can_hop(@list.blocks, @cursor, @typed_size, @end)
+  claim is_answer(result, list.blocks, typed)
+  claim never panics
+
+  (start, fit) = first_not_before(list, typed)
+  end = if fit is :no_match { start.index } else { end_of_matches(list, start, typed) }
+  proof if fit is not :no_match {
+    order.range_is_run(list.blocks.names, typed, start.index, end)
   }
+
+  Found { first: start.index, end, is_whole_name: fit is :whole_name, start }
 }
+
+// The cursor is at the first name with the next letter, among those up to `end`.
+pub type Letters { list: SortedBlocks, cursor: Cursor, end: Size, typed_size: Size }
+  claim can_hop(@list.blocks, @cursor, @typed_size, @end)
 
 pub spec fn Letters.remaining(self) -> List<Char> {
   letters_in(@list.blocks.names, @typed_size, @cursor.index, @end)
 }
 
-// The matches run from the result's cursor to its end.
-internal fn search(list: SortedBlocks, typed: [u8]) -> Letters {
+internal inline fn Letters.of(
+  list: SortedBlocks,
+  found: Found<Cursor>,
+  typed_size: Size,
+  typed: ProofOnly<List<u8>>,
+) -> Letters {
   from list
-  spec blocks = list.blocks
-  proved require is_utf8(typed)
+  spec names = list.blocks.names
+  proved require is_answer(found, list.blocks, typed), is_utf8(typed), typed_size == typed.size
 
-  claim is_range(blocks.names, typed, result.cursor.index, result.end)
-  claim result.is_at_whole_name
-    == (result.cursor.index < result.end and blocks.names[result.cursor.index].size == typed.size)
-  claim result.is_ready(),
-    result.remaining() == letters_in(blocks.names, typed.size, result.cursor.index, result.end)
-  claim result.cursor.is_in(result.list.blocks),
-    result.list.blocks.names == blocks.names,
-    result.typed_size == typed.size
+  claim result.remaining() == letters_in(names, typed_size, found.first, found.end)
   claim never panics
 
-  (cursor, fit) = first_not_before(list, typed)
-  end = if fit is :no_match { cursor.index } else { end_of_matches(list, cursor, typed) }
-  proof if fit is not :no_match { found_matches(blocks.names, typed, cursor.index, end) }
-
-  found = Letters {
-    list,
-    cursor,
-    end,
-    typed_size: typed.size,
-    is_at_whole_name: fit is :whole_name,
+  proof if found.first < found.end { found_matches(names, typed, found.first, found.end) }
+  cursor = if found.is_whole_name {
+    skip_copies(list, found.start, found.end, typed_size)
+  } else {
+    found.start
   }
 
-  found
+  Letters { list, cursor, end: found.end, typed_size }
 }
 
 // Returns the first letter, and the others.
 internal fn Letters.split_first(self) -> (Char, Letters)? {
-  proved require @is_ready()
-
   claim match result {
-    some((letter, others)) => others.is_ready() and @remaining() == [letter] + others.remaining()
+    some((letter, others)) => @remaining() == [letter] + others.remaining()
     none => @remaining().size == 0
   }
 
   claim never panics
 
-  var cursor = if @is_at_whole_name {
-    skip_copies(@list, @cursor, @end, @typed_size)
-  } else {
-    @cursor
-  }
-
-  if cursor.index == @end { return none }
+  if @cursor.index == @end { return none }
+  var cursor = @cursor
   letter = hop(@list, edit cursor, @end, @typed_size)
-  others = Letters { ..self, cursor, is_at_whole_name: false }
-  (letter, others)
+  (letter, Letters { ..self, cursor })
 }
 
 // Finds the first name that doesn't sort before `typed`, or else the end of the list.

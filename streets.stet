@@ -18,6 +18,7 @@ import ./columns { Columns }
 import ./damage
 import ./directory
 import ./fills
+import ./found { Found }
 import ./header
 import ./hops
 import ./keyed { Keyed }
@@ -25,7 +26,7 @@ import ./keys
 import ./latin
 import ./plain { PlainList }
 import ./row_search
-import ./rows
+import ./rows { SortedBlocks }
 import ./unsorted
 
 pub type Damaged = damage.Damaged

@@ -63,10 +63,10 @@ proof fn stops_at(list: Columns, span: Span, typed: [u8], matched: u8, lane: mas
   }
 }
 
-proof fn found_rightly(found: Found, list: Columns, typed: [u8]) {
+proof fn found_rightly(found: Found<Cursor>, list: Columns, typed: [u8]) {
   spec names = list.names
   spec name = name_at(list.names, found.first)
-  spec cursor = found.cursor
+  spec cursor = found.start
 
   require is_utf8(typed), name.starts_with(typed), shared_of(names, found.first) < typed.size <= 254
   require order.is_run(names, typed.size, found.first, found.end),
@@ -79,7 +79,7 @@ proof fn found_rightly(found: Found, list: Columns, typed: [u8]) {
       and cursor.has_stops(names, typed.size)
   }
 
-  claim found.is_for(names, typed, [])
+  claim is_answer(unlisted(found), names, typed)
 
   beginnings.range_of_run(names, typed, found.first, found.end)
   letters.text_ends_at_boundary(name, typed)

@@ -91,9 +91,11 @@ proof fn goes_on_alike(a: [u8], b: [u8], depth: Int, size: Int) {
 }
 
 proof fn found_matches(names: [[u8]], typed: [u8], first: Int, end: Int) {
-  require scan.is_street_list(names), is_utf8(typed), is_first(names, typed, first)
-  require is_run(names, typed.size, first, end), names[first].starts_with(typed)
-  claim is_range(names, typed, first, end)
+  require scan.is_street_list(names),
+    is_utf8(typed),
+    is_range(names, typed, first, end),
+    first < end
+  claim is_run(names, typed.size, first, end)
   claim if names[first].size > typed.size {
     has_letters(names, typed.size, first, end) and has_new_letter(names, typed.size, first)
   }
