@@ -151,6 +151,7 @@ internal inline fn view(bytes: [u8], names: ProofOnly<List<List<u8>>>) -> Column
   proved require bytes.size <= max_stored_size
 
   claim result.bytes == bytes, result.names == names
+  claim never panics
 
   Columns { bytes, name_count: header.checked_count(bytes), names }
 }

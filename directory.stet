@@ -294,6 +294,7 @@ internal inline fn view(stored: [u8], outline: Outline) -> Directory {
   proved require is_directory(stored, outline.names())
 
   claim result.names() == outline.names(), identical(result.outline(), outline)
+  claim never panics
 
   proof only_directory(outline.made, stored)
   Directory {

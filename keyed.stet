@@ -13,6 +13,7 @@
 
 part proofs/keyed_parts
 
+import ./model/key_format
 import ./model/listing { all_fit, arranged, is_first_long, is_order, spellings_of }
 import ./model/spelling { is_first_bad, is_good, spelled }
 import ./proofs/key_entries
@@ -204,6 +205,7 @@ pub fn open(stored: [u8]) -> (Keyed, [u8]) fails Damaged {
     header.is_sealed(stored)
       and is_stored(stored, result.0.table.entries, result.0.given)
       and plain.holds(result.1, result.0.spellings())
+      and holds(stored, result.0.table.entries, result.0.given)
       and identical(result, view(stored, result.0.table.entries, result.0.given))
   }
 
@@ -225,6 +227,7 @@ fn open_parts(stored: [u8]) -> (Keyed, [u8])? {
   claim if result is some((list, spellings)) {
     is_stored(stored, list.table.entries, list.given)
       and plain.holds(spellings, list.spellings())
+      and holds(stored, list.table.entries, list.given)
       and identical((list, spellings), view(stored, list.table.entries, list.given))
   }
 
@@ -247,6 +250,11 @@ fn open_parts(stored: [u8]) -> (Keyed, [u8])? {
 
   again = try write_again(table, given)
   if again != stored { return none }
+  prove is_made(stored, table, given)
+  prove is_stored(stored, table.entries, given) by {
+    unfold is_stored(stored, table.entries, given)
+  }
+
   view(stored, table.entries, proof_only(given))
 }
 
@@ -258,12 +266,12 @@ internal inline fn view(
   given: ProofOnly<List<List<u8>>>,
 ) -> (Keyed, [u8]) {
   from stored
-  proved require is_stored(stored, entries, given)
+  proved require holds(stored, entries, given)
 
   claim result.0.table.entries == entries, result.0.given == given
   claim plain.holds(result.1, result.0.spellings())
+  claim never panics
 
-  proof unfold is_stored(stored, entries, given)
   parts = split(stored) else panic("it was split when the list was checked")
   names =
     rows.view(parts.names, proof_only(arranged(given, indexes.all_in(parts.indexes, given.size))))

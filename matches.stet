@@ -15,16 +15,18 @@ pub type Matches {
   typed: ProofOnly<List<u8>>,
 }
   claim @first <= @end, is_utf8(@typed), @typed_size == @typed.size
-  claim match @source {
-    :in_columns(list, start) => column_search.is_answer(@found(start), list.names, @typed)
-    :in_rows(list, start) => row_search.is_answer(@found(start), list.blocks, @typed)
-  }
+  claim @source.answers(@typed, @first, @end, @is_whole_name)
 
 // The list that was searched, and where in it the letters and the fill are read from.
 type Source = in_columns(Columns, column_search.Start) | in_rows(SortedBlocks, row_search.Cursor)
 
-inline fn Matches.found<Start: Copy>(self, start: Start) -> Found<Start> {
-  Found { first: @first, end: @end, is_whole_name: @is_whole_name, start }
+spec fn Source.answers(self, typed: [u8], first: Size, end: Size, is_whole_name: Bool) -> Bool {
+  match self {
+    :in_columns(list, start) =>
+      column_search.is_answer(Found { first, end, is_whole_name, start }, list.names, typed)
+    :in_rows(list, start) =>
+      row_search.is_answer(Found { first, end, is_whole_name, start }, list.blocks, typed)
+  }
 }
 
 spec fn Matches.searched(self) -> [[u8]] {
@@ -82,6 +84,7 @@ inline fn search_plain(plain_list: PlainList, typed: [u8]) -> Matches {
 
 inline fn Matches.of<Start>(found: Found<Start>, source: Source, typed: [u8]) -> Matches {
   from source
+  proved require is_utf8(typed), source.answers(typed, found.first, found.end, found.is_whole_name)
 
   Matches {
     first: found.first,
@@ -138,8 +141,10 @@ pub inline fn Matches.letters(self) -> Letters {
       in_rows: none,
       left: proof_only(@offered()),
     }
-    :in_rows(list, start) =>
-      Letters.from_rows(row_search.Letters.of(list, @found(start), @typed_size, @typed))
+    :in_rows(list, start) => {
+      found = Found { first: @first, end: @end, is_whole_name: @is_whole_name, start }
+      Letters.from_rows(row_search.Letters.of(list, found, @typed_size, @typed))
+    }
   }
 }
 

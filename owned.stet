@@ -26,7 +26,7 @@ pub type OwnedGuide {
 // Viewing these bytes gives this very guide.
 spec fn Guide.is_view_of(self, stored: [u8]) -> Bool {
   parts = @keyed else return @list.is_view_of(stored)
-  if not keyed.is_stored(stored, @table(), @callers_list()) { return false }
+  if not keyed.holds(stored, @table(), @callers_list()) { return false }
   (viewed, stored_spellings) = keyed.view(stored, @table(), @callers_list())
   identical(viewed, parts) and @list.is_view_of(stored_spellings)
 }

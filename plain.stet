@@ -113,6 +113,9 @@ internal inline fn view(
   from stored
   proved require holds(stored, names), has_outline(stored, outline, names)
 
+  claim result.is_sound(), result.names() == names
+  claim never panics
+
   known = outline else return :in_rows(rows.view(stored, names).as_sorted())
   proof directory.has_outline_size(stored[column_format.size_of(names)..], known)
   at = stored.size - known.size

@@ -147,6 +147,7 @@ internal inline fn view(stored: [u8], names: ProofOnly<List<List<u8>>>) -> Block
   proved require is_stored(stored, names)
 
   claim result.names == names
+  claim never panics
 
   name_count = header.checked_count(stored)
   (restart_table, entries) = split(stored, name_count)

@@ -2,9 +2,9 @@
 
 part of keyed
 
-spec fn Parts.are_for(self, table: Keys, names: [Text]) -> Bool {
-  (spellings, order) = (spellings_of(table.entries, names), indexes.all_in(@indexes, names.size))
-  @table == table.bytes
+spec fn Parts.are_for(self, entries: [KeyEntry], names: [[u8]]) -> Bool {
+  (spellings, order) = (spellings_of(entries, names), indexes.all_in(@indexes, names.size))
+  key_format.holds(@table, entries)
     and indexes.is_sized_for(@indexes, names.size)
     and is_order(order, spellings, names)
     and plain.holds(@spellings, arranged(spellings, order))
@@ -12,10 +12,16 @@ spec fn Parts.are_for(self, table: Keys, names: [Text]) -> Bool {
     and rows.names_held(@names) == arranged(names, order)
 }
 
+// Each part is right for this table and these names. Unlike `is_stored`, this doesn't store them.
+pub spec fn holds(stored: [u8], entries: [KeyEntry], names: [[u8]]) -> Bool {
+  all_fit(entries, names) and split(stored) is some(parts) and parts.are_for(entries, names)
+}
+
 spec fn has_parts(stored: [u8], table: Keys, names: [Text]) -> Bool {
   header.heads(stored, "SLK3", names.size)
     and split(stored) is some(parts)
-    and parts.are_for(table, names)
+    and parts.table == table.bytes
+    and parts.are_for(table.entries, names)
 }
 
 proof fn same_table(a: Keys, b: Keys) {
