@@ -5,25 +5,12 @@
 
 import random { Rng }
 import streets { Guide }
+import ./invented
 
 // `country` is the usual load. The others show whether tuning for it has hurt unusual lists.
 type Shape = country | chinese | long | nested | same
 
-const openings: List<Text> = ["", "", "", "", "NORTH ", "OLD ", "SAINT ", "RUE DE LA "]
-const consonants = "BCDFGHJKLMNPRSTVWZŁŠ".char_list()
-const vowels = "AAEEIIOOUYÄÉÖ".char_list()
-const endings: List<Text> = ["", " AVENUE", " CLOSE", " LANE", " ROAD", " STREET", "STRAßE", "WEG"]
 const names_listed = 10
-
-fn invent_street(edit rng: Rng) -> Text {
-  var name = copy openings[rng.below(openings.size)]
-  for position in 0..3 + rng.below(6) {
-    letters = if position % 2 == 0 { consonants[..] } else { vowels[..] }
-    name.push_char(letters[rng.below(letters.size)])
-  }
-
-  name + endings[rng.below(endings.size)]
-}
 
 fn chinese_letter(edit rng: Rng) -> Char {
   Char.of(u32(0x4e00 + rng.below(1 + rng.below(500)))) else panic("it's a Chinese letter")
@@ -31,9 +18,9 @@ fn chinese_letter(edit rng: Rng) -> Char {
 
 fn invent_name(shape: Shape, edit rng: Rng) -> Text {
   match shape {
-    :country => invent_street(edit rng)
+    :country => invented.street(edit rng)
     :chinese => Text.from_chars(List.filled_by(4, _ => chinese_letter(edit rng))) + "路"
-    :long => List.filled_by(4, _ => invent_street(edit rng)).join(", ")
+    :long => List.filled_by(4, _ => invented.street(edit rng)).join(", ")
     :nested => "A".repeat(rng.below(2000))
     :same => "HIGH STREET"
   }

@@ -3,6 +3,7 @@
 
 import random { Rng }
 import streets { Guide }
+import ../bench/invented
 
 const street_count = 1_000_000
 const keystroke_count = 300_000
@@ -14,30 +15,6 @@ data Fingerprint { magic: Text, size: Size, checksum: u32 }
 // list that was stored then might be refused.
 const in_columns = Fingerprint { magic: "SLC2", size: 10_162_246, checksum: 0x43a2_0cc5 }
 const in_rows = Fingerprint { magic: "SLG1", size: 9_438_419, checksum: 0x1c82_6589 }
-
-// Real names crowd behind a few openings, and many towns use the same ones.
-const openings: List<Text> = ["", "", "", "", "NORTH ", "OLD ", "SAINT ", "RUE DE LA "]
-const consonants = "BCDFGHJKLMNPRSTVWZŁŠ"
-const vowels = "AAEEIIOOUYÄÉÖ"
-const endings: List<Text> = ["", " AVENUE", " CLOSE", " LANE", " ROAD", " STREET", "STRAßE", "WEG"]
-
-fn invent_streets(edit rng: Rng) -> List<Text> {
-  alphabets = [consonants.char_list(), vowels.char_list()]
-  var names = List<Text>()
-  for _ in 0..street_count {
-    var name = copy openings[rng.below(openings.size)]
-    for position in 0..3 + rng.below(6) {
-      letters = alphabets[position % 2]
-      name.push_char(letters[rng.below(letters.size)])
-    }
-
-    name.add(endings[rng.below(endings.size)])
-    names.push(name)
-  }
-
-  names.sort()
-  names
-}
 
 // Returns what's on the screen after each keystroke, as drivers type whole names from a blank one.
 // Now and then a driver presses a key that leads nowhere.
@@ -138,7 +115,7 @@ fn try_list(names: [Text], screens: [Text], expected: Fingerprint) {
 
 fn main() {
   var rng = random.new(1)
-  var names = invent_streets(edit rng)
+  var names = List.filled_by(street_count, _ => invented.street(edit rng)).sorted()
   screens = invent_keystrokes(names, edit rng)
   try_list(names, screens, in_columns)
 
