@@ -4,10 +4,9 @@
 
 import random { Rng }
 import streets { Guide, OwnedGuide }
-
-const street_count = 1_000_000
-const keystroke_count = 300_000
-const time_limit = 5s
+import ./large_run {
+  Sizes, ask, in_time, invent_keystrokes, keystroke, street_count, time_keystrokes,
+}
 
 // Each piece is given as written and as spelled, so the package's table isn't used to check itself.
 type Pieces = List<(Text, Text)>
@@ -72,57 +71,6 @@ fn invent_streets(new_count: Size, edit rng: Rng) -> List<Street> {
   all
 }
 
-// Returns each beginning of some streets, as drivers type them.
-fn invent_keystrokes(all: [Street], edit rng: Rng) -> List<Text> {
-  var screens = List<Text>()
-  while screens.size < keystroke_count {
-    spelling = all[rng.below(all.size)].spelling
-    for size in 0..=spelling.size {
-      screens.push(spelling[..size])
-      if rng.below(20) == 0 { screens.push("{spelling[..size]}Q") }
-    }
-  }
-
-  screens.truncate(keystroke_count)
-  screens
-}
-
-fn check_time(job: Str, start: MonotonicTime) {
-  elapsed = Clock.monotonic() - start
-  Console.print("{job} took {elapsed}")
-  if elapsed > time_limit { panic("{job} took more than {time_limit}") }
-}
-
-fn ask(guide: Guide, typed: Str) -> (Size, Size, Bool, List<Char>, Text) {
-  matches = guide.search(typed)
-  (matches.first, matches.end, matches.is_whole_name, matches.letters().list(), matches.fill())
-}
-
-// Returns how many letters are offered, and the size of the fill.
-fn keystroke(list: OwnedGuide, typed: Str) -> (Size, Size) {
-  claim never allocates
-
-  matches = list.guide().search(typed)
-  (matches.letters().count(), matches.fill().size)
-}
-
-fn try_owned(take stored: List<u8>, screens: [Text], plain: Guide) {
-  var start = Clock.monotonic()
-  list = OwnedGuide.open(stored)
-  check_time("handing over", start)
-
-  start = Clock.monotonic()
-  sizes = screens.map(typed => keystroke(list, typed))
-  check_time("answering {screens.size} keystrokes in separate calls", start)
-
-  for at, typed in screens {
-    wanted = ask(plain, typed)
-    if ask(list.guide(), typed) != wanted or sizes[at] != (wanted.3.size, wanted.4.size) {
-      panic("the owned list's answer for {typed} isn't the plain list's")
-    }
-  }
-}
-
 // A list holds its table, so the checksums below need the Latin table as it was when they were
 // taken.
 fn first_latin_table() -> List<streets.KeyEntry> {
@@ -132,51 +80,63 @@ fn first_latin_table() -> List<streets.KeyEntry> {
   })
 }
 
-fn try_list(take all: List<Street>, checksum: u32, edit rng: Rng) {
-  names = all.map(street => street.name)
-  screens = invent_keystrokes(all, edit rng)
-
-  var start = Clock.monotonic()
-  stored = streets.encode_keyed(first_latin_table(), names)
-  check_time("storing", start)
-
-  start = Clock.monotonic()
-  guide = Guide.open(stored)
-  check_time("opening", start)
-
-  start = Clock.monotonic()
-  var letter_count = 0, filled_size = 0
-  for typed in screens {
-    matches = guide.search(typed)
-    letter_count += matches.letters().count()
-    filled_size += matches.fill().size
-  }
-
-  check_time("offering {letter_count} letters for {screens.size} keystrokes", start)
-  Console.print("that includes {filled_size} bytes of fills")
-
-  // The plain list may be taken to have the names or their spellings, so both are tried.
-  all.sort()
-  stored_spellings = streets.encode(all.map(street => street.spelling))
-  plain_size = min(streets.encode(names.sorted()).size, stored_spellings.size)
+fn check_layout(stored: [u8], checksum: u32, plain_size: Size) {
   Console.print("the keyed list has {stored.size} bytes, and the plain one {plain_size}")
   if stored.size > 3 * plain_size { panic("the keyed list is too large") }
   Console.print("its checksum is {stored.load_le32(4).hex(8)}")
   if stored.load_le32(4) != checksum { panic("the layout has changed") }
+}
 
-  if guide.names().list() != all.map(street => street.name) { panic("the listing is wrong") }
-  for position, street in all {
+fn check_listing(guide: Guide, sorted: [Street]) {
+  if guide.names().list() != sorted.map(street => street.name) { panic("the listing is wrong") }
+  for position, street in sorted {
     if guide.callers_index(position) != street.index { panic("a name has the wrong index") }
   }
+}
 
-  plain = Guide.open(stored_spellings)
+fn check_answers(guide: Guide, screens: [Text], plain: Guide) {
   for typed in screens {
     wanted = ask(plain, typed)
     if ask(guide, typed) != wanted or ask(guide, "-{typed.lower_ascii()}.") != wanted {
       panic("the answer for {typed} isn't the plain list's")
     }
   }
+}
 
+fn owned_keystroke(list: OwnedGuide, typed: Str) -> Sizes {
+  claim never allocates
+
+  keystroke(list.guide(), typed)
+}
+
+fn try_owned(take stored: List<u8>, screens: [Text], plain: Guide) {
+  list = in_time("handing over", () => OwnedGuide.open(stored))
+  sizes = time_keystrokes(screens, typed => owned_keystroke(list, typed))
+  for at, typed in screens {
+    wanted = ask(plain, typed)
+    if ask(list.guide(), typed) != wanted
+        or sizes[at] != (Sizes { letters: wanted.letters.size, fill: wanted.fill.size }) {
+      panic("the owned list's answer for {typed} isn't the plain list's")
+    }
+  }
+}
+
+fn try_list(take all: List<Street>, checksum: u32, edit rng: Rng) {
+  names = all.map(street => street.name)
+  screens = invent_keystrokes(all.map(street => street.spelling), edit rng)
+
+  stored = in_time("storing", () => streets.encode_keyed(first_latin_table(), names))
+  guide = in_time("opening", () => Guide.open(stored))
+  _ = time_keystrokes(screens, typed => keystroke(guide, typed))
+
+  // The plain list may be taken to have the names or their spellings, so both are tried.
+  all.sort()
+  stored_spellings = streets.encode(all.map(street => street.spelling))
+  check_layout(stored, checksum, min(streets.encode(names.sorted()).size, stored_spellings.size))
+
+  plain = Guide.open(stored_spellings)
+  check_listing(guide, all)
+  check_answers(guide, screens, plain)
   try_owned(stored, screens, plain)
 }
 

@@ -1,13 +1,12 @@
 // Stores a million invented streets in each layout, times 300,000 keystrokes, and checks every
 // answer against a scan of the plain list.
 
-import random { Rng }
+import random
 import streets { Guide }
 import ../bench/invented
-
-const street_count = 1_000_000
-const keystroke_count = 300_000
-const time_limit = 5s
+import ./large_run {
+  Answer, ask, in_time, invent_keystrokes, keystroke, street_count, time_keystrokes,
+}
 
 data Fingerprint { magic: Text, size: Size, checksum: u32 }
 
@@ -16,46 +15,28 @@ data Fingerprint { magic: Text, size: Size, checksum: u32 }
 const in_columns = Fingerprint { magic: "SLC2", size: 10_162_246, checksum: 0x43a2_0cc5 }
 const in_rows = Fingerprint { magic: "SLG1", size: 9_438_419, checksum: 0x1c82_6589 }
 
-// Returns what's on the screen after each keystroke, as drivers type whole names from a blank one.
-// Now and then a driver presses a key that leads nowhere.
-fn invent_keystrokes(names: [Text], edit rng: Rng) -> List<Text> {
-  var screens = List<Text>()
-  while screens.size < keystroke_count {
-    name = names[rng.below(names.size)]
-    for count in 0..=name.char_count() {
-      screens.push(name.first_chars(count))
-      if rng.below(20) == 0 { screens.push("{name.first_chars(count)}Q") }
-    }
-  }
-
-  screens.truncate(keystroke_count)
-  screens
-}
-
-data Answer {
-  first: Size? = none,
-  count: Size = 0,
-  is_whole_name: Bool = false,
-  letters: List<Char> = [],
-  fill: Text = "",
+fn check_layout(stored: [u8], expected: Fingerprint) {
+  magic = stored[..4].utf8_lossy()
+  found = Fingerprint { magic, size: stored.size, checksum: stored.load_le32(4) }
+  if found != expected { panic("the layout has changed") }
 }
 
 // Answers all of the keystrokes in one pass over the plain list.
 fn scan(names: [Text], screens: [Text]) -> Map<Text, Answer> {
-  var answers = Map.of(screens, typed => (typed, Answer {}))
-  for index, name in names {
+  var answers = Map.of(screens, typed => {
+    first = names.partition_point(name => name < typed)
+    (typed, Answer { first, end: first })
+  })
+
+  for name in names {
     for size in 0..=name.size {
       typed = name.slice(0, size) else continue
       edit answer = answers.get(typed) else continue
-      answer.first = answer.first else index
-      answer.fill = if answer.count == 0 {
-        name[size..]
-      } else {
-        name[size..].common_prefix(answer.fill)
-      }
-
+      rest = name[size..]
+      answer.fill = if answer.count == 0 { rest } else { rest.common_prefix(answer.fill) }
+      answer.end += 1
       answer.count += 1
-      match name[size..].chars.first() {
+      match rest.chars.first() {
         some(letter) => _ = answer.letters.push_unique(letter)
         none => answer.is_whole_name = true
       }
@@ -65,52 +46,22 @@ fn scan(names: [Text], screens: [Text]) -> Map<Text, Answer> {
   answers
 }
 
-fn ask(guide: Guide, typed: Str) -> Answer {
-  matches = guide.search(typed)
-  Answer {
-    first: if matches.count() > 0 { matches.first } else { none },
-    count: matches.count(),
-    is_whole_name: matches.is_whole_name,
-    letters: matches.letters().list(),
-    fill: matches.fill(),
-  }
-}
-
-fn try_list(names: [Text], screens: [Text], expected: Fingerprint) {
-  var start = Clock.monotonic()
-  stored = streets.encode(names)
-  plain_size = names.sum(name => name.size)
-  Console.print(
-    "encoded {plain_size} bytes of names as {stored.size} in {Clock.monotonic() - start}"
-  )
-
-  start = Clock.monotonic()
-  guide = Guide.open(stored)
-  opening_time = Clock.monotonic() - start
-  Console.print("opened {guide.name_count()} names in {opening_time}")
-
-  start = Clock.monotonic()
-  var letter_count = 0, filled_size = 0
-  for typed in screens {
-    matches = guide.search(typed)
-    letter_count += matches.letters().count()
-    filled_size += matches.fill().size
-  }
-
-  elapsed = Clock.monotonic() - start
-  Console.print("offered {letter_count} letters for {screens.size} keystrokes in {elapsed}")
-  Console.print("that includes {filled_size} bytes of fills")
-
-  if opening_time > time_limit { panic("opening took more than {time_limit}") }
-  if elapsed > time_limit { panic("the keystrokes took more than {time_limit}") }
-
-  magic = stored[..4].utf8_lossy()
-  found = Fingerprint { magic, size: stored.size, checksum: stored.load_le32(4) }
-  if found != expected { panic("the layout has changed") }
+fn check_answers(guide: Guide, names: [Text], screens: [Text]) {
   if guide.names().list() != names { panic("the listing isn't the original names") }
   for typed, answer in scan(names, screens) {
     if ask(guide, typed) != answer { panic("the answer for {typed} isn't the scan's") }
   }
+}
+
+fn try_list(names: [Text], screens: [Text], expected: Fingerprint) {
+  start = Clock.monotonic()
+  stored = streets.encode(names)
+  Console.print("encoding {stored.size} bytes took {Clock.monotonic() - start}")
+
+  guide = in_time("opening", () => Guide.open(stored))
+  _ = time_keystrokes(screens, typed => keystroke(guide, typed))
+  check_layout(stored, expected)
+  check_answers(guide, names, screens)
 }
 
 fn main() {
