@@ -12,14 +12,14 @@ run_example() {
   if grep '^Proved' proved; then exit 1; fi
 }
 
-run_example "streets"
-printf '%s\n' "key ' '" "key 'W'" "ELM" "ELM ROAD" "ELMWOOD DRIVE" | diff - printed
-run_example "Keeping a list open"
-printf '%s\n' "key 'K'" "OAK LANE" | diff - printed
+run_example "Getting started"
+sed -n '/^It prints this:/,/^[^ I]/s/^    //p' "$package/README.md" | diff - printed
 run_example "Keyed lists"
 printf '%s\n' "key 'E'" "key 'L'" "Mühlenweg" "Mulde" "index 2" | diff - printed
 run_example "The fill"
 printf '%s\n' "'STATION '" "'STATION WAY'" | diff - printed
+run_example "Plain lists"
+printf '%s\n' "key ' '" "key 'W'" "ELM" "ELM ROAD" "ELMWOOD DRIVE" | diff - printed
 
 # Makes an example into a module whose function is given the names, and what's typed.
 open_example() {
@@ -27,33 +27,37 @@ open_example() {
     -e 's/^fn main()/pub fn run(any_names: [Text], any_typed: Str)/' > "src/$1.stet"
 }
 
-open_example first "streets" ELM
-open_example owned "Keeping a list open" OA
+open_example first "Getting started" MUH
 open_example keyed "Keyed lists" MU
 open_example fill "The fill" SW
+open_example plain "Plain lists" ELM
 echo 'fn main() {}' > src/main.stet
 cat > src/main.tests <<'END'
 import system { FakeStdout }
 import ./fill
 import ./first
 import ./keyed
-import ./owned
+import ./plain
 
-type Example = first | owned | keyed | fill
+type Example = first | keyed | fill | plain
 
-// Returns the names and indexes that an example prints, without its keys or what's typed.
-fn shown_by(example: Example, names: [Text], typed: Str) -> List<Text> {
+fn printed_by(example: Example, names: [Text], typed: Str) -> List<Text> {
   var stdout = FakeStdout.new()
   with Console = edit stdout {
     match example {
       :first => first.run(names, typed)
-      :owned => owned.run(names, typed)
       :keyed => keyed.run(names, typed)
       :fill => fill.run(names, typed)
+      :plain => plain.run(names, typed)
     }
   }
 
-  stdout.out.utf8_lossy().lines().filter(line => not line.ends_with("'")).map(line => "{line}")
+  stdout.out.utf8_lossy().lines().map(line => "{line}")
+}
+
+// Returns the names and indexes that an example prints, without its keys, its fill or what's typed.
+fn shown_by(example: Example, names: [Text], typed: Str) -> List<Text> {
+  printed_by(example, names, typed).filter(line => not line.ends_with("'"))
 }
 
 test "no example shows a name or an index when nothing matches" {
@@ -72,6 +76,24 @@ type Key = a | b | c
 
 fn text_of(keys: [Key?]) -> Text { keys.map(key => key?.name else "").join("").upper_ascii() }
 
+// Returns all that the first example should print.
+fn screen_by_scan(names: [Text], typed: Str) -> List<Text> {
+  numbered = List.filled_by(names.size, index => (names[index], index))
+  matching = numbered.filter(((name, _)) => name.starts_with(typed)).sorted()
+  rests: List<Text> = matching.map(((name, _)) => "{name[typed.size..]}")
+  keys = Set.of(rests.filter_map(rest => rest.chars.first())).keys().sorted()
+  var fill = "{rests.first() else ""}"
+  for rest in rests { fill.truncate(rest.common_prefix(fill).size) }
+
+  keys.map(key => "key '{key}'")
+    + ["fill '{fill}'"]
+    + matching.first_items(10).map(((name, index)) => "{name}, index {index}")
+}
+
+test "the first example shows no key, fill or name for any other text" (text: Text) {
+  expect printed_by(:first, ["Elm", "Oak"], "Z{text}") == ["fill ''"]
+}
+
 test "each example shows just what a scan finds, whatever is typed" (
   drawn: List<(Key, [Key?; 2])>,
   keys: [Key?; 3],
@@ -79,8 +101,7 @@ test "each example shows just what a scan finds, whatever is typed" (
   names = drawn.repeat(each(1, 11)).map(((start, rest)) => text_of([start]) + text_of(rest)).sorted()
   typed = text_of(keys)
   matching = names.filter(name => name.starts_with(typed))
-  expect shown_by(:first, names, typed) == matching
-  expect shown_by(:owned, names, typed) == matching
+  expect shown_by(:plain, names, typed) == matching
   expect shown_by(:fill, names, typed) == []
 
   // A keyed list may be given in any order. This example shows a page, and its first name's index.
@@ -88,6 +109,7 @@ test "each example shows just what a scan finds, whatever is typed" (
   var page = copy matching.first_items(10)
   if matching.first() is some(name) { page.push("index {try given.find(name)}") }
   expect shown_by(:keyed, given, typed) == page
+  expect printed_by(:first, given, typed.lower_ascii()) == screen_by_scan(given, typed)
 }
 END
 stet test
