@@ -1,12 +1,13 @@
 // A list that owns its bytes. A guide borrows them, and a record can't borrow from itself, so an
 // `OwnedGuide` makes its guide again whenever one is wanted.
 //
-// That needs nothing but the way in which every layout is opened. Its `open` checks the bytes, and
-// its `view` then cuts them into their parts, in a fixed time. Lending a guide repeats just the
-// views, in the order that `Guide.open` reached them:
+// Every layout is opened in two steps. Its `open` checks the bytes, and its `view` then cuts them
+// into their parts, in a fixed time. Lending a guide repeats just the views:
 //
-//   keyed.view   the table (keys.view), the names (rows.view), the indexes and the spellings' bytes
-//   plain.view   those bytes, or all of a plain list, by columns.view and directory.view or rows.view
+//   keyed.view   gives the table (keys.view), the names (rows.view), the indexes, and the bytes of
+//                the spellings
+//   plain.view   takes those bytes, or all of a plain list, and gives its columns and its directory
+//                (columns.view, directory.view) or else its rows (rows.view)
 //
 // A view is told what its bytes hold, but only for the proofs. It finds the parts from the sizes
 // that are stored with them. A directory's aren't stored, so those are kept here, as its outline.
