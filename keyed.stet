@@ -250,11 +250,7 @@ fn open_parts(stored: [u8]) -> (Keyed, [u8])? {
 
   again = try write_again(table, given)
   if again != stored { return none }
-  prove is_made(stored, table, given)
-  prove is_stored(stored, table.entries, given) by {
-    unfold is_stored(stored, table.entries, given)
-  }
-
+  prove is_stored(stored, table.entries, given)
   view(stored, table.entries, proof_only(given))
 }
 

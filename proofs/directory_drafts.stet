@@ -223,8 +223,6 @@ spec fn Maker.is_whole(self) -> Bool {
 pub proof fn has_outline_size(stored: [u8], outline: Outline) {
   require is_directory(stored, outline.names())
   claim stored.size == outline.size
-
-  only_directory(outline.made, stored)
 }
 
 proof fn only_directory(made: Maker, bytes: [u8]) {

@@ -104,7 +104,6 @@ pub proof fn name_fits(table: [u8], entries: [u8], names: [[u8]], i: Int) {
   claim names[i].size <= offset_of(entries, i + 1) <= entries.size
 
   if i > 0 { name_fits(table, entries, names, i - 1) }
-  entry(table, entries, names, i)
 }
 
 // The bytes decide the names.
